@@ -1,0 +1,47 @@
+# Notes
+
+## Open questions about the spec
+- **Over which days is the pace measured?** The brief says "as many days as have passed". We count from a project's first forecast to its latest, and not to today. Otherwise a lead could improve the pace just by going quiet. A quiet project is marked as overdue instead.
+- **Is a project with one forecast getting no closer?** Its date has moved 0 days in 0 days, which fits the letter of the brief. We show it as too early to tell. A date that's put back on the first day does count as getting no closer.
+- **Does "moved" include moving earlier?** We take it to mean later. A date that has come forward gives a projected finish that's earlier than the lead's own.
+- **May leads see each other's projects?** The brief only says that executives see them all, so they may not.
+
+## Rules that must always hold
+
+### Who may see and do what
+Nobody joins without an invitation, and a visitor sees only the sign-in form.
+
+| | A project's lead | Another lead | An executive |
+|-|-|-|-|
+| See the project, its forecasts, questions and answers | Yes | No, nor that it exists | Yes |
+| Add a forecast | Yes | No | No |
+| Ask about a forecast | No | No | Yes |
+| Answer a question | Yes | No | No |
+| Mark it as delivered | Yes | No | No |
+| Change its name or description | Yes | No | Yes |
+| Give it a new lead, cancel it or reopen it | No | No | Yes |
+
+Anyone may start a project that they lead themselves, and an executive may start one for someone else. An executive who leads a project may do what either column allows. An admin is an executive who also gives out roles.
+
+### Forecasts
+- Only a project's lead can add its forecasts, in their own name, and only while it's under way.
+- Nobody can rewrite or remove a forecast, not even an admin.
+- Nobody can backdate a forecast. It's dated by the server, and goes after all the earlier ones.
+- A forecast that changes the date says why.
+- No forecast promises a day that has already passed.
+
+### Pace
+- A project's pace is the days that its date has moved since its first forecast, for each week between that forecast and its latest.
+- Its projected finish is the first day on which the calendar would catch up with a date that kept moving at that pace.
+- A project whose date has moved by at least as many days as have passed is shown as getting no closer, and never has a projected finish.
+- A project that has slipped is never projected to finish sooner than its lead says.
+
+### Questions
+- Only an executive can ask a question, in their own name, and it's attached to one forecast.
+- Only the project's lead can answer it, and only once.
+- Nobody can rewrite or remove a question or an answer.
+
+### Projects
+- A project is never removed, so its history can't be lost.
+- Only an executive chooses someone else to lead a project, cancels it or reopens it.
+- Only its lead can mark a project as delivered, and a delivery can't be backdated.
