@@ -1,0 +1,93 @@
+// How fast a project's date is moving, and where that would put its finish. The server works this
+// out for each project, and the page does too, to show a lead what a new forecast would do.
+import time { Date, days_between }
+
+const last_day_number = 2_932_896  // December 31, 9999
+
+// On `made_on`, the lead expected to finish on `finish`.
+pub data Promise { made_on: Date, finish: Date }
+
+pub type Outlook =
+  | too_early  // No time has passed, so there's no pace yet.
+  | finishing(Date)
+  | beyond_calendar  // It would finish, but after the year 9999.
+  | no_closer
+
+// `days_moved` is negative if the date has come forward.
+pub data Pace { days_moved: Int, days_passed: Int, outlook: Outlook }
+
+pub fn Pace.between(first: Promise, latest: Promise) -> Pace {
+  spec moved = latest.finish.day_number() - first.finish.day_number()
+  spec passed = latest.made_on.day_number() - first.made_on.day_number()
+  claim result.days_moved == moved and result.days_passed == passed
+  claim (result.outlook is :no_closer) == (moved > 0 and moved >= passed)
+  claim (result.outlook is :too_early) == (moved <= 0 and passed <= 0)
+
+  // The projected finish is the first day on which the calendar has caught up with the date.
+  spec left = latest.finish.day_number() - latest.made_on.day_number()
+  claim if result.outlook is :finishing(day) {
+    is_first_to_catch_up(day.day_number() - latest.made_on.day_number(), left, moved, passed)
+  }
+
+  claim if left >= 0 and result.outlook is :beyond_calendar {
+    latest.made_on.day_number() + days_to_finish(left, moved, passed) > last_day_number
+  }
+
+  // A slip never makes a project look better than its lead says, and a steady date is believed.
+  claim if left >= 0 and result.outlook is :finishing(day) {
+    day.day_number() >= latest.made_on.day_number()
+      and (moved < 0 or day.day_number() >= latest.finish.day_number())
+      and (moved > 0 or day.day_number() <= latest.finish.day_number())
+  }
+
+  days_moved = days_between(first.finish, latest.finish)
+  days_passed = days_between(first.made_on, latest.made_on)
+  Pace { days_moved, days_passed, outlook: outlook(latest, days_moved, days_passed) }
+}
+
+// A date is `left` days away, and moves by `moved` days in every `passed`. This says whether the
+// calendar reaches it after `days`, and not a day sooner.
+spec fn is_first_to_catch_up(days: Int, left: Int, moved: Int, passed: Int) -> Bool {
+  days * passed >= left * passed + days * moved
+    and (days - 1) * passed < left * passed + (days - 1) * moved
+}
+
+fn outlook(latest: Promise, moved: Int, passed: Int) -> Outlook {
+  if moved > 0 and moved >= passed { return :no_closer }
+  if passed <= 0 { return :too_early }
+  days = days_to_finish(days_between(latest.made_on, latest.finish), moved, passed)
+  :finishing(latest.made_on.plus_days(days) else return :beyond_calendar)
+}
+
+fn days_to_finish(left: Int, moved: Int, passed: Int) -> Int {
+  require passed > 0 and moved < passed
+  claim is_first_to_catch_up(result, left, moved, passed)
+  claim if left >= 0 {
+    result >= 0 and (moved < 0 or result >= left) and (moved > 0 or result <= left)
+  }
+
+  // In every `passed` days, the finish gets only `passed - moved` days closer.
+  (left * passed).ceil_div(passed - moved)
+}
+
+pub fn Pace.projected_finish(self) -> Date? {
+  if @outlook is :finishing(day) { day } else { none }
+}
+
+// The days slipped each week, in tenths, or none if no time has passed. It's rounded to the
+// nearest, except that 0.0 is kept for a date that hasn't moved, and 7.0 for one that's getting no
+// closer.
+pub fn Pace.tenths_per_week(self) -> Int? {
+  claim (result is none) == (@days_passed <= 0)
+  claim if result is some(tenths) {
+    (tenths * @days_passed - 70 * @days_moved).abs() < @days_passed
+      and (tenths == 0) == (@days_moved == 0)
+      and (tenths >= 70) == (@days_moved >= @days_passed)
+  }
+
+  if @days_passed <= 0 { return none }
+  if @days_moved == 0 { return 0 }
+  nearest = max(1, (140 * @days_moved.abs() + @days_passed) / (2 * @days_passed))
+  if @days_moved < 0 { return -nearest }
+  if @days_moved < @days_passed { min(nearest, 69) } else { nearest }
+}
