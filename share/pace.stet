@@ -70,6 +70,11 @@ fn days_to_finish(left: Int, moved: Int, passed: Int) -> Int {
   (left * passed).ceil_div(passed - moved)
 }
 
+// `promises` is oldest first.
+pub fn Pace.over(promises: [Promise]) -> Pace? {
+  Pace.between(try promises.first(), try promises.last())
+}
+
 pub fn Pace.projected_finish(self) -> Date? {
   if @outlook is :finishing(day) { day } else { none }
 }

@@ -2,14 +2,67 @@
 // test the user themselves.
 import calls
 import server/backend { Tx, User }
+import server/private_rows { Private, Reader }
 import ./roles
-import ./state { Project, State }
+import ./state { Forecast, Project, State }
 
-// Every project for an executive, and their own for a lead, each with its id.
-pub fn projects(db: State, user: User) -> List<(Text, Project)> {
-  db.projects.all()
-    .to_list()
-    .filter(((_, project)) => { roles.is_executive(user.role) or project.lead_id == user.id })
+// Only this module can make one, so an export can't ask as someone else.
+pub check Caller { id: Text, is_executive: Bool }
+
+pub fn reading(user: User) -> Caller {
+  Caller { id: user.id, is_executive: roles.is_executive(user.role) }
+}
+
+pub fn writing(tx: Tx) -> Caller {
+  Caller { id: tx.user_id, is_executive: roles.is_executive(tx.role) }
+}
+
+pub type Action = forecast
+
+// Says why someone who can see a project may not do this to it. The first row that matches wins.
+table refusal(action: Action, is_lead: Bool) -> Str? {
+  :forecast | false => "Only this project's lead can add its forecasts."
+  _         | _     => none
+}
+
+// A project that the caller may see. Its `reader` is the only way into the project's private rows.
+pub check OpenProject { pub readonly id: Text, pub readonly row: Project, reader: Reader }
+
+pub fn open(db: State, caller: Caller, id: Str) -> OpenProject? {
+  claim (result is not none)
+    == (db.projects.row(id) is some(saved) and (caller.is_executive or saved.lead_id == caller.id))
+  claim if result is some(opened) { opened.id == id and opened.reader.owner == id }
+
+  row = try db.projects.get(id)
+  if not caller.is_executive and row.lead_id != caller.id { return none }
+  OpenProject { id, row, reader: private_rows.read_as(id) }
+}
+
+// Someone who may not see a project can't tell whether it exists.
+pub fn project(db: State, caller: Caller, id: Str) -> OpenProject {
+  open(db, caller, id) else fail calls.not_found("That project isn't one of yours.")
+}
+
+// Every project for an executive, and their own for a lead.
+pub fn projects(db: State, caller: Caller) -> List<OpenProject> {
+  db.projects.all().keys().filter_map(id => open(db, caller, id))
+}
+
+// Returns the project if the caller may do `action` to it. Otherwise the page shows why not.
+pub fn project_to(action: Action, db: State, tx: Tx, id: Str) -> OpenProject {
+  caller = writing(tx)
+  opened = project(db, caller, id)
+  if opened.refusal(caller, action) is some(reason) { fail calls.forbidden(reason) }
+  opened
+}
+
+// The page gets this list, so it offers just what the server would allow.
+pub fn OpenProject.allowed(self, caller: Caller) -> List<Action> {
+  Action.all.filter(action => @refusal(caller, action) is none)
+}
+
+fn OpenProject.refusal(self, caller: Caller, action: Action) -> Str? {
+  refusal(action, is_lead: @row.lead_id == caller.id)
 }
 
 // Fails unless the caller may make this person a project's lead.
@@ -21,4 +74,19 @@ pub fn check_new_lead(tx: Tx, lead_id: Str) {
   if tx.members.get(lead_id)?.disabled != false {
     fail calls.invalid("That person no longer has an account. Choose someone else.")
   }
+}
+
+// ## A project's private rows
+
+// Oldest first, so forecast number 1 is at position 0.
+pub fn OpenProject.forecasts(self, db: State) -> List<Forecast> {
+  db.forecasts.all().under(@id).values().map(stored => @look_inside(stored))
+}
+
+pub fn OpenProject.forecast(self, db: State, number: Int) -> Forecast? {
+  @look_inside(try db.forecasts.get((@id, number)))
+}
+
+fn OpenProject.look_inside<T: Copy + Owned>(self, stored: Private<T>) -> T {
+  stored.read(@reader) else panic("a row belongs to the project that it's saved under")
 }

@@ -2,8 +2,11 @@ import server/access_test { Customer }
 import server/scenarios { anonymous }
 import server/two_worlds
 import ./account { joined, signed_in }
+import ./forecasts { forecast }
 import ./main { play }
 import ./people { invited }
+import ./projects { Details, started }
+import ./history
 
 // This fails if a user can see or change what's another's, or use what's only for executives. It
 // finds each export by itself.
@@ -30,6 +33,19 @@ test "only executives can tell what someone's email address is" with scenarios {
   })
 }
 
+test "a lead can't tell that another has a project, or what it has promised" with scenarios {
+  set_time_limit(5m)
+  two_worlds.run(play, worlds => {
+    (ann, bo) = (joined("ann"), joined("bo"))
+    forecast(bo, started(bo, "Beacon"), "2027-06-01")
+    _ = worlds.secretly(owner: ann, outsiders: [bo, anonymous()], () => {
+      atlas = started(ann, "Atlas")
+      forecast(ann, atlas, "2027-04-30", "The vendor is late.")
+      ann.post_call(Server.history.of(atlas))
+    })
+  })
+}
+
 // List what a lower role may use after `except`, so that a route that's added later is refused too.
 const only_for_admins = """
   /_calls/people/* except /_calls/people/list /_calls/people/invite /_calls/people/withdraw
@@ -39,12 +55,14 @@ const only_for_admins = """
 // This is called for each of two users, on one server. If the test can't make an export work, it
 // prints a line to add here, and a release waits for that.
 fn set_up_users(name: Str) -> Customer {
-  (user, signed_out, admin) = (joined(name), joined("old-{name}"), signed_in("admin"))
+  ((lead, lead_id), signed_out, admin) = (invited(name), joined("old-{name}"), signed_in("admin"))
   expect signed_out.post("/_calls/sign_out", "").status() == 204
   ((clerk, _), (leaver, leaver_id)) =
     (invited("clerk-{name}", :executive), invited("left-{name}", :executive))
+  project_id = lead.send(Server.projects.start(Details { name: "{name}'s project" }, lead_id))
+  forecast(lead, project_id, "2027-04-30", "{name}'s first guess")
   Customer {
-    people: [user],
+    people: [lead],
     staff: [copy admin, copy clerk],  // They may see every user's data.
     staff_only: ["/_calls/people/*"],
     refused: [(signed_out, "/_calls/account/my_name"), (clerk, only_for_admins)],

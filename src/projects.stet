@@ -1,19 +1,34 @@
 // Starting projects, and listing them.
 import server/backend { Tx, User }
-import ./access
+import ../share/pace { Pace, Promise }
+import ./access { OpenProject }
 import ./account
 import ./state { Description, Project, ProjectName, State }
 
 pub data Details { name: ProjectName, description: Description = "" }
 
-pub data Summary { key id: Text, details: Details, lead: Text }
+// `promises` is oldest first, and `pace` is none until there's one.
+pub data Summary {
+  key id: Text,
+  details: Details,
+  lead: Text,
+  promises: List<Promise>,
+  pace: Pace?,
+}
+
+pub fn summarize(db: State, project: OpenProject) -> Summary {
+  promises = project.forecasts(db).map(it => Promise { made_on: it.made_on, finish: it.finish })
+  Summary {
+    id: project.id,
+    details: Details { name: project.row.name, description: project.row.description },
+    lead: account.name_of(db, project.row.lead_id),
+    pace: Pace.over(promises),
+    promises,
+  }
+}
 
 export query list(user: User, db: State) -> List<Summary> {
-  access.projects(db, user).map(((id, project)) => Summary {
-    id,
-    details: Details { name: project.name, description: project.description },
-    lead: account.name_of(db, project.lead_id),
-  })
+  access.projects(db, access.reading(user)).map(project => summarize(db, project))
 }
 
 // Returns the new project's id. Without a `lead_id`, the caller leads it.

@@ -1,12 +1,56 @@
 // The longer tests that `State.rules` makes of every change. They're written apart from the checks
 // in access.stet and the mutations, so that a slip in one place is caught by the other.
+import server/private_rows { Private }
 import server/saved_state { Tx }
 import ./roles
-import ./state { State }
+import ./state { Forecast, State }
 
 // Anyone may start a project of their own.
 pub fn leads_are_chosen_by_executives(before: State, after: State, tx: Tx) -> Bool {
   roles.is_executive(tx.role) or after.projects.all_changes(before.projects, (_, was, now) => {
     now?.lead_id == (was?.lead_id else tx.user_id)
   })
+}
+
+pub fn forecasts_are_by_leads(before: State, after: State, tx: Tx) -> Bool {
+  after.forecasts.all_changes(before.forecasts, ((project_id, _), _, row) => {
+    inside(row, project_id)?.author_id == tx.user_id
+      and before.projects.get(project_id)?.lead_id == tx.user_id
+  })
+}
+
+// A forecast has the time of its change, and goes after the others in both number and day.
+pub fn forecasts_are_not_backdated(before: State, after: State, tx: Tx) -> Bool {
+  after.forecasts.all_changes(before.forecasts, ((project_id, number), _, row) => {
+    forecast = inside(row, project_id) else return false
+    count = before.forecasts.count_under(project_id)
+    is_in_order = match forecast_at(before, project_id, count) {
+      some(previous) => previous.made_on <= forecast.made_on
+      none => true
+    }
+
+    forecast.made_at == tx.now
+      and forecast.made_on == before.today(tx.now)
+      and number == count + 1
+      and is_in_order
+  })
+}
+
+pub fn changes_are_explained(before: State, after: State) -> Bool {
+  after.forecasts.all_changes(before.forecasts, ((project_id, _), _, row) => {
+    forecast = inside(row, project_id) else return false
+    count = before.forecasts.count_under(project_id)
+    previous = forecast_at(before, project_id, count) else return true
+    forecast.finish == previous.finish or not forecast.reason.is_blank()
+  })
+}
+
+fn forecast_at(db: State, project_id: Str, number: Int) -> Forecast? {
+  inside(db.forecasts.get((project_id, number)), project_id)
+}
+
+// This is none for a row that has been removed, or that belongs to another project.
+fn inside<T: Copy + Owned>(row: Private<T>?, project_id: Str) -> T? {
+  stored = try row
+  copy try stored.read(private_rows.read_as(project_id))
 }

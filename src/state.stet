@@ -1,6 +1,8 @@
 // What the server saves. Rows are held in memory, and each change is synced to a log on disk before
 // the reply is sent.
+import time { Date }
 import server/members
+import server/private_rows { Private }
 import server/saved_state
 import server/store
 import ./roles { Role }
@@ -15,15 +17,28 @@ pub type ProjectName = Text
 
 pub type Description = Text where it.char_count() <= 200, "Keep this to 200 characters."
 
+pub type Reason = Text where it.char_count() <= 300, "Keep the reason to 300 characters."
+
 pub data Project { name: ProjectName, description: Description, lead_id: Text }
 
+// `made_on` is the day that `made_at` fell on.
+pub data Forecast { finish: Date, reason: Reason, author_id: Text, made_at: Moment, made_on: Date }
+  where made_on <= finish
+
+// A project's id, and the forecast's number in that project, which counts from 1.
+pub type ForecastKey = (Text, Int)
+
+// The owner of a private row is its project, so whoever may see that may read the row.
 pub type State {
   // By user id. Show these to others, and not email addresses.
   pub names: store.Table<Text, UserName> = store.Table(),
   pub projects: store.Table<Text, Project> = store.Table(),  // by id
+  pub forecasts: store.Table<ForecastKey, Private<Forecast>> = store.Table(),
 }
 
 pub State is store.Tables
+
+pub fn State.today(self, now: Moment) -> Date { time.date(now) }
 
 pub const database = saved_state.Database<State>.new()
 
@@ -45,7 +60,7 @@ pub State is saved_state.Stored {
   // nothing is saved. Each `proved require` has `stet prove` show that no change can break it.
   fn rules(before: State, after: State, edit tx: saved_state.Tx) {
     // A new table won't compile until it's listed here.
-    State { names, projects } = after
+    State { names, projects, forecasts } = after
 
     only_own_name = names.all_changes(before.names, (member_id, _, _) => member_id == tx.user_id)
     tx.guard_rule(
@@ -64,5 +79,29 @@ pub State is saved_state.Stored {
       rules.leads_are_chosen_by_executives(before, after, tx),
     )
     proved require kept_leads
+
+    kept_forecasts = tx.keeps_rule(
+      "nobody can rewrite or remove a forecast",
+      forecasts.all_old_rows(before.forecasts, _ => false),
+    )
+    proved require kept_forecasts
+
+    kept_authors = tx.keeps_rule(
+      "only a project's lead can add its forecasts",
+      rules.forecasts_are_by_leads(before, after, tx),
+    )
+    proved require kept_authors
+
+    kept_dates = tx.keeps_rule(
+      "nobody can backdate a forecast",
+      rules.forecasts_are_not_backdated(before, after, tx),
+    )
+    proved require kept_dates
+
+    kept_reasons = tx.keeps_rule(
+      "a forecast that changes the date says why",
+      rules.changes_are_explained(before, after),
+    )
+    proved require kept_reasons
   }
 }

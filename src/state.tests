@@ -1,20 +1,33 @@
 // These tests break each rule in `State.rules` on purpose. The mutations never do, so nothing else
 // would notice if a rule were weakened or removed.
 
-// Ann leads Atlas, Bo is another lead, and Eve is an executive.
+// It's day 14. Ann leads Atlas, and on day 7 she promised day 100. Bo is another lead, and Eve is
+// an executive.
 fn sample_state() -> State {
   var sample = State {}
   sample.projects.insert("atlas", led_by("ann"))
+  put_forecast(edit sample, 1, forecast_by("ann", made_on: 7))
   sample
+}
+
+fn day(number: Int) -> Date { Date.from_day_number(number) }
+
+fn forecast_by(author_id: Str, made_on: Int = 14, finish: Int = 100) -> Forecast {
+  made_at = day(made_on).start_of_day()
+  Forecast { finish: day(finish), reason: "", author_id, made_at, made_on: day(made_on) }
+}
+
+fn put_forecast(edit db: State, number: Int, forecast: Forecast) {
+  db.forecasts.put(("atlas", number), Private("atlas", forecast))
 }
 
 fn led_by(lead_id: Str) -> Project { Project { name: "Atlas", description: "", lead_id } }
 
 // Returns the name of the rule that this edit breaks, or "" if it's allowed.
-fn broken_rule(user_id: Str, make_edit: fn(edit State)) -> Text {
+fn broken_rule(user_id: Str, today: Int = 14, make_edit: fn(edit State)) -> Text {
   before = sample_state()
   role: Role = if user_id == "eve" { :executive } else { :lead }
-  var after = copy before, tx = saved_state.fake_tx(user_id, Moment.epoch(), role.rank())
+  var after = copy before, tx = saved_state.fake_tx(user_id, day(today).start_of_day(), role.rank())
   make_edit(edit after)
   saved_state.run_rules(before, after, edit tx)
   if tx.broken_rule is some(rule) { "{rule.text()}" } else { "" }
@@ -36,4 +49,44 @@ test "only an executive chooses someone else to lead a project" {
   expect broken_rule("eve", db => db.projects.put(each("new", "atlas"), led_by("bo"))) == ""
   expect broken_rule("ann", db => db.projects.put(each("new", "atlas"), led_by("bo"))) == rule
   expect broken_rule("bo", db => db.projects.put("atlas", led_by("bo"))) == rule
+}
+
+test "nobody can rewrite or remove a forecast" {
+  rule = "nobody can rewrite or remove a forecast"
+  user_id = each("ann", "eve")
+  expect broken_rule(user_id, db => put_forecast(edit db, 1, forecast_by(user_id))) == rule
+  expect broken_rule(user_id, db => db.forecasts.remove(("atlas", 1))) == rule
+}
+
+test "only a project's lead can add its forecasts" {
+  rule = "only a project's lead can add its forecasts"
+  other = each("bo", "eve")
+  expect broken_rule("ann", db => put_forecast(edit db, 2, forecast_by("ann"))) == ""
+  expect broken_rule(other, db => put_forecast(edit db, 2, forecast_by(each(other, "ann")))) == rule
+  expect broken_rule("ann", db => put_forecast(edit db, 2, forecast_by(other))) == rule
+}
+
+test "a forecast can't be given to another project's readers" {
+  misfiled = Private("beacon", forecast_by("ann"))
+  expect broken_rule("ann", db => db.forecasts.put(("atlas", 2), misfiled)) != ""
+}
+
+test "nobody can backdate a forecast" {
+  rule = "nobody can backdate a forecast"
+  honest = forecast_by("ann")
+  early_day = Forecast { ..honest, made_on: day(13) }
+  early_time = Forecast { ..honest, made_at: honest.made_at - 1s }
+  expect broken_rule("ann", db => put_forecast(edit db, 2, each(early_day, early_time))) == rule
+  expect broken_rule("ann", db => put_forecast(edit db, each(0, 3), honest)) == rule
+
+  // Not even by setting the server's clock back.
+  expect broken_rule("ann", 6, db => put_forecast(edit db, 2, forecast_by("ann", 6))) == rule
+}
+
+test "a forecast that changes the date says why" {
+  silent = forecast_by("ann", finish: each(99, 101))
+  expect broken_rule("ann", db => put_forecast(edit db, 2, Forecast { ..silent, reason: "Flu" }))
+    == ""
+  expect broken_rule("ann", db => put_forecast(edit db, 2, Forecast { ..silent, reason: " " }))
+    == "a forecast that changes the date says why"
 }

@@ -1,0 +1,57 @@
+// Adding a forecast. There's no mutation that edits or removes one, and none takes the day that it
+// was made on.
+import calls { Seen }
+import time { Date }
+import server/backend { Tx }
+import server/private_rows { Private }
+import ./access
+import ./state { Forecast, Reason, State }
+
+// A forecast can't be taken back, so this catches a slip in typing the year.
+const max_years_ahead = 10
+
+// `seen_count` is how many forecasts the lead was shown. Their reason explains a change from the
+// last of those, so it would be misleading after any other.
+export mutation add(
+  edit db: State,
+  edit tx: Tx,
+  project_id: Text,
+  seen_count: Seen<Int>,
+  finish: Date,
+  reason: Reason,
+) {
+  project = access.project_to(:forecast, db, tx, project_id)
+  count = db.forecasts.count_under(project_id)
+  seen_count.check_unchanged(count)
+
+  today = db.today(tx.now)
+  check_finish(finish, today)
+  forecast = Forecast { finish, reason, author_id: tx.user_id, made_at: tx.now, made_on: today }
+  if project.forecast(db, count) is some(previous) { check_follows(forecast, previous) }
+  db.forecasts.insert((project_id, count + 1), Private(project_id, forecast))
+}
+
+fn check_finish(finish: Date, today: Date) {
+  if finish < today {
+    fail calls.invalid("That day has already passed. Choose today or later.", field: "finish")
+  }
+
+  if today.months_until(finish) >= 12 * max_years_ahead {
+    fail calls.invalid(
+      "That's {max_years_ahead} years away or more. Check the year.",
+      field: "finish",
+    )
+  }
+}
+
+fn check_follows(forecast: Forecast, previous: Forecast) {
+  if forecast.made_on < previous.made_on {
+    fail calls.invalid(
+      "The server's date is before that of the last forecast, so this one would be backdated. Ask an admin to check the server's clock."
+    )
+  }
+
+  if forecast.finish != previous.finish and forecast.reason.is_blank() {
+    fail calls.invalid("The date has moved, so say why in a sentence.", field: "reason")
+  }
+}

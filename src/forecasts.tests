@@ -1,0 +1,124 @@
+// Scenes start on Monday, March 1, 2027.
+import calls { ExportCall }
+import tasks
+import server/scenarios { TestClient, anonymous, kill, start, wait }
+import ./account { joined, signed_in }
+import ./history { Entry }
+import ./main { play }
+import ./people { invited }
+import ./projects { started }
+
+with scenarios
+
+pub const week = 168h
+
+pub fn date(text: Str) -> Date { Date.parse(text) else panic("not a date") }
+
+pub fn entries_of(person: TestClient, id: Str) -> List<Entry> {
+  person.send(Server.history.of(id)).entries
+}
+
+// Adds a forecast from an up-to-date screen.
+pub fn forecast(lead: TestClient, id: Str, finish: Str, reason: Str = "Things changed.") {
+  lead.send(adding(id, entries_of(lead, id).size, finish, reason))
+}
+
+pub fn adding(id: Str, seen_count: Int, finish: Str, reason: Str = "Why.") -> ExportCall<()> {
+  Server.forecasts.add(id, Seen.of(seen_count), date(finish), reason)
+}
+
+test "each forecast is dated by the server, and the pace is worked out from them" {
+  play(() => {
+    ann = joined("ann")
+    atlas = started(ann, "Atlas")
+    forecast(ann, atlas, "2027-04-30", "")
+    wait(week)
+    forecast(ann, atlas, "2027-05-10", "The vendor is late.")
+    wait(week)
+    forecast(ann, atlas, "2027-05-07", "We dropped exports.")
+
+    shown = signed_in("admin").send(Server.history.of(atlas))
+    expect shown.entries.map(it => "{it.made_on}") == ["2027-03-01", "2027-03-08", "2027-03-15"]
+    expect shown.entries.map(it => it.days_moved) == [none, some(10), some(-3)]
+
+    // It has lost 7 days in 14, so the 53 that are left take 106.
+    expect shown.project.pace?.outlook == some(:finishing(date("2027-06-29")))
+  })
+}
+
+test "going quiet doesn't improve the pace" {
+  play(() => {
+    ann = joined("ann")
+    atlas = started(ann, "Atlas")
+    forecast(ann, atlas, "2027-04-30")
+    wait(week)
+    forecast(ann, atlas, "2027-05-07")
+    wait(week * 3)
+    expect ann.send(Server.history.of(atlas)).project.pace?.outlook == some(:no_closer)
+  })
+}
+
+test "nobody but the lead can add a forecast, and another lead can't tell the project is there" {
+  play(() => {
+    (ann, bo, (eve, _)) = (joined("ann"), joined("bo"), invited("eve", :executive))
+    atlas = started(ann, "Atlas")
+    call = adding(atlas, 0, "2027-04-30")
+    for executive in [eve, signed_in("admin")] {
+      expect executive.send(call) fails e
+        and e.message == "Only this project's lead can add its forecasts."
+      expect not executive.send(Server.history.of(atlas)).allowed.has(:forecast)
+    }
+
+    expect bo.send(call) fails e and e.kind is :not_found
+    expect bo.send(Server.history.of(atlas)) fails e and e.kind is :not_found
+    expect anonymous().send(call) fails e and e.kind is :signed_out
+    expect entries_of(ann, atlas).is_empty()
+  })
+}
+
+test "a finish can be today, but not yesterday or ten years away" {
+  play(() => {
+    ann = joined("ann")
+    atlas = started(ann, "Atlas")
+    expect forecast(ann, atlas, "2027-02-28") fails e and e.message.contains("already passed")
+    expect forecast(ann, atlas, "2037-03-01") fails e and e.message.contains("Check the year")
+    forecast(ann, atlas, "2027-03-01")
+    forecast(ann, atlas, "2037-02-28")
+  })
+}
+
+test "only a date that has moved needs a reason" {
+  play(() => {
+    ann = joined("ann")
+    atlas = started(ann, "Atlas")
+    forecast(ann, atlas, "2027-04-30", "")
+    forecast(ann, atlas, "2027-04-30", "")
+    expect forecast(ann, atlas, each("2027-04-29", "2027-05-01"), " ") fails e
+      and e.message == "The date has moved, so say why in a sentence."
+  })
+}
+
+test "of three forecasts that are sent at once from the same screen, one is saved" {
+  play(() => {
+    ann = joined("ann")
+    atlas = started(ann, "Atlas")
+    simulate(only: [], () => {
+      replies = tasks.map_index(3, i => ann.post_call(adding(atlas, 0, "2027-05-1{i}")))
+      expect replies.count(reply => reply.status() == 200) == 1
+      expect entries_of(ann, atlas).size == 1
+    })
+  })
+}
+
+test "a forecast is saved once, even if the server crashes or its disk fails" {
+  play(() => {
+    ann = joined("ann")
+    atlas = started(ann, "Atlas")
+    same_call = ann.with_header("idempotency-key", "first-forecast")
+    _ = simulate(() => same_call.post_call(adding(atlas, 0, "2027-04-30")))
+    same_call.send(adding(atlas, 0, "2027-04-30"))
+    kill()
+    start([])
+    expect entries_of(ann, atlas).map(it => it.finish) == [date("2027-04-30")]
+  })
+}
