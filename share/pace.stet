@@ -75,6 +75,13 @@ pub fn Pace.over(promises: [Promise]) -> Pace? {
   Pace.between(try promises.first(), try promises.last())
 }
 
+// Where to measure the recent pace from: the last promise that's four weeks or more before the
+// latest. It's none if that would be the same as the whole pace.
+pub fn recent_start(promises: [Promise]) -> Promise? {
+  latest = try promises.last()
+  copy try promises[1..].last_where(it => days_between(it.made_on, latest.made_on) >= 28)
+}
+
 pub fn Pace.projected_finish(self) -> Date? {
   if @outlook is :finishing(day) { day } else { none }
 }

@@ -58,3 +58,10 @@ test "the projection matches letting the days go by one at a time" (passed: u8, 
 
   expect pace_after(made_on, finish).outlook == :finishing(day(today))
 }
+
+test "the recent pace starts four weeks back, once there's more history than that" {
+  promises = [0, 7, 14, 35, 42].map(made_on => Promise { made_on: day(made_on), finish: day(100) })
+  expect recent_start(promises)?.made_on == day(14)
+  expect recent_start(promises[..4])?.made_on == day(7)
+  expect recent_start(promises[..each(0, 1, 3)]) is none
+}

@@ -5,6 +5,14 @@
 
 :root { --font-heading: Charter, "Bitstream Charter", "Iowan Old Style", Georgia, serif }
 
+/* A tone sets --tone, which a figure or a chart inside it is drawn in. */
+.tone-neutral { --tone: var(--muted-foreground); --tone-mark: var(--input) }
+.tone-success { --tone: var(--success); --tone-mark: var(--success-mark) }
+.tone-warning { --tone: var(--warning); --tone-mark: var(--warning-mark) }
+.tone-danger { --tone: var(--destructive); --tone-mark: var(--destructive) }
+.figure { color: var(--tone, inherit) }
+
+.preview { padding: .75rem 1rem; border-radius: var(--radius); background: var(--muted) }
 .short-form { max-width: 28rem }
 
 .doorway {

@@ -1,4 +1,5 @@
 // All that one project's screen shows.
+import fields
 import time { Date, days_between }
 import server/backend { Now, User }
 import ./access { Action, OpenProject }
@@ -15,6 +16,8 @@ pub data Entry {
   reason: Text,
   author: Text,
 }
+
+pub Entry is fields.Fields
 
 // `entries` is oldest first.
 pub data History { project: Summary, entries: List<Entry>, allowed: List<Action>, today: Date }

@@ -49,7 +49,7 @@ test "an executive starts a project on the page, and chooses its lead" with test
     tab.type("Name", "Atlas")
     tab.type("Lead", ann_id)
     tab.click("Start project")
-    expect tab.texts(css("h3")) == ["Atlas"]
+    expect tab.texts(css("h1")) == ["Atlas"] and tab.is_visible("Led by ann")
     expect names_seen_by(ann) == ["Atlas"]
   })
 }

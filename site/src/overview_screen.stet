@@ -22,7 +22,9 @@ view OverviewScreen() at "/" in Shell {
       <p>"Start one, and each week's forecast will be drawn here."</p>
     </div>
   }
-  for project in @all { <h3>{project.details.name}</h3> }
+  for project in @all {
+    <h3><a href="/projects/{project.id}">{project.details.name}</a></h3>
+  }
   if @is_starting {
     <NewProjectDialog may_choose_lead={@role is not :lead} on.close={@is_starting = false}/>
   }

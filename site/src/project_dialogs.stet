@@ -1,4 +1,5 @@
 // The dialog that starts a project.
+import router
 import widgets/dialog
 import ../../src/people
 import ../../src/projects
@@ -9,8 +10,8 @@ pub view NewProjectDialog(may_choose_lead: Bool, on.close) {
     <h2>"Start a project"</h2>
     <form
       on.submit={
-        _ = await Server.projects.start(form)
-        on.close()
+        id = await Server.projects.start(form)
+        router.push("/projects/{id}")
       }
     >
       <Field label="Name" name="name" required autofocus autocomplete="off"/>

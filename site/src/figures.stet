@@ -1,0 +1,49 @@
+// The four figures at the top of a project's screen.
+import locale
+import ../../share/pace { Pace, Promise, recent_start }
+import ../../src/projects { Summary }
+import ./wording
+
+pub view Figures(project: Summary) {
+  first = project.promises.first() else return
+  latest = project.promises.last() else return
+  pace = project.pace else return
+
+  <dl class="stats">
+    <Figure label="First promised" value={locale.date(first.finish)}>
+      "on {locale.date(first.made_on)}"
+    </Figure>
+    <Figure label="Promised now" value={locale.date(latest.finish)}>
+      {wording.movement(pace.days_moved)}
+    </Figure>
+    <Figure label="Slip per week" value={wording.weekly_slip(pace)}>
+      if recent_start(project.promises) is some(since) {
+        recent = wording.weekly_slip(Pace.between(since, latest))
+        "{recent} since {locale.date(since.made_on, :month_and_day)}"
+      } else {
+        "over {wording.days(pace.days_passed)}"
+      }
+    </Figure>
+    <Figure
+      label="Finish at this pace"
+      value={wording.projection(pace)}
+      class="tone-{wording.standing(project).tone}"
+    >
+      match pace.outlook {
+        :finishing(day) => "{wording.gap(latest.finish, day)}"
+        :no_closer => "No projected finish"
+        :too_early => "Needs a forecast on another day"
+        :beyond_calendar => "Barely getting closer"
+      }
+    </Figure>
+  </dl>
+}
+
+// `children` is a note under the figure.
+pub view Figure(label: Str, value: Str, children: view(), ...div) {
+  <div ...>
+    <dt>{label}</dt>
+    <dd class="figure">{value}</dd>
+    <dd>children()</dd>
+  </div>
+}

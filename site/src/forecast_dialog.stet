@@ -1,0 +1,60 @@
+// The lead's weekly form. A forecast can't be taken back, so it shows what the date would do first.
+import calls
+import locale
+import time { Date, days_between }
+import widgets/dialog
+import widgets/toasts
+import ../../share/pace { Pace, Promise }
+import ../../src/forecasts
+import ../../src/projects { Summary }
+import ./wording
+
+pub view ForecastDialog(project: Summary, today: Date, on.close) {
+  live last_finish = project.promises.last()?.finish
+  live decision = calls.deciding_on(Int(project.promises.size))
+  var finish: Date? = @last_finish
+  live has_moved = @last_finish is not none and @finish != @last_finish
+
+  <dialog.Dialog aria-label="Add a forecast" class="forecast-dialog" on.close={on.close()}>
+    <h2>"Forecast for {locale.date(today)}"</h2>
+    <form
+      on.submit={
+        await Server.forecasts.add(project.id, @decision.seen, form)
+        toasts.show("Your forecast is on the record.", kind: :success)
+        on.close()
+      }
+    >
+      <div>
+        <label>
+          "Expected finish"
+          <input name="finish" type="date" value={edit @finish} required autofocus/>
+        </label>
+      </div>
+      <div>
+        <label>
+          if @has_moved { "Why has it moved?" } else { "Note (optional)" }
+          <textarea name="reason" rows="2" maxlength="300"></textarea>
+        </label>
+      </div>
+      if @finish is some(day) and day >= today {
+        <Preview promises={project.promises} next={Promise { made_on: today, finish: day }}/>
+      }
+      <small class="muted">"Once it's recorded, nobody can edit or remove a forecast."</small>
+      <footer>
+        <button type="button" on.click={on.close()}>"Cancel"</button>
+        <button class="primary">"Record forecast"</button>
+      </footer>
+    </form>
+  </dialog.Dialog>
+}
+
+view Preview(promises: List<Promise>, next: Promise) {
+  first = promises.first() else return
+  last = promises.last() else return
+  change = wording.movement(days_between(last.finish, next.finish))
+
+  <div class="preview" role="status">
+    <strong>"{change} (last time you said {locale.date(last.finish)})"</strong>
+    <p>{wording.verdict(Pace.between(first, next), next.finish)}</p>
+  </div>
+}

@@ -1,0 +1,45 @@
+// A project's forecasts as a table, which is also the chart's text alternative.
+import locale
+import extra/data_table
+import ../../src/history { Entry }
+import ./wording
+
+const columns: List<data_table.Column> = [
+  data_table.column("number", "No.", width: 72, cell_class: "wide-only"),
+  data_table.column("made_on", "Made on"),
+  data_table.column("finish", "Promised finish"),
+  data_table.column("days_moved", "Change"),
+  data_table.column("reason", "Reason", sortable: false, cell_class: "wrap"),
+  data_table.column("author", "By"),
+]
+
+pub view ForecastLog(entries: List<Entry>) {
+  live table =
+    data_table.table(entries, entry => "{entry.number}", columns, default_sort: "-number")
+
+  <section class="log">
+    <h2>"Every forecast"</h2>
+    <data_table.Table table={@table} label="Forecasts">
+      view cell(entry, field) {
+        match field {
+          "made_on" => "{locale.date(entry.made_on)}"
+          "finish" => "{locale.date(entry.finish)}"
+          "days_moved" => <Change days_moved={entry.days_moved}/>
+          else => "{@table.cell_text(entry, field)}"
+        }
+      }
+    </data_table.Table>
+    if @table.page_count > 1 { <data_table.Footer table={@table}/> }
+  </section>
+}
+
+pub view Change(days_moved: Int?) {
+  match days_moved {
+    none => <span class="muted">"First forecast"</span>
+    some(moved) => <span
+      class={if moved > 0 { "warning" } else if moved < 0 { "success" } else { "muted" }}
+    >
+      {wording.movement(moved)}
+    </span>
+  }
+}

@@ -1,0 +1,74 @@
+// The words for a project's pace, which every screen uses so that they agree.
+import locale
+import time { Date, days_between }
+import ../../share/pace { Pace }
+import ../../src/projects { Summary }
+
+// These are in order of how much they should worry an executive.
+pub table Standing | label: Str          | tone: Literal {
+  no_closer        | "Getting no closer" | "danger"
+  slipping         | "Slipping"          | "warning"
+  no_forecast      | "No forecast yet"   | "neutral"
+  too_early        | "Too early to tell" | "neutral"
+  holding          | "Holding"           | "success"
+  gaining          | "Gaining"           | "success"
+}
+
+pub fn standing(project: Summary) -> Standing {
+  pace = project.pace else return :no_forecast
+  match pace.outlook {
+    :no_closer => :no_closer
+    :too_early => :too_early
+    _ if pace.days_moved > 0 => :slipping
+    _ if pace.days_moved < 0 => :gaining
+    else => :holding
+  }
+}
+
+pub view StandingBadge(standing: Standing) {
+  <span class="badge {standing.tone}">{standing.label}</span>
+}
+
+pub fn days(count: Int) -> Text { count.with_noun("day", "days") }
+
+// As in "3 days later".
+pub fn movement(days_moved: Int) -> Text {
+  if days_moved == 0 { return "No change" }
+  "{days(days_moved.abs())} {if days_moved > 0 { "later" } else { "earlier" }}"
+}
+
+// As in "+3.5 days", which is for each week.
+pub fn weekly_slip(pace: Pace) -> Text {
+  tenths = pace.tenths_per_week() else return "Not known"
+  sign = if tenths > 0 { "+" } else if tenths < 0 { "−" } else { "" }
+  "{sign}{locale.number(F64(tenths.abs()) / 10.0, decimals: 1)} days"
+}
+
+pub fn projection(pace: Pace) -> Text {
+  match pace.outlook {
+    :too_early => "Too early to tell"
+    :finishing(day) => locale.date(day)
+    :beyond_calendar => "After the year 9999"
+    :no_closer => "Getting no closer"
+  }
+}
+
+// A sentence or two on where the pace leads, for a project that now promises `promised`.
+pub fn verdict(pace: Pace, promised: Date) -> Text {
+  record: Text = "The date has moved {movement(pace.days_moved)} in {days(pace.days_passed)}."
+  match pace.outlook {
+    :too_early => "There will be a pace once forecasts have been made on two different days."
+    :no_closer => "{record} The project is getting no closer, so there's no finish to project."
+    :beyond_calendar => "{record} At this pace it would finish after the year 9999."
+    :finishing(_) if pace.days_moved == 0 =>
+      "After {days(pace.days_passed)} the date is where it began, so the pace agrees with it."
+    :finishing(day) =>
+      "{record} At this pace it would finish on {locale.date(day)}, {gap(promised, day)}."
+  }
+}
+
+// As in "12 days later than promised".
+pub fn gap(promised: Date, projected: Date) -> Text {
+  days_late = days_between(promised, projected)
+  if days_late == 0 { "as promised" } else { "{movement(days_late)} than promised" }
+}

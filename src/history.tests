@@ -1,0 +1,148 @@
+// A project's screen, read back against figures that were worked out by hand.
+import test_tabs { BrowserTab, css }
+import server/scenarios { TestClient, wait }
+import ./account { joined, signed_in }
+import ./forecasts { entries_of, forecast, week }
+import ./main { play }
+import ./projects { started }
+
+with scenarios, test_tabs
+
+// Starts a project, and gives it these dates a week apart. The second has the reason "Reason 2.".
+pub fn promised_weekly(lead: TestClient, name: Str, finishes: [Str]) -> Text {
+  id = started(lead, name)
+  for i, finish in finishes {
+    if i > 0 { wait(week) }
+    forecast(lead, id, finish, "Reason {i + 1}.")
+  }
+
+  id
+}
+
+pub fn figures(tab: BrowserTab) -> List<Text> { tab.texts(css(".stats dd")) }
+
+test "a slipping project shows its pace, its projected finish and every forecast" {
+  play(() => {
+    atlas = promised_weekly(joined("ann"), "Atlas", ["2027-04-30", "2027-05-10", "2027-05-07"])
+    tab = signed_in("admin").open_tab("/projects/{atlas}")
+    expect tab.is_visible("Slipping") and not tab.is_visible("Add forecast")
+    expect figures(tab) == [
+      "Apr 30, 2027", "on Mar 1, 2027",
+      "May 7, 2027", "7 days later",
+      "+3.5 days", "over 14 days",
+      "Jun 29, 2027", "53 days later than promised",
+    ]
+
+    expect tab.texts(css(".log tbody td")) == [
+      "3", "Mar 15, 2027", "May 7, 2027", "3 days earlier", "Reason 3.", "ann",
+      "2", "Mar 8, 2027", "May 10, 2027", "10 days later", "Reason 2.", "ann",
+      "1", "Mar 1, 2027", "Apr 30, 2027", "First forecast", "Reason 1.", "ann",
+    ]
+  })
+}
+
+test "a project that moves a week each week is getting no closer, and has no projected finish" {
+  play(() => {
+    ann = joined("ann")
+    tab = ann.open_tab("/projects/{promised_weekly(ann, "Atlas", ["2027-04-30", "2027-05-07"])}")
+    expect tab.texts(css("hgroup .badge")) == ["Getting no closer"]
+    expect figures(tab)[4..]
+      == ["+7.0 days", "over 7 days", "Getting no closer", "No projected finish"]
+  })
+}
+
+test "a date that holds or comes forward isn't called slipping" {
+  play(() => {
+    ann = joined("ann")
+    tab = ann.open_tab("/projects/{promised_weekly(ann, "Atlas", ["2027-04-30", "2027-04-30"])}")
+    expect tab.texts(css("hgroup .badge")) == ["Holding"]
+    expect figures(tab)[4..] == ["0.0 days", "over 7 days", "Apr 30, 2027", "as promised"]
+    tab.close()
+
+    // It gains a day each day, so the 40 that are left take 20.
+    other = ann.open_tab("/projects/{promised_weekly(ann, "Beacon", ["2027-05-01", "2027-04-24"])}")
+    expect other.texts(css("hgroup .badge")) == ["Gaining"]
+    expect figures(other)[4..]
+      == ["−7.0 days", "over 7 days", "Apr 4, 2027", "20 days earlier than promised"]
+  })
+}
+
+test "a project that has steadied shows its recent pace beside the whole one" {
+  play(() => {
+    ann = joined("ann")
+    atlas = promised_weekly(ann, "Atlas", ["2027-06-01", "2027-06-09"])
+    wait(week * 2)
+    ann_later = signed_in("ann")
+    wait(week * 2)
+    forecast(ann_later, atlas, "2027-06-11")
+    expect figures(ann_later.open_tab("/projects/{atlas}"))[4..6]
+      == ["+2.0 days", "+0.5 days since Mar 8"]
+  })
+}
+
+test "a lead records their first forecast" {
+  play(() => {
+    ann = joined("ann")
+    tab = ann.open_tab("/projects/{started(ann, "Atlas")}")
+    expect tab.is_visible("No forecasts yet")
+    tab.click("Add forecast")
+    tab.type("Expected finish", "2027-02-28")
+    tab.click("Record forecast")
+    expect tab.is_visible("That day has already passed. Choose today or later.")
+    tab.type("Expected finish", "2027-04-30")
+    tab.click("Record forecast")
+    expect tab.texts(css("hgroup .badge")) == ["Too early to tell"]
+    expect figures(tab)[2..5] == ["Apr 30, 2027", "No change", "Not known"]
+    expect not tab.is_visible("Record forecast")
+  })
+}
+
+test "the form shows what a new date would do, and asks why it has moved" {
+  play(() => {
+    ann = joined("ann")
+    atlas = promised_weekly(ann, "Atlas", ["2027-04-30", "2027-05-10"])
+    wait(week)
+    tab = ann.open_tab("/projects/{atlas}?forecasting=true")
+    expect tab.value("Expected finish") == "2027-05-10" and tab.is_visible("Note (optional)")
+    tab.type("Expected finish", "2027-05-07")
+    expect tab.texts(css(".preview > *")) == [
+      "3 days earlier (last time you said May 10, 2027)",
+      "The date has moved 7 days later in 14 days. At this pace it would finish on Jun 29, 2027, 53 days later than promised.",
+    ]
+
+    tab.click("Record forecast")
+    expect tab.is_visible("The date has moved, so say why in a sentence.")
+    tab.type("Why has it moved?", "We dropped exports.")
+    tab.click("Record forecast")
+    expect entries_of(ann, atlas)[2].reason == "We dropped exports."
+  })
+}
+
+test "a forecast is recorded once, whatever the network does" {
+  play(() => {
+    ann = joined("ann")
+    atlas = promised_weekly(ann, "Atlas", ["2027-04-30"])
+    tab = ann.open_tab("/projects/{atlas}?forecasting=true")
+    tab.set_network(each(:lost_request(1), :lost_reply(1), :repeat(5s)))
+    tab.click("Record forecast")
+    wait(45s)
+    expect entries_of(ann, atlas).size == 2 and not tab.is_visible("Record forecast")
+  })
+}
+
+test "a form that was opened before another forecast stops once, and keeps what was typed" {
+  play(() => {
+    ann = joined("ann")
+    atlas = promised_weekly(ann, "Atlas", ["2027-04-30"])
+    tab = ann.open_tab("/projects/{atlas}?forecasting=true")
+    tab.type("Expected finish", "2027-05-03")
+    tab.type("Why has it moved?", "Flu.")
+    forecast(ann, atlas, "2027-05-20")
+    wait(each(0s, 20s))
+    tab.click("Record forecast")
+    expect tab.has_text(css("dialog"), "changed since") and entries_of(ann, atlas).size == 2
+    expect tab.is_visible("17 days earlier (last time you said May 20, 2027)")
+    tab.click("Record forecast")
+    expect entries_of(ann, atlas)[2].reason == "Flu."
+  })
+}
