@@ -12,6 +12,20 @@
 .tone-danger { --tone: var(--destructive); --tone-mark: var(--destructive) }
 .figure { color: var(--tone, inherit) }
 
+/* A project's screen. */
+.beside { display: grid; grid-template-columns: minmax(0, 1fr) 23rem; align-items: start; gap: 1.25rem }
+@media (width < 60rem) { .beside { grid-template-columns: minmax(0, 1fr) } }
+.axis-title { margin-top: -.75rem; text-align: center }
+
+/* The button is larger than the dot that it draws, so that it's easy to hit. */
+button.dot { display: grid; place-items: center; width: 1.25rem; height: 1.25rem; min-height: 0; padding: 0; border-radius: 50%; background: none }
+.dot::before { content: ""; display: block; width: .55rem; height: .55rem; border-radius: 50%; background: var(--primary-text) }
+button.dot:hover, button.dot[aria-pressed=true] { background: color-mix(in srgb, var(--primary-text) 22%, transparent) }
+button.dot[aria-pressed=true] { box-shadow: 0 0 0 1.5px var(--primary-text) }
+
+.selected-forecast { display: grid; gap: .25rem; overflow-wrap: anywhere }
+.selected-forecast strong { margin-right: .6rem; font-size: 1.375rem }
+
 .preview { padding: .75rem 1rem; border-radius: var(--radius); background: var(--muted) }
 .short-form { max-width: 28rem }
 

@@ -10,8 +10,8 @@ import ./state { Forecast, Reason, State }
 // A forecast can't be taken back, so this catches a slip in typing the year.
 const max_years_ahead = 10
 
-// `seen_count` is how many forecasts the lead was shown. Their reason explains a change from the
-// last of those, so it would be misleading after any other.
+// Returns the forecast's number. `seen_count` is how many forecasts the lead was shown. Their
+// reason explains a change from the last of those, so it would be misleading after any other.
 export mutation add(
   edit db: State,
   edit tx: Tx,
@@ -19,7 +19,7 @@ export mutation add(
   seen_count: Seen<Int>,
   finish: Date,
   reason: Reason,
-) {
+) -> Int {
   project = access.project_to(:forecast, db, tx, project_id)
   count = db.forecasts.count_under(project_id)
   seen_count.check_unchanged(count)
@@ -29,6 +29,7 @@ export mutation add(
   forecast = Forecast { finish, reason, author_id: tx.user_id, made_at: tx.now, made_on: today }
   if project.forecast(db, count) is some(previous) { check_follows(forecast, previous) }
   db.forecasts.insert((project_id, count + 1), Private(project_id, forecast))
+  count + 1
 }
 
 fn check_finish(finish: Date, today: Date) {

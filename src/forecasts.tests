@@ -20,10 +20,10 @@ pub fn entries_of(person: TestClient, id: Str) -> List<Entry> {
 
 // Adds a forecast from an up-to-date screen.
 pub fn forecast(lead: TestClient, id: Str, finish: Str, reason: Str = "Things changed.") {
-  lead.send(adding(id, entries_of(lead, id).size, finish, reason))
+  _ = lead.send(adding(id, entries_of(lead, id).size, finish, reason))
 }
 
-pub fn adding(id: Str, seen_count: Int, finish: Str, reason: Str = "Why.") -> ExportCall<()> {
+pub fn adding(id: Str, seen_count: Int, finish: Str, reason: Str = "Why.") -> ExportCall<Int> {
   Server.forecasts.add(id, Seen.of(seen_count), date(finish), reason)
 }
 
@@ -116,7 +116,7 @@ test "a forecast is saved once, even if the server crashes or its disk fails" {
     atlas = started(ann, "Atlas")
     same_call = ann.with_header("idempotency-key", "first-forecast")
     _ = simulate(() => same_call.post_call(adding(atlas, 0, "2027-04-30")))
-    same_call.send(adding(atlas, 0, "2027-04-30"))
+    expect same_call.send(adding(atlas, 0, "2027-04-30")) == 1
     kill()
     start([])
     expect entries_of(ann, atlas).map(it => it.finish) == [date("2027-04-30")]

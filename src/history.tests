@@ -146,3 +146,74 @@ test "a form that was opened before another forecast stops once, and keeps what 
     expect entries_of(ann, atlas)[2].reason == "Flu."
   })
 }
+
+// ## The chart
+
+pub fn line(tab: BrowserTab, name: Str) -> Text {
+  tab.attribute(css("polyline.{name}"), "points") else ""
+}
+
+test "the chart draws each forecast against its day, and the pace up to the finish line" {
+  play(() => {
+    ann = joined("ann")
+    atlas = promised_weekly(ann, "Atlas", ["2027-04-30", "2027-05-10", "2027-05-07"])
+    tab = ann.open_tab("/projects/{atlas}")
+
+    // Counting from March 1, the forecasts are (0, 60), (7, 70) and (14, 67), and lead to day 120.
+    // With its margins the chart runs from -10 to 130 across, and from 55 to 125 up.
+    expect line(tab, "promises") == "7.14,92.86 12.14,78.57 17.14,82.86"
+    expect line(tab, "trend") == "17.14,82.86 92.86,7.14"
+    expect line(tab, "finish-line") == "0.00,192.86 100.00,-7.14"
+    expect tab.texts(css(".landing")) == ["Jun 29, 2027"]
+    expect tab.texts(css(".tick-up")) == ["Apr 26", "May 10", "May 24", "Jun 7", "Jun 21"]
+    expect tab.texts(css(".tick-across")) == ["Mar ’27", "Apr ’27", "May ’27", "Jun ’27", "Jul ’27"]
+    for (part, position) in [
+      (".promise:last-child", "left: 17.14"),
+      (".promise:last-child", "top: 82.8"),
+      (".landing", "left: 92.8"),
+      (".landing", "top: 7.14"),
+      (".today", "left: 17.14"),
+      (".tick-up:first-child", "bottom: 1.42"),
+      (".tick-across:first-of-type", "left: 7.14"),
+    ] {
+      expect (tab.attribute(css(part), "style") else "").contains(position)
+    }
+
+    // It now runs from -7 to 21 across, and from 51 to 79 up.
+    tab.click("So far")
+    expect line(tab, "promises") == "25.00,67.86 50.00,32.14 75.00,42.86"
+    expect tab.count(css(".landing")) == 0
+  })
+}
+
+test "the chart of a project that's getting no closer marks no finish" {
+  play(() => {
+    ann = joined("ann")
+    tab = ann.open_tab("/projects/{promised_weekly(ann, "Atlas", ["2027-04-30", "2027-05-07"])}")
+    expect tab.count(css(".landing")) == 0
+    expect tab.texts(css(".verdict")) == [
+      "The date has moved 7 days later in 7 days. The project is getting no closer, so there's no finish to project.",
+    ]
+  })
+}
+
+test "a dot, an arrow or a link chooses the forecast that's shown beside the chart" {
+  play(() => {
+    ann = joined("ann")
+    atlas = promised_weekly(ann, "Atlas", ["2027-04-30", "2027-05-10", "2027-05-07"])
+    tab = ann.open_tab("/projects/{atlas}")
+    expect tab.is_visible("Forecast 3 of 3") and tab.is_disabled("Later forecast")
+    tab.click("Forecast 2")
+    expect tab.texts(css(".selected-forecast :is(small, strong, span, blockquote)"))
+      == ["On Mar 8, 2027, ann promised", "May 10, 2027", "10 days later", "Reason 2."]
+    tab.click("Earlier forecast")
+    tab.reload()
+    expect tab.is_visible("Forecast 1 of 3")
+    tab.visit("/projects/{atlas}?forecast=99")
+    expect tab.is_visible("Forecast 3 of 3")
+
+    tab.click("Add forecast")
+    tab.click("Record forecast")
+    expect tab.is_visible("Forecast 4 of 4")
+  })
+}

@@ -9,7 +9,8 @@ import ../../src/forecasts
 import ../../src/projects { Summary }
 import ./wording
 
-pub view ForecastDialog(project: Summary, today: Date, on.close) {
+// `on.record` gets the new forecast's number.
+pub view ForecastDialog(project: Summary, today: Date, on.record: Int, on.close) {
   live last_finish = project.promises.last()?.finish
   live decision = calls.deciding_on(Int(project.promises.size))
   var finish: Date? = @last_finish
@@ -19,8 +20,9 @@ pub view ForecastDialog(project: Summary, today: Date, on.close) {
     <h2>"Forecast for {locale.date(today)}"</h2>
     <form
       on.submit={
-        await Server.forecasts.add(project.id, @decision.seen, form)
+        number = await Server.forecasts.add(project.id, @decision.seen, form)
         toasts.show("Your forecast is on the record.", kind: :success)
+        on.record(number)
         on.close()
       }
     >

@@ -1,17 +1,27 @@
 // One project: where its pace leads, and every forecast that it has had.
 import icons { Icon }
 import ../../src/history
+import ./chart_panel { ChartPanel }
 import ./figures { Figures }
 import ./forecast_dialog { ForecastDialog }
 import ./forecast_log { ForecastLog }
+import ./forecast_panel { ForecastPanel }
 import ./layout { Shell }
 import ./wording { StandingBadge }
 
-// `forecasting` is in the address, so that a link can open the form.
-view ProjectScreen(id: Text, edit forecasting: Bool = false) at "/projects/{id}" in Shell {
+// `forecast` and `forecasting` are in the address, so that a link can select one or open the form.
+view ProjectScreen(
+  id: Text,
+  edit forecast: Int? = none,
+  edit forecasting: Bool = false,
+) at "/projects/{id}" in Shell {
   live history = await Server.history.of(id)
   live project = @history.project
   live may_forecast = @history.allowed.has(:forecast)
+
+  // This doesn't follow new forecasts, which would change the subject while someone is reading.
+  var opened_on: Int = @history.entries.size
+  live selected = (@forecast else @opened_on).clamp(1, max(1, @history.entries.size))
 
   <title>{@project.details.name}</title>
   <header>
@@ -40,6 +50,10 @@ view ProjectScreen(id: Text, edit forecasting: Bool = false) at "/projects/{id}"
     </div>
   } else {
     <Figures project={@project}/>
+    <div class="beside">
+      <ChartPanel history={@history} selected={@selected} on.select={@forecast = value}/>
+      <ForecastPanel history={@history} selected={@selected} on.select={@forecast = value}/>
+    </div>
     <ForecastLog entries={@history.entries}/>
   }
 
@@ -48,6 +62,7 @@ view ProjectScreen(id: Text, edit forecasting: Bool = false) at "/projects/{id}"
       key={id}
       project={@project}
       today={@history.today}
+      on.record={@forecast = value}
       on.close={@forecasting = false}
     />
   }

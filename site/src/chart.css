@@ -1,0 +1,36 @@
+/* The padding is room for the labels. A small chart has less of everything. */
+.chart { height: 27rem; padding: 1.25rem .25rem 1.75rem 3.75rem; font-size: .75rem; color: var(--muted-foreground) }
+.chart.small { height: 11rem; padding: 1rem 0 1.25rem 3.1rem; font-size: .6875rem }
+.plot { position: relative; height: 100%; border-bottom: 1px solid var(--input) }
+.plot span { white-space: nowrap }
+
+svg { position: absolute; inset: 0; width: 100%; height: 100%; overflow: hidden }
+polyline { fill: none; stroke-width: 2; stroke-linejoin: round; vector-effect: non-scaling-stroke }
+polyline.promises { stroke: var(--primary-text) }
+polyline.trend { stroke: var(--tone-mark); stroke-dasharray: 6 5 }
+polyline.finish-line { stroke: var(--muted-foreground); stroke-width: 1.25 }
+.finished-area { fill: var(--muted-foreground); opacity: .13 }
+
+.tick-up { position: absolute; inset-inline: 0; border-top: 1px solid var(--border) }
+.tick-up span { position: absolute; right: calc(100% + .4rem); translate: 0 -50% }
+.tick-across { position: absolute; top: calc(100% + .3rem); translate: -50% }
+.small .tick-across:nth-of-type(even) { display: none }
+
+.today { position: absolute; inset-block: 0; border-left: 1px dotted var(--input) }
+.today span { position: absolute; bottom: 100%; translate: -50% }
+
+.promise, .landing { position: absolute; display: grid; translate: -50% -50% }
+.landing { width: .8rem; height: .8rem; border: 2.5px solid var(--tone-mark); border-radius: 50%; background: var(--card) }
+.landing span { position: absolute; right: 50%; bottom: calc(100% + .3rem); font-weight: 600; color: var(--tone) }
+.small .landing span { display: none }
+
+.legend { display: flex; flex-wrap: wrap; gap: .25rem 1.25rem; margin: 0; padding: 0; font-size: .8125rem; color: var(--muted-foreground) }
+.legend li { display: flex; align-items: center; gap: .4rem; margin: 0 }
+.key { width: 1.25rem; border-top: 2px solid var(--primary-text) }
+.key.trend { border-top: 2px dashed var(--tone-mark, var(--input)) }
+.key.finish-line { height: .6rem; border-top: 1px solid var(--muted-foreground); background: color-mix(in srgb, var(--muted-foreground) 13%, transparent) }
+
+@media (width < 40rem) {
+  .chart { height: 20rem; padding-left: 3.25rem }
+  .tick-across:nth-of-type(even) { display: none }
+}

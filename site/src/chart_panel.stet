@@ -1,0 +1,47 @@
+// The large chart on a project's screen, whose dots choose a forecast.
+import locale
+import ../../src/history { Entry, History }
+import ./chart { Chart, Legend }
+import ./plot { Reach }
+import ./wording
+
+pub view ChartPanel(history: History, selected: Int, on.select: Int) {
+  var reach = Reach.to_finish
+  live project = history.project
+
+  <section class="card stack chart-panel tone-{wording.standing(@project).tone}">
+    <div class="row">
+      <h2>"How the date has moved"</h2>
+      <div class="segmented end" role="group" aria-label="How far to look ahead">
+        for choice in Reach.all key choice {
+          <button class="small" aria-pressed={choice == @reach} on.click={@reach = choice}>
+            {choice.label}
+          </button>
+        }
+      </div>
+    </div>
+    if @project.pace is some(pace) and @project.promises.last() is some(latest) {
+      <p class="verdict">{wording.verdict(pace, latest.finish)}</p>
+    }
+    <Chart project={@project} today={history.today} reach={@reach}>
+      view dot(number) {
+        entry = history.entries.get(number - 1) else return
+        <Dot entry={entry} is_selected={number == selected} on.click={on.select(number)}/>
+      }
+    </Chart>
+    <small class="muted axis-title">"The day on which each forecast was made"</small>
+    <Legend/>
+  </section>
+}
+
+// Only the selected dot is a tab stop, since the buttons beside the chart step through the rest.
+view Dot(entry: Entry, is_selected: Bool, ...button) {
+  <button
+    class="plain dot"
+    aria-label="Forecast {entry.number}"
+    aria-pressed={is_selected}
+    tabindex={if is_selected { 0 } else { -1 }}
+    data-tip="On {locale.date(entry.made_on, :month_and_day)}, promised {locale.date(entry.finish)}"
+    ...
+  ></button>
+}
