@@ -12,6 +12,24 @@
 .tone-danger { --tone: var(--destructive); --tone-mark: var(--destructive) }
 .figure { color: var(--tone, inherit) }
 
+.flag { display: inline-flex; align-items: center; gap: .3rem; font-size: .8125rem }
+
+/* The overview. A card's link covers the whole card. */
+.project-cards { display: grid; grid-template-columns: repeat(auto-fill, minmax(min(100%, 21rem), 1fr)); gap: 1rem; padding: 0; list-style: none }
+.project-card { position: relative; display: flex; flex-direction: column; gap: .75rem; margin: 0 }
+.project-card:hover { border-color: var(--ring) }
+.project-card header { display: flex; align-items: start; justify-content: space-between; gap: .75rem }
+.project-card h3 { font-size: 1.125rem; overflow-wrap: anywhere }
+.project-card h3 a { color: inherit; text-decoration: none }
+.project-card h3 a::after { content: ""; position: absolute; inset: 0; z-index: 1 }
+.project-card dl { display: flex; justify-content: space-between; gap: .5rem; margin: 0 }
+.project-card dt { font-size: .75rem; font-weight: normal; color: var(--muted-foreground) }
+.project-card dd { margin: 0; font-size: .875rem; font-weight: 600 }
+.no-chart { margin: auto; padding-block: 3rem }
+.small-dot { width: .35rem; height: .35rem; border-radius: 50%; background: var(--primary-text) }
+.flags { display: flex; flex-wrap: wrap; gap: .25rem 1rem }
+.flags:empty { display: none }
+
 /* A project's screen. */
 .beside { display: grid; grid-template-columns: minmax(0, 1fr) 23rem; align-items: start; gap: 1.25rem }
 @media (width < 60rem) { .beside { grid-template-columns: minmax(0, 1fr) } }

@@ -26,7 +26,12 @@ table refusal(action: Action, is_lead: Bool) -> Str? {
 }
 
 // A project that the caller may see. Its `reader` is the only way into the project's private rows.
-pub check OpenProject { pub readonly id: Text, pub readonly row: Project, reader: Reader }
+pub check OpenProject {
+  pub readonly id: Text,
+  pub readonly row: Project,
+  pub readonly is_led_by_caller: Bool,
+  reader: Reader,
+}
 
 pub fn open(db: State, caller: Caller, id: Str) -> OpenProject? {
   claim (result is not none)
@@ -34,8 +39,9 @@ pub fn open(db: State, caller: Caller, id: Str) -> OpenProject? {
   claim if result is some(opened) { opened.id == id and opened.reader.owner == id }
 
   row = try db.projects.get(id)
-  if not caller.is_executive and row.lead_id != caller.id { return none }
-  OpenProject { id, row, reader: private_rows.read_as(id) }
+  is_led_by_caller = row.lead_id == caller.id
+  if not caller.is_executive and not is_led_by_caller { return none }
+  OpenProject { id, row, is_led_by_caller, reader: private_rows.read_as(id) }
 }
 
 // Someone who may not see a project can't tell whether it exists.
@@ -50,20 +56,17 @@ pub fn projects(db: State, caller: Caller) -> List<OpenProject> {
 
 // Returns the project if the caller may do `action` to it. Otherwise the page shows why not.
 pub fn project_to(action: Action, db: State, tx: Tx, id: Str) -> OpenProject {
-  caller = writing(tx)
-  opened = project(db, caller, id)
-  if opened.refusal(caller, action) is some(reason) { fail calls.forbidden(reason) }
+  opened = project(db, writing(tx), id)
+  if opened.refusal(action) is some(reason) { fail calls.forbidden(reason) }
   opened
 }
 
 // The page gets this list, so it offers just what the server would allow.
-pub fn OpenProject.allowed(self, caller: Caller) -> List<Action> {
-  Action.all.filter(action => @refusal(caller, action) is none)
+pub fn OpenProject.allowed(self) -> List<Action> {
+  Action.all.filter(action => @refusal(action) is none)
 }
 
-fn OpenProject.refusal(self, caller: Caller, action: Action) -> Str? {
-  refusal(action, is_lead: @row.lead_id == caller.id)
-}
+fn OpenProject.refusal(self, action: Action) -> Str? { refusal(action, is_lead: @is_led_by_caller) }
 
 // Fails unless the caller may make this person a project's lead.
 pub fn check_new_lead(tx: Tx, lead_id: Str) {

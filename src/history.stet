@@ -23,12 +23,11 @@ pub Entry is fields.Fields
 pub data History { project: Summary, entries: List<Entry>, allowed: List<Action>, today: Date }
 
 export query of(user: User, db: State, now: Now, id: Text) -> History {
-  caller = access.reading(user)
-  project = access.project(db, caller, id)
+  project = access.project(db, access.reading(user), id)
   History {
     project: projects.summarize(db, project),
     entries: entries(db, project),
-    allowed: project.allowed(caller),
+    allowed: project.allowed(),
     today: db.today(now),
   }
 }

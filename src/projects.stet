@@ -1,5 +1,6 @@
 // Starting projects, and listing them.
-import server/backend { Tx, User }
+import time { Date }
+import server/backend { Now, Tx, User }
 import ../share/pace { Pace, Promise }
 import ./access { OpenProject }
 import ./account
@@ -12,6 +13,7 @@ pub data Summary {
   key id: Text,
   details: Details,
   lead: Text,
+  is_mine: Bool,
   promises: List<Promise>,
   pace: Pace?,
 }
@@ -22,13 +24,19 @@ pub fn summarize(db: State, project: OpenProject) -> Summary {
     id: project.id,
     details: Details { name: project.row.name, description: project.row.description },
     lead: account.name_of(db, project.row.lead_id),
+    is_mine: project.is_led_by_caller,
     pace: Pace.over(promises),
     promises,
   }
 }
 
-export query list(user: User, db: State) -> List<Summary> {
-  access.projects(db, access.reading(user)).map(project => summarize(db, project))
+pub data Portfolio { projects: List<Summary>, today: Date }
+
+export query list(user: User, db: State, now: Now) -> Portfolio {
+  Portfolio {
+    projects: access.projects(db, access.reading(user)).map(project => summarize(db, project)),
+    today: db.today(now),
+  }
 }
 
 // Returns the new project's id. Without a `lead_id`, the caller leads it.

@@ -12,7 +12,7 @@ pub fn started(lead: TestClient, name: Str) -> Text {
 }
 
 fn names_seen_by(person: TestClient) -> List<Text> {
-  person.send(Server.projects.list()).map(project => project.details.name)
+  person.send(Server.projects.list()).projects.map(project => project.details.name)
 }
 
 test "an executive sees every project, a lead sees their own, and a visitor sees none" {

@@ -1,31 +1,102 @@
 // The first screen: every project for an executive, and their own for a lead.
 import icons { Icon }
+import locale
+import time { Date }
 import ../../src/account
-import ../../src/projects
+import ../../src/projects { Summary }
+import ./attention { ToDoList }
+import ./chart { Legend }
+import ./figures { Figure }
 import ./layout { Shell }
+import ./project_card { ProjectCard }
 import ./project_dialogs { NewProjectDialog }
+import ./project_table { ProjectTable }
+import ./wording { Standing }
 
-view OverviewScreen() at "/" in Shell {
-  live all = await Server.projects.list()
+table Display | label: Str {
+  charts      | "Charts"
+  rows        | "Table"
+}
+
+view OverviewScreen(edit show: Display = :charts) at "/" in Shell {
+  live portfolio = await Server.projects.list()
   live role = await Server.account.my_role()
   live heading = if @role is :lead { "Your projects" } else { "All projects" }
+  live today = @portfolio.today
+  live all = worst_first(@portfolio.projects)
   var is_starting = false
 
   <title>{@heading}</title>
   <header>
-    <h1>{@heading}</h1>
+    <hgroup><h1>{@heading}</h1><p>{locale.date(@today, :full)}</p></hgroup>
     <button on.click={@is_starting = true}><Icon name={icons.plus}/>"New project"</button>
   </header>
+
   if @all.is_empty() {
     <div class="empty">
       <h2>"No projects yet"</h2>
       <p>"Start one, and each week's forecast will be drawn here."</p>
     </div>
+  } else {
+    <ToDoList projects={@all} today={@today}/>
+    if @role is not :lead { <Totals projects={@all} today={@today}/> }
+    <div class="row">
+      if @show is :charts { <Legend/> }
+      <div class="segmented end" role="group" aria-label="Show as">
+        for choice in Display.all key choice {
+          <button class="small" aria-pressed={choice == @show} on.click={@show = choice}>
+            {choice.label}
+          </button>
+        }
+      </div>
+    </div>
+    match @show {
+      :charts => <Cards projects={@all} today={@today}/>
+      :rows => <ProjectTable projects={@all}/>
+    }
   }
-  for project in @all {
-    <h3><a href="/projects/{project.id}">{project.details.name}</a></h3>
-  }
+
   if @is_starting {
     <NewProjectDialog may_choose_lead={@role is not :lead} on.close={@is_starting = false}/>
   }
+}
+
+fn worst_first(projects: [Summary]) -> List<Summary> {
+  projects.sorted_by(it => (Int(wording.standing(it)), -(it.pace?.tenths_per_week() else 0)))
+}
+
+view Cards(projects: List<Summary>, today: Date) {
+  <ul class="project-cards">
+    for project in projects { <ProjectCard project={project} today={today}/> }
+  </ul>
+}
+
+view Totals(projects: List<Summary>, today: Date) {
+  live overdue = projects.count(project => attention.is_overdue(project, today))
+
+  <dl class="stats">
+    <Total label="Getting no closer" count={count(projects, [:no_closer])} tone="danger">
+      "Losing a day or more each day"
+    </Total>
+    <Total label="Slipping" count={count(projects, [:slipping])} tone="warning">
+      "Heading past the promised date"
+    </Total>
+    <Total label="Holding or gaining" count={count(projects, [:holding, :gaining])} tone="success">
+      "No later than first promised"
+    </Total>
+    <Total label="Forecast overdue" count={@overdue} tone="warning">
+      "Nothing new for over a week"
+    </Total>
+  </dl>
+}
+
+fn count(projects: [Summary], standings: [Standing]) -> Int {
+  projects.count(project => standings.has(wording.standing(project)))
+}
+
+// A zero needs no attention, so it has no color.
+view Total(label: Str, count: Int, tone: Literal, children: view()) {
+  <Figure label={label} value="{count}" class={if count > 0 { "tone-{tone}" }}>
+    children()
+  </Figure>
 }

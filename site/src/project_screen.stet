@@ -1,6 +1,7 @@
 // One project: where its pace leads, and every forecast that it has had.
 import icons { Icon }
 import ../../src/history
+import ./attention { Flags }
 import ./chart_panel { ChartPanel }
 import ./figures { Figures }
 import ./forecast_dialog { ForecastDialog }
@@ -29,6 +30,7 @@ view ProjectScreen(
       <div class="row">
         <h1>{@project.details.name}</h1>
         <StandingBadge standing={wording.standing(@project)}/>
+        <Flags project={@project} today={@history.today}/>
       </div>
       <p>
         if not @project.details.description.is_blank() { "{@project.details.description} · " }

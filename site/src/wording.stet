@@ -38,8 +38,10 @@ pub fn movement(days_moved: Int) -> Text {
 }
 
 // As in "+3.5 days", which is for each week.
-pub fn weekly_slip(pace: Pace) -> Text {
-  tenths = pace.tenths_per_week() else return "Not known"
+pub fn weekly_slip(pace: Pace) -> Text { slip_from_tenths(pace.tenths_per_week()) }
+
+pub fn slip_from_tenths(tenths_per_week: Int?) -> Text {
+  tenths = tenths_per_week else return "Not known"
   sign = if tenths > 0 { "+" } else if tenths < 0 { "−" } else { "" }
   "{sign}{locale.number(F64(tenths.abs()) / 10.0, decimals: 1)} days"
 }

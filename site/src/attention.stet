@@ -1,0 +1,68 @@
+// What a project needs from its lead, apart from a better pace.
+import icons { Icon }
+import time { Date, days_between }
+import ../../share/cadence { days_between_forecasts }
+import ../../src/projects { Summary }
+import ./wording
+
+fn days_since_forecast(project: Summary, today: Date) -> Int? {
+  project.promises.last().map(latest => days_between(latest.made_on, today))
+}
+
+fn has_missed_its_date(project: Summary, today: Date) -> Bool {
+  project.promises.last() is some(latest) and latest.finish < today
+}
+
+pub fn is_overdue(project: Summary, today: Date) -> Bool {
+  days_since_forecast(project, today) is some(days) and days > days_between_forecasts
+}
+
+// Says why it's time for a new forecast, if it is.
+pub fn why_due(project: Summary, today: Date) -> Text? {
+  days = days_since_forecast(project, today) else return "It has no forecast yet."
+  if has_missed_its_date(project, today) { return "The date that you promised has passed." }
+  if days >= days_between_forecasts {
+    "Your last forecast was {wording.days(days)} ago."
+  } else {
+    none
+  }
+}
+
+// The reasons to doubt a project's figures.
+pub view Flags(project: Summary, today: Date) {
+  if has_missed_its_date(project, today) {
+    <span class="flag danger"><Icon name={icons.calendar_x}/>"The promised date has passed"</span>
+  }
+  if is_overdue(project, today) and days_since_forecast(project, today) is some(days) {
+    <span class="flag warning">
+      <Icon name={icons.clock}/>"No forecast for {wording.days(days)}"
+    </span>
+  }
+}
+
+// What the person who is signed in has to do for the projects that they lead.
+pub view ToDoList(projects: List<Summary>, today: Date) {
+  live due = projects.filter(project => project.is_mine and why_due(project, today) is not none)
+
+  if not @due.is_empty() {
+    <section class="card to-do">
+      <h2>"Waiting for you"</h2>
+      <ul class="list">
+        for project in @due {
+          <li>
+            <div>
+              "Forecast {project.details.name}" <small>{why_due(project, today) else ""}</small>
+            </div>
+            <a
+              class="button"
+              href="/projects/{project.id}?forecasting=true"
+              aria-label="Add a forecast for {project.details.name}"
+            >
+              "Add forecast"
+            </a>
+          </li>
+        }
+      </ul>
+    </section>
+  }
+}

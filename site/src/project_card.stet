@@ -1,0 +1,34 @@
+// A project on the overview, with a small copy of its chart.
+import locale
+import time { Date }
+import ../../src/projects { Summary }
+import ./attention { Flags }
+import ./chart { Chart }
+import ./wording { StandingBadge }
+
+pub view ProjectCard(project: Summary, today: Date) {
+  live standing = wording.standing(project)
+
+  <li class="card project-card tone-{@standing.tone}">
+    <header>
+      <div>
+        <h3><a href="/projects/{project.id}">{project.details.name}</a></h3>
+        <small class="muted">{project.lead}</small>
+      </div>
+      <StandingBadge standing={@standing}/>
+    </header>
+    if project.pace is some(pace) and project.promises.last() is some(latest) {
+      <Chart class="small" project={project} today={today} reach={:to_finish}>
+        view dot(_number) { <span class="small-dot"></span> }
+      </Chart>
+      <dl>
+        <div><dt>"Promised"</dt><dd>{locale.date(latest.finish)}</dd></div>
+        <div><dt>"Slip per week"</dt><dd>{wording.weekly_slip(pace)}</dd></div>
+        <div><dt>"At this pace"</dt><dd class="figure">{wording.projection(pace)}</dd></div>
+      </dl>
+    } else {
+      <p class="muted no-chart">"Waiting for its first forecast."</p>
+    }
+    <div class="flags"><Flags project={project} today={today}/></div>
+  </li>
+}

@@ -1,0 +1,71 @@
+// The overview as a table, to sort, search and filter.
+import fields
+import locale
+import time { Date }
+import extra/data_table { DataTable, FilterOption }
+import ../../src/projects { Summary }
+import ./wording { Standing, StandingBadge }
+
+// The table sorts by these fields, so each figure has one, though its cell is drawn from `Summary`.
+data Row {
+  id: Text,
+  name: Text,
+  lead: Text,
+  standing: Standing,
+  promised: Date?,
+  tenths_per_week: Int?,
+  projected: Date?,
+  forecast_on: Date?,
+}
+
+Row is fields.Fields
+
+fn Row.new(project: Summary) -> Row {
+  latest = project.promises.last()
+  Row {
+    id: project.id,
+    name: project.details.name,
+    lead: project.lead,
+    standing: wording.standing(project),
+    promised: latest?.finish,
+    tenths_per_week: project.pace?.tenths_per_week(),
+    projected: project.pace?.projected_finish(),
+    forecast_on: latest?.made_on,
+  }
+}
+
+fn columns() -> List<data_table.Column> {
+  standings = Standing.all.map(it => FilterOption { value: it.name, label: it.label })
+  [
+    data_table.column("name", "Project", cell_class: "wrap"),
+    data_table.column("lead", "Lead", filter: true),
+    data_table.column("standing", "Standing", options: standings),
+    data_table.column("promised", "Promised"),
+    data_table.column("tenths_per_week", "Slip per week", searchable: false),
+    data_table.column("projected", "At this pace"),
+    data_table.column("forecast_on", "Last forecast"),
+  ]
+}
+
+pub view ProjectTable(projects: List<Summary>) {
+  live rows = projects.map(project => Row(project))
+  live table = data_table.table(@rows, row => row.id, columns())
+
+  <DataTable table={@table} label="Projects">
+    view cell(row, field) {
+      match field {
+        "name" => <a class="row-link" href="/projects/{row.id}">{row.name}</a>
+        "standing" => <StandingBadge standing={row.standing}/>
+        "promised" => <DateCell day={row.promised}/>
+        "tenths_per_week" => "{wording.slip_from_tenths(row.tenths_per_week)}"
+        "projected" => <DateCell day={row.projected}/>
+        "forecast_on" => <DateCell day={row.forecast_on}/>
+        else => "{@table.cell_text(row, field)}"
+      }
+    }
+  </DataTable>
+}
+
+view DateCell(day: Date?) {
+  if day is some(known) { "{locale.date(known)}" } else { <span class="muted">"None"</span> }
+}

@@ -1,0 +1,90 @@
+// The overview, read back against figures that were worked out by hand.
+import test_tabs { css }
+import server/scenarios { TestClient, becomes_true, wait }
+import ./account { joined, signed_in }
+import ./forecasts { forecast, week }
+import ./history { promised_weekly }
+import ./main { play }
+import ./projects { started }
+
+with scenarios, test_tabs
+
+// Ends on March 15. Ann leads the first three projects, and Bo the rest.
+fn six_projects() -> (TestClient, TestClient) {
+  (ann, bo) = (joined("ann"), joined("bo"))
+  (atlas, beacon, comet) = (started(ann, "Atlas"), started(ann, "Beacon"), started(ann, "Comet"))
+  (delta, ember, _) = (started(bo, "Delta"), started(bo, "Ember"), started(bo, "Flint"))
+  for id in [copy atlas, copy beacon, copy comet] { forecast(ann, id, "2027-04-30") }
+  forecast(bo, delta, "2027-04-30")
+  forecast(bo, ember, "2027-03-14")
+  wait(week)
+  forecast(ann, atlas, "2027-04-30")
+  wait(week)
+  forecast(ann, beacon, "2027-05-02")
+  forecast(ann, comet, "2027-05-07")
+  forecast(bo, delta, "2027-05-20")
+  (ann, bo)
+}
+
+test "an executive sees every project, with the worst first" {
+  play(() => {
+    _ = six_projects()
+    tab = signed_in("admin").open_tab("/")
+    expect tab.texts(css(".stats .figure")) == ["1", "2", "1", "1"]
+    expect tab.texts(css(".project-card :is(h3, .badge, dd, .flag)")) == [
+      "Delta", "Getting no closer", "May 20, 2027", "+10.0 days", "Getting no closer",
+      "Comet", "Slipping", "May 7, 2027", "+3.5 days", "Jun 29, 2027",
+      "Beacon", "Slipping", "May 2, 2027", "+1.0 days", "May 10, 2027",
+      "Flint", "No forecast yet",
+      "Ember", "Too early to tell", "Mar 14, 2027", "Not known", "Too early to tell",
+      "The promised date has passed", "No forecast for 14 days",
+      "Atlas", "Holding", "Apr 30, 2027", "0.0 days", "Apr 30, 2027",
+    ]
+
+    expect tab.count(css(".small-dot")) == 9 and not tab.is_visible("Waiting for you")
+    expect tab.attribute(css(".project-card:nth-child(2) polyline.trend"), "points")
+      == "17.14,82.86 92.86,7.14"
+  })
+}
+
+test "the table has the same figures, and sorts by them" {
+  play(() => {
+    _ = six_projects()
+    tab = signed_in("admin").open_tab("/")
+    tab.click("Table")
+    expect tab.texts(css("tbody tr:nth-child(-n + 2) td")) == [
+      "Delta", "bo", "Getting no closer", "May 20, 2027", "+10.0 days", "None", "Mar 15, 2027",
+      "Comet", "ann", "Slipping", "May 7, 2027", "+3.5 days", "Jun 29, 2027", "Mar 15, 2027",
+    ]
+
+    tab.click("Slip per week")
+    expect tab.texts(css("tbody a"))[..4] == ["Atlas", "Beacon", "Comet", "Delta"]
+  })
+}
+
+test "a lead sees their own projects, and which of them are due a forecast" {
+  play(() => {
+    (ann, bo) = six_projects()
+    expect bo.open_tab("/").texts(css(".to-do small"))
+      == ["It has no forecast yet.", "The date that you promised has passed."]
+
+    tab = ann.open_tab("/")
+    expect tab.texts(css("h3")) == ["Comet", "Beacon", "Atlas"]
+    expect tab.texts(css(".to-do small")) == ["Your last forecast was 7 days ago."]
+    tab.click("Add a forecast for Atlas")
+    tab.click("Record forecast")
+    tab.click("Projects")
+    expect not tab.is_visible("Waiting for you")
+  })
+}
+
+test "an executive's open screen follows a new forecast" {
+  play(() => {
+    ann = joined("ann")
+    atlas = promised_weekly(ann, "Atlas", ["2027-04-30", "2027-04-30"])
+    tab = signed_in("admin").open_tab("/")
+    expect tab.texts(css(".project-card .badge")) == ["Holding"]
+    forecast(ann, atlas, "2027-05-07")
+    expect becomes_true(15s, () => tab.texts(css(".project-card .badge")) == ["Getting no closer"])
+  })
+}
