@@ -10,18 +10,20 @@
 .tone-success { --tone: var(--success); --tone-mark: var(--success-mark) }
 .tone-warning { --tone: var(--warning); --tone-mark: var(--warning-mark) }
 .tone-danger { --tone: var(--destructive); --tone-mark: var(--destructive) }
+.stats { margin-bottom: 1rem }
 .figure { color: var(--tone, inherit) }
 
 .flag { display: inline-flex; align-items: center; gap: .3rem; font-size: .8125rem }
 
 /* The overview. A card's link covers the whole card. */
 .project-cards { display: grid; grid-template-columns: repeat(auto-fill, minmax(min(100%, 21rem), 1fr)); gap: 1rem; padding: 0; list-style: none }
-.project-card { position: relative; display: flex; flex-direction: column; gap: .75rem; margin: 0 }
+.project-card { position: relative; display: flex; flex-direction: column; gap: .5rem; margin: 0 }
 .project-card:hover { border-color: var(--ring) }
-.project-card header { display: flex; align-items: start; justify-content: space-between; gap: .75rem }
+.card-title { display: grid; grid-template-columns: 1fr auto; align-items: start; gap: 0 .75rem }
 .project-card h3 { font-size: 1.125rem; overflow-wrap: anywhere }
 .project-card h3 a { color: inherit; text-decoration: none }
 .project-card h3 a::after { content: ""; position: absolute; inset: 0; z-index: 1 }
+.project-card .chart { margin-top: auto }
 .project-card dl { display: flex; justify-content: space-between; gap: .5rem; margin: 0 }
 .project-card dt { font-size: .75rem; font-weight: normal; color: var(--muted-foreground) }
 .project-card dd { margin: 0; font-size: .875rem; font-weight: 600 }
@@ -33,6 +35,7 @@
 /* A project's screen. */
 .beside { display: grid; grid-template-columns: minmax(0, 1fr) 23rem; align-items: start; gap: 1.25rem }
 @media (width < 60rem) { .beside { grid-template-columns: minmax(0, 1fr) } }
+.verdict { max-width: none }
 .axis-title { margin-top: -.75rem; text-align: center }
 
 /* The button is larger than the dot that it draws, so that it's easy to hit. */
@@ -42,6 +45,7 @@ button.dot:hover, button.dot[aria-pressed=true] { background: color-mix(in srgb,
 button.dot[aria-pressed=true] { box-shadow: 0 0 0 1.5px var(--primary-text) }
 
 .selected-forecast { display: grid; gap: .25rem; overflow-wrap: anywhere }
+.selected-forecast blockquote { margin: 0; padding: 0; border: 0; color: inherit }
 .selected-forecast strong { margin-right: .6rem; font-size: 1.375rem }
 
 .preview { padding: .75rem 1rem; border-radius: var(--radius); background: var(--muted) }

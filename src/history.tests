@@ -76,7 +76,7 @@ test "a project that has steadied shows its recent pace beside the whole one" {
     wait(week * 2)
     forecast(ann_later, atlas, "2027-06-11")
     expect figures(ann_later.open_tab("/projects/{atlas}"))[4..6]
-      == ["+2.0 days", "+0.5 days since Mar 8"]
+      == ["+2.0 days", "+0.5 days a week since Mar 8"]
   })
 }
 
@@ -106,7 +106,7 @@ test "the form shows what a new date would do, and asks why it has moved" {
     expect tab.value("Expected finish") == "2027-05-10" and tab.is_visible("Note (optional)")
     tab.type("Expected finish", "2027-05-07")
     expect tab.texts(css(".preview > *")) == [
-      "3 days earlier (last time you said May 10, 2027)",
+      "3 days earlier (the last forecast was May 10, 2027)",
       "The date has moved 7 days later in 14 days. At this pace it would finish on Jun 29, 2027, 53 days later than promised.",
     ]
 
@@ -141,7 +141,7 @@ test "a form that was opened before another forecast stops once, and keeps what 
     wait(each(0s, 20s))
     tab.click("Record forecast")
     expect tab.has_text(css("dialog"), "changed since") and entries_of(ann, atlas).size == 2
-    expect tab.is_visible("17 days earlier (last time you said May 20, 2027)")
+    expect tab.is_visible("17 days earlier (the last forecast was May 20, 2027)")
     tab.click("Record forecast")
     expect entries_of(ann, atlas)[2].reason == "Flu."
   })
@@ -166,7 +166,8 @@ test "the chart draws each forecast against its day, and the pace up to the fini
     expect line(tab, "finish-line") == "0.00,192.86 100.00,-7.14"
     expect tab.texts(css(".landing")) == ["Jun 29, 2027"]
     expect tab.texts(css(".tick-up")) == ["Apr 26", "May 10", "May 24", "Jun 7", "Jun 21"]
-    expect tab.texts(css(".tick-across")) == ["Mar ’27", "Apr ’27", "May ’27", "Jun ’27", "Jul ’27"]
+    expect tab.texts(css(".tick-across"))
+      == ["Mar 2027", "Apr 2027", "May 2027", "Jun 2027", "Jul 2027"]
     for (part, position) in [
       (".promise:last-child", "left: 17.14"),
       (".promise:last-child", "top: 82.8"),

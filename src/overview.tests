@@ -36,8 +36,8 @@ test "an executive sees every project, with the worst first" {
       "Comet", "Slipping", "May 7, 2027", "+3.5 days", "Jun 29, 2027",
       "Beacon", "Slipping", "May 2, 2027", "+1.0 days", "May 10, 2027",
       "Flint", "No forecast yet",
-      "Ember", "Too early to tell", "Mar 14, 2027", "Not known", "Too early to tell",
-      "The promised date has passed", "No forecast for 14 days",
+      "Ember", "Too early to tell", "The promised date has passed", "No forecast for 14 days",
+      "Mar 14, 2027", "Not known", "Too early to tell",
       "Atlas", "Holding", "Apr 30, 2027", "0.0 days", "Apr 30, 2027",
     ]
 

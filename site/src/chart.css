@@ -1,6 +1,6 @@
 /* The padding is room for the labels. A small chart has less of everything. */
-.chart { height: 27rem; padding: 1.25rem .25rem 1.75rem 3.75rem; font-size: .75rem; color: var(--muted-foreground) }
-.chart.small { height: 11rem; padding: 1rem 0 1.25rem 3.1rem; font-size: .6875rem }
+.chart { height: 24rem; padding: 1.25rem .25rem 1.75rem 4rem; font-size: .75rem; color: var(--muted-foreground) }
+.chart.small { height: 11rem; padding: 1rem 0 1.25rem 3.5rem; font-size: .6875rem }
 .plot { position: relative; height: 100%; border-bottom: 1px solid var(--input) }
 .plot span { white-space: nowrap }
 
@@ -31,6 +31,6 @@ polyline.finish-line { stroke: var(--muted-foreground); stroke-width: 1.25 }
 .key.finish-line { height: .6rem; border-top: 1px solid var(--muted-foreground); background: color-mix(in srgb, var(--muted-foreground) 13%, transparent) }
 
 @media (width < 40rem) {
-  .chart { height: 20rem; padding-left: 3.25rem }
+  .chart { height: 20rem }
   .tick-across:nth-of-type(even) { display: none }
 }

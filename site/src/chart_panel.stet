@@ -29,7 +29,9 @@ pub view ChartPanel(history: History, selected: Int, on.select: Int) {
         <Dot entry={entry} is_selected={number == selected} on.click={on.select(number)}/>
       }
     </Chart>
-    <small class="muted axis-title">"The day on which each forecast was made"</small>
+    <small class="muted axis-title">
+      "Promised finish, against the day on which it was promised"
+    </small>
     <Legend/>
   </section>
 }

@@ -19,7 +19,7 @@ pub view Figures(project: Summary) {
     <Figure label="Slip per week" value={wording.weekly_slip(pace)}>
       if recent_start(project.promises) is some(since) {
         recent = wording.weekly_slip(Pace.between(since, latest))
-        "{recent} since {locale.date(since.made_on, :month_and_day)}"
+        "{recent} a week since {locale.date(since.made_on, :month_and_day)}"
       } else {
         "over {wording.days(pace.days_passed)}"
       }

@@ -56,7 +56,7 @@ view Preview(promises: List<Promise>, next: Promise) {
   change = wording.movement(days_between(last.finish, next.finish))
 
   <div class="preview" role="status">
-    <strong>"{change} (last time you said {locale.date(last.finish)})"</strong>
+    <strong>"{change} (the last forecast was {locale.date(last.finish)})"</strong>
     <p>{wording.verdict(Pace.between(first, next), next.finish)}</p>
   </div>
 }

@@ -10,13 +10,12 @@ pub view ProjectCard(project: Summary, today: Date) {
   live standing = wording.standing(project)
 
   <li class="card project-card tone-{@standing.tone}">
-    <header>
-      <div>
-        <h3><a href="/projects/{project.id}">{project.details.name}</a></h3>
-        <small class="muted">{project.lead}</small>
-      </div>
+    <div class="card-title">
+      <h3><a href="/projects/{project.id}">{project.details.name}</a></h3>
       <StandingBadge standing={@standing}/>
-    </header>
+      <small class="muted">{project.lead}</small>
+    </div>
+    <div class="flags"><Flags project={project} today={today}/></div>
     if project.pace is some(pace) and project.promises.last() is some(latest) {
       <Chart class="small" project={project} today={today} reach={:to_finish}>
         view dot(_number) { <span class="small-dot"></span> }
@@ -29,6 +28,5 @@ pub view ProjectCard(project: Summary, today: Date) {
     } else {
       <p class="muted no-chart">"Waiting for its first forecast."</p>
     }
-    <div class="flags"><Flags project={project} today={today}/></div>
   </li>
 }

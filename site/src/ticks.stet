@@ -31,6 +31,4 @@ fn month_starts(first: Date, last: Date) -> List<Date> {
   all.filter(it => (it.year * 12 + it.month - 1) % step == 0).map(month => month.first_day())
 }
 
-fn month_label(day: Date) -> Text {
-  "{locale.month_name(day.month, short: true)} ’{(day.year % 100).zero_pad(2)}"
-}
+fn month_label(day: Date) -> Text { "{locale.month_name(day.month, short: true)} {day.year}" }

@@ -9,10 +9,10 @@ fn labels(from: Str, to: Str) -> List<Text> {
 
 test "a short axis has Mondays, and a longer one has months, quarters or years" {
   expect labels("2027-03-01", "2027-03-28") == ["Mar 1", "Mar 8", "Mar 15", "Mar 22"]
-  expect labels("2027-03-02", "2027-07-01") == ["Apr ’27", "May ’27", "Jun ’27", "Jul ’27"]
+  expect labels("2027-03-02", "2027-07-01") == ["Apr 2027", "May 2027", "Jun 2027", "Jul 2027"]
   expect labels("2027-03-02", "2028-05-01")
-    == ["Apr ’27", "Jul ’27", "Oct ’27", "Jan ’28", "Apr ’28"]
-  expect labels("2027-03-02", "2034-05-01") == ["Jan ’28", "Jan ’30", "Jan ’32", "Jan ’34"]
+    == ["Apr 2027", "Jul 2027", "Oct 2027", "Jan 2028", "Apr 2028"]
+  expect labels("2027-03-02", "2034-05-01") == ["Jan 2028", "Jan 2030", "Jan 2032", "Jan 2034"]
 }
 
 test "an axis has from two to six labels" (start: u8, length: u16) {
