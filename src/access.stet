@@ -4,7 +4,7 @@ import calls
 import server/backend { Tx, User }
 import server/private_rows { Private, Reader }
 import ./roles
-import ./state { Forecast, Project, State }
+import ./state { Answer, Forecast, Project, Question, State }
 
 // Only this module can make one, so an export can't ask as someone else.
 pub check Caller { id: Text, is_executive: Bool }
@@ -17,12 +17,14 @@ pub fn writing(tx: Tx) -> Caller {
   Caller { id: tx.user_id, is_executive: roles.is_executive(tx.role) }
 }
 
-pub type Action = forecast
+pub type Action = forecast | ask | answer
 
 // Says why someone who can see a project may not do this to it. The first row that matches wins.
-table refusal(action: Action, is_lead: Bool) -> Str? {
-  :forecast | false => "Only this project's lead can add its forecasts."
-  _         | _     => none
+table refusal(action: Action, is_lead: Bool, is_executive: Bool) -> Str? {
+  :forecast | false | _     => "Only this project's lead can add its forecasts."
+  :answer   | false | _     => "Only this project's lead can answer its questions."
+  :ask      | _     | false => "Only an executive can ask about a forecast."
+  _         | _     | _     => none
 }
 
 // A project that the caller may see. Its `reader` is the only way into the project's private rows.
@@ -30,6 +32,7 @@ pub check OpenProject {
   pub readonly id: Text,
   pub readonly row: Project,
   pub readonly is_led_by_caller: Bool,
+  is_executive: Bool,
   reader: Reader,
 }
 
@@ -41,7 +44,13 @@ pub fn open(db: State, caller: Caller, id: Str) -> OpenProject? {
   row = try db.projects.get(id)
   is_led_by_caller = row.lead_id == caller.id
   if not caller.is_executive and not is_led_by_caller { return none }
-  OpenProject { id, row, is_led_by_caller, reader: private_rows.read_as(id) }
+  OpenProject {
+    id,
+    row,
+    is_led_by_caller,
+    is_executive: caller.is_executive,
+    reader: private_rows.read_as(id),
+  }
 }
 
 // Someone who may not see a project can't tell whether it exists.
@@ -66,7 +75,9 @@ pub fn OpenProject.allowed(self) -> List<Action> {
   Action.all.filter(action => @refusal(action) is none)
 }
 
-fn OpenProject.refusal(self, action: Action) -> Str? { refusal(action, is_lead: @is_led_by_caller) }
+fn OpenProject.refusal(self, action: Action) -> Str? {
+  refusal(action, is_lead: @is_led_by_caller, is_executive: @is_executive)
+}
 
 // Fails unless the caller may make this person a project's lead.
 pub fn check_new_lead(tx: Tx, lead_id: Str) {
@@ -88,6 +99,20 @@ pub fn OpenProject.forecasts(self, db: State) -> List<Forecast> {
 
 pub fn OpenProject.forecast(self, db: State, number: Int) -> Forecast? {
   @look_inside(try db.forecasts.get((@id, number)))
+}
+
+// Oldest first, each with its id.
+pub fn OpenProject.questions(self, db: State) -> List<(Text, Question)> {
+  db.questions.all().under(@id).map(row => (row.key().1, @look_inside(row.value())))
+}
+
+pub fn OpenProject.answer(self, db: State, question_id: Str) -> Answer? {
+  @look_inside(try db.answers.get((@id, question_id)))
+}
+
+// How many of its questions have no answer yet.
+pub fn OpenProject.waiting_count(self, db: State) -> Int {
+  db.questions.count_under(@id) - db.answers.count_under(@id)
 }
 
 fn OpenProject.look_inside<T: Copy + Owned>(self, stored: Private<T>) -> T {

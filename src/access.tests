@@ -6,7 +6,7 @@ import ./forecasts { forecast }
 import ./main { play }
 import ./people { invited }
 import ./projects { Details, started }
-import ./history
+import ./questions
 
 // This fails if a user can see or change what's another's, or use what's only for executives. It
 // finds each export by itself.
@@ -33,15 +33,16 @@ test "only executives can tell what someone's email address is" with scenarios {
   })
 }
 
-test "a lead can't tell that another has a project, or what it has promised" with scenarios {
+test "a lead can't tell that another has a project, or what is said about it" with scenarios {
   set_time_limit(5m)
   two_worlds.run(play, worlds => {
-    (ann, bo) = (joined("ann"), joined("bo"))
+    (admin, ann, bo) = (signed_in("admin"), joined("ann"), joined("bo"))
     forecast(bo, started(bo, "Beacon"), "2027-06-01")
     _ = worlds.secretly(owner: ann, outsiders: [bo, anonymous()], () => {
       atlas = started(ann, "Atlas")
       forecast(ann, atlas, "2027-04-30", "The vendor is late.")
-      ann.post_call(Server.history.of(atlas))
+      question_id = admin.send(Server.questions.ask(atlas, 1, "Which vendor?"))
+      ann.post_call(Server.questions.answer(atlas, question_id, "Acme."))
     })
   })
 }
@@ -61,10 +62,13 @@ fn set_up_users(name: Str) -> Customer {
     (invited("clerk-{name}", :executive), invited("left-{name}", :executive))
   project_id = lead.send(Server.projects.start(Details { name: "{name}'s project" }, lead_id))
   forecast(lead, project_id, "2027-04-30", "{name}'s first guess")
+  asked_id = clerk.send(Server.questions.ask(project_id, 1, "Is {name} sure?"))
+  lead.send(Server.questions.answer(project_id, asked_id, "{name} is sure."))
+  _ = clerk.send(Server.questions.ask(project_id, 1, "Is {name} still sure?"))
   Customer {
     people: [lead],
     staff: [copy admin, copy clerk],  // They may see every user's data.
-    staff_only: ["/_calls/people/*"],
+    staff_only: ["/_calls/people/*", "/_calls/questions/ask"],
     refused: [(signed_out, "/_calls/account/my_name"), (clerk, only_for_admins)],
     leavers: [(leaver, admin.new_call(Server.people.set_disabled(leaver_id, true)))],
   }

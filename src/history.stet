@@ -5,6 +5,7 @@ import server/backend { Now, User }
 import ./access { Action, OpenProject }
 import ./account
 import ./projects { Summary }
+import ./questions { Thread }
 import ./state { State }
 
 // `days_moved` is from the forecast before, so it's none for the first.
@@ -19,14 +20,21 @@ pub data Entry {
 
 pub Entry is fields.Fields
 
-// `entries` is oldest first.
-pub data History { project: Summary, entries: List<Entry>, allowed: List<Action>, today: Date }
+// `entries` and `threads` are oldest first.
+pub data History {
+  project: Summary,
+  entries: List<Entry>,
+  threads: List<Thread>,
+  allowed: List<Action>,
+  today: Date,
+}
 
 export query of(user: User, db: State, now: Now, id: Text) -> History {
   project = access.project(db, access.reading(user), id)
   History {
     project: projects.summarize(db, project),
     entries: entries(db, project),
+    threads: questions.threads(db, project),
     allowed: project.allowed(),
     today: db.today(now),
   }

@@ -16,6 +16,7 @@ pub data Summary {
   is_mine: Bool,
   promises: List<Promise>,
   pace: Pace?,
+  waiting_questions: Int,
 }
 
 pub fn summarize(db: State, project: OpenProject) -> Summary {
@@ -27,6 +28,7 @@ pub fn summarize(db: State, project: OpenProject) -> Summary {
     is_mine: project.is_led_by_caller,
     pace: Pace.over(promises),
     promises,
+    waiting_questions: project.waiting_count(db),
   }
 }
 

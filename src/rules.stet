@@ -45,6 +45,26 @@ pub fn changes_are_explained(before: State, after: State) -> Bool {
   })
 }
 
+pub fn questions_are_by_executives(before: State, after: State, tx: Tx) -> Bool {
+  after.questions.all_changes(before.questions, ((project_id, _), _, row) => {
+    question = inside(row, project_id) else return false
+    roles.is_executive(tx.role)
+      and question.author_id == tx.user_id
+      and question.at == tx.now
+      and before.forecasts.has((project_id, question.forecast_number))
+  })
+}
+
+pub fn answers_are_by_leads(before: State, after: State, tx: Tx) -> Bool {
+  after.answers.all_changes(before.answers, ((project_id, question_id), _, row) => {
+    answer = inside(row, project_id) else return false
+    before.projects.get(project_id)?.lead_id == tx.user_id
+      and answer.author_id == tx.user_id
+      and answer.at == tx.now
+      and before.questions.has((project_id, question_id))
+  })
+}
+
 fn forecast_at(db: State, project_id: Str, number: Int) -> Forecast? {
   inside(db.forecasts.get((project_id, number)), project_id)
 }

@@ -19,6 +19,10 @@ pub type Description = Text where it.char_count() <= 200, "Keep this to 200 char
 
 pub type Reason = Text where it.char_count() <= 300, "Keep the reason to 300 characters."
 
+pub type Message = Text
+  where not it.is_blank() and it.char_count() <= 2_000,
+    "Write something, in up to 2,000 characters."
+
 pub data Project { name: ProjectName, description: Description, lead_id: Text }
 
 // `made_on` is the day that `made_at` fell on.
@@ -28,12 +32,20 @@ pub data Forecast { finish: Date, reason: Reason, author_id: Text, made_at: Mome
 // A project's id, and the forecast's number in that project, which counts from 1.
 pub type ForecastKey = (Text, Int)
 
+pub data Question { forecast_number: Int, text: Message, author_id: Text, at: Moment }
+pub data Answer { text: Message, author_id: Text, at: Moment }
+
+// A project's id and a question's. An answer has its question's key, so there's only ever one.
+pub type QuestionKey = (Text, Text)
+
 // The owner of a private row is its project, so whoever may see that may read the row.
 pub type State {
   // By user id. Show these to others, and not email addresses.
   pub names: store.Table<Text, UserName> = store.Table(),
   pub projects: store.Table<Text, Project> = store.Table(),  // by id
   pub forecasts: store.Table<ForecastKey, Private<Forecast>> = store.Table(),
+  pub questions: store.Table<QuestionKey, Private<Question>> = store.Table(),
+  pub answers: store.Table<QuestionKey, Private<Answer>> = store.Table(),
 }
 
 pub State is store.Tables
@@ -60,7 +72,7 @@ pub State is saved_state.Stored {
   // nothing is saved. Each `proved require` has `stet prove` show that no change can break it.
   fn rules(before: State, after: State, edit tx: saved_state.Tx) {
     // A new table won't compile until it's listed here.
-    State { names, projects, forecasts } = after
+    State { names, projects, forecasts, questions, answers } = after
 
     only_own_name = names.all_changes(before.names, (member_id, _, _) => member_id == tx.user_id)
     tx.guard_rule(
@@ -103,5 +115,24 @@ pub State is saved_state.Stored {
       rules.changes_are_explained(before, after),
     )
     proved require kept_reasons
+
+    kept_threads = tx.keeps_rule(
+      "nobody can rewrite or remove a question or an answer",
+      questions.all_old_rows(before.questions, _ => false)
+        and answers.all_old_rows(before.answers, _ => false),
+    )
+    proved require kept_threads
+
+    kept_askers = tx.keeps_rule(
+      "only an executive can ask about a forecast",
+      rules.questions_are_by_executives(before, after, tx),
+    )
+    proved require kept_askers
+
+    kept_answerers = tx.keeps_rule(
+      "only a project's lead can answer its questions",
+      rules.answers_are_by_leads(before, after, tx),
+    )
+    proved require kept_answerers
   }
 }

@@ -2,11 +2,13 @@
 // would notice if a rule were weakened or removed.
 
 // It's day 14. Ann leads Atlas, and on day 7 she promised day 100. Bo is another lead, and Eve is
-// an executive.
+// an executive, who has asked two questions. Ann has answered the first.
 fn sample_state() -> State {
   var sample = State {}
   sample.projects.insert("atlas", led_by("ann"))
   put_forecast(edit sample, 1, forecast_by("ann", made_on: 7))
+  for id in ["first", "second"] { put_question(edit sample, id, "eve") }
+  put_answer(edit sample, "first", "ann")
   sample
 }
 
@@ -19,6 +21,25 @@ fn forecast_by(author_id: Str, made_on: Int = 14, finish: Int = 100) -> Forecast
 
 fn put_forecast(edit db: State, number: Int, forecast: Forecast) {
   db.forecasts.put(("atlas", number), Private("atlas", forecast))
+}
+
+fn put_question(
+  edit db: State,
+  id: Str,
+  author_id: Str,
+  forecast_number: Int = 1,
+  text: Message = "Why?",
+) {
+  question = Question { forecast_number, text, author_id, at: day(14).start_of_day() }
+  db.questions.put(("atlas", id), Private("atlas", question))
+}
+
+fn put_answer(edit db: State, id: Str, author_id: Str, text: Message = "Flu.") {
+  db.answers.put(("atlas", id), Private("atlas", Answer {
+    text,
+    author_id,
+    at: day(14).start_of_day(),
+  }))
 }
 
 fn led_by(lead_id: Str) -> Project { Project { name: "Atlas", description: "", lead_id } }
@@ -89,4 +110,29 @@ test "a forecast that changes the date says why" {
     == ""
   expect broken_rule("ann", db => put_forecast(edit db, 2, Forecast { ..silent, reason: " " }))
     == "a forecast that changes the date says why"
+}
+
+test "nobody can rewrite or remove a question or an answer" {
+  rule = "nobody can rewrite or remove a question or an answer"
+  expect broken_rule("eve", db => put_question(edit db, "first", "eve", text: "Who?")) == rule
+  expect broken_rule("ann", db => put_answer(edit db, "first", "ann", text: "Bo.")) == rule
+  expect broken_rule("eve", db => db.questions.remove(("atlas", "second"))) == rule
+  expect broken_rule("ann", db => db.answers.remove(("atlas", "first"))) == rule
+}
+
+test "only an executive can ask about a forecast" {
+  rule = "only an executive can ask about a forecast"
+  expect broken_rule("eve", db => put_question(edit db, "third", "eve")) == ""
+  expect broken_rule(each("ann", "eve"), db => put_question(edit db, "third", "ann")) == rule
+  expect broken_rule("eve", db => put_question(edit db, "third", "eve", forecast_number: 2)) == rule
+  expect broken_rule("eve", 15, db => put_question(edit db, "third", "eve")) == rule
+}
+
+test "only a project's lead can answer its questions" {
+  rule = "only a project's lead can answer its questions"
+  other = each("bo", "eve")
+  expect broken_rule("ann", db => put_answer(edit db, "second", "ann")) == ""
+  expect broken_rule(each(other, "ann"), db => put_answer(edit db, "second", other)) == rule
+  expect broken_rule("ann", db => put_answer(edit db, "third", "ann")) == rule
+  expect broken_rule("ann", 15, db => put_answer(edit db, "second", "ann")) == rule
 }

@@ -1,0 +1,78 @@
+// Executives' questions about forecasts, and the leads' answers.
+import calls
+import server/backend { Tx, User }
+import server/private_rows { Private }
+import ./access { OpenProject }
+import ./account
+import ./state { Answer, Message, Question, State }
+
+pub data Post { text: Text, author: Text, at: Moment }
+
+pub data Thread { key id: Text, forecast_number: Int, question: Post, answer: Post? }
+
+// `threads` is oldest first.
+pub data ProjectThreads { key id: Text, name: Text, is_mine: Bool, threads: List<Thread> }
+
+// Oldest first.
+pub fn threads(db: State, project: OpenProject) -> List<Thread> {
+  project.questions(db).map(((id, question)) => Thread {
+    id,
+    forecast_number: question.forecast_number,
+    question: post(db, question.text, question.author_id, question.at),
+    answer: project.answer(db, id)
+      .map(answer => post(db, answer.text, answer.author_id, answer.at)),
+  })
+}
+
+fn post(db: State, text: Str, author_id: Str, at: Moment) -> Post {
+  Post { text, author: account.name_of(db, author_id), at }
+}
+
+export query list(user: User, db: State) -> List<ProjectThreads> {
+  access.projects(db, access.reading(user)).map(project => ProjectThreads {
+    id: project.id,
+    name: project.row.name,
+    is_mine: project.is_led_by_caller,
+    threads: threads(db, project),
+  })
+}
+
+// Returns the question's id. A forecast never changes, so its number says just what was asked
+// about.
+export mutation ask(
+  edit db: State,
+  edit tx: Tx,
+  project_id: Text,
+  forecast_number: Int,
+  text: Message,
+) -> Text {
+  _ = access.project_to(:ask, db, tx, project_id)
+  if not db.forecasts.has((project_id, forecast_number)) {
+    fail calls.not_found("This project has no such forecast.")
+  }
+
+  id = tx.new_id()
+  question = Question { forecast_number, text, author_id: tx.user_id, at: tx.now }
+  db.questions.insert((project_id, id), Private(project_id, question))
+  id
+}
+
+export mutation answer(
+  edit db: State,
+  edit tx: Tx,
+  project_id: Text,
+  question_id: Text,
+  text: Message,
+) {
+  _ = access.project_to(:answer, db, tx, project_id)
+  if not db.questions.has((project_id, question_id)) {
+    fail calls.not_found("This project has no such question.")
+  }
+
+  if db.answers.has((project_id, question_id)) {
+    fail calls.invalid("That question has already been answered, and an answer can't be changed.")
+  }
+
+  reply = Answer { text, author_id: tx.user_id, at: tx.now }
+  db.answers.insert((project_id, question_id), Private(project_id, reply))
+}
