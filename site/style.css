@@ -15,9 +15,11 @@
 
 .flag { display: inline-flex; align-items: center; gap: .3rem; font-size: .8125rem }
 
+.card-grid > li { margin: 0 }
+.card-grid { display: grid; grid-template-columns: repeat(auto-fill, minmax(min(100%, 21rem), 1fr)); gap: 1rem; padding: 0; list-style: none }
+
 /* The overview. A card's link covers the whole card. */
-.project-cards { display: grid; grid-template-columns: repeat(auto-fill, minmax(min(100%, 21rem), 1fr)); gap: 1rem; padding: 0; list-style: none }
-.project-card { position: relative; display: flex; flex-direction: column; gap: .5rem; margin: 0 }
+.project-card { position: relative; display: flex; flex-direction: column; gap: .5rem }
 .project-card:hover { border-color: var(--ring) }
 .card-title { display: grid; grid-template-columns: 1fr auto; align-items: start; gap: 0 .75rem }
 .project-card h3 { font-size: 1.125rem; overflow-wrap: anywhere }
@@ -39,10 +41,20 @@
 .axis-title { margin-top: -.75rem; text-align: center }
 
 /* The button is larger than the dot that it draws, so that it's easy to hit. */
-button.dot { display: grid; place-items: center; width: 1.25rem; height: 1.25rem; min-height: 0; padding: 0; border-radius: 50%; background: none }
+button.dot { position: relative; display: grid; place-items: center; width: 1.25rem; height: 1.25rem; min-height: 0; padding: 0; border-radius: 50%; background: none }
 .dot::before { content: ""; display: block; width: .55rem; height: .55rem; border-radius: 50%; background: var(--primary-text) }
 button.dot:hover, button.dot[aria-pressed=true] { background: color-mix(in srgb, var(--primary-text) 22%, transparent) }
 button.dot[aria-pressed=true] { box-shadow: 0 0 0 1.5px var(--primary-text) }
+
+.question-mark { display: grid; place-items: center; width: 1rem; height: 1rem; border-radius: 50%; font-size: .6875rem; font-weight: 700; line-height: 1; background: var(--accent); color: var(--foreground) }
+.question-mark.unanswered { background: var(--warning); color: var(--card) }
+.dot .question-mark { position: absolute; bottom: calc(100% + .15rem) }
+
+.forecast-panel > :nth-child(n + 3) { padding-top: 1rem; border-top: 1px solid var(--border) }
+.other-questions { display: grid; gap: .6rem }
+.other-questions button { display: grid; justify-content: stretch; gap: 0; text-align: start }
+.other-questions button span { overflow: hidden; text-overflow: ellipsis; white-space: nowrap }
+.other-questions button:hover span { text-decoration: underline }
 
 .selected-forecast { display: grid; gap: .25rem; overflow-wrap: anywhere }
 .selected-forecast blockquote { margin: 0; padding: 0; border: 0; color: inherit }

@@ -71,7 +71,7 @@ test "a lead sees their own projects, and which of them are due a forecast" {
     tab = ann.open_tab("/")
     expect tab.texts(css("h3")) == ["Comet", "Beacon", "Atlas"]
     expect tab.texts(css(".to-do small")) == ["Your last forecast was 7 days ago."]
-    tab.click("Add a forecast for Atlas")
+    tab.click("Add forecast for Atlas")
     tab.click("Record forecast")
     tab.click("Projects")
     expect not tab.is_visible("Waiting for you")

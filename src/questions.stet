@@ -37,6 +37,12 @@ export query list(user: User, db: State) -> List<ProjectThreads> {
   })
 }
 
+// How many questions the user has to answer.
+export query waiting_for_me(user: User, db: State) -> Int {
+  mine = access.projects(db, access.reading(user)).filter(project => project.is_led_by_caller)
+  mine.sum(project => project.waiting_count(db))
+}
+
 // Returns the question's id. A forecast never changes, so its number says just what was asked
 // about.
 export mutation ask(

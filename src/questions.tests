@@ -1,6 +1,8 @@
 import tasks
-import server/scenarios { TestClient, kill, start }
+import test_tabs { css }
+import server/scenarios { TestClient, becomes_true, kill, start, wait }
 import ./account { joined, signed_in }
+import ./forecasts { forecast }
 import ./history { promised_weekly }
 import ./main { play }
 import ./people { invited }
@@ -76,5 +78,92 @@ test "questions that are asked at once are all kept, but only one of two answers
       expect replies[1 - saved].contains("already been answered")
       expect threads_of(ann, atlas)[0].answer?.text == "{saved}"
     })
+  })
+}
+
+// ## Through the page
+
+test "an executive asks about a dot, and the lead answers beside the chart" with test_tabs {
+  play(() => {
+    (ann, eve, atlas) = atlas_scene()
+    office = eve.open_tab("/projects/{atlas}")
+    office.click("Forecast 2")
+    office.type("Ask about this forecast", "Which vendor?")
+    office.click("Ask")
+    expect office.is_visible("Waiting for ann") and office.value("Ask about this forecast") == ""
+    expect office.count(css("[aria-label='Forecast 2'] .unanswered")) == 1
+
+    desk = ann.open_tab("/")
+    expect desk.texts(css("nav .badge")) == ["1"] and office.count(css("nav .badge")) == 0
+    expect desk.texts(css(".to-do small")) == ["You have 1 question to answer."]
+    desk.click("Answer for Atlas")
+    expect desk.is_visible("Forecast 2 of 3") and not desk.is_visible("Ask")
+    desk.type("Your answer to “Which vendor?”", "Acme.")
+    desk.click("Answer “Which vendor?”")
+    expect desk.is_visible("Forecast 2 of 3") and desk.count(css("nav .badge")) == 0
+
+    expect becomes_true(15s, () => office.texts(css(".post p")) == ["Which vendor?", "Acme."])
+    expect office.texts(css(".post b")) == ["eve", "ann"]
+    expect office.count(css(".dot .question-mark")) == 1
+      and office.count(css(".dot .unanswered")) == 0
+  })
+}
+
+test "a new forecast doesn't change which one an executive is asking about" with test_tabs {
+  play(() => {
+    (ann, eve, atlas) = atlas_scene()
+    tab = eve.open_tab("/projects/{atlas}")
+    tab.type("Ask about this forecast", "What was dropped?")
+    forecast(ann, atlas, "2027-06-01")
+    expect becomes_true(15s, () => tab.is_visible("Forecast 3 of 4"))
+    tab.set_network(each(:ok, :lost_reply(1)))
+    tab.click("Ask")
+    wait(45s)
+    expect threads_of(eve, atlas).map(it => it.forecast_number) == [3]
+  })
+}
+
+test "a second answer from a slow tab is refused, and the lead is told" with test_tabs {
+  play(() => {
+    (ann, eve, atlas) = atlas_scene()
+    id = eve.send(Server.questions.ask(atlas, 1, "Why?"))
+    tab = ann.open_tab("/projects/{atlas}")
+    tab.type("Your answer to “Why?”", "Second.")
+    tab.set_network(:late_request(2s))
+    tab.click("Answer “Why?”")
+    ann.send(Server.questions.answer(atlas, id, "First."))
+    expect becomes_true(15s, () => tab.has_text(css("body"), "already been answered"))
+    expect threads_of(ann, atlas)[0].answer?.text == "First."
+  })
+}
+
+test "the longest wait and the newest answer are listed first, and lead to their forecasts"
+    with test_tabs {
+  play(() => {
+    (ann, eve, atlas) = atlas_scene()
+    tab = eve.open_tab("/questions")
+    expect tab.is_visible("No question is waiting.")
+    ids = [(2, "A?"), (3, "B?"), (1, "C?"), (1, "D?")].map(((number, text)) => {
+      wait(1m)
+      eve.send(Server.questions.ask(atlas, number, text))
+    })
+
+    for i in [3, 1] {
+      wait(1m)
+      ann.send(Server.questions.answer(atlas, ids[i], "Answer {i}."))
+    }
+
+    tab.reload()
+    expect tab.texts(css(".waiting :is(h3, .post p)"))
+      == ["Atlas, forecast 2", "A?", "Atlas, forecast 1", "C?"]
+    expect tab.texts(css(".answered .post p")) == ["B?", "Answer 1.", "D?", "Answer 3."]
+
+    tab.click("Atlas, forecast 3")
+    expect tab.texts(css(".post p")) == ["B?", "Answer 1."]
+    expect tab.texts(css(".flag")) == ["2 questions waiting"]
+    expect tab.texts(css(".other-questions small"))
+      == ["Forecast 2 · waiting", "Forecast 1 · waiting", "Forecast 1 · answered"]
+    tab.click(css(".other-questions button", showing: "C?"))
+    expect tab.texts(css(".post p")) == ["C?", "D?", "Answer 3."]
   })
 }

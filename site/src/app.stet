@@ -6,6 +6,7 @@ import ./account_screen
 import ./overview_screen
 import ./people_screen
 import ./project_screen
+import ./questions_screen
 import ./reset_screens
 import ./sign_in { SignInForm }
 

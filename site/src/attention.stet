@@ -28,7 +28,7 @@ pub fn why_due(project: Summary, today: Date) -> Text? {
   }
 }
 
-// The reasons to doubt a project's figures.
+// What someone should know before they rely on a project's figures.
 pub view Flags(project: Summary, today: Date) {
   if has_missed_its_date(project, today) {
     <span class="flag danger"><Icon name={icons.calendar_x}/>"The promised date has passed"</span>
@@ -38,31 +38,49 @@ pub view Flags(project: Summary, today: Date) {
       <Icon name={icons.clock}/>"No forecast for {wording.days(days)}"
     </span>
   }
+  if project.waiting_questions > 0 {
+    <span class="flag muted">
+      <Icon name={icons.message_circle}/>"{questions(project.waiting_questions)} waiting"
+    </span>
+  }
 }
+
+fn questions(count: Int) -> Text { count.with_noun("question", "questions") }
 
 // What the person who is signed in has to do for the projects that they lead.
 pub view ToDoList(projects: List<Summary>, today: Date) {
-  live due = projects.filter(project => project.is_mine and why_due(project, today) is not none)
+  live mine = projects.filter(project => project.is_mine)
+  live due = @mine.filter(project => why_due(project, today) is not none)
+  live asked = @mine.filter(project => project.waiting_questions > 0)
 
-  if not @due.is_empty() {
+  if not @due.is_empty() or not @asked.is_empty() {
     <section class="card to-do">
       <h2>"Waiting for you"</h2>
       <ul class="list">
         for project in @due {
-          <li>
-            <div>
-              "Forecast {project.details.name}" <small>{why_due(project, today) else ""}</small>
-            </div>
-            <a
-              class="button"
-              href="/projects/{project.id}?forecasting=true"
-              aria-label="Add a forecast for {project.details.name}"
-            >
-              "Add forecast"
-            </a>
-          </li>
+          <ToDo
+            project={project}
+            why={why_due(project, today) else ""}
+            action="Add forecast"
+            href="/projects/{project.id}?forecasting=true"
+          />
+        }
+        for project in @asked {
+          <ToDo
+            project={project}
+            why="You have {questions(project.waiting_questions)} to answer."
+            action="Answer"
+            href="/projects/{project.id}"
+          />
         }
       </ul>
     </section>
   }
+}
+
+view ToDo(project: Summary, why: Str, action: Str, ...a) {
+  <li>
+    <div>{project.details.name} <small>{why}</small></div>
+    <a class="button" aria-label="{action} for {project.details.name}" ...>{action}</a>
+  </li>
 }

@@ -25,7 +25,7 @@ polyline.finish-line { stroke: var(--muted-foreground); stroke-width: 1.25 }
 .small .landing span { display: none }
 
 .legend { display: flex; flex-wrap: wrap; gap: .25rem 1.25rem; margin: 0; padding: 0; font-size: .8125rem; color: var(--muted-foreground) }
-.legend li { display: flex; align-items: center; gap: .4rem; margin: 0 }
+.legend :global(li) { display: flex; align-items: center; gap: .4rem; margin: 0 }
 .key { width: 1.25rem; border-top: 2px solid var(--primary-text) }
 .key.trend { border-top: 2px dashed var(--tone-mark, var(--input)) }
 .key.finish-line { height: .6rem; border-top: 1px solid var(--muted-foreground); background: color-mix(in srgb, var(--muted-foreground) 13%, transparent) }

@@ -75,10 +75,12 @@ fn coordinates(spots: [Spot]) -> Text {
   spots.map(spot => "{spot.x.to_fixed(2)},{spot.y.to_fixed(2)}").join(" ")
 }
 
-pub view Legend() {
+// `children` is any more items.
+pub view Legend(children: view()) {
   <ul class="legend">
     <li><span class="key promises"></span>"Promised finish"</li>
     <li><span class="key trend"></span>"At this pace"</li>
     <li><span class="key finish-line"></span>"Finish line, where the promised day arrives"</li>
+    children()
   </ul>
 }

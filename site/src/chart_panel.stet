@@ -1,6 +1,7 @@
 // The large chart on a project's screen, whose dots choose a forecast.
 import locale
 import ../../src/history { Entry, History }
+import ../../src/questions { Thread }
 import ./chart { Chart, Legend }
 import ./plot { Reach }
 import ./wording
@@ -26,18 +27,29 @@ pub view ChartPanel(history: History, selected: Int, on.select: Int) {
     <Chart project={@project} today={history.today} reach={@reach}>
       view dot(number) {
         entry = history.entries.get(number - 1) else return
-        <Dot entry={entry} is_selected={number == selected} on.click={on.select(number)}/>
+        threads = history.threads.filter(thread => thread.forecast_number == number)
+        <Dot
+          entry={entry}
+          threads={threads}
+          is_selected={number == selected}
+          on.click={on.select(number)}
+        />
       }
     </Chart>
     <small class="muted axis-title">
       "Promised finish, against the day on which it was promised"
     </small>
-    <Legend/>
+    <Legend>
+      if not history.threads.is_empty() {
+        <li><span class="question-mark unanswered">"?"</span>"Waiting"</li>
+        <li><span class="question-mark">"?"</span>"Answered"</li>
+      }
+    </Legend>
   </section>
 }
 
 // Only the selected dot is a tab stop, since the buttons beside the chart step through the rest.
-view Dot(entry: Entry, is_selected: Bool, ...button) {
+view Dot(entry: Entry, threads: List<Thread>, is_selected: Bool, ...button) {
   <button
     class="plain dot"
     aria-label="Forecast {entry.number}"
@@ -45,5 +57,9 @@ view Dot(entry: Entry, is_selected: Bool, ...button) {
     tabindex={if is_selected { 0 } else { -1 }}
     data-tip="On {locale.date(entry.made_on, :month_and_day)}, promised {locale.date(entry.finish)}"
     ...
-  ></button>
+  >
+    if not threads.is_empty() {
+      <span class="question-mark" class.unanswered={threads.any(it => it.answer is none)}>"?"</span>
+    }
+  </button>
 }

@@ -1,36 +1,82 @@
-// The forecast that's selected, beside the chart.
+// The forecast that's selected, and what has been asked about it, beside the chart.
 import icons { Icon }
 import locale
-import ../../src/history { History }
+import ../../src/history { Entry, History }
 import ./forecast_log { Change }
+import ./threads { AnswerForm, AskForm, ThreadView }
 
 pub view ForecastPanel(history: History, selected: Int, on.select: Int) {
   entry = history.entries.get(selected - 1) else return
+  project = history.project
 
-  <aside class="card stack forecast-panel" aria-label="Selected forecast">
-    <div class="row">
-      <h2>"Forecast {selected} of {history.entries.size}"</h2>
-      <button
-        class="icon ghost small end"
-        aria-label="Earlier forecast"
-        disabled={selected == 1}
-        on.click={on.select(selected - 1)}
-      >
-        <Icon name={icons.chevron_left}/>
-      </button>
-      <button
-        class="icon ghost small"
-        aria-label="Later forecast"
-        disabled={selected == history.entries.size}
-        on.click={on.select(selected + 1)}
-      >
-        <Icon name={icons.chevron_right}/>
-      </button>
+  <aside class="stack" aria-label="Selected forecast">
+    <div class="card stack forecast-panel">
+      <Stepper selected={selected} count={history.entries.size} on.select={on.select(value)}/>
+      <ForecastText entry={entry}/>
+      for thread in history.threads if thread.forecast_number == selected {
+        <ThreadView thread={thread}>
+          if history.allowed.has(:answer) {
+            <AnswerForm project_id={project.id} thread={thread}/>
+          } else {
+            <span class="muted">"Waiting for {project.lead}"</span>
+          }
+        </ThreadView>
+      }
+      if history.allowed.has(:ask) {
+        <AskForm key={selected} project_id={project.id} forecast_number={selected}/>
+      }
     </div>
-    <div class="selected-forecast">
-      <small class="muted">"On {locale.date(entry.made_on)}, {entry.author} promised"</small>
-      <p><strong>{locale.date(entry.finish)}</strong> <Change days_moved={entry.days_moved}/></p>
-      if not entry.reason.is_blank() { <blockquote>{entry.reason}</blockquote> }
-    </div>
+    <OtherQuestions history={history} selected={selected} on.select={on.select(value)}/>
   </aside>
+}
+
+view Stepper(selected: Int, count: Int, on.select: Int) {
+  <div class="row">
+    <h2>"Forecast {selected} of {count}"</h2>
+    <button
+      class="icon ghost small end"
+      aria-label="Earlier forecast"
+      disabled={selected == 1}
+      on.click={on.select(selected - 1)}
+    >
+      <Icon name={icons.chevron_left}/>
+    </button>
+    <button
+      class="icon ghost small"
+      aria-label="Later forecast"
+      disabled={selected == count}
+      on.click={on.select(selected + 1)}
+    >
+      <Icon name={icons.chevron_right}/>
+    </button>
+  </div>
+}
+
+view ForecastText(entry: Entry) {
+  <div class="selected-forecast">
+    <small class="muted">"On {locale.date(entry.made_on)}, {entry.author} promised"</small>
+    <p><strong>{locale.date(entry.finish)}</strong> <Change days_moved={entry.days_moved}/></p>
+    if not entry.reason.is_blank() { <blockquote>{entry.reason}</blockquote> }
+  </div>
+}
+
+// Those that are waiting come first.
+view OtherQuestions(history: History, selected: Int, on.select: Int) {
+  live others = history.threads
+    .filter(it => it.forecast_number != selected)
+    .sorted_by(it => (it.answer is not none, -it.forecast_number))
+
+  if not @others.is_empty() {
+    <div class="card other-questions">
+      <h2>"Asked about other forecasts"</h2>
+      for thread in @others {
+        <button class="plain" on.click={on.select(thread.forecast_number)}>
+          <span>{thread.question.text}</span>
+          <small class={if thread.answer is none { "warning" } else { "muted" }}>
+            "Forecast {thread.forecast_number} · {if thread.answer is none { "waiting" } else { "answered" }}"
+          </small>
+        </button>
+      }
+    </div>
+  }
 }

@@ -6,6 +6,7 @@ import widgets/menus
 import widgets/toasts
 import widgets/tooltips
 import ../../src/account
+import ../../src/questions
 import ./sign_in { SignInAgain }
 
 const app_name = "How the Date Has Moved"
@@ -39,6 +40,7 @@ pub view Doorway(children: view()) in Layout {
 pub view Shell(children: view()) in Layout {
   live name = await Server.account.my_name()
   live role = await Server.account.my_role()
+  live waiting = await Server.questions.waiting_for_me()
   live section = router.segments().first() else "projects"
 
   // Shows what other people have done meanwhile.
@@ -51,6 +53,11 @@ pub view Shell(children: view()) in Layout {
         <a href="/" aria-current={if @section == "projects" { "page" }}>
           <Icon name={icons.layout_grid}/>
           "Projects"
+        </a>
+        <a href="/questions" aria-current={if @section == "questions" { "page" }}>
+          <Icon name={icons.message_circle}/>
+          "Questions"
+          if @waiting > 0 { <span class="badge warning">"{@waiting}"</span> }
         </a>
         if @role is not :lead {
           <a href="/people" aria-current={if @section == "people" { "page" }}>

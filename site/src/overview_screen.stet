@@ -66,7 +66,7 @@ fn worst_first(projects: [Summary]) -> List<Summary> {
 }
 
 view Cards(projects: List<Summary>, today: Date) {
-  <ul class="project-cards">
+  <ul class="card-grid">
     for project in projects { <ProjectCard project={project} today={today}/> }
   </ul>
 }

@@ -1,6 +1,6 @@
 // One project: where its pace leads, and every forecast that it has had.
 import icons { Icon }
-import ../../src/history
+import ../../src/history { History }
 import ./attention { Flags }
 import ./chart_panel { ChartPanel }
 import ./figures { Figures }
@@ -21,7 +21,7 @@ view ProjectScreen(
   live may_forecast = @history.allowed.has(:forecast)
 
   // This doesn't follow new forecasts, which would change the subject while someone is reading.
-  var opened_on: Int = @history.entries.size
+  var opened_on: Int = first_to_show(@history)
   live selected = (@forecast else @opened_on).clamp(1, max(1, @history.entries.size))
 
   <title>{@project.details.name}</title>
@@ -68,4 +68,11 @@ view ProjectScreen(
       on.close={@forecasting = false}
     />
   }
+}
+
+// A lead starts at the question that has waited longest, and anyone else at the latest forecast.
+fn first_to_show(history: History) -> Int {
+  oldest_waiting = history.threads.first_where(thread => thread.answer is none)
+  if history.project.is_mine and oldest_waiting is some(thread) { return thread.forecast_number }
+  history.entries.size
 }
