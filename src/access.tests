@@ -1,3 +1,4 @@
+import calls { Seen }
 import server/access_test { Customer }
 import server/scenarios { anonymous }
 import server/two_worlds
@@ -65,10 +66,17 @@ fn set_up_users(name: Str) -> Customer {
   asked_id = clerk.send(Server.questions.ask(project_id, 1, "Is {name} sure?"))
   lead.send(Server.questions.answer(project_id, asked_id, "{name} is sure."))
   _ = clerk.send(Server.questions.ask(project_id, 1, "Is {name} still sure?"))
+  closed_id = started(lead, "{name}'s old project")
+  clerk.send(Server.projects.cancel(closed_id, Seen.of(0)))
+  clerk.send(Server.projects.reopen(closed_id, Seen.of(1)))
+  lead.send(Server.projects.deliver(closed_id, Seen.of(2)))
   Customer {
     people: [lead],
     staff: [copy admin, copy clerk],  // They may see every user's data.
-    staff_only: ["/_calls/people/*", "/_calls/questions/ask"],
+    staff_only: [
+      "/_calls/people/*", "/_calls/questions/ask", "/_calls/projects/hand_over",
+      "/_calls/projects/cancel", "/_calls/projects/reopen",
+    ],
     refused: [(signed_out, "/_calls/account/my_name"), (clerk, only_for_admins)],
     leavers: [(leaver, admin.new_call(Server.people.set_disabled(leaver_id, true)))],
   }

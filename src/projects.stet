@@ -1,17 +1,26 @@
-// Starting projects, and listing them.
+// Listing projects, and looking after one from its start to its close.
+import calls { Edit, Seen }
 import time { Date }
 import server/backend { Now, Tx, User }
 import ../share/pace { Pace, Promise }
-import ./access { OpenProject }
+import ./access { Action, OpenProject }
 import ./account
 import ./state { Description, Project, ProjectName, State }
 
+pub type Status = state.Status
+
 pub data Details { name: ProjectName, description: Description = "" }
+
+fn Details.new(project: Project) -> Details {
+  Details { name: project.name, description: project.description }
+}
 
 // `promises` is oldest first, and `pace` is none until there's one.
 pub data Summary {
   key id: Text,
   details: Details,
+  status: Status,
+  revision: Int,
   lead: Text,
   is_mine: Bool,
   promises: List<Promise>,
@@ -23,7 +32,9 @@ pub fn summarize(db: State, project: OpenProject) -> Summary {
   promises = project.forecasts(db).map(it => Promise { made_on: it.made_on, finish: it.finish })
   Summary {
     id: project.id,
-    details: Details { name: project.row.name, description: project.row.description },
+    details: Details(project.row),
+    status: project.row.status,
+    revision: project.row.revision,
     lead: account.name_of(db, project.row.lead_id),
     is_mine: project.is_led_by_caller,
     pace: Pace.over(promises),
@@ -49,4 +60,40 @@ export mutation start(edit db: State, edit tx: Tx, details: Details, lead_id: Te
   Details { name, description } = details
   db.projects.insert(id, Project { name, description, lead_id: chosen_id })
   id
+}
+
+export mutation describe(edit db: State, edit tx: Tx, id: Text, details: Edit<Details>) -> Details {
+  saved = access.project_to(:describe, db, tx, id).row
+  Details { name, description } = details.over(Details(saved))
+  db.projects.put(id, Project { ..saved, name, description })
+  Details { name, description }
+}
+
+// The forecasts and answers so far stay in the old lead's name.
+export mutation hand_over(edit db: State, edit tx: Tx, id: Text, seen: Seen<Int>, lead_id: Text) {
+  revised = next_revision(:hand_over, db, tx, id, seen)
+  access.check_new_lead(tx, lead_id)
+  db.projects.put(id, Project { ..revised, lead_id })
+}
+
+export mutation deliver(edit db: State, edit tx: Tx, id: Text, seen: Seen<Int>) {
+  revised = next_revision(:deliver, db, tx, id, seen)
+  db.projects.put(id, Project { ..revised, status: :delivered(db.today(tx.now)) })
+}
+
+export mutation cancel(edit db: State, edit tx: Tx, id: Text, seen: Seen<Int>) {
+  revised = next_revision(:cancel, db, tx, id, seen)
+  db.projects.put(id, Project { ..revised, status: :canceled(db.today(tx.now)) })
+}
+
+export mutation reopen(edit db: State, edit tx: Tx, id: Text, seen: Seen<Int>) {
+  revised = next_revision(:reopen, db, tx, id, seen)
+  db.projects.put(id, Project { ..revised, status: :under_way })
+}
+
+// Fails unless the caller may do `action`, and `seen` is the project's current revision.
+fn next_revision(action: Action, db: State, tx: Tx, id: Str, seen: Seen<Int>) -> Project {
+  saved = access.project_to(action, db, tx, id).row
+  seen.check_unchanged(saved.revision)
+  Project { ..saved, revision: saved.revision + 1 }
 }

@@ -1,8 +1,11 @@
+import tasks
 import test_tabs { css }
 import server/scenarios { TestClient, anonymous }
 import ./account { joined, signed_in }
+import ./forecasts { adding, date, entries_of, forecast }
 import ./main { play }
 import ./people { invited }
+import ./questions
 
 with scenarios
 
@@ -37,6 +40,89 @@ test "only an executive starts a project for someone else, who has to have an ac
     expect admin.send(
       Server.projects.start(Details { name: "Comet" }, each(bo_id, "nobody"))
     ) fails e and e.message.contains("no longer has an account")
+  })
+}
+
+test "a new lead takes over the project and its questions, and the old one loses sight of it" {
+  play(() => {
+    (admin, ann, (bo, bo_id)) = (signed_in("admin"), joined("ann"), invited("bo"))
+    atlas = started(ann, "Atlas")
+    forecast(ann, atlas, "2027-04-30")
+    question_id = admin.send(Server.questions.ask(atlas, 1, "Why?"))
+    handing_over = Server.projects.hand_over(atlas, Seen.of(0), bo_id)
+    expect ann.send(handing_over) fails e and e.message == "Only an executive can do that."
+    admin.send(handing_over)
+
+    expect names_seen_by(ann).is_empty()
+    expect ann.send(adding(atlas, 1, "2027-05-01")) fails e and e.kind is :not_found
+    expect ann.send(Server.questions.answer(atlas, question_id, "No.")) fails e
+      and e.kind is :not_found
+    bo.send(Server.questions.answer(atlas, question_id, "I'll find out."))
+    forecast(bo, atlas, "2027-05-07")
+    expect entries_of(bo, atlas).map(entry => entry.author) == ["ann", "bo"]
+  })
+}
+
+test "a forecast that races a handover is saved just if its author was still the lead" {
+  play(() => {
+    (admin, ann, (_, bo_id)) = (signed_in("admin"), joined("ann"), invited("bo"))
+    atlas = started(ann, "Atlas")
+    simulate(only: [], () => {
+      replies = tasks.map_index(2, i => if i == 0 {
+        ann.post_call(adding(atlas, 0, "2027-04-30"))
+      } else {
+        admin.post_call(Server.projects.hand_over(atlas, Seen.of(0), bo_id))
+      })
+
+      expect replies[1].status() == 200
+      expect (replies[0].status(), entries_of(admin, atlas).size) is (200, 1) | (404, 0)
+    })
+  })
+}
+
+test "a closed project takes no forecasts until an executive reopens it" {
+  play(() => {
+    (admin, ann) = (signed_in("admin"), joined("ann"))
+    atlas = started(ann, "Atlas")
+    expect admin.send(Server.projects.deliver(atlas, Seen.of(0))) fails e and e.kind is :forbidden
+    expect ann.send(Server.projects.cancel(atlas, Seen.of(0))) fails e and e.kind is :forbidden
+    ann.send(Server.projects.deliver(atlas, Seen.of(0)))
+    expect admin.send(Server.projects.list()).projects[0].status == :delivered(date("2027-03-01"))
+
+    expect forecast(ann, atlas, "2027-04-30") fails e
+      and e.message == "This project has been closed."
+    expect admin.send(Server.projects.cancel(atlas, Seen.of(1))) fails e and e.kind is :forbidden
+    expect ann.send(Server.projects.reopen(atlas, Seen.of(1))) fails e and e.kind is :forbidden
+    admin.send(Server.projects.reopen(atlas, Seen.of(1)))
+    forecast(ann, atlas, "2027-04-30")
+
+    // This was decided before the project was delivered and reopened.
+    expect admin.send(Server.projects.cancel(atlas, Seen.of(0))) fails e
+      and e.code == "changed_elsewhere"
+  })
+}
+
+test "a rename doesn't undo someone else's" {
+  play(() => {
+    (admin, ann) = (signed_in("admin"), joined("ann"))
+    (atlas, seen) = (started(ann, "Atlas"), Details { name: "Atlas" })
+    _ = ann.send(Server.projects.describe(atlas, Edit.of(seen, Details { name: "Apollo" })))
+    expect admin.send(Server.projects.describe(atlas, Edit.of(seen, Details {
+      name: "Argo",
+    }))) fails _
+
+    expect names_seen_by(admin) == ["Apollo"]
+  })
+}
+
+test "an invitation isn't withdrawn from someone who has been given a project" {
+  play(() => {
+    admin = signed_in("admin")
+    admin.send(Server.people.invite("Bo", "bo@example.com", :lead))
+    bo = admin.send(Server.people.list()).first_where(person => person.is_invited) else never
+    _ = admin.send(Server.projects.start(Details { name: "Beacon" }, bo.id))
+    expect admin.send(Server.people.withdraw(bo.id)) fails e
+      and e.message.contains("new lead first")
   })
 }
 

@@ -12,10 +12,25 @@ pub fn leads_are_chosen_by_executives(before: State, after: State, tx: Tx) -> Bo
   })
 }
 
+pub fn statuses_change_properly(before: State, after: State, tx: Tx) -> Bool {
+  after.projects.all_changes(before.projects, (_, was, now) => {
+    old_status = was?.status else :under_way
+    new_status = now?.status else old_status
+    new_status == old_status or match new_status {
+      :delivered(day) =>
+        was?.lead_id == tx.user_id and old_status is :under_way and day == before.today(tx.now)
+      :canceled(day) => roles.is_executive(tx.role) and day == before.today(tx.now)
+      :under_way => roles.is_executive(tx.role)
+    }
+  })
+}
+
 pub fn forecasts_are_by_leads(before: State, after: State, tx: Tx) -> Bool {
   after.forecasts.all_changes(before.forecasts, ((project_id, _), _, row) => {
+    project = before.projects.get(project_id) else return false
     inside(row, project_id)?.author_id == tx.user_id
-      and before.projects.get(project_id)?.lead_id == tx.user_id
+      and project.lead_id == tx.user_id
+      and project.status is :under_way
   })
 }
 

@@ -23,7 +23,17 @@ pub type Message = Text
   where not it.is_blank() and it.char_count() <= 2_000,
     "Write something, in up to 2,000 characters."
 
-pub data Project { name: ProjectName, description: Description, lead_id: Text }
+pub type Status = under_way | delivered(Date) | canceled(Date)
+
+// `revision` goes up when the lead or the status changes, so that nobody decides from an old
+// screen.
+pub data Project {
+  name: ProjectName,
+  description: Description,
+  lead_id: Text,
+  status: Status = :under_way,
+  revision: Int = 0,
+}
 
 // `made_on` is the day that `made_at` fell on.
 pub data Forecast { finish: Date, reason: Reason, author_id: Text, made_at: Moment, made_on: Date }
@@ -91,6 +101,19 @@ pub State is saved_state.Stored {
       rules.leads_are_chosen_by_executives(before, after, tx),
     )
     proved require kept_leads
+
+    kept_editors = tx.keeps_rule(
+      "only its lead or an executive can change a project",
+      roles.is_executive(tx.role)
+        or projects.all_old_rows(before.projects, it => it.lead_id == tx.user_id),
+    )
+    proved require kept_editors
+
+    kept_statuses = tx.keeps_rule(
+      "a lead delivers a project, and an executive cancels or reopens it",
+      rules.statuses_change_properly(before, after, tx),
+    )
+    proved require kept_statuses
 
     kept_forecasts = tx.keeps_rule(
       "nobody can rewrite or remove a forecast",

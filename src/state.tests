@@ -6,6 +6,7 @@
 fn sample_state() -> State {
   var sample = State {}
   sample.projects.insert("atlas", led_by("ann"))
+  set_status(edit sample, "closed", :canceled(day(1)))
   put_forecast(edit sample, 1, forecast_by("ann", made_on: 7))
   for id in ["first", "second"] { put_question(edit sample, id, "eve") }
   put_answer(edit sample, "first", "ann")
@@ -70,6 +71,36 @@ test "only an executive chooses someone else to lead a project" {
   expect broken_rule("eve", db => db.projects.put(each("new", "atlas"), led_by("bo"))) == ""
   expect broken_rule("ann", db => db.projects.put(each("new", "atlas"), led_by("bo"))) == rule
   expect broken_rule("bo", db => db.projects.put("atlas", led_by("bo"))) == rule
+}
+
+test "only its lead or an executive can change a project" {
+  renamed = Project { ..led_by("ann"), name: "Apollo" }
+  expect broken_rule(each("ann", "eve"), db => db.projects.put("atlas", renamed)) == ""
+  expect broken_rule("bo", db => db.projects.put("atlas", renamed))
+    == "only its lead or an executive can change a project"
+}
+
+fn set_status(edit db: State, id: Str, status: Status) {
+  db.projects.put(id, Project { ..led_by("ann"), status })
+}
+
+test "a lead delivers a project, and an executive cancels or reopens it" {
+  rule = "a lead delivers a project, and an executive cancels or reopens it"
+  expect broken_rule("ann", db => set_status(edit db, "atlas", :delivered(day(14)))) == ""
+  expect broken_rule("eve", db => set_status(edit db, "atlas", :canceled(day(14)))) == ""
+  expect broken_rule("eve", db => set_status(edit db, "closed", :under_way)) == ""
+
+  expect broken_rule("eve", db => set_status(edit db, "atlas", :delivered(day(14)))) == rule
+  expect broken_rule("ann", db => set_status(edit db, "atlas", :delivered(day(13)))) == rule
+  expect broken_rule("ann", db => set_status(edit db, "closed", :delivered(day(14)))) == rule
+  expect broken_rule("ann", db => set_status(edit db, "atlas", :canceled(day(14)))) == rule
+  expect broken_rule("ann", db => set_status(edit db, "closed", :under_way)) == rule
+}
+
+test "a closed project takes no forecasts" {
+  late = Private("closed", forecast_by("ann"))
+  expect broken_rule("ann", db => db.forecasts.put(("closed", 1), late))
+    == "only a project's lead can add its forecasts"
 }
 
 test "nobody can rewrite or remove a forecast" {
