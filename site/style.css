@@ -7,6 +7,7 @@
 
 /* A tone sets --tone, which a figure or a chart inside it is drawn in. */
 .tone-neutral { --tone: var(--muted-foreground); --tone-mark: var(--input) }
+.tone-primary { --tone: var(--primary-text); --tone-mark: var(--primary-text) }
 .tone-success { --tone: var(--success); --tone-mark: var(--success-mark) }
 .tone-warning { --tone: var(--warning); --tone-mark: var(--warning-mark) }
 .tone-danger { --tone: var(--destructive); --tone-mark: var(--destructive) }

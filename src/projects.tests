@@ -1,8 +1,9 @@
 import tasks
 import test_tabs { css }
-import server/scenarios { TestClient, anonymous }
+import server/scenarios { TestClient, anonymous, wait }
 import ./account { joined, signed_in }
-import ./forecasts { adding, date, entries_of, forecast }
+import ./forecasts { adding, date, entries_of, forecast, week }
+import ./history { figures, line, promised_weekly }
 import ./main { play }
 import ./people { invited }
 import ./questions
@@ -126,6 +127,8 @@ test "an invitation isn't withdrawn from someone who has been given a project" {
   })
 }
 
+// ## Through the page
+
 test "an executive starts a project on the page, and chooses its lead" with test_tabs {
   play(() => {
     (ann, ann_id) = invited("ann")
@@ -137,5 +140,78 @@ test "an executive starts a project on the page, and chooses its lead" with test
     tab.click("Start project")
     expect tab.texts(css("h1")) == ["Atlas"] and tab.is_visible("Led by ann")
     expect names_seen_by(ann) == ["Atlas"]
+  })
+}
+
+test "a delivered project shows when it finished, and is no longer projected or chased"
+    with test_tabs {
+  play(() => {
+    ann = joined("ann")
+    tab = ann.open_tab("/projects/{promised_weekly(ann, "Atlas", ["2027-03-10", "2027-03-13"])}")
+    wait(week)
+    tab.click("Manage project")
+    expect tab.texts(css("[role=menuitem]")) == ["Edit details", "Mark as delivered"]
+    tab.click("Mark as delivered")
+    tab.click("It's delivered")
+    expect figures(tab)[6..] == ["Mar 15, 2027", "5 days later than first promised"]
+    expect tab.texts(css(".landing")) == ["Mar 15, 2027"] and tab.count(css("polyline.trend")) == 0
+    expect not tab.is_visible("Add forecast")
+
+    // It runs from day -7 to 21 across, and from -2 to 25 up, and ends at (14, 14).
+    expect line(tab, "promises") == "25.00,59.26 50.00,48.15 75.00,40.74"
+    tab.close()
+
+    wait(week)
+    overview = ann.open_tab("/")
+    expect overview.texts(css(".closed :is(h3, .badge, .figure)"))
+      == ["Atlas", "Delivered", "Mar 15, 2027"]
+    expect overview.count(css(".flag, .to-do")) == 0
+  })
+}
+
+test "an executive renames a project, hands it over, cancels it and reopens it" with test_tabs {
+  play(() => {
+    (ann, (_, bo_id)) = (joined("ann"), invited("bo"))
+    atlas = promised_weekly(ann, "Atlas", ["2027-04-30", "2027-05-01"])
+    tab = signed_in("admin").open_tab("/projects/{atlas}")
+    tab.click("Manage project")
+    expect tab.texts(css("[role=menuitem]"))
+      == ["Edit details", "Change the lead", "Cancel the project"]
+    tab.click("Edit details")
+    tab.type("Name", "Apollo")
+    tab.type("What will be delivered?", "Maps")
+    tab.click("Save")
+
+    tab.click("Manage project")
+    tab.click("Change the lead")
+    tab.type("New lead", bo_id)
+    tab.click("Hand over")
+    expect tab.texts(css("h1, hgroup p")) == ["Apollo", "Maps · Led by bo"]
+
+    tab.click("Manage project")
+    tab.click("Cancel the project")
+    tab.click("Cancel it")
+    expect tab.texts(css("hgroup .badge")) == ["Canceled"] and tab.count(css(".landing")) == 0
+    expect figures(tab)[6..] == ["Mar 8, 2027", "No projected finish"]
+
+    tab.click("Manage project")
+    tab.click("Reopen the project")
+    expect tab.texts(css("hgroup .badge")) == ["Slipping"]
+  })
+}
+
+test "a lead whose project is handed over while they type can't record the forecast"
+    with test_tabs {
+  play(() => {
+    (admin, ann, (_, bo_id)) = (signed_in("admin"), joined("ann"), invited("bo"))
+    atlas = started(ann, "Atlas")
+    tab = ann.open_tab("/projects/{atlas}?forecasting=true")
+    tab.type("Expected finish", "2027-04-30")
+    tab.set_network(:late_request(2s))
+    tab.click("Record forecast")
+    admin.send(Server.projects.hand_over(atlas, Seen.of(0), bo_id))
+    wait(15s)
+    expect tab.has_text(css("body"), "That project isn't one of yours.")
+    expect entries_of(admin, atlas).is_empty()
   })
 }

@@ -2,15 +2,21 @@
 import icons { Icon }
 import time { Date, days_between }
 import ../../share/cadence { days_between_forecasts }
+import ../../share/pace { Promise }
 import ../../src/projects { Summary }
 import ./wording
 
+// A project that has been closed has no promise left to keep.
+fn open_promise(project: Summary) -> Promise? {
+  if project.status is :under_way { copy project.promises.last() } else { none }
+}
+
 fn days_since_forecast(project: Summary, today: Date) -> Int? {
-  project.promises.last().map(latest => days_between(latest.made_on, today))
+  open_promise(project).map(latest => days_between(latest.made_on, today))
 }
 
 fn has_missed_its_date(project: Summary, today: Date) -> Bool {
-  project.promises.last() is some(latest) and latest.finish < today
+  open_promise(project) is some(latest) and latest.finish < today
 }
 
 pub fn is_overdue(project: Summary, today: Date) -> Bool {
@@ -19,6 +25,7 @@ pub fn is_overdue(project: Summary, today: Date) -> Bool {
 
 // Says why it's time for a new forecast, if it is.
 pub fn why_due(project: Summary, today: Date) -> Text? {
+  if project.status is not :under_way { return none }
   days = days_since_forecast(project, today) else return "It has no forecast yet."
   if has_missed_its_date(project, today) { return "The date that you promised has passed." }
   if days >= days_between_forecasts {

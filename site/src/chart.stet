@@ -2,6 +2,7 @@
 // stretches to fit. Dots and labels are HTML on top of it, so they keep their size.
 import locale
 import time { Date }
+import ../../share/pace { Pace, Promise }
 import ../../src/projects { Summary }
 import ./plot { Plot, Reach, Spot }
 import ./ticks
@@ -9,20 +10,37 @@ import ./wording
 
 // `dot` draws the forecast with the given number.
 pub view Chart(project: Summary, today: Date, reach: Reach, dot: view(Int), ...div) {
-  plot = Plot.of(project.promises, project.pace, today, reach) else return
+  (path, pace) = (path_of(project), wording.ongoing_pace(project))
+  plot = Plot.of(path, pace, last_day(project, today), reach) else return
 
   <div class="chart tone-{wording.standing(project).tone}" ...>
     <div class="plot">
       <Axes plot={plot}/>
-      <Lines project={project} plot={plot}/>
-      <div class="today" style.left="{plot.spot(today, today).x}%"><span>"Today"</span></div>
-      if project.pace?.projected_finish() is some(day) { <Landing day={day} plot={plot}/> }
+      <Lines path={path} pace={pace} plot={plot} aria-label={wording.story(project)}/>
+      if project.status is :under_way {
+        <div class="today" style.left="{plot.spot(today, today).x}%"><span>"Today"</span></div>
+      }
+      if pace?.projected_finish() is some(day) { <Landing day={day} plot={plot}/> }
+      if project.status is :delivered(day) { <Landing day={day} plot={plot}/> }
       for i, promise in project.promises key i {
         spot = plot.spot(promise.made_on, promise.finish)
         <div class="promise" style.left="{spot.x}%" style.top="{spot.y}%">dot(i + 1)</div>
       }
     </div>
   </div>
+}
+
+// The line of a project that has been delivered goes on to the finish line.
+fn path_of(project: Summary) -> List<Promise> {
+  :delivered(day) = project.status else return project.promises
+  project.promises + [Promise { made_on: day, finish: day }]
+}
+
+fn last_day(project: Summary, today: Date) -> Date {
+  match project.status {
+    :under_way => today
+    :delivered(day) | :canceled(day) => day
+  }
 }
 
 view Axes(plot: Plot) {
@@ -36,21 +54,15 @@ view Axes(plot: Plot) {
   </div>
 }
 
-view Lines(project: Summary, plot: Plot) {
-  latest = project.promises.last() else return
-  pace = project.pace else return
-  spots = project.promises.map(promise => plot.spot(promise.made_on, promise.finish))
+view Lines(path: List<Promise>, pace: Pace?, plot: Plot, ...svg) {
+  latest = path.last() else return
+  spots = path.map(promise => plot.spot(promise.made_on, promise.finish))
   area = plot.finished_area()
 
-  <svg
-    viewBox="0 0 100 100"
-    preserveAspectRatio="none"
-    role="img"
-    aria-label={wording.verdict(pace, latest.finish)}
-  >
+  <svg viewBox="0 0 100 100" preserveAspectRatio="none" role="img" ...>
     <polygon class="finished-area" points={coordinates(area)}/>
     <polyline class="finish-line" points={coordinates(area[..2])}/>
-    if plot.trend_end(latest, pace) is some(end) {
+    if pace is some(known) and plot.trend_end(latest, known) is some(end) {
       <polyline
         class="trend"
         points={coordinates([plot.spot(latest.made_on, latest.finish), end])}
@@ -60,7 +72,7 @@ view Lines(project: Summary, plot: Plot) {
   </svg>
 }
 
-// The projected finish, unless it's off the chart.
+// The day that a project finished or is projected to, unless it's off the chart.
 view Landing(day: Date, plot: Plot) {
   spot = plot.spot(day, day)
 

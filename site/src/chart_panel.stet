@@ -21,9 +21,7 @@ pub view ChartPanel(history: History, selected: Int, on.select: Int) {
         }
       </div>
     </div>
-    if @project.pace is some(pace) and @project.promises.last() is some(latest) {
-      <p class="verdict">{wording.verdict(pace, latest.finish)}</p>
-    }
+    <p class="verdict">{wording.story(@project)}</p>
     <Chart project={@project} today={history.today} reach={@reach}>
       view dot(number) {
         entry = history.entries.get(number - 1) else return

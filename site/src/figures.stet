@@ -8,12 +8,16 @@ pub view Figures(project: Summary) {
   first = project.promises.first() else return
   latest = project.promises.last() else return
   pace = project.pace else return
+  (ending_label, ending) = wording.ending(project, pace)
 
   <dl class="stats">
     <Figure label="First promised" value={locale.date(first.finish)}>
       "on {locale.date(first.made_on)}"
     </Figure>
-    <Figure label="Promised now" value={locale.date(latest.finish)}>
+    <Figure
+      label={if project.status is :under_way { "Promised now" } else { "Last promised" }}
+      value={locale.date(latest.finish)}
+    >
       {wording.movement(pace.days_moved)}
     </Figure>
     <Figure label="Slip per week" value={wording.weekly_slip(pace)}>
@@ -24,16 +28,13 @@ pub view Figures(project: Summary) {
         "over {wording.days(pace.days_passed)}"
       }
     </Figure>
-    <Figure
-      label="Finish at this pace"
-      value={wording.projection(pace)}
-      class="tone-{wording.standing(project).tone}"
-    >
-      match pace.outlook {
-        :finishing(day) => "{wording.gap(latest.finish, day)}"
-        :no_closer => "No projected finish"
-        :too_early => "Needs a forecast on another day"
-        :beyond_calendar => "Barely getting closer"
+    <Figure label={ending_label} value={ending} class="tone-{wording.standing(project).tone}">
+      match (project.status, pace.outlook) {
+        (:delivered(day), _) => "{wording.gap(first.finish, day, "first promised")}"
+        (:canceled(_), _) | (_, :no_closer) => "No projected finish"
+        (_, :finishing(day)) => "{wording.gap(latest.finish, day)}"
+        (_, :too_early) => "Needs a forecast on another day"
+        (_, :beyond_calendar) => "Barely getting closer"
       }
     </Figure>
   </dl>

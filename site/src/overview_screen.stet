@@ -66,9 +66,21 @@ fn worst_first(projects: [Summary]) -> List<Summary> {
 }
 
 view Cards(projects: List<Summary>, today: Date) {
+  live closed = projects.filter(project => project.status is not :under_way)
+
   <ul class="card-grid">
-    for project in projects { <ProjectCard project={project} today={today}/> }
+    for project in projects if project.status is :under_way {
+      <ProjectCard project={project} today={today}/>
+    }
   </ul>
+  if not @closed.is_empty() {
+    <section class="closed">
+      <h2>"Closed"</h2>
+      <ul class="card-grid">
+        for project in @closed { <ProjectCard project={project} today={today}/> }
+      </ul>
+    </section>
+  }
 }
 
 view Totals(projects: List<Summary>, today: Date) {

@@ -20,13 +20,14 @@ pub view ProjectCard(project: Summary, today: Date) {
       <Chart class="small" project={project} today={today} reach={:to_finish}>
         view dot(_number) { <span class="small-dot"></span> }
       </Chart>
+      (ending_label, ending) = wording.ending(project, pace)
       <dl>
         <div><dt>"Promised"</dt><dd>{locale.date(latest.finish)}</dd></div>
         <div><dt>"Slip per week"</dt><dd>{wording.weekly_slip(pace)}</dd></div>
-        <div><dt>"At this pace"</dt><dd class="figure">{wording.projection(pace)}</dd></div>
+        <div><dt>{ending_label}</dt><dd class="figure">{ending}</dd></div>
       </dl>
     } else {
-      <p class="muted no-chart">"Waiting for its first forecast."</p>
+      <p class="muted no-chart">"There are no forecasts to draw."</p>
     }
   </li>
 }

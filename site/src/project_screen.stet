@@ -8,6 +8,7 @@ import ./forecast_dialog { ForecastDialog }
 import ./forecast_log { ForecastLog }
 import ./forecast_panel { ForecastPanel }
 import ./layout { Shell }
+import ./project_menu { ProjectMenu }
 import ./wording { StandingBadge }
 
 // `forecast` and `forecasting` are in the address, so that a link can select one or open the form.
@@ -18,37 +19,25 @@ view ProjectScreen(
 ) at "/projects/{id}" in Shell {
   live history = await Server.history.of(id)
   live project = @history.project
-  live may_forecast = @history.allowed.has(:forecast)
 
   // This doesn't follow new forecasts, which would change the subject while someone is reading.
   var opened_on: Int = first_to_show(@history)
   live selected = (@forecast else @opened_on).clamp(1, max(1, @history.entries.size))
 
   <title>{@project.details.name}</title>
-  <header>
-    <hgroup>
-      <div class="row">
-        <h1>{@project.details.name}</h1>
-        <StandingBadge standing={wording.standing(@project)}/>
-        <Flags project={@project} today={@history.today}/>
-      </div>
-      <p>
-        if not @project.details.description.is_blank() { "{@project.details.description} · " }
-        "Led by {@project.lead}"
-      </p>
-    </hgroup>
-    if @may_forecast {
-      <button class="primary" on.click={@forecasting = true}>
-        <Icon name={icons.calendar_plus}/>
-        "Add forecast"
-      </button>
-    }
-  </header>
-
+  <Heading history={@history} on.forecast={@forecasting = true}/>
   if @history.entries.is_empty() {
     <div class="empty">
-      <h2>"No forecasts yet"</h2>
-      <p>"The chart starts with the first date that {@project.lead} gives."</p>
+      <h2>
+        if @project.status is :under_way {
+          "No forecasts yet"
+        } else {
+          "It closed with no forecasts"
+        }
+      </h2>
+      if @project.status is :under_way {
+        <p>"The chart starts with the first date that {@project.lead} gives."</p>
+      }
     </div>
   } else {
     <Figures project={@project}/>
@@ -59,7 +48,7 @@ view ProjectScreen(
     <ForecastLog entries={@history.entries}/>
   }
 
-  if @forecasting and @may_forecast {
+  if @forecasting and @history.allowed.has(:forecast) {
     <ForecastDialog
       key={id}
       project={@project}
@@ -68,6 +57,32 @@ view ProjectScreen(
       on.close={@forecasting = false}
     />
   }
+}
+
+view Heading(history: History, on.forecast) {
+  project = history.project
+
+  <header>
+    <hgroup>
+      <div class="row">
+        <h1>{project.details.name}</h1>
+        <StandingBadge standing={wording.standing(project)}/>
+        <Flags project={project} today={history.today}/>
+      </div>
+      <p>
+        if not project.details.description.is_blank() { "{project.details.description} · " }
+        "Led by {project.lead}"
+      </p>
+    </hgroup>
+    <div class="row">
+      if history.allowed.has(:forecast) {
+        <button class="primary" on.click={on.forecast()}>
+          <Icon name={icons.calendar_plus}/>"Add forecast"
+        </button>
+      }
+      <ProjectMenu history={history}/>
+    </div>
+  </header>
 }
 
 // A lead starts at the question that has waited longest, and anyone else at the latest forecast.

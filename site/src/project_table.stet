@@ -29,7 +29,7 @@ fn Row.new(project: Summary) -> Row {
     standing: wording.standing(project),
     promised: latest?.finish,
     tenths_per_week: project.pace?.tenths_per_week(),
-    projected: project.pace?.projected_finish(),
+    projected: wording.ongoing_pace(project)?.projected_finish(),
     forecast_on: latest?.made_on,
   }
 }

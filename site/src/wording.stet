@@ -12,9 +12,13 @@ pub table Standing | label: Str          | tone: Literal {
   too_early        | "Too early to tell" | "neutral"
   holding          | "Holding"           | "success"
   gaining          | "Gaining"           | "success"
+  delivered        | "Delivered"         | "primary"
+  canceled         | "Canceled"          | "neutral"
 }
 
 pub fn standing(project: Summary) -> Standing {
+  if project.status is :delivered(_) { return :delivered }
+  if project.status is :canceled(_) { return :canceled }
   pace = project.pace else return :no_forecast
   match pace.outlook {
     :no_closer => :no_closer
@@ -23,6 +27,11 @@ pub fn standing(project: Summary) -> Standing {
     _ if pace.days_moved < 0 => :gaining
     else => :holding
   }
+}
+
+// The pace to draw into the future, which a project that has been closed doesn't have.
+pub fn ongoing_pace(project: Summary) -> Pace? {
+  if project.status is :under_way { project.pace } else { none }
 }
 
 pub view StandingBadge(standing: Standing) {
@@ -46,12 +55,31 @@ pub fn slip_from_tenths(tenths_per_week: Int?) -> Text {
   "{sign}{locale.number(F64(tenths.abs()) / 10.0, decimals: 1)} days"
 }
 
-pub fn projection(pace: Pace) -> Text {
+// How a project ended or is heading to end, as a label and a value.
+pub fn ending(project: Summary, pace: Pace) -> (Str, Text) {
+  match project.status {
+    :under_way => ("At this pace", projection(pace))
+    :delivered(day) => ("Delivered", locale.date(day))
+    :canceled(day) => ("Canceled", locale.date(day))
+  }
+}
+
+fn projection(pace: Pace) -> Text {
   match pace.outlook {
     :too_early => "Too early to tell"
     :finishing(day) => locale.date(day)
     :beyond_calendar => "After the year 9999"
     :no_closer => "Getting no closer"
+  }
+}
+
+// A sentence or two that says what a project's chart shows.
+pub fn story(project: Summary) -> Text {
+  (some(first), some(latest)) = (project.promises.first(), project.promises.last()) else return ""
+  match project.status {
+    :under_way => verdict(Pace.between(first, latest), latest.finish)
+    :delivered(day) => "It was first promised for {locale.date(first.finish)}, and was delivered on {locale.date(day)}."
+    :canceled(day) => "It was canceled on {locale.date(day)}, when it was promised for {locale.date(latest.finish)}."
   }
 }
 
@@ -70,7 +98,7 @@ pub fn verdict(pace: Pace, promised: Date) -> Text {
 }
 
 // As in "12 days later than promised".
-pub fn gap(promised: Date, projected: Date) -> Text {
-  days_late = days_between(promised, projected)
-  if days_late == 0 { "as promised" } else { "{movement(days_late)} than promised" }
+pub fn gap(promised: Date, finish: Date, promise: Str = "promised") -> Text {
+  days_late = days_between(promised, finish)
+  if days_late == 0 { "as {promise}" } else { "{movement(days_late)} than {promise}" }
 }
