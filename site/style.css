@@ -11,7 +11,7 @@
 .tone-success { --tone: var(--success); --tone-mark: var(--success-mark) }
 .tone-warning { --tone: var(--warning); --tone-mark: var(--warning-mark) }
 .tone-danger { --tone: var(--destructive); --tone-mark: var(--destructive) }
-.stats { margin-bottom: 1rem }
+.stats { margin-bottom: 1.5rem }
 .figure { color: var(--tone, inherit) }
 
 .flag { display: inline-flex; align-items: center; gap: .3rem; font-size: .8125rem }
@@ -37,6 +37,7 @@
 
 /* A project's screen. */
 .beside { display: grid; grid-template-columns: minmax(0, 1fr) 23rem; align-items: start; gap: 1.25rem }
+@media screen and (width >= 60rem) and (height >= 45rem) { .chart-panel { position: sticky; top: 4.25rem } }
 @media (width < 60rem) { .beside { grid-template-columns: minmax(0, 1fr) } }
 .verdict { max-width: none }
 .axis-title { margin-top: -.75rem; text-align: center }

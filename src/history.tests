@@ -198,7 +198,7 @@ test "the chart of a project that's getting no closer marks no finish" {
   })
 }
 
-test "a dot, an arrow or a link chooses the forecast that's shown beside the chart" {
+test "a dot, an arrow, the log or a link chooses the forecast that's shown beside the chart" {
   play(() => {
     ann = joined("ann")
     atlas = promised_weekly(ann, "Atlas", ["2027-04-30", "2027-05-10", "2027-05-07"])
@@ -210,6 +210,8 @@ test "a dot, an arrow or a link chooses the forecast that's shown beside the cha
     tab.click("Earlier forecast")
     tab.reload()
     expect tab.is_visible("Forecast 1 of 3")
+    tab.click(css("tbody button", text: "Mar 8, 2027"))
+    expect tab.is_visible("Forecast 2 of 3") and tab.is_focused(css("aside"))
     tab.visit("/projects/{atlas}?forecast=99")
     expect tab.is_visible("Forecast 3 of 3")
 

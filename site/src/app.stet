@@ -1,7 +1,8 @@
 // The page. Each screen is a view with an address, in one of the files that are imported here.
 import calls { CallError }
 import site
-import ./layout { Doorway }
+import ./doorway { Doorway }
+import ./layout { Layout }
 import ./account_screen
 import ./overview_screen
 import ./people_screen
@@ -14,13 +15,13 @@ const config = site.Config {}
 
 // This takes a screen's place if there's no such address, or if a query that the screen awaits is
 // refused.
-view ErrorPage(error: CallError) at else in Doorway {
+view ErrorPage(error: CallError) at else in Layout {
   // If a session has just ended, the layout is already offering a sign-in.
   if error.kind is :signed_out and not Server.session_ended {
-    <SignInForm/>
+    <Doorway><SignInForm/></Doorway>
   } else {
-    <div class="card stack">
-      <h2>{error.message}</h2>
+    <div class="empty">
+      <h1>{error.message}</h1>
       <a href="/">"Go to the projects"</a>
     </div>
   }

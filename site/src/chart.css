@@ -21,7 +21,7 @@ polyline.finish-line { stroke: var(--muted-foreground); stroke-width: 1.25 }
 
 .promise, .landing { position: absolute; display: grid; translate: -50% -50% }
 .landing { width: .8rem; height: .8rem; border: 2.5px solid var(--tone-mark); border-radius: 50%; background: var(--card) }
-.landing span { position: absolute; right: 50%; bottom: calc(100% + .3rem); font-weight: 600; color: var(--tone) }
+.landing span { position: absolute; right: 100%; bottom: calc(100% + .1rem); font-weight: 600; color: var(--tone) }
 .small .landing span { display: none }
 
 .legend { display: flex; flex-wrap: wrap; gap: .25rem 1.25rem; margin: 0; padding: 0; font-size: .8125rem; color: var(--muted-foreground) }

@@ -92,7 +92,7 @@ pub view Legend(children: view()) {
   <ul class="legend">
     <li><span class="key promises"></span>"Promised finish"</li>
     <li><span class="key trend"></span>"At this pace"</li>
-    <li><span class="key finish-line"></span>"Finish line, where the promised day arrives"</li>
+    <li><span class="key finish-line"></span>"Finish line"</li>
     children()
   </ul>
 }

@@ -35,7 +35,7 @@ pub view ChartPanel(history: History, selected: Int, on.select: Int) {
       }
     </Chart>
     <small class="muted axis-title">
-      "Promised finish, against the day on which it was promised"
+      "Each promise, against the day it was made. A project is done when it meets the finish line."
     </small>
     <Legend>
       if not history.threads.is_empty() {

@@ -13,7 +13,7 @@ const columns: List<data_table.Column> = [
   data_table.column("author", "By"),
 ]
 
-pub view ForecastLog(entries: List<Entry>) {
+pub view ForecastLog(entries: List<Entry>, on.select: Int) {
   live table =
     data_table.table(entries, entry => "{entry.number}", columns, default_sort: "-number")
 
@@ -22,7 +22,9 @@ pub view ForecastLog(entries: List<Entry>) {
     <data_table.Table table={@table} label="Forecasts">
       view cell(entry, field) {
         match field {
-          "made_on" => "{locale.date(entry.made_on)}"
+          "made_on" => <button class="link" on.click={on.select(entry.number)}>
+            {locale.date(entry.made_on)}
+          </button>
           "finish" => "{locale.date(entry.finish)}"
           "days_moved" => <Change days_moved={entry.days_moved}/>
           else => "{@table.cell_text(entry, field)}"

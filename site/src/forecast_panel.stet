@@ -9,7 +9,7 @@ pub view ForecastPanel(history: History, selected: Int, on.select: Int) {
   entry = history.entries.get(selected - 1) else return
   project = history.project
 
-  <aside class="stack" aria-label="Selected forecast">
+  <aside id="selected-forecast" class="stack" tabindex="-1" aria-label="Selected forecast">
     <div class="card stack forecast-panel">
       <Stepper selected={selected} count={history.entries.size} on.select={on.select(value)}/>
       <ForecastText entry={entry}/>

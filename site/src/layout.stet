@@ -10,10 +10,10 @@ import ../../src/account
 import ../../src/questions
 import ./sign_in { SignInAgain }
 
-const app_name = "How the Date Has Moved"
+pub const app_name = "How the Date Has Moved"
 
 // Goes around every screen.
-view Layout(children: view()) {
+pub view Layout(children: view()) {
   <title>{app_name}</title>
   if Server.session_ended { <SignInAgain/> }
 
@@ -22,19 +22,6 @@ view Layout(children: view()) {
 
   // The last title wins, and the screen's may be private.
   if Server.session_ended { <title>"Sign in again"</title> }
-}
-
-// Goes around the screens that a visitor can see.
-pub view Doorway(children: view()) in Layout {
-  <main class="doorway">
-    <div class="stack">
-      <h1>{app_name}</h1>
-      <p class="muted">
-        "Every date that a project has promised, and where its rate of slipping would lead."
-      </p>
-    </div>
-    <div class="stack">children()</div>
-  </main>
 }
 
 // Goes around the screens that need an account.

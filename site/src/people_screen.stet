@@ -1,4 +1,5 @@
 // The executives' list of accounts. For a lead the query is refused, and they get the error page.
+import avatar { Avatar }
 import ../../src/account
 import ../../src/people { Person }
 import ../../src/roles { Role }
@@ -10,29 +11,40 @@ view PeopleScreen() at "/people" in Shell {
   live is_admin = @my_role is :admin
 
   <title>"People"</title>
-  <h1>"People"</h1>
-  <ul class="list">
-    for person in @everyone { <PersonRow person={person} is_admin={@is_admin}/> }
-  </ul>
-  <h2>"Invite someone"</h2>
+  <hgroup>
+    <h1>"People"</h1>
+    <p>
+      "Leads see and forecast their own projects. Executives see them all, and ask the questions."
+    </p>
+  </hgroup>
+  <div class="beside">
+    <ul class="list card">
+      for person in @everyone { <PersonRow person={person} is_admin={@is_admin}/> }
+    </ul>
+    <InviteForm is_admin={@is_admin}/>
+  </div>
+}
+
+view InviteForm(is_admin: Bool) {
   <form
-    class="card short-form"
+    class="card"
     on.submit={
       await Server.people.invite(form)
       form.reset()
     }
   >
+    <h2>"Invite someone"</h2>
     <Field label="Their name" name="name" required autocomplete="off"/>
     <Field label="Their email" name="email" type="email" required autocomplete="off"/>
     <label>
       "Their role"
       <select name="role">
-        for role in Role.all.filter(it => @is_admin or it is :lead) key role {
+        for role in Role.all.filter(it => is_admin or it is :lead) key role {
           <option value={role}>{role.name}</option>
         }
       </select>
     </label>
-    if @is_admin {
+    if is_admin {
       <p class="muted">"An admin can demote or disable any other admin, including you."</p>
     }
     <button class="primary">"Invite"</button>
@@ -41,16 +53,19 @@ view PeopleScreen() at "/people" in Shell {
 
 view PersonRow(person: Person, is_admin: Bool) {
   <li tabindex="-1">
+    <Avatar name={person.name}/>
     <div>
-      "{person.name} ({person.email})"
+      {person.name}
       <small>
-        {person.role.name}
+        "{person.email} · {person.role.name}"
         if person.is_invited { ", invited" }
+        if person.is_disabled { ", disabled" }
       </small>
     </div>
     if person.may_change {
       for role in Role.all.filter(it => is_admin and it != person.role) key role {
         <button
+          class="small"
           aria-label="Make {person.email} {role.name}"
           on.click={await Server.people.set_role(person.id, role)}
         >
@@ -59,6 +74,7 @@ view PersonRow(person: Person, is_admin: Bool) {
       }
       verb = if person.is_disabled { "Enable" } else { "Disable" }
       <button
+        class="small"
         aria-label="{verb} {person.email}"
         on.click={await Server.people.set_disabled(person.id, not person.is_disabled)}
       >
@@ -66,6 +82,7 @@ view PersonRow(person: Person, is_admin: Bool) {
       </button>
       if person.is_invited {
         <button
+          class="small"
           aria-label="Delete {person.email}"
           on.click={await Server.people.withdraw(person.id)}
         >

@@ -45,7 +45,13 @@ view ProjectScreen(
       <ChartPanel history={@history} selected={@selected} on.select={@forecast = value}/>
       <ForecastPanel history={@history} selected={@selected} on.select={@forecast = value}/>
     </div>
-    <ForecastLog entries={@history.entries}/>
+    <ForecastLog
+      entries={@history.entries}
+      on.select={
+        @forecast = value
+        Window.focus("selected-forecast")
+      }
+    />
   }
 
   if @forecasting and @history.allowed.has(:forecast) {

@@ -1,0 +1,51 @@
+// What a visitor sees beside the forms for signing in.
+import time { Date }
+import ../../share/pace { Pace, Promise }
+import ../../src/projects { Details, Summary }
+import ./chart { Chart, Legend }
+import ./layout { app_name }
+
+pub view Doorway(children: view()) {
+  project = example()
+  latest = project.promises.last() else return
+
+  <main class="doorway">
+    <div class="stack tone-warning">
+      <h1>{app_name}</h1>
+      <p class="muted">
+        "Every date that a project has promised, and where its rate of slipping would lead."
+      </p>
+      <div class="card stack wide-only" aria-hidden="true">
+        <Chart class="small" project={project} today={latest.made_on} reach={:to_finish}>
+          view dot(_number) { <span class="small-dot"></span> }
+        </Chart>
+        <Legend/>
+      </div>
+    </div>
+    <div class="stack">children()</div>
+  </main>
+}
+
+// A made-up project, to show what the charts look like.
+fn example() -> Summary {
+  first_monday = 20_822
+  var promises = List<Promise>()
+  for week, days_moved in [0, 0, 7, 7, 7, 18, 18, 21, 21, 28] {
+    promises.push(Promise {
+      made_on: Date.from_day_number(first_monday + 7 * week),
+      finish: Date.from_day_number(first_monday + 100 + days_moved),
+    })
+  }
+
+  Summary {
+    id: "",
+    details: Details { name: "An example" },
+    status: :under_way,
+    revision: 0,
+    lead: "",
+    is_mine: false,
+    pace: Pace.over(promises),
+    promises,
+    waiting_questions: 0,
+  }
+}
