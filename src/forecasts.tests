@@ -122,3 +122,18 @@ test "a forecast is saved once, even if the server crashes or its disk fails" {
     expect entries_of(ann, atlas).map(it => it.finish) == [date("2027-04-30")]
   })
 }
+
+test "a forecast is refused if the server's date has gone back since the last one" {
+  made_on = date("2027-03-08")
+  previous = Forecast {
+    finish: made_on,
+    reason: "",
+    author_id: "ann",
+    made_at: made_on.start_of_day(),
+    made_on,
+  }
+
+  check_follows(previous, previous)
+  expect check_follows(Forecast { ..previous, made_on: date("2027-03-07") }, previous) fails e
+    and e.message.contains("would be backdated")
+}

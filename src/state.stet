@@ -1,6 +1,7 @@
 // What the server saves. Rows are held in memory, and each change is synced to a log on disk before
 // the reply is sent.
 import time { Date }
+import tzdata
 import server/members
 import server/private_rows { Private }
 import server/saved_state
@@ -56,11 +57,16 @@ pub type State {
   pub forecasts: store.Table<ForecastKey, Private<Forecast>> = store.Table(),
   pub questions: store.Table<QuestionKey, Private<Question>> = store.Table(),
   pub answers: store.Table<QuestionKey, Private<Answer>> = store.Table(),
+  pub time_zone: Text = "UTC",  // See time_zone.stet.
 }
 
 pub State is store.Tables
 
-pub fn State.today(self, now: Moment) -> Date { time.date(now) }
+// Everyone goes by one calendar, so that a forecast's day doesn't depend on who is looking.
+pub fn State.today(self, now: Moment) -> Date {
+  zone = tzdata.load(@time_zone) else panic("the zone was checked when it was saved")
+  zone.to_local(now).date
+}
 
 pub const database = saved_state.Database<State>.new()
 
@@ -82,12 +88,18 @@ pub State is saved_state.Stored {
   // nothing is saved. Each `proved require` has `stet prove` show that no change can break it.
   fn rules(before: State, after: State, edit tx: saved_state.Tx) {
     // A new table won't compile until it's listed here.
-    State { names, projects, forecasts, questions, answers } = after
+    State { names, projects, forecasts, questions, answers, time_zone } = after
 
     only_own_name = names.all_changes(before.names, (member_id, _, _) => member_id == tx.user_id)
     tx.guard_rule(
       "only an executive can set someone else's name",
       only_own_name or roles.is_executive(tx.role),
+    )
+
+    // Otherwise a lead could move today back by a day.
+    tx.guard_rule(
+      "no user can change the time zone",
+      time_zone == before.time_zone or tx.user_id == "",
     )
 
     kept_projects = tx.keeps_rule(

@@ -167,3 +167,9 @@ test "only a project's lead can answer its questions" {
   expect broken_rule("ann", db => put_answer(edit db, "third", "ann")) == rule
   expect broken_rule("ann", 15, db => put_answer(edit db, "second", "ann")) == rule
 }
+
+test "no user can change the time zone" {
+  expect broken_rule("", db => { db.time_zone = "Etc/GMT+12" }) == ""
+  expect broken_rule(each("ann", "eve"), db => { db.time_zone = "Etc/GMT+12" })
+    == "no user can change the time zone"
+}

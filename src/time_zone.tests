@@ -1,0 +1,27 @@
+import test_tabs { css, open_blank_tab }
+import server/scenarios { wait }
+import ./account { joined, sign_in_by_form }
+import ./forecasts { date, entries_of, forecast }
+import ./main { play_in }
+import ./projects { started }
+
+with scenarios
+
+test "a forecast is dated by the organization's calendar, whatever the device's says"
+    with test_tabs {
+  play_in("America/Los_Angeles", () => {
+    ann = joined("ann")
+    atlas = started(ann, "Atlas")
+    wait(18h)  // It's now March 2 in UTC, and the evening of March 1 in Los Angeles.
+    forecast(ann, atlas, "2027-03-01")
+    wait(6h)
+    forecast(ann, atlas, "2027-03-02")
+    expect entries_of(ann, atlas).map(it => it.made_on) == [date("2027-03-01"), date("2027-03-02")]
+
+    tab = open_blank_tab()
+    tab.set_time_zone("Pacific/Pago_Pago")
+    tab.visit("/projects/{atlas}")
+    sign_in_by_form(tab, "ann", "a-password")
+    expect tab.texts(css("tbody button")) == ["Mar 2, 2027", "Mar 1, 2027"]
+  })
+}
