@@ -2,6 +2,7 @@
 // test the user themselves.
 import calls
 import server/backend { Tx, User }
+import server/members { Member }
 import server/private_rows { Private, Reader }
 import ./roles
 import ./state { Answer, Forecast, Project, Question, State }
@@ -67,6 +68,13 @@ pub fn projects(db: State, caller: Caller) -> List<OpenProject> {
   db.projects.all().keys().filter_map(id => open(db, caller, id))
 }
 
+// For a mail, which is sent when nobody is calling. It's none unless they may see the project.
+pub fn project_name_for(db: State, member: Member, id: Str) -> Text? {
+  if member.disabled { return none }
+  caller = Caller { id: member.id, is_executive: roles.is_executive(member.role) }
+  copy (try open(db, caller, id)).row.name
+}
+
 // Returns the project if the caller may do `action` to it. Otherwise the page shows why not.
 pub fn project_to(action: Action, db: State, tx: Tx, id: Str) -> OpenProject {
   opened = project(db, writing(tx), id)
@@ -113,6 +121,10 @@ pub fn OpenProject.forecast(self, db: State, number: Int) -> Forecast? {
 // Oldest first, each with its id.
 pub fn OpenProject.questions(self, db: State) -> List<(Text, Question)> {
   db.questions.all().under(@id).map(row => (row.key().1, @look_inside(row.value())))
+}
+
+pub fn OpenProject.question(self, db: State, id: Str) -> Question? {
+  @look_inside(try db.questions.get((@id, id)))
 }
 
 pub fn OpenProject.answer(self, db: State, question_id: Str) -> Answer? {

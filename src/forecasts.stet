@@ -5,6 +5,7 @@ import time { Date }
 import server/backend { Tx }
 import server/private_rows { Private }
 import ./access
+import ./reminders
 import ./state { Forecast, Reason, State }
 
 // A forecast can't be taken back, so this catches a slip in typing the year.
@@ -29,6 +30,7 @@ export mutation add(
   forecast = Forecast { finish, reason, author_id: tx.user_id, made_at: tx.now, made_on: today }
   if project.forecast(db, count) is some(previous) { check_follows(forecast, previous) }
   db.forecasts.insert((project_id, count + 1), Private(project_id, forecast))
+  reminders.restart(edit db, project_id, tx.now)
   count + 1
 }
 

@@ -5,6 +5,8 @@ import server/backend { Now, Tx, User }
 import ../share/pace { Pace, Promise }
 import ./access { Action, OpenProject }
 import ./account
+import ./notices
+import ./reminders
 import ./state { Description, Project, ProjectName, State }
 
 pub type Status = state.Status
@@ -59,6 +61,8 @@ export mutation start(edit db: State, edit tx: Tx, details: Details, lead_id: Te
   id = tx.new_id()
   Details { name, description } = details
   db.projects.insert(id, Project { name, description, lead_id: chosen_id })
+  reminders.restart(edit db, id, tx.now)
+  notices.queue(edit tx, chosen_id, id, :appointed)
   id
 }
 
@@ -74,6 +78,7 @@ export mutation hand_over(edit db: State, edit tx: Tx, id: Text, seen: Seen<Int>
   revised = next_revision(:hand_over, db, tx, id, seen)
   access.check_new_lead(tx, lead_id)
   db.projects.put(id, Project { ..revised, lead_id })
+  if lead_id != revised.lead_id { notices.queue(edit tx, lead_id, id, :appointed) }
 }
 
 export mutation deliver(edit db: State, edit tx: Tx, id: Text, seen: Seen<Int>) {
@@ -89,6 +94,7 @@ export mutation cancel(edit db: State, edit tx: Tx, id: Text, seen: Seen<Int>) {
 export mutation reopen(edit db: State, edit tx: Tx, id: Text, seen: Seen<Int>) {
   revised = next_revision(:reopen, db, tx, id, seen)
   db.projects.put(id, Project { ..revised, status: :under_way })
+  reminders.restart(edit db, id, tx.now)
 }
 
 // Fails unless the caller may do `action`, and `seen` is the project's current revision.

@@ -4,6 +4,7 @@ import server/backend { Tx, User }
 import server/private_rows { Private }
 import ./access { OpenProject }
 import ./account
+import ./notices
 import ./state { Answer, Message, Question, State }
 
 pub data Post { text: Text, author: Text, at: Moment }
@@ -52,7 +53,7 @@ export mutation ask(
   forecast_number: Int,
   text: Message,
 ) -> Text {
-  _ = access.project_to(:ask, db, tx, project_id)
+  project = access.project_to(:ask, db, tx, project_id)
   if not db.forecasts.has((project_id, forecast_number)) {
     fail calls.not_found("This project has no such forecast.")
   }
@@ -60,6 +61,7 @@ export mutation ask(
   id = tx.new_id()
   question = Question { forecast_number, text, author_id: tx.user_id, at: tx.now }
   db.questions.insert((project_id, id), Private(project_id, question))
+  notices.queue(edit tx, project.row.lead_id, project_id, :asked(forecast_number))
   id
 }
 
@@ -70,15 +72,14 @@ export mutation answer(
   question_id: Text,
   text: Message,
 ) {
-  _ = access.project_to(:answer, db, tx, project_id)
-  if not db.questions.has((project_id, question_id)) {
-    fail calls.not_found("This project has no such question.")
-  }
-
+  project = access.project_to(:answer, db, tx, project_id)
+  question = project.question(db, question_id)
+    else fail calls.not_found("This project has no such question.")
   if db.answers.has((project_id, question_id)) {
     fail calls.invalid("That question has already been answered, and an answer can't be changed.")
   }
 
   reply = Answer { text, author_id: tx.user_id, at: tx.now }
   db.answers.insert((project_id, question_id), Private(project_id, reply))
+  notices.queue(edit tx, question.author_id, project_id, :answered(question.forecast_number))
 }

@@ -5,13 +5,14 @@ import ./account
 import ./account_mail
 import ./forecasts
 import ./history
+import ./notices
 import ./people
 import ./projects
 import ./questions
+import ./reminders
 import ./reset
 import ./state { database }
 
-// To keep one user from filling the server, add `calls_per_tenant` (`stet doc OVERLOAD`).
 pub fn config() -> http.Config {
   http.Config {
     logged_params: ["id"],  // The log shows each mutation's id, so it mustn't be a secret.
@@ -30,6 +31,8 @@ pub fn add(edit router: backend.Router) {
   backend.add_sign_out(edit router, database)
   router.background(() => account_mail.send_codes(database))
   router.background(() => account_mail.send_links(database))
+  router.background(() => notices.send_all())
+  router.background(() => reminders.send_when_due())
 }
 
 // Says who sent each request.

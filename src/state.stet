@@ -2,6 +2,7 @@
 // the reply is sent.
 import time { Date }
 import tzdata
+import zone { Zone }
 import server/members
 import server/private_rows { Private }
 import server/saved_state
@@ -49,6 +50,13 @@ pub data Answer { text: Message, author_id: Text, at: Moment }
 // A project's id and a question's. An answer has its question's key, so there's only ever one.
 pub type QuestionKey = (Text, Text)
 
+pub data Reminder { at: Moment }
+pub data ReminderIndexes { due: store.Due }
+
+pub ReminderIndexes is store.Indexes<Text, Reminder> {
+  fn add_keys(edit self, _project_id: Text, reminder: Reminder) { @due.add(reminder.at) }
+}
+
 // The owner of a private row is its project, so whoever may see that may read the row.
 pub type State {
   // By user id. Show these to others, and not email addresses.
@@ -57,15 +65,17 @@ pub type State {
   pub forecasts: store.Table<ForecastKey, Private<Forecast>> = store.Table(),
   pub questions: store.Table<QuestionKey, Private<Question>> = store.Table(),
   pub answers: store.Table<QuestionKey, Private<Answer>> = store.Table(),
+  pub reminders: store.Table<Text, Reminder, store.InMemory, ReminderIndexes> = store.Table(),
   pub time_zone: Text = "UTC",  // See time_zone.stet.
 }
 
 pub State is store.Tables
 
 // Everyone goes by one calendar, so that a forecast's day doesn't depend on who is looking.
-pub fn State.today(self, now: Moment) -> Date {
-  zone = tzdata.load(@time_zone) else panic("the zone was checked when it was saved")
-  zone.to_local(now).date
+pub fn State.today(self, now: Moment) -> Date { @zone().to_local(now).date }
+
+pub fn State.zone(self) -> Zone {
+  tzdata.load(@time_zone) else panic("the zone was checked when it was saved")
 }
 
 pub const database = saved_state.Database<State>.new()
@@ -88,7 +98,7 @@ pub State is saved_state.Stored {
   // nothing is saved. Each `proved require` has `stet prove` show that no change can break it.
   fn rules(before: State, after: State, edit tx: saved_state.Tx) {
     // A new table won't compile until it's listed here.
-    State { names, projects, forecasts, questions, answers, time_zone } = after
+    State { names, projects, forecasts, questions, answers, reminders: _, time_zone } = after
 
     only_own_name = names.all_changes(before.names, (member_id, _, _) => member_id == tx.user_id)
     tx.guard_rule(
