@@ -7,6 +7,7 @@ pub fn play(scene: fn()) { play_in("UTC", scene) }
 
 pub fn play_in(time_zone: Str, scene: fn()) {
   settings: [Str] = [
+    "ADMIN_NAME=Ada",
     "ADMIN_EMAIL=admin@example.com",
     "ADMIN_PASSWORD=a-password",
     "SMTP={scenarios.mail_relay_address("smtp")}",

@@ -58,3 +58,9 @@ test "an admin can disable another, even the first, but not themselves" with sce
     expect ann.send(Server.people.set_disabled(ann_id, true)) fails e and e.kind is :forbidden
   })
 }
+
+test "the first admin goes by the name in the settings" with scenarios {
+  play(() => {
+    expect signed_in("admin").send(Server.account.my_name()) == "Ada"
+  })
+}
