@@ -5,6 +5,8 @@
 
 :root { --font-heading: Charter, "Bitstream Charter", "Iowan Old Style", Georgia, serif }
 
+hgroup, h1, h3, .to-do li > div { min-width: 0; overflow-wrap: anywhere }
+
 /* A tone sets --tone, which a figure or a chart inside it is drawn in. */
 .tone-neutral { --tone: var(--muted-foreground); --tone-mark: var(--input) }
 .tone-primary { --tone: var(--primary-text); --tone-mark: var(--primary-text) }
@@ -23,7 +25,7 @@
 .project-card { position: relative; display: flex; flex-direction: column; gap: .5rem }
 .project-card:hover { border-color: var(--ring) }
 .card-title { display: grid; grid-template-columns: 1fr auto; align-items: start; gap: 0 .75rem }
-.project-card h3 { font-size: 1.125rem; overflow-wrap: anywhere }
+.project-card h3 { font-size: 1.125rem }
 .project-card h3 a { color: inherit; text-decoration: none }
 .project-card h3 a::after { content: ""; position: absolute; inset: 0; z-index: 1 }
 .project-card .chart { margin-top: auto }
@@ -53,8 +55,8 @@ button.dot[aria-pressed=true] { box-shadow: 0 0 0 1.5px var(--primary-text) }
 .dot .question-mark { position: absolute; bottom: calc(100% + .15rem) }
 
 .forecast-panel > :nth-child(n + 3) { padding-top: 1rem; border-top: 1px solid var(--border) }
-.other-questions { display: grid; gap: .6rem }
-.other-questions button { display: grid; justify-content: stretch; gap: 0; text-align: start }
+.other-questions { display: grid; grid-template-columns: minmax(0, 1fr); gap: .6rem }
+.other-questions button { display: grid; grid-template-columns: minmax(0, 1fr); gap: 0; text-align: start }
 .other-questions button span { overflow: hidden; text-overflow: ellipsis; white-space: nowrap }
 .other-questions button:hover span { text-decoration: underline }
 

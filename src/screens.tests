@@ -1,0 +1,67 @@
+// Checks that apply to every screen.
+import calls { Edit }
+import test_tabs { css, open_tab }
+import server/scenarios
+import ./account { joined, sign_in_by_form }
+import ./forecasts { forecast }
+import ./main { play }
+import ./projects { Details }
+import ./questions { atlas_scene }
+
+with scenarios, test_tabs
+
+test "a link from a mail leads through signing in to its forecast, and signing out hides it" {
+  play(() => {
+    (_, _, atlas) = atlas_scene()
+    tab = open_tab("/projects/{atlas}?forecast=2")
+    expect tab.is_visible("Sign in") and not tab.is_visible("Atlas")
+    sign_in_by_form(tab, "ann", "a-password")
+    expect tab.is_visible("Forecast 2 of 3") and tab.is_visible("Atlas")
+    tab.click("Account menu")
+    tab.click("Sign out")
+    expect tab.is_visible("Sign in") and not tab.is_visible("Atlas")
+  })
+}
+
+test "a lead who follows a link to someone else's project is told, and can go back" {
+  play(() => {
+    (_, _, atlas) = atlas_scene()
+    tab = joined("bo").open_tab("/projects/{atlas}")
+    expect tab.is_visible("That project isn't one of yours.") and not tab.is_visible("People")
+    tab.click("Go to the projects")
+    expect tab.is_visible("No projects yet")
+  })
+}
+
+test "every screen fits a phone, even with long words" {
+  set_time_limit(2m)
+  play(() => {
+    (ann, eve, atlas) = atlas_scene()
+    long_word = "W".repeat(80)
+    _ = ann.send(
+      Server.projects.describe(
+        atlas,
+        Edit.of(Details { name: "Atlas" }, Details { name: long_word, description: long_word }),
+      )
+    )
+    forecast(ann, atlas, "2027-05-09", long_word)
+    _ = eve.send(Server.questions.ask(atlas, each(3, 4), long_word))
+    for person in [ann, eve] {
+      tab = person.open_tab("/")
+      tab.resize(360, 800)
+      for path in ["/", "/?show=rows", "/projects/{atlas}", "/questions", "/people", "/account"] {
+        tab.visit(path)
+        expect not tab.overflows_horizontally(css("html"))
+      }
+    }
+  })
+}
+
+test "nothing that's clicked or typed at random makes the page panic" {
+  set_time_limit(2m)
+  play(() => {
+    (ann, eve, atlas) = atlas_scene()
+    _ = eve.send(Server.questions.ask(atlas, 2, "Which vendor?"))
+    each(ann, eve).open_tab("/projects/{atlas}").run_random_steps(80)
+  })
+}
