@@ -65,6 +65,7 @@ button.dot[aria-pressed=true] { box-shadow: 0 0 0 1.5px var(--primary-text) }
 .selected-forecast strong { margin-right: .6rem; font-size: 1.375rem }
 
 .preview { padding: .75rem 1rem; border-radius: var(--radius); background: var(--muted) }
+.people li { align-items: center; column-gap: .75rem }
 .short-form { max-width: 28rem }
 
 .doorway {

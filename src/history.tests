@@ -90,6 +90,7 @@ test "a lead records their first forecast" {
     tab.click("Record forecast")
     expect tab.is_visible("That day has already passed. Choose today or later.")
     tab.type("Expected finish", "2027-04-30")
+    expect tab.is_visible("Friday, April 30, 2027 is 60 days away")
     tab.click("Record forecast")
     expect tab.texts(css("hgroup .badge")) == ["Too early to tell"]
     expect figures(tab)[2..5] == ["Apr 30, 2027", "No change", "Not known"]
@@ -142,6 +143,7 @@ test "a form that was opened before another forecast stops once, and keeps what 
     tab.click("Record forecast")
     expect tab.has_text(css("dialog"), "changed since") and entries_of(ann, atlas).size == 2
     expect tab.is_visible("17 days earlier (the last forecast was May 20, 2027)")
+    expect tab.has_text(css(".preview"), "The date has moved 3 days later on its first day.")
     tab.click("Record forecast")
     expect entries_of(ann, atlas)[2].reason == "Flu."
   })

@@ -167,3 +167,20 @@ test "the longest wait and the newest answer are listed first, and lead to their
     expect tab.texts(css(".post p")) == ["C?", "D?", "Answer 3."]
   })
 }
+
+test "a half-typed question isn't moved to another forecast" with test_tabs {
+  play(() => {
+    (ann, eve, atlas) = atlas_scene()
+    tab = eve.open_tab("/projects/{atlas}")
+    tab.type("Ask about this forecast", "What was dropped?")
+    if each(true, false) {
+      tab.click("Forecast 1")
+    } else {
+      forecast(ann, atlas, "2027-06-01")
+      wait(15s)
+      tab.reload()
+    }
+
+    expect tab.is_visible("Forecast 3 of 4") or tab.value("Ask about this forecast") == ""
+  })
+}

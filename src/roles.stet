@@ -16,7 +16,14 @@ pub fn with_rank(rank: Int) -> Role {
 }
 
 // An admin counts as an executive too.
-pub fn is_executive(rank: Int) -> Bool { rank >= Role.executive.rank() }
+pub fn is_executive(rank: Int) -> Bool {
+  // The rules and the access checks both call this, so no other proof would notice a slip in it.
+  claim every role: Role {
+    if rank == role.rank() { result == (role is not :lead) }
+  }
+
+  rank >= Role.executive.rank()
+}
 
 pub fn check_at_least(rank: Int, least: Role) {
   if rank < least.rank() { fail calls.forbidden("You aren't allowed to do that.") }

@@ -51,12 +51,15 @@ pub view ForecastDialog(project: Summary, today: Date, on.record: Int, on.close)
 }
 
 view Preview(promises: List<Promise>, next: Promise) {
-  first = promises.first() else return
-  last = promises.last() else return
-  change = wording.movement(days_between(last.finish, next.finish))
-
   <div class="preview" role="status">
-    <strong>"{change} (the last forecast was {locale.date(last.finish)})"</strong>
-    <p>{wording.verdict(Pace.between(first, next), next.finish)}</p>
+    if promises.first() is some(first) and promises.last() is some(last) {
+      change = wording.movement(days_between(last.finish, next.finish))
+      <strong>"{change} (the last forecast was {locale.date(last.finish)})"</strong>
+      <p>{wording.verdict(Pace.between(first, next), next.finish)}</p>
+    } else {
+      distance = wording.days(days_between(next.made_on, next.finish))
+      <strong>"{locale.date(next.finish, :full)} is {distance} away"</strong>
+      <p>"Check it, since every later forecast is measured against this one."</p>
+    }
   </div>
 }

@@ -18,7 +18,7 @@ view PeopleScreen() at "/people" in Shell {
     </p>
   </hgroup>
   <div class="beside">
-    <ul class="list card">
+    <ul class="list card people">
       for person in @everyone { <PersonRow person={person} is_admin={@is_admin}/> }
     </ul>
     <InviteForm is_admin={@is_admin}/>

@@ -85,7 +85,13 @@ pub fn story(project: Summary) -> Text {
 
 // A sentence or two on where the pace leads, for a project that now promises `promised`.
 pub fn verdict(pace: Pace, promised: Date) -> Text {
-  record: Text = "The date has moved {movement(pace.days_moved)} in {days(pace.days_passed)}."
+  period: Text = if pace.days_passed == 0 {
+    "on its first day"
+  } else {
+    "in {days(pace.days_passed)}"
+  }
+
+  record: Text = "The date has moved {movement(pace.days_moved)} {period}."
   match pace.outlook {
     :too_early => "There will be a pace once forecasts have been made on two different days."
     :no_closer => "{record} The project is getting no closer, so there's no finish to project."
