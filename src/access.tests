@@ -72,11 +72,13 @@ fn set_up_users(name: Str) -> Customer {
   asked_id = clerk.send(Server.questions.ask(project_id, 1, "Is {name} sure?"))
   lead.send(Server.questions.answer(project_id, asked_id, "{name} is sure."))
   _ = clerk.send(Server.questions.ask(project_id, 1, "Is {name} still sure?"))
-  closed_id = started(leaver, "{name}'s old project")
-  clerk.send(Server.projects.cancel(closed_id, Seen.of(0)))
+  closed_id = started(lead, "{name}'s old project")
+  lead.send(Server.projects.deliver(closed_id, Seen.of(0)))
   clerk.send(Server.projects.reopen(closed_id, Seen.of(1)))
-  clerk.send(Server.projects.hand_over(closed_id, Seen.of(2), lead_id))
-  lead.send(Server.projects.deliver(closed_id, Seen.of(3)))
+  clerk.send(Server.projects.cancel(closed_id, Seen.of(2)))
+  clerk.send(
+    Server.projects.hand_over(started(leaver, "{name}'s next project"), Seen.of(0), lead_id)
+  )
   Customer {
     people: [lead],
     staff: [copy admin, copy clerk],  // They may see every user's data.

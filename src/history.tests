@@ -159,6 +159,7 @@ test "the chart draws each forecast against its day, and the pace up to the fini
   play(() => {
     ann = joined("ann")
     atlas = promised_weekly(ann, "Atlas", ["2027-04-30", "2027-05-10", "2027-05-07"])
+    wait(week)
     tab = ann.open_tab("/projects/{atlas}")
 
     // Counting from March 1, the forecasts are (0, 60), (7, 70) and (14, 67), and lead to day 120.
@@ -175,16 +176,16 @@ test "the chart draws each forecast against its day, and the pace up to the fini
       (".promise:last-child", "top: 82.8"),
       (".landing", "left: 92.8"),
       (".landing", "top: 7.14"),
-      (".today", "left: 17.14"),
+      (".today", "left: 22.14"),
       (".tick-up:first-child", "bottom: 1.42"),
       (".tick-across:first-of-type", "left: 7.14"),
     ] {
       expect (tab.attribute(css(part), "style") else "").contains(position)
     }
 
-    // It now runs from -7 to 21 across, and from 51 to 79 up.
+    // It now runs from -3 to 24 across, and from 51 to 79 up.
     tab.click("So far")
-    expect line(tab, "promises") == "25.00,67.86 50.00,32.14 75.00,42.86"
+    expect line(tab, "promises") == "11.11,67.86 37.04,32.14 62.96,42.86"
     expect tab.count(css(".landing")) == 0
   })
 }
@@ -206,6 +207,7 @@ test "a dot, an arrow, the log or a link chooses the forecast that's shown besid
     atlas = promised_weekly(ann, "Atlas", ["2027-04-30", "2027-05-10", "2027-05-07"])
     tab = ann.open_tab("/projects/{atlas}")
     expect tab.is_visible("Forecast 3 of 3") and tab.is_disabled("Later forecast")
+    expect tab.attribute("Forecast 2", "data-tip") == "On Mar 8, promised May 10, 2027"
     tab.click("Forecast 2")
     expect tab.texts(css(".selected-forecast :is(small, strong, span, blockquote)"))
       == ["On Mar 8, 2027, ann promised", "May 10, 2027", "10 days later", "Reason 2."]

@@ -1,4 +1,5 @@
 // The overview, read back against figures that were worked out by hand.
+import calls { Seen }
 import test_tabs { css }
 import server/scenarios { TestClient, becomes_true, wait }
 import ./account { joined, signed_in }
@@ -86,5 +87,28 @@ test "an executive's open screen follows a new forecast" {
     expect tab.texts(css(".project-card .badge")) == ["Holding"]
     forecast(ann, atlas, "2027-05-07")
     expect becomes_true(15s, () => tab.texts(css(".project-card .badge")) == ["Getting no closer"])
+  })
+}
+
+test "the totals count a gaining project, and leave out one that's closed" {
+  play(() => {
+    (admin, ann) = (signed_in("admin"), joined("ann"))
+    ids = ["Atlas", "Beacon", "Comet", "Delta", "Ember"].map(name => started(ann, name))
+    for id in ids { forecast(ann, id, "2027-03-16") }
+    wait(week)
+    for i, finish in ["2027-03-16", "2027-03-16", "2027-03-15", "2027-03-17"] {
+      forecast(ann, ids[i], finish)
+    }
+
+    admin.send(Server.projects.cancel(ids[3], Seen.of(0)))
+    wait(week)
+
+    // Comet's date is today, so it hasn't passed. Only Ember has been quiet for over a week.
+    tab = admin.open_tab("/")
+    expect tab.texts(css(".stats .figure")) == ["0", "0", "3", "1"]
+    expect tab.texts(css(".flag")) == ["No forecast for 14 days"]
+    tab.click("Table")
+    expect tab.texts(css("tbody tr:last-child td"))
+      == ["Delta", "ann", "Canceled", "Mar 17, 2027", "+1.0 days", "None", "Mar 8, 2027"]
   })
 }

@@ -61,6 +61,9 @@ test "a new lead takes over the project and its questions, and the old one loses
     bo.send(Server.questions.answer(atlas, question_id, "I'll find out."))
     forecast(bo, atlas, "2027-05-07")
     expect entries_of(bo, atlas).map(entry => entry.author) == ["ann", "bo"]
+
+    admin.send(Server.projects.hand_over(atlas, Seen.of(1), invited("cy").1))
+    expect admin.send(Server.history.of(atlas)).threads[0].answer?.author == "bo"
   })
 }
 
@@ -155,6 +158,9 @@ test "a delivered project shows when it finished, and is no longer projected or 
     tab.click("It's delivered")
     expect figures(tab)[6..] == ["Mar 15, 2027", "5 days later than first promised"]
     expect tab.texts(css(".landing")) == ["Mar 15, 2027"] and tab.count(css("polyline.trend")) == 0
+    expect tab.is_visible(
+      "It was first promised for Mar 10, 2027, and was delivered on Mar 15, 2027."
+    )
     expect not tab.is_visible("Add forecast")
 
     // It runs from day -7 to 21 across, and from -2 to 25 up, and ends at (14, 14).
@@ -193,6 +199,7 @@ test "an executive renames a project, hands it over, cancels it and reopens it" 
     tab.click("Cancel it")
     expect tab.texts(css("hgroup .badge")) == ["Canceled"] and tab.count(css(".landing")) == 0
     expect figures(tab)[6..] == ["Mar 8, 2027", "No projected finish"]
+    expect tab.is_visible("It was canceled on Mar 8, 2027, when it was promised for May 1, 2027.")
 
     tab.click("Manage project")
     tab.click("Reopen the project")

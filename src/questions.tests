@@ -165,6 +165,13 @@ test "the longest wait and the newest answer are listed first, and lead to their
       == ["Forecast 2 · waiting", "Forecast 1 · waiting", "Forecast 1 · answered"]
     tab.click(css(".other-questions button", showing: "C?"))
     expect tab.texts(css(".post p")) == ["C?", "D?", "Answer 3."]
+    expect tab.count(css("[aria-label='Forecast 1'] .unanswered")) == 1
+
+    desk = ann.open_tab("/questions")
+    expect desk.texts(css(".waiting .reply"))
+      == ["Answer beside the chart", "Answer beside the chart"]
+    desk.visit("/projects/{atlas}")
+    expect desk.is_visible("Forecast 2 of 3")
   })
 }
 
