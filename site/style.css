@@ -19,7 +19,13 @@ hgroup, h1, h3, .to-do li > div { min-width: 0; overflow-wrap: anywhere }
 .flag { display: inline-flex; align-items: center; gap: .3rem; font-size: .8125rem }
 
 .card-grid > li { margin: 0 }
-.card-grid { display: grid; grid-template-columns: repeat(auto-fill, minmax(min(100%, 21rem), 1fr)); gap: 1rem; padding: 0; list-style: none }
+.card-grid {
+  display: grid;
+  grid-template-columns: repeat(auto-fill, minmax(min(100%, 21rem), 1fr));
+  gap: 1rem;
+  padding: 0;
+  list-style: none;
+}
 
 /* The overview. A card's link covers the whole card. */
 .project-card { position: relative; display: flex; flex-direction: column; gap: .5rem }
@@ -38,25 +44,67 @@ hgroup, h1, h3, .to-do li > div { min-width: 0; overflow-wrap: anywhere }
 .flags:empty { display: none }
 
 /* A project's screen. */
-.beside { display: grid; grid-template-columns: minmax(0, 1fr) 23rem; align-items: start; gap: 1.25rem }
-@media screen and (width >= 60rem) and (height >= 45rem) { .chart-panel { position: sticky; top: 4.25rem } }
+.beside {
+  display: grid;
+  grid-template-columns: minmax(0, 1fr) 23rem;
+  align-items: start;
+  gap: 1.25rem;
+}
+@media screen and (width >= 60rem) and (height >= 45rem) {
+  .chart-panel { position: sticky; top: 4.25rem }
+}
 @media (width < 60rem) { .beside { grid-template-columns: minmax(0, 1fr) } }
 .verdict { max-width: none }
 .axis-title { margin-top: -.75rem; text-align: center }
 
 /* The button is larger than the dot that it draws, so that it's easy to hit. */
-button.dot { position: relative; display: grid; place-items: center; width: 1.25rem; height: 1.25rem; min-height: 0; padding: 0; border-radius: 50%; background: none }
-.dot::before { content: ""; display: block; width: .55rem; height: .55rem; border-radius: 50%; background: var(--primary-text) }
-button.dot:hover, button.dot[aria-pressed=true] { background: color-mix(in srgb, var(--primary-text) 22%, transparent) }
+button.dot {
+  position: relative;
+  display: grid;
+  place-items: center;
+  width: 1.25rem;
+  height: 1.25rem;
+  min-height: 0;
+  padding: 0;
+  border-radius: 50%;
+  background: none;
+}
+.dot::before {
+  content: "";
+  display: block;
+  width: .55rem;
+  height: .55rem;
+  border-radius: 50%;
+  background: var(--primary-text);
+}
+button.dot:hover, button.dot[aria-pressed=true] {
+  background: color-mix(in srgb, var(--primary-text) 22%, transparent);
+}
 button.dot[aria-pressed=true] { box-shadow: 0 0 0 1.5px var(--primary-text) }
 
-.question-mark { display: grid; place-items: center; width: 1rem; height: 1rem; border-radius: 50%; font-size: .6875rem; font-weight: 700; line-height: 1; background: var(--accent); color: var(--foreground) }
+.question-mark {
+  display: grid;
+  place-items: center;
+  width: 1rem;
+  height: 1rem;
+  border-radius: 50%;
+  font-size: .6875rem;
+  font-weight: 700;
+  line-height: 1;
+  background: var(--accent);
+  color: var(--foreground);
+}
 .question-mark.unanswered { background: var(--warning); color: var(--card) }
 .dot .question-mark { position: absolute; bottom: calc(100% + .15rem) }
 
 .forecast-panel > :nth-child(n + 3) { padding-top: 1rem; border-top: 1px solid var(--border) }
 .other-questions { display: grid; grid-template-columns: minmax(0, 1fr); gap: .6rem }
-.other-questions button { display: grid; grid-template-columns: minmax(0, 1fr); gap: 0; text-align: start }
+.other-questions button {
+  display: grid;
+  grid-template-columns: minmax(0, 1fr);
+  gap: 0;
+  text-align: start;
+}
 .other-questions button span { overflow: hidden; text-overflow: ellipsis; white-space: nowrap }
 .other-questions button:hover span { text-decoration: underline }
 

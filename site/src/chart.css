@@ -1,5 +1,10 @@
 /* The padding is room for the labels. A small chart has less of everything. */
-.chart { height: 24rem; padding: 1.25rem .25rem 1.75rem 4rem; font-size: .75rem; color: var(--muted-foreground) }
+.chart {
+  height: 24rem;
+  padding: 1.25rem .25rem 1.75rem 4rem;
+  font-size: .75rem;
+  color: var(--muted-foreground);
+}
 .chart.small { height: 11rem; padding: 1rem 0 1.25rem 3.5rem; font-size: .6875rem }
 .plot { position: relative; height: 100%; border-bottom: 1px solid var(--input) }
 .plot span { white-space: nowrap }
@@ -20,15 +25,39 @@ polyline.finish-line { stroke: var(--muted-foreground); stroke-width: 1.25 }
 .today span { position: absolute; bottom: 100%; translate: -50% }
 
 .promise, .landing { position: absolute; display: grid; translate: -50% -50% }
-.landing { width: .8rem; height: .8rem; border: 2.5px solid var(--tone-mark); border-radius: 50%; background: var(--card) }
-.landing span { position: absolute; right: 100%; bottom: calc(100% + .1rem); font-weight: 600; color: var(--tone) }
+.landing {
+  width: .8rem;
+  height: .8rem;
+  border: 2.5px solid var(--tone-mark);
+  border-radius: 50%;
+  background: var(--card);
+}
+.landing span {
+  position: absolute;
+  right: 100%;
+  bottom: calc(100% + .1rem);
+  font-weight: 600;
+  color: var(--tone);
+}
 .small .landing span { display: none }
 
-.legend { display: flex; flex-wrap: wrap; gap: .25rem 1.25rem; margin: 0; padding: 0; font-size: .8125rem; color: var(--muted-foreground) }
+.legend {
+  display: flex;
+  flex-wrap: wrap;
+  gap: .25rem 1.25rem;
+  margin: 0;
+  padding: 0;
+  font-size: .8125rem;
+  color: var(--muted-foreground);
+}
 .legend :global(li) { display: flex; align-items: center; gap: .4rem; margin: 0 }
 .key { width: 1.25rem; border-top: 2px solid var(--primary-text) }
 .key.trend { border-top: 2px dashed var(--tone-mark, var(--input)) }
-.key.finish-line { height: .6rem; border-top: 1px solid var(--muted-foreground); background: color-mix(in srgb, var(--muted-foreground) 13%, transparent) }
+.key.finish-line {
+  height: .6rem;
+  border-top: 1px solid var(--muted-foreground);
+  background: color-mix(in srgb, var(--muted-foreground) 13%, transparent);
+}
 
 @media (width < 40rem) {
   .chart { height: 20rem }

@@ -1,5 +1,9 @@
 .thread { display: grid; gap: .75rem }
-.reply { margin-inline-start: .8rem; padding-inline-start: .8rem; border-inline-start: 2px solid var(--border) }
+.reply {
+  margin-inline-start: .8rem;
+  padding-inline-start: .8rem;
+  border-inline-start: 2px solid var(--border);
+}
 
 .post { display: grid; grid-template-columns: auto minmax(0, 1fr); gap: 0 .6rem }
 .post :global(.avatar) { grid-row: span 2; width: 1.75rem; height: 1.75rem; font-size: .6875rem }
