@@ -45,3 +45,16 @@ Anyone may start a project that they lead themselves, and an executive may start
 - A project is never removed, so its history can't be lost.
 - Only an executive chooses someone else to lead a project, cancels it or reopens it.
 - Only its lead can mark a project as delivered, and a delivery can't be backdated.
+
+## Other rules that a user would notice
+- A finish has to be less than ten years away, which catches a mistyped year.
+- A lead may add more than one forecast in a day, which is how a mistake is corrected. Both stay on record, and the first forecast is always what the pace is measured from.
+- A forecast is refused once if another was added since the lead opened the form, and always if the server's date is before the last forecast's.
+- Everyone goes by the server's time zone. Changing that doesn't change the days of earlier forecasts.
+- The slip per week is rounded to a tenth of a day, but is 0.0 only if the date hasn't moved, and 7.0 or more only if the project is getting no closer.
+- Once there's enough history, a project also shows its pace since the last forecast that's four weeks or more before the latest. That doesn't affect its standing or its projected finish.
+- A forecast is due seven days after the last one, or as soon as the promised date has passed. Executives see it as overdue from the eighth day. A project with no forecast says so, and isn't counted as overdue.
+- A project that's delivered or canceled shows that in place of its standing, and has no projected finish. Questions can still be asked and answered.
+- When a project gets a new lead, the old one can no longer see it. Its history keeps their name, and waiting questions pass to the new lead.
+- A lead is mailed when they're given a project, when they're asked a question, and each week that passes with no forecast. An executive is mailed when their question is answered. A mail has only the project's name and a link.
+- An executive can invite leads and disable them. An invitation can't be withdrawn while that person leads a project.
