@@ -65,8 +65,10 @@ test "only the project's lead answers, and not by way of a project of their own"
 
 test "questions that are asked at once are all kept, but only one of two answers is" {
   play(() => {
-    (ann, eve, atlas) = atlas_scene()
-    executives = [eve, signed_in("admin")]
+    // Each order that's tried replays this, so it's kept shorter than `atlas_scene`.
+    ann = joined("ann")
+    atlas = promised_weekly(ann, "Atlas", ["2027-04-30"])
+    executives = [invited("eve", :executive).0, signed_in("admin")]
     simulate(only: [], () => {
       _ = tasks.map_index(2, i => executives[i].post_call(Server.questions.ask(atlas, 1, "Why?")))
       asked = threads_of(ann, atlas)
