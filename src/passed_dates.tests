@@ -1,0 +1,212 @@
+// What every screen shows as the days go by and a lead says nothing.
+import calls { Seen }
+import test_tabs { BrowserTab, css }
+import time
+import server/scenarios { wait }
+import ./account { joined, signed_in }
+import ./forecasts { date, forecast, week }
+import ./history { figures, promised_weekly }
+import ./main { play }
+import ./projects { started }
+
+with scenarios, test_tabs
+
+pub fn wait_until(day: Str) {
+  wait(24h * time.days_between(time.date(Clock.now()), date(day)))
+}
+
+// Ann promises April 10 on March 1, and then `second` on March 8.
+fn atlas_promising(second: Str) -> Text {
+  promised_weekly(joined("ann"), "Atlas", ["2027-04-10", second])
+}
+
+// The standing, the slip per week and "At this pace". `totals` leaves out those that are zero.
+data Shown { screen: List<Text>, card: List<Text>, row: List<Text>, totals: List<Text> }
+
+// What an executive is shown of the only project.
+fn shown_on(day: Str, id: Str) -> Shown {
+  wait_until(day)
+  tab = signed_in("admin").open_tab("/projects/{id}")
+  screen = tab.texts(css("hgroup .badge, .stats div:nth-child(n + 3) .figure"))
+  tab.visit("/")
+  card = tab.texts(css(".project-card :is(.badge, dl div:nth-child(n + 2) dd)"))
+  tab.click("Table")
+  row = tab.texts(css("td:is(:nth-child(3), :nth-child(5), :nth-child(6))"))
+  shown = Shown { screen, card, row, totals: totals(tab) }
+  tab.close()
+  shown
+}
+
+fn totals(tab: BrowserTab) -> List<Text> {
+  tab.texts(css(".stats :is(dt, .figure)"))
+    .chunks(2)
+    .filter(total => total[1] != "0")
+    .map(total => total.join(": "))
+}
+
+// The table has `in_table` for "At this pace", where that differs.
+fn everywhere(words: List<Text>, totals: List<Text>, in_table: Str? = none) -> Shown {
+  Shown { screen: words, card: words, row: [words[0], words[1], in_table else words[2]], totals }
+}
+
+const overdue = "Forecast overdue: 1"
+
+test "a date that held is past the day after, until the lead gives a new one" {
+  play(() => {
+    atlas = atlas_promising("2027-04-10")
+    expect shown_on("2027-04-10", atlas)
+      == everywhere(["Holding", "0.0 days", "Apr 10, 2027"], ["Holding or gaining: 1", overdue])
+    expect shown_on("2027-04-11", atlas) == everywhere(
+      ["Past its date", "0.0 days", "Needs a new forecast"],
+      ["Past its date: 1", overdue],
+    )
+
+    wait_until("2027-04-12")
+    forecast(signed_in("ann"), atlas, "2027-04-24")
+    expect shown_on("2027-04-12", atlas)
+      == everywhere(["Slipping", "+2.3 days", "Apr 30, 2027"], ["Slipping: 1"])
+  })
+}
+
+test "a canceled project isn't past its date, until it's reopened" {
+  play(() => {
+    atlas = atlas_promising("2027-04-10")
+    wait_until("2027-04-11")
+    admin = signed_in("admin")
+    admin.send(Server.projects.cancel(atlas, Seen.of(0)))
+    expect shown_on("2027-04-11", atlas)
+      == everywhere(["Canceled", "0.0 days", "Apr 11, 2027"], [], in_table: "None")
+
+    admin.send(Server.projects.reopen(atlas, Seen.of(1)))
+    expect shown_on("2027-04-11", atlas) == everywhere(
+      ["Past its date", "0.0 days", "Needs a new forecast"],
+      ["Past its date: 1", overdue],
+    )
+  })
+}
+
+test "a slipping project that's past its date keeps its projected finish until that passes too" {
+  play(() => {
+    atlas = atlas_promising("2027-04-11")
+    expect shown_on("2027-04-11", atlas)
+      == everywhere(["Slipping", "+1.0 days", "Apr 17, 2027"], ["Slipping: 1", overdue])
+    for day in ["2027-04-12", "2027-04-17"] {
+      expect shown_on(day, atlas)
+        == everywhere(["Past its date", "+1.0 days", "Apr 17, 2027"], ["Past its date: 1", overdue])
+    }
+
+    expect shown_on("2027-04-18", atlas) == everywhere(
+      ["Past its date", "+1.0 days", "Needs a new forecast"],
+      ["Past its date: 1", overdue],
+    )
+  })
+}
+
+test "a gaining project needs a new forecast before it's past its date" {
+  play(() => {
+    atlas = atlas_promising("2027-04-03")
+    expect shown_on("2027-03-21", atlas)
+      == everywhere(["Gaining", "−7.0 days", "Mar 21, 2027"], ["Holding or gaining: 1", overdue])
+    expect shown_on("2027-03-22", atlas) == everywhere(
+      ["Gaining", "−7.0 days", "Needs a new forecast"],
+      ["Holding or gaining: 1", overdue],
+    )
+    expect shown_on("2027-04-04", atlas) == everywhere(
+      ["Past its date", "−7.0 days", "Needs a new forecast"],
+      ["Past its date: 1", overdue],
+    )
+  })
+}
+
+test "a project is still getting no closer once its date has passed" {
+  play(() => {
+    expect shown_on("2027-04-18", atlas_promising("2027-04-17")) == everywhere(
+      ["Getting no closer", "+7.0 days", "Getting no closer"],
+      ["Getting no closer: 1", overdue],
+      in_table: "None",
+    )
+  })
+}
+
+test "a project with one forecast can be past its date, and still has no pace" {
+  play(() => {
+    atlas = promised_weekly(joined("ann"), "Atlas", ["2027-03-14"])
+    expect shown_on("2027-03-15", atlas) == everywhere(
+      ["Past its date", "Not known", "Too early to tell"],
+      ["Past its date: 1", overdue],
+      in_table: "None",
+    )
+  })
+}
+
+test "a projected finish that has passed is in no sentence or chart, and nothing of it is green" {
+  play(() => {
+    atlas = atlas_promising("2027-04-03")
+    wait_until("2027-03-21")
+    tab = signed_in("admin").open_tab("/projects/{atlas}")
+    expect tab.texts(css(".landing")) == ["Mar 21, 2027"] and tab.count(css("polyline.trend")) == 1
+    expect tab.count(css(".tone-success :is(.figure, .key.trend)")) == 2
+    tab.close()
+
+    wait_until("2027-03-22")
+    later = signed_in("admin").open_tab("/projects/{atlas}")
+    sentence = "The date has moved 7 days earlier in 7 days. The finish that this pace led to has passed, so the project needs a new forecast."
+    expect later.texts(css(".verdict")) == [sentence]
+    expect figures(later)[6..] == ["Needs a new forecast", "The projected finish has passed"]
+    for path in [Text("/"), "/projects/{atlas}"] {
+      later.visit(path)
+      expect later.attribute(css(".plot svg"), "aria-label") == sentence
+      expect later.count(css(".landing, polyline.trend")) == 0
+      expect later.count(css(".tone-success .figure", text: "Needs a new forecast")) == 0
+      expect later.count(css(".tone-success .key.trend")) == 0
+      expect later.texts(css(".badge.success")) == ["Gaining"]
+    }
+  })
+}
+
+test "those past their date are red, come after those getting no closer, and can be filtered" {
+  play(() => {
+    ann = joined("ann")
+    ids = ["Atlas", "Beacon", "Comet", "Delta"].map(name => started(ann, name))
+    for i, finish in ["2027-04-10", "2027-04-10", "2027-05-10", "2027-04-10"] {
+      forecast(ann, ids[i], finish)
+    }
+
+    wait(week)
+    for i, finish in ["2027-04-10", "2027-04-17", "2027-05-15", "2027-04-11"] {
+      forecast(ann, ids[i], finish)
+    }
+
+    wait_until("2027-04-18")
+    tab = signed_in("admin").open_tab("/")
+    expect tab.texts(css("h3")) == ["Beacon", "Delta", "Atlas", "Comet"]
+    expect totals(tab)
+      == ["Getting no closer: 1", "Past its date: 2", "Slipping: 1", "Forecast overdue: 4"]
+    expect tab.texts(css(".stats .tone-danger dt")) == ["Getting no closer", "Past its date"]
+    in_red: List<Text> = ["Getting no closer", "Past its date", "Past its date"]
+    expect tab.texts(css(".badge.danger")) == in_red
+
+    tab.click("Table")
+    expect tab.texts(css("tbody a")) == ["Beacon", "Delta", "Atlas", "Comet"]
+    expect tab.texts(css(".badge.danger")) == in_red
+    tab.click(css("button:not(th *)", text: "Standing"))
+    tab.click(css("label", showing: "Past its date"))
+    expect tab.texts(css("tbody a")) == ["Delta", "Atlas"]
+
+    tab.visit("/projects/{ids[0]}")
+    expect tab.texts(css(".badge.danger")) == ["Past its date"]
+  })
+}
+
+test "a screen that's left open overnight sees the date pass" {
+  play(() => {
+    atlas = atlas_promising("2027-04-10")
+    wait_until("2027-04-10")
+    wait(14h + 50m)
+    tab = signed_in("admin").open_tab(each("/", "/?show=rows", "/projects/{atlas}"))
+    expect tab.is_visible("Holding")
+    wait(11m)
+    expect tab.texts(css("main .badge")) == ["Past its date"]
+    expect tab.is_visible("Needs a new forecast")
+  })
+}
