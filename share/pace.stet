@@ -16,12 +16,16 @@ pub type Outlook =
 // `days_moved` is negative if the date has come forward.
 pub data Pace { days_moved: Int, days_passed: Int, outlook: Outlook }
 
-pub fn Pace.between(first: Promise, latest: Promise) -> Pace {
+pub fn Pace.between(first: Promise, latest: Promise, today: Date) -> Pace {
+  // Today has no part in these, so going quiet can't improve a pace, or end "getting no closer".
   spec moved = latest.finish.day_number() - first.finish.day_number()
   spec passed = latest.made_on.day_number() - first.made_on.day_number()
   claim result.days_moved == moved and result.days_passed == passed
   claim (result.outlook is :no_closer) == (moved > 0 and moved >= passed)
   claim (result.outlook is :too_early) == (moved <= 0 and passed <= 0)
+
+  // No finish is projected on a day that has already passed.
+  claim if result.outlook is :finishing(day) { day >= today }
 
   // The projected finish is the first day on which the calendar has caught up with the date.
   spec left = latest.finish.day_number() - latest.made_on.day_number()
@@ -71,8 +75,8 @@ fn days_to_finish(left: Int, moved: Int, passed: Int) -> Int {
 }
 
 // `promises` is oldest first.
-pub fn Pace.over(promises: [Promise]) -> Pace? {
-  Pace.between(try promises.first(), try promises.last())
+pub fn Pace.over(promises: [Promise], today: Date) -> Pace? {
+  Pace.between(try promises.first(), try promises.last(), today)
 }
 
 // Where to measure the recent pace from: the last promise that's four weeks or more before the

@@ -5,6 +5,7 @@ fn pace_after(made_on: Int, finish: Int) -> Pace {
   Pace.between(
     Promise { made_on: day(0), finish: day(100) },
     Promise { made_on: day(made_on), finish: day(finish) },
+    day(made_on),
   )
 }
 
@@ -42,7 +43,7 @@ test "rounding never hides a slip, or shows 7.0 for a project that's getting clo
 test "a finish after the last date in the calendar isn't taken for getting no closer" {
   first = Promise { made_on: day(0), finish: day(3_000) }
   latest = Promise { made_on: day(2_000), finish: day(4_999) }
-  expect Pace.between(first, latest).outlook is :beyond_calendar
+  expect Pace.between(first, latest, day(2_000)).outlook is :beyond_calendar
 }
 
 test "the projection matches letting the days go by one at a time" (passed: u8, finish: u8) {

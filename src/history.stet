@@ -31,12 +31,13 @@ pub data History {
 
 export query of(user: User, db: State, now: Now, id: Text) -> History {
   project = access.project(db, access.reading(user), id)
+  today = db.today(now)
   History {
-    project: projects.summarize(db, project),
+    project: projects.summarize(db, project, today),
     entries: entries(db, project),
     threads: questions.threads(db, project),
     allowed: project.allowed(),
-    today: db.today(now),
+    today,
   }
 }
 

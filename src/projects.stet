@@ -30,7 +30,7 @@ pub data Summary {
   waiting_questions: Int,
 }
 
-pub fn summarize(db: State, project: OpenProject) -> Summary {
+pub fn summarize(db: State, project: OpenProject, today: Date) -> Summary {
   promises = project.forecasts(db).map(it => Promise { made_on: it.made_on, finish: it.finish })
   Summary {
     id: project.id,
@@ -39,7 +39,7 @@ pub fn summarize(db: State, project: OpenProject) -> Summary {
     revision: project.row.revision,
     lead: account.name_of(db, project.row.lead_id),
     is_mine: project.is_led_by_caller,
-    pace: Pace.over(promises),
+    pace: Pace.over(promises, today),
     promises,
     waiting_questions: project.waiting_count(db),
   }
@@ -48,9 +48,10 @@ pub fn summarize(db: State, project: OpenProject) -> Summary {
 pub data Portfolio { projects: List<Summary>, today: Date }
 
 export query list(user: User, db: State, now: Now) -> Portfolio {
+  today = db.today(now)
   Portfolio {
-    projects: access.projects(db, access.reading(user)).map(project => summarize(db, project)),
-    today: db.today(now),
+    projects: access.projects(db, access.reading(user)).map(it => summarize(db, it, today)),
+    today,
   }
 }
 

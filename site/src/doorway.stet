@@ -6,8 +6,7 @@ import ./chart { Chart, Legend }
 import ./layout { app_name }
 
 pub view Doorway(children: view()) {
-  project = example()
-  latest = project.promises.last() else return
+  (project, today) = example()
 
   <main class="doorway">
     <div class="stack tone-warning">
@@ -16,7 +15,7 @@ pub view Doorway(children: view()) {
         "Every date that a project has promised, and where its rate of slipping would lead."
       </p>
       <div class="card stack wide-only" aria-hidden="true">
-        <Chart class="small" project={project} today={latest.made_on} reach={:to_finish}>
+        <Chart class="small" project={project} today={today} reach={:to_finish}>
           view dot(_number) { <span class="small-dot"></span> }
         </Chart>
         <Legend/>
@@ -26,8 +25,8 @@ pub view Doorway(children: view()) {
   </main>
 }
 
-// A made-up project, to show what the charts look like.
-fn example() -> Summary {
+// A made-up project, to show what the charts look like, and the day of its latest forecast.
+fn example() -> (Summary, Date) {
   first_monday = 20_822
   var promises = List<Promise>()
   for week, days_moved in [0, 0, 7, 7, 7, 18, 18, 21, 21, 28] {
@@ -37,15 +36,18 @@ fn example() -> Summary {
     })
   }
 
-  Summary {
+  today = promises.last()?.made_on else never
+  project = Summary {
     id: "",
     details: Details { name: "An example" },
     status: :under_way,
     revision: 0,
     lead: "",
     is_mine: false,
-    pace: Pace.over(promises),
+    pace: Pace.over(promises, today),
     promises,
     waiting_questions: 0,
   }
+
+  (project, today)
 }

@@ -1,10 +1,11 @@
 // The four figures at the top of a project's screen.
 import locale
+import time { Date }
 import ../../share/pace { Pace, Promise, recent_start }
 import ../../src/projects { Summary }
 import ./wording
 
-pub view Figures(project: Summary) {
+pub view Figures(project: Summary, today: Date) {
   first = project.promises.first() else return
   latest = project.promises.last() else return
   pace = project.pace else return
@@ -22,13 +23,17 @@ pub view Figures(project: Summary) {
     </Figure>
     <Figure label="Slip per week" value={wording.weekly_slip(pace)}>
       if recent_start(project.promises) is some(since) {
-        recent = wording.weekly_slip(Pace.between(since, latest))
+        recent = wording.weekly_slip(Pace.between(since, latest, today))
         "{recent} a week since {locale.date(since.made_on, :month_and_day)}"
       } else {
         "over {wording.days(pace.days_passed)}"
       }
     </Figure>
-    <Figure label={ending_label} value={ending} class="tone-{wording.standing(project).tone}">
+    <Figure
+      label={ending_label}
+      value={ending}
+      class="tone-{wording.standing(project, today).tone}"
+    >
       match (project.status, pace.outlook) {
         (:delivered(day), _) => "{wording.gap(first.finish, day, "first promised")}"
         (:canceled(_), _) | (_, :no_closer) => "No projected finish"

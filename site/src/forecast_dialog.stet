@@ -55,7 +55,7 @@ view Preview(promises: List<Promise>, next: Promise) {
     if promises.first() is some(first) and promises.last() is some(last) {
       change = wording.movement(days_between(last.finish, next.finish))
       <strong>"{change} (the last forecast was {locale.date(last.finish)})"</strong>
-      <p>{wording.verdict(Pace.between(first, next), next.finish)}</p>
+      <p>{wording.verdict(Pace.between(first, next, next.made_on), next.finish)}</p>
     } else {
       distance = wording.days(days_between(next.made_on, next.finish))
       <strong>"{locale.date(next.finish, :full)} is {distance} away"</strong>

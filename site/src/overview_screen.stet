@@ -23,7 +23,7 @@ view OverviewScreen(edit show: Display = :charts) at "/" in Shell {
   live role = await Server.account.my_role()
   live heading = if @role is :lead { "Your projects" } else { "All projects" }
   live today = @portfolio.today
-  live all = worst_first(@portfolio.projects)
+  live all = worst_first(@portfolio.projects, @today)
   var is_starting = false
 
   <title>{@heading}</title>
@@ -52,7 +52,7 @@ view OverviewScreen(edit show: Display = :charts) at "/" in Shell {
     </div>
     match @show {
       :charts => <Cards projects={@all} today={@today}/>
-      :rows => <ProjectTable projects={@all}/>
+      :rows => <ProjectTable projects={@all} today={@today}/>
     }
   }
 
@@ -61,8 +61,10 @@ view OverviewScreen(edit show: Display = :charts) at "/" in Shell {
   }
 }
 
-fn worst_first(projects: [Summary]) -> List<Summary> {
-  projects.sorted_by(it => (Int(wording.standing(it)), -(it.pace?.tenths_per_week() else 0)))
+fn worst_first(projects: [Summary], today: Date) -> List<Summary> {
+  projects.sorted_by(it => {
+    (Int(wording.standing(it, today)), -(it.pace?.tenths_per_week() else 0))
+  })
 }
 
 view Cards(projects: List<Summary>, today: Date) {
@@ -84,16 +86,21 @@ view Cards(projects: List<Summary>, today: Date) {
 }
 
 view Totals(projects: List<Summary>, today: Date) {
+  live standings = projects.map(project => wording.standing(project, today))
   live overdue = projects.count(project => attention.is_overdue(project, today))
 
   <dl class="stats">
-    <Total label="Getting no closer" count={count(projects, [:no_closer])} tone="danger">
+    <Total label="Getting no closer" count={count(@standings, [:no_closer])} tone="danger">
       "Losing a day or more each day"
     </Total>
-    <Total label="Slipping" count={count(projects, [:slipping])} tone="warning">
+    <Total label="Slipping" count={count(@standings, [:slipping])} tone="warning">
       "Heading past the promised date"
     </Total>
-    <Total label="Holding or gaining" count={count(projects, [:holding, :gaining])} tone="success">
+    <Total
+      label="Holding or gaining"
+      count={count(@standings, [:holding, :gaining])}
+      tone="success"
+    >
       "No later than first promised"
     </Total>
     <Total label="Forecast overdue" count={@overdue} tone="warning">
@@ -102,8 +109,8 @@ view Totals(projects: List<Summary>, today: Date) {
   </dl>
 }
 
-fn count(projects: [Summary], standings: [Standing]) -> Int {
-  projects.count(project => standings.has(wording.standing(project)))
+fn count(standings: [Standing], wanted: [Standing]) -> Int {
+  standings.count(standing => wanted.has(standing))
 }
 
 // A zero needs no attention, so it has no color.

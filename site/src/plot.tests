@@ -1,7 +1,8 @@
 fn day(number: Int) -> Date { Date.from_day_number(21_000 + number) }
 
 fn plot_of(promises: [Promise], today: Int, reach: Reach) -> Plot {
-  Plot.of(promises, Pace.over(promises), day(today), reach) else panic("there are no promises")
+  Plot.of(promises, Pace.over(promises, day(today)), day(today), reach)
+    else panic("there are no promises")
 }
 
 // On day 0 it promised day 100.
@@ -24,7 +25,7 @@ test "the dashes of a project that moves a day each day run beside the finish li
   promises = two_promises(28, 128)
   plot = plot_of(promises, 30, :to_finish)
   edge = Date.from_day_number(plot.across.to)
-  expect plot.trend_end(promises[1], Pace.between(promises[0], promises[1]))
+  expect plot.trend_end(promises[1], Pace.between(promises[0], promises[1], day(30)))
     == plot.spot(edge, edge.plus_days(100) else never)
 }
 

@@ -7,7 +7,7 @@ import ./chart { Chart }
 import ./wording { StandingBadge }
 
 pub view ProjectCard(project: Summary, today: Date) {
-  live standing = wording.standing(project)
+  live standing = wording.standing(project, today)
 
   <li class="card project-card tone-{@standing.tone}">
     <div class="card-title">

@@ -40,7 +40,7 @@ view ProjectScreen(
       }
     </div>
   } else {
-    <Figures project={@project}/>
+    <Figures project={@project} today={@history.today}/>
     <div class="beside">
       <ChartPanel history={@history} selected={@selected} on.select={@forecast = value}/>
       <ForecastPanel history={@history} selected={@selected} on.select={@forecast = value}/>
@@ -72,7 +72,7 @@ view Heading(history: History, on.forecast) {
     <hgroup>
       <div class="row">
         <h1>{project.details.name}</h1>
-        <StandingBadge standing={wording.standing(project)}/>
+        <StandingBadge standing={wording.standing(project, history.today)}/>
         <Flags project={project} today={history.today}/>
       </div>
       <p>

@@ -20,13 +20,13 @@ data Row {
 
 Row is fields.Fields
 
-fn Row.new(project: Summary) -> Row {
+fn Row.new(project: Summary, today: Date) -> Row {
   latest = project.promises.last()
   Row {
     id: project.id,
     name: project.details.name,
     lead: project.lead,
-    standing: wording.standing(project),
+    standing: wording.standing(project, today),
     promised: latest?.finish,
     tenths_per_week: project.pace?.tenths_per_week(),
     projected: wording.ongoing_pace(project)?.projected_finish(),
@@ -47,8 +47,8 @@ fn columns() -> List<data_table.Column> {
   ]
 }
 
-pub view ProjectTable(projects: List<Summary>) {
-  live rows = projects.map(project => Row(project))
+pub view ProjectTable(projects: List<Summary>, today: Date) {
+  live rows = projects.map(project => Row(project, today))
   live table = data_table.table(@rows, row => row.id, columns())
 
   <DataTable table={@table} label="Projects">

@@ -16,7 +16,16 @@ pub table Standing | label: Str          | tone: Literal {
   canceled         | "Canceled"          | "neutral"
 }
 
-pub fn standing(project: Summary) -> Standing {
+pub fn standing(project: Summary, today: Date) -> Standing {
+  spec is_under_way = project.status is :under_way
+  spec is_late = is_under_way and project.promises.last() is some(latest) and latest.finish < today
+
+  // A project that has missed its date never looks healthy.
+  claim if is_late { result is not :holding and result is not :gaining }
+
+  // However long its lead stays quiet, a project that's getting no closer says so.
+  claim (result is :no_closer) == (is_under_way and project.pace?.outlook == :no_closer)
+
   if project.status is :delivered(_) { return :delivered }
   if project.status is :canceled(_) { return :canceled }
   pace = project.pace else return :no_forecast
@@ -76,8 +85,9 @@ fn projection(pace: Pace) -> Text {
 // A sentence or two that says what a project's chart shows.
 pub fn story(project: Summary) -> Text {
   (some(first), some(latest)) = (project.promises.first(), project.promises.last()) else return ""
+  pace = project.pace else return ""
   match project.status {
-    :under_way => verdict(Pace.between(first, latest), latest.finish)
+    :under_way => verdict(pace, latest.finish)
     :delivered(day) => "It was first promised for {locale.date(first.finish)}, and was delivered on {locale.date(day)}."
     :canceled(day) => "It was canceled on {locale.date(day)}, when it was promised for {locale.date(latest.finish)}."
   }
