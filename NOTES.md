@@ -35,6 +35,9 @@ Anyone may start a project that they lead themselves, and an executive may start
 - Its projected finish is the first day on which the calendar would catch up with a date that kept moving at that pace.
 - A project whose date has moved by at least as many days as have passed is shown as getting no closer, and never has a projected finish.
 - A project that has slipped is never projected to finish sooner than its lead says.
+- A project under way whose latest promised date is before today stands as "Past its date", unless it's getting no closer. It's never shown or counted as holding or gaining.
+- No screen projects a finish on a day that has already passed.
+- Going quiet never improves a project's pace, or takes it out of "Getting no closer".
 
 ### Questions
 - Only an executive can ask a question, in their own name, and it's attached to one forecast.
@@ -53,6 +56,8 @@ Anyone may start a project that they lead themselves, and an executive may start
 - Everyone goes by the server's time zone. Changing that doesn't change the days of earlier forecasts.
 - The slip per week is rounded to a tenth of a day, but is 0.0 only if the date hasn't moved, and 7.0 or more only if the project is getting no closer.
 - Once there's enough history, a project also shows its pace since the last forecast that's four weeks or more before the latest. That doesn't affect its standing or its projected finish.
+- "Past its date" is red, has a total of its own, and is listed just after "Getting no closer". The table can filter by it.
+- Once a projected finish is before today, "At this pace" says "Needs a new forecast" in amber, and the chart has no dashes or mark for it. That doesn't affect the standing, so a project can still be gaining, and one that's past its date keeps a projected finish that's today or later.
 - A forecast is due seven days after the last one, or as soon as the promised date has passed. Executives see it as overdue from the eighth day. A project with no forecast says so, and isn't counted as overdue.
 - A project that's delivered or canceled shows that in place of its standing, and has no projected finish. Questions can still be asked and answered.
 - When a project gets a new lead, the old one can no longer see it. Its history keeps their name, and waiting questions pass to the new lead.

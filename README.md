@@ -1,6 +1,6 @@
 # How the Date Has Moved
 
-A delivery forecast log. Each week, a project's lead enters the date they expect to finish, and a sentence explaining any change. Executives see every promise drawn against the day it was made, how many days the project slips per week, and where that pace would put the finish. They can ask about any forecast, and the lead answers beside the chart. NOTES.md has the rules.
+A delivery forecast log. Each week, a project's lead enters the date they expect to finish, and a sentence explaining any change. Executives see every promise drawn against the day it was made, how many days the project slips per week, where that pace would put the finish, and which projects are past their date. They can ask about any forecast, and the lead answers beside the chart. NOTES.md has the rules.
 
 ## Starting it
 You need Stet, and Node 22.15 or later.
@@ -19,17 +19,20 @@ These hold for every change that the server can make, and are also checked as ea
 - Only an executive can ask about a forecast, and only the project's lead can answer.
 - Only an executive can choose someone else as a lead, or cancel or reopen a project. Only its lead can mark it as delivered.
 
-These hold for any first and latest forecast:
-- A project is getting no closer, and has no projected finish, exactly when its date has moved later by at least as many days as have passed between them.
+These hold for any first and latest forecast, on any day:
+- A project is getting no closer exactly when its date has moved later by at least as many days as have passed between them. It then has no projected finish.
+- Going quiet never changes a project's slip per week, or takes it out of "Getting no closer".
+- A project under way whose promised date has passed never stands as holding or gaining. It's "Past its date", unless it's getting no closer, and no other project is.
 - A projected finish is the first day on which the calendar would catch up with the moving date. After a slip, it's never sooner than the lead's own date.
+- A projected finish is never before today, and only gives way to "Needs a new forecast" once it has passed.
 - The slip per week is right to within a tenth of a day, and rounding never hides a slip or shows 7.0 too soon.
 
 Forecasts, questions and answers are private rows. Apart from the rules, only one function can unlock them, and it's proved to do that just for an executive or the project's lead.
 
 ## What's only tested
-- That the server accepts what it should, saves what was typed, and gives the arithmetic the right two forecasts.
+- That the server accepts what it should, saves what was typed, and gives the arithmetic the right two forecasts and today's date.
 - That each query passes the real caller, and that a lead can't tell that someone else's project exists.
-- All that the page shows, including the charts, whose positions are compared with ones worked out by hand.
+- All that the page shows, including the totals, the order and the charts, whose positions are compared with ones worked out by hand.
 - Mail and reminders, people acting at once, old screens, lost replies and restarts.
 
 Whoever controls the server's clock or its disk is trusted.

@@ -10,6 +10,7 @@ pub data Promise { made_on: Date, finish: Date }
 pub type Outlook =
   | too_early  // No time has passed, so there's no pace yet.
   | finishing(Date)
+  | lapsed  // It would have finished before today, so it takes a new forecast to say when it will.
   | beyond_calendar  // It would finish, but after the year 9999.
   | no_closer
 
@@ -33,6 +34,10 @@ pub fn Pace.between(first: Promise, latest: Promise, today: Date) -> Pace {
     is_first_to_catch_up(day.day_number() - latest.made_on.day_number(), left, moved, passed)
   }
 
+  claim if result.outlook is :lapsed {
+    latest.made_on.day_number() + days_to_finish(left, moved, passed) < today.day_number()
+  }
+
   claim if left >= 0 and result.outlook is :beyond_calendar {
     latest.made_on.day_number() + days_to_finish(left, moved, passed) > last_day_number
   }
@@ -46,7 +51,7 @@ pub fn Pace.between(first: Promise, latest: Promise, today: Date) -> Pace {
 
   days_moved = days_between(first.finish, latest.finish)
   days_passed = days_between(first.made_on, latest.made_on)
-  Pace { days_moved, days_passed, outlook: outlook(latest, days_moved, days_passed) }
+  Pace { days_moved, days_passed, outlook: outlook(latest, days_moved, days_passed, today) }
 }
 
 // A date is `left` days away, and moves by `moved` days in every `passed`. This says whether the
@@ -56,11 +61,12 @@ spec fn is_first_to_catch_up(days: Int, left: Int, moved: Int, passed: Int) -> B
     and (days - 1) * passed < left * passed + (days - 1) * moved
 }
 
-fn outlook(latest: Promise, moved: Int, passed: Int) -> Outlook {
+fn outlook(latest: Promise, moved: Int, passed: Int, today: Date) -> Outlook {
   if moved > 0 and moved >= passed { return :no_closer }
   if passed <= 0 { return :too_early }
   days = days_to_finish(days_between(latest.made_on, latest.finish), moved, passed)
-  :finishing(latest.made_on.plus_days(days) else return :beyond_calendar)
+  finish = latest.made_on.plus_days(days) else return :beyond_calendar
+  if finish < today { :lapsed } else { :finishing(finish) }
 }
 
 fn days_to_finish(left: Int, moved: Int, passed: Int) -> Int {

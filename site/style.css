@@ -36,6 +36,7 @@ hgroup, h1, h3, .to-do li > div { min-width: 0; overflow-wrap: anywhere }
 .project-card h3 a::after { content: ""; position: absolute; inset: 0; z-index: 1 }
 .project-card .chart { margin-top: auto }
 .project-card dl { display: flex; justify-content: space-between; gap: .5rem; margin: 0 }
+.project-card dl > :not(:last-child) { flex: none }
 .project-card dt { font-size: .75rem; font-weight: normal; color: var(--muted-foreground) }
 .project-card dd { margin: 0; font-size: .875rem; font-weight: 600 }
 .no-chart { margin: auto; padding-block: 3rem }

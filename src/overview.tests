@@ -31,19 +31,19 @@ test "an executive sees every project, with the worst first" {
   play(() => {
     _ = six_projects()
     tab = signed_in("admin").open_tab("/")
-    expect tab.texts(css(".stats .figure")) == ["1", "2", "1", "1"]
+    expect tab.texts(css(".stats .figure")) == ["1", "1", "2", "1", "1"]
     expect tab.texts(css(".project-card :is(h3, .badge, dd, .flag)")) == [
       "Delta", "Getting no closer", "May 20, 2027", "+10.0 days", "Getting no closer",
+      "Ember", "Past its date", "The promised date has passed", "No forecast for 14 days",
+      "Mar 14, 2027", "Not known", "Too early to tell",
       "Comet", "Slipping", "May 7, 2027", "+3.5 days", "Jun 29, 2027",
       "Beacon", "Slipping", "May 2, 2027", "+1.0 days", "May 10, 2027",
       "Flint", "No forecast yet",
-      "Ember", "Too early to tell", "The promised date has passed", "No forecast for 14 days",
-      "Mar 14, 2027", "Not known", "Too early to tell",
       "Atlas", "Holding", "Apr 30, 2027", "0.0 days", "Apr 30, 2027",
     ]
 
     expect tab.count(css(".small-dot")) == 9 and not tab.is_visible("Waiting for you")
-    expect tab.attribute(css(".project-card:nth-child(2) polyline.trend"), "points")
+    expect tab.attribute(css(".project-card:nth-child(3) polyline.trend"), "points")
       == "17.14,82.86 92.86,7.14"
   })
 }
@@ -53,8 +53,9 @@ test "the table has the same figures, and sorts by them" {
     _ = six_projects()
     tab = signed_in("admin").open_tab("/")
     tab.click("Table")
-    expect tab.texts(css("tbody tr:nth-child(-n + 2) td")) == [
+    expect tab.texts(css("tbody tr:nth-child(-n + 3) td")) == [
       "Delta", "bo", "Getting no closer", "May 20, 2027", "+10.0 days", "None", "Mar 15, 2027",
+      "Ember", "bo", "Past its date", "Mar 14, 2027", "Not known", "None", "Mar 1, 2027",
       "Comet", "ann", "Slipping", "May 7, 2027", "+3.5 days", "Jun 29, 2027", "Mar 15, 2027",
     ]
 
@@ -67,7 +68,7 @@ test "a lead sees their own projects, and which of them are due a forecast" {
   play(() => {
     (ann, bo) = six_projects()
     expect bo.open_tab("/").texts(css(".to-do small"))
-      == ["It has no forecast yet.", "The date that you promised has passed."]
+      == ["The date that you promised has passed.", "It has no forecast yet."]
 
     tab = ann.open_tab("/")
     expect tab.texts(css("h3")) == ["Comet", "Beacon", "Atlas"]
@@ -105,7 +106,7 @@ test "the totals count a gaining project, and leave out one that's closed" {
 
     // Comet's date is today, so it hasn't passed. Only Ember has been quiet for over a week.
     tab = admin.open_tab("/")
-    expect tab.texts(css(".stats .figure")) == ["0", "0", "3", "1"]
+    expect tab.texts(css(".stats .figure")) == ["0", "0", "0", "3", "1"]
     expect tab.texts(css(".flag")) == ["No forecast for 14 days"]
     tab.click("Table")
     expect tab.texts(css("tbody tr:last-child td"))

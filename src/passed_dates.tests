@@ -118,6 +118,18 @@ test "a gaining project needs a new forecast before it's past its date" {
   })
 }
 
+test "a date that held and has passed isn't said to agree with the pace" {
+  play(() => {
+    atlas = atlas_promising("2027-04-10")
+    wait_until("2027-05-31")
+    tab = signed_in("admin").open_tab("/projects/{atlas}")
+    expect tab.texts(css(".verdict"))
+      == ["The date is where it began, but has passed, so the project needs a new forecast."]
+
+    expect tab.count(css(".landing, polyline.trend, .tone-success")) == 0
+  })
+}
+
 test "a project is still getting no closer once its date has passed" {
   play(() => {
     expect shown_on("2027-04-18", atlas_promising("2027-04-17")) == everywhere(

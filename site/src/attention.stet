@@ -15,7 +15,7 @@ fn days_since_forecast(project: Summary, today: Date) -> Int? {
   open_promise(project).map(latest => days_between(latest.made_on, today))
 }
 
-fn has_missed_its_date(project: Summary, today: Date) -> Bool {
+pub fn has_missed_its_date(project: Summary, today: Date) -> Bool {
   open_promise(project) is some(latest) and latest.finish < today
 }
 

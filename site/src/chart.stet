@@ -13,7 +13,7 @@ pub view Chart(project: Summary, today: Date, reach: Reach, dot: view(Int), ...d
   (path, pace) = (path_of(project), wording.ongoing_pace(project))
   plot = Plot.of(path, pace, last_day(project, today), reach) else return
 
-  <div class="chart tone-{wording.standing(project, today).tone}" ...>
+  <div class="chart tone-{wording.ending_tone(project, today)}" ...>
     <div class="plot">
       <Axes plot={plot}/>
       <Lines path={path} pace={pace} plot={plot} aria-label={wording.story(project)}/>

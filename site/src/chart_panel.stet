@@ -10,7 +10,7 @@ pub view ChartPanel(history: History, selected: Int, on.select: Int) {
   var reach = Reach.to_finish
   live project = history.project
 
-  <section class="card stack chart-panel tone-{wording.standing(@project, history.today).tone}">
+  <section class="card stack chart-panel tone-{wording.ending_tone(@project, history.today)}">
     <div class="row">
       <h2>"How the date has moved"</h2>
       <div class="segmented end" role="group" aria-label="How far to look ahead">

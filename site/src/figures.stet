@@ -29,15 +29,12 @@ pub view Figures(project: Summary, today: Date) {
         "over {wording.days(pace.days_passed)}"
       }
     </Figure>
-    <Figure
-      label={ending_label}
-      value={ending}
-      class="tone-{wording.standing(project, today).tone}"
-    >
+    <Figure label={ending_label} value={ending} class="tone-{wording.ending_tone(project, today)}">
       match (project.status, pace.outlook) {
         (:delivered(day), _) => "{wording.gap(first.finish, day, "first promised")}"
         (:canceled(_), _) | (_, :no_closer) => "No projected finish"
         (_, :finishing(day)) => "{wording.gap(latest.finish, day)}"
+        (_, :lapsed) => "The projected finish has passed"
         (_, :too_early) => "Needs a forecast on another day"
         (_, :beyond_calendar) => "Barely getting closer"
       }

@@ -93,6 +93,9 @@ view Totals(projects: List<Summary>, today: Date) {
     <Total label="Getting no closer" count={count(@standings, [:no_closer])} tone="danger">
       "Losing a day or more each day"
     </Total>
+    <Total label="Past its date" count={count(@standings, [:past_its_date])} tone="danger">
+      "Late, and still under way"
+    </Total>
     <Total label="Slipping" count={count(@standings, [:slipping])} tone="warning">
       "Heading past the promised date"
     </Total>

@@ -7,12 +7,10 @@ import ./chart { Chart }
 import ./wording { StandingBadge }
 
 pub view ProjectCard(project: Summary, today: Date) {
-  live standing = wording.standing(project, today)
-
-  <li class="card project-card tone-{@standing.tone}">
+  <li class="card project-card tone-{wording.ending_tone(project, today)}">
     <div class="card-title">
       <h3><a href="/projects/{project.id}">{project.details.name}</a></h3>
-      <StandingBadge standing={@standing}/>
+      <StandingBadge standing={wording.standing(project, today)}/>
       <small class="muted">{project.lead}</small>
     </div>
     <div class="flags"><Flags project={project} today={today}/></div>

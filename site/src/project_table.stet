@@ -15,6 +15,7 @@ data Row {
   promised: Date?,
   tenths_per_week: Int?,
   projected: Date?,
+  has_lapsed: Bool,
   forecast_on: Date?,
 }
 
@@ -30,6 +31,7 @@ fn Row.new(project: Summary, today: Date) -> Row {
     promised: latest?.finish,
     tenths_per_week: project.pace?.tenths_per_week(),
     projected: wording.ongoing_pace(project)?.projected_finish(),
+    has_lapsed: wording.has_lapsed(project),
     forecast_on: latest?.made_on,
   }
 }
@@ -58,6 +60,7 @@ pub view ProjectTable(projects: List<Summary>, today: Date) {
         "standing" => <StandingBadge standing={row.standing}/>
         "promised" => <DateCell day={row.promised}/>
         "tenths_per_week" => "{wording.slip_from_tenths(row.tenths_per_week)}"
+        "projected" if row.has_lapsed => "{wording.needs_new_forecast}"
         "projected" => <DateCell day={row.projected}/>
         "forecast_on" => <DateCell day={row.forecast_on}/>
         else => "{@table.cell_text(row, field)}"

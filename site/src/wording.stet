@@ -3,10 +3,12 @@ import locale
 import time { Date, days_between }
 import ../../share/pace { Pace }
 import ../../src/projects { Summary }
+import ./attention
 
 // These are in order of how much they should worry an executive.
 pub table Standing | label: Str          | tone: Literal {
   no_closer        | "Getting no closer" | "danger"
+  past_its_date    | "Past its date"     | "danger"
   slipping         | "Slipping"          | "warning"
   no_forecast      | "No forecast yet"   | "neutral"
   too_early        | "Too early to tell" | "neutral"
@@ -26,11 +28,17 @@ pub fn standing(project: Summary, today: Date) -> Standing {
   // However long its lead stays quiet, a project that's getting no closer says so.
   claim (result is :no_closer) == (is_under_way and project.pace?.outlook == :no_closer)
 
+  // Nothing else wins over a passed date.
+  claim if project.pace is some(pace) {
+    (result is :past_its_date) == (is_late and pace.outlook is not :no_closer)
+  }
+
   if project.status is :delivered(_) { return :delivered }
   if project.status is :canceled(_) { return :canceled }
   pace = project.pace else return :no_forecast
   match pace.outlook {
     :no_closer => :no_closer
+    _ if attention.has_missed_its_date(project, today) => :past_its_date
     :too_early => :too_early
     _ if pace.days_moved > 0 => :slipping
     _ if pace.days_moved < 0 => :gaining
@@ -38,9 +46,19 @@ pub fn standing(project: Summary, today: Date) -> Standing {
   }
 }
 
-// The pace to draw into the future, which a project that has been closed doesn't have.
+// Whether the project is still under way after the finish that its pace led to.
+pub fn has_lapsed(project: Summary) -> Bool {
+  project.status is :under_way and project.pace?.outlook == :lapsed
+}
+
+// The pace to draw into the future, which a project doesn't have once it's closed or has lapsed.
 pub fn ongoing_pace(project: Summary) -> Pace? {
-  if project.status is :under_way { project.pace } else { none }
+  if project.status is :under_way and not has_lapsed(project) { project.pace } else { none }
+}
+
+// The color of a project's ending. One that has lapsed is no good news, even if it's gaining.
+pub fn ending_tone(project: Summary, today: Date) -> Literal {
+  if has_lapsed(project) { "warning" } else { standing(project, today).tone }
 }
 
 pub view StandingBadge(standing: Standing) {
@@ -73,10 +91,13 @@ pub fn ending(project: Summary, pace: Pace) -> (Str, Text) {
   }
 }
 
+pub const needs_new_forecast = "Needs a new forecast"
+
 fn projection(pace: Pace) -> Text {
   match pace.outlook {
     :too_early => "Too early to tell"
     :finishing(day) => locale.date(day)
+    :lapsed => needs_new_forecast
     :beyond_calendar => "After the year 9999"
     :no_closer => "Getting no closer"
   }
@@ -105,6 +126,9 @@ pub fn verdict(pace: Pace, promised: Date) -> Text {
   match pace.outlook {
     :too_early => "There will be a pace once forecasts have been made on two different days."
     :no_closer => "{record} The project is getting no closer, so there's no finish to project."
+    :lapsed if pace.days_moved == 0 => "The date is where it began, but has passed, so the project needs a new forecast."
+    :lapsed =>
+      "{record} The finish that this pace led to has passed, so the project needs a new forecast."
     :beyond_calendar => "{record} At this pace it would finish after the year 9999."
     :finishing(_) if pace.days_moved == 0 =>
       "After {days(pace.days_passed)} the date is where it began, so the pace agrees with it."
