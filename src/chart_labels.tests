@@ -1,0 +1,37 @@
+// Where a chart's labels land in a real browser.
+import test_tabs { BoundingBox, BrowserTab, css }
+import server/scenarios
+import ./account { joined, signed_in }
+import ./forecasts { forecast }
+import ./history { promised_weekly }
+import ./main { play }
+import ./passed_dates { wait_until }
+
+with scenarios, test_tabs
+
+// The labels on the screen that aren't wholly inside a chart's card.
+fn stray_labels(tab: BrowserTab) -> List<BoundingBox> {
+  cards = tab.bounding_boxes(css(".card:has(.chart)"))
+  tab.bounding_boxes(css(".tick-across, .tick-up span, .today span, .landing span"))
+    .filter(label => not cards.any(card => contains(card, label)))
+}
+
+fn contains(outer: BoundingBox, inner: BoundingBox) -> Bool {
+  outer.x <= inner.x
+    and inner.x + inner.width <= outer.x + outer.width
+    and outer.y <= inner.y
+    and inner.y + inner.height <= outer.y + outer.height
+}
+
+test "a label at the very end of the axis is inside its card" {
+  play(() => {
+    atlas = promised_weekly(joined("ann"), "Atlas", ["2027-06-29"])
+    wait_until("2027-05-31")
+    forecast(signed_in("ann"), atlas, "2027-08-11")
+    (path, width) = each((Text("/projects/{atlas}"), 390), (Text("/"), 1_280))
+    tab = signed_in("admin").open_tab(path)
+    tab.resize(width, 800)
+    expect tab.texts(css(".tick-across")).last() == "Nov 2027"
+    expect stray_labels(tab) == []
+  })
+}
