@@ -2,7 +2,7 @@
 import test_tabs { BoundingBox, BrowserTab, css }
 import server/scenarios
 import ./account { joined, signed_in }
-import ./forecasts { forecast }
+import ./forecasts { date, forecast }
 import ./history { promised_weekly }
 import ./main { play }
 import ./passed_dates { wait_until }
@@ -33,5 +33,30 @@ test "a label at the very end of the axis is inside its card" {
     tab.resize(width, 800)
     expect tab.texts(css(".tick-across")).last() == "Nov 2027"
     expect stray_labels(tab) == []
+  })
+}
+
+// Over these lengths, the fifth and then the sixth month's label comes in at the end of the axis.
+// The widths are the narrowest at which each layout is used.
+test "wherever an axis ends, every label is inside its card and clear of the next" {
+  set_time_limit(5m)
+  play(() => {
+    ann = joined("ann")
+    var paths: List<Text> = ["/"]
+    for days in [0, 30, 400, 3_600] + List.filled_by(22, i => 110 + 2 * i) {
+      finish = date("2027-03-01").plus_days(days) else never
+      paths.push("/projects/{promised_weekly(ann, "In {days} days", ["{finish}"])}")
+    }
+
+    tab = ann.open_tab("/")
+    for path in paths {
+      tab.visit(path)
+      for width in [320, 640, 960, 1_280] {
+        tab.resize(width, 800)
+        expect stray_labels(tab) == []
+        under = tab.bounding_boxes(css(".tick-across"))
+        expect under.all(label => under.count(other => other.overlaps(label)) == 1)
+      }
+    }
   })
 }
