@@ -32,7 +32,7 @@ Forecasts, questions and answers are private rows. Apart from the rules, only on
 ## What's only tested
 - That the server accepts what it should, saves what was typed, and gives the arithmetic the right two forecasts and today's date.
 - That each query passes the real caller, and that a lead can't tell that someone else's project exists.
-- All that the page shows, including the totals, the order and the charts, whose positions are compared with ones worked out by hand.
+- All that the page shows, including the totals, the order and the charts, whose positions are compared with ones worked out by hand, and whose labels are measured in Chromium to be inside their cards.
 - Mail and reminders, people acting at once, old screens, lost replies and restarts.
 
 Whoever controls the server's clock or its disk is trusted.

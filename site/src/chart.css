@@ -1,11 +1,12 @@
-/* The padding is room for the labels. A small chart has less of everything. */
+/* The padding is room for the labels, and on the right for half of one that's at the very end of
+   the axis. A small chart has less of everything. */
 .chart {
   height: 24rem;
-  padding: 1.25rem .25rem 1.75rem 4rem;
+  padding: 1.25rem 1.5rem 1.75rem 4rem;
   font-size: .75rem;
   color: var(--muted-foreground);
 }
-.chart.small { height: 11rem; padding: 1rem 0 1.25rem 3.5rem; font-size: .6875rem }
+.chart.small { height: 11rem; padding: 1rem 1.25rem 1.25rem 3.5rem; font-size: .6875rem }
 .plot { position: relative; height: 100%; border-bottom: 1px solid var(--input) }
 .plot span { white-space: nowrap }
 
