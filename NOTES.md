@@ -1,15 +1,12 @@
 # Notes
 
 ## Open questions about the spec
-- **Over which days is the pace measured?** The brief says "as many days as have passed". We count from a project's first forecast to its latest, and not to today. Otherwise a lead could improve the pace just by going quiet. A quiet project is marked as overdue instead.
-- **Is a project with one forecast getting no closer?** Its date has moved 0 days in 0 days, which fits the letter of the brief. We show it as too early to tell. A date that's put back on the first day does count as getting no closer.
-- **Does "moved" include moving earlier?** We take it to mean later. A date that has come forward gives a projected finish that's earlier than the lead's own.
-- **May leads see each other's projects?** The brief only says that executives see them all, so they may not.
+There are none.
 
 ## Rules that must always hold
 
 ### Who may see and do what
-Nobody joins without an invitation, and a visitor sees only the sign-in form.
+Nobody joins without an invitation, and a visitor sees only the sign-in form. Leads can't see each other's projects.
 
 | | A project's lead | Another lead | An executive |
 |-|-|-|-|
@@ -31,9 +28,11 @@ Anyone may start a project that they lead themselves, and an executive may start
 - No forecast promises a day that has already passed.
 
 ### Pace
-- A project's pace is the days that its date has moved since its first forecast, for each week between that forecast and its latest.
+- A project's pace is the days that its date has moved since its first forecast, for each week between that forecast and its latest. The days since the latest don't count.
 - Its projected finish is the first day on which the calendar would catch up with a date that kept moving at that pace.
-- A project whose date has moved by at least as many days as have passed is shown as getting no closer, and never has a projected finish.
+- A project whose date has moved later by at least as many days as have passed between those forecasts is shown as getting no closer, and never has a projected finish.
+- With one forecast, the pace is too early to tell, and the project isn't getting no closer. A date that's put back on the first day does count as getting no closer.
+- Moving earlier never counts as getting no closer. A date that has come forward is projected to finish no later than its lead says.
 - A project that has slipped is never projected to finish sooner than its lead says.
 - A project under way whose latest promised date is before today stands as "Past its date", unless it's getting no closer. It's never shown or counted as holding or gaining.
 - No screen projects a finish on a day that has already passed.
