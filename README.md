@@ -21,7 +21,7 @@ These hold for every change that the server can make, and are also checked as ea
 
 These hold for any first and latest forecast, on any day:
 - A project is getting no closer exactly when its date has moved later by at least as many days as have passed between them. It then has no projected finish.
-- Going quiet never changes a project's slip per week, or takes it out of "Getting no closer".
+- Going quiet never changes a project's pace, or takes it out of "Getting no closer".
 - A project under way whose promised date has passed never stands as holding or gaining. It's "Past its date", unless it's getting no closer, and no other project is.
 - A projected finish is the first day on which the calendar would catch up with the moving date. After a slip, it's never sooner than the lead's own date.
 - A projected finish is never before today, and only gives way to "Needs a new forecast" once it has passed.
