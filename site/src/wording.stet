@@ -126,7 +126,8 @@ pub fn verdict(pace: Pace, promised: Date) -> Text {
   match pace.outlook {
     :too_early => "There will be a pace once forecasts have been made on two different days."
     :no_closer => "{record} The project is getting no closer, so there's no finish to project."
-    :lapsed if pace.days_moved == 0 => "The date is where it began, but has passed, so the project needs a new forecast."
+    :lapsed if pace.days_moved == 0 =>
+      "The date is where it began, but has passed, so the project needs a new forecast."
     :lapsed =>
       "{record} The finish that this pace led to has passed, so the project needs a new forecast."
     :beyond_calendar => "{record} At this pace it would finish after the year 9999."
