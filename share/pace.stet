@@ -82,17 +82,41 @@ fn days_to_finish(left: Int, moved: Int, passed: Int) -> Int {
 
 // `promises` is oldest first.
 pub fn Pace.over(promises: [Promise], today: Date) -> Pace? {
+  claim (result is none) == promises.is_empty()
+  claim if result is some(pace) {
+    pace == Pace.between(promises[0], promises[promises.size - 1], today)
+  }
+
   Pace.between(try promises.first(), try promises.last(), today)
 }
 
 // Where to measure the recent pace from: the last promise that's four weeks or more before the
 // latest. It's none if that would be the same as the whole pace.
 pub fn recent_start(promises: [Promise]) -> Promise? {
+  claim (result is none) == (every i in 1..promises.size { age(promises, i) < 4 * 7 })
+  claim if result is some(start) {
+    any i in 1..promises.size {
+      promises[i] == start
+        and age(promises, i) >= 4 * 7
+        and every later in i + 1..promises.size { age(promises, later) < 4 * 7 }
+    }
+  }
+
   latest = try promises.last()
   copy try promises[1..].last_where(it => days_between(it.made_on, latest.made_on) >= 28)
 }
 
+// How many days before the latest promise the one at `position` was made.
+spec fn age(promises: [Promise], position: Int) -> Int {
+  require 0 <= position < promises.size
+
+  promises[promises.size - 1].made_on.day_number() - promises[position].made_on.day_number()
+}
+
 pub fn Pace.projected_finish(self) -> Date? {
+  claim (result is not none) == (@outlook is :finishing(_))
+  claim if result is some(day) { @outlook == :finishing(day) }
+
   if @outlook is :finishing(day) { day } else { none }
 }
 
@@ -105,6 +129,19 @@ pub fn Pace.tenths_per_week(self) -> Int? {
     (tenths * @days_passed - 70 * @days_moved).abs() < @days_passed
       and (tenths == 0) == (@days_moved == 0)
       and (tenths >= 70) == (@days_moved >= @days_passed)
+  }
+
+  // It's the nearest tenth, and a tie goes away from zero. These count in halves of a tenth.
+  spec exact = 140 * @days_moved.abs()
+  claim if result is some(tenths) {
+    (tenths > 0) == (@days_moved > 0)
+      and if @days_moved != 0 and exact < @days_passed {
+        tenths.abs() == 1
+      } else if 0 < @days_moved < @days_passed and exact >= 139 * @days_passed {
+        tenths == 69
+      } else {
+        (2 * tenths.abs() - 1) * @days_passed <= exact < (2 * tenths.abs() + 1) * @days_passed
+      }
   }
 
   if @days_passed <= 0 { return none }

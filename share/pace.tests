@@ -34,6 +34,15 @@ test "on the first day there's no pace, though putting the date back is getting 
   expect pace_after(0, 101).tenths_per_week() is none
 }
 
+test "the slip per week is rounded to the nearest tenth, and a tie goes away from zero" {
+  expect pace_after(30, 101).tenths_per_week() == 2  // 0.233
+  expect pace_after(30, 102).tenths_per_week() == 5  // 0.467
+  expect pace_after(28, 101).tenths_per_week() == 3  // 0.25
+  expect pace_after(30, 99).tenths_per_week() == -2
+  expect pace_after(30, 98).tenths_per_week() == -5
+  expect pace_after(28, 99).tenths_per_week() == -3
+}
+
 test "rounding never hides a slip, or shows 7.0 for a project that's getting closer" {
   expect pace_after(700, 799).tenths_per_week() == 69
   expect pace_after(700, 800).tenths_per_week() == 70
@@ -65,4 +74,11 @@ test "the recent pace starts four weeks back, once there's more history than tha
   expect recent_start(promises)?.made_on == day(14)
   expect recent_start(promises[..4])?.made_on == day(7)
   expect recent_start(promises[..each(0, 1, 3)]) is none
+}
+
+test "27 days isn't four weeks, and of two forecasts on one day the recent pace takes the later" {
+  promises = [(0, 100), (7, 101), (7, 102), (8, 103), (35, 104)].map(
+    ((made_on, finish)) => Promise { made_on: day(made_on), finish: day(finish) }
+  )
+  expect recent_start(promises)?.finish == day(102)
 }
