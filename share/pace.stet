@@ -87,7 +87,20 @@ pub fn Pace.over(promises: [Promise], today: Date) -> Pace? {
     pace == Pace.between(promises[0], promises[promises.size - 1], today)
   }
 
+  claim is_pace_of(result, promises)
+
   Pace.between(try promises.first(), try promises.last(), today)
+}
+
+// What's true, on any day, of the pace of a project with these promises. It has one as soon as it
+// has a promise, and that's measured from the first to the latest.
+pub fn is_pace_of(pace: Pace?, promises: [Promise]) -> Bool {
+  (some(first), some(latest)) = (promises.first(), promises.last()) else return pace is none
+  Pace { days_moved, days_passed, outlook } = pace else return false
+  days_moved == latest.finish.day_number() - first.finish.day_number()
+    and days_passed == latest.made_on.day_number() - first.made_on.day_number()
+    and (outlook is :no_closer) == (days_moved > 0 and days_moved >= days_passed)
+    and (outlook is :too_early) == (days_moved <= 0 and days_passed <= 0)
 }
 
 // Where to measure the recent pace from: the last promise that's four weeks or more before the

@@ -82,3 +82,17 @@ test "27 days isn't four weeks, and of two forecasts on one day the recent pace 
   )
   expect recent_start(promises)?.finish == day(102)
 }
+
+test "a project's pace runs from its first promise to its latest, and no other pace is taken for it" {
+  promises = [(0, 100), (7, 130), (28, 114)].map(((made_on, finish)) => Promise {
+    made_on: day(made_on),
+    finish: day(finish),
+  })
+
+  pace = Pace { days_moved: 14, days_passed: 28, outlook: :finishing(day(200)) }
+  expect Pace.over(promises, day(28)) == pace
+  expect is_pace_of(pace, promises) and is_pace_of(none, [])
+  expect not is_pace_of(none, promises) and not is_pace_of(pace, [])
+  expect not is_pace_of(pace, each(promises[1..], promises[..2]))
+  expect not is_pace_of(Pace { ..pace, outlook: each(:no_closer, :too_early) }, promises)
+}

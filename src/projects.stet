@@ -2,7 +2,7 @@
 import calls { Edit, Seen }
 import time { Date }
 import server/backend { Now, Tx, User }
-import ../share/pace { Pace, Promise }
+import ../share/pace { Pace, Promise, is_pace_of }
 import ./access { Action, OpenProject }
 import ./account
 import ./notices
@@ -29,8 +29,11 @@ pub data Summary {
   pace: Pace?,
   waiting_questions: Int,
 }
+  where is_pace_of(pace, promises)  // The page's claims about a project's standing rest on this.
 
 pub fn summarize(db: State, project: OpenProject, today: Date) -> Summary {
+  claim result.pace == Pace.over(result.promises, today)
+
   promises = project.forecasts(db).map(it => Promise { made_on: it.made_on, finish: it.finish })
   Summary {
     id: project.id,

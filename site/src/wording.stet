@@ -33,6 +33,26 @@ pub fn standing(project: Summary, today: Date) -> Standing {
     (result is :past_its_date) == (is_late and pace.outlook is not :no_closer)
   }
 
+  // A project never looks healthy if its date is later than it first promised.
+  claim if project.promises.first() is some(first) and project.promises.last() is some(latest) {
+    if latest.finish > first.finish { result is not :holding and result is not :gaining }
+  }
+
+  // Each standing says just what the project's first and latest forecasts do.
+  claim (result is :delivered) == (project.status is :delivered(_))
+  claim (result is :canceled) == (project.status is :canceled(_))
+  claim (result is :no_forecast) == (is_under_way and project.promises.is_empty())
+  claim if project.promises.first() is some(first) and project.promises.last() is some(latest) {
+    moved = latest.finish.day_number() - first.finish.day_number()
+    passed = latest.made_on.day_number() - first.made_on.day_number()
+    is_in_time = is_under_way and not is_late
+    (result is :no_closer) == (is_under_way and moved > 0 and moved >= passed)
+      and (result is :slipping) == (is_in_time and 0 < moved < passed)
+      and (result is :too_early) == (is_in_time and moved <= 0 and passed <= 0)
+      and (result is :holding) == (is_in_time and moved == 0 and passed > 0)
+      and (result is :gaining) == (is_in_time and moved < 0 and passed > 0)
+  }
+
   if project.status is :delivered(_) { return :delivered }
   if project.status is :canceled(_) { return :canceled }
   pace = project.pace else return :no_forecast
@@ -53,6 +73,10 @@ pub fn has_lapsed(project: Summary) -> Bool {
 
 // The pace to draw into the future, which a project doesn't have once it's closed or has lapsed.
 pub fn ongoing_pace(project: Summary) -> Pace? {
+  claim result is none or result == project.pace
+  claim (result is not none)
+    == (project.status is :under_way and project.pace is some(pace) and pace.outlook is not :lapsed)
+
   if project.status is :under_way and not has_lapsed(project) { project.pace } else { none }
 }
 
