@@ -4,6 +4,7 @@ import calls
 import server/backend { Tx, User }
 import server/members { Member }
 import server/private_rows { Private, Reader }
+import ./project_rows { saved_under }
 import ./roles
 import ./state { Answer, Forecast, Project, Question, State }
 
@@ -111,7 +112,11 @@ pub fn check_new_lead(tx: Tx, lead_id: Str) {
 
 // Oldest first, so forecast number 1 is at position 0.
 pub fn OpenProject.forecasts(self, db: State) -> List<Forecast> {
-  db.forecasts.all().under(@id).values().map(stored => @look_inside(stored))
+  spec saved = saved_under(db.forecasts, @id)
+  claim result.size == saved.size
+  claim every i, forecast in result { contents(saved[i].1) == forecast }
+
+  project_rows.under(db.forecasts, @id).map(((_, stored)) => @look_inside(stored))
 }
 
 pub fn OpenProject.forecast(self, db: State, number: Int) -> Forecast? {
@@ -136,6 +141,13 @@ pub fn OpenProject.waiting_count(self, db: State) -> Int {
   db.questions.count_under(@id) - db.answers.count_under(@id)
 }
 
+// What's in a private row. Only a claim can call this.
+pub spec fn contents<T: Copy + Owned>(stored: Private<T>) -> T {
+  stored.read(private_rows.read_as(stored.owner)) else never
+}
+
 fn OpenProject.look_inside<T: Copy + Owned>(self, stored: Private<T>) -> T {
+  claim identical(result, contents(stored))
+
   stored.read(@reader) else panic("a row belongs to the project that it's saved under")
 }

@@ -4,6 +4,7 @@ import time { Date, days_between }
 import server/backend { Now, User }
 import ./access { Action, OpenProject }
 import ./account
+import ./project_rows { saved_under }
 import ./projects { Summary }
 import ./questions { Thread }
 import ./state { State }
@@ -30,6 +31,13 @@ pub data History {
 }
 
 export query of(user: User, db: State, now: Now, id: Text) -> History {
+  claim if succeeds {
+    result.today == db.today(now)
+      and result.project.id == id
+      and result.project.is_true_to(db, result.today)
+      and is_log_of(result.entries, db, id)
+  }
+
   project = access.project(db, access.reading(user), id)
   today = db.today(now)
   History {
@@ -41,9 +49,35 @@ export query of(user: User, db: State, now: Now, id: Text) -> History {
   }
 }
 
+// Whether these are all of a project's forecasts, in order, each just as it was saved.
+pub spec fn is_log_of(listed: [Entry], db: State, id: Str) -> Bool {
+  listed.size == saved_under(db.forecasts, id).size and starts_log_of(listed, db, id)
+}
+
+spec fn starts_log_of(listed: [Entry], db: State, id: Str) -> Bool {
+  saved = saved_under(db.forecasts, id)
+  listed.size <= saved.size and every i, entry in listed {
+    forecast = access.contents(saved[i].1)
+    entry.number == i + 1
+      and entry.made_on == forecast.made_on
+      and entry.finish == forecast.finish
+      and entry.reason == forecast.reason
+      and entry.author == (db.names.row(forecast.author_id) else "")
+      and match entry.days_moved {
+        some(days) =>
+          i > 0 and days == entry.finish.day_number() - listed[i - 1].finish.day_number()
+        none => i == 0
+      }
+  }
+}
+
 fn entries(db: State, project: OpenProject) -> List<Entry> {
+  claim is_log_of(result, db, project.id)
+
   var listed = List<Entry>()
   for i, forecast in project.forecasts(db) {
+    invariant listed.size == i and starts_log_of(listed, db, project.id)
+
     days_moved = listed.last().map(previous => days_between(previous.finish, forecast.finish))
     listed.push(Entry {
       number: i + 1,

@@ -2,12 +2,14 @@
 import calls { Edit, Seen }
 import time { Date }
 import server/backend { Now, Tx, User }
+import server/private_rows { Private }
 import ../share/pace { Pace, Promise, is_pace_of }
 import ./access { Action, OpenProject }
 import ./account
 import ./notices
+import ./project_rows { saved_under }
 import ./reminders
-import ./state { Description, Project, ProjectName, State }
+import ./state { Description, Forecast, Project, ProjectName, State }
 
 pub type Status = state.Status
 
@@ -31,8 +33,40 @@ pub data Summary {
 }
   where is_pace_of(pace, promises)  // The page's claims about a project's standing rest on this.
 
+// Whether a summary's chart and pace are those of the forecasts that are saved for its project.
+pub spec fn Summary.is_true_to(self, db: State, today: Date) -> Bool {
+  @promises == saved_under(db.forecasts, @id).map(((_, stored)) => promise_in(stored))
+    and @pace == Pace.over(@promises, today)
+}
+
+spec fn promise_in(stored: Private<Forecast>) -> Promise {
+  Promise { made_on: access.contents(stored).made_on, finish: access.contents(stored).finish }
+}
+
+// So a project has a pace as soon as it has a forecast, and that's measured from the one with the
+// lowest number to the one with the highest.
+pub proof fn pace_is_from_first_to_latest(
+  summary: Summary,
+  db: State,
+  today: Date,
+  first: Int,
+  latest: Int,
+) {
+  require summary.is_true_to(db, today)
+
+  spec id = summary.id
+  claim (summary.pace is none) == every number: Int { db.forecasts.row((id, number)) is none }
+  claim if db.forecasts.row((id, first)) is some(oldest)
+      and db.forecasts.row((id, latest)) is some(newest)
+      and every number: Int {
+        db.forecasts.row((id, number)) is none or first <= number <= latest
+      } {
+    summary.pace == Pace.between(promise_in(oldest), promise_in(newest), today)
+  }
+}
+
 pub fn summarize(db: State, project: OpenProject, today: Date) -> Summary {
-  claim result.pace == Pace.over(result.promises, today)
+  claim result.id == project.id and result.is_true_to(db, today)
 
   promises = project.forecasts(db).map(it => Promise { made_on: it.made_on, finish: it.finish })
   Summary {
@@ -51,6 +85,10 @@ pub fn summarize(db: State, project: OpenProject, today: Date) -> Summary {
 pub data Portfolio { projects: List<Summary>, today: Date }
 
 export query list(user: User, db: State, now: Now) -> Portfolio {
+  claim succeeds
+    and result.today == db.today(now)
+    and every summary in result.projects { summary.is_true_to(db, result.today) }
+
   today = db.today(now)
   Portfolio {
     projects: access.projects(db, access.reading(user)).map(it => summarize(db, it, today)),

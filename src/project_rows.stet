@@ -1,0 +1,54 @@
+// The rows that a table keeps under one project. The claims let a proof compare what a query reads
+// with what's saved, however many rows there are.
+import server/store
+
+pub type Rows<K: store.SavedKey, V: Copy + Owned> = store.Table<(Text, K), V>
+
+// Each row with its key, in the order of those keys.
+pub spec fn saved_under<K: store.SavedKey, V: Copy + Owned>(
+  table: Rows<K, V>,
+  id: Str,
+) -> [((Text, K), V)] {
+  opaque
+
+  claim every (key, row) in result { key.0 == id and identical(table.row(key), some(row)) }
+  claim every key: K {
+    if table.row((id, key)) is not none {
+      any entry in result { entry.0 == (id, key) }
+    }
+  }
+
+  claim result.strictly_sorted((a, b) => a.0 < b.0)
+
+  table.entries().filter(((key, _)) => key.0 == id)
+}
+
+pub fn under<K: store.SavedKey, V: Copy + Owned>(
+  table: Rows<K, V>,
+  id: Str,
+) -> List<((Text, K), V)> {
+  claim identical(result, saved_under(table, id))
+
+  rows = table.all().under(id).to_list()
+  prove rows.strictly_sorted((a, b) => a.0 < b.0)
+  spec saved = saved_under(table, id)
+  prove every row in rows { row.0.0 == id and table.row((id, row.0.1)) is not none }
+  prove every row in rows {
+    any other in saved { other.0 == row.0 }
+  }
+
+  prove every row in rows {
+    any other in saved { identical(other, row) }
+  }
+
+  prove every row in saved {
+    any other in rows { other.0 == row.0 }
+  }
+
+  prove every row in saved {
+    any other in rows { identical(other, row) }
+  }
+
+  proof same_members_sorted(rows, saved, (a, b) => a.0 < b.0)
+  rows
+}
