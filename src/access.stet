@@ -4,6 +4,7 @@ import calls
 import server/backend { Tx, User }
 import server/members { Member }
 import server/private_rows { Private, Reader }
+import ./permissions { Person }
 import ./project_rows { saved_under }
 import ./roles
 import ./state { Answer, Forecast, Project, Question, State }
@@ -66,11 +67,19 @@ pub fn project(db: State, caller: Caller, id: Str) -> OpenProject {
 
 // Every project for an executive, and their own for a lead.
 pub fn projects(db: State, caller: Caller) -> List<OpenProject> {
+  spec person = Person { id: caller.id, is_executive: caller.is_executive }
+  claim result.map(it => it.id) == person.project_ids(db)
+  claim every it in result { identical(open(db, caller, it.id), some(it)) }
+
   db.projects.all().keys().filter_map(id => open(db, caller, id))
 }
 
 // For a mail, which is sent when nobody is calling. It's none unless they may see the project.
 pub fn project_name_for(db: State, member: Member, id: Str) -> Text? {
+  spec person = Person { id: member.id, is_executive: roles.is_executive(member.role) }
+  claim (result is not none) == (not member.disabled and person.may_see(db, id))
+  claim if result is some(name) { db.projects.row(id)?.name == name }
+
   if member.disabled { return none }
   caller = Caller { id: member.id, is_executive: roles.is_executive(member.role) }
   copy (try open(db, caller, id)).row.name
@@ -78,6 +87,8 @@ pub fn project_name_for(db: State, member: Member, id: Str) -> Text? {
 
 // Returns the project if the caller may do `action` to it. Otherwise the page shows why not.
 pub fn project_to(action: Action, db: State, tx: Tx, id: Str) -> OpenProject {
+  claim succeeds == permissions.writer(tx).may(action, db, id)
+
   opened = project(db, writing(tx), id)
   if opened.refusal(action) is some(reason) { fail calls.forbidden(reason) }
   opened

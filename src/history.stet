@@ -4,6 +4,7 @@ import time { Date, days_between }
 import server/backend { Now, User }
 import ./access { Action, OpenProject }
 import ./account
+import ./permissions
 import ./project_rows { saved_under }
 import ./projects { Summary }
 import ./questions { Thread }
@@ -31,6 +32,13 @@ pub data History {
 }
 
 export query of(user: User, db: State, now: Now, id: Text) -> History {
+  spec person = permissions.reader(user)
+  claim succeeds == person.may_see(db, id)
+  claim if succeeds {
+    result.project.is_mine == person.leads(db, id)
+      and every action: Action { result.allowed.has(action) == person.may(action, db, id) }
+  }
+
   claim if succeeds {
     result.today == db.today(now)
       and result.project.id == id

@@ -7,6 +7,7 @@ import ../share/pace { Pace, Promise, is_pace_of }
 import ./access { Action, OpenProject }
 import ./account
 import ./notices
+import ./permissions
 import ./project_rows { saved_under }
 import ./reminders
 import ./state { Description, Forecast, Project, ProjectName, State }
@@ -85,6 +86,10 @@ pub fn summarize(db: State, project: OpenProject, today: Date) -> Summary {
 pub data Portfolio { projects: List<Summary>, today: Date }
 
 export query list(user: User, db: State, now: Now) -> Portfolio {
+  spec person = permissions.reader(user)
+  claim succeeds
+    and result.projects.map(it => it.id) == person.project_ids(db)
+    and every it in result.projects { it.is_mine == person.leads(db, it.id) }
   claim succeeds
     and result.today == db.today(now)
     and every summary in result.projects { summary.is_true_to(db, result.today) }

@@ -5,6 +5,7 @@ import server/private_rows { Private }
 import ./access { OpenProject }
 import ./account
 import ./notices
+import ./permissions
 import ./state { Answer, Message, Question, State }
 
 pub data Post { text: Text, author: Text, at: Moment }
@@ -30,6 +31,11 @@ fn post(db: State, text: Str, author_id: Str, at: Moment) -> Post {
 }
 
 export query list(user: User, db: State) -> List<ProjectThreads> {
+  spec person = permissions.reader(user)
+  claim succeeds
+    and result.map(it => it.id) == person.project_ids(db)
+    and every it in result { it.is_mine == person.leads(db, it.id) }
+
   access.projects(db, access.reading(user)).map(project => ProjectThreads {
     id: project.id,
     name: project.row.name,
