@@ -136,7 +136,13 @@ pub fn OpenProject.forecast(self, db: State, number: Int) -> Forecast? {
 
 // Oldest first, each with its id.
 pub fn OpenProject.questions(self, db: State) -> List<(Text, Question)> {
-  db.questions.all().under(@id).map(row => (row.key().1, @look_inside(row.value())))
+  spec saved = saved_under(db.questions, @id)
+  claim result.size == saved.size
+  claim every i, (id, question) in result {
+    id == saved[i].0.1 and question == contents(saved[i].1)
+  }
+
+  project_rows.under(db.questions, @id).map(((key, stored)) => (key.1, @look_inside(stored)))
 }
 
 pub fn OpenProject.question(self, db: State, id: Str) -> Question? {

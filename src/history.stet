@@ -44,6 +44,7 @@ export query of(user: User, db: State, now: Now, id: Text) -> History {
       and result.project.id == id
       and result.project.is_true_to(db, result.today)
       and is_log_of(result.entries, db, id)
+      and questions.are_threads_of(result.threads, db, id)
   }
 
   project = access.project(db, access.reading(user), id)

@@ -34,10 +34,17 @@ pub data Summary {
 }
   where is_pace_of(pace, promises)  // The page's claims about a project's standing rest on this.
 
-// Whether a summary's chart and pace are those of the forecasts that are saved for its project.
+// Whether a summary says what's saved about its project, and has the pace of those forecasts.
 pub spec fn Summary.is_true_to(self, db: State, today: Date) -> Bool {
-  @promises == saved_under(db.forecasts, @id).map(((_, stored)) => promise_in(stored))
+  saved = db.projects.row(@id) else return false
+  @details.name == saved.name
+    and @details.description == saved.description
+    and @status == saved.status
+    and @revision == saved.revision
+    and @lead == (db.names.row(saved.lead_id) else "")
+    and @promises == saved_under(db.forecasts, @id).map(((_, stored)) => promise_in(stored))
     and @pace == Pace.over(@promises, today)
+    and @waiting_questions == db.questions.count_in(:under(@id)) - db.answers.count_in(:under(@id))
 }
 
 spec fn promise_in(stored: Private<Forecast>) -> Promise {
@@ -64,10 +71,22 @@ pub proof fn pace_is_from_first_to_latest(
       } {
     summary.pace == Pace.between(promise_in(oldest), promise_in(newest), today)
   }
+
+  // The rows are in the order of their numbers, so those two are at the ends.
+  spec saved = saved_under(db.forecasts, id)
+  if db.forecasts.row((id, first)) is not none
+      and db.forecasts.row((id, latest)) is not none
+      and every number: Int {
+        db.forecasts.row((id, number)) is none or first <= number <= latest
+      } {
+    prove saved.size > 0 and saved[0].0 == (id, first)
+    prove saved[saved.size - 1].0 == (id, latest)
+  }
 }
 
 pub fn summarize(db: State, project: OpenProject, today: Date) -> Summary {
-  claim result.id == project.id and result.is_true_to(db, today)
+  claim result.id == project.id and result.is_mine == project.is_led_by_caller
+  claim if db.projects.row(project.id) == project.row { result.is_true_to(db, today) }
 
   promises = project.forecasts(db).map(it => Promise { made_on: it.made_on, finish: it.finish })
   Summary {

@@ -6,6 +6,7 @@ import ./access { OpenProject }
 import ./account
 import ./notices
 import ./permissions
+import ./project_rows { saved_under }
 import ./state { Answer, Message, Question, State }
 
 pub data Post { text: Text, author: Text, at: Moment }
@@ -15,8 +16,33 @@ pub data Thread { key id: Text, forecast_number: Int, question: Post, answer: Po
 // `threads` is oldest first.
 pub data ProjectThreads { key id: Text, name: Text, is_mine: Bool, threads: List<Thread> }
 
+// Whether these are all of a project's questions, in order, each with its own answer if it has one.
+pub spec fn are_threads_of(listed: [Thread], db: State, project_id: Str) -> Bool {
+  saved = saved_under(db.questions, project_id)
+  listed.size == saved.size and every i, thread in listed {
+    (key, question) = (saved[i].0, access.contents(saved[i].1))
+    thread.id == key.1
+      and thread.forecast_number == question.forecast_number
+      and thread.question.says(db, question.text, question.author_id, question.at)
+      and match (thread.answer, db.answers.row((project_id, key.1))) {
+        (some(shown), some(stored)) => {
+          answer = access.contents(stored)
+          shown.says(db, answer.text, answer.author_id, answer.at)
+        }
+        (none, none) => true
+        else => false
+      }
+  }
+}
+
+spec fn Post.says(self, db: State, text: Str, author_id: Str, at: Moment) -> Bool {
+  @text == text and @author == (db.names.row(author_id) else "") and @at == at
+}
+
 // Oldest first.
 pub fn threads(db: State, project: OpenProject) -> List<Thread> {
+  claim are_threads_of(result, db, project.id)
+
   project.questions(db).map(((id, question)) => Thread {
     id,
     forecast_number: question.forecast_number,
@@ -35,6 +61,9 @@ export query list(user: User, db: State) -> List<ProjectThreads> {
   claim succeeds
     and result.map(it => it.id) == person.project_ids(db)
     and every it in result { it.is_mine == person.leads(db, it.id) }
+  claim succeeds and every it in result {
+    db.projects.row(it.id)?.name == it.name and are_threads_of(it.threads, db, it.id)
+  }
 
   access.projects(db, access.reading(user)).map(project => ProjectThreads {
     id: project.id,
