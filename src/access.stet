@@ -155,7 +155,13 @@ pub fn OpenProject.answer(self, db: State, question_id: Str) -> Answer? {
 
 // How many of its questions have no answer yet.
 pub fn OpenProject.waiting_count(self, db: State) -> Int {
+  claim result == unanswered(db, @id)
+
   db.questions.count_under(@id) - db.answers.count_under(@id)
+}
+
+pub spec fn unanswered(db: State, project_id: Str) -> Int {
+  db.questions.count_in(:under(project_id)) - db.answers.count_in(:under(project_id))
 }
 
 // What's in a private row. Only a claim can call this.

@@ -25,6 +25,13 @@ pub spec fn Person.may_see(self, db: State, project_id: Str) -> Bool {
 
 // The ids of the projects that they may see, oldest first.
 pub spec fn Person.project_ids(self, db: State) -> [Text] {
+  claim every id in result { @may_see(db, id) }
+  claim every id: Text {
+    if @may_see(db, id) { result.has(id) }
+  }
+
+  claim result.strictly_sorted((a, b) => a < b)
+
   db.projects.entries().map(((id, _)) => id).filter(id => @may_see(db, id))
 }
 

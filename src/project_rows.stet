@@ -52,3 +52,43 @@ pub fn under<K: store.SavedKey, V: Copy + Owned>(
   proof same_members_sorted(rows, saved, (a, b) => a.0 < b.0)
   rows
 }
+
+// Whether two tables have the same rows under this project, and so the same number of them.
+pub spec fn agree<K: store.SavedKey, V: Copy + Owned>(
+  a: Rows<K, V>,
+  b: Rows<K, V>,
+  id: Str,
+) -> Bool {
+  every key: K { identical(a.row((id, key)), b.row((id, key))) }
+    and a.count_in(:under(id)) == b.count_in(:under(id))
+}
+
+pub proof fn lists_agree<K: store.SavedKey, V: Copy + Owned>(
+  a: Rows<K, V>,
+  b: Rows<K, V>,
+  id: Str,
+) {
+  require agree(a, b, id)
+  claim identical(saved_under(a, id), saved_under(b, id))
+
+  (in_a, in_b) = (saved_under(a, id), saved_under(b, id))
+  prove every row in in_a { row.0.0 == id and b.row((id, row.0.1)) is not none }
+  prove every row in in_a {
+    any other in in_b { other.0 == row.0 }
+  }
+
+  prove every row in in_a {
+    any other in in_b { identical(other, row) }
+  }
+
+  prove every row in in_b { row.0.0 == id and a.row((id, row.0.1)) is not none }
+  prove every row in in_b {
+    any other in in_a { other.0 == row.0 }
+  }
+
+  prove every row in in_b {
+    any other in in_a { identical(other, row) }
+  }
+
+  same_members_sorted(in_a, in_b, (x, y) => x.0 < y.0)
+}

@@ -44,7 +44,7 @@ pub spec fn Summary.is_true_to(self, db: State, today: Date) -> Bool {
     and @lead == (db.names.row(saved.lead_id) else "")
     and @promises == saved_under(db.forecasts, @id).map(((_, stored)) => promise_in(stored))
     and @pace == Pace.over(@promises, today)
-    and @waiting_questions == db.questions.count_in(:under(@id)) - db.answers.count_in(:under(@id))
+    and @waiting_questions == access.unanswered(db, @id)
 }
 
 spec fn promise_in(stored: Private<Forecast>) -> Promise {

@@ -2,7 +2,7 @@
 import calls
 import server/backend { Tx, User }
 import server/private_rows { Private }
-import ./access { OpenProject }
+import ./access { OpenProject, unanswered }
 import ./account
 import ./notices
 import ./permissions
@@ -75,8 +75,17 @@ export query list(user: User, db: State) -> List<ProjectThreads> {
 
 // How many questions the user has to answer.
 export query waiting_for_me(user: User, db: State) -> Int {
-  mine = access.projects(db, access.reading(user)).filter(project => project.is_led_by_caller)
-  mine.sum(project => project.waiting_count(db))
+  spec person = permissions.reader(user)
+  spec mine = person.project_ids(db).filter(id => person.leads(db, id))
+  claim succeeds and result == mine.sum(id => unanswered(db, id))
+
+  opened = access.projects(db, access.reading(user))
+  led = opened.filter(project => project.is_led_by_caller)
+  prove every project in opened { project.is_led_by_caller == person.leads(db, project.id) }
+  prove identical(led, opened.filter(project => person.leads(db, project.id)))
+  prove identical(led.map(project => project.id), mine)
+  prove led.sum(project => unanswered(db, project.id)) == mine.sum(id => unanswered(db, id))
+  led.sum(project => project.waiting_count(db))
 }
 
 // Returns the question's id. A forecast never changes, so its number says just what was asked
