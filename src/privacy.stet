@@ -2,25 +2,28 @@
 // that differ in any way at all, apart from what the lead may see, and shows that a call ends the
 // same way in both. It calls the exports themselves, so it covers the line that picks the caller
 // too. Nothing runs this code. Add to it whenever you add an export that a lead can call.
+import calls { CallError, Edit, Seen }
+import error
 import time { Date }
 import server/backend { Now, Tx, User }
 import ./account
 import ./forecasts
 import ./history
 import ./permissions { Person }
-import ./project_rows { Rows, saved_under }
-import ./projects { Summary }
+import ./project_rows { saved_under }
+import ./projects { Details, Summary }
 import ./questions
 import ./state { Message, Reason, State }
 
-// Everyone knows the time zone, and may come across anyone's name.
 pub spec fn look_alike(lead: Person, db: State, other: State) -> Bool {
-  not lead.is_executive
-    and db.time_zone == other.time_zone
-    and every id: Text { db.names.row(id) == other.names.row(id) }
-    and every id: Text {
-      if lead.leads(db, id) or lead.leads(other, id) { have_same_project(db, other, id) }
-    }
+  not lead.is_executive and have_same_names_and_zone(db, other) and every id: Text {
+    if lead.leads(db, id) or lead.leads(other, id) { have_same_project(db, other, id) }
+  }
+}
+
+// Everyone knows the time zone, and may come across anyone's name.
+spec fn have_same_names_and_zone(db: State, other: State) -> Bool {
+  db.time_zone == other.time_zone and every id: Text { db.names.row(id) == other.names.row(id) }
 }
 
 spec fn have_same_project(db: State, other: State, id: Str) -> Bool {
@@ -75,8 +78,7 @@ pub proof fn overview_hides_others(user: User, db: State, other: State, now: Now
 proof fn same_summary(shown: Summary, other_shown: Summary, db: State, other: State, today: Date) {
   require shown.is_true_to(db, today) and other_shown.is_true_to(other, today)
   require shown.id == other_shown.id and shown.is_mine == other_shown.is_mine
-  require have_same_project(db, other, shown.id)
-  require every id: Text { db.names.row(id) == other.names.row(id) }
+  require have_same_project(db, other, shown.id) and have_same_names_and_zone(db, other)
 
   claim identical(shown, other_shown)
 
@@ -120,4 +122,94 @@ proof fn same_projects(lead: Person, db: State, other: State) {
   }
 
   same_members_sorted(lead.project_ids(db), lead.project_ids(other), (a, b) => a < b)
+}
+
+// Each mutation that names a project, with its other arguments.
+pub type Write =
+  | forecast(seen: Seen<Int>, finish: Date, reason: Reason)
+  | ask(forecast_number: Int, text: Message)
+  | answer(question_id: Text, text: Message)
+  | describe(Edit<Details>)
+  | hand_over(seen: Seen<Int>, lead_id: Text)
+  | deliver(Seen<Int>)
+  | cancel(Seen<Int>)
+  | reopen(Seen<Int>)
+
+type Outcome = accepted | refused(CallError) | broken(error.Error)
+
+fn outcome_of(edit db: State, edit tx: Tx, id: Text, write: Write) -> Outcome {
+  {
+    match write {
+      :forecast(seen, finish, reason) => {
+        _ = forecasts.add(edit db, edit tx, id, seen, finish, reason)
+      }
+      :ask(number, text) => { _ = questions.ask(edit db, edit tx, id, number, text) }
+      :answer(question_id, text) => questions.answer(edit db, edit tx, id, question_id, text)
+      :describe(details) => { _ = projects.describe(edit db, edit tx, id, details) }
+      :hand_over(seen, lead_id) => projects.hand_over(edit db, edit tx, id, seen, lead_id)
+      :deliver(seen) => projects.deliver(edit db, edit tx, id, seen)
+      :cancel(seen) => projects.cancel(edit db, edit tx, id, seen)
+      :reopen(seen) => projects.reopen(edit db, edit tx, id, seen)
+    }
+  } catch failure {
+    return match failure {
+      CallError(refusal) => :refused(refusal)
+      error.Error(trouble) => :broken(trouble)
+    }
+  }
+
+  :accepted
+}
+
+// A lead's write is accepted or refused in the same way, whichever project it names.
+pub fn writes_hide_others(
+  edit db: State,
+  edit other: State,
+  edit tx: Tx,
+  id: Text,
+  write: Write,
+) -> ProofOnly<Bool> fails nothing {
+  claim result
+
+  spec are_alike = look_alike(permissions.writer(tx), db, other)
+  var other_tx = copy tx
+  outcome = outcome_of(edit db, edit tx, id, write)
+
+  // allow(lost-edit): only how the second run ends is compared.
+  other_outcome = outcome_of(edit other, edit other_tx, id, write)
+  proof_only(if are_alike { identical(outcome, other_outcome) })
+}
+
+// Nothing that anyone does to one project is copied to another, where its lead could see it.
+pub fn writes_stay_in_their_project(
+  edit db: State,
+  edit tx: Tx,
+  id: Text,
+  write: Write,
+  other_id: Text,
+) -> ProofOnly<Bool> fails nothing {
+  claim result
+
+  spec before = db
+  _ = outcome_of(edit db, edit tx, id, write)
+  proof_only(
+    have_same_names_and_zone(before, db)
+      and (other_id == id or have_same_project(before, db, other_id))
+  )
+}
+
+pub fn a_new_project_is_hidden(
+  edit db: State,
+  edit tx: Tx,
+  lead_id: Text,
+  details: Details,
+  chosen_id: Text?,
+) -> ProofOnly<Bool> fails nothing {
+  claim result
+
+  spec lead = Person { id: lead_id, is_executive: false }
+  spec before = db
+  spec is_theirs = (chosen_id else tx.user_id) == lead_id
+  _ = projects.start(edit db, edit tx, details, chosen_id) catch _ { return proof_only(true) }
+  proof_only(is_theirs or look_alike(lead, before, db))
 }
