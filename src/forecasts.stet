@@ -5,6 +5,7 @@ import time { Date }
 import server/backend { Tx }
 import server/private_rows { Private }
 import ./access
+import ./permissions
 import ./reminders
 import ./state { Forecast, Reason, State }
 
@@ -21,6 +22,20 @@ export mutation add(
   finish: Date,
   reason: Reason,
 ) -> Int {
+  spec day = (old db).today((old tx).now)
+  spec earlier = (old db).forecasts.count_in(:under(project_id))
+  claim succeeds
+    == (permissions.writer(old tx).may(:forecast, old db, project_id)
+      and seen_count.value == earlier
+      and is_sound((old db).forecasts.row((project_id, earlier)), day, finish, reason))
+
+  claim if succeeds {
+    result == earlier + 1
+      and db.forecasts.row((project_id, result)) is some(stored)
+      and access.contents(stored)
+        == Forecast { finish, reason, author_id: tx.user_id, made_at: tx.now, made_on: day }
+  }
+
   project = access.project_to(:forecast, db, tx, project_id)
   count = db.forecasts.count_under(project_id)
   seen_count.check_unchanged(count)
@@ -32,6 +47,18 @@ export mutation add(
   db.forecasts.insert((project_id, count + 1), Private(project_id, forecast))
   reminders.restart(edit db, project_id, tx.now)
   count + 1
+}
+
+// What NOTES.md asks of a forecast that's made on `day`, after `last`.
+spec fn is_sound(last: Private<Forecast>?, day: Date, finish: Date, reason: Reason) -> Bool {
+  opaque
+
+  finish >= day
+    and day.months_until(finish) < 10 * 12
+    and if last is some(stored) {
+      previous = access.contents(stored)
+      previous.made_on <= day and (previous.finish == finish or not reason.is_blank())
+    }
 }
 
 fn check_finish(finish: Date, today: Date) {

@@ -122,6 +122,16 @@ export query list(user: User, db: State, now: Now) -> Portfolio {
 
 // Returns the new project's id. Without a `lead_id`, the caller leads it.
 export mutation start(edit db: State, edit tx: Tx, details: Details, lead_id: Text?) -> Text {
+  spec person = permissions.writer(old tx)
+  spec chosen = lead_id else person.id
+  claim succeeds
+    == ((chosen == person.id or person.is_executive)
+      and (old tx).members.get(chosen)?.disabled == false)
+  claim if succeeds {
+    db.projects.row(result)
+      == Project { name: details.name, description: details.description, lead_id: chosen }
+  }
+
   chosen_id = lead_id else tx.user_id
   access.check_new_lead(tx, chosen_id)
   id = tx.new_id()
@@ -133,6 +143,16 @@ export mutation start(edit db: State, edit tx: Tx, details: Details, lead_id: Te
 }
 
 export mutation describe(edit db: State, edit tx: Tx, id: Text, details: Edit<Details>) -> Details {
+  claim succeeds
+    == (permissions.writer(old tx).may(:describe, old db, id)
+      and (old db).projects.row(id) is some(was)
+      and details.over(Details(was)) returns _)
+  claim if succeeds and (old db).projects.row(id) is some(was) {
+    result == details.over(Details(was))
+      and db.projects.row(id)
+        == Project { ..was, name: result.name, description: result.description }
+  }
+
   saved = access.project_to(:describe, db, tx, id).row
   Details { name, description } = details.over(Details(saved))
   db.projects.put(id, Project { ..saved, name, description })
@@ -141,6 +161,11 @@ export mutation describe(edit db: State, edit tx: Tx, id: Text, details: Edit<De
 
 // The forecasts and answers so far stay in the old lead's name.
 export mutation hand_over(edit db: State, edit tx: Tx, id: Text, seen: Seen<Int>, lead_id: Text) {
+  claim succeeds
+    == (may_decide(:hand_over, old db, old tx, id, seen)
+      and (old tx).members.get(lead_id)?.disabled == false)
+  claim if succeeds { db.projects.row(id)?.lead_id == lead_id }
+
   revised = next_revision(:hand_over, db, tx, id, seen)
   access.check_new_lead(tx, lead_id)
   db.projects.put(id, Project { ..revised, lead_id })
@@ -148,19 +173,36 @@ export mutation hand_over(edit db: State, edit tx: Tx, id: Text, seen: Seen<Int>
 }
 
 export mutation deliver(edit db: State, edit tx: Tx, id: Text, seen: Seen<Int>) {
+  claim succeeds == may_decide(:deliver, old db, old tx, id, seen)
+  claim if succeeds {
+    db.projects.row(id)?.status == some(:delivered((old db).today(tx.now)))
+  }
+
   revised = next_revision(:deliver, db, tx, id, seen)
   db.projects.put(id, Project { ..revised, status: :delivered(db.today(tx.now)) })
 }
 
 export mutation cancel(edit db: State, edit tx: Tx, id: Text, seen: Seen<Int>) {
+  claim succeeds == may_decide(:cancel, old db, old tx, id, seen)
+  claim if succeeds {
+    db.projects.row(id)?.status == some(:canceled((old db).today(tx.now)))
+  }
+
   revised = next_revision(:cancel, db, tx, id, seen)
   db.projects.put(id, Project { ..revised, status: :canceled(db.today(tx.now)) })
 }
 
 export mutation reopen(edit db: State, edit tx: Tx, id: Text, seen: Seen<Int>) {
+  claim succeeds == may_decide(:reopen, old db, old tx, id, seen)
+  claim if succeeds { db.projects.row(id)?.status == some(:under_way) }
+
   revised = next_revision(:reopen, db, tx, id, seen)
   db.projects.put(id, Project { ..revised, status: :under_way })
   reminders.restart(edit db, id, tx.now)
+}
+
+spec fn may_decide(action: Action, db: State, tx: Tx, id: Str, seen: Seen<Int>) -> Bool {
+  permissions.writer(tx).may(action, db, id) and db.projects.row(id)?.revision == seen.value
 }
 
 // Fails unless the caller may do `action`, and `seen` is the project's current revision.

@@ -97,6 +97,15 @@ export mutation ask(
   forecast_number: Int,
   text: Message,
 ) -> Text {
+  claim succeeds
+    == (permissions.writer(old tx).may(:ask, old db, project_id)
+      and (old db).forecasts.row((project_id, forecast_number)) is not none)
+  claim if succeeds {
+    db.questions.row((project_id, result)) is some(stored)
+      and access.contents(stored)
+        == Question { forecast_number, text, author_id: tx.user_id, at: tx.now }
+  }
+
   project = access.project_to(:ask, db, tx, project_id)
   if not db.forecasts.has((project_id, forecast_number)) {
     fail calls.not_found("This project has no such forecast.")
@@ -116,6 +125,15 @@ export mutation answer(
   question_id: Text,
   text: Message,
 ) {
+  claim succeeds
+    == (permissions.writer(old tx).may(:answer, old db, project_id)
+      and (old db).questions.row((project_id, question_id)) is not none
+      and (old db).answers.row((project_id, question_id)) is none)
+  claim if succeeds {
+    db.answers.row((project_id, question_id)) is some(stored)
+      and access.contents(stored) == Answer { text, author_id: tx.user_id, at: tx.now }
+  }
+
   project = access.project_to(:answer, db, tx, project_id)
   question = project.question(db, question_id)
     else fail calls.not_found("This project has no such question.")
