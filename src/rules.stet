@@ -2,6 +2,7 @@
 // in access.stet and the mutations, so that a slip in one place is caught by the other.
 import server/private_rows { Private }
 import server/saved_state { Tx }
+import ./access
 import ./roles
 import ./state { Forecast, State }
 
@@ -79,6 +80,28 @@ pub fn answers_are_by_leads(before: State, after: State, tx: Tx) -> Bool {
       and before.questions.has((project_id, question_id))
   })
 }
+
+// Each project's forecasts are numbered from 1 with no gap, and none was made on a day before an
+// earlier one's. So the forecast that the rules above take for the latest really is.
+pub spec fn is_in_order(db: State) -> Bool {
+  every id: Text {
+    count = db.forecasts.count_in(:under(id))
+    every number: Int {
+      (db.forecasts.row((id, number)) is not none) == (1 <= number <= count)
+    }
+      and every number: Int {
+        every later: Int {
+          if number < later
+              and db.forecasts.row((id, number)) is some(a)
+              and db.forecasts.row((id, later)) is some(b) {
+            access.contents(a).made_on <= access.contents(b).made_on
+          }
+        }
+      }
+  }
+}
+
+pub proof fn a_new_store_is_in_order() { claim is_in_order(State {}) }
 
 fn forecast_at(db: State, project_id: Str, number: Int) -> Forecast? {
   inside(db.forecasts.get((project_id, number)), project_id)

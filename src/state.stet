@@ -101,16 +101,18 @@ pub State is saved_state.Stored {
     State { names, projects, forecasts, questions, answers, reminders: _, time_zone } = after
 
     only_own_name = names.all_changes(before.names, (member_id, _, _) => member_id == tx.user_id)
-    tx.guard_rule(
+    kept_names = tx.keeps_rule(
       "only an executive can set someone else's name",
       only_own_name or roles.is_executive(tx.role),
     )
+    proved require kept_names
 
     // Otherwise a lead could move today back by a day.
-    tx.guard_rule(
+    kept_zone = tx.keeps_rule(
       "no user can change the time zone",
       time_zone == before.time_zone or tx.user_id == "",
     )
+    proved require kept_zone
 
     kept_projects = tx.keeps_rule(
       "a project is never removed",
@@ -179,5 +181,10 @@ pub State is saved_state.Stored {
       rules.answers_are_by_leads(before, after, tx),
     )
     proved require kept_answerers
+
+    // Only the tests that break a rule on purpose skip this proof.
+    if not tx.skips_proof {
+      proved require if rules.is_in_order(before) { rules.is_in_order(after) }
+    }
   }
 }
