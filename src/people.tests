@@ -1,8 +1,10 @@
 import test_tabs { open_tab }
 import server/scenarios { TestClient, anonymous, checkpoint }
 import ./account { mailed_code, signed_in }
+import ./history
 import ./main { play }
 import ./people
+import ./projects { started }
 import ./reset
 import ./roles { Role }
 
@@ -47,6 +49,21 @@ test "an executive can't give a role, or change their equals or an admin" with s
     for person in ann.send(Server.people.list()) {
       expect ann.send(Server.people.set_disabled(person.id, true)) fails e and e.kind is :forbidden
     }
+  })
+}
+
+test "an executive can't promote a lead, and loses sight of others' projects once demoted"
+    with scenarios {
+  play(() => {
+    ((eve, eve_id), (bo, bo_id)) = (invited("eve", :executive), invited("bo"))
+    beacon = started(bo, "Beacon")
+    expect eve.send(Server.people.set_role(bo_id, :executive)) fails e and e.kind is :forbidden
+    expect bo.send(Server.account.my_role()) is :lead
+
+    expect eve.send(Server.projects.list()).projects.size == 1
+    signed_in("admin").send(Server.people.set_role(eve_id, :lead))
+    expect eve.send(Server.projects.list()).projects.is_empty()
+    expect eve.send(Server.history.of(beacon)) fails e and e.kind is :not_found
   })
 }
 

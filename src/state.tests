@@ -94,6 +94,7 @@ test "a lead delivers a project, and an executive cancels or reopens it" {
   expect broken_rule("ann", db => set_status(edit db, "atlas", :delivered(day(13)))) == rule
   expect broken_rule("ann", db => set_status(edit db, "closed", :delivered(day(14)))) == rule
   expect broken_rule("ann", db => set_status(edit db, "atlas", :canceled(day(14)))) == rule
+  expect broken_rule("eve", db => set_status(edit db, "atlas", :canceled(day(13)))) == rule
   expect broken_rule("ann", db => set_status(edit db, "closed", :under_way)) == rule
 }
 
@@ -121,6 +122,16 @@ test "only a project's lead can add its forecasts" {
 test "a forecast can't be given to another project's readers" {
   misfiled = Private("beacon", forecast_by("ann"))
   expect broken_rule("ann", db => db.forecasts.put(("atlas", 2), misfiled)) != ""
+}
+
+test "a question or an answer can't be given to another project's readers" {
+  at = day(14).start_of_day()
+  question = Private("beacon", Question { forecast_number: 1, text: "Why?", author_id: "eve", at })
+  expect broken_rule("eve", db => db.questions.put(("atlas", "third"), question))
+    == "only an executive can ask about a forecast"
+  answer = Private("beacon", Answer { text: "Flu.", author_id: "ann", at })
+  expect broken_rule("ann", db => db.answers.put(("atlas", "second"), answer))
+    == "only a project's lead can answer its questions"
 }
 
 test "nobody can backdate a forecast" {
@@ -164,6 +175,7 @@ test "only a project's lead can answer its questions" {
   other = each("bo", "eve")
   expect broken_rule("ann", db => put_answer(edit db, "second", "ann")) == ""
   expect broken_rule(each(other, "ann"), db => put_answer(edit db, "second", other)) == rule
+  expect broken_rule(other, db => put_answer(edit db, "second", "ann")) == rule
   expect broken_rule("ann", db => put_answer(edit db, "third", "ann")) == rule
   expect broken_rule("ann", 15, db => put_answer(edit db, "second", "ann")) == rule
 }
