@@ -15,6 +15,7 @@ import ./projects { Details, Summary }
 import ./questions
 import ./state { Message, Reason, State }
 
+// Whether two stores have the same in them that this lead may see.
 pub spec fn look_alike(lead: Person, db: State, other: State) -> Bool {
   not lead.is_executive and have_same_names_and_zone(db, other) and every id: Text {
     if lead.leads(db, id) or lead.leads(other, id) { have_same_project(db, other, id) }
@@ -124,7 +125,8 @@ proof fn same_projects(lead: Person, db: State, other: State) {
   same_members_sorted(lead.project_ids(db), lead.project_ids(other), (a, b) => a < b)
 }
 
-// Each mutation that names a project, with its other arguments.
+// Each mutation that names a project, with its other arguments. `projects.start` has claims of its
+// own that its refusals don't depend on any project.
 pub type Write =
   | forecast(seen: Seen<Int>, finish: Date, reason: Reason)
   | ask(forecast_number: Int, text: Message)
@@ -198,6 +200,7 @@ pub fn writes_stay_in_their_project(
   )
 }
 
+// Starting a project changes nothing for anyone but its lead, and executives.
 pub fn a_new_project_is_hidden(
   edit db: State,
   edit tx: Tx,

@@ -1,5 +1,5 @@
 // Listing projects, and looking after one from its start to its close.
-import calls { Edit, Seen }
+import calls { CallError, Edit, Seen }
 import time { Date }
 import server/backend { Now, Tx, User }
 import server/private_rows { Private }
@@ -127,6 +127,10 @@ export mutation start(edit db: State, edit tx: Tx, details: Details, lead_id: Te
   claim succeeds
     == ((chosen == person.id or person.is_executive)
       and (old tx).members.get(chosen)?.disabled == false)
+  claim if fails CallError(refusal) {
+    access.check_new_lead(old tx, chosen) fails expected and identical(refusal, expected)
+  }
+
   claim if succeeds {
     db.projects.row(result)
       == Project { name: details.name, description: details.description, lead_id: chosen }
