@@ -81,23 +81,28 @@ pub fn answers_are_by_leads(before: State, after: State, tx: Tx) -> Bool {
   })
 }
 
-// Each project's forecasts are numbered from 1 with no gap, and none was made on a day before an
-// earlier one's. So the forecast that the rules above take for the latest really is.
+// The rules above take a project's count of forecasts for the number of its latest. This is why
+// they can, and `State.rules` proves that every change keeps it true.
 pub spec fn is_in_order(db: State) -> Bool {
-  every id: Text {
-    count = db.forecasts.count_in(:under(id))
-    every number: Int {
-      (db.forecasts.row((id, number)) is not none) == (1 <= number <= count)
-    }
-      and every number: Int {
-        every later: Int {
-          if number < later
-              and db.forecasts.row((id, number)) is some(a)
-              and db.forecasts.row((id, later)) is some(b) {
-            access.contents(a).made_on <= access.contents(b).made_on
-          }
-        }
+  every id: Text { has_no_gap(db, id) and never_goes_back(db, id) }
+}
+
+spec fn has_no_gap(db: State, id: Str) -> Bool {
+  count = db.forecasts.count_in(:under(id))
+  every number: Int {
+    (db.forecasts.row((id, number)) is not none) == (1 <= number <= count)
+  }
+}
+
+spec fn never_goes_back(db: State, id: Str) -> Bool {
+  every number: Int {
+    every later: Int {
+      if number < later
+          and db.forecasts.row((id, number)) is some(first)
+          and db.forecasts.row((id, later)) is some(second) {
+        access.contents(first).made_on <= access.contents(second).made_on
       }
+    }
   }
 }
 
