@@ -53,7 +53,7 @@ Anyone may start a project that they lead themselves, and an executive may start
 - A lead may add more than one forecast in a day, which is how a mistake is corrected. Both stay on record, and the first forecast is always what the pace is measured from.
 - A forecast is refused once if another was added since the lead opened the form, and always if the server's date is before the last forecast's.
 - Everyone goes by the server's time zone. Changing that doesn't change the days of earlier forecasts.
-- The slip per week is rounded to a tenth of a day, but is 0.0 only if the date hasn't moved, and 7.0 or more only if the project is getting no closer.
+- The slip per week is rounded to the nearest tenth of a day, and a tie away from zero, but it's 0.0 only if the date hasn't moved, and 7.0 or more only if the project is getting no closer.
 - Once there's enough history, a project also shows its pace since the last forecast that's four weeks or more before the latest. That doesn't affect its standing or its projected finish.
 - "Past its date" is red, has a total of its own, and is listed just after "Getting no closer". The table can filter by it.
 - Once a projected finish is before today, "At this pace" says "Needs a new forecast" in amber, and the chart has no dashes or mark for it. That doesn't affect the standing, so a project can still be gaining, and one that's past its date keeps a projected finish that's today or later.

@@ -12,30 +12,52 @@ Open http://127.0.0.1:8081, sign in as that admin, and invite executives and lea
 Start reading at share/pace.stet, which has the arithmetic, src/state.stet, which has the data and its rules, and src/access.stet, which says who may see and do what. The page starts in site/src/app.stet.
 
 ## What's proved
-These hold for every change that the server can make, and are also checked as each is saved:
+**Saved data.** These hold for every change that the server can make, and are also checked as each is saved (src/state.stet):
 - Only a project's lead can add its forecasts, in their own name, while it's under way. One that changes the date has a reason.
 - Nobody can rewrite or remove a forecast, a question or an answer, or remove a project.
-- A forecast has the time on the server's clock, and goes after the earlier ones. Turning that time into a day in your time zone is only tested.
+- A forecast has the time on the server's clock, and goes after the earlier ones. So they stay numbered with no gap, in the order of their days.
 - Only an executive can ask about a forecast, and only the project's lead can answer.
-- Only an executive can choose someone else as a lead, or cancel or reopen a project. Only its lead can mark it as delivered.
+- Only an executive can choose someone else as a lead, cancel or reopen a project, or set someone else's name. Only its lead can mark it as delivered. No user can change the time zone.
 
-These hold for any first and latest forecast, on any day:
-- A project is getting no closer exactly when its date has moved later by at least as many days as have passed between them. It then has no projected finish.
+They say nothing of rows that another release saved.
+
+**Requests.** These are proved of the queries and mutations themselves, for any caller and any saved data. src/permissions.stet has NOTES.md's table of who may do what.
+- A change to a project, a forecast, a question or an answer is accepted exactly when the table allows it and it's valid and up to date. What's saved is what was sent. No forecast promises a day that has passed.
+- An executive is sent every project, and a lead just their own, with just the actions that the table allows them.
+- Each project is sent with its own saved details, and its screen gets every forecast, question and answer as it was saved.
+- A project has a pace as soon as it has a forecast. That's measured from its own first forecast to its latest, and projected as of the server's today.
+
+**Privacy.** A lead can't tell from a reply that someone else's project exists (src/privacy.stet).
+- Whatever other projects there are, and whatever is in them, each query about projects gives the lead the same reply or refusal. Each change to a project is accepted, or refused in the same words.
+- Nothing that's done to one project changes another.
+- Forecasts, questions and answers are private rows. Apart from the rules, only one function can unlock them, and it does that just for an executive or the project's lead.
+
+People's names and the time zone aren't treated as secret, and how long a reply takes isn't covered. The proof lists today's exports, so a new one is only tested until it's added there.
+
+**The pace.** These hold for any forecasts, on any day (share/pace.stet):
+- A project is getting no closer exactly when its date has moved later by at least as many days as have passed between its first forecast and its latest. It then has no projected finish.
 - Going quiet never changes a project's pace, or takes it out of "Getting no closer".
-- A project under way whose promised date has passed never stands as holding or gaining. It's "Past its date", unless it's getting no closer, and no other project is.
-- A projected finish is the first day on which the calendar would catch up with the moving date. After a slip, it's never sooner than the lead's own date.
+- A projected finish is the first day on which the calendar would catch up with the moving date. After a slip, it's never sooner than the lead's own date, and after a gain it's never later.
 - A projected finish is never before today, and only gives way to "Needs a new forecast" once it has passed.
-- The slip per week is right to within a tenth of a day, and rounding never hides a slip or shows 7.0 too soon.
+- The slip per week is the nearest tenth of a day, except that rounding never shows 0.0 for a date that has moved, or 7.0 too soon.
+- The recent pace starts from the last forecast that's four weeks or more before the latest. There's none if only the first is that old.
 
-Forecasts, questions and answers are private rows. Apart from the rules, only one function can unlock them, and it's proved to do that just for an executive or the project's lead.
+**The standing.** These are proved of the function that every screen gets it from (site/src/wording.stet):
+- A project whose date is later than it first promised, or whose date has passed, never stands as holding or gaining.
+- A project under way whose promised date has passed is "Past its date", unless it's getting no closer, and no other project is.
+- Any other with a pace that's getting closer is slipping, holding or gaining exactly when its latest date is after, on or before its first. "No forecast yet", "Too early to tell", "Delivered" and "Canceled" each appear exactly when they're true.
+
+Every proof is about calls that end without a panic. They take Stet's word for its store, and for who is signed in.
 
 ## What's only tested
-- That the server accepts what it should, saves what was typed, and gives the arithmetic the right two forecasts and today's date.
-- That each query passes the real caller, and that a lead can't tell that someone else's project exists.
-- All that the page shows, including the totals, the order and the charts, whose positions are compared with ones worked out by hand, and whose labels are measured in Chromium to be inside their cards.
-- Mail and reminders, people acting at once, old screens, lost replies and restarts.
+- Which day a moment falls on in your time zone. The proofs use the same function for that as the code does.
+- Signing in, that nobody joins without an invitation, and who may invite, disable or give a role to whom.
+- That no request panics, and that a reply reaches the page as it was made.
+- All that the page shows, including the day that it passes for the standing, the totals, the order and the charts, whose positions are compared with ones worked out by hand, and whose labels are measured in Chromium to be inside their cards.
+- Mail and reminders, apart from the proof that a mail only gets a project's name for someone who may still see it.
+- People acting at once, old screens, lost replies and restarts.
 
-Whoever controls the server's clock or its disk is trusted.
+The lengths of names and texts are checked at run time, as each arrives. Whoever controls the server's clock or its disk is trusted.
 
 ## Stet's page parts
 The page uses the starter's look, data_table, dialog, menus, toasts, tooltips, relative_time, avatar and icons. There's no part for charts. It leaves these:
