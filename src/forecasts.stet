@@ -6,6 +6,7 @@ import server/backend { Tx }
 import server/private_rows { Private }
 import ./access
 import ./permissions
+import ./privacy
 import ./reminders
 import ./state { Forecast, Reason, State }
 
@@ -35,6 +36,8 @@ export mutation add(
       and access.contents(stored)
         == Forecast { finish, reason, author_id: tx.user_id, made_at: tx.now, made_on: day }
   }
+
+  claim privacy.changes_only(project_id, old db, db)
 
   project = access.project_to(:forecast, db, tx, project_id)
   count = db.forecasts.count_under(project_id)

@@ -15,7 +15,6 @@ import server/private_rows
 import server/saved_state
 import ./access
 import ./people
-import ./privacy  // so that its proofs are the program's
 import ./routes
 import ./state { database }
 import ./time_zone

@@ -34,6 +34,15 @@ spec fn have_same_project(db: State, other: State, id: Str) -> Bool {
     and project_rows.agree(db.answers, other.answers, id)
 }
 
+// Each mutation that names a project claims this, so nothing is copied to where another project's
+// lead could see it.
+pub spec fn changes_only(id: Str, before: State, after: State) -> Bool {
+  opaque
+
+  have_same_names_and_zone(before, after)
+    and every other_id: Text { other_id == id or have_same_project(before, after, other_id) }
+}
+
 pub proof fn project_screen_hides_others(user: User, db: State, other: State, now: Now, id: Text) {
   require look_alike(permissions.reader(user), db, other)
 
@@ -171,7 +180,18 @@ pub fn writes_hide_others(
   id: Text,
   write: Write,
 ) -> ProofOnly<Bool> fails nothing {
-  claim result
+  // The mutations' claims leave out the words of a refusal, so this has to look inside them.
+  claim result by {
+    unfold outcome_of
+    unfold forecasts.add
+    unfold questions.ask
+    unfold questions.answer
+    unfold projects.describe
+    unfold projects.hand_over
+    unfold projects.deliver
+    unfold projects.cancel
+    unfold projects.reopen
+  }
 
   spec are_alike = look_alike(permissions.writer(tx), db, other)
   var other_tx = copy tx
@@ -180,24 +200,6 @@ pub fn writes_hide_others(
   // allow(lost-edit): only how the second run ends is compared.
   other_outcome = outcome_of(edit other, edit other_tx, id, write)
   proof_only(if are_alike { identical(outcome, other_outcome) })
-}
-
-// Nothing that anyone does to one project is copied to another, where its lead could see it.
-pub fn writes_stay_in_their_project(
-  edit db: State,
-  edit tx: Tx,
-  id: Text,
-  write: Write,
-  other_id: Text,
-) -> ProofOnly<Bool> fails nothing {
-  claim result
-
-  spec before = db
-  _ = outcome_of(edit db, edit tx, id, write)
-  proof_only(
-    have_same_names_and_zone(before, db)
-      and (other_id == id or have_same_project(before, db, other_id))
-  )
 }
 
 // Starting a project changes nothing for anyone but its lead, and executives.

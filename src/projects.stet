@@ -8,6 +8,7 @@ import ./access { Action, OpenProject }
 import ./account
 import ./notices
 import ./permissions
+import ./privacy
 import ./project_rows { saved_under }
 import ./reminders
 import ./state { Description, Forecast, Project, ProjectName, State }
@@ -136,6 +137,10 @@ export mutation start(edit db: State, edit tx: Tx, details: Details, lead_id: Te
       == Project { name: details.name, description: details.description, lead_id: chosen }
   }
 
+  claim if succeeds {
+    (old db).projects.row(result) is none and privacy.changes_only(result, old db, db)
+  }
+
   chosen_id = lead_id else tx.user_id
   access.check_new_lead(tx, chosen_id)
   id = tx.new_id()
@@ -157,6 +162,8 @@ export mutation describe(edit db: State, edit tx: Tx, id: Text, details: Edit<De
         == Project { ..was, name: result.name, description: result.description }
   }
 
+  claim privacy.changes_only(id, old db, db)
+
   saved = access.project_to(:describe, db, tx, id).row
   Details { name, description } = details.over(Details(saved))
   db.projects.put(id, Project { ..saved, name, description })
@@ -169,6 +176,7 @@ export mutation hand_over(edit db: State, edit tx: Tx, id: Text, seen: Seen<Int>
     == (may_decide(:hand_over, old db, old tx, id, seen)
       and (old tx).members.get(lead_id)?.disabled == false)
   claim if succeeds { db.projects.row(id)?.lead_id == lead_id }
+  claim privacy.changes_only(id, old db, db)
 
   revised = next_revision(:hand_over, db, tx, id, seen)
   access.check_new_lead(tx, lead_id)
@@ -182,6 +190,8 @@ export mutation deliver(edit db: State, edit tx: Tx, id: Text, seen: Seen<Int>) 
     db.projects.row(id)?.status == some(:delivered((old db).today(tx.now)))
   }
 
+  claim privacy.changes_only(id, old db, db)
+
   revised = next_revision(:deliver, db, tx, id, seen)
   db.projects.put(id, Project { ..revised, status: :delivered(db.today(tx.now)) })
 }
@@ -192,6 +202,8 @@ export mutation cancel(edit db: State, edit tx: Tx, id: Text, seen: Seen<Int>) {
     db.projects.row(id)?.status == some(:canceled((old db).today(tx.now)))
   }
 
+  claim privacy.changes_only(id, old db, db)
+
   revised = next_revision(:cancel, db, tx, id, seen)
   db.projects.put(id, Project { ..revised, status: :canceled(db.today(tx.now)) })
 }
@@ -199,6 +211,7 @@ export mutation cancel(edit db: State, edit tx: Tx, id: Text, seen: Seen<Int>) {
 export mutation reopen(edit db: State, edit tx: Tx, id: Text, seen: Seen<Int>) {
   claim succeeds == may_decide(:reopen, old db, old tx, id, seen)
   claim if succeeds { db.projects.row(id)?.status == some(:under_way) }
+  claim privacy.changes_only(id, old db, db)
 
   revised = next_revision(:reopen, db, tx, id, seen)
   db.projects.put(id, Project { ..revised, status: :under_way })

@@ -6,6 +6,7 @@ import ./access { OpenProject, unanswered }
 import ./account
 import ./notices
 import ./permissions
+import ./privacy
 import ./project_rows { saved_under }
 import ./state { Answer, Message, Question, State }
 
@@ -106,6 +107,8 @@ export mutation ask(
         == Question { forecast_number, text, author_id: tx.user_id, at: tx.now }
   }
 
+  claim privacy.changes_only(project_id, old db, db)
+
   project = access.project_to(:ask, db, tx, project_id)
   if not db.forecasts.has((project_id, forecast_number)) {
     fail calls.not_found("This project has no such forecast.")
@@ -133,6 +136,8 @@ export mutation answer(
     db.answers.row((project_id, question_id)) is some(stored)
       and access.contents(stored) == Answer { text, author_id: tx.user_id, at: tx.now }
   }
+
+  claim privacy.changes_only(project_id, old db, db)
 
   project = access.project_to(:answer, db, tx, project_id)
   question = project.question(db, question_id)
