@@ -45,7 +45,8 @@ People's names and the time zone aren't treated as secret, and how long a reply 
 **The standing.** These are proved of the function that every screen gets it from (site/src/wording.stet):
 - A project whose date is later than it first promised, or whose date has passed, never stands as holding or gaining.
 - A project under way whose promised date has passed is "Past its date", unless it's getting no closer, and no other project is.
-- Any other with a pace that's getting closer is slipping, holding or gaining exactly when its latest date is after, on or before its first. "No forecast yet", "Too early to tell", "Delivered" and "Canceled" each appear exactly when they're true.
+- One that's under way, and neither of those, is "No forecast yet" if it has none, and "Too early to tell" if they were all made on one day. Otherwise it's slipping, holding or gaining exactly when its latest date is after, on or before its first.
+- A project stands as delivered or canceled exactly when it is.
 
 Every proof is about calls that end without a panic. They take Stet's word for its store, and for who is signed in.
 
