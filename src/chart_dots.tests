@@ -5,6 +5,7 @@ import ./account { joined, signed_in }
 import ./forecasts { date, forecast, week }
 import ./main { play }
 import ./projects { started }
+import ./questions
 
 with scenarios, test_tabs
 
@@ -39,5 +40,46 @@ test "after half a year of forecasts, a click on a dot still chooses it" {
     tab = signed_in("admin").open_tab("/projects/{atlas}")
     tab.resize(1_280, 1_000)
     expect chosen_at(tab, tab.bounding_box("Forecast 10")) == 10
+  })
+}
+
+// How far from its middle a dot is drawn, with a pixel to spare for where a click lands.
+const dot_radius = 5.4
+
+fn distance(a: BoundingBox, b: BoundingBox) -> F64 {
+  ((ax, ay), (bx, by)) = (middle(a), middle(b))
+  ((ax - bx) * (ax - bx) + (ay - by) * (ay - by)).sqrt()
+}
+
+// Dots that are very close are drawn over each other, and then either of them is right.
+test "however crowded a chart is, a click on a dot chooses one that's drawn there" {
+  set_time_limit(5m)
+  play(() => {
+    (weeks, days_ahead, slip) = each((12, 120, 2), (16, 400, 0), (16, 300, -5), (40, 30, 9))
+    atlas = steady_project(weeks, days_ahead, slip)
+    tab = signed_in("admin").open_tab("/projects/{atlas}")
+    for width in [390, 1_280] {
+      tab.resize(width, 1_400)
+      dots = tab.bounding_boxes(css(".dot"))
+      expect dots.size == weeks
+
+      // This jumps about, so that a click that did nothing can't pass for a neighbor's.
+      for step in 0..weeks {
+        clicked = dots[step * 7 % weeks]
+        expect distance(dots[chosen_at(tab, clicked) - 1], clicked) <= dot_radius
+      }
+    }
+  })
+}
+
+test "a click on a question mark chooses its forecast, even where later dots pass close by" {
+  set_time_limit(2m)
+  play(() => {
+    atlas = steady_project(12, days_ahead: 1_500, slip: 9)
+    admin = signed_in("admin")
+    _ = admin.send(Server.questions.ask(atlas, 4, "Why?"))
+    tab = admin.open_tab("/projects/{atlas}")
+    tab.resize(each(390, 1_280), 1_400)
+    expect chosen_at(tab, tab.bounding_box(css(".dot .question-mark"))) == 4
   })
 }
