@@ -58,7 +58,8 @@ hgroup, h1, h3, .to-do li > div { min-width: 0; overflow-wrap: anywhere }
 .verdict { max-width: none }
 .axis-title { margin-top: -.75rem; text-align: center }
 
-/* The button is larger than the dot that it draws, so that it's easy to hit. */
+/* The button is larger than the dot that it draws, so that it's easy to hit. Dots and question
+   marks are raised above every button, so that a click goes to the one that's seen. */
 button.dot {
   position: relative;
   display: grid;
@@ -72,6 +73,7 @@ button.dot {
 }
 .dot::before {
   content: "";
+  z-index: 1;
   display: block;
   width: .55rem;
   height: .55rem;
@@ -96,7 +98,7 @@ button.dot[aria-pressed=true] { box-shadow: 0 0 0 1.5px var(--primary-text) }
   color: var(--foreground);
 }
 .question-mark.unanswered { background: var(--warning); color: var(--card) }
-.dot .question-mark { position: absolute; bottom: calc(100% + .15rem) }
+.dot .question-mark { position: absolute; z-index: 2; bottom: calc(100% + .15rem) }
 
 .forecast-panel > :nth-child(n + 3) { padding-top: 1rem; border-top: 1px solid var(--border) }
 .other-questions { display: grid; grid-template-columns: minmax(0, 1fr); gap: .6rem }

@@ -7,7 +7,12 @@
   color: var(--muted-foreground);
 }
 .chart.small { height: 11rem; padding: 1rem 1.25rem 1.25rem 3.5rem; font-size: .6875rem }
-.plot { position: relative; height: 100%; border-bottom: 1px solid var(--input) }
+.plot {
+  position: relative;
+  isolation: isolate;
+  height: 100%;
+  border-bottom: 1px solid var(--input);
+}
 .plot span { white-space: nowrap }
 
 svg { position: absolute; inset: 0; width: 100%; height: 100%; overflow: hidden }
@@ -25,8 +30,13 @@ polyline.finish-line { stroke: var(--muted-foreground); stroke-width: 1.25 }
 .today { position: absolute; inset-block: 0; border-left: 1px dotted var(--input) }
 .today span { position: absolute; bottom: 100%; translate: -50% }
 
-.promise, .landing { position: absolute; display: grid; translate: -50% -50% }
+/* This is a point with no size, so it can't take a click from a dot beside it. It has no
+   `translate`, which would stop its dot from being raised above the other dots' buttons. */
+.promise { position: absolute; display: grid; place-content: center; width: 0; height: 0 }
+
 .landing {
+  position: absolute;
+  translate: -50% -50%;
   width: .8rem;
   height: .8rem;
   border: 2.5px solid var(--tone-mark);
