@@ -1,10 +1,13 @@
 // What happens to text that's too long for its field.
-import test_tabs { css }
-import server/scenarios
-import ./account { joined }
+import test_tabs { BrowserTab, css }
+import server/scenarios { TestClient }
+import ./account { joined, signed_in }
 import ./forecasts { entries_of }
+import ./history { promised_weekly }
 import ./main { play }
+import ./people
 import ./projects { started }
+import ./questions { threads_of }
 
 with scenarios, test_tabs
 
@@ -20,5 +23,75 @@ test "a pasted reason that's too long is refused, and isn't recorded without its
     expect entries_of(ann, atlas).map(entry => entry.reason.size) == []
     expect tab.has_text(css("dialog"), "Keep the reason to 300 characters.")
     expect tab.value("Note (optional)") == reason
+  })
+}
+
+// Every field whose text is saved. `limit` is in characters, and `button` sends its form.
+table TextField   | label: Str                | limit: Int | button: Str {
+  reason          | "Note (optional)"         | 300        | "Record forecast"
+  question        | "Ask about this forecast" | 2_000      | "Ask"
+  answer          | "Your answer to “Why?”"   | 2_000      | "Answer “Why?”"
+  name            | "Name"                    | 80         | "Save"
+  description     | "What will be delivered?" | 200        | "Save"
+  new_name        | "Name"                    | 80         | "Start project"
+  new_description | "What will be delivered?" | 200        | "Start project"
+  person          | "Their name"              | 100        | "Invite"
+}
+
+// Goes from a project's screen to the field, and fills in the rest of its form.
+fn go_to(tab: BrowserTab, field: TextField, admin_id: Str) {
+  match field {
+    :question | :answer => {}
+    :reason => tab.click("Add forecast")
+    :name | :description => {
+      tab.click("Manage project")
+      tab.click("Edit details")
+    }
+    :new_name | :new_description => {
+      tab.click("Projects")
+      tab.click("New project")
+      tab.type("Name", "Beacon")
+      tab.type("Lead", admin_id)
+    }
+    :person => {
+      tab.click("People")
+      tab.type("Their email", "bo@example.com")
+    }
+  }
+}
+
+fn saved_texts(admin: TestClient, id: Str) -> List<Text> {
+  details = admin.send(Server.projects.list()).projects.map(it => it.details)
+  details.map(it => it.name)
+    + details.map(it => it.description)
+    + entries_of(admin, id).map(it => it.reason)
+    + threads_of(admin, id).map(it => it.question.text)
+    + threads_of(admin, id).filter_map(it => it.answer?.text)
+    + admin.send(Server.people.list()).map(it => it.name)
+}
+
+// A browser counts an emoji as two characters, and the server as one.
+test "each field saves all that's pasted up to its limit, and beyond that says so and keeps it" {
+  play(() => {
+    admin = signed_in("admin")
+    atlas = promised_weekly(admin, "Atlas", ["2027-04-30"])
+    _ = admin.send(Server.questions.ask(atlas, 1, "Why?"))
+    (field, letter, before) = (each(TextField.all), each("a", "🚀"), saved_texts(admin, atlas))
+    tab = admin.open_tab("/projects/{atlas}")
+    go_to(tab, field, admin.send(Server.people.list())[0].id)
+
+    too_long = letter.repeat(field.limit + 1)
+    tab.type(field.label, "")
+    tab.paste(field.label, too_long)
+    tab.click(field.button)
+    expect saved_texts(admin, atlas) == before
+    expect tab.has_text(css("body"), "{field.limit.with_commas()} characters.")
+    expect tab.value(field.label) == too_long
+
+    longest = letter.repeat(field.limit)
+    tab.type(field.label, "")
+    tab.paste(field.label, longest)
+    tab.click(field.button)
+    expect saved_texts(admin, atlas).has(longest)
   })
 }
