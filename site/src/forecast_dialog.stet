@@ -35,7 +35,7 @@ pub view ForecastDialog(project: Summary, today: Date, on.record: Int, on.close)
       <div>
         <label>
           if @has_moved { "Why has it moved?" } else { "Note (optional)" }
-          <textarea name="reason" rows="2" maxlength="300"></textarea>
+          <textarea name="reason" rows="2"></textarea>
         </label>
       </div>
       if @finish is some(day) and day >= today {
