@@ -1,5 +1,6 @@
+import calls { Seen }
 import test_tabs { css, open_blank_tab }
-import server/scenarios { wait }
+import server/scenarios { start, wait }
 import ./account { joined, sign_in_by_form }
 import ./forecasts { date, entries_of, forecast }
 import ./main { play_in }
@@ -23,5 +24,21 @@ test "a forecast is dated by the organization's calendar, whatever the device's 
     tab.visit("/projects/{atlas}")
     sign_in_by_form(tab, "ann", "a-password")
     expect tab.texts(css("tbody button")) == ["Mar 2, 2027", "Mar 1, 2027"]
+  })
+}
+
+test "a delivery isn't dated before the last forecast when a new time zone puts the day back" {
+  play_in("UTC", () => {
+    ann = joined("ann")
+    atlas = started(ann, "Atlas")
+    wait(18h)  // It's now March 2 in UTC, and the evening of March 1 in Los Angeles.
+    forecast(ann, atlas, "2027-03-02")
+    start(["TIME_ZONE=America/Los_Angeles"])
+    delivering = Server.projects.deliver(atlas, Seen.of(0))
+    expect ann.send(delivering) fails e and e.message.contains("would be backdated")
+
+    wait(6h)
+    ann.send(delivering)
+    expect ann.send(Server.projects.list()).projects[0].status == :delivered(date("2027-03-02"))
   })
 }
