@@ -26,6 +26,15 @@ pub fn statuses_change_properly(before: State, after: State, tx: Tx) -> Bool {
   })
 }
 
+// The server's date can go back, so having today's date isn't enough.
+pub fn deliveries_follow_forecasts(before: State, after: State) -> Bool {
+  after.projects.all_changes(before.projects, (id, was, now) => {
+    some(:delivered(day)) = now?.status else return true
+    latest = forecast_at(before, id, before.forecasts.count_under(id)) else return true
+    now?.status == was?.status or latest.made_on <= day
+  })
+}
+
 pub fn forecasts_are_by_leads(before: State, after: State, tx: Tx) -> Bool {
   after.forecasts.all_changes(before.forecasts, ((project_id, _), _, row) => {
     project = before.projects.get(project_id) else return false

@@ -139,6 +139,12 @@ pub State is saved_state.Stored {
     )
     proved require kept_statuses
 
+    kept_deliveries = tx.keeps_rule(
+      "a delivery isn't dated before a forecast",
+      rules.deliveries_follow_forecasts(before, after),
+    )
+    proved require kept_deliveries
+
     kept_forecasts = tx.keeps_rule(
       "nobody can rewrite or remove a forecast",
       forecasts.all_old_rows(before.forecasts, _ => false),

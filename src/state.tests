@@ -98,6 +98,12 @@ test "a lead delivers a project, and an executive cancels or reopens it" {
   expect broken_rule("ann", db => set_status(edit db, "closed", :under_way)) == rule
 }
 
+test "a delivery isn't dated before a forecast, even if the server's date has gone back" {
+  expect broken_rule("ann", 7, db => set_status(edit db, "atlas", :delivered(day(7)))) == ""
+  expect broken_rule("ann", 6, db => set_status(edit db, "atlas", :delivered(day(6))))
+    == "a delivery isn't dated before a forecast"
+}
+
 test "a closed project takes no forecasts" {
   late = Private("closed", forecast_by("ann"))
   expect broken_rule("ann", db => db.forecasts.put(("closed", 1), late))
