@@ -51,7 +51,7 @@ Anyone may start a project that they lead themselves, and an executive may start
 ## Other rules that a user would notice
 - A finish has to be less than ten years away, which catches a mistyped year.
 - A lead may add more than one forecast in a day, which is how a mistake is corrected. Both stay on record, and the first forecast is always what the pace is measured from.
-- A forecast is refused once if another was added since the lead opened the form, and always if the server's date is before the last forecast's.
+- A forecast is refused once if another was added since the lead opened the form, and always if the server's date is before the last forecast's. A delivery is refused then too, but an executive can still cancel the project.
 - Everyone goes by the server's time zone. Changing that doesn't change the days of earlier forecasts.
 - The slip per week is rounded to the nearest tenth of a day, and a tie away from zero, but it's 0.0 only if the date hasn't moved, and 7.0 or more only if the project is getting no closer.
 - Once there's enough history, a project also shows its pace since the last forecast that's four weeks or more before the latest. That doesn't affect its standing or its projected finish.

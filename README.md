@@ -17,7 +17,7 @@ Start reading at share/pace.stet, which has the arithmetic, src/state.stet, whic
 - Nobody can rewrite or remove a forecast, a question or an answer, or remove a project.
 - A forecast has the time on the server's clock, and goes after the earlier ones. So they stay numbered with no gap, in the order of their days.
 - Only an executive can ask about a forecast, and only the project's lead can answer.
-- Only an executive can choose someone else as a lead, cancel or reopen a project, or set someone else's name. Only its lead can mark it as delivered. No user can change the time zone.
+- Only an executive can choose someone else as a lead, cancel or reopen a project, or set someone else's name. Only its lead can mark it as delivered, with the server's date, and never on a day before its last forecast. No user can change the time zone.
 
 They say nothing of rows that another release saved.
 

@@ -185,7 +185,13 @@ export mutation hand_over(edit db: State, edit tx: Tx, id: Text, seen: Seen<Int>
 }
 
 export mutation deliver(edit db: State, edit tx: Tx, id: Text, seen: Seen<Int>) {
-  claim succeeds == may_decide(:deliver, old db, old tx, id, seen)
+  spec latest = (old db).forecasts.row((id, (old db).forecasts.count_in(:under(id))))
+  claim succeeds
+    == (may_decide(:deliver, old db, old tx, id, seen)
+      and if latest is some(stored) {
+        access.contents(stored).made_on <= (old db).today((old tx).now)
+      })
+
   claim if succeeds {
     db.projects.row(id)?.status == some(:delivered((old db).today(tx.now)))
   }
@@ -193,7 +199,15 @@ export mutation deliver(edit db: State, edit tx: Tx, id: Text, seen: Seen<Int>) 
   claim privacy.changes_only(id, old db, db)
 
   revised = next_revision(:deliver, db, tx, id, seen)
-  db.projects.put(id, Project { ..revised, status: :delivered(db.today(tx.now)) })
+  today = db.today(tx.now)
+  project = access.project(db, access.writing(tx), id)
+  if project.forecast(db, db.forecasts.count_under(id)) is some(last) and today < last.made_on {
+    fail calls.invalid(
+      "The server's date is before that of the last forecast, so the delivery would be backdated. Ask an admin to check the server's clock."
+    )
+  }
+
+  db.projects.put(id, Project { ..revised, status: :delivered(today) })
 }
 
 export mutation cancel(edit db: State, edit tx: Tx, id: Text, seen: Seen<Int>) {
