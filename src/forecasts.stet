@@ -37,6 +37,7 @@ export mutation add(
         == Forecast { finish, reason, author_id: tx.user_id, made_at: tx.now, made_on: day }
   }
 
+  claim db.projects.row(project_id) == (old db).projects.row(project_id)
   claim privacy.changes_only(project_id, old db, db)
 
   project = access.project_to(:forecast, db, tx, project_id)

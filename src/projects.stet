@@ -175,7 +175,10 @@ export mutation hand_over(edit db: State, edit tx: Tx, id: Text, seen: Seen<Int>
   claim succeeds
     == (may_decide(:hand_over, old db, old tx, id, seen)
       and (old tx).members.get(lead_id)?.disabled == false)
-  claim if succeeds { db.projects.row(id)?.lead_id == lead_id }
+  claim if succeeds and (old db).projects.row(id) is some(was) {
+    db.projects.row(id) == Project { ..was, lead_id, revision: was.revision + 1 }
+  }
+
   claim privacy.changes_only(id, old db, db)
 
   revised = next_revision(:hand_over, db, tx, id, seen)
@@ -192,8 +195,9 @@ export mutation deliver(edit db: State, edit tx: Tx, id: Text, seen: Seen<Int>) 
         access.contents(stored).made_on <= (old db).today((old tx).now)
       })
 
-  claim if succeeds {
-    db.projects.row(id)?.status == some(:delivered((old db).today(tx.now)))
+  claim if succeeds and (old db).projects.row(id) is some(was) {
+    db.projects.row(id)
+      == Project { ..was, status: :delivered((old db).today(tx.now)), revision: was.revision + 1 }
   }
 
   claim privacy.changes_only(id, old db, db)
@@ -212,8 +216,9 @@ export mutation deliver(edit db: State, edit tx: Tx, id: Text, seen: Seen<Int>) 
 
 export mutation cancel(edit db: State, edit tx: Tx, id: Text, seen: Seen<Int>) {
   claim succeeds == may_decide(:cancel, old db, old tx, id, seen)
-  claim if succeeds {
-    db.projects.row(id)?.status == some(:canceled((old db).today(tx.now)))
+  claim if succeeds and (old db).projects.row(id) is some(was) {
+    db.projects.row(id)
+      == Project { ..was, status: :canceled((old db).today(tx.now)), revision: was.revision + 1 }
   }
 
   claim privacy.changes_only(id, old db, db)
@@ -224,7 +229,10 @@ export mutation cancel(edit db: State, edit tx: Tx, id: Text, seen: Seen<Int>) {
 
 export mutation reopen(edit db: State, edit tx: Tx, id: Text, seen: Seen<Int>) {
   claim succeeds == may_decide(:reopen, old db, old tx, id, seen)
-  claim if succeeds { db.projects.row(id)?.status == some(:under_way) }
+  claim if succeeds and (old db).projects.row(id) is some(was) {
+    db.projects.row(id) == Project { ..was, status: :under_way, revision: was.revision + 1 }
+  }
+
   claim privacy.changes_only(id, old db, db)
 
   revised = next_revision(:reopen, db, tx, id, seen)

@@ -107,6 +107,7 @@ export mutation ask(
         == Question { forecast_number, text, author_id: tx.user_id, at: tx.now }
   }
 
+  claim db.projects.row(project_id) == (old db).projects.row(project_id)
   claim privacy.changes_only(project_id, old db, db)
 
   project = access.project_to(:ask, db, tx, project_id)
@@ -137,6 +138,7 @@ export mutation answer(
       and access.contents(stored) == Answer { text, author_id: tx.user_id, at: tx.now }
   }
 
+  claim db.projects.row(project_id) == (old db).projects.row(project_id)
   claim privacy.changes_only(project_id, old db, db)
 
   project = access.project_to(:answer, db, tx, project_id)
