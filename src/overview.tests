@@ -6,6 +6,7 @@ import ./account { joined, signed_in }
 import ./forecasts { forecast, week }
 import ./history { promised_weekly }
 import ./main { play }
+import ./people { invited }
 import ./projects { started }
 
 with scenarios, test_tabs
@@ -77,6 +78,16 @@ test "a lead sees their own projects, and which of them are due a forecast" {
     tab.click("Record forecast")
     tab.click("Projects")
     expect not tab.is_visible("Waiting for you")
+  })
+}
+
+test "a new lead isn't told that the old lead's forecast was theirs" {
+  play(() => {
+    atlas = promised_weekly(joined("ann"), "Atlas", ["2027-03-03"])
+    wait(72h)
+    (bo, bo_id) = invited("bo")
+    signed_in("admin").send(Server.projects.hand_over(atlas, Seen.of(0), bo_id))
+    expect bo.open_tab("/").texts(css(".to-do small")) == ["Its promised date has passed."]
   })
 }
 
