@@ -91,6 +91,21 @@ test "a new lead isn't told that the old lead's forecast was theirs" {
   })
 }
 
+test "whatever is due, a lead who has made no forecast isn't spoken to as if they had" {
+  play(() => {
+    _ = six_projects()
+    wait(each(0h, week, week * 10))
+    (admin, (cy, cy_id)) = (signed_in("admin"), invited("cy"))
+    for project in admin.send(Server.projects.list()).projects {
+      admin.send(Server.projects.hand_over(project.id, Seen.of(0), cy_id))
+    }
+
+    reasons = cy.open_tab("/").texts(css(".to-do small"))
+    expect reasons.size >= 3
+    expect reasons.filter(reason => reason.lower_ascii().contains("you")) == []
+  })
+}
+
 test "an executive's open screen follows a new forecast" {
   play(() => {
     ann = joined("ann")
