@@ -69,11 +69,11 @@ test "a lead sees their own projects, and which of them are due a forecast" {
   play(() => {
     (ann, bo) = six_projects()
     expect bo.open_tab("/").texts(css(".to-do small"))
-      == ["The date that you promised has passed.", "It has no forecast yet."]
+      == ["Its promised date has passed.", "It has no forecast yet."]
 
     tab = ann.open_tab("/")
     expect tab.texts(css("h3")) == ["Comet", "Beacon", "Atlas"]
-    expect tab.texts(css(".to-do small")) == ["Your last forecast was 7 days ago."]
+    expect tab.texts(css(".to-do small")) == ["Its last forecast was 7 days ago."]
     tab.click("Add forecast for Atlas")
     tab.click("Record forecast")
     tab.click("Projects")

@@ -27,9 +27,9 @@ pub fn is_overdue(project: Summary, today: Date) -> Bool {
 pub fn why_due(project: Summary, today: Date) -> Text? {
   if project.status is not :under_way { return none }
   days = days_since_forecast(project, today) else return "It has no forecast yet."
-  if has_missed_its_date(project, today) { return "The date that you promised has passed." }
+  if has_missed_its_date(project, today) { return "Its promised date has passed." }
   if days >= days_between_forecasts {
-    "Your last forecast was {wording.days(days)} ago."
+    "Its last forecast was {wording.days(days)} ago."
   } else {
     none
   }
