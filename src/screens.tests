@@ -2,9 +2,10 @@
 import calls { Edit }
 import test_tabs { css, open_tab }
 import server/scenarios
-import ./account { joined, sign_in_by_form }
+import ./account { joined, sign_in_by_form, signed_in }
 import ./forecasts { forecast }
 import ./main { play }
+import ./people { invited }
 import ./projects { Details }
 import ./questions { atlas_scene }
 
@@ -54,6 +55,17 @@ test "every screen fits a phone, even with long words" {
         expect not tab.overflows_horizontally(css("html"))
       }
     }
+  })
+}
+
+test "the overview fits a phone when a lead was invited with their address for a name" {
+  play(() => {
+    (_, lead_id) = invited("max", shown_as: "maximiliane.vonhohenberg@engineering.example.com")
+    admin = signed_in("admin")
+    _ = admin.send(Server.projects.start(Details { name: "Atlas" }, lead_id))
+    tab = admin.open_tab("/")
+    tab.resize(360, 800)
+    expect not tab.overflows_horizontally(css("html"))
   })
 }
 
