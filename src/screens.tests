@@ -4,9 +4,10 @@ import test_tabs { css, open_tab }
 import server/scenarios
 import ./account { joined, sign_in_by_form, signed_in }
 import ./forecasts { forecast }
+import ./history { promised_weekly }
 import ./main { play }
 import ./people { invited }
-import ./projects { Details }
+import ./projects { Details, started }
 import ./questions { atlas_scene }
 
 with scenarios, test_tabs
@@ -66,6 +67,38 @@ test "the overview fits a phone when a lead was invited with their address for a
     tab = admin.open_tab("/")
     tab.resize(360, 800)
     expect not tab.overflows_horizontally(css("html"))
+  })
+}
+
+test "every screen fits at any width, wherever it shows the longest name that someone can have" {
+  set_time_limit(5m)
+  play(() => {
+    longest = "W".repeat(100)
+    (ann, _) = invited("ann", shown_as: longest)
+    (eve, _) = invited("eve", :executive, shown_as: longest)
+    (atlas, beacon) = (promised_weekly(ann, "Atlas", ["2027-04-30"]), started(ann, "Beacon"))
+    asked = ["Why?", "When?"].map(text => eve.send(Server.questions.ask(atlas, 1, text)))
+    ann.send(Server.questions.answer(atlas, asked[0], "Flu."))
+
+    tab = eve.open_tab("/")
+    paths: List<Text> = [
+      "/",
+      "/?show=rows",
+      "/projects/{atlas}",
+      "/projects/{beacon}",
+      "/questions",
+      "/people",
+    ]
+    var too_wide = List<(Text, Int)>()
+    for path in paths {
+      tab.visit(path)
+      for width in [360, 800, 1_280] {
+        tab.resize(width, 800)
+        if tab.overflows_horizontally(css("html")) { too_wide.push((path, width)) }
+      }
+    }
+
+    expect too_wide == []
   })
 }
 
