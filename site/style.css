@@ -5,7 +5,12 @@
 
 :root { --font-heading: Charter, "Bitstream Charter", "Iowan Old Style", Georgia, serif }
 
-hgroup, h1, h3, .to-do li > div { min-width: 0; overflow-wrap: anywhere }
+/* These show what people have typed, which may be one long word. */
+hgroup, h1, h3, .to-do li > div, .card-title small, .thread, .empty p {
+  min-width: 0;
+  overflow-wrap: anywhere;
+}
+.own-name { max-width: 8rem; overflow: hidden; text-overflow: ellipsis; white-space: nowrap }
 
 /* A tone sets --tone, which a figure or a chart inside it is drawn in. */
 .tone-neutral { --tone: var(--muted-foreground); --tone-mark: var(--input) }

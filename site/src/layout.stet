@@ -67,7 +67,7 @@ view AccountMenu(name: Str) {
   <menus.Menu class="ghost" aria-label="Account menu">
     view label() {
       <Avatar name={name}/>
-      <span class="wide-only">{name}</span>
+      <span class="wide-only own-name">{name}</span>
     }
     <menus.MenuLink href="/account">"Your account"</menus.MenuLink>
     <menus.MenuItem on.click={Server.sign_out("/")}>"Sign out"</menus.MenuItem>
