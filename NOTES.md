@@ -1,7 +1,11 @@
 # Notes
 
 ## Open questions about the spec
-There are none.
+- **Should a first forecast that's corrected on its own day still be what the pace is measured from?** Today it is. A lead who enters April 2036, corrects it to April 2027 and then slips eight months in a week is shown as "Gaining", and counted in green, until the date passes 2036. The pace could start from the first day's last forecast instead, which would also undo the rule that a date put back on the first day is getting no closer.
+- **Should an executive be able to forecast under a lead's name?** Today they can invite a second address of their own as "Ann", hand Ann's project to it, add a forecast and hand it back. The log then shows it as Ann's, and a handover leaves no record. Names could be unique, or the log could show each handover.
+- **Should a rename be on record?** Today a lead can swap the names of two of their projects, so that executives see the healthy history under the troubled one's name. The screen could list earlier names, or only executives could rename a project that has a forecast.
+- **Should a reopened project show that it was once delivered or canceled?** Today reopening erases that, so a delivery that was claimed too soon leaves no trace. The log could keep it.
+- **Should there be a limit on forecasts and projects?** Today there's none, and nothing can be removed. A lead with a script can add 90,000 forecasts in half a minute, after which every executive's overview takes 6 seconds to draw, for good. A daily limit would stop that.
 
 ## Rules that must always hold
 

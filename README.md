@@ -17,12 +17,12 @@ Start reading at share/pace.stet, which has the arithmetic, src/state.stet, whic
 - Nobody can rewrite or remove a forecast, a question or an answer, or remove a project.
 - A forecast has the time on the server's clock, and goes after the earlier ones. So they stay numbered with no gap, in the order of their days.
 - Only an executive can ask about a forecast, and only the project's lead can answer.
-- Only an executive can choose someone else as a lead, cancel or reopen a project, or set someone else's name. Only its lead can mark it as delivered, with the server's date, and never on a day before its last forecast. No user can change the time zone.
+- Only an executive can choose someone else as a lead, cancel or reopen a project, or set someone else's name. Only its lead can mark it as delivered, with the server's date, and never on a day before its last forecast. Nobody who is signed in can change the time zone.
 
 They say nothing of rows that another release saved.
 
 **Requests.** These are proved of the queries and mutations themselves, for any caller and any saved data. src/permissions.stet has NOTES.md's table of who may do what.
-- A change to a project, a forecast, a question or an answer is accepted exactly when the table allows it and it's valid and up to date. What's saved is what was sent. No forecast promises a day that has passed.
+- A change to a project, a forecast, a question or an answer is accepted exactly when the table allows it and it's valid and up to date. What's saved is what was sent. A handover, delivery, cancellation or reopening changes nothing else about the project, and any such decision from an older screen is then refused. No forecast promises a day that has passed.
 - An executive is sent every project, and a lead just their own, with just the actions that the table allows them.
 - Each project is sent with its own saved details, and its screen gets every forecast, question and answer as it was saved.
 - A project has a pace as soon as it has a forecast. That's measured from its own first forecast to its latest, and projected as of the server's today.
@@ -53,9 +53,10 @@ Every proof is about calls that end without a panic. They take Stet's word for i
 ## What's only tested
 - Which day a moment falls on in your time zone. The proofs use the same function for that as the code does.
 - Signing in, that nobody joins without an invitation, and who may invite, disable or give a role to whom.
+- That the name shown beside a forecast, a question or an answer stays the same. The proofs fix whose account it was, and would allow that account to be renamed. Today only someone who hasn't accepted their invitation can be.
 - That no request panics, and that a reply reaches the page as it was made.
-- All that the page shows, including the day that it passes for the standing, the totals, the order and the charts, whose positions are compared with ones worked out by hand, and whose labels are measured in Chromium to be inside their cards.
-- Mail and reminders, apart from the proof that a mail only gets a project's name for someone who may still see it.
+- All that the page shows, including the day that it passes for the standing, the totals, the order and the charts, whose positions are compared with ones worked out by hand, whose labels are measured in Chromium to be inside their cards, and whose dots are clicked there.
+- Mail and reminders. The function that gives a mail its project's name is proved to give it only for someone who may still see the project, but not that every mail uses it.
 - People acting at once, old screens, lost replies and restarts.
 
 The lengths of names and texts are checked at run time, as each arrives. Whoever controls the server's clock or its disk is trusted.
