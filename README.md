@@ -22,7 +22,7 @@ Start reading at share/pace.stet, which has the arithmetic, src/state.stet, whic
 They say nothing of rows that another release saved.
 
 **Requests.** These are proved of the queries and mutations themselves, for any caller and any saved data. src/permissions.stet has NOTES.md's table of who may do what.
-- A change to a project, a forecast, a question or an answer is accepted exactly when the table allows it and it's valid and up to date. What's saved is what was sent. A handover, delivery, cancellation or reopening changes nothing else about the project, and any such decision from an older screen is then refused. No forecast promises a day that has passed.
+- A change to a project, a forecast, a question or an answer is accepted exactly when the table allows it and it's valid and up to date. What's saved is what was sent. A handover, delivery, cancellation or reopening leaves the project's other details alone, and any such decision from an older screen is then refused. No forecast promises a day that has passed.
 - An executive is sent every project, and a lead just their own, with just the actions that the table allows them.
 - Each project is sent with its own saved details, and its screen gets every forecast, question and answer as it was saved.
 - A project has a pace as soon as it has a forecast. That's measured from its own first forecast to its latest, and projected as of the server's today.

@@ -76,6 +76,23 @@ test "an admin can disable another, even the first, but not themselves" with sce
   })
 }
 
+test "someone's name can be changed or removed only until they accept their invitation"
+    with scenarios {
+  play(() => {
+    (admin, (_, ann_id)) = (signed_in("admin"), invited("ann"))
+    for name in ["Bo", "Bob"] {
+      admin.send(Server.people.invite(name, "bo@example.com", :lead))
+    }
+
+    expect admin.post_call(Server.people.invite("Amy", "ANN@example.com", :lead)).status() == 409
+    expect admin.post_call(Server.people.withdraw(ann_id)).status() == 409
+    expect admin.send(Server.people.list()).map(it => it.name) == ["Ada", "ann", "Bob"]
+
+    admin.send(Server.people.withdraw(id_of(admin, "bo")))
+    expect admin.send(Server.people.list()).map(it => it.name) == ["Ada", "ann"]
+  })
+}
+
 test "the first admin goes by the name in the settings" with scenarios {
   play(() => {
     expect signed_in("admin").send(Server.account.my_name()) == "Ada"
