@@ -19,3 +19,7 @@ test "an axis has from two to six labels" (start: u8, length: u16) {
   from = 21_000 + Int(start)
   expect 2 <= along(Span { from, to: from + 27 + Int(length) % 9_000 }).size <= 6
 }
+
+test "twelve weeks from Monday to Monday don't get a seventh label" {
+  expect labels("2028-01-31", "2028-04-24") == ["Feb 2028", "Mar 2028", "Apr 2028"]
+}
