@@ -23,3 +23,12 @@ test "an axis has from two to six labels" (start: u8, length: u16) {
 test "twelve weeks from Monday to Monday don't get a seventh label" {
   expect labels("2028-01-31", "2028-04-24") == ["Feb 2028", "Mar 2028", "Apr 2028"]
 }
+
+// Generated lengths seldom land where Mondays give way to months.
+test "every axis of up to four months has from two to six labels, whichever day it starts on" {
+  for from in 21_000..21_014 {
+    for length in 27..=120 {
+      expect 2 <= along(Span { from, to: from + length }).size <= 6
+    }
+  }
+}
