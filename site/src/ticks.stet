@@ -11,7 +11,9 @@ pub data Tick { key label: Text, percent: F64 }
 // Gives Mondays for a short span, and the starts of months for a long one.
 pub fn along(span: Span) -> List<Tick> {
   (first, last) = (Date.from_day_number(span.from), Date.from_day_number(span.to))
-  is_short = span.to - span.from <= 14 * max_ticks
+
+  // Both ends count, so 84 days can hold 13 Mondays.
+  is_short = span.to - span.from < 14 * max_ticks
   days = if is_short { mondays(first, last) } else { month_starts(first, last) }
   days.map(day => Tick {
     label: if is_short { locale.date(day, :month_and_day) } else { month_label(day) },
