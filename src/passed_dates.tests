@@ -21,10 +21,10 @@ fn atlas_promising(second: Str) -> Text {
 }
 
 // The standing, the slip per week and "At this pace". `totals` leaves out those that are zero.
-data Shown { screen: List<Text>, card: List<Text>, row: List<Text>, totals: List<Text> }
+pub data Shown { screen: List<Text>, card: List<Text>, row: List<Text>, totals: List<Text> }
 
 // What an executive is shown of the only project.
-fn shown_on(day: Str, id: Str) -> Shown {
+pub fn shown_on(day: Str, id: Str) -> Shown {
   wait_until(day)
   tab = signed_in("admin").open_tab("/projects/{id}")
   screen = tab.texts(css("hgroup .badge, .stats div:nth-child(n + 3) .figure"))
@@ -45,7 +45,7 @@ fn totals(tab: BrowserTab) -> List<Text> {
 }
 
 // The table has `in_table` for "At this pace", where that differs.
-fn everywhere(words: List<Text>, totals: List<Text>, in_table: Str? = none) -> Shown {
+pub fn everywhere(words: List<Text>, totals: List<Text>, in_table: Str? = none) -> Shown {
   Shown { screen: words, card: words, row: [words[0], words[1], in_table else words[2]], totals }
 }
 
