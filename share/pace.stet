@@ -126,6 +126,13 @@ spec fn age(promises: [Promise], position: Int) -> Int {
   promises[promises.size - 1].made_on.day_number() - promises[position].made_on.day_number()
 }
 
+// Whatever was promised earlier on the first day, and however often, it might as well not have been.
+pub proof fn replaced_promises_never_count(all: [Promise], replaced: Int, today: Date) {
+  require 0 <= replaced < all.size and all[0].made_on == all[replaced].made_on
+
+  claim Pace.over(all, today) == Pace.over(all[replaced..], today)
+}
+
 pub fn Pace.projected_finish(self) -> Date? {
   claim (result is not none) == (@outlook is :finishing(_))
   claim if result is some(day) { @outlook == :finishing(day) }
