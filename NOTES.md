@@ -1,7 +1,6 @@
 # Notes
 
 ## Open questions about the spec
-- **Should a first forecast that's corrected on its own day still be what the pace is measured from?** Today it is. A lead who enters April 2036, corrects it to April 2027 and then slips eight months in a week is shown as "Gaining", and counted in green, until the date passes 2036. The pace could start from the first day's last forecast instead, which would also undo the rule that a date put back on the first day is getting no closer.
 - **Should an executive be able to forecast under a lead's name?** Today they can invite a second address of their own as "Ann", hand Ann's project to it, add a forecast and hand it back. The log then shows it as Ann's, and a handover leaves no record. Names could be unique, or the log could show each handover.
 - **Should a rename be on record?** Today a lead can swap the names of two of their projects, so that executives see the healthy history under the troubled one's name. The screen could list earlier names, or only executives could rename a project that has a forecast.
 - **Should a reopened project show that it was once delivered or canceled?** Today reopening erases that, so a delivery that was claimed too soon leaves no trace. The log could keep it.
@@ -32,10 +31,12 @@ Anyone may start a project that they lead themselves, and an executive may start
 - No forecast promises a day that has already passed.
 
 ### Pace
-- A project's pace is the days that its date has moved since its first forecast, for each week between that forecast and its latest. The days since the latest don't count.
+- A project's starting forecast is the last one made on the day of its first. The pace, the standing, the projection, "First promised" and all that's compared with it go by that one.
+- A forecast that was replaced on a project's first day never affects its pace or its standing.
+- A project's pace is the days that its date has moved since its starting forecast, for each week between that forecast and its latest. The days since the latest don't count.
 - Its projected finish is the first day on which the calendar would catch up with a date that kept moving at that pace.
 - A project whose date has moved later by at least as many days as have passed between those forecasts is shown as getting no closer, and never has a projected finish.
-- With one forecast, the pace is too early to tell, and the project isn't getting no closer. A date that's put back on the first day does count as getting no closer.
+- A project whose forecasts were all made on one day has no pace, and isn't getting no closer, even if its date was put back.
 - Moving earlier never counts as getting no closer. A date that has come forward is projected to finish no later than its lead says.
 - A project that has slipped is never projected to finish sooner than its lead says.
 - A project under way whose latest promised date is before today stands as "Past its date", unless it's getting no closer. It's never shown or counted as holding or gaining.
@@ -54,11 +55,11 @@ Anyone may start a project that they lead themselves, and an executive may start
 
 ## Other rules that a user would notice
 - A finish has to be less than ten years away, which catches a mistyped year.
-- A lead may add more than one forecast in a day, which is how a mistake is corrected. Both stay on record, and the first forecast is always what the pace is measured from.
+- A lead may add more than one forecast in a day, which is how a mistake is corrected. They all stay in the log and on the chart, and the log gives each one's change from the one before.
 - A forecast is refused once if another was added since the lead opened the form, and always if the server's date is before the last forecast's. A delivery is refused then too, but an executive can still cancel the project.
 - Everyone goes by the server's time zone. Changing that doesn't change the days of earlier forecasts.
 - The slip per week is rounded to the nearest tenth of a day, and a tie away from zero, but it's 0.0 only if the date hasn't moved, and 7.0 or more only if the project is getting no closer.
-- Once there's enough history, a project also shows its pace since the last forecast that's four weeks or more before the latest. That doesn't affect its standing or its projected finish.
+- Once there's enough history, a project also shows its pace since the last forecast that's four weeks or more before the latest, unless that's the starting forecast. That doesn't affect its standing or its projected finish.
 - "Past its date" is red, has a total of its own, and is listed just after "Getting no closer". The table can filter by it.
 - Once a projected finish is before today, "At this pace" says "Needs a new forecast" in amber, and the chart has no dashes or mark for it. That doesn't affect the standing, so a project can still be gaining, and one that's past its date keeps a projected finish that's today or later.
 - A forecast is due seven days after the last one, or as soon as the promised date has passed. Executives see it as overdue from the eighth day. A project with no forecast says so, and isn't counted as overdue.

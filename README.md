@@ -2,6 +2,8 @@
 
 A delivery forecast log. Each week, a project's lead enters the date they expect to finish, and a sentence explaining any change. Executives see every promise drawn against the day it was made, how many days the project slips per week, where that pace would put the finish, and which projects are past their date. They can ask about any forecast, and the lead answers beside the chart. NOTES.md has the rules.
 
+A project is measured from its *starting forecast*, the last one made on the day of its first, so a slip in typing can be corrected that day. A correction on a later day counts as a move.
+
 ## Starting it
 You need Stet, and Node 22.15 or later.
 
@@ -25,7 +27,7 @@ They say nothing of rows that another release saved.
 - A change to a project, a forecast, a question or an answer is accepted exactly when the table allows it and it's valid and up to date. What's saved is what was sent. A handover, delivery, cancellation or reopening leaves the project's other details alone, and any such decision from an older screen is then refused. No forecast promises a day that has passed.
 - An executive is sent every project, and a lead just their own, with just the actions that the table allows them.
 - Each project is sent with its own saved details, and its screen gets every forecast, question and answer as it was saved.
-- A project has a pace as soon as it has a forecast. That's measured from its own first forecast to its latest, and projected as of the server's today.
+- A project has a pace as soon as it has a forecast. That's measured from its own starting forecast to its latest, and projected as of the server's today.
 
 **Privacy.** A lead can't tell from a reply that someone else's project exists (src/privacy.stet).
 - Whatever other projects there are, and whatever is in them, each query about projects gives the lead the same reply or refusal. Each change to a project is accepted, or refused in the same words.
@@ -35,17 +37,18 @@ They say nothing of rows that another release saved.
 People's names and the time zone aren't treated as secret, and how long a reply takes isn't covered. The proof lists today's exports, so a new one is only tested until it's added there.
 
 **The pace.** These hold for any forecasts, on any day (share/pace.stet):
-- A project is getting no closer exactly when its date has moved later by at least as many days as have passed between its first forecast and its latest. It then has no projected finish.
+- A forecast that was replaced on the first day changes neither the starting forecast nor the pace.
+- A project is getting no closer exactly when a day or more has passed between its starting forecast and its latest, and its date has moved later by at least as many. It then has no projected finish.
 - Going quiet never changes a project's pace, or takes it out of "Getting no closer".
 - A projected finish is the first day on which the calendar would catch up with the moving date. After a slip, it's never sooner than the lead's own date, and after a gain it's never later.
 - A projected finish is never before today, and only gives way to "Needs a new forecast" once it has passed.
 - The slip per week is the nearest tenth of a day, except that rounding never shows 0.0 for a date that has moved, or 7.0 too soon.
-- The recent pace starts from the last forecast that's four weeks or more before the latest. There's none if only the first is that old.
+- The recent pace starts from the last forecast that's four weeks or more before the latest. There's none if only the first day's are that old.
 
 **The standing.** These are proved of the function that every screen gets it from (site/src/wording.stet):
-- A project whose date is later than it first promised, or whose date has passed, never stands as holding or gaining.
+- A project whose date is later than its starting forecast's, or whose date has passed, never stands as holding or gaining.
 - A project under way whose promised date has passed is "Past its date", unless it's getting no closer, and no other project is.
-- One that's under way, and neither of those, is "No forecast yet" if it has none, and "Too early to tell" if they were all made on one day. Otherwise it's slipping, holding or gaining exactly when its latest date is after, on or before its first.
+- One that's under way, and neither of those, is "No forecast yet" if it has none, and "Too early to tell" if they were all made on one day. Otherwise it's slipping, holding or gaining exactly when its latest date is after, on or before its starting forecast's.
 - A project stands as delivered or canceled exactly when it is.
 
 Every proof is about calls that end without a panic. They take Stet's word for its store, and for who is signed in.

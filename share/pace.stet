@@ -17,13 +17,13 @@ pub type Outlook =
 // `days_moved` is negative if the date has come forward.
 pub data Pace { days_moved: Int, days_passed: Int, outlook: Outlook }
 
-pub fn Pace.between(first: Promise, latest: Promise, today: Date) -> Pace {
+pub fn Pace.between(start: Promise, latest: Promise, today: Date) -> Pace {
   // Today has no part in these, so going quiet can't improve a pace, or end "getting no closer".
-  spec moved = latest.finish.day_number() - first.finish.day_number()
-  spec passed = latest.made_on.day_number() - first.made_on.day_number()
+  spec moved = latest.finish.day_number() - start.finish.day_number()
+  spec passed = latest.made_on.day_number() - start.made_on.day_number()
   claim result.days_moved == moved and result.days_passed == passed
-  claim (result.outlook is :no_closer) == (moved > 0 and moved >= passed)
-  claim (result.outlook is :too_early) == (moved <= 0 and passed <= 0)
+  claim (result.outlook is :no_closer) == (passed > 0 and moved >= passed)
+  claim (result.outlook is :too_early) == (passed <= 0)
 
   // No finish is projected on a day that has already passed.
   claim if result.outlook is :finishing(day) { day >= today }
@@ -49,8 +49,8 @@ pub fn Pace.between(first: Promise, latest: Promise, today: Date) -> Pace {
       and (moved > 0 or day.day_number() <= latest.finish.day_number())
   }
 
-  days_moved = days_between(first.finish, latest.finish)
-  days_passed = days_between(first.made_on, latest.made_on)
+  days_moved = days_between(start.finish, latest.finish)
+  days_passed = days_between(start.made_on, latest.made_on)
   Pace { days_moved, days_passed, outlook: outlook(latest, days_moved, days_passed, today) }
 }
 
@@ -62,8 +62,8 @@ spec fn is_first_to_catch_up(days: Int, left: Int, moved: Int, passed: Int) -> B
 }
 
 fn outlook(latest: Promise, moved: Int, passed: Int, today: Date) -> Outlook {
-  if moved > 0 and moved >= passed { return :no_closer }
   if passed <= 0 { return :too_early }
+  if moved >= passed { return :no_closer }
   days = days_to_finish(days_between(latest.made_on, latest.finish), moved, passed)
   finish = latest.made_on.plus_days(days) else return :beyond_calendar
   if finish < today { :lapsed } else { :finishing(finish) }
@@ -80,57 +80,81 @@ fn days_to_finish(left: Int, moved: Int, passed: Int) -> Int {
   (left * passed).ceil_div(passed - moved)
 }
 
-// `promises` is oldest first.
+// The promise that the later ones are compared with: the last that was made on the day of the
+// first. So a slip in typing can be corrected that day. `promises` is oldest first.
+pub fn starting(promises: [Promise]) -> Promise? {
+  claim (result is none) == promises.is_empty()
+  claim every i in 0..promises.size {
+    if ends_first_day(promises, i) { result == promises[i] }
+  }
+
+  first = try promises.first()
+  copy try promises.last_where(it => it.made_on == first.made_on)
+}
+
+pub spec fn ends_first_day(promises: [Promise], position: Int) -> Bool {
+  require 0 <= position < promises.size
+
+  promises[position].made_on == promises[0].made_on and every later in position + 1..promises.size {
+    promises[later].made_on != promises[0].made_on
+  }
+}
+
 pub fn Pace.over(promises: [Promise], today: Date) -> Pace? {
   claim (result is none) == promises.is_empty()
-  claim if result is some(pace) {
-    pace == Pace.between(promises[0], promises[promises.size - 1], today)
+  claim if starting(promises) is some(start) {
+    result == Pace.between(start, promises[promises.size - 1], today)
   }
 
   claim is_pace_of(result, promises)
 
-  Pace.between(try promises.first(), try promises.last(), today)
+  Pace.between(try starting(promises), try promises.last(), today)
 }
 
 // What's true, on any day, of the pace of a project with these promises. It has one as soon as it
-// has a promise, and that's measured from the first to the latest.
+// has a promise, and that's measured from the starting one to the latest.
 pub fn is_pace_of(pace: Pace?, promises: [Promise]) -> Bool {
-  (some(first), some(latest)) = (promises.first(), promises.last()) else return pace is none
+  (some(start), some(latest)) = (starting(promises), promises.last()) else return pace is none
   Pace { days_moved, days_passed, outlook } = pace else return false
-  days_moved == latest.finish.day_number() - first.finish.day_number()
-    and days_passed == latest.made_on.day_number() - first.made_on.day_number()
-    and (outlook is :no_closer) == (days_moved > 0 and days_moved >= days_passed)
-    and (outlook is :too_early) == (days_moved <= 0 and days_passed <= 0)
+  days_moved == latest.finish.day_number() - start.finish.day_number()
+    and days_passed == latest.made_on.day_number() - start.made_on.day_number()
+    and (outlook is :no_closer) == (days_passed > 0 and days_moved >= days_passed)
+    and (outlook is :too_early) == (days_passed <= 0)
 }
 
 // Where to measure the recent pace from: the last promise that's four weeks or more before the
-// latest. It's none if that would be the same as the whole pace.
+// latest. It's none if that's from the first day, where the whole pace starts.
 pub fn recent_start(promises: [Promise]) -> Promise? {
-  claim (result is none) == (every i in 1..promises.size { age(promises, i) < 4 * 7 })
+  claim (result is none) == (every i in 0..promises.size { not could_start_recent(promises, i) })
   claim if result is some(start) {
-    any i in 1..promises.size {
+    any i in 0..promises.size {
       promises[i] == start
-        and age(promises, i) >= 4 * 7
-        and every later in i + 1..promises.size { age(promises, later) < 4 * 7 }
+        and could_start_recent(promises, i)
+        and every later in i + 1..promises.size { not could_start_recent(promises, later) }
     }
   }
 
-  latest = try promises.last()
-  copy try promises[1..].last_where(it => days_between(it.made_on, latest.made_on) >= 28)
+  (first, latest) = (try promises.first(), try promises.last())
+  copy try promises.last_where(it => {
+    it.made_on != first.made_on and days_between(it.made_on, latest.made_on) >= 28
+  })
 }
 
-// How many days before the latest promise the one at `position` was made.
-spec fn age(promises: [Promise], position: Int) -> Int {
+spec fn could_start_recent(promises: [Promise], position: Int) -> Bool {
   require 0 <= position < promises.size
 
-  promises[promises.size - 1].made_on.day_number() - promises[position].made_on.day_number()
+  made_on = promises[position].made_on
+  made_on != promises[0].made_on
+    and promises[promises.size - 1].made_on.day_number() - made_on.day_number() >= 4 * 7
 }
 
-// Whatever was promised earlier on the first day, and however often, it might as well not have been.
+// Whatever was promised earlier on the first day, and however often, it might as well not have
+// been.
 pub proof fn replaced_promises_never_count(all: [Promise], replaced: Int, today: Date) {
   require 0 <= replaced < all.size and all[0].made_on == all[replaced].made_on
 
   claim Pace.over(all, today) == Pace.over(all[replaced..], today)
+  claim starting(all) == starting(all[replaced..])
 }
 
 pub fn Pace.projected_finish(self) -> Date? {

@@ -28,9 +28,8 @@ test "a date that moves a day for each day is getting no closer, and one day les
   expect pace_after(28, 127).outlook == :finishing(day(2_800))
 }
 
-test "on the first day there's no pace, though putting the date back is getting no closer" {
-  expect pace_after(0, each(100, 90)).outlook is :too_early
-  expect pace_after(0, 101).outlook is :no_closer
+test "on the first day there's no pace, even if the date is put back" {
+  expect pace_after(0, each(100, 90, 101)).outlook is :too_early
   expect pace_after(0, 101).tenths_per_week() is none
 }
 
@@ -81,6 +80,18 @@ test "27 days isn't four weeks, and of two forecasts on one day the recent pace 
     ((made_on, finish)) => Promise { made_on: day(made_on), finish: day(finish) }
   )
   expect recent_start(promises)?.finish == day(102)
+}
+
+test "the first day's last promise starts the pace, and no recent pace starts on that day" {
+  promises = [(0, 3_000), (0, 90), (0, 100), (1, 101), (28, 114)].map(
+    ((made_on, finish)) => Promise { made_on: day(made_on), finish: day(finish) }
+  )
+  expect starting(promises) == promises[2] and starting([]) is none
+  expect Pace.over(promises[..3], day(0))
+    == Pace { days_moved: 0, days_passed: 0, outlook: :too_early }
+  expect Pace.over(promises, day(28)) == pace_after(28, 114)
+  expect recent_start(promises) is none
+  expect recent_start(promises + [Promise { made_on: day(29), finish: day(114) }]) == promises[3]
 }
 
 test "a project's pace runs from its first promise to its latest, and no other pace is taken for it" {

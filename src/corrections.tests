@@ -6,7 +6,7 @@ import ./account { joined, signed_in }
 import ./forecasts { forecast, week }
 import ./history { figures }
 import ./main { play }
-import ./passed_dates { everywhere, shown_on }
+import ./passed_dates { everywhere, shown_on, wait_until }
 import ./projects { started }
 
 with scenarios, test_tabs
@@ -17,6 +17,12 @@ test "a mistyped year that's corrected at once doesn't hide a later slip" {
     atlas = started(ann, "Atlas")
     forecast(ann, atlas, "2036-04-10")
     forecast(ann, atlas, "2027-04-10")
+    first_day = ann.open_tab("/projects/{atlas}")
+    expect first_day.texts(css("hgroup .badge")) == ["Too early to tell"]
+    expect figures(first_day)[..4]
+      == ["Apr 10, 2027", "on Mar 1, 2027", "Apr 10, 2027", "No change"]
+    first_day.close()
+
     wait(week)
     forecast(ann, atlas, "2027-12-10")
     expect shown_on("2027-03-08", atlas) == everywhere(
@@ -30,6 +36,48 @@ test "a mistyped year that's corrected at once doesn't hide a later slip" {
     expect tab.texts(css(".log td:nth-child(3)"))
       == ["Dec 10, 2027", "Apr 10, 2027", "Apr 10, 2036"]
     expect tab.count(css(".dot")) == 3
+  })
+}
+
+test "a date that's put back on the first day is where the pace and the delivery are measured from" {
+  play(() => {
+    ann = joined("ann")
+    atlas = started(ann, "Atlas")
+    forecast(ann, atlas, "2027-04-01")
+    forecast(ann, atlas, "2027-06-01")
+    expect shown_on("2027-03-01", atlas)
+      == everywhere(["Too early to tell", "Not known", "Too early to tell"], [], in_table: "None")
+
+    wait_until("2027-03-29")
+    forecast(ann, atlas, "2027-06-05")
+    tab = ann.open_tab("/projects/{atlas}")
+    expect tab.texts(css("hgroup .badge")) == ["Slipping"]
+    expect figures(tab)[4..7] == ["+1.0 days", "over 28 days", "Jun 17, 2027"]
+    tab.close()
+
+    wait_until("2027-06-03")
+    in_june = signed_in("ann")
+    in_june.send(Server.projects.deliver(atlas, Seen.of(0)))
+    delivered = in_june.open_tab("/projects/{atlas}")
+    expect figures(delivered)[6..] == ["Jun 3, 2027", "2 days later than first promised"]
+    expect delivered.texts(css(".verdict"))
+      == ["It was first promised for Jun 1, 2027, and was delivered on Jun 3, 2027."]
+  })
+}
+
+test "after the first day, a date counts as a move until it's corrected" {
+  play(() => {
+    ann = joined("ann")
+    atlas = started(ann, "Atlas")
+    forecast(ann, atlas, "2027-04-10")
+    wait(24h)
+    forecast(ann, atlas, "2027-04-11")
+    expect shown_on("2027-03-02", atlas).screen
+      == ["Getting no closer", "+7.0 days", "Getting no closer"]
+
+    forecast(ann, atlas, "2027-04-10")
+    expect shown_on("2027-03-02", atlas)
+      == everywhere(["Holding", "0.0 days", "Apr 10, 2027"], ["Holding or gaining: 1"])
   })
 }
 

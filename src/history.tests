@@ -143,7 +143,8 @@ test "a form that was opened before another forecast stops once, and keeps what 
     tab.click("Record forecast")
     expect tab.has_text(css("dialog"), "changed since") and entries_of(ann, atlas).size == 2
     expect tab.is_visible("17 days earlier (the last forecast was May 20, 2027)")
-    expect tab.has_text(css(".preview"), "The date has moved 3 days later on its first day.")
+    expect tab.texts(css(".preview p"))
+      == ["There will be a pace once forecasts have been made on two different days."]
     tab.click("Record forecast")
     expect entries_of(ann, atlas)[2].reason == "Flu."
   })

@@ -3,7 +3,7 @@ import calls { CallError, Edit, Seen }
 import time { Date }
 import server/backend { Now, Tx, User }
 import server/private_rows { Private }
-import ../share/pace { Pace, Promise, is_pace_of }
+import ../share/pace { Pace, Promise, ends_first_day, is_pace_of }
 import ./access { Action, OpenProject }
 import ./account
 import ./notices
@@ -52,37 +52,49 @@ spec fn promise_in(stored: Private<Forecast>) -> Promise {
   Promise { made_on: access.contents(stored).made_on, finish: access.contents(stored).finish }
 }
 
-// So a project has a pace as soon as it has a forecast, and that's measured from the one with the
-// lowest number to the one with the highest.
-pub proof fn pace_is_from_first_to_latest(
+// So a project has a pace as soon as it has a forecast. That's measured from `start`, the last one
+// that has the day of the lowest number, to the one with the highest.
+pub proof fn pace_is_from_start_to_latest(
   summary: Summary,
   db: State,
   today: Date,
   first: Int,
+  start: Int,
   latest: Int,
 ) {
   require summary.is_true_to(db, today)
 
   spec id = summary.id
   claim (summary.pace is none) == every number: Int { db.forecasts.row((id, number)) is none }
-  claim if db.forecasts.row((id, first)) is some(oldest)
-      and db.forecasts.row((id, latest)) is some(newest)
-      and every number: Int {
-        db.forecasts.row((id, number)) is none or first <= number <= latest
-      } {
-    summary.pace == Pace.between(promise_in(oldest), promise_in(newest), today)
+  claim if are_landmarks(db, id, first, start, latest)
+      and db.forecasts.row((id, start)) is some(starting)
+      and db.forecasts.row((id, latest)) is some(newest) {
+    summary.pace == Pace.between(promise_in(starting), promise_in(newest), today)
   }
 
-  // The rows are in the order of their numbers, so those two are at the ends.
+  // The rows are in the order of their numbers, so the first and the latest are at the ends.
   spec saved = saved_under(db.forecasts, id)
-  if db.forecasts.row((id, first)) is not none
-      and db.forecasts.row((id, latest)) is not none
-      and every number: Int {
-        db.forecasts.row((id, number)) is none or first <= number <= latest
-      } {
+  if are_landmarks(db, id, first, start, latest) {
     prove saved.size > 0 and saved[0].0 == (id, first)
     prove saved[saved.size - 1].0 == (id, latest)
+    prove every i, (key, _) in saved {
+      if key == (id, start) { ends_first_day(summary.promises, i) }
+    }
   }
+}
+
+// Whether these are the numbers of a project's first, starting and latest forecasts.
+spec fn are_landmarks(db: State, id: Str, first: Int, start: Int, latest: Int) -> Bool {
+  first_day = day_of(db, id, first) else return false
+  day_of(db, id, start) == first_day and day_of(db, id, latest) is not none and every number: Int {
+    if day_of(db, id, number) is some(day) {
+      first <= number <= latest and (number <= start or day != first_day)
+    }
+  }
+}
+
+spec fn day_of(db: State, id: Str, number: Int) -> Date? {
+  access.contents(try db.forecasts.row((id, number))).made_on
 }
 
 pub fn summarize(db: State, project: OpenProject, today: Date) -> Summary {

@@ -1,19 +1,19 @@
 // The four figures at the top of a project's screen.
 import locale
 import time { Date }
-import ../../share/pace { Pace, Promise, recent_start }
+import ../../share/pace { Pace, Promise, recent_start, starting }
 import ../../src/projects { Summary }
 import ./wording
 
 pub view Figures(project: Summary, today: Date) {
-  first = project.promises.first() else return
+  start = starting(project.promises) else return
   latest = project.promises.last() else return
   pace = project.pace else return
   (ending_label, ending) = wording.ending(project, pace)
 
   <dl class="stats">
-    <Figure label="First promised" value={locale.date(first.finish)}>
-      "on {locale.date(first.made_on)}"
+    <Figure label="First promised" value={locale.date(start.finish)}>
+      "on {locale.date(start.made_on)}"
     </Figure>
     <Figure
       label={if project.status is :under_way { "Promised now" } else { "Last promised" }}
@@ -31,7 +31,7 @@ pub view Figures(project: Summary, today: Date) {
     </Figure>
     <Figure label={ending_label} value={ending} class="tone-{wording.ending_tone(project, today)}">
       match (project.status, pace.outlook) {
-        (:delivered(day), _) => "{wording.gap(first.finish, day, "first promised")}"
+        (:delivered(day), _) => "{wording.gap(start.finish, day, "first promised")}"
         (:canceled(_), _) | (_, :no_closer) => "No projected finish"
         (_, :finishing(day)) => "{wording.gap(latest.finish, day)}"
         (_, :lapsed) => "The projected finish has passed"

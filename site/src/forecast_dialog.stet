@@ -52,14 +52,16 @@ pub view ForecastDialog(project: Summary, today: Date, on.record: Int, on.close)
 
 view Preview(promises: List<Promise>, next: Promise) {
   <div class="preview" role="status">
-    if promises.first() is some(first) and promises.last() is some(last) {
+    if promises.last() is some(last) and Pace.over(promises + [next], next.made_on) is some(pace) {
       change = wording.movement(days_between(last.finish, next.finish))
       <strong>"{change} (the last forecast was {locale.date(last.finish)})"</strong>
-      <p>{wording.verdict(Pace.between(first, next, next.made_on), next.finish)}</p>
+      <p>{wording.verdict(pace, next.finish)}</p>
     } else {
       distance = wording.days(days_between(next.made_on, next.finish))
       <strong>"{locale.date(next.finish, :full)} is {distance} away"</strong>
-      <p>"Check it, since every later forecast is measured against this one."</p>
+      <p>
+        "Check it, since later forecasts are measured against the last one that you make today."
+      </p>
     }
   </div>
 }

@@ -1,7 +1,7 @@
 // The words for a project's pace, which every screen uses so that they agree.
 import locale
 import time { Date, days_between }
-import ../../share/pace { Pace }
+import ../../share/pace { Pace, starting }
 import ../../src/projects { Summary }
 import ./attention
 
@@ -34,21 +34,21 @@ pub fn standing(project: Summary, today: Date) -> Standing {
   }
 
   // A project never looks healthy if its date is later than it first promised.
-  claim if project.promises.first() is some(first) and project.promises.last() is some(latest) {
-    if latest.finish > first.finish { result is not :holding and result is not :gaining }
+  claim if starting(project.promises) is some(start) and project.promises.last() is some(latest) {
+    if latest.finish > start.finish { result is not :holding and result is not :gaining }
   }
 
-  // Each standing says just what the project's first and latest forecasts do.
+  // Each standing says just what the project's starting and latest forecasts do.
   claim (result is :delivered) == (project.status is :delivered(_))
   claim (result is :canceled) == (project.status is :canceled(_))
   claim (result is :no_forecast) == (is_under_way and project.promises.is_empty())
-  claim if project.promises.first() is some(first) and project.promises.last() is some(latest) {
-    moved = latest.finish.day_number() - first.finish.day_number()
-    passed = latest.made_on.day_number() - first.made_on.day_number()
+  claim if starting(project.promises) is some(start) and project.promises.last() is some(latest) {
+    moved = latest.finish.day_number() - start.finish.day_number()
+    passed = latest.made_on.day_number() - start.made_on.day_number()
     is_in_time = is_under_way and not is_late
-    (result is :no_closer) == (is_under_way and moved > 0 and moved >= passed)
+    (result is :no_closer) == (is_under_way and passed > 0 and moved >= passed)
       and (result is :slipping) == (is_in_time and 0 < moved < passed)
-      and (result is :too_early) == (is_in_time and moved <= 0 and passed <= 0)
+      and (result is :too_early) == (is_in_time and passed <= 0)
       and (result is :holding) == (is_in_time and moved == 0 and passed > 0)
       and (result is :gaining) == (is_in_time and moved < 0 and passed > 0)
   }
@@ -129,24 +129,18 @@ fn projection(pace: Pace) -> Text {
 
 // A sentence or two that says what a project's chart shows.
 pub fn story(project: Summary) -> Text {
-  (some(first), some(latest)) = (project.promises.first(), project.promises.last()) else return ""
+  (some(start), some(latest)) = (starting(project.promises), project.promises.last()) else return ""
   pace = project.pace else return ""
   match project.status {
     :under_way => verdict(pace, latest.finish)
-    :delivered(day) => "It was first promised for {locale.date(first.finish)}, and was delivered on {locale.date(day)}."
+    :delivered(day) => "It was first promised for {locale.date(start.finish)}, and was delivered on {locale.date(day)}."
     :canceled(day) => "It was canceled on {locale.date(day)}, when it was promised for {locale.date(latest.finish)}."
   }
 }
 
 // A sentence or two on where the pace leads, for a project that now promises `promised`.
 pub fn verdict(pace: Pace, promised: Date) -> Text {
-  period: Text = if pace.days_passed == 0 {
-    "on its first day"
-  } else {
-    "in {days(pace.days_passed)}"
-  }
-
-  record: Text = "The date has moved {movement(pace.days_moved)} {period}."
+  record: Text = "The date has moved {movement(pace.days_moved)} in {days(pace.days_passed)}."
   match pace.outlook {
     :too_early => "There will be a pace once forecasts have been made on two different days."
     :no_closer => "{record} The project is getting no closer, so there's no finish to project."
