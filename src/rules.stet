@@ -4,7 +4,17 @@ import server/private_rows { Private }
 import server/saved_state { Tx }
 import ./access
 import ./roles
-import ./state { Forecast, State }
+import ./state { Forecast, State, name_key }
+
+// An admin who is added by the settings names their own account, and may be replacing one that's
+// locked out.
+pub fn names_are_not_borrowed(before: State, after: State, tx: Tx) -> Bool {
+  after.names.all_changes(before.names, (member_id, was, now) => {
+    name = now else return true
+    (was is none and member_id == tx.user_id)
+      or after.names.count_by(it => it.same_name, name_key(name)) <= 1
+  })
+}
 
 // Anyone may start a project of their own.
 pub fn leads_are_chosen_by_executives(before: State, after: State, tx: Tx) -> Bool {

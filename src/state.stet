@@ -2,6 +2,7 @@
 // the reply is sent.
 import time { Date }
 import tzdata
+import unicode
 import zone { Zone }
 import server/members
 import server/private_rows { Private }
@@ -13,6 +14,18 @@ import ./rules
 // A form shows the message that follows each `where`.
 pub type UserName = Text
   where not it.is_blank() and it.char_count() <= 100, "Enter a name of up to 100 characters."
+
+// Two names are the same if they differ only in case or in extra spaces.
+pub fn name_key(name: Str) -> Text {
+  unicode.name_key(unicode.words(name).map(it => Text(it)).join(" "))
+}
+
+// This isn't unique, since accounts that shared a name before it was refused still do.
+pub data NameIndexes { same_name: store.Index<Text> }
+
+pub NameIndexes is store.Indexes<Text, UserName> {
+  fn add_keys(edit self, _user_id: Text, name: UserName) { @same_name.add(name_key(name)) }
+}
 
 pub type ProjectName = Text
   where not it.is_blank() and it.char_count() <= 80, "Enter a name of up to 80 characters."
@@ -60,7 +73,7 @@ pub ReminderIndexes is store.Indexes<Text, Reminder> {
 // The owner of a private row is its project, so whoever may see that may read the row.
 pub type State {
   // By user id. Show these to others, and not email addresses.
-  pub names: store.Table<Text, UserName> = store.Table(),
+  pub names: store.Table<Text, UserName, store.InMemory, NameIndexes> = store.Table(),
   pub projects: store.Table<Text, Project> = store.Table(),  // by id
   pub forecasts: store.Table<ForecastKey, Private<Forecast>> = store.Table(),
   pub questions: store.Table<QuestionKey, Private<Question>> = store.Table(),
@@ -106,6 +119,12 @@ pub State is saved_state.Stored {
       only_own_name or roles.is_executive(tx.role),
     )
     proved require kept_names
+
+    kept_names_apart = tx.keeps_rule(
+      "nobody is given a name that another account has",
+      rules.names_are_not_borrowed(before, after, tx),
+    )
+    proved require kept_names_apart
 
     // Otherwise a lead could move today back by a day.
     kept_zone = tx.keeps_rule(

@@ -5,6 +5,7 @@
 // an executive, who has asked two questions. Ann has answered the first.
 fn sample_state() -> State {
   var sample = State {}
+  for (id, name) in [("bo", "Bo"), ("eve", "Eve")] { sample.names.insert(id, name) }
   sample.projects.insert("atlas", led_by("ann"))
   set_status(edit sample, "closed", :canceled(day(1)))
   put_forecast(edit sample, 1, forecast_by("ann", made_on: 7))
@@ -58,6 +59,13 @@ fn broken_rule(user_id: Str, today: Int = 14, make_edit: fn(edit State)) -> Text
 test "only an executive can set someone else's name" {
   expect broken_rule(each("ann", "eve"), db => db.names.put("ann", "Ann")) == ""
   expect broken_rule("bo", db => db.names.put("ann", "Ann")).contains("someone else's name")
+}
+
+test "nobody is given a name that another account has" {
+  rule = "nobody is given a name that another account has"
+  expect broken_rule("eve", db => db.names.put(each("new", "bo", "eve"), "Bo B")) == ""
+  expect broken_rule("eve", db => db.names.put("bo", "BO")) == ""
+  expect broken_rule("eve", db => db.names.put(each("new", "eve"), each("Bo", " bO "))) == rule
 }
 
 test "a project is never removed" {
