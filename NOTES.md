@@ -1,7 +1,6 @@
 # Notes
 
 ## Open questions about the spec
-- **Should an executive be able to forecast under a lead's name?** Today they can invite a second address of their own as "Ann", hand Ann's project to it, add a forecast and hand it back. The log then shows it as Ann's, and a handover leaves no record. Names could be unique, or the log could show each handover.
 - **Should a rename be on record?** Today a lead can swap the names of two of their projects, so that executives see the healthy history under the troubled one's name. The screen could list earlier names, or only executives could rename a project that has a forecast.
 - **Should a reopened project show that it was once delivered or canceled?** Today reopening erases that, so a delivery that was claimed too soon leaves no trace. The log could keep it.
 - **Should there be a limit on forecasts and projects?** Today there's none, and nothing can be removed. A lead with a script can add 90,000 forecasts in half a minute, after which every executive's overview takes 6 seconds to draw, for good. A daily limit would stop that.
@@ -22,6 +21,9 @@ Nobody joins without an invitation, and a visitor sees only the sign-in form. Le
 | Give it a new lead, cancel it or reopen it | No | No | Yes |
 
 Anyone may start a project that they lead themselves, and an executive may start one for someone else. An executive who leads a project may do what either column allows. An admin is an executive who also gives out roles.
+
+### Names
+- An invitation is refused, with a message that says why, if another account has that name, ignoring case and extra spaces. Disabled accounts and waiting invitations count.
 
 ### Forecasts
 - Only a project's lead can add its forecasts, in their own name, and only while it's under way.
@@ -67,3 +69,4 @@ Anyone may start a project that they lead themselves, and an executive may start
 - When a project gets a new lead, the old one can no longer see it. Its history keeps their name, and waiting questions pass to the new lead.
 - A lead is mailed when they're given a project, when they're asked a question, and each week that passes with no forecast. An executive is mailed when their question is answered. A mail has only the project's name and a link.
 - An executive can invite leads and disable them. An invitation can't be withdrawn while that person leads a project.
+- Accounts that already share a name keep it, but a waiting invitation for one of them can only be sent again under another name. An admin who is added by the settings may share a name too.

@@ -4,6 +4,8 @@ A delivery forecast log. Each week, a project's lead enters the date they expect
 
 A project is measured from its *starting forecast*, the last one made on the day of its first, so a slip in typing can be corrected that day. A correction on a later day counts as a move.
 
+The log shows people by name, so an invitation is refused if another account has its name, ignoring case and extra spaces. Names that only look alike are allowed, such as "Ann" with a Cyrillic А or with an invisible character, and they can still mislead. People shows everyone's address.
+
 ## Starting it
 You need Stet, and Node 22.15 or later.
 
@@ -20,6 +22,7 @@ Start reading at share/pace.stet, which has the arithmetic, src/state.stet, whic
 - A forecast has the time on the server's clock, and goes after the earlier ones. So they stay numbered with no gap, in the order of their days.
 - Only an executive can ask about a forecast, and only the project's lead can answer.
 - Only an executive can choose someone else as a lead, cancel or reopen a project, or set someone else's name. Only its lead can mark it as delivered, with the server's date, and never on a day before its last forecast. Nobody who is signed in can change the time zone.
+- No invitation gives someone a name that another account has. Which names count as the same is only tested.
 
 They say nothing of rows that another release saved.
 

@@ -15,7 +15,7 @@ import ./account { UserName }
 import ./account_mail
 import ./roles
 import ./roles { Role }
-import ./state { database, State }
+import ./state { database, State, name_key }
 
 // If the role went to whoever joined first, a stranger could take over a new server. If no admin
 // can sign in, a new ADMIN_EMAIL adds another, who can then disable the old ones.
@@ -71,6 +71,15 @@ Invitation is backend.Change {
     member = password_reset.invite(edit tx, @email, members.as_staff(staff), database)
     members.set_role(edit tx, member.id, @role.rank(), members.as_staff(staff), database)
     db.names.put(member.id, @name)
+
+    // This counts after the edit, so that an invitation doesn't clash with the one that it
+    // replaces.
+    if db.names.count_by(it => it.same_name, name_key(@name)) > 1 {
+      fail calls.invalid(
+        "Another account already has that name. Add something to tell them apart.",
+        field: "name",
+      )
+    }
   }
 }
 

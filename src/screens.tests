@@ -73,9 +73,8 @@ test "the overview fits a phone when a lead was invited with their address for a
 test "every screen fits at any width, wherever it shows the longest name that someone can have" {
   set_time_limit(5m)
   play(() => {
-    longest = "W".repeat(100)
-    (ann, _) = invited("ann", shown_as: longest)
-    (eve, _) = invited("eve", :executive, shown_as: longest)
+    (ann, _) = invited("ann", shown_as: "W".repeat(100))
+    (eve, _) = invited("eve", :executive, shown_as: "{"W".repeat(99)}M")
     (atlas, beacon) = (promised_weekly(ann, "Atlas", ["2027-04-30"]), started(ann, "Beacon"))
     asked = ["Why?", "When?"].map(text => eve.send(Server.questions.ask(atlas, 1, text)))
     ann.send(Server.questions.answer(atlas, asked[0], "Flu."))
