@@ -3,8 +3,9 @@
 import server/private_rows { Private }
 import server/saved_state { Tx }
 import ./access
+import ./project_rows { Rows }
 import ./roles
-import ./state { Forecast, State, name_key }
+import ./state { Change, Forecast, Project, State, name_key }
 
 // An admin who is added by the settings names their own account, and may be replacing one that's
 // locked out.
@@ -42,6 +43,49 @@ pub fn deliveries_follow_forecasts(before: State, after: State) -> Bool {
     some(:delivered(day)) = now?.status else return true
     latest = forecast_at(before, id, before.forecasts.count_under(id)) else return true
     now?.status == was?.status or latest.made_on <= day
+  })
+}
+
+pub fn changes_are_recorded(before: State, after: State) -> Bool {
+  after.projects.all_changes(before.projects, (id, was, now) => {
+    (was?.name == now?.name and was?.lead_id == now?.lead_id and was?.status == now?.status)
+      or after.events.count_under(id) > before.events.count_under(id)
+  })
+}
+
+pub fn events_are_true(before: State, after: State, tx: Tx) -> Bool {
+  after.events.all_changes(before.events, ((project_id, _), _, row) => {
+    event = inside(row, project_id) else return false
+    now = after.projects.get(project_id) else return false
+    is_whole_story(event.change, before.projects.get(project_id), now, before)
+      and event.author_id == tx.user_id
+      and event.author == name_of(before, tx.user_id)
+  })
+}
+
+// Whether this is what happened to a project's name, lead and status, and all that did.
+fn is_whole_story(change: Change, earlier: Project?, now: Project, db: State) -> Bool {
+  lead = name_of(db, now.lead_id)
+  was = earlier else return change == :started(lead) and now.status is :under_way
+  match (now.name != was.name, now.lead_id != was.lead_id, now.status != was.status) {
+    (true, false, false) => change == :renamed(was.name, now.name)
+    (false, true, false) => change == :handed_over(name_of(db, was.lead_id), lead)
+    (false, false, true) => change == match now.status {
+      :delivered(_) => :delivered
+      :canceled(_) => :canceled
+      :under_way => :reopened(was.status)
+    }
+    else => false
+  }
+}
+
+// An entry has the day of its change, and goes after every entry and forecast so far.
+pub fn events_are_not_backdated(before: State, after: State, tx: Tx) -> Bool {
+  after.events.all_changes(before.events, ((project_id, number), _, row) => {
+    event = inside(row, project_id) else return false
+    event.made_on == before.today(tx.now)
+      and event.after_forecast == before.forecasts.count_under(project_id)
+      and number == before.events.count_under(project_id) + 1
   })
 }
 
@@ -100,16 +144,16 @@ pub fn answers_are_by_leads(before: State, after: State, tx: Tx) -> Bool {
   })
 }
 
-// The rules above take a project's count of forecasts for the number of its latest. This is why
-// they can, and `State.rules` proves that every change keeps it true.
+// The rules above take a project's count of forecasts or entries for the number of its latest. This
+// is why they can, and `State.rules` proves that every change keeps it true.
 pub spec fn is_in_order(db: State) -> Bool {
-  every id: Text { has_no_gap(db, id) and never_goes_back(db, id) }
+  every id: Text { has_no_gap(db.forecasts, id) and never_goes_back(db, id) and has_no_gap(db.events, id) }
 }
 
-spec fn has_no_gap(db: State, id: Str) -> Bool {
-  count = db.forecasts.count_in(:under(id))
+spec fn has_no_gap<V: Copy + Owned>(table: Rows<Int, V>, id: Str) -> Bool {
+  count = table.count_in(:under(id))
   every number: Int {
-    (db.forecasts.row((id, number)) is not none) == (1 <= number <= count)
+    (table.row((id, number)) is not none) == (1 <= number <= count)
   }
 }
 
@@ -126,6 +170,8 @@ spec fn never_goes_back(db: State, id: Str) -> Bool {
 }
 
 pub proof fn a_new_store_is_in_order() { claim is_in_order(State {}) }
+
+fn name_of(db: State, user_id: Str) -> Text { db.names.get(user_id) else "" }
 
 fn forecast_at(db: State, project_id: Str, number: Int) -> Forecast? {
   inside(db.forecasts.get((project_id, number)), project_id)

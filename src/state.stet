@@ -63,6 +63,21 @@ pub data Answer { text: Message, author_id: Text, at: Moment }
 // A project's id and a question's. An answer has its question's key, so there's only ever one.
 pub type QuestionKey = (Text, Text)
 
+// People are named as they were at the time, since an invitation can be renamed or withdrawn.
+pub type Change =
+  | started(lead: Text)
+  | handed_over(from: Text, to: Text)
+  | renamed(from: Text, to: Text)
+  | delivered
+  | canceled
+  | reopened(undone: Status)
+
+// An entry in a project's record. `after_forecast` is how many forecasts the project had by then.
+pub data Event { change: Change, author_id: Text, author: Text, made_on: Date, after_forecast: Int }
+
+// A project's id, and the entry's number in its record, which counts from 1.
+pub type EventKey = (Text, Int)
+
 pub data Reminder { at: Moment }
 pub data ReminderIndexes { due: store.Due }
 
@@ -78,6 +93,7 @@ pub type State {
   pub forecasts: store.Table<ForecastKey, Private<Forecast>> = store.Table(),
   pub questions: store.Table<QuestionKey, Private<Question>> = store.Table(),
   pub answers: store.Table<QuestionKey, Private<Answer>> = store.Table(),
+  pub events: store.Table<EventKey, Private<Event>> = store.Table(),
   pub reminders: store.Table<Text, Reminder, store.InMemory, ReminderIndexes> = store.Table(),
   pub time_zone: Text = "UTC",  // See time_zone.stet.
 }
@@ -111,7 +127,8 @@ pub State is saved_state.Stored {
   // nothing is saved. Each `proved require` has `stet prove` show that no change can break it.
   fn rules(before: State, after: State, edit tx: saved_state.Tx) {
     // A new table won't compile until it's listed here.
-    State { names, projects, forecasts, questions, answers, reminders: _, time_zone } = after
+    State { names, projects, forecasts, questions, answers, events, reminders: _, time_zone } =
+      after
 
     only_own_name = names.all_changes(before.names, (member_id, _, _) => member_id == tx.user_id)
     kept_names = tx.keeps_rule(
@@ -163,6 +180,30 @@ pub State is saved_state.Stored {
       rules.deliveries_follow_forecasts(before, after),
     )
     proved require kept_deliveries
+
+    kept_record_whole = tx.keeps_rule(
+      "no project's name, lead or status changes without an entry in its record",
+      rules.changes_are_recorded(before, after),
+    )
+    proved require kept_record_whole
+
+    kept_events = tx.keeps_rule(
+      "nobody can rewrite or remove an entry",
+      events.all_old_rows(before.events, _ => false),
+    )
+    proved require kept_events
+
+    kept_record_true = tx.keeps_rule(
+      "an entry says what happened, and who did it",
+      rules.events_are_true(before, after, tx),
+    )
+    proved require kept_record_true
+
+    kept_event_dates = tx.keeps_rule(
+      "nobody can backdate an entry",
+      rules.events_are_not_backdated(before, after, tx),
+    )
+    proved require kept_event_dates
 
     kept_forecasts = tx.keeps_rule(
       "nobody can rewrite or remove a forecast",

@@ -5,9 +5,10 @@
 // an executive, who has asked two questions. Ann has answered the first.
 fn sample_state() -> State {
   var sample = State {}
-  for (id, name) in [("bo", "Bo"), ("eve", "Eve")] { sample.names.insert(id, name) }
+  for (id, name) in [("ann", "Ann"), ("bo", "Bo"), ("eve", "Eve")] { sample.names.insert(id, name) }
   sample.projects.insert("atlas", led_by("ann"))
   set_status(edit sample, "closed", :canceled(day(1)))
+  put_event(edit sample, "closed", 1, Event { ..event_by("eve", :canceled), made_on: day(1) })
   put_forecast(edit sample, 1, forecast_by("ann", made_on: 7))
   for id in ["first", "second"] { put_question(edit sample, id, "eve") }
   put_answer(edit sample, "first", "ann")
@@ -44,6 +45,15 @@ fn put_answer(edit db: State, id: Str, author_id: Str, text: Message = "Flu.") {
   }))
 }
 
+fn event_by(author_id: Str, change: Change) -> Event {
+  author: Text = "{author_id[..1].upper_ascii()}{author_id[1..]}"
+  Event { change, author_id, author, made_on: day(14), after_forecast: 1 }
+}
+
+fn put_event(edit db: State, project_id: Str, number: Int, event: Event) {
+  db.events.put((project_id, number), Private(project_id, event))
+}
+
 fn led_by(lead_id: Str) -> Project { Project { name: "Atlas", description: "", lead_id } }
 
 // Returns the name of the rule that this edit breaks, or "" if it's allowed.
@@ -56,9 +66,19 @@ fn broken_rule(user_id: Str, today: Int = 14, make_edit: fn(edit State)) -> Text
   if tx.broken_rule is some(rule) { "{rule.text()}" } else { "" }
 }
 
+// The same for a change to one project, which comes with this entry in its record.
+fn broken_by(user_id: Str, id: Str, project: Project, change: Change, today: Int = 14) -> Text {
+  broken_rule(user_id, today, db => {
+    after_forecast = db.forecasts.count_under(id)
+    event = Event { ..event_by(user_id, change), made_on: day(today), after_forecast }
+    db.projects.put(id, project)
+    put_event(edit db, id, db.events.count_under(id) + 1, event)
+  })
+}
+
 test "only an executive can set someone else's name" {
-  expect broken_rule(each("ann", "eve"), db => db.names.put("ann", "Ann")) == ""
-  expect broken_rule("bo", db => db.names.put("ann", "Ann")).contains("someone else's name")
+  expect broken_rule(each("ann", "eve"), db => db.names.put("ann", "Anne")) == ""
+  expect broken_rule("bo", db => db.names.put("ann", "Anne")).contains("someone else's name")
 }
 
 test "nobody is given a name that another account has" {
@@ -75,28 +95,28 @@ test "a project is never removed" {
 
 test "only an executive chooses someone else to lead a project" {
   rule = "only an executive chooses someone else to lead a project"
-  expect broken_rule("bo", db => db.projects.put("new", led_by("bo"))) == ""
-  expect broken_rule("eve", db => db.projects.put(each("new", "atlas"), led_by("bo"))) == ""
+  expect broken_by(each("bo", "eve"), "new", led_by("bo"), :started("Bo")) == ""
+  expect broken_by("eve", "atlas", led_by("bo"), :handed_over("Ann", "Bo")) == ""
   expect broken_rule("ann", db => db.projects.put(each("new", "atlas"), led_by("bo"))) == rule
   expect broken_rule("bo", db => db.projects.put("atlas", led_by("bo"))) == rule
 }
 
 test "only its lead or an executive can change a project" {
   renamed = Project { ..led_by("ann"), name: "Apollo" }
-  expect broken_rule(each("ann", "eve"), db => db.projects.put("atlas", renamed)) == ""
+  expect broken_by(each("ann", "eve"), "atlas", renamed, :renamed("Atlas", "Apollo")) == ""
   expect broken_rule("bo", db => db.projects.put("atlas", renamed))
     == "only its lead or an executive can change a project"
 }
 
-fn set_status(edit db: State, id: Str, status: Status) {
-  db.projects.put(id, Project { ..led_by("ann"), status })
-}
+fn with_status(status: Status) -> Project { Project { ..led_by("ann"), status } }
+
+fn set_status(edit db: State, id: Str, status: Status) { db.projects.put(id, with_status(status)) }
 
 test "a lead delivers a project, and an executive cancels or reopens it" {
   rule = "a lead delivers a project, and an executive cancels or reopens it"
-  expect broken_rule("ann", db => set_status(edit db, "atlas", :delivered(day(14)))) == ""
-  expect broken_rule("eve", db => set_status(edit db, "atlas", :canceled(day(14)))) == ""
-  expect broken_rule("eve", db => set_status(edit db, "closed", :under_way)) == ""
+  expect broken_by("ann", "atlas", with_status(:delivered(day(14))), :delivered) == ""
+  expect broken_by("eve", "atlas", with_status(:canceled(day(14))), :canceled) == ""
+  expect broken_by("eve", "closed", led_by("ann"), :reopened(:canceled(day(1)))) == ""
 
   expect broken_rule("eve", db => set_status(edit db, "atlas", :delivered(day(14)))) == rule
   expect broken_rule("ann", db => set_status(edit db, "atlas", :delivered(day(13)))) == rule
@@ -107,9 +127,76 @@ test "a lead delivers a project, and an executive cancels or reopens it" {
 }
 
 test "a delivery isn't dated before a forecast, even if the server's date has gone back" {
-  expect broken_rule("ann", 7, db => set_status(edit db, "atlas", :delivered(day(7)))) == ""
+  expect broken_by("ann", "atlas", with_status(:delivered(day(7))), :delivered, today: 7) == ""
   expect broken_rule("ann", 6, db => set_status(edit db, "atlas", :delivered(day(6))))
     == "a delivery isn't dated before a forecast"
+}
+
+test "no project's name, lead or status changes without an entry in its record" {
+  rule = "no project's name, lead or status changes without an entry in its record"
+  atlas = led_by("ann")
+  changed = each(Project { ..atlas, name: "atlas" }, led_by("bo"), with_status(:canceled(day(14))))
+  expect broken_rule("eve", db => db.projects.put(each("atlas", "new"), changed)) == rule
+  expect broken_rule("eve", db => set_status(edit db, "closed", :under_way)) == rule
+  expect broken_rule("ann", db => set_status(edit db, "atlas", :delivered(day(14)))) == rule
+  expect broken_rule("eve", db => db.projects.put("atlas", Project {
+    ..atlas,
+    description: "Maps",
+  })) == ""
+}
+
+test "nobody can rewrite or remove an entry" {
+  rule = "nobody can rewrite or remove an entry"
+  user_id = each("ann", "eve")
+  expect broken_rule(user_id, db => put_event(edit db, "closed", 1, event_by(user_id, :delivered)))
+    == rule
+  expect broken_rule(user_id, db => db.events.remove(("closed", 1))) == rule
+}
+
+const untrue = "an entry says what happened, and who did it"
+
+test "an entry says just what happened" {
+  renamed = Project { ..led_by("ann"), name: "Apollo" }
+  expect broken_by("eve", "new", led_by("bo"), :started("Ann")) == untrue
+  expect broken_by("eve", "new", with_status(:canceled(day(14))), :started("Ann")) == untrue
+  expect broken_by("eve", "atlas", led_by("bo"), :handed_over("Bo", "Ann")) == untrue
+  expect broken_by("eve", "atlas", renamed, :renamed("Apollo", "Atlas")) == untrue
+  expect broken_by("eve", "atlas", with_status(:canceled(day(14))), :delivered) == untrue
+  expect broken_by("ann", "atlas", with_status(:delivered(day(14))), :canceled) == untrue
+  expect broken_by("eve", "closed", led_by("ann"), :reopened(:canceled(day(2)))) == untrue
+
+  // It can't be about nothing, or cover for a second change.
+  expect broken_by("eve", "atlas", led_by("ann"), :handed_over("Ann", "Ann")) == untrue
+  expect broken_by(
+    "eve",
+    "atlas",
+    Project { ..renamed, lead_id: "bo" },
+    :renamed("Atlas", "Apollo"),
+  ) == untrue
+}
+
+// Eve hands Atlas to Bo, with this for its entry.
+fn broken_by_handover(number: Int, event: Event, owner: Str = "atlas") -> Text {
+  broken_rule("eve", db => {
+    db.projects.put("atlas", led_by("bo"))
+    db.events.put(("atlas", number), Private(owner, event))
+  })
+}
+
+test "an entry is in its author's name, and can't be given to another project's readers" {
+  honest = event_by("eve", :handed_over("Ann", "Bo"))
+  expect broken_by_handover(1, honest) == ""
+  expect broken_by_handover(1, Event { ..honest, author_id: "ann" }) == untrue
+  expect broken_by_handover(1, Event { ..honest, author: "Ann" }) == untrue
+  expect broken_by_handover(1, honest, owner: "beacon") == untrue
+}
+
+test "nobody can backdate an entry" {
+  rule = "nobody can backdate an entry"
+  honest = event_by("eve", :handed_over("Ann", "Bo"))
+  expect broken_by_handover(1, Event { ..honest, made_on: day(13) }) == rule
+  expect broken_by_handover(1, Event { ..honest, after_forecast: 0 }) == rule
+  expect broken_by_handover(each(0, 2), honest) == rule
 }
 
 test "a closed project takes no forecasts" {
