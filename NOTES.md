@@ -1,8 +1,7 @@
 # Notes
 
 ## Open questions about the spec
-- **Should a rename be on record?** Today a lead can swap the names of two of their projects, so that executives see the healthy history under the troubled one's name. The screen could list earlier names, or only executives could rename a project that has a forecast.
-- **Should a reopened project show that it was once delivered or canceled?** Today reopening erases that, so a delivery that was claimed too soon leaves no trace. The log could keep it.
+- **Should a change be refused while the server's date is before that of the project's last entry?** Today it's accepted, as after a new TIME_ZONE puts the day back. Its entry has the server's day and still goes last, so the days can be out of order. Refusing it, as a forecast is refused, would let one entry under a wrong clock stop anyone from handing over or canceling that project.
 - **Should there be a limit on forecasts and projects?** Today there's none, and nothing can be removed. A lead with a script can add 90,000 forecasts in half a minute, after which every executive's overview takes 6 seconds to draw, for good. A daily limit would stop that.
 
 ## Rules that must always hold
@@ -12,7 +11,7 @@ Nobody joins without an invitation, and a visitor sees only the sign-in form. Le
 
 | | A project's lead | Another lead | An executive |
 |-|-|-|-|
-| See the project, its forecasts, questions and answers | Yes | No, nor that it exists | Yes |
+| See the project, its record, forecasts, questions and answers | Yes | No, nor that it exists | Yes |
 | Add a forecast | Yes | No | No |
 | Ask about a forecast | No | No | Yes |
 | Answer a question | Yes | No | No |
@@ -55,6 +54,14 @@ Anyone may start a project that they lead themselves, and an executive may start
 - Only an executive chooses someone else to lead a project, cancels it or reopens it.
 - Only its lead can mark a project as delivered, and a delivery can't be backdated.
 
+### A project's record
+- A project keeps a record of its start and of each handover, rename, delivery, cancellation and reopening, with who did it and the server's day. Its name, lead and status never change without an entry.
+- A start names the lead, a handover both leads, and a rename both names. A reopening says what it undid, and that day.
+- Nobody can rewrite, remove or backdate an entry. It's dated by the server, and goes after all the earlier entries and forecasts.
+- A refused request, a new description, and a change to the same name or lead add nothing.
+- Its screen shows which forecasts each entry came between. The record has no effect on the pace.
+- A lead learns nothing of another's project from a record.
+
 ## Other rules that a user would notice
 - A finish has to be less than ten years away, which catches a mistyped year.
 - A lead may add more than one forecast in a day, which is how a mistake is corrected. They all stay in the log and on the chart, and the log gives each one's change from the one before.
@@ -67,6 +74,7 @@ Anyone may start a project that they lead themselves, and an executive may start
 - A forecast is due seven days after the last one, or as soon as the promised date has passed. Executives see it as overdue from the eighth day. A project with no forecast says so, and isn't counted as overdue.
 - A project that's delivered or canceled shows that in place of its standing, and has no projected finish. Questions can still be asked and answered.
 - When a project gets a new lead, the old one can no longer see it. Its history keeps their name, and waiting questions pass to the new lead.
+- The record names people as they were called at the time, even if their invitation is later renamed or withdrawn. A project that's older than its record says so, and has no entries for its past.
 - A lead is mailed when they're given a project, when they're asked a question, and each week that passes with no forecast. An executive is mailed when their question is answered. A mail has only the project's name and a link.
 - An executive can invite leads and disable them. An invitation can't be withdrawn while that person leads a project.
 - Accounts that already share a name keep it, but a waiting invitation for one of them can only be sent again under another name. An admin who is added by the settings may share a name too.

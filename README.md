@@ -4,6 +4,8 @@ A delivery forecast log. Each week, a project's lead enters the date they expect
 
 A project is measured from its *starting forecast*, the last one made on the day of its first, so a slip in typing can be corrected that day. A correction on a later day counts as a move.
 
+Under its forecasts, a project's screen has the record of its start and of each handover, rename, delivery, cancellation and reopening.
+
 The log shows people by name, so an invitation is refused if another account has its name, ignoring case and extra spaces. Names that only look alike are allowed, such as "Ann" with a Cyrillic А or with an invisible character, and they can still mislead. People shows everyone's address.
 
 ## Starting it
@@ -22,6 +24,7 @@ Start reading at share/pace.stet, which has the arithmetic, src/state.stet, whic
 - A forecast has the time on the server's clock, and goes after the earlier ones. So they stay numbered with no gap, in the order of their days.
 - Only an executive can ask about a forecast, and only the project's lead can answer.
 - Only an executive can choose someone else as a lead, cancel or reopen a project, or set someone else's name. Only its lead can mark it as delivered, with the server's date, and never on a day before its last forecast. Nobody who is signed in can change the time zone.
+- No project starts, or changes its name, lead or status, without an entry in its record. That says just what happened and who did it, has the server's day, and goes after the entries and forecasts so far. Nothing else adds an entry, and nobody can rewrite or remove one.
 - No invitation gives someone a name that another account has. Which names count as the same is only tested.
 
 They say nothing of rows that another release saved.
@@ -29,13 +32,13 @@ They say nothing of rows that another release saved.
 **Requests.** These are proved of the queries and mutations themselves, for any caller and any saved data. src/permissions.stet has NOTES.md's table of who may do what.
 - A change to a project, a forecast, a question or an answer is accepted exactly when the table allows it and it's valid and up to date. What's saved is what was sent. A handover, delivery, cancellation or reopening leaves the project's other details alone, and any such decision from an older screen is then refused. No forecast promises a day that has passed.
 - An executive is sent every project, and a lead just their own, with just the actions that the table allows them.
-- Each project is sent with its own saved details, and its screen gets every forecast, question and answer as it was saved.
+- Each project is sent with its own saved details, and its screen gets every forecast, question, answer and entry in its record as it was saved.
 - A project has a pace as soon as it has a forecast. That's measured from its own starting forecast to its latest, and projected as of the server's today.
 
 **Privacy.** A lead can't tell from a reply that someone else's project exists (src/privacy.stet).
 - Whatever other projects there are, and whatever is in them, each query about projects gives the lead the same reply or refusal. Each change to a project is accepted, or refused in the same words.
 - Nothing that's done to one project changes another.
-- Forecasts, questions and answers are private rows. Apart from the rules, only one function can unlock them, and it does that just for an executive or the project's lead.
+- Forecasts, questions, answers and a record's entries are private rows. Apart from the rules, only one function can unlock them, and it does that just for an executive or the project's lead.
 
 People's names and the time zone aren't treated as secret, and how long a reply takes isn't covered. The proof lists today's exports, so a new one is only tested until it's added there.
 

@@ -10,6 +10,8 @@ import ./projects { Summary }
 import ./questions { Thread }
 import ./state { State }
 
+pub type Change = state.Change
+
 // `days_moved` is from the forecast before, so it's none for the first.
 pub data Entry {
   key number: Int,
@@ -22,10 +24,14 @@ pub data Entry {
 
 pub Entry is fields.Fields
 
-// `entries` and `threads` are oldest first.
+// `after_forecast` is the number of the last forecast before it, or 0 if there was none.
+pub data RecordEntry { change: Change, author: Text, made_on: Date, after_forecast: Int }
+
+// `entries`, `record` and `threads` are oldest first.
 pub data History {
   project: Summary,
   entries: List<Entry>,
+  record: List<RecordEntry>,
   threads: List<Thread>,
   allowed: List<Action>,
   today: Date,
@@ -44,6 +50,7 @@ export query of(user: User, db: State, now: Now, id: Text) -> History {
       and result.project.id == id
       and result.project.is_true_to(db, result.today)
       and is_log_of(result.entries, db, id)
+      and is_record_of(result.record, db, id)
       and questions.are_threads_of(result.threads, db, id)
   }
 
@@ -52,6 +59,7 @@ export query of(user: User, db: State, now: Now, id: Text) -> History {
   History {
     project: projects.summarize(db, project, today),
     entries: entries(db, project),
+    record: record(db, project),
     threads: questions.threads(db, project),
     allowed: project.allowed(),
     today,
@@ -99,4 +107,27 @@ fn entries(db: State, project: OpenProject) -> List<Entry> {
   }
 
   listed
+}
+
+// Whether this is all of a project's record, in order, just as it was saved.
+pub spec fn is_record_of(listed: [RecordEntry], db: State, id: Str) -> Bool {
+  saved = saved_under(db.events, id)
+  listed.size == saved.size and every i, entry in listed {
+    event = access.contents(saved[i].1)
+    entry.change == event.change
+      and entry.author == event.author
+      and entry.made_on == event.made_on
+      and entry.after_forecast == event.after_forecast
+  }
+}
+
+fn record(db: State, project: OpenProject) -> List<RecordEntry> {
+  claim is_record_of(result, db, project.id)
+
+  project.events(db).map(event => RecordEntry {
+    change: event.change,
+    author: event.author,
+    made_on: event.made_on,
+    after_forecast: event.after_forecast,
+  })
 }

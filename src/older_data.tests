@@ -1,13 +1,17 @@
-// What becomes of data that was saved before names had to differ. older_data/ has the journal that
-// that release wrote in a scene, up to April 5, 2027:
+// What becomes of data that was saved before names had to differ and projects had records.
+// older_data/ has the journal that that release wrote in a scene, up to April 5, 2027:
 // - Ann's Atlas, which she delivered that day.
 // - Her Beacon, which has twelve forecasts from that day.
 // - A waiting invitation for twin@example.com, who is also called "ann".
+import calls { Seen }
+import test_tabs { css }
 import server/scenarios { kill, main_host, start, wait, write_file }
 import ./account { signed_in }
 import ./main { play }
 import ./passed_dates { wait_until }
-import ./people
+import ./people { invited }
+import ./projects
+import ./record { record_on_screen }
 
 with scenarios
 
@@ -32,5 +36,21 @@ test "names that are already shared stay, but no invitation is sent under one" {
     expect admin.send(Server.people.invite("ann", "twin@example.com", :lead)) fails e
       and e.message.contains("already has that name")
     expect admin.send(Server.people.list()).map(it => it.name) == ["Ada", "ann", "ann", "Bo"]
+  })
+}
+
+test "an older project has no entries for its past, but a reopening gives its delivery's day"
+    with test_tabs {
+  play_on_older_data(() => {
+    (eve, _) = invited("eve", :executive)
+    atlas = copy eve.send(Server.projects.list()).projects[0].id
+    expect record_on_screen(eve, atlas) == []
+
+    wait_until("2027-04-07")
+    eve.send(Server.projects.reopen(atlas, Seen.of(1)))
+    expect record_on_screen(eve, atlas)
+      == ["Reopened, after being delivered on Apr 5, 2027 | Apr 7, 2027 | eve | After forecast 1"]
+    expect eve.open_tab("/projects/{atlas}").texts(css(".record p"))
+      == ["It began before this record was kept, so only later changes are listed."]
   })
 }

@@ -10,6 +10,7 @@ import ./notices
 import ./permissions
 import ./privacy
 import ./project_rows { saved_under }
+import ./record
 import ./reminders
 import ./state { Description, Forecast, Project, ProjectName, State }
 
@@ -158,6 +159,7 @@ export mutation start(edit db: State, edit tx: Tx, details: Details, lead_id: Te
   id = tx.new_id()
   Details { name, description } = details
   db.projects.insert(id, Project { name, description, lead_id: chosen_id })
+  record.add(edit db, tx, id, :started(account.name_of(db, chosen_id)))
   reminders.restart(edit db, id, tx.now)
   notices.queue(edit tx, chosen_id, id, :appointed)
   id
@@ -179,6 +181,7 @@ export mutation describe(edit db: State, edit tx: Tx, id: Text, details: Edit<De
   saved = access.project_to(:describe, db, tx, id).row
   Details { name, description } = details.over(Details(saved))
   db.projects.put(id, Project { ..saved, name, description })
+  if name != saved.name { record.add(edit db, tx, id, :renamed(saved.name, name)) }
   Details { name, description }
 }
 
@@ -196,7 +199,11 @@ export mutation hand_over(edit db: State, edit tx: Tx, id: Text, seen: Seen<Int>
   revised = next_revision(:hand_over, db, tx, id, seen)
   access.check_new_lead(tx, lead_id)
   db.projects.put(id, Project { ..revised, lead_id })
-  if lead_id != revised.lead_id { notices.queue(edit tx, lead_id, id, :appointed) }
+  if lead_id != revised.lead_id {
+    (from, to) = (account.name_of(db, revised.lead_id), account.name_of(db, lead_id))
+    record.add(edit db, tx, id, :handed_over(from, to))
+    notices.queue(edit tx, lead_id, id, :appointed)
+  }
 }
 
 export mutation deliver(edit db: State, edit tx: Tx, id: Text, seen: Seen<Int>) {
@@ -224,6 +231,7 @@ export mutation deliver(edit db: State, edit tx: Tx, id: Text, seen: Seen<Int>) 
   }
 
   db.projects.put(id, Project { ..revised, status: :delivered(today) })
+  record.add(edit db, tx, id, :delivered)
 }
 
 export mutation cancel(edit db: State, edit tx: Tx, id: Text, seen: Seen<Int>) {
@@ -237,6 +245,7 @@ export mutation cancel(edit db: State, edit tx: Tx, id: Text, seen: Seen<Int>) {
 
   revised = next_revision(:cancel, db, tx, id, seen)
   db.projects.put(id, Project { ..revised, status: :canceled(db.today(tx.now)) })
+  record.add(edit db, tx, id, :canceled)
 }
 
 export mutation reopen(edit db: State, edit tx: Tx, id: Text, seen: Seen<Int>) {
@@ -249,6 +258,7 @@ export mutation reopen(edit db: State, edit tx: Tx, id: Text, seen: Seen<Int>) {
 
   revised = next_revision(:reopen, db, tx, id, seen)
   db.projects.put(id, Project { ..revised, status: :under_way })
+  record.add(edit db, tx, id, :reopened(revised.status))
   reminders.restart(edit db, id, tx.now)
 }
 

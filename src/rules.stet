@@ -147,7 +147,9 @@ pub fn answers_are_by_leads(before: State, after: State, tx: Tx) -> Bool {
 // The rules above take a project's count of forecasts or entries for the number of its latest. This
 // is why they can, and `State.rules` proves that every change keeps it true.
 pub spec fn is_in_order(db: State) -> Bool {
-  every id: Text { has_no_gap(db.forecasts, id) and never_goes_back(db, id) and has_no_gap(db.events, id) }
+  every id: Text {
+    has_no_gap(db.forecasts, id) and never_goes_back(db, id) and has_no_gap(db.events, id)
+  }
 }
 
 spec fn has_no_gap<V: Copy + Owned>(table: Rows<Int, V>, id: Str) -> Bool {

@@ -1,4 +1,4 @@
-// One project: where its pace leads, and every forecast that it has had.
+// One project: where its pace leads, every forecast that it has had, and its record.
 import icons { Icon }
 import ../../src/history { History }
 import ./attention { Flags }
@@ -9,6 +9,7 @@ import ./forecast_log { ForecastLog }
 import ./forecast_panel { ForecastPanel }
 import ./layout { Shell }
 import ./project_menu { ProjectMenu }
+import ./project_record { ProjectRecord }
 import ./wording { StandingBadge }
 
 // `forecast` and `forecasting` are in the address, so that a link can select one or open the form.
@@ -53,6 +54,8 @@ view ProjectScreen(
       }
     />
   }
+
+  <ProjectRecord record={@history.record} forecast_count={@history.entries.size}/>
 
   if @forecasting and @history.allowed.has(:forecast) {
     <ForecastDialog

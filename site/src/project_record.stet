@@ -1,0 +1,75 @@
+// A project's record of its start, handovers, renames and closings, as a table.
+import fields
+import locale
+import time { Date }
+import extra/data_table
+import ../../src/history { Change, RecordEntry }
+
+data Row { number: Int, what: Text, made_on: Date, author: Text, place: Text }
+
+Row is fields.Fields
+
+// The rows can't be sorted, since their order is part of what they say.
+const columns: List<data_table.Column> = [
+  data_table.column("what", "What happened", sortable: false, cell_class: "wrap"),
+  data_table.column("made_on", "Day", sortable: false),
+  data_table.column("author", "By", sortable: false),
+  data_table.column("place", "When", sortable: false),
+]
+
+pub view ProjectRecord(record: List<RecordEntry>, forecast_count: Int) {
+  live rows = newest_first(record, forecast_count)
+  live table = data_table.table(@rows, row => "{row.number}", columns)
+
+  <section class="record">
+    <h2>"Changes to the project"</h2>
+    if record.first()?.change is not some(:started(_)) {
+      <p class="muted">"It began before this record was kept, so only later changes are listed."</p>
+    }
+    if not record.is_empty() {
+      <data_table.Table table={@table} label="Changes to the project">
+        view cell(row, field) {
+          match field {
+            "made_on" => "{locale.date(row.made_on)}"
+            else => "{@table.cell_text(row, field)}"
+          }
+        }
+      </data_table.Table>
+    }
+    if @table.page_count > 1 { <data_table.Footer table={@table}/> }
+  </section>
+}
+
+fn newest_first(record: [RecordEntry], forecast_count: Int) -> List<Row> {
+  var rows = List<Row>()
+  for i, entry in reverse record {
+    rows.push(Row {
+      number: i + 1,
+      what: what_happened(entry.change),
+      made_on: entry.made_on,
+      author: entry.author,
+      place: place(entry.after_forecast, forecast_count),
+    })
+  }
+
+  rows
+}
+
+fn what_happened(change: Change) -> Text {
+  match change {
+    :started(lead) => "Started, led by {lead}"
+    :handed_over(from, to) => "Handed over from {from} to {to}"
+    :renamed(from, to) => "Renamed from “{from}” to “{to}”"
+    :delivered => "Marked as delivered"
+    :canceled => "Canceled"
+    :reopened(:delivered(day)) => "Reopened, after being delivered on {locale.date(day)}"
+    :reopened(:canceled(day)) => "Reopened, after being canceled on {locale.date(day)}"
+    :reopened(:under_way) => panic("only a closed project is reopened")
+  }
+}
+
+fn place(after: Int, forecast_count: Int) -> Text {
+  if after == 0 { return "Before any forecast" }
+  if after == forecast_count { return "After forecast {after}" }
+  "After forecast {after}, before {after + 1}"
+}

@@ -1,0 +1,20 @@
+// A project's record of its start, and of each change to its name, its lead or its status. There's
+// no mutation that edits or removes an entry, and none takes its day.
+import server/backend { Tx }
+import server/private_rows { Private }
+import ./account
+import ./state { Change, Event, State }
+
+// Call this in the mutation that makes the change.
+pub fn add(edit db: State, tx: Tx, project_id: Text, change: Change) {
+  event = Event {
+    change,
+    author_id: tx.user_id,
+    author: account.name_of(db, tx.user_id),
+    made_on: db.today(tx.now),
+    after_forecast: db.forecasts.count_under(project_id),
+  }
+
+  number = db.events.count_under(project_id) + 1
+  db.events.insert((project_id, number), Private(project_id, event))
+}
