@@ -175,3 +175,14 @@ test "of changes that are made at once, the record has just those that were acce
     })
   })
 }
+
+test "on a phone too, the log has the numbers that the record refers to" {
+  play(() => {
+    ann = joined("ann")
+    atlas = started(ann, "Atlas")
+    for finish in ["2027-04-10", "2027-04-11"] { forecast(ann, atlas, finish) }
+    tab = ann.open_tab("/projects/{atlas}")
+    tab.resize(390, 800)
+    expect tab.bounding_boxes(css(".log td:first-child")).count(box => box.height > 0.0) == 2
+  })
+}

@@ -5,7 +5,7 @@ import ../../src/history { Entry }
 import ./wording
 
 const columns: List<data_table.Column> = [
-  data_table.column("number", "No.", width: 72, cell_class: "wide-only"),
+  data_table.column("number", "No.", width: 72),
   data_table.column("made_on", "Made on"),
   data_table.column("finish", "Promised finish"),
   data_table.column("days_moved", "Change"),
