@@ -2,11 +2,11 @@
 // with what's saved, however many rows there are.
 import server/store
 
-pub type Rows<K: store.SavedKey, V: Copy + Owned> = store.Table<(Text, K), V>
+pub type Rows<K: store.SavedKey, V: Copy + Owned, By: store.Indexes<(Text, K), V>> = store.Table<(Text, K), V, store.InMemory, By>
 
 // Each row with its key, in the order of those keys.
-pub spec fn saved_under<K: store.SavedKey, V: Copy + Owned>(
-  table: Rows<K, V>,
+pub spec fn saved_under<K: store.SavedKey, V: Copy + Owned, By: store.Indexes<(Text, K), V>>(
+  table: Rows<K, V, By>,
   id: Str,
 ) -> [((Text, K), V)] {
   opaque
@@ -23,8 +23,8 @@ pub spec fn saved_under<K: store.SavedKey, V: Copy + Owned>(
   table.entries().filter(((key, _)) => key.0 == id)
 }
 
-pub fn under<K: store.SavedKey, V: Copy + Owned>(
-  table: Rows<K, V>,
+pub fn under<K: store.SavedKey, V: Copy + Owned, By: store.Indexes<(Text, K), V>>(
+  table: Rows<K, V, By>,
   id: Str,
 ) -> List<((Text, K), V)> {
   claim identical(result, saved_under(table, id))
@@ -54,18 +54,18 @@ pub fn under<K: store.SavedKey, V: Copy + Owned>(
 }
 
 // Whether two tables have the same rows under this project, and so the same number of them.
-pub spec fn agree<K: store.SavedKey, V: Copy + Owned>(
-  a: Rows<K, V>,
-  b: Rows<K, V>,
+pub spec fn agree<K: store.SavedKey, V: Copy + Owned, By: store.Indexes<(Text, K), V>>(
+  a: Rows<K, V, By>,
+  b: Rows<K, V, By>,
   id: Str,
 ) -> Bool {
   every key: K { identical(a.row((id, key)), b.row((id, key))) }
     and a.count_in(:under(id)) == b.count_in(:under(id))
 }
 
-pub proof fn lists_agree<K: store.SavedKey, V: Copy + Owned>(
-  a: Rows<K, V>,
-  b: Rows<K, V>,
+pub proof fn lists_agree<K: store.SavedKey, V: Copy + Owned, By: store.Indexes<(Text, K), V>>(
+  a: Rows<K, V, By>,
+  b: Rows<K, V, By>,
   id: Str,
 ) {
   require agree(a, b, id)

@@ -2,6 +2,7 @@
 // in access.stet and the mutations, so that a slip in one place is caught by the other.
 import server/private_rows { Private }
 import server/saved_state { Tx }
+import server/store
 import ./access
 import ./project_rows { Rows }
 import ./roles
@@ -124,6 +125,26 @@ pub fn changes_are_explained(before: State, after: State) -> Bool {
   })
 }
 
+// Only new rows are tested, so a day that's already over a limit stays as it is.
+pub fn forecasts_are_within_limit(before: State, after: State) -> Bool {
+  after.forecasts.all_changes(before.forecasts, ((project_id, _), _, row) => {
+    forecast = inside(row, project_id) else return false
+    after.forecasts.count_by(it => it.daily, (project_id, forecast.made_on)) <= 10
+  })
+}
+
+pub fn events_are_within_limits(before: State, after: State, tx: Tx) -> Bool {
+  after.events.all_changes(before.events, ((project_id, _), _, row) => {
+    event = inside(row, project_id) else return false
+    match event.change {
+      :renamed(_, _) => after.events.count_by(it => it.renames, (project_id, event.made_on)) <= 10
+      :started(_) => roles.is_executive(tx.role)
+        or after.events.count_by(it => it.starts, (event.author_id, event.made_on)) <= 20
+      else => true
+    }
+  })
+}
+
 pub fn questions_are_by_executives(before: State, after: State, tx: Tx) -> Bool {
   after.questions.all_changes(before.questions, ((project_id, _), _, row) => {
     question = inside(row, project_id) else return false
@@ -152,7 +173,7 @@ pub spec fn is_in_order(db: State) -> Bool {
   }
 }
 
-spec fn has_no_gap<V: Copy + Owned>(table: Rows<Int, V>, id: Str) -> Bool {
+spec fn has_no_gap<V: Copy + Owned, By: store.Indexes<(Text, Int), V>>(table: Rows<Int, V, By>, id: Str) -> Bool {
   count = table.count_in(:under(id))
   every number: Int {
     (table.row((id, number)) is not none) == (1 <= number <= count)

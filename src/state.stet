@@ -57,6 +57,17 @@ pub data Forecast { finish: Date, reason: Reason, author_id: Text, made_at: Mome
 // A project's id, and the forecast's number in that project, which counts from 1.
 pub type ForecastKey = (Text, Int)
 
+// A project's or a person's id, and a day. The daily limits count the rows that share one.
+pub type DayKey = (Text, Date)
+
+pub data ForecastIndexes { daily: store.Index<DayKey> }
+
+pub ForecastIndexes is store.Indexes<ForecastKey, Private<Forecast>> {
+  fn add_keys(edit self, key: ForecastKey, stored: Private<Forecast>) {
+    @daily.add((key.0, stored.read_for_index(@daily).made_on))
+  }
+}
+
 pub data Question { forecast_number: Int, text: Message, author_id: Text, at: Moment }
 pub data Answer { text: Message, author_id: Text, at: Moment }
 
@@ -78,6 +89,17 @@ pub data Event { change: Change, author_id: Text, author: Text, made_on: Date, a
 // A project's id, and the entry's number in its record, which counts from 1.
 pub type EventKey = (Text, Int)
 
+// A start counts for whoever made it, and not for the lead, so no handover changes that count.
+pub data EventIndexes { renames: store.Index<DayKey>, starts: store.Index<DayKey> }
+
+pub EventIndexes is store.Indexes<EventKey, Private<Event>> {
+  fn add_keys(edit self, key: EventKey, stored: Private<Event>) {
+    event = stored.read_for_index(@renames)
+    if event.change is :renamed(_, _) { @renames.add((key.0, event.made_on)) }
+    if event.change is :started(_) { @starts.add((event.author_id, event.made_on)) }
+  }
+}
+
 pub data Reminder { at: Moment }
 pub data ReminderIndexes { due: store.Due }
 
@@ -90,10 +112,11 @@ pub type State {
   // By user id. Show these to others, and not email addresses.
   pub names: store.Table<Text, UserName, store.InMemory, NameIndexes> = store.Table(),
   pub projects: store.Table<Text, Project> = store.Table(),  // by id
-  pub forecasts: store.Table<ForecastKey, Private<Forecast>> = store.Table(),
+  pub forecasts: store.Table<ForecastKey, Private<Forecast>, store.InMemory, ForecastIndexes> =
+    store.Table(),
   pub questions: store.Table<QuestionKey, Private<Question>> = store.Table(),
   pub answers: store.Table<QuestionKey, Private<Answer>> = store.Table(),
-  pub events: store.Table<EventKey, Private<Event>> = store.Table(),
+  pub events: store.Table<EventKey, Private<Event>, store.InMemory, EventIndexes> = store.Table(),
   pub reminders: store.Table<Text, Reminder, store.InMemory, ReminderIndexes> = store.Table(),
   pub time_zone: Text = "UTC",  // See time_zone.stet.
 }
@@ -228,6 +251,18 @@ pub State is saved_state.Stored {
       rules.changes_are_explained(before, after),
     )
     proved require kept_reasons
+
+    kept_forecast_limit = tx.keeps_rule(
+      "a project takes at most 10 forecasts in a day",
+      rules.forecasts_are_within_limit(before, after),
+    )
+    proved require kept_forecast_limit
+
+    kept_event_limits = tx.keeps_rule(
+      "a project takes at most 10 renames in a day, and a lead starts at most 20",
+      rules.events_are_within_limits(before, after, tx),
+    )
+    proved require kept_event_limits
 
     kept_threads = tx.keeps_rule(
       "nobody can rewrite or remove a question or an answer",

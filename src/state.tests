@@ -58,7 +58,10 @@ fn led_by(lead_id: Str) -> Project { Project { name: "Atlas", description: "", l
 
 // Returns the name of the rule that this edit breaks, or "" if it's allowed.
 fn broken_rule(user_id: Str, today: Int = 14, make_edit: fn(edit State)) -> Text {
-  before = sample_state()
+  broken_from(sample_state(), user_id, today, make_edit)
+}
+
+fn broken_from(before: State, user_id: Str, today: Int = 14, make_edit: fn(edit State)) -> Text {
   role: Role = if user_id == "eve" { :executive } else { :lead }
   var after = copy before, tx = saved_state.fake_tx(user_id, day(today).start_of_day(), role.rank())
   make_edit(edit after)
@@ -68,12 +71,21 @@ fn broken_rule(user_id: Str, today: Int = 14, make_edit: fn(edit State)) -> Text
 
 // The same for a change to one project, which comes with this entry in its record.
 fn broken_by(user_id: Str, id: Str, project: Project, change: Change, today: Int = 14) -> Text {
-  broken_rule(user_id, today, db => {
-    after_forecast = db.forecasts.count_under(id)
-    event = Event { ..event_by(user_id, change), made_on: day(today), after_forecast }
-    db.projects.put(id, project)
-    put_event(edit db, id, db.events.count_under(id) + 1, event)
-  })
+  broken_rule(user_id, today, db => put_recorded(edit db, user_id, id, project, change, today))
+}
+
+fn put_recorded(
+  edit db: State,
+  user_id: Str,
+  id: Str,
+  project: Project,
+  change: Change,
+  today: Int = 14,
+) {
+  after_forecast = db.forecasts.count_under(id)
+  event = Event { ..event_by(user_id, change), made_on: day(today), after_forecast }
+  db.projects.put(id, project)
+  put_event(edit db, id, db.events.count_under(id) + 1, event)
 }
 
 test "only an executive can set someone else's name" {
@@ -253,6 +265,54 @@ test "a forecast that changes the date says why" {
     == ""
   expect broken_rule("ann", db => put_forecast(edit db, 2, Forecast { ..silent, reason: " " }))
     == "a forecast that changes the date says why"
+}
+
+test "a project takes at most 10 forecasts in a day" {
+  (earlier, today) = (each(9, 10, 11), each(14, 15))
+  var before = sample_state()
+  for i in 0..earlier { put_forecast(edit before, i + 2, forecast_by("ann")) }
+  next = forecast_by("ann", made_on: today)
+  expect broken_from(before, "ann", today, db => put_forecast(edit db, earlier + 2, next))
+    == if earlier >= 10 and today == 14 {
+      "a project takes at most 10 forecasts in a day"
+    } else {
+      ""
+    }
+}
+
+const over_limit = "a project takes at most 10 renames in a day, and a lead starts at most 20"
+
+test "a project takes at most 10 renames in a day" {
+  (earlier, today, user_id) = (each(9, 10), each(14, 15), each("ann", "eve"))
+  var before = sample_state()
+  for i in 0..earlier {
+    put_event(edit before, "atlas", i + 1, event_by("bo", :renamed("A", "B")))
+  }
+
+  (renamed, change) =
+    (Project { ..led_by("ann"), name: "Apollo" }, Change.renamed("Atlas", "Apollo"))
+  expect broken_from(
+    before,
+    user_id,
+    today,
+    db => put_recorded(edit db, user_id, "atlas", renamed, change, today),
+  ) == if earlier == 10 and today == 14 { over_limit } else { "" }
+}
+
+test "a lead starts at most 20 projects in a day" {
+  (earlier, today, user_id) = (each(19, 20), each(14, 15), each("ann", "eve"))
+  var before = sample_state()
+  for i in 0..earlier {
+    put_recorded(edit before, user_id, "p{i}", led_by("bo"), :started("Bo"))
+  }
+
+  change = Change.started(if user_id == "ann" { "Ann" } else { "Eve" })
+  expect broken_from(
+    before,
+    user_id,
+    today,
+    db => put_recorded(edit db, user_id, "new", led_by(user_id), change, today),
+  ) == if earlier == 20 and today == 14 and user_id == "ann" { over_limit } else { "" }
 }
 
 test "nobody can rewrite or remove a question or an answer" {
