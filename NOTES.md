@@ -2,7 +2,6 @@
 
 ## Open questions about the spec
 - **Should a change be refused while the server's date is before that of the project's last entry?** Today it's accepted, as after a new TIME_ZONE puts the day back. Its entry has the server's day and still goes last, so the days can be out of order. Refusing it, as a forecast is refused, would let one entry under a wrong clock stop anyone from handing over or canceling that project.
-- **Should there be a limit on forecasts and projects?** Today there's none, and nothing can be removed. A lead with a script can add 90,000 forecasts in half a minute, after which every executive's overview takes 6 seconds to draw, for good. A daily limit would stop that.
 
 ## Rules that must always hold
 
@@ -62,6 +61,12 @@ Anyone may start a project that they lead themselves, and an executive may start
 - Its screen shows which forecasts each entry came between. The record has no effect on the pace.
 - A lead learns nothing of another's project from a record.
 
+### Daily limits
+- A project takes at most 10 forecasts and 10 renames in a day, whoever makes them.
+- Someone who isn't an executive can start at most 20 projects in a day.
+- Days are the server's, and refused requests don't count. A refusal gives the limit, and the form keeps what was typed. Data that's already over a limit stays.
+- A lead learns nothing of another's project from a limit.
+
 ## Other rules that a user would notice
 - A finish has to be less than ten years away, which catches a mistyped year.
 - A lead may add more than one forecast in a day, which is how a mistake is corrected. They all stay in the log and on the chart, and the log gives each one's change from the one before.
@@ -75,6 +80,7 @@ Anyone may start a project that they lead themselves, and an executive may start
 - A project that's delivered or canceled shows that in place of its standing, and has no projected finish. Questions can still be asked and answered.
 - When a project gets a new lead, the old one can no longer see it. Its history keeps their name, and waiting questions pass to the new lead.
 - The record names people as they were called at the time, even if their invitation is later renamed or withdrawn. A project that's older than its record says so, and has no entries for its past.
+- A new project counts toward the limit of whoever started it, even once it's handed over, and not toward that of a lead who is given it. A rename that's over the limit doesn't save a description that's sent with it.
 - A lead is mailed when they're given a project, when they're asked a question, and each week that passes with no forecast. An executive is mailed when their question is answered. A mail has only the project's name and a link.
 - An executive can invite leads and disable them. An invitation can't be withdrawn while that person leads a project.
 - Accounts that already share a name keep it, but a waiting invitation for one of them can only be sent again under another name. An admin who is added by the settings may share a name too.

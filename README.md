@@ -25,18 +25,20 @@ Start reading at share/pace.stet, which has the arithmetic, src/state.stet, whic
 - Only an executive can ask about a forecast, and only the project's lead can answer.
 - Only an executive can choose someone else as a lead, cancel or reopen a project, or set someone else's name. Only its lead can mark it as delivered, with the server's date, and never on a day before its last forecast. Nobody who is signed in can change the time zone.
 - No project starts, or changes its name, lead or status, without an entry in its record. That says just what happened and who did it, has the server's day, and goes after the entries and forecasts so far. Nothing else adds an entry, and nobody can rewrite or remove one.
+- No change takes a day's count past 10 forecasts or 10 renames of a project, or past 20 new projects for someone who isn't an executive. That those counts miss no row is only tested.
 - No invitation gives someone a name that another account has. Which names count as the same is only tested.
 
 They say nothing of rows that another release saved.
 
 **Requests.** These are proved of the queries and mutations themselves, for any caller and any saved data. src/permissions.stet has NOTES.md's table of who may do what.
-- A change to a project, a forecast, a question or an answer is accepted exactly when the table allows it and it's valid and up to date. What's saved is what was sent. A handover, delivery, cancellation or reopening leaves the project's other details alone, and any such decision from an older screen is then refused. No forecast promises a day that has passed.
+- A change to a project, a forecast, a question or an answer is accepted exactly when the table allows it and it's valid, up to date and within the day's limits. What's saved is what was sent. A handover, delivery, cancellation or reopening leaves the project's other details alone, and any such decision from an older screen is then refused. No forecast promises a day that has passed.
 - An executive is sent every project, and a lead just their own, with just the actions that the table allows them.
 - Each project is sent with its own saved details, and its screen gets every forecast, question, answer and entry in its record as it was saved.
 - A project has a pace as soon as it has a forecast. That's measured from its own starting forecast to its latest, and projected as of the server's today.
 
 **Privacy.** A lead can't tell from a reply that someone else's project exists (src/privacy.stet).
-- Whatever other projects there are, and whatever is in them, each query about projects gives the lead the same reply or refusal. Each change to a project is accepted, or refused in the same words.
+- Whatever other projects there are, and whatever is in them, each query about projects gives the lead the same reply or refusal. Starting a project, and each change to one, is accepted, or refused in the same words.
+- A project's limits count only its own forecasts and renames of that day, and a lead's only the projects that they started that day themselves.
 - Nothing that's done to one project changes another.
 - Forecasts, questions, answers and a record's entries are private rows. Apart from the rules, only one function can unlock them, and it does that just for an executive or the project's lead.
 

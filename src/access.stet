@@ -119,6 +119,9 @@ pub fn check_new_lead(tx: Tx, lead_id: Str) {
   }
 }
 
+// An executive may start any number of projects in a day.
+pub fn has_start_limit(tx: Tx) -> Bool { not roles.is_executive(tx.role) }
+
 // ## A project's private rows
 
 // Oldest first, so forecast number 1 is at position 0.

@@ -41,14 +41,14 @@ test "a label at the very end of the axis is inside its card" {
 test "wherever an axis ends, every label is inside its card and clear of the next" {
   set_time_limit(5m)
   play(() => {
-    ann = joined("ann")
+    admin = signed_in("admin")  // A lead can't start this many projects in a day.
     var paths: List<Text> = ["/"]
     for days in [0, 30, 400, 3_600] + List.filled_by(22, i => 110 + 2 * i) {
       finish = date("2027-03-01").plus_days(days) else never
-      paths.push("/projects/{promised_weekly(ann, "In {days} days", ["{finish}"])}")
+      paths.push("/projects/{promised_weekly(admin, "In {days} days", ["{finish}"])}")
     }
 
-    tab = ann.open_tab("/")
+    tab = admin.open_tab("/")
     for path in paths {
       tab.visit(path)
       for width in [320, 640, 960, 1_280] {

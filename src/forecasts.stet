@@ -5,6 +5,7 @@ import time { Date }
 import server/backend { Tx }
 import server/private_rows { Private }
 import ./access
+import ./limits
 import ./permissions
 import ./privacy
 import ./reminders
@@ -27,6 +28,7 @@ export mutation add(
   spec earlier = (old db).forecasts.count_in(:under(project_id))
   claim succeeds
     == (permissions.writer(old tx).may(:forecast, old db, project_id)
+      and limits.forecasts_on(old db, project_id, day) < 10
       and seen_count.value == earlier
       and is_sound((old db).forecasts.row((project_id, earlier)), day, finish, reason))
 
@@ -41,10 +43,11 @@ export mutation add(
   claim privacy.changes_only(project_id, old db, db)
 
   project = access.project_to(:forecast, db, tx, project_id)
+  today = db.today(tx.now)
+  limits.check_forecast(db, project_id, today)
   count = db.forecasts.count_under(project_id)
   seen_count.check_unchanged(count)
 
-  today = db.today(tx.now)
   check_finish(finish, today)
   forecast = Forecast { finish, reason, author_id: tx.user_id, made_at: tx.now, made_on: today }
   if project.forecast(db, count) is some(previous) { check_follows(forecast, previous) }

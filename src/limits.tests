@@ -1,12 +1,16 @@
 // How many forecasts, renames and new projects there can be in a day.
-import calls { Edit, Seen }
-import server/scenarios { wait }
-import ./account { joined }
-import ./forecasts { entries_of, forecast }
-import ./main { play }
+import calls { Edit, ExportCall, Seen }
+import tasks
+import test_tabs { css }
+import server/scenarios { TestClient, kill, start, wait }
+import ./account { joined, signed_in }
+import ./forecasts { adding, entries_of, forecast }
+import ./main { play, play_in }
 import ./people { invited }
 import ./projects { Details, started }
 import ./record { rename }
+import ./state { ProjectName }
+import ./history
 
 with scenarios
 
@@ -61,5 +65,129 @@ test "a lead starts twenty projects in a day, and an executive any number" {
 
     wait(24h)
     _ = started(ann, "Beacon")
+  })
+}
+
+// Brings a lead to within `left` of each limit. Returns a project that's then called "Atlas".
+fn nearly_spent(lead: TestClient, left: Int) -> Text {
+  for _ in 0..19 - left { _ = started(lead, "Beacon") }
+  names: List<ProjectName> = ["Atlas", "Apollo"]
+  atlas = started(lead, names[left % 2])
+  for i in left..10 {
+    forecast(lead, atlas, "2027-04-10")
+    rename(lead, atlas, names[i % 2], names[(i + 1) % 2])
+  }
+
+  atlas
+}
+
+fn renaming(id: Str, name: ProjectName) -> ExportCall<Details> {
+  Server.projects.describe(id, Edit.of(Details { name: "Atlas" }, Details { name }))
+}
+
+type Outcome = accepted | over_limit | stale
+
+// Tries a forecast, a rename and a new project.
+fn one_of_each(lead: TestClient, id: Str) -> List<Outcome> {
+  replies = [
+    lead.post_call(adding(id, entries_of(lead, id).size, "2027-04-10")),
+    lead.post_call(renaming(id, "Argo")),
+    lead.post_call(Server.projects.start(Details { name: "Comet" }, none)),
+  ]
+
+  replies.map(reply => {
+    if reply.status() == 200 { return Outcome.accepted }
+    if reply.contains("at most") { return Outcome.over_limit }
+    expect reply.contains("changed_elsewhere")
+    Outcome.stale
+  })
+}
+
+test "a refused request doesn't count, and nor does a change to the same name" {
+  play(() => {
+    ann = joined("ann")
+    atlas = nearly_spent(ann, 1)
+    expect forecast(ann, atlas, "2027-02-28") fails e and e.message.contains("already passed")
+    expect rename(ann, atlas, "Apollo", "Argo") fails e and e.code == "changed_elsewhere"
+    expect ann.send(Server.projects.start(Details { name: "Comet" }, "nobody")) fails e
+      and e.kind is :forbidden
+    rename(ann, atlas, "Atlas", "Atlas")
+    expect one_of_each(ann, atlas) == [:accepted, :accepted, :accepted]
+  })
+}
+
+test "the limits last through a restart, until the server's midnight" {
+  play_in("America/Los_Angeles", () => {
+    ann = joined("ann")
+    atlas = nearly_spent(ann, 0)
+    kill()
+    start([])
+    wait(22h + 50m)  // It's now March 2 in UTC, and ten to midnight on March 1 in Los Angeles.
+    expect one_of_each(ann, atlas) == [:over_limit, :over_limit, :over_limit]
+    wait(11m)
+    expect one_of_each(ann, atlas) == [:accepted, :accepted, :accepted]
+  })
+}
+
+test "a limit tells a lead nothing of another's project" {
+  play(() => {
+    (admin, ann, (bo, bo_id)) = (signed_in("admin"), joined("ann"), invited("bo"))
+    atlas = nearly_spent(ann, 0)
+    expect bo.send(adding(atlas, 10, "2027-04-10")) fails e and e.kind is :not_found
+    expect bo.send(renaming(atlas, "Argo")) fails e and e.kind is :not_found
+
+    // What he's given isn't counted as his, and what she started is still counted as hers.
+    admin.send(Server.projects.hand_over(atlas, Seen.of(0), bo_id))
+    _ = admin.send(Server.projects.start(Details { name: "Comet" }, bo_id))
+    expect started(ann, "Delta") fails e and e.message == no_more_projects
+    for _ in 0..20 { _ = started(bo, "Delta") }
+  })
+}
+
+test "of three requests that are sent at once with room for one, one is accepted" {
+  play(() => {
+    ann = joined("ann")
+    atlas = nearly_spent(ann, 1)
+    simulate(only: [], () => {
+      outcomes = tasks.map_index(3, _ => one_of_each(ann, atlas))
+
+      // A rename that loses is of a name that has gone.
+      for i, loser in [Outcome.over_limit, :stale, :over_limit] {
+        expect outcomes.map(it => it[i]).sorted_by(it => Int(it)) == [:accepted, loser, loser]
+      }
+
+      shown = ann.send(Server.history.of(atlas))
+      expect shown.entries.size == 10 and shown.record.size == 11
+    })
+  })
+}
+
+test "each form gives its limit, and keeps what was typed" with test_tabs {
+  play(() => {
+    ann = joined("ann")
+    tab = ann.open_tab("/projects/{nearly_spent(ann, 0)}?forecasting=true")
+    tab.type("Expected finish", "2027-05-01")
+    tab.type("Why has it moved?", "Flu.")
+    tab.click("Record forecast")
+    expect tab.has_text(css("dialog"), no_more_forecasts)
+    expect tab.value("Expected finish") == "2027-05-01" and tab.value("Why has it moved?") == "Flu."
+    tab.click("Cancel")
+
+    tab.click("Manage project")
+    tab.click("Edit details")
+    tab.type("Name", "Argo")
+    tab.type("What will be delivered?", "Maps")
+    tab.click("Save")
+    expect tab.has_text(css("dialog"), no_more_renames)
+    expect tab.value("Name") == "Argo" and tab.value("What will be delivered?") == "Maps"
+    tab.type("Name", "Atlas")
+    tab.click("Save")
+    expect tab.texts(css("h1, hgroup p")) == ["Atlas", "Maps · Led by ann"]
+
+    tab.click("Projects")
+    tab.click("New project")
+    tab.type("Name", "Comet")
+    tab.click("Start project")
+    expect tab.has_text(css("dialog"), no_more_projects) and tab.value("Name") == "Comet"
   })
 }

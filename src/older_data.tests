@@ -1,4 +1,4 @@
-// What becomes of data that was saved before names had to differ and projects had records.
+// What becomes of data that was saved before there were records, daily limits or a rule on names.
 // older_data/ has the journal that that release wrote in a scene, up to April 5, 2027:
 // - Ann's Atlas, which she delivered that day.
 // - Her Beacon, which has twelve forecasts from that day.
@@ -7,6 +7,7 @@ import calls { Seen }
 import test_tabs { css }
 import server/scenarios { kill, main_host, start, wait, write_file }
 import ./account { signed_in }
+import ./forecasts { entries_of, forecast }
 import ./main { play }
 import ./passed_dates { wait_until }
 import ./people { invited }
@@ -52,5 +53,16 @@ test "an older project has no entries for its past, but a reopening gives its de
       == ["Reopened, after being delivered on Apr 5, 2027 | Apr 7, 2027 | eve | After forecast 1"]
     expect eve.open_tab("/projects/{atlas}").texts(css(".record p"))
       == ["It began before this record was kept, so only later changes are listed."]
+  })
+}
+
+test "a project that's already over the day's limit keeps its forecasts, and takes more the next day" {
+  play_on_older_data(() => {
+    ann = signed_in("ann")
+    beacon = copy ann.send(Server.projects.list()).projects[1].id
+    expect forecast(ann, beacon, "2027-06-01") fails e and e.message.contains("at most 10")
+    wait_until("2027-04-06")
+    forecast(ann, beacon, "2027-06-01")
+    expect entries_of(ann, beacon).size == 13
   })
 }

@@ -9,6 +9,7 @@ import server/backend { Now, Tx, User }
 import ./account
 import ./forecasts
 import ./history
+import ./limits
 import ./permissions { Person }
 import ./project_rows { saved_under }
 import ./projects { Details, Summary }
@@ -136,35 +137,36 @@ proof fn same_projects(lead: Person, db: State, other: State) {
   same_members_sorted(lead.project_ids(db), lead.project_ids(other), (a, b) => a < b)
 }
 
-// Each mutation that names a project, with its other arguments. `projects.start` has claims of its
-// own that its refusals don't depend on any project.
-pub type Write =
-  | forecast(seen: Seen<Int>, finish: Date, reason: Reason)
-  | ask(forecast_number: Int, text: Message)
-  | answer(question_id: Text, text: Message)
-  | describe(Edit<Details>)
-  | hand_over(seen: Seen<Int>, lead_id: Text)
-  | deliver(Seen<Int>)
-  | cancel(Seen<Int>)
-  | reopen(Seen<Int>)
+// ## Writes
+// A lead's write is accepted or refused in the same way, whichever project it names. The mutations'
+// claims leave out the words of a refusal, so these proofs have to look inside them.
 
+pub data Pair { db: State, other: State, tx: Tx }
+
+type Proved = ProofOnly<Bool>
 type Outcome = accepted | refused(CallError) | broken(error.Error)
 
-fn outcome_of(edit db: State, edit tx: Tx, id: Text, write: Write) -> Outcome {
-  {
-    match write {
-      :forecast(seen, finish, reason) => {
-        _ = forecasts.add(edit db, edit tx, id, seen, finish, reason)
-      }
-      :ask(number, text) => { _ = questions.ask(edit db, edit tx, id, number, text) }
-      :answer(question_id, text) => questions.answer(edit db, edit tx, id, question_id, text)
-      :describe(details) => { _ = projects.describe(edit db, edit tx, id, details) }
-      :hand_over(seen, lead_id) => projects.hand_over(edit db, edit tx, id, seen, lead_id)
-      :deliver(seen) => projects.deliver(edit db, edit tx, id, seen)
-      :cancel(seen) => projects.cancel(edit db, edit tx, id, seen)
-      :reopen(seen) => projects.reopen(edit db, edit tx, id, seen)
-    }
-  } catch failure {
+inline fn Pair.ends_alike(
+  edit self,
+  id: Text,
+  write: fn(edit State, edit Tx) fails CallError | error.Error,
+) -> Proved {
+  spec lead = permissions.writer(@tx)
+  spec are_alike = look_alike(lead, @db, @other) and have_same_counts(@tx, @db, @other, id)
+  var other_tx = copy @tx
+  outcome = outcome_of(edit @db, edit @tx, write)
+
+  // allow(lost-edit): only how the second run ends is compared.
+  other_outcome = outcome_of(edit @other, edit other_tx, write)
+  proof_only(if are_alike { identical(outcome, other_outcome) })
+}
+
+inline fn outcome_of(
+  edit db: State,
+  edit tx: Tx,
+  write: fn(edit State, edit Tx) fails CallError | error.Error,
+) -> Outcome {
+  write(edit db, edit tx) catch failure {
     return match failure {
       CallError(refusal) => :refused(refusal)
       error.Error(trouble) => :broken(trouble)
@@ -174,34 +176,88 @@ fn outcome_of(edit db: State, edit tx: Tx, id: Text, write: Write) -> Outcome {
   :accepted
 }
 
-// A lead's write is accepted or refused in the same way, whichever project it names.
-pub fn writes_hide_others(
-  edit db: State,
-  edit other: State,
-  edit tx: Tx,
-  id: Text,
-  write: Write,
-) -> ProofOnly<Bool> fails nothing {
-  // The mutations' claims leave out the words of a refusal, so this has to look inside them.
-  claim result by {
-    unfold outcome_of
-    unfold forecasts.add
-    unfold questions.ask
-    unfold questions.answer
-    unfold projects.describe
-    unfold projects.hand_over
-    unfold projects.deliver
-    unfold projects.cancel
-    unfold projects.reopen
+// A lead knows how many projects they've started each day, and what was added to one that they
+// lead. `limits.only_its_own_rows_count` shows that these count nothing else.
+spec fn have_same_counts(tx: Tx, db: State, other: State, id: Text) -> Bool {
+  every day: Date {
+    limits.starts_on(db, tx.user_id, day) == limits.starts_on(other, tx.user_id, day)
+      and if permissions.writer(tx).leads(db, id) {
+        limits.forecasts_on(db, id, day) == limits.forecasts_on(other, id, day)
+          and limits.renames_on(db, id, day) == limits.renames_on(other, id, day)
+      }
   }
+}
 
-  spec are_alike = look_alike(permissions.writer(tx), db, other)
-  var other_tx = copy tx
-  outcome = outcome_of(edit db, edit tx, id, write)
+pub fn starting_hides_others(edit pair: Pair, details: Details, lead_id: Text?) -> Proved {
+  claim result by { unfold projects.start }
 
-  // allow(lost-edit): only how the second run ends is compared.
-  other_outcome = outcome_of(edit other, edit other_tx, id, write)
-  proof_only(if are_alike { identical(outcome, other_outcome) })
+  pair.ends_alike("", (db, tx) => { _ = projects.start(edit db, edit tx, details, lead_id) })
+}
+
+pub fn forecasting_hides_others(
+  edit pair: Pair,
+  id: Text,
+  seen: Seen<Int>,
+  finish: Date,
+  reason: Reason,
+) -> Proved {
+  claim result by { unfold forecasts.add }
+
+  pair.ends_alike(id, (db, tx) => {
+    _ = forecasts.add(edit db, edit tx, id, seen, finish, reason)
+  })
+}
+
+pub fn asking_hides_others(edit pair: Pair, id: Text, number: Int, text: Message) -> Proved {
+  claim result by { unfold questions.ask }
+
+  pair.ends_alike(id, (db, tx) => { _ = questions.ask(edit db, edit tx, id, number, text) })
+}
+
+pub fn answering_hides_others(
+  edit pair: Pair,
+  id: Text,
+  question_id: Text,
+  text: Message,
+) -> Proved {
+  claim result by { unfold questions.answer }
+
+  pair.ends_alike(id, (db, tx) => questions.answer(edit db, edit tx, id, question_id, text))
+}
+
+pub fn describing_hides_others(edit pair: Pair, id: Text, details: Edit<Details>) -> Proved {
+  claim result by { unfold projects.describe }
+
+  pair.ends_alike(id, (db, tx) => { _ = projects.describe(edit db, edit tx, id, details) })
+}
+
+pub fn handing_over_hides_others(
+  edit pair: Pair,
+  id: Text,
+  seen: Seen<Int>,
+  lead_id: Text,
+) -> Proved {
+  claim result by { unfold projects.hand_over }
+
+  pair.ends_alike(id, (db, tx) => projects.hand_over(edit db, edit tx, id, seen, lead_id))
+}
+
+pub fn delivering_hides_others(edit pair: Pair, id: Text, seen: Seen<Int>) -> Proved {
+  claim result by { unfold projects.deliver }
+
+  pair.ends_alike(id, (db, tx) => projects.deliver(edit db, edit tx, id, seen))
+}
+
+pub fn canceling_hides_others(edit pair: Pair, id: Text, seen: Seen<Int>) -> Proved {
+  claim result by { unfold projects.cancel }
+
+  pair.ends_alike(id, (db, tx) => projects.cancel(edit db, edit tx, id, seen))
+}
+
+pub fn reopening_hides_others(edit pair: Pair, id: Text, seen: Seen<Int>) -> Proved {
+  claim result by { unfold projects.reopen }
+
+  pair.ends_alike(id, (db, tx) => projects.reopen(edit db, edit tx, id, seen))
 }
 
 // Starting a project changes nothing for anyone but its lead, and executives.

@@ -2,7 +2,8 @@
 // with what's saved, however many rows there are.
 import server/store
 
-pub type Rows<K: store.SavedKey, V: Copy + Owned, By: store.Indexes<(Text, K), V>> = store.Table<(Text, K), V, store.InMemory, By>
+pub type Rows<K: store.SavedKey, V: Copy + Owned, By: store.Indexes<(Text, K), V>> =
+  store.Table<(Text, K), V, store.InMemory, By>
 
 // Each row with its key, in the order of those keys.
 pub spec fn saved_under<K: store.SavedKey, V: Copy + Owned, By: store.Indexes<(Text, K), V>>(

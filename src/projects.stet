@@ -1,11 +1,12 @@
 // Listing projects, and looking after one from its start to its close.
-import calls { CallError, Edit, Seen }
+import calls { Edit, Seen }
 import time { Date }
 import server/backend { Now, Tx, User }
 import server/private_rows { Private }
 import ../share/pace { Pace, Promise, ends_first_day, is_pace_of }
 import ./access { Action, OpenProject }
 import ./account
+import ./limits
 import ./notices
 import ./permissions
 import ./privacy
@@ -140,10 +141,9 @@ export mutation start(edit db: State, edit tx: Tx, details: Details, lead_id: Te
   spec chosen = lead_id else person.id
   claim succeeds
     == ((chosen == person.id or person.is_executive)
-      and (old tx).members.get(chosen)?.disabled == false)
-  claim if fails CallError(refusal) {
-    access.check_new_lead(old tx, chosen) fails expected and identical(refusal, expected)
-  }
+      and (old tx).members.get(chosen)?.disabled == false
+      and (person.is_executive
+        or limits.starts_on(old db, person.id, (old db).today((old tx).now)) < 20))
 
   claim if succeeds {
     db.projects.row(result)
@@ -156,6 +156,7 @@ export mutation start(edit db: State, edit tx: Tx, details: Details, lead_id: Te
 
   chosen_id = lead_id else tx.user_id
   access.check_new_lead(tx, chosen_id)
+  limits.check_start(db, tx)
   id = tx.new_id()
   Details { name, description } = details
   db.projects.insert(id, Project { name, description, lead_id: chosen_id })
@@ -169,7 +170,9 @@ export mutation describe(edit db: State, edit tx: Tx, id: Text, details: Edit<De
   claim succeeds
     == (permissions.writer(old tx).may(:describe, old db, id)
       and (old db).projects.row(id) is some(was)
-      and details.over(Details(was)) returns _)
+      and details.over(Details(was)) returns typed
+      and (typed.name == was.name
+        or limits.renames_on(old db, id, (old db).today((old tx).now)) < 10))
   claim if succeeds and (old db).projects.row(id) is some(was) {
     result == details.over(Details(was))
       and db.projects.row(id)
@@ -180,8 +183,12 @@ export mutation describe(edit db: State, edit tx: Tx, id: Text, details: Edit<De
 
   saved = access.project_to(:describe, db, tx, id).row
   Details { name, description } = details.over(Details(saved))
+  if name != saved.name {
+    limits.check_rename(db, id, db.today(tx.now))
+    record.add(edit db, tx, id, :renamed(saved.name, name))
+  }
+
   db.projects.put(id, Project { ..saved, name, description })
-  if name != saved.name { record.add(edit db, tx, id, :renamed(saved.name, name)) }
   Details { name, description }
 }
 

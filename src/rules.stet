@@ -173,7 +173,10 @@ pub spec fn is_in_order(db: State) -> Bool {
   }
 }
 
-spec fn has_no_gap<V: Copy + Owned, By: store.Indexes<(Text, Int), V>>(table: Rows<Int, V, By>, id: Str) -> Bool {
+spec fn has_no_gap<V: Copy + Owned, By: store.Indexes<(Text, Int), V>>(
+  table: Rows<Int, V, By>,
+  id: Str,
+) -> Bool {
   count = table.count_in(:under(id))
   every number: Int {
     (table.row((id, number)) is not none) == (1 <= number <= count)
