@@ -6,7 +6,7 @@
 :root { --font-heading: Charter, "Bitstream Charter", "Iowan Old Style", Georgia, serif }
 
 /* These show what people have typed, which may be one long word. */
-hgroup, h1, h3, .to-do li > div, .card-title small, .thread, .empty p {
+hgroup, h1, h3, .to-do li > div, .card-title small, .thread, .empty p, .record td.wrap {
   min-width: 0;
   overflow-wrap: anywhere;
 }

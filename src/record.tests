@@ -186,3 +186,17 @@ test "on a phone too, the log has the numbers that the record refers to" {
     expect tab.bounding_boxes(css(".log td:first-child")).count(box => box.height > 0.0) == 2
   })
 }
+
+test "the longest names don't push an entry's day or author out of sight" {
+  play(() => {
+    (ann, _) = invited("ann", shown_as: "W".repeat(100))
+    atlas = started(ann, "M".repeat(80))
+    rename(ann, atlas, "M".repeat(80), "W".repeat(80))
+    tab = ann.open_tab("/projects/{atlas}")
+    for width in [360, 800, 1_280] {
+      tab.resize(width, 800)
+      cells = tab.bounding_boxes(css(".record td"))
+      expect cells.size == 8 and cells.all(cell => cell.x + cell.width <= F64(width))
+    }
+  })
+}

@@ -13,7 +13,7 @@ Row is fields.Fields
 const columns: List<data_table.Column> = [
   data_table.column("what", "What happened", sortable: false, cell_class: "wrap"),
   data_table.column("made_on", "Day", sortable: false),
-  data_table.column("author", "By", sortable: false),
+  data_table.column("author", "By", sortable: false, width: 160, cell_class: "wrap"),
   data_table.column("place", "When", sortable: false),
 ]
 
