@@ -2,6 +2,7 @@
 
 ## Open questions about the spec
 - **Should a change be refused while the server's date is before that of the project's last entry?** Today it's accepted, as after a new TIME_ZONE puts the day back. Its entry has the server's day and still goes last, so the days can be out of order. Refusing it, as a forecast is refused, would let one entry under a wrong clock stop anyone from handing over or canceling that project.
+- **Should there be a limit on a lead's projects in all?** Today the limits are only daily. A script that starts 20 projects each day, and gives all of them 10 forecasts each day, reaches 93,000 forecasts in 30 days. Executives would see the projects pile up, and can disable that lead.
 
 ## Rules that must always hold
 

@@ -6,7 +6,7 @@ A project is measured from its *starting forecast*, the last one made on the day
 
 Under its forecasts, a project's screen has the record of its start and of each handover, rename, delivery, cancellation and reopening.
 
-The log shows people by name, so an invitation is refused if another account has its name, ignoring case and extra spaces. Names that only look alike are allowed, such as "Ann" with a Cyrillic А or with an invisible character, and they can still mislead. People shows everyone's address.
+The log shows people by name, so an invitation is refused if another account has its name, ignoring case and extra spaces. Names that only look alike are allowed, such as "Ann" with a Cyrillic А or with an invisible character, and they can still mislead. The People screen gives each one's address.
 
 ## Starting it
 You need Stet, and Node 22.15 or later.
@@ -37,7 +37,7 @@ They say nothing of rows that another release saved.
 - A project has a pace as soon as it has a forecast. That's measured from its own starting forecast to its latest, and projected as of the server's today.
 
 **Privacy.** A lead can't tell from a reply that someone else's project exists (src/privacy.stet).
-- Whatever other projects there are, and whatever is in them, each query about projects gives the lead the same reply or refusal. Starting a project, and each change to one, is accepted, or refused in the same words.
+- Whatever other projects there are, and whatever is in them, each query about projects gives the lead the same reply or refusal. Each change to a project is accepted, or refused in the same words. So is a new project, given how many the lead has started that day.
 - A project's limits count only its own forecasts and renames of that day, and a lead's only the projects that they started that day themselves.
 - Nothing that's done to one project changes another.
 - Forecasts, questions, answers and a record's entries are private rows. Apart from the rules, only one function can unlock them, and it does that just for an executive or the project's lead.
@@ -66,9 +66,9 @@ Every proof is about calls that end without a panic. They take Stet's word for i
 - Signing in, that nobody joins without an invitation, and who may invite, disable or give a role to whom.
 - That the name shown beside a forecast, a question or an answer stays the same. The proofs fix whose account it was, and would allow that account to be renamed. Today only someone who hasn't accepted their invitation can be.
 - That no request panics, and that a reply reaches the page as it was made.
-- All that the page shows, including the day that it passes for the standing, the totals, the order and the charts, whose positions are compared with ones worked out by hand, whose labels are measured in Chromium to be inside their cards, and whose dots are clicked there.
+- All that the page shows, including the day that it passes for the standing, "First promised", the record's words, the totals, the order and the charts, whose positions are compared with ones worked out by hand, whose labels are measured in Chromium to be inside their cards, and whose dots are clicked there.
 - Mail and reminders. The function that gives a mail its project's name is proved to give it only for someone who may still see the project, but not that every mail uses it.
-- People acting at once, old screens, lost replies and restarts.
+- People acting at once, old screens, lost replies, restarts, and data from before there were records and limits.
 
 The lengths of names and texts are checked at run time, as each arrives. Whoever controls the server's clock or its disk is trusted.
 

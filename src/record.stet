@@ -5,7 +5,8 @@ import server/private_rows { Private }
 import ./account
 import ./state { Change, Event, State }
 
-// Call this in the mutation that makes the change.
+// Call this in the mutation that makes the change. With a Str for the id, the proof of the rules
+// can't match its count of forecasts to the saved key's.
 pub fn add(edit db: State, tx: Tx, project_id: Text, change: Change) {
   event = Event {
     change,
