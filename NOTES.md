@@ -1,8 +1,7 @@
 # Notes
 
 ## Open questions about the spec
-- **Should a change be refused while the server's date is before that of the project's last entry?** Today it's accepted, as after a new TIME_ZONE puts the day back. Its entry has the server's day and still goes last, so the days can be out of order. Refusing it, as a forecast is refused, would let one entry under a wrong clock stop anyone from handing over or canceling that project.
-- **Should there be a limit on a lead's projects in all?** Today the limits are only daily. A script that starts 20 projects each day, and gives all of them 10 forecasts each day, reaches 93,000 forecasts in 30 days. Executives would see the projects pile up, and can disable that lead.
+There are none.
 
 ## Rules that must always hold
 
@@ -16,10 +15,12 @@ Nobody joins without an invitation, and a visitor sees only the sign-in form. Le
 | Ask about a forecast | No | No | Yes |
 | Answer a question | Yes | No | No |
 | Mark it as delivered | Yes | No | No |
+| Ask for a new baseline | Yes | No | No |
+| Agree to a new baseline, or decline it | No | No | Yes |
 | Change its name or description | Yes | No | Yes |
 | Give it a new lead, cancel it or reopen it | No | No | Yes |
 
-Anyone may start a project that they lead themselves, and an executive may start one for someone else. An executive who leads a project may do what either column allows. An admin is an executive who also gives out roles.
+Anyone may start a project that they lead themselves, and an executive may start one for someone else. An executive who leads a project may do what either column allows, except decide on its baseline. An admin is an executive who also gives out roles.
 
 ### Names
 - An invitation is refused, with a message that says why, if another account has that name, ignoring case and extra spaces. Disabled accounts and waiting invitations count.
@@ -32,17 +33,29 @@ Anyone may start a project that they lead themselves, and an executive may start
 - No forecast promises a day that has already passed.
 
 ### Pace
-- A project's starting forecast is the last one made on the day of its first. The pace, the standing, the projection, "First promised" and all that's compared with it go by that one.
+- A project's starting forecast is the last one made on the day of its first. "First promised", and all that's compared with it, go by that one.
+- A project's baseline is its starting forecast, until another is agreed. An agreed baseline is that very forecast, so another from the same day doesn't replace it, and counts as a move.
+- A project is measured from its baseline, except that while it's getting no closer as measured from its starting forecast, it's measured from that, and its screen says why. The pace, the standing, the projection, the totals, the order, the forecast form's preview and the rules below all go by the forecast that it's measured from.
 - A forecast that was replaced on a project's first day never affects its pace or its standing.
-- A project's pace is the days that its date has moved since its starting forecast, for each week between that forecast and its latest. The days since the latest don't count.
+- A project's pace is the days that its date has moved since that forecast, for each week between that one and its latest. The days since the latest don't count.
 - Its projected finish is the first day on which the calendar would catch up with a date that kept moving at that pace.
 - A project whose date has moved later by at least as many days as have passed between those forecasts is shown as getting no closer, and never has a projected finish.
-- A project whose forecasts were all made on one day has no pace, and isn't getting no closer, even if its date was put back.
+- A project with no forecast on a later day than the one that it's measured from has no pace, and isn't getting no closer, even if its date was put back.
 - Moving earlier never counts as getting no closer. A date that has come forward is projected to finish no later than its lead says.
 - A project that has slipped is never projected to finish sooner than its lead says.
 - A project under way whose latest promised date is before today stands as "Past its date", unless it's getting no closer. It's never shown or counted as holding or gaining.
 - No screen projects a finish on a day that has already passed.
 - Going quiet never improves a project's pace, or takes it out of "Getting no closer".
+
+### Baselines
+- Once a project's first day of forecasts is over, its baseline changes only when its lead has asked and a different person, an executive, has agreed to that very request. Both stay on record.
+- Only its lead can ask, while it's under way, and for a forecast that's after its baseline. Asking and declining each take a reason of up to 300 characters that isn't blank.
+- Only one request waits at a time. It changes no figure, and later forecasts don't alter it. It lapses for good if the project gets a new lead, is delivered or is canceled.
+- A decision is for the request that the executive was shown, and is refused if that one is no longer waiting. They first see its date, its reason, and the standing and projected finish that agreeing would give.
+- An agreement can't be undone, and outlasts handovers and reopening. A later one supersedes it.
+- No agreement changes a forecast or "First promised", or takes a project out of "Getting no closer" while its date has moved, since its starting forecast, by at least as many days as have passed.
+- No caption says "first promised" of something that's measured from an agreed baseline.
+- A lead learns nothing of another's project from a request or a decision.
 
 ### Questions
 - Only an executive can ask a question, in their own name, and it's attached to one forecast.
@@ -57,14 +70,17 @@ Anyone may start a project that they lead themselves, and an executive may start
 ### A project's record
 - A project keeps a record of its start and of each handover, rename, delivery, cancellation and reopening, with who did it and the server's day. Its name, lead and status never change without an entry.
 - A start names the lead, a handover both leads, and a rename both names. A reopening says what it undid, and that day.
+- It also has each request for a baseline and how that ended, with the forecast, its date and the reasons.
 - Nobody can rewrite, remove or backdate an entry. It's dated by the server, and goes after all the earlier entries and forecasts.
-- A refused request, a new description, and a change to the same name or lead add nothing.
-- Its screen shows which forecasts each entry came between. The record has no effect on the pace.
+- A change isn't refused because the server's date is before that of the project's last entry. Its entry has the server's day and still goes last, so the days can be out of order.
+- A change that's refused, a new description, and a change to the same name or lead add nothing.
+- Its screen shows which forecasts each entry came between. Only an agreed baseline has any effect on the pace.
 - A lead learns nothing of another's project from a record.
 
 ### Daily limits
 - A project takes at most 10 forecasts and 10 renames in a day, whoever makes them.
 - Someone who isn't an executive can start at most 20 projects in a day.
+- The limits are only daily. There's none on a lead's projects in all.
 - Days are the server's, and refused requests don't count. A refusal gives the limit, and the form keeps what was typed. Data that's already over a limit stays.
 - A lead learns nothing of another's project from a limit.
 
@@ -74,7 +90,11 @@ Anyone may start a project that they lead themselves, and an executive may start
 - A forecast is refused once if another was added since the lead opened the form, and always if the server's date is before the last forecast's. A delivery is refused then too, but an executive can still cancel the project.
 - Everyone goes by the server's time zone. Changing that doesn't change the days of earlier forecasts.
 - The slip per week is rounded to the nearest tenth of a day, and a tie away from zero, but it's 0.0 only if the date hasn't moved, and 7.0 or more only if the project is getting no closer.
-- Once there's enough history, a project also shows its pace since the last forecast that's four weeks or more before the latest, unless that's the starting forecast. That doesn't affect its standing or its projected finish.
+- Once there's enough history, a project also shows its pace since the last forecast that's four weeks or more before the latest, if that was made on a later day than the one that the project is measured from. That doesn't affect its standing or its projected finish.
+- A project's screen, its card and the table show that a request for a baseline is waiting. Handing the project to the lead that it already has doesn't make that lapse, and nor does a new forecast stop an executive from deciding.
+- With an agreed baseline, a project's screen also gives its date and the days moved since, and compares a delivery with both that and the first promise. The card and the table say how many have been agreed, and how far the date has moved since it was first promised. The log and the chart mark each one.
+- Where there are forecasts before the baseline, even just ones that were replaced on the first day, the project's chart can be limited and scaled to those from the baseline on. It opens with all of them.
+- A legend lists "At this pace" only if a chart that it's for has dashes.
 - "Past its date" is red, has a total of its own, and is listed just after "Getting no closer". The table can filter by it.
 - Once a projected finish is before today, "At this pace" says "Needs a new forecast" in amber, and the chart has no dashes or mark for it. That doesn't affect the standing, so a project can still be gaining, and one that's past its date keeps a projected finish that's today or later.
 - A forecast is due seven days after the last one, or as soon as the promised date has passed. Executives see it as overdue from the eighth day. A project with no forecast says so, and isn't counted as overdue.
@@ -82,6 +102,6 @@ Anyone may start a project that they lead themselves, and an executive may start
 - When a project gets a new lead, the old one can no longer see it. Its history keeps their name, and waiting questions pass to the new lead.
 - The record names people as they were called at the time, even if their invitation is later renamed or withdrawn. A project that's older than its record says so, and has no entries for its past.
 - A new project counts toward the limit of whoever started it, even once it's handed over, and not toward that of a lead who is given it. A rename that's over the limit doesn't save a description that's sent with it.
-- A lead is mailed when they're given a project, when they're asked a question, and each week that passes with no forecast. An executive is mailed when their question is answered. A mail has only the project's name and a link.
+- A lead is mailed when they're given a project, when they're asked a question, when their request for a baseline is decided, and each week that passes with no forecast. An executive is mailed when their question is answered. A mail has only the project's name and a link.
 - An executive can invite leads and disable them. An invitation can't be withdrawn while that person leads a project.
 - Accounts that already share a name keep it, but a waiting invitation for one of them can only be sent again under another name. An admin who is added by the settings may share a name too.
