@@ -1,4 +1,5 @@
 // A project's screen, read back against figures that were worked out by hand.
+import calls { Seen }
 import test_tabs { BrowserTab, css }
 import server/scenarios { TestClient, wait }
 import ./account { joined, signed_in }
@@ -93,7 +94,8 @@ test "a lead records their first forecast" {
     expect tab.is_visible("Friday, April 30, 2027 is 60 days away")
     tab.click("Record forecast")
     expect tab.texts(css("hgroup .badge")) == ["Too early to tell"]
-    expect figures(tab)[2..5] == ["Apr 30, 2027", "No change", "Not known"]
+    expect figures(tab)[2..6]
+      == ["Apr 30, 2027", "No change", "Not known", "from one day's forecasts"]
     expect not tab.is_visible("Record forecast")
   })
 }
@@ -199,6 +201,39 @@ test "the chart of a project that's getting no closer marks no finish" {
     expect tab.texts(css(".verdict")) == [
       "The date has moved 7 days later in 7 days. The project is getting no closer, so there's no finish to project.",
     ]
+  })
+}
+
+// Whether the legend lists "At this pace", on the project's screen and on the overview.
+fn lists_dashes(lead: TestClient, id: Str) -> List<Bool> {
+  [Text("/projects/{id}"), "/"].map(path => {
+    tab = lead.open_tab(path)
+    is_listed = tab.texts(css(".legend li")).has("At this pace")
+    expect is_listed == (tab.count(css("polyline.trend")) > 0)
+    tab.close()
+    is_listed
+  })
+}
+
+test "a legend lists the pace only if a chart has dashes" {
+  play(() => {
+    ann = joined("ann")
+    atlas = promised_weekly(ann, "Atlas", ["2027-03-10"])
+    expect lists_dashes(ann, atlas) == [false, false]
+    wait(week)
+    forecast(ann, atlas, each("2027-03-10", "2027-03-20"))
+    expect lists_dashes(ann, atlas) == [true, true]
+    expect lists_dashes(ann, promised_weekly(ann, "Beacon", ["2027-04-30"])) == [false, true]
+
+    // It's to finish today, and then that has passed.
+    forecast(ann, atlas, "2027-03-08")
+    expect lists_dashes(ann, atlas) == [false, false]
+    wait(24h)
+    expect lists_dashes(ann, atlas) == [false, false]
+
+    forecast(ann, atlas, "2027-03-12")
+    ann.send(Server.projects.deliver(atlas, Seen.of(0)))
+    expect lists_dashes(ann, atlas) == [false, false]
   })
 }
 

@@ -16,7 +16,7 @@ pub view Chart(project: Summary, today: Date, reach: Reach, dot: view(Int), ...d
   <div class="chart tone-{wording.ending_tone(project, today)}" ...>
     <div class="plot">
       <Axes plot={plot}/>
-      <Lines path={path} pace={pace} plot={plot} aria-label={wording.story(project)}/>
+      <Lines path={path} pace={dashed_pace(project)} plot={plot} aria-label={wording.story(project)}/>
       if project.status is :under_way {
         <div class="today" style.left="{plot.spot(today, today).x}%"><span>"Today"</span></div>
       }
@@ -34,6 +34,13 @@ pub view Chart(project: Summary, today: Date, reach: Reach, dot: view(Int), ...d
 fn path_of(project: Summary) -> List<Promise> {
   :delivered(day) = project.status else return project.promises
   project.promises + [Promise { made_on: day, finish: day }]
+}
+
+// The pace that a project's chart has dashes for. A finish on the day of the latest forecast leaves
+// no room for any.
+fn dashed_pace(project: Summary) -> Pace? {
+  (pace, latest) = (try wording.ongoing_pace(project), try project.promises.last())
+  if pace.outlook is :too_early or pace.projected_finish() == latest.made_on { none } else { pace }
 }
 
 fn last_day(project: Summary, today: Date) -> Date {
@@ -87,11 +94,13 @@ fn coordinates(spots: [Spot]) -> Text {
   spots.map(spot => "{spot.x.to_fixed(2)},{spot.y.to_fixed(2)}").join(" ")
 }
 
-// `children` is any more items.
-pub view Legend(children: view()) {
+// The key to these projects' charts. `children` is any more items.
+pub view Legend(projects: List<Summary>, children: view()) {
   <ul class="legend">
     <li><span class="key promises"></span>"Promised finish"</li>
-    <li><span class="key trend"></span>"At this pace"</li>
+    if projects.any(project => dashed_pace(project) is not none) {
+      <li><span class="key trend"></span>"At this pace"</li>
+    }
     <li><span class="key finish-line"></span>"Finish line"</li>
     children()
   </ul>

@@ -37,7 +37,7 @@ pub view ChartPanel(history: History, selected: Int, on.select: Int) {
     <small class="muted axis-title">
       "Each promise, against the day it was made. A project is done when it meets the finish line."
     </small>
-    <Legend>
+    <Legend projects={[@project]}>
       if not history.threads.is_empty() {
         <li><span class="question-mark unanswered">"?"</span>"Waiting"</li>
         <li><span class="question-mark">"?"</span>"Answered"</li>

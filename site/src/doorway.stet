@@ -18,7 +18,7 @@ pub view Doorway(children: view()) {
         <Chart class="small" project={project} today={today} reach={:to_finish}>
           view dot(_number) { <span class="small-dot"></span> }
         </Chart>
-        <Legend/>
+        <Legend projects={[project]}/>
       </div>
     </div>
     <div class="stack">children()</div>

@@ -25,6 +25,8 @@ pub view Figures(project: Summary, today: Date) {
       if recent_start(project.promises) is some(since) {
         recent = wording.weekly_slip(Pace.between(since, latest, today))
         "{recent} a week since {locale.date(since.made_on, :month_and_day)}"
+      } else if pace.outlook is :too_early {
+        "from one day's forecasts"
       } else {
         "over {wording.days(pace.days_passed)}"
       }

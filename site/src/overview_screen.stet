@@ -41,7 +41,7 @@ view OverviewScreen(edit show: Display = :charts) at "/" in Shell {
     <ToDoList projects={@all} today={@today}/>
     if @role is not :lead { <Totals projects={@all} today={@today}/> }
     <div class="row">
-      if @show is :charts { <Legend/> }
+      if @show is :charts { <Legend projects={@all}/> }
       <div class="segmented end" role="group" aria-label="Show as">
         for choice in Display.all key choice {
           <button class="small" aria-pressed={choice == @show} on.click={@show = choice}>
