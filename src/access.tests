@@ -1,9 +1,10 @@
 import calls { Seen }
 import server/access_test { Customer }
 import server/request_search
-import server/scenarios { anonymous }
+import server/scenarios { anonymous, wait }
 import server/two_worlds
 import ./account { joined, signed_in }
+import ./baselines
 import ./forecasts { forecast }
 import ./main { play }
 import ./people { invited }
@@ -72,6 +73,9 @@ fn set_up_users(name: Str) -> Customer {
   asked_id = clerk.send(Server.questions.ask(project_id, 1, "Is {name} sure?"))
   lead.send(Server.questions.answer(project_id, asked_id, "{name} is sure."))
   _ = clerk.send(Server.questions.ask(project_id, 1, "Is {name} still sure?"))
+  wait(24h)
+  forecast(lead, project_id, "2027-05-30", "{name}'s second guess")
+  _ = lead.send(Server.baselines.request(project_id, 2, "{name} has more to do."))
   closed_id = started(lead, "{name}'s old project")
   lead.send(Server.projects.deliver(closed_id, Seen.of(0)))
   clerk.send(Server.projects.reopen(closed_id, Seen.of(1)))

@@ -39,7 +39,7 @@ pub spec fn Person.may(self, action: Action, db: State, project_id: Str) -> Bool
   project = db.projects.row(project_id) else return false
   (is_lead, is_under_way) = (project.lead_id == @id, project.status is :under_way)
   match action {
-    :forecast | :deliver => is_lead and is_under_way
+    :forecast | :deliver | :request_baseline => is_lead and is_under_way
     :answer => is_lead
     :describe => is_lead or @is_executive
     :ask | :hand_over => @is_executive

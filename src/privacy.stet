@@ -7,6 +7,7 @@ import error
 import time { Date }
 import server/backend { Now, Tx, User }
 import ./account
+import ./baselines
 import ./forecasts
 import ./history
 import ./limits
@@ -14,7 +15,7 @@ import ./permissions { Person }
 import ./project_rows { saved_under }
 import ./projects { Details, Summary }
 import ./questions
-import ./state { Message, Reason, State }
+import ./state { BaselineReason, Message, Reason, State }
 
 // Whether two stores have the same in them that this lead may see.
 pub spec fn look_alike(lead: Person, db: State, other: State) -> Bool {
@@ -258,6 +259,12 @@ pub fn reopening_hides_others(edit pair: Pair, id: Text, seen: Seen<Int>) -> Pro
   claim result by { unfold projects.reopen }
 
   pair.ends_alike(id, (db, tx) => projects.reopen(edit db, edit tx, id, seen))
+}
+
+pub fn requesting_hides_others(edit pair: Pair, id: Text, number: Int, reason: BaselineReason) -> Proved {
+  claim result by { unfold baselines.request }
+
+  pair.ends_alike(id, (db, tx) => { _ = baselines.request(edit db, edit tx, id, number, reason) })
 }
 
 // Starting a project changes nothing for anyone but its lead, and executives.

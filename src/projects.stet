@@ -6,6 +6,7 @@ import server/private_rows { Private }
 import ../share/pace { Pace, Promise, ends_first_day, is_pace_of }
 import ./access { Action, OpenProject }
 import ./account
+import ./baselines
 import ./limits
 import ./notices
 import ./permissions
@@ -16,6 +17,7 @@ import ./reminders
 import ./state { Description, Forecast, Project, ProjectName, State }
 
 pub type Status = state.Status
+pub type Request = state.Request
 
 pub data Details { name: ProjectName, description: Description = "" }
 
@@ -34,6 +36,7 @@ pub data Summary {
   promises: List<Promise>,
   pace: Pace?,
   waiting_questions: Int,
+  request: Request?,
 }
   where is_pace_of(pace, promises)  // The page's claims about a project's standing rest on this.
 
@@ -48,6 +51,7 @@ pub spec fn Summary.is_true_to(self, db: State, today: Date) -> Bool {
     and @promises == saved_under(db.forecasts, @id).map(((_, stored)) => promise_in(stored))
     and @pace == Pace.over(@promises, today)
     and @waiting_questions == access.unanswered(db, @id)
+    and @request == saved.request
 }
 
 spec fn promise_in(stored: Private<Forecast>) -> Promise {
@@ -114,6 +118,7 @@ pub fn summarize(db: State, project: OpenProject, today: Date) -> Summary {
     pace: Pace.over(promises, today),
     promises,
     waiting_questions: project.waiting_count(db),
+    request: project.row.request,
   }
 }
 
@@ -198,17 +203,20 @@ export mutation hand_over(edit db: State, edit tx: Tx, id: Text, seen: Seen<Int>
     == (may_decide(:hand_over, old db, old tx, id, seen)
       and (old tx).members.get(lead_id)?.disabled == false)
   claim if succeeds and (old db).projects.row(id) is some(was) {
-    db.projects.row(id) == Project { ..was, lead_id, revision: was.revision + 1 }
+    request = if lead_id == was.lead_id { was.request } else { none }
+    db.projects.row(id) == Project { ..was, lead_id, revision: was.revision + 1, request }
   }
 
   claim privacy.changes_only(id, old db, db)
 
   revised = next_revision(:hand_over, db, tx, id, seen)
   access.check_new_lead(tx, lead_id)
-  db.projects.put(id, Project { ..revised, lead_id })
-  if lead_id != revised.lead_id {
+  if lead_id == revised.lead_id {
+    db.projects.put(id, revised)
+  } else {
     (from, to) = (account.name_of(db, revised.lead_id), account.name_of(db, lead_id))
     record.add(edit db, tx, id, :handed_over(from, to))
+    baselines.save_lapsing(edit db, tx, id, Project { ..revised, lead_id })
     notices.queue(edit tx, lead_id, id, :appointed)
   }
 }
@@ -222,8 +230,12 @@ export mutation deliver(edit db: State, edit tx: Tx, id: Text, seen: Seen<Int>) 
       })
 
   claim if succeeds and (old db).projects.row(id) is some(was) {
-    db.projects.row(id)
-      == Project { ..was, status: :delivered((old db).today(tx.now)), revision: was.revision + 1 }
+    db.projects.row(id) == Project {
+      ..was,
+      status: :delivered((old db).today(tx.now)),
+      revision: was.revision + 1,
+      request: none,
+    }
   }
 
   claim privacy.changes_only(id, old db, db)
@@ -237,22 +249,29 @@ export mutation deliver(edit db: State, edit tx: Tx, id: Text, seen: Seen<Int>) 
     )
   }
 
-  db.projects.put(id, Project { ..revised, status: :delivered(today) })
   record.add(edit db, tx, id, :delivered)
+  baselines.save_lapsing(edit db, tx, id, Project { ..revised, status: :delivered(today) })
 }
 
 export mutation cancel(edit db: State, edit tx: Tx, id: Text, seen: Seen<Int>) {
   claim succeeds == may_decide(:cancel, old db, old tx, id, seen)
   claim if succeeds and (old db).projects.row(id) is some(was) {
-    db.projects.row(id)
-      == Project { ..was, status: :canceled((old db).today(tx.now)), revision: was.revision + 1 }
+    db.projects.row(id) == Project {
+      ..was,
+      status: :canceled((old db).today(tx.now)),
+      revision: was.revision + 1,
+      request: none,
+    }
   }
 
   claim privacy.changes_only(id, old db, db)
 
   revised = next_revision(:cancel, db, tx, id, seen)
-  db.projects.put(id, Project { ..revised, status: :canceled(db.today(tx.now)) })
   record.add(edit db, tx, id, :canceled)
+  baselines.save_lapsing(edit db, tx, id, Project {
+    ..revised,
+    status: :canceled(db.today(tx.now)),
+  })
 }
 
 export mutation reopen(edit db: State, edit tx: Tx, id: Text, seen: Seen<Int>) {

@@ -1,7 +1,9 @@
-// A project's record of its start, and of each change to its name, its lead or its status. There's
-// no mutation that edits or removes an entry, and none takes its day.
+// A project's record of its start, and of each change to its name, its lead, its status or its
+// request for a baseline. There's no mutation that edits or removes an entry, and none takes its
+// day.
 import server/backend { Tx }
 import server/private_rows { Private }
+import ./access { contents }
 import ./account
 import ./state { Change, Event, State }
 
@@ -18,4 +20,11 @@ pub fn add(edit db: State, tx: Tx, project_id: Text, change: Change) {
 
   number = db.events.count_under(project_id) + 1
   db.events.insert((project_id, number), Private(project_id, event))
+}
+
+// Whether the entry with this number says that this person made this change.
+pub spec fn says(db: State, project_id: Str, number: Int, author_id: Str, change: Change) -> Bool {
+  db.events.row((project_id, number)) is some(stored)
+    and contents(stored).author_id == author_id
+    and contents(stored).change == change
 }

@@ -47,10 +47,42 @@ pub fn deliveries_follow_forecasts(before: State, after: State) -> Bool {
   })
 }
 
+pub fn requests_are_by_leads(before: State, after: State, tx: Tx) -> Bool {
+  after.projects.all_changes(before.projects, (id, was, now) => {
+    request = now?.request else return true
+    project = was else return false
+    project.request == request
+      or (project.request is none
+        and project.lead_id == tx.user_id
+        and project.status is :under_way
+        and request.entry == before.events.count_under(id) + 1
+        and follows_baseline(before, id, request.forecast_number))
+  })
+}
+
+fn follows_baseline(db: State, id: Str, number: Int) -> Bool {
+  (some(first), some(forecast)) = (forecast_at(db, id, 1), forecast_at(db, id, number))
+    else return false
+  forecast.made_on > first.made_on
+}
+
+pub fn requests_lapse(before: State, after: State) -> Bool {
+  after.projects.all_changes(before.projects, (_, was, now) => {
+    (some(earlier), some(later)) = (was, now) else return true
+    later.request is none or not ends_requests(earlier, later)
+  })
+}
+
+fn ends_requests(was: Project, now: Project) -> Bool {
+  now.lead_id != was.lead_id or (now.status != was.status and now.status is not :under_way)
+}
+
+// A request that lapses takes a second entry, beside that of the change which ended it.
 pub fn changes_are_recorded(before: State, after: State) -> Bool {
   after.projects.all_changes(before.projects, (id, was, now) => {
-    (was?.name == now?.name and was?.lead_id == now?.lead_id and was?.status == now?.status)
-      or after.events.count_under(id) > before.events.count_under(id)
+    is_same = was?.name == now?.name and was?.lead_id == now?.lead_id and was?.status == now?.status
+    needed = (if is_same { 0 } else { 1 }) + (if was?.request == now?.request { 0 } else { 1 })
+    needed == 0 or after.events.count_under(id) - before.events.count_under(id) >= needed
   })
 }
 
@@ -64,10 +96,15 @@ pub fn events_are_true(before: State, after: State, tx: Tx) -> Bool {
   })
 }
 
-// Whether this is what happened to a project's name, lead and status, and all that did.
+// Whether this is what happened to a project's name, lead and status, and all that did. If those
+// are as they were, or if it's a lapse, it has to be what happened to the request.
 fn is_whole_story(change: Change, earlier: Project?, now: Project, db: State) -> Bool {
   lead = name_of(db, now.lead_id)
   was = earlier else return change == :started(lead) and now.status is :under_way
+  if change is :request_lapsed(number) {
+    return was.request?.forecast_number == number and ends_requests(was, now)
+  }
+
   match (now.name != was.name, now.lead_id != was.lead_id, now.status != was.status) {
     (true, false, false) => change == :renamed(was.name, now.name)
     (false, true, false) => change == :handed_over(name_of(db, was.lead_id), lead)
@@ -76,17 +113,22 @@ fn is_whole_story(change: Change, earlier: Project?, now: Project, db: State) ->
       :canceled(_) => :canceled
       :under_way => :reopened(was.status)
     }
+    (false, false, false) => change is :baseline_requested(number, _)
+      and was.request is none
+      and now.request?.forecast_number == number
     else => false
   }
 }
 
-// An entry has the day of its change, and goes after every entry and forecast so far.
+// An entry has the day of its change, and goes after every entry and forecast so far. A lapse goes
+// just after the entry that caused it.
 pub fn events_are_not_backdated(before: State, after: State, tx: Tx) -> Bool {
   after.events.all_changes(before.events, ((project_id, number), _, row) => {
     event = inside(row, project_id) else return false
+    place = if event.change is :request_lapsed(_) { 2 } else { 1 }
     event.made_on == before.today(tx.now)
       and event.after_forecast == before.forecasts.count_under(project_id)
-      and number == before.events.count_under(project_id) + 1
+      and number == before.events.count_under(project_id) + place
   })
 }
 

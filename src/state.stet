@@ -34,20 +34,28 @@ pub type Description = Text where it.char_count() <= 200, "Keep this to 200 char
 
 pub type Reason = Text where it.char_count() <= 300, "Keep the reason to 300 characters."
 
+pub type BaselineReason = Text
+  where not it.is_blank() and it.char_count() <= 300, "Give a reason of up to 300 characters."
+
 pub type Message = Text
   where not it.is_blank() and it.char_count() <= 2_000,
     "Write something, in up to 2,000 characters."
 
 pub type Status = under_way | delivered(Date) | canceled(Date)
 
+// A request for a forecast to become the baseline. It's known by `entry`, its number in the
+// project's record, which has the reason and who asked.
+pub data Request { entry: Int, forecast_number: Int }
+
 // `revision` goes up when the lead or the status changes, so that nobody decides from an old
-// screen.
+// screen. `request` is the one that's waiting.
 pub data Project {
   name: ProjectName,
   description: Description,
   lead_id: Text,
   status: Status = :under_way,
   revision: Int = 0,
+  request: Request? = none,
 }
 
 // `made_on` is the day that `made_at` fell on.
@@ -82,6 +90,8 @@ pub type Change =
   | delivered
   | canceled
   | reopened(undone: Status)
+  | baseline_requested(forecast_number: Int, reason: BaselineReason)
+  | request_lapsed(forecast_number: Int)
 
 // An entry in a project's record. `after_forecast` is how many forecasts the project had by then.
 pub data Event { change: Change, author_id: Text, author: Text, made_on: Date, after_forecast: Int }
@@ -204,8 +214,20 @@ pub State is saved_state.Stored {
     )
     proved require kept_deliveries
 
+    kept_requests = tx.keeps_rule(
+      "only a project's lead can ask for a later baseline, one request at a time",
+      rules.requests_are_by_leads(before, after, tx),
+    )
+    proved require kept_requests
+
+    kept_lapses = tx.keeps_rule(
+      "a request lapses when its project gets a new lead or closes",
+      rules.requests_lapse(before, after),
+    )
+    proved require kept_lapses
+
     kept_record_whole = tx.keeps_rule(
-      "no project's name, lead or status changes without an entry in its record",
+      "no project's name, lead, status or request changes without an entry in its record",
       rules.changes_are_recorded(before, after),
     )
     proved require kept_record_whole

@@ -144,8 +144,8 @@ test "a delivery isn't dated before a forecast, even if the server's date has go
     == "a delivery isn't dated before a forecast"
 }
 
-test "no project's name, lead or status changes without an entry in its record" {
-  rule = "no project's name, lead or status changes without an entry in its record"
+test "no project's name, lead, status or request changes without an entry in its record" {
+  rule = "no project's name, lead, status or request changes without an entry in its record"
   atlas = led_by("ann")
   changed = each(Project { ..atlas, name: "atlas" }, led_by("bo"), with_status(:canceled(day(14))))
   expect broken_rule("eve", db => db.projects.put(each("atlas", "new"), changed)) == rule
@@ -345,4 +345,76 @@ test "no user can change the time zone" {
   expect broken_rule("", db => { db.time_zone = "Etc/GMT+12" }) == ""
   expect broken_rule(each("ann", "eve"), db => { db.time_zone = "Etc/GMT+12" })
     == "no user can change the time zone"
+}
+
+// ## Baselines
+
+const waiting = Request { entry: 1, forecast_number: 2 }
+const asking = Change.baseline_requested(2, "More scope.")
+
+// Atlas has two more forecasts, from day 14. If it has a request, that's in its record.
+fn with_later_forecasts(atlas: Project) -> State {
+  var sample = sample_state()
+  for number in [2, 3] { put_forecast(edit sample, number, forecast_by("ann")) }
+  sample.projects.put("atlas", atlas)
+  if atlas.request is not none { put_recorded(edit sample, "ann", "atlas", atlas, asking) }
+  sample
+}
+
+// The rule that's broken if Atlas goes from `was` to `now`, with these entries in its record.
+fn broken_between(user_id: Str, was: Project, now: Project, changes: [Change]) -> Text {
+  broken_from(with_later_forecasts(was), user_id, db => {
+    db.projects.put("atlas", now)
+    for change in changes { put_recorded(edit db, user_id, "atlas", now, change) }
+  })
+}
+
+fn asked_for(request: Request, project: Project = led_by("ann")) -> Project {
+  Project { ..project, request }
+}
+
+const unrecorded =
+  "no project's name, lead, status or request changes without an entry in its record"
+
+test "only a project's lead can ask for a later baseline, one request at a time" {
+  rule = "only a project's lead can ask for a later baseline, one request at a time"
+  (atlas, closed) = (led_by("ann"), with_status(:canceled(day(14))))
+  expect broken_between("ann", atlas, asked_for(waiting), [asking]) == ""
+  expect broken_between("eve", atlas, asked_for(waiting), [asking]) == rule
+  expect broken_between("ann", closed, asked_for(waiting, closed), [asking]) == rule
+  for (entry, forecast_number) in [(1, 1), (1, 4), (2, 2)] {
+    expect broken_between("ann", atlas, asked_for(Request { entry, forecast_number }), [asking])
+      == rule
+  }
+
+  second = asked_for(Request { entry: 2, forecast_number: 3 })
+  expect broken_between("ann", asked_for(waiting), second, [:baseline_requested(3, "Why.")]) == rule
+}
+
+test "a request is on record, and its lead can't take it back" {
+  atlas = led_by("ann")
+  expect broken_between("ann", atlas, asked_for(waiting), []) == unrecorded
+  expect broken_between("ann", atlas, asked_for(waiting), [:baseline_requested(3, "Why.")])
+    == untrue
+  expect broken_between("ann", atlas, atlas, [asking]) == untrue
+  expect broken_between("ann", asked_for(waiting), atlas, []) == unrecorded
+  expect broken_between("ann", asked_for(waiting), atlas, [:request_lapsed(2)]) == untrue
+}
+
+test "a request lapses when its project gets a new lead or closes, and the record says so" {
+  (user_id, now, change) = each(
+    ("eve", led_by("bo"), Change.handed_over("Ann", "Bo")),
+    ("ann", with_status(:delivered(day(14))), Change.delivered),
+    ("eve", with_status(:canceled(day(14))), Change.canceled),
+  )
+
+  was = asked_for(waiting)
+  expect broken_between(user_id, was, now, [change, :request_lapsed(2)]) == ""
+  expect broken_between(user_id, was, asked_for(waiting, now), [change])
+    == "a request lapses when its project gets a new lead or closes"
+  expect broken_between(user_id, was, now, [change]) == unrecorded
+  expect broken_between(user_id, was, now, [change, :request_lapsed(3)]) == untrue
+  expect broken_between(user_id, led_by("ann"), now, [change, :request_lapsed(2)]) == untrue
+  expect broken_between(user_id, was, now, [:request_lapsed(2), change])
+    == "nobody can backdate an entry"
 }

@@ -47,6 +47,7 @@ fn example() -> (Summary, Date) {
     pace: Pace.over(promises, today),
     promises,
     waiting_questions: 0,
+    request: none,
   }
 
   (project, today)

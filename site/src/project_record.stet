@@ -1,8 +1,9 @@
-// A project's record of its start, handovers, renames and closings, as a table.
+// A project's record of its start, handovers, renames, closings and baselines, as a table.
 import fields
 import locale
 import time { Date }
 import extra/data_table
+import ../../share/pace { Promise }
 import ../../src/history { Change, RecordEntry }
 
 data Row { number: Int, what: Text, made_on: Date, author: Text, place: Text }
@@ -17,8 +18,8 @@ const columns: List<data_table.Column> = [
   data_table.column("place", "When", sortable: false),
 ]
 
-pub view ProjectRecord(record: List<RecordEntry>, forecast_count: Int) {
-  live rows = newest_first(record, forecast_count)
+pub view ProjectRecord(record: List<RecordEntry>, promises: List<Promise>) {
+  live rows = newest_first(record, promises)
   live table = data_table.table(@rows, row => "{row.number}", columns)
 
   <section class="record">
@@ -40,22 +41,22 @@ pub view ProjectRecord(record: List<RecordEntry>, forecast_count: Int) {
   </section>
 }
 
-fn newest_first(record: [RecordEntry], forecast_count: Int) -> List<Row> {
+fn newest_first(record: [RecordEntry], promises: [Promise]) -> List<Row> {
   var rows = List<Row>()
   for i, entry in reverse record {
     rows.push(Row {
       number: i + 1,
-      what: what_happened(entry.change),
+      what: what_happened(entry.change, promises),
       made_on: entry.made_on,
       author: entry.author,
-      place: place(entry.after_forecast, forecast_count),
+      place: place(entry.after_forecast, promises.size),
     })
   }
 
   rows
 }
 
-fn what_happened(change: Change) -> Text {
+fn what_happened(change: Change, promises: [Promise]) -> Text {
   match change {
     :started(lead) => "Started, led by {lead}"
     :handed_over(from, to) => "Handed over from {from} to {to}"
@@ -65,7 +66,14 @@ fn what_happened(change: Change) -> Text {
     :reopened(:delivered(day)) => "Reopened, after being delivered on {locale.date(day)}"
     :reopened(:canceled(day)) => "Reopened, after being canceled on {locale.date(day)}"
     :reopened(:under_way) => panic("only a closed project is reopened")
+    :baseline_requested(number, reason) =>
+      "Asked for {forecast(number, promises)} to be the baseline: “{reason}”"
+    :request_lapsed(number) => "The request for {forecast(number, promises)} lapsed"
   }
+}
+
+fn forecast(number: Int, promises: [Promise]) -> Text {
+  "forecast {number} ({locale.date(promises[number - 1].finish)})"
 }
 
 fn place(after: Int, forecast_count: Int) -> Text {

@@ -55,7 +55,7 @@ view ProjectScreen(
     />
   }
 
-  <ProjectRecord record={@history.record} forecast_count={@history.entries.size}/>
+  <ProjectRecord record={@history.record} promises={@project.promises}/>
 
   if @forecasting and @history.allowed.has(:forecast) {
     <ForecastDialog
