@@ -30,19 +30,21 @@ pub type Action =
   | cancel
   | reopen
   | request_baseline
+  | decide_baseline
 
 // Says why someone who can see a project may not do this to it. The first row that matches wins.
 table refusal(action: Action, is_lead: Bool, is_executive: Bool, is_closed: Bool) -> Str? {
-  :forecast                        | false                  | _     | _     => "Only this project's lead can add its forecasts."
-  :answer                          | false                  | _     | _     => "Only this project's lead can answer its questions."
-  :deliver                         | false                  | _     | _     => "Only this project's lead can mark it as delivered."
-  :request_baseline                | false                  | _     | _     => "Only this project's lead can ask for a new baseline."
-  :ask                             | _                      | false | _     => "Only an executive can ask about a forecast."
-  :hand_over or :cancel or :reopen | _                      | false | _     => "Only an executive can do that."
-  :forecast or :deliver or :cancel | _ | _     | true  => "This project has been closed."
-  :request_baseline | _ | _     | true  => "This project has been closed."
-  :reopen                          | _                      | _     | false => "This project is already under way."
-  _                                | _                      | _     | _     => none
+  :forecast                        | false | _     | _     => "Only this project's lead can add its forecasts."
+  :answer                          | false | _     | _     => "Only this project's lead can answer its questions."
+  :deliver                         | false | _     | _     => "Only this project's lead can mark it as delivered."
+  :request_baseline                | false | _     | _     => "Only this project's lead can ask for a new baseline."
+  :decide_baseline                 | true  | _     | _     => "Only an executive who doesn't lead this project can decide that."
+  :ask                             | _     | false | _     => "Only an executive can ask about a forecast."
+  :hand_over or :cancel or :reopen | _     | false | _     => "Only an executive can do that."
+  :forecast or :deliver or :cancel | _     | _     | true  => "This project has been closed."
+  :request_baseline                | _     | _     | true  => "This project has been closed."
+  :reopen                          | _     | _     | false => "This project is already under way."
+  _                                | _     | _     | _     => none
 }
 
 // A project that the caller may see. Its `reader` is the only way into the project's private rows.

@@ -4,7 +4,7 @@ import server/request_search
 import server/scenarios { anonymous, wait }
 import server/two_worlds
 import ./account { joined, signed_in }
-import ./baselines
+import ./baselines { asking }
 import ./forecasts { forecast }
 import ./main { play }
 import ./people { invited }
@@ -55,6 +55,24 @@ test "a lead can't tell that another has a project, or what is said about it" wi
   })
 }
 
+test "a lead can't tell that another has asked for a baseline, or what was decided" with scenarios {
+  set_time_limit(5m)
+  two_worlds.run(play, worlds => {
+    (admin, ann, bo) = (signed_in("admin"), joined("ann"), joined("bo"))
+    (atlas, beacon) = (started(ann, "Atlas"), started(bo, "Beacon"))
+    for finish in ["2027-06-01", "2027-07-01"] {
+      wait(24h)
+      forecast(ann, atlas, finish)
+      forecast(bo, beacon, finish)
+    }
+
+    _ = worlds.secretly(owner: ann, outsiders: [bo, anonymous()], () => {
+      admin.send(Server.baselines.decline(atlas, ann.send(asking(atlas, 2)), "Not yet."))
+      admin.post_call(Server.baselines.agree(atlas, ann.send(asking(atlas, 2))))
+    })
+  })
+}
+
 // List what a lower role may use after `except`, so that a route that's added later is refused too.
 const only_for_admins = """
   /_calls/people/* except /_calls/people/list /_calls/people/invite /_calls/people/withdraw
@@ -75,7 +93,12 @@ fn set_up_users(name: Str) -> Customer {
   _ = clerk.send(Server.questions.ask(project_id, 1, "Is {name} still sure?"))
   wait(24h)
   forecast(lead, project_id, "2027-05-30", "{name}'s second guess")
-  _ = lead.send(Server.baselines.request(project_id, 2, "{name} has more to do."))
+  declined = lead.send(Server.baselines.request(project_id, 2, "{name} has more to do."))
+  clerk.send(Server.baselines.decline(project_id, declined, "{name} has no more to do."))
+  agreed = lead.send(Server.baselines.request(project_id, 2, "{name} does have more to do."))
+  clerk.send(Server.baselines.agree(project_id, agreed))
+  forecast(lead, project_id, "2027-06-30", "{name}'s third guess")
+  _ = lead.send(Server.baselines.request(project_id, 3, "{name} has still more to do."))
   closed_id = started(lead, "{name}'s old project")
   lead.send(Server.projects.deliver(closed_id, Seen.of(0)))
   clerk.send(Server.projects.reopen(closed_id, Seen.of(1)))
@@ -88,7 +111,8 @@ fn set_up_users(name: Str) -> Customer {
     staff: [copy admin, copy clerk],  // They may see every user's data.
     staff_only: [
       "/_calls/people/*", "/_calls/questions/ask", "/_calls/projects/hand_over",
-      "/_calls/projects/cancel", "/_calls/projects/reopen",
+      "/_calls/projects/cancel", "/_calls/projects/reopen", "/_calls/baselines/agree",
+      "/_calls/baselines/decline",
     ],
     refused: [(signed_out, "/_calls/account/my_name"), (clerk, only_for_admins)],
     leavers: [(leaver, admin.new_call(Server.people.set_disabled(leaver_id, true)))],

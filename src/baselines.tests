@@ -1,7 +1,8 @@
-// Asking for a new baseline. Scenes start on Monday, March 1, 2027.
+// Asking for a new baseline, and deciding on it. Scenes start on Monday, March 1, 2027.
 import calls { ExportCall, Seen }
+import tasks
 import test_tabs
-import server/scenarios { TestClient }
+import server/scenarios { move_clock }
 import ./account { joined, signed_in }
 import ./forecasts { forecast }
 import ./history
@@ -33,6 +34,16 @@ pub fn atlas_with_more_scope() -> Text {
 
 pub fn asking(id: Str, forecast_number: Int) -> ExportCall<Int> {
   Server.baselines.request(id, forecast_number, "We added exports.")
+}
+
+// Ann asks, and Eve agrees.
+pub fn agree_on(id: Str, forecast_number: Int) {
+  entry = signed_in("ann").send(asking(id, forecast_number))
+  signed_in("eve").send(Server.baselines.agree(id, entry))
+}
+
+fn baselines_of(id: Str) -> List<Int> {
+  signed_in("admin").send(Server.history.of(id)).project.baselines
 }
 
 fn waiting_for(id: Str) -> Int? {
@@ -98,5 +109,132 @@ test "a request lapses for good when its project is delivered, and the record sa
       "Marked as delivered | May 10, 2027 | ann | After forecast 3",
       "Asked for forecast 2 (Aug 4, 2027) to be the baseline: “We added exports.” | May 10, 2027 | ann | After forecast 3",
     ]
+  })
+}
+
+fn deciding(id: Str, entry: Int) -> List<ExportCall<()>> {
+  [Server.baselines.agree(id, entry), Server.baselines.decline(id, entry, "Not yet.")]
+}
+
+test "nobody decides on their own project, even if they're an executive" {
+  play(() => {
+    (eve, _) = invited("eve", each(:lead, :executive))
+    ember = started(eve, "Ember")
+    promise(ember, [("2027-03-01", "2027-06-30"), ("2027-03-08", "2027-07-01")], lead: "eve")
+    entry = eve.send(asking(ember, 2))
+    for call in deciding(ember, entry) {
+      expect eve.send(call) fails e
+        and e.message == "Only an executive who doesn't lead this project can decide that."
+    }
+
+    signed_in("admin").send(Server.baselines.agree(ember, entry))
+    expect baselines_of(ember) == [2] and waiting_for(ember) is none
+  })
+}
+
+test "another lead's request or decision is refused just as for a project that doesn't exist" {
+  play(() => {
+    atlas = atlas_with_more_scope()
+    (bo, entry) = (joined("bo"), signed_in("ann").send(asking(atlas, 2)))
+    replies = [atlas, "nothing"].map(id => {
+      [bo.post_call(asking(id, 2))] + deciding(id, entry).map(call => bo.post_call(call))
+    })
+
+    expect replies[0].map(it => it.status()) == [404, 404, 404]
+    expect replies[0].map(it => it.body) == replies[1].map(it => it.body)
+  })
+}
+
+test "a decision is for one request, and not for another that's just like it" with test_tabs {
+  play(() => {
+    atlas = atlas_with_more_scope()
+    (ann, eve, ada) = (signed_in("ann"), signed_in("eve"), signed_in("admin"))
+    first = ann.send(asking(atlas, 2))
+    eve.send(Server.baselines.decline(atlas, first, "Not yet."))
+    second = ann.send(asking(atlas, 2))
+    for call in deciding(atlas, first) {
+      expect ada.send(call) fails e and e.message.contains("no longer waiting")
+    }
+
+    expect baselines_of(atlas) == []
+    ada.send(Server.baselines.agree(atlas, second))
+    for call in deciding(atlas, second) {
+      expect eve.send(call) fails e and e.message.contains("no longer waiting")
+    }
+
+    asked = "Asked for forecast 2 (Aug 4, 2027) to be the baseline: “We added exports.” | May 10, 2027 | ann | After forecast 3"
+    expect record_on_screen(ann, atlas)[..4] == [
+      "Agreed to forecast 2 (Aug 4, 2027) as the baseline | May 10, 2027 | Ada | After forecast 3",
+      asked,
+      "Declined forecast 2 (Aug 4, 2027) as the baseline: “Not yet.” | May 10, 2027 | eve | After forecast 3",
+      asked,
+    ]
+  })
+}
+
+test "a baseline outlasts a handover and a reopening, and a request doesn't" with test_tabs {
+  play(() => {
+    atlas = atlas_with_more_scope()
+    agree_on(atlas, 2)
+    (eve, (bo, bo_id)) = (signed_in("eve"), invited("bo"))
+    anns = signed_in("ann").send(asking(atlas, 3))
+    eve.send(Server.projects.hand_over(atlas, Seen.of(0), bo_id))
+    expect record_on_screen(bo, atlas)[..2] == [
+      "The request for forecast 3 (Aug 4, 2027) lapsed | May 10, 2027 | eve | After forecast 3",
+      "Handed over from ann to bo | May 10, 2027 | eve | After forecast 3",
+    ]
+
+    for name in ["ann", "bo", "eve", "admin"] {
+      expect signed_in(name).send(Server.baselines.agree(atlas, anns)) fails _
+    }
+
+    expect baselines_of(atlas) == [2]
+    bos = bo.send(asking(atlas, 3))
+    eve.send(Server.projects.cancel(atlas, Seen.of(1)))
+    expect bo.send(asking(atlas, 3)) fails e and e.message == "This project has been closed."
+    eve.send(Server.projects.reopen(atlas, Seen.of(2)))
+    expect eve.send(Server.baselines.agree(atlas, bos)) fails e
+      and e.message.contains("no longer waiting")
+    expect waiting_for(atlas) is none and baselines_of(atlas) == [2]
+    _ = bo.send(asking(atlas, 3))
+  })
+}
+
+test "a request and its decision go last in the record, even if the server's date has gone back" {
+  play(() => {
+    atlas = atlas_with_more_scope()
+    (ann, eve) = (signed_in("ann"), signed_in("eve"))
+    entry = ann.send(asking(atlas, 2))
+    move_clock(-24h)
+    eve.send(Server.baselines.agree(atlas, entry))
+    _ = ann.send(asking(atlas, 3))
+    expect ann.send(Server.history.of(atlas)).record.map(it => "{it.made_on}")
+      == ["2027-03-01", "2027-05-10", "2027-05-09", "2027-05-09"]
+  })
+}
+
+test "of an agreement, a refusal and a delivery that come at once, just one ends the request" {
+  play(() => {
+    (ann, (eve, _), ada) = (joined("ann"), invited("eve", :executive), signed_in("admin"))
+    atlas = started(ann, "Atlas")
+    promise(atlas, [("2027-03-01", "2027-06-30"), ("2027-03-02", "2027-08-04")])
+    entry = ann.send(asking(atlas, 2))
+    simulate(only: [], () => {
+      accepted = tasks.map_index(3, i => match i {
+        0 => eve.post_call(Server.baselines.agree(atlas, entry)).status() == 200
+        1 => ada.post_call(Server.baselines.decline(atlas, entry, "No.")).status() == 200
+        else => ann.post_call(Server.projects.deliver(atlas, Seen.of(0))).status() == 200
+      })
+
+      shown = ada.send(Server.history.of(atlas))
+      expect shown.project.baselines.size == if accepted[0] { 1 } else { 0 }
+      expect shown.record[2..].map(it => it.change)
+        == match (accepted[0], accepted[1], accepted[2]) {
+          (true, false, true) => [:baseline_agreed(2), :delivered]
+          (false, true, true) => [:baseline_declined(2, "No."), :delivered]
+          (false, false, true) => [:delivered, :request_lapsed(2)]
+          else => panic("the delivery and at most one decision are accepted")
+        }
+    })
   })
 }

@@ -15,6 +15,7 @@ pub type News =
   | forecast_due
   | asked(forecast_number: Int)
   | answered(forecast_number: Int)
+  | decided(forecast_number: Int)
 
 News is Json { is_saved = true }
 
@@ -65,6 +66,7 @@ fn subject(news: News, project: Str) -> Text {
     :forecast_due => "It's time for this week's forecast of {project}"
     :asked(_) => "There's a question for you about {project}"
     :answered(_) => "Your question about {project} has been answered"
+    :decided(_) => "Your request for a new baseline for {project} has been decided"
   }
 }
 
@@ -73,6 +75,7 @@ fn link(site_url: Href, notice: Notice) -> Href {
   match notice.news {
     :appointed => "{site_url}/projects/{id}"
     :forecast_due => "{site_url}/projects/{id}?forecasting=true"
-    :asked(number) | :answered(number) => "{site_url}/projects/{id}?forecast={number}"
+    :asked(number) | :answered(number) | :decided(number) =>
+      "{site_url}/projects/{id}?forecast={number}"
   }
 }

@@ -1,6 +1,7 @@
 import calls { Seen }
 import server/scenarios { Checkpoint, checkpoint, last_as_reply, wait }
 import ./account { joined, signed_in }
+import ./baselines { asking, atlas_with_more_scope }
 import ./forecasts { forecast, week }
 import ./main { play }
 import ./people { invited }
@@ -32,6 +33,26 @@ test "a question is mailed to the lead, and its answer to whoever asked" {
     ann.send(Server.questions.answer(atlas, id, "Acme."))
     expect (mail_count("ann", since), mail_count("eve", since)) == (1, 1)
     expect last_mail("eve", since) == ["Your question about Atlas has been answered.", "", address]
+  })
+}
+
+test "a lead is mailed when their request for a baseline is decided" {
+  play(() => {
+    atlas = atlas_with_more_scope()
+    (ann, eve) = (signed_in("ann"), signed_in("eve"))
+    wait(1m)
+    since = checkpoint()
+    entry = ann.send(asking(atlas, 2))
+    expect mail_count("ann", since) == 0
+    eve.send(
+      each(Server.baselines.agree(atlas, entry), Server.baselines.decline(atlas, entry, "No."))
+    )
+    expect (mail_count("ann", since), mail_count("eve", since)) == (1, 0)
+    expect last_mail("ann", since) == [
+      "Your request for a new baseline for Atlas has been decided.",
+      "",
+      "https://app.example/projects/{atlas}?forecast=2",
+    ]
   })
 }
 

@@ -43,6 +43,7 @@ pub spec fn Person.may(self, action: Action, db: State, project_id: Str) -> Bool
     :answer => is_lead
     :describe => is_lead or @is_executive
     :ask | :hand_over => @is_executive
+    :decide_baseline => @is_executive and not is_lead
     :cancel => @is_executive and is_under_way
     :reopen => @is_executive and not is_under_way
   }

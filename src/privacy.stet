@@ -267,6 +267,18 @@ pub fn requesting_hides_others(edit pair: Pair, id: Text, number: Int, reason: B
   pair.ends_alike(id, (db, tx) => { _ = baselines.request(edit db, edit tx, id, number, reason) })
 }
 
+pub fn agreeing_hides_others(edit pair: Pair, id: Text, entry: Int) -> Proved {
+  claim result by { unfold baselines.agree }
+
+  pair.ends_alike(id, (db, tx) => baselines.agree(edit db, edit tx, id, entry))
+}
+
+pub fn declining_hides_others(edit pair: Pair, id: Text, entry: Int, reason: BaselineReason) -> Proved {
+  claim result by { unfold baselines.decline }
+
+  pair.ends_alike(id, (db, tx) => baselines.decline(edit db, edit tx, id, entry, reason))
+}
+
 // Starting a project changes nothing for anyone but its lead, and executives.
 pub fn a_new_project_is_hidden(
   edit db: State,

@@ -25,7 +25,8 @@ fn Details.new(project: Project) -> Details {
   Details { name: project.name, description: project.description }
 }
 
-// `promises` is oldest first, and `pace` is none until there's one.
+// `promises` is oldest first, and `pace` is none until there's one. `request` is waiting, and
+// `baselines` has the numbers of the forecasts that have been agreed.
 pub data Summary {
   key id: Text,
   details: Details,
@@ -37,6 +38,7 @@ pub data Summary {
   pace: Pace?,
   waiting_questions: Int,
   request: Request?,
+  baselines: List<Int>,
 }
   where is_pace_of(pace, promises)  // The page's claims about a project's standing rest on this.
 
@@ -52,6 +54,7 @@ pub spec fn Summary.is_true_to(self, db: State, today: Date) -> Bool {
     and @pace == Pace.over(@promises, today)
     and @waiting_questions == access.unanswered(db, @id)
     and @request == saved.request
+    and @baselines == saved.baselines
 }
 
 spec fn promise_in(stored: Private<Forecast>) -> Promise {
@@ -119,6 +122,7 @@ pub fn summarize(db: State, project: OpenProject, today: Date) -> Summary {
     promises,
     waiting_questions: project.waiting_count(db),
     request: project.row.request,
+    baselines: project.row.baselines,
   }
 }
 

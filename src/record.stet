@@ -5,7 +5,7 @@ import server/backend { Tx }
 import server/private_rows { Private }
 import ./access { contents }
 import ./account
-import ./state { Change, Event, State }
+import ./state { Change, Event, Request, State }
 
 // Call this in the mutation that makes the change. With a Str for the id, the proof of the rules
 // can't match its count of forecasts to the saved key's.
@@ -22,9 +22,16 @@ pub fn add(edit db: State, tx: Tx, project_id: Text, change: Change) {
   db.events.insert((project_id, number), Private(project_id, event))
 }
 
-// Whether the entry with this number says that this person made this change.
-pub spec fn says(db: State, project_id: Str, number: Int, author_id: Str, change: Change) -> Bool {
-  db.events.row((project_id, number)) is some(stored)
+// Whether a project's next entry has been added, and says that this person made this change.
+pub spec fn adds(before: State, after: State, project_id: Str, author_id: Str, change: Change) -> Bool {
+  after.events.row((project_id, before.events.count_in(:under(project_id)) + 1)) is some(stored)
     and contents(stored).author_id == author_id
     and contents(stored).change == change
+}
+
+// Who made this request, if the record has it.
+pub spec fn asker(db: State, project_id: Str, request: Request) -> Text? {
+  event = contents(try db.events.row((project_id, request.entry)))
+  :baseline_requested(number, _) = event.change else return none
+  if number == request.forecast_number { event.author_id } else { none }
 }

@@ -5,6 +5,7 @@ import server/saved_state { Tx }
 import server/store
 import ./access
 import ./project_rows { Rows }
+import ./record
 import ./roles
 import ./state { Change, Forecast, Project, State, name_key }
 
@@ -56,14 +57,14 @@ pub fn requests_are_by_leads(before: State, after: State, tx: Tx) -> Bool {
         and project.lead_id == tx.user_id
         and project.status is :under_way
         and request.entry == before.events.count_under(id) + 1
-        and follows_baseline(before, id, request.forecast_number))
+        and follows_baseline(before, id, project, request.forecast_number))
   })
 }
 
-fn follows_baseline(db: State, id: Str, number: Int) -> Bool {
+fn follows_baseline(db: State, id: Str, project: Project, number: Int) -> Bool {
   (some(first), some(forecast)) = (forecast_at(db, id, 1), forecast_at(db, id, number))
     else return false
-  forecast.made_on > first.made_on
+  forecast.made_on > first.made_on and number > (project.baselines.last() else 0)
 }
 
 pub fn requests_lapse(before: State, after: State) -> Bool {
@@ -75,6 +76,29 @@ pub fn requests_lapse(before: State, after: State) -> Bool {
 
 fn ends_requests(was: Project, now: Project) -> Bool {
   now.lead_id != was.lead_id or (now.status != was.status and now.status is not :under_way)
+}
+
+// A request that stops waiting, and doesn't lapse, has been decided.
+pub fn decisions_are_by_other_executives(before: State, after: State, tx: Tx) -> Bool {
+  after.projects.all_changes(before.projects, (_, was, now) => {
+    (some(earlier), some(later)) = (was, now) else return true
+    earlier.request is none
+      or later.request == earlier.request
+      or ends_requests(earlier, later)
+      or (roles.is_executive(tx.role) and earlier.lead_id != tx.user_id)
+  })
+}
+
+pub fn baselines_are_agreed(before: State, after: State) -> Bool {
+  after.projects.all_changes(before.projects, (_, was, now) => {
+    later = now else return true
+    earlier = was else return later.baselines.is_empty()
+    later.baselines == earlier.baselines
+      or (earlier.request is some(request)
+        and later.request is none
+        and not ends_requests(earlier, later)
+        and later.baselines == earlier.baselines + [request.forecast_number])
+  })
 }
 
 // A request that lapses takes a second entry, beside that of the change which ended it.
@@ -113,9 +137,18 @@ fn is_whole_story(change: Change, earlier: Project?, now: Project, db: State) ->
       :canceled(_) => :canceled
       :under_way => :reopened(was.status)
     }
-    (false, false, false) => change is :baseline_requested(number, _)
-      and was.request is none
-      and now.request?.forecast_number == number
+    (false, false, false) => is_story_of_request(change, was, now)
+    else => false
+  }
+}
+
+fn is_story_of_request(change: Change, was: Project, now: Project) -> Bool {
+  match (change, was.request, now.request) {
+    (:baseline_requested(number, _), none, some(request)) => number == request.forecast_number
+    (:baseline_agreed(number), some(request), none) =>
+      number == request.forecast_number and now.baselines.size > was.baselines.size
+    (:baseline_declined(number, _), some(request), none) =>
+      number == request.forecast_number and now.baselines == was.baselines
     else => false
   }
 }
@@ -237,7 +270,19 @@ spec fn never_goes_back(db: State, id: Str) -> Bool {
   }
 }
 
-pub proof fn a_new_store_is_in_order() { claim is_in_order(State {}) }
+// Whatever request is waiting, the record says that today's lead asked for that very forecast. So
+// someone who doesn't lead the project isn't the one who asked.
+pub spec fn requests_are_on_record(db: State) -> Bool {
+  every id: Text {
+    if db.projects.row(id) is some(project) and project.request is some(request) {
+      project.status is :under_way and record.asker(db, id, request) == project.lead_id
+    }
+  }
+}
+
+pub proof fn a_new_store_is_in_order() {
+  claim is_in_order(State {}) and requests_are_on_record(State {})
+}
 
 fn name_of(db: State, user_id: Str) -> Text { db.names.get(user_id) else "" }
 

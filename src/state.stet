@@ -48,7 +48,8 @@ pub type Status = under_way | delivered(Date) | canceled(Date)
 pub data Request { entry: Int, forecast_number: Int }
 
 // `revision` goes up when the lead or the status changes, so that nobody decides from an old
-// screen. `request` is the one that's waiting.
+// screen. `request` is the one that's waiting, and `baselines` has the numbers of the forecasts
+// that have been agreed, oldest first.
 pub data Project {
   name: ProjectName,
   description: Description,
@@ -56,6 +57,7 @@ pub data Project {
   status: Status = :under_way,
   revision: Int = 0,
   request: Request? = none,
+  baselines: List<Int> = [],
 }
 
 // `made_on` is the day that `made_at` fell on.
@@ -91,6 +93,8 @@ pub type Change =
   | canceled
   | reopened(undone: Status)
   | baseline_requested(forecast_number: Int, reason: BaselineReason)
+  | baseline_agreed(forecast_number: Int)
+  | baseline_declined(forecast_number: Int, reason: BaselineReason)
   | request_lapsed(forecast_number: Int)
 
 // An entry in a project's record. `after_forecast` is how many forecasts the project had by then.
@@ -226,6 +230,18 @@ pub State is saved_state.Stored {
     )
     proved require kept_lapses
 
+    kept_decisions = tx.keeps_rule(
+      "only an executive who doesn't lead a project decides on its request",
+      rules.decisions_are_by_other_executives(before, after, tx),
+    )
+    proved require kept_decisions
+
+    kept_baselines = tx.keeps_rule(
+      "a baseline changes only by agreeing to the request that's waiting",
+      rules.baselines_are_agreed(before, after),
+    )
+    proved require kept_baselines
+
     kept_record_whole = tx.keeps_rule(
       "no project's name, lead, status or request changes without an entry in its record",
       rules.changes_are_recorded(before, after),
@@ -308,6 +324,7 @@ pub State is saved_state.Stored {
     // Only the tests that break a rule on purpose skip this proof.
     if not tx.skips_proof {
       proved require if rules.is_in_order(before) { rules.is_in_order(after) }
+      proved require if rules.requests_are_on_record(before) { rules.requests_are_on_record(after) }
     }
   }
 }

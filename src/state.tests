@@ -387,6 +387,9 @@ test "only a project's lead can ask for a later baseline, one request at a time"
       == rule
   }
 
+  settled = agreed_to([each(2, 3)])
+  expect broken_between("ann", settled, asked_for(waiting, settled), [asking]) == rule
+
   second = asked_for(Request { entry: 2, forecast_number: 3 })
   expect broken_between("ann", asked_for(waiting), second, [:baseline_requested(3, "Why.")]) == rule
 }
@@ -397,8 +400,8 @@ test "a request is on record, and its lead can't take it back" {
   expect broken_between("ann", atlas, asked_for(waiting), [:baseline_requested(3, "Why.")])
     == untrue
   expect broken_between("ann", atlas, atlas, [asking]) == untrue
-  expect broken_between("ann", asked_for(waiting), atlas, []) == unrecorded
-  expect broken_between("ann", asked_for(waiting), atlas, [:request_lapsed(2)]) == untrue
+  expect broken_between("ann", asked_for(waiting), atlas, [:request_lapsed(2)])
+    .contains("only an executive")
 }
 
 test "a request lapses when its project gets a new lead or closes, and the record says so" {
@@ -417,4 +420,45 @@ test "a request lapses when its project gets a new lead or closes, and the recor
   expect broken_between(user_id, led_by("ann"), now, [change, :request_lapsed(2)]) == untrue
   expect broken_between(user_id, was, now, [:request_lapsed(2), change])
     == "nobody can backdate an entry"
+}
+
+fn agreed_to(baselines: List<Int>, project: Project = led_by("ann")) -> Project {
+  Project { ..project, baselines }
+}
+
+test "only an executive who doesn't lead a project decides on its request" {
+  rule = "only an executive who doesn't lead a project decides on its request"
+  (baselines, change) = each(
+    (List<Int>() + [2], Change.baseline_agreed(2)),
+    (List<Int>(), Change.baseline_declined(2, "No.")),
+  )
+  expect broken_between("eve", asked_for(waiting), agreed_to(baselines), [change]) == ""
+  expect broken_between("eve", asked_for(waiting), agreed_to(baselines), []) == unrecorded
+  for lead in ["ann", "eve"] {
+    own = led_by(lead)
+    expect broken_between(lead, asked_for(waiting, own), agreed_to(baselines, own), [change])
+      == rule
+  }
+}
+
+test "a baseline changes only by agreeing to the request that's waiting" {
+  rule = "a baseline changes only by agreeing to the request that's waiting"
+  (was, agreement) = (asked_for(waiting), Change.baseline_agreed(2))
+  expect broken_between("eve", led_by("ann"), agreed_to([2]), [agreement]) == rule
+  expect broken_between("eve", was, agreed_to([3]), [agreement]) == rule
+  expect broken_between("eve", was, agreed_to([2], was), [agreement]) == rule
+  expect broken_between("eve", agreed_to([2]), led_by("ann"), []) == rule
+  expect broken_by("eve", "new", agreed_to([2]), :started("Ann")) == rule
+
+  // Nor can a lead slip one in with a delivery.
+  delivered = agreed_to([2], with_status(:delivered(day(14))))
+  expect broken_between("ann", was, delivered, [:delivered, :request_lapsed(2)]) == rule
+}
+
+test "an entry says which way a request was decided" {
+  was = asked_for(waiting)
+  expect broken_between("eve", was, agreed_to([2]), [:baseline_declined(2, "No.")]) == untrue
+  expect broken_between("eve", was, agreed_to([2]), [:baseline_agreed(3)]) == untrue
+  expect broken_between("eve", was, led_by("ann"), [:baseline_agreed(2)]) == untrue
+  expect broken_between("eve", was, led_by("ann"), [:request_lapsed(2)]) == untrue
 }

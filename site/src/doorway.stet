@@ -48,6 +48,7 @@ fn example() -> (Summary, Date) {
     promises,
     waiting_questions: 0,
     request: none,
+    baselines: [],
   }
 
   (project, today)

@@ -68,6 +68,9 @@ fn what_happened(change: Change, promises: [Promise]) -> Text {
     :reopened(:under_way) => panic("only a closed project is reopened")
     :baseline_requested(number, reason) =>
       "Asked for {forecast(number, promises)} to be the baseline: “{reason}”"
+    :baseline_agreed(number) => "Agreed to {forecast(number, promises)} as the baseline"
+    :baseline_declined(number, reason) =>
+      "Declined {forecast(number, promises)} as the baseline: “{reason}”"
     :request_lapsed(number) => "The request for {forecast(number, promises)} lapsed"
   }
 }
