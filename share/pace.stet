@@ -100,21 +100,84 @@ pub spec fn ends_first_day(promises: [Promise], position: Int) -> Bool {
   }
 }
 
-pub fn Pace.over(promises: [Promise], today: Date) -> Pace? {
+// The number of the promise that's the baseline, counting from 1. Here and below, `agreed` has the
+// numbers of those that have been agreed as baselines, oldest first.
+pub fn baseline_number(promises: [Promise], agreed: [Int]) -> Int? {
+  claim if not agreed.is_empty() { result == agreed[agreed.size - 1] }
+  claim every i in 0..promises.size {
+    if agreed.is_empty() and ends_first_day(promises, i) { result == i + 1 }
+  }
+
+  if agreed.last() is some(number) { return number }
+  first = try promises.first()
+  (try promises.find_last_where(it => it.made_on == first.made_on)) + 1
+}
+
+// The baseline, if one has been agreed.
+pub fn agreed_baseline(promises: [Promise], agreed: [Int]) -> Promise? {
+  promises[(try agreed.last()) - 1]
+}
+
+// What a project is measured from.
+pub type Basis =
+  | start  // No baseline has been agreed.
+  | agreed
+  | start_despite_agreement  // From its starting promise, it's getting no closer.
+
+pub fn basis(promises: [Promise], agreed: [Int]) -> Basis {
+  claim (result is :start) == agreed.is_empty()
+  claim (result is :start_despite_agreement)
+    == (not agreed.is_empty() and is_no_closer_since_start(promises))
+
+  if agreed.is_empty() { return :start }
+  (some(start), some(latest)) = (starting(promises), promises.last()) else return :agreed
+  whole = Pace.between(start, latest, latest.made_on)
+  if whole.outlook is :no_closer { :start_despite_agreement } else { :agreed }
+}
+
+// Whether days have passed since the starting promise, and the date has moved by at least as many.
+pub spec fn is_no_closer_since_start(promises: [Promise]) -> Bool {
+  (some(start), some(latest)) = (starting(promises), promises.last()) else return false
+  0
+    < latest.made_on.day_number() - start.made_on.day_number()
+    <= latest.finish.day_number() - start.finish.day_number()
+}
+
+// The promise that the pace, the standing and the projection go by.
+pub fn measured_from(promises: [Promise], agreed: [Int]) -> Promise? {
   claim (result is none) == promises.is_empty()
-  claim if starting(promises) is some(start) {
+  claim if agreed.is_empty() or is_no_closer_since_start(promises) {
+    result == starting(promises)
+  } else {
+    result == promises[agreed[agreed.size - 1] - 1]
+  }
+
+  if basis(promises, agreed) is :agreed {
+    agreed_baseline(promises, agreed)
+  } else {
+    starting(promises)
+  }
+}
+
+pub fn Pace.over(promises: [Promise], agreed: [Int], today: Date) -> Pace? {
+  claim (result is none) == promises.is_empty()
+  claim if measured_from(promises, agreed) is some(start) {
     result == Pace.between(start, promises[promises.size - 1], today)
   }
 
-  claim is_pace_of(result, promises)
+  // Whatever is agreed, it can't hide that a project has been getting no closer since it started.
+  claim if is_no_closer_since_start(promises) { result?.outlook == :no_closer }
 
-  Pace.between(try starting(promises), try promises.last(), today)
+  claim is_pace_of(result, promises, agreed)
+
+  Pace.between(try measured_from(promises, agreed), try promises.last(), today)
 }
 
 // What's true, on any day, of the pace of a project with these promises. It has one as soon as it
-// has a promise, and that's measured from the starting one to the latest.
-pub fn is_pace_of(pace: Pace?, promises: [Promise]) -> Bool {
-  (some(start), some(latest)) = (starting(promises), promises.last()) else return pace is none
+// has a promise, and that runs from the one that it's measured from to the latest.
+pub fn is_pace_of(pace: Pace?, promises: [Promise], agreed: [Int]) -> Bool {
+  (some(start), some(latest)) =
+    (measured_from(promises, agreed), promises.last()) else return pace is none
   Pace { days_moved, days_passed, outlook } = pace else return false
   days_moved == latest.finish.day_number() - start.finish.day_number()
     and days_passed == latest.made_on.day_number() - start.made_on.day_number()
@@ -123,37 +186,48 @@ pub fn is_pace_of(pace: Pace?, promises: [Promise]) -> Bool {
 }
 
 // Where to measure the recent pace from: the last promise that's four weeks or more before the
-// latest. It's none if that's from the first day, where the whole pace starts.
-pub fn recent_start(promises: [Promise]) -> Promise? {
-  claim (result is none) == (every i in 0..promises.size { not could_start_recent(promises, i) })
+// latest. It's none unless that's from a later day than the one on which the whole pace starts.
+pub fn recent_start(promises: [Promise], agreed: [Int]) -> Promise? {
+  claim (result is none)
+    == (every i in 0..promises.size { not could_start_recent(promises, agreed, i) })
   claim if result is some(start) {
     any i in 0..promises.size {
       promises[i] == start
-        and could_start_recent(promises, i)
-        and every later in i + 1..promises.size { not could_start_recent(promises, later) }
+        and could_start_recent(promises, agreed, i)
+        and every later in i + 1..promises.size { not could_start_recent(promises, agreed, later) }
     }
   }
 
-  (first, latest) = (try promises.first(), try promises.last())
+  (whole, latest) = (try measured_from(promises, agreed), try promises.last())
   copy try promises.last_where(it => {
-    it.made_on != first.made_on and days_between(it.made_on, latest.made_on) >= 28
+    it.made_on > whole.made_on and days_between(it.made_on, latest.made_on) >= 28
   })
 }
 
-spec fn could_start_recent(promises: [Promise], position: Int) -> Bool {
+spec fn could_start_recent(promises: [Promise], agreed: [Int], position: Int) -> Bool {
   require 0 <= position < promises.size
 
   made_on = promises[position].made_on
-  made_on != promises[0].made_on
+  measured_from(promises, agreed) is some(whole)
+    and made_on > whole.made_on
     and promises[promises.size - 1].made_on.day_number() - made_on.day_number() >= 4 * 7
 }
 
 // Whatever was promised earlier on the first day, and however often, it might as well not have
-// been.
-pub proof fn replaced_promises_never_count(all: [Promise], replaced: Int, today: Date) {
+// been. `renumbered` has the numbers that the agreed baselines would then have.
+pub proof fn replaced_promises_never_count(
+  all: [Promise],
+  replaced: Int,
+  agreed: [Int],
+  renumbered: [Int],
+  today: Date,
+) {
   require 0 <= replaced < all.size and all[0].made_on == all[replaced].made_on
+  require agreed.size == renumbered.size and every i, number in agreed {
+    replaced < number <= all.size and renumbered[i] == number - replaced
+  }
 
-  claim Pace.over(all, today) == Pace.over(all[replaced..], today)
+  claim Pace.over(all, agreed, today) == Pace.over(all[replaced..], renumbered, today)
   claim starting(all) == starting(all[replaced..])
 }
 

@@ -70,16 +70,16 @@ test "the projection matches letting the days go by one at a time" (passed: u8, 
 
 test "the recent pace starts four weeks back, once there's more history than that" {
   promises = [0, 7, 14, 35, 42].map(made_on => Promise { made_on: day(made_on), finish: day(100) })
-  expect recent_start(promises)?.made_on == day(14)
-  expect recent_start(promises[..4])?.made_on == day(7)
-  expect recent_start(promises[..each(0, 1, 3)]) is none
+  expect recent_start(promises, [])?.made_on == day(14)
+  expect recent_start(promises[..4], [])?.made_on == day(7)
+  expect recent_start(promises[..each(0, 1, 3)], []) is none
 }
 
 test "27 days isn't four weeks, and of two forecasts on one day the recent pace takes the later" {
   promises = [(0, 100), (7, 101), (7, 102), (8, 103), (35, 104)].map(
     ((made_on, finish)) => Promise { made_on: day(made_on), finish: day(finish) }
   )
-  expect recent_start(promises)?.finish == day(102)
+  expect recent_start(promises, [])?.finish == day(102)
 }
 
 test "the first day's last promise starts the pace, and no recent pace starts on that day" {
@@ -87,11 +87,12 @@ test "the first day's last promise starts the pace, and no recent pace starts on
     ((made_on, finish)) => Promise { made_on: day(made_on), finish: day(finish) }
   )
   expect starting(promises) == promises[2] and starting([]) is none
-  expect Pace.over(promises[..3], day(0))
+  expect Pace.over(promises[..3], [], day(0))
     == Pace { days_moved: 0, days_passed: 0, outlook: :too_early }
-  expect Pace.over(promises, day(28)) == pace_after(28, 114)
-  expect recent_start(promises) is none
-  expect recent_start(promises + [Promise { made_on: day(29), finish: day(114) }]) == promises[3]
+  expect Pace.over(promises, [], day(28)) == pace_after(28, 114)
+  expect recent_start(promises, []) is none
+  expect recent_start(promises + [Promise { made_on: day(29), finish: day(114) }], [])
+    == promises[3]
 }
 
 test "a project's pace runs from its first promise to its latest, and no other pace is taken for it" {
@@ -101,9 +102,68 @@ test "a project's pace runs from its first promise to its latest, and no other p
   })
 
   pace = Pace { days_moved: 14, days_passed: 28, outlook: :finishing(day(200)) }
-  expect Pace.over(promises, day(28)) == pace
-  expect is_pace_of(pace, promises) and is_pace_of(none, [])
-  expect not is_pace_of(none, promises) and not is_pace_of(pace, [])
-  expect not is_pace_of(pace, each(promises[1..], promises[..2]))
-  expect not is_pace_of(Pace { ..pace, outlook: each(:no_closer, :too_early) }, promises)
+  expect Pace.over(promises, [], day(28)) == pace
+  expect is_pace_of(pace, promises, []) and is_pace_of(none, [], [])
+  expect not is_pace_of(none, promises, []) and not is_pace_of(pace, [], [])
+  expect not is_pace_of(pace, each(promises[1..], promises[..2]), [])
+  expect not is_pace_of(Pace { ..pace, outlook: each(:no_closer, :too_early) }, promises, [])
+}
+
+// ## Agreed baselines
+
+// Each is the day that it was made on, and the finish that it promised.
+fn promised(days: [(Int, Int)]) -> List<Promise> {
+  days.map(((made_on, finish)) => Promise { made_on: day(made_on), finish: day(finish) })
+}
+
+test "the baseline is the starting promise until another is agreed, and then that very one" {
+  promises = promised([(0, 90), (0, 100), (40, 120), (40, 122), (47, 122)])
+  expect baseline_number(promises, []) == 2 and baseline_number([], []) is none
+  expect baseline_number(promises, [3]) == 3 and measured_from(promises, [3]) == promises[2]
+  expect baseline_number(promises, [3, 4]) == 4 and measured_from(promises, [3, 4]) == promises[3]
+  expect Pace.over(promises[..4], [3], day(40))
+    == Pace { days_moved: 2, days_passed: 0, outlook: :too_early }
+}
+
+test "an agreed baseline isn't used until more days have passed than the date has moved in all" {
+  for (latest, expected) in [
+    (99, Basis.start_despite_agreement),
+    (100, :start_despite_agreement),
+    (101, :agreed),
+  ] {
+    promises = promised([(0, 60), (14, 160), (latest, 160)])
+    expect basis(promises, [2]) == expected
+    expect Pace.over(promises, [2], day(latest))
+      == if expected is :agreed {
+        Pace { days_moved: 0, days_passed: 87, outlook: :finishing(day(160)) }
+      } else {
+        Pace { days_moved: 100, days_passed: latest, outlook: :no_closer }
+      }
+
+    expect (recent_start(promises, [2]) is none) == (expected is :agreed)
+  }
+}
+
+test "a recent pace begins on a later day than the baseline's" {
+  promises = promised([(0, 100), (7, 101), (14, 102), (14, 103), (15, 104), (42, 105), (43, 105)])
+  expect recent_start(promises[..6], [2]) == promises[3]
+  expect recent_start(promises[..6], [each(3, 4, 5)]) is none
+  expect recent_start(promises, [each(3, 4)]) == promises[4]
+}
+
+test "a project with a baseline is paced like one that began there, unless it's no closer since its start" (
+  steps: List<(u8, u8)>,
+  choice: u8,
+) {
+  var days: List<(Int, Int)> = [(0, 100), (1, 130)]
+  for (waited, ahead) in steps {
+    made_on = days[days.size - 1].0 + waited / 8 + 1
+    days.push((made_on, made_on + ahead))
+  }
+
+  (promises, number) = (promised(days), 2 + Int(choice) % (days.size - 1))
+  (made_on, finish) = days[days.size - 1]
+  alike = if finish - 100 >= made_on { promises[..] } else { promises[number - 1..] }
+  expect Pace.over(promises, [number], day(made_on)) == Pace.over(alike, [], day(made_on))
+  expect recent_start(promises, [number]) == recent_start(alike, [])
 }

@@ -27,7 +27,7 @@ pub data Shown { screen: List<Text>, card: List<Text>, row: List<Text>, totals: 
 pub fn shown_on(day: Str, id: Str) -> Shown {
   wait_until(day)
   tab = signed_in("admin").open_tab("/projects/{id}")
-  screen = tab.texts(css("hgroup .badge, .stats div:nth-child(n + 3) .figure"))
+  screen = tab.texts(css("hgroup .badge, .stats div:nth-last-child(-n + 2) .figure"))
   tab.visit("/")
   card = tab.texts(css(".project-card :is(.badge, dl div:nth-child(n + 2) dd)"))
   tab.click("Table")

@@ -40,7 +40,7 @@ pub data Summary {
   request: Request?,
   baselines: List<Int>,
 }
-  where is_pace_of(pace, promises)  // The page's claims about a project's standing rest on this.
+  where is_pace_of(pace, promises, baselines)  // The page's claims about a standing rest on this.
 
 // Whether a summary says what's saved about its project, and has the pace of those forecasts.
 pub spec fn Summary.is_true_to(self, db: State, today: Date) -> Bool {
@@ -51,7 +51,7 @@ pub spec fn Summary.is_true_to(self, db: State, today: Date) -> Bool {
     and @revision == saved.revision
     and @lead == (db.names.row(saved.lead_id) else "")
     and @promises == saved_under(db.forecasts, @id).map(((_, stored)) => promise_in(stored))
-    and @pace == Pace.over(@promises, today)
+    and @pace == Pace.over(@promises, @baselines, today)
     and @waiting_questions == access.unanswered(db, @id)
     and @request == saved.request
     and @baselines == saved.baselines
@@ -61,8 +61,9 @@ spec fn promise_in(stored: Private<Forecast>) -> Promise {
   Promise { made_on: access.contents(stored).made_on, finish: access.contents(stored).finish }
 }
 
-// So a project has a pace as soon as it has a forecast. That's measured from `start`, the last one
-// that has the day of the lowest number, to the one with the highest.
+// So a project has a pace as soon as it has a forecast. It runs to the one with the highest number.
+// It runs from `start`, the last one that has the day of the lowest number, if no baseline has been
+// agreed or the project is getting no closer from there. Otherwise it runs from the last one agreed.
 pub proof fn pace_is_from_start_to_latest(
   summary: Summary,
   db: State,
@@ -78,7 +79,13 @@ pub proof fn pace_is_from_start_to_latest(
   claim if are_landmarks(db, id, first, start, latest)
       and db.forecasts.row((id, start)) is some(starting)
       and db.forecasts.row((id, latest)) is some(newest) {
-    summary.pace == Pace.between(promise_in(starting), promise_in(newest), today)
+    whole = Pace.between(promise_in(starting), promise_in(newest), today)
+    match summary.baselines.last() {
+      some(number) if whole.outlook is not :no_closer => if 1 <= number <= summary.promises.size {
+        summary.pace == Pace.between(summary.promises[number - 1], promise_in(newest), today)
+      }
+      else => summary.pace == whole
+    }
   }
 
   // The rows are in the order of their numbers, so the first and the latest are at the ends.
@@ -118,7 +125,7 @@ pub fn summarize(db: State, project: OpenProject, today: Date) -> Summary {
     revision: project.row.revision,
     lead: account.name_of(db, project.row.lead_id),
     is_mine: project.is_led_by_caller,
-    pace: Pace.over(promises, today),
+    pace: Pace.over(promises, project.row.baselines, today),
     promises,
     waiting_questions: project.waiting_count(db),
     request: project.row.request,

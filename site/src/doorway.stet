@@ -44,7 +44,7 @@ fn example() -> (Summary, Date) {
     revision: 0,
     lead: "",
     is_mine: false,
-    pace: Pace.over(promises, today),
+    pace: Pace.over(promises, [], today),
     promises,
     waiting_questions: 0,
     request: none,

@@ -1,6 +1,6 @@
 // The four figures at the top of a project's screen.
 import locale
-import time { Date }
+import time { Date, days_between }
 import ../../share/pace { Pace, Promise, recent_start, starting }
 import ../../src/projects { Summary }
 import ./wording
@@ -19,14 +19,14 @@ pub view Figures(project: Summary, today: Date) {
       label={if project.status is :under_way { "Promised now" } else { "Last promised" }}
       value={locale.date(latest.finish)}
     >
-      {wording.movement(pace.days_moved)}
+      {wording.movement(days_between(start.finish, latest.finish))}
     </Figure>
     <Figure label="Slip per week" value={wording.weekly_slip(pace)}>
-      if recent_start(project.promises) is some(since) {
+      if recent_start(project.promises, project.baselines) is some(since) {
         recent = wording.weekly_slip(Pace.between(since, latest, today))
         "{recent} a week since {locale.date(since.made_on, :month_and_day)}"
       } else if pace.outlook is :too_early {
-        "from one day's forecasts"
+        if project.baselines.is_empty() { "from one day's forecasts" } else { "from the baseline's day alone" }
       } else {
         "over {wording.days(pace.days_passed)}"
       }

@@ -4,7 +4,7 @@ import locale
 import time { Date, days_between }
 import widgets/dialog
 import widgets/toasts
-import ../../share/pace { Pace, Promise }
+import ../../share/pace { Pace, Promise, basis }
 import ../../src/forecasts
 import ../../src/projects { Summary }
 import ./wording
@@ -39,7 +39,7 @@ pub view ForecastDialog(project: Summary, today: Date, on.record: Int, on.close)
         </label>
       </div>
       if @finish is some(day) and day >= today {
-        <Preview promises={project.promises} next={Promise { made_on: today, finish: day }}/>
+        <Preview project={project} next={Promise { made_on: today, finish: day }}/>
       }
       <small class="muted">"Once it's recorded, nobody can edit or remove a forecast."</small>
       <footer>
@@ -50,12 +50,14 @@ pub view ForecastDialog(project: Summary, today: Date, on.record: Int, on.close)
   </dialog.Dialog>
 }
 
-view Preview(promises: List<Promise>, next: Promise) {
+view Preview(project: Summary, next: Promise) {
+  (promises, agreed) = (project.promises + [next], project.baselines)
+
   <div class="preview" role="status">
-    if promises.last() is some(last) and Pace.over(promises + [next], next.made_on) is some(pace) {
+    if project.promises.last() is some(last) and Pace.over(promises, agreed, next.made_on) is some(pace) {
       change = wording.movement(days_between(last.finish, next.finish))
       <strong>"{change} (the last forecast was {locale.date(last.finish)})"</strong>
-      <p>{wording.verdict(pace, next.finish)}</p>
+      <p>{wording.verdict(pace, basis(promises, agreed), next.finish)}</p>
     } else {
       distance = wording.days(days_between(next.made_on, next.finish))
       <strong>"{locale.date(next.finish, :full)} is {distance} away"</strong>

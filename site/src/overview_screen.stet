@@ -104,7 +104,7 @@ view Totals(projects: List<Summary>, today: Date) {
       count={count(@standings, [:holding, :gaining])}
       tone="success"
     >
-      "No later than first promised"
+      "No later than their baselines"
     </Total>
     <Total label="Forecast overdue" count={@overdue} tone="warning">
       "Nothing new for over a week"

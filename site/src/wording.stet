@@ -1,7 +1,7 @@
 // The words for a project's pace, which every screen uses so that they agree.
 import locale
 import time { Date, days_between }
-import ../../share/pace { Pace, starting }
+import ../../share/pace { Basis, Pace, agreed_baseline, basis, is_no_closer_since_start, measured_from, starting }
 import ../../src/projects { Summary }
 import ./attention
 
@@ -33,16 +33,20 @@ pub fn standing(project: Summary, today: Date) -> Standing {
     (result is :past_its_date) == (is_late and pace.outlook is not :no_closer)
   }
 
-  // A project never looks healthy if its date is later than it first promised.
-  claim if starting(project.promises) is some(start) and project.promises.last() is some(latest) {
+  // No agreement takes a project out of "Getting no closer" while that's so since it started.
+  claim if is_under_way and is_no_closer_since_start(project.promises) { result is :no_closer }
+
+  // A project never looks healthy if its date is later than its baseline's.
+  spec baseline = agreed_baseline(project.promises, project.baselines) else starting(project.promises)
+  claim if baseline is some(start) and project.promises.last() is some(latest) {
     if latest.finish > start.finish { result is not :holding and result is not :gaining }
   }
 
-  // Each standing says just what the project's starting and latest forecasts do.
+  // Each standing says just what the latest forecast does, and the one that it's measured from.
   claim (result is :delivered) == (project.status is :delivered(_))
   claim (result is :canceled) == (project.status is :canceled(_))
   claim (result is :no_forecast) == (is_under_way and project.promises.is_empty())
-  claim if starting(project.promises) is some(start) and project.promises.last() is some(latest) {
+  claim if measured_from(project.promises, project.baselines) is some(start) and project.promises.last() is some(latest) {
     moved = latest.finish.day_number() - start.finish.day_number()
     passed = latest.made_on.day_number() - start.made_on.day_number()
     is_in_time = is_under_way and not is_late
@@ -132,25 +136,34 @@ pub fn story(project: Summary) -> Text {
   (some(start), some(latest)) = (starting(project.promises), project.promises.last()) else return ""
   pace = project.pace else return ""
   match project.status {
-    :under_way => verdict(pace, latest.finish)
+    :under_way => verdict(pace, basis(project.promises, project.baselines), latest.finish)
     :delivered(day) => "It was first promised for {locale.date(start.finish)}, and was delivered on {locale.date(day)}."
     :canceled(day) => "It was canceled on {locale.date(day)}, when it was promised for {locale.date(latest.finish)}."
   }
 }
 
 // A sentence or two on where the pace leads, for a project that now promises `promised`.
-pub fn verdict(pace: Pace, promised: Date) -> Text {
-  record: Text = "The date has moved {movement(pace.days_moved)} in {days(pace.days_passed)}."
+pub fn verdict(pace: Pace, from: Basis, promised: Date) -> Text {
+  moved: Text = "{movement(pace.days_moved)} in {days(pace.days_passed)}"
+  record: Text = match from {
+    :start => "The date has moved {moved}."
+    :agreed => "Since its baseline, the date has moved {moved}."
+    :start_despite_agreement => "Since its starting forecast, the date has moved {moved}."
+  }
+
+  unmoved = if from is :agreed { "still that of its baseline" } else { "where it began" }
   match pace.outlook {
+    :too_early if from is :agreed =>
+      "There will be a pace once a forecast has been made on a later day than its baseline."
     :too_early => "There will be a pace once forecasts have been made on two different days."
     :no_closer => "{record} The project is getting no closer, so there's no finish to project."
     :lapsed if pace.days_moved == 0 =>
-      "The date is where it began, but has passed, so the project needs a new forecast."
+      "The date is {unmoved}, but has passed, so the project needs a new forecast."
     :lapsed =>
       "{record} The finish that this pace led to has passed, so the project needs a new forecast."
     :beyond_calendar => "{record} At this pace it would finish after the year 9999."
     :finishing(_) if pace.days_moved == 0 =>
-      "After {days(pace.days_passed)} the date is where it began, so the pace agrees with it."
+      "After {days(pace.days_passed)} the date is {unmoved}, so the pace agrees with it."
     :finishing(day) =>
       "{record} At this pace it would finish on {locale.date(day)}, {gap(promised, day)}."
   }

@@ -1,0 +1,177 @@
+// What the screens show of a project with an agreed baseline, against figures that were worked out
+// by hand.
+import test_tabs { css }
+import server/scenarios { kill, start }
+import ./account { joined, signed_in }
+import ./baselines { agree_on, atlas_with_more_scope, promise }
+import ./history { figures }
+import ./main { play }
+import ./passed_dates { everywhere, shown_on, wait_until }
+import ./people { invited }
+import ./projects { started }
+
+with scenarios, test_tabs
+
+// Ann starts Atlas and makes these forecasts, and the last is agreed.
+pub fn atlas_agreed_after(forecasts: [(Str, Str)]) -> Text {
+  atlas = started(joined("ann"), "Atlas")
+  _ = invited("eve", :executive)
+  promise(atlas, forecasts)
+  agree_on(atlas, forecasts.size)
+  atlas
+}
+
+// The texts that Eve is shown on a screen.
+fn read(path: Str, selector: Str) -> List<Text> {
+  tab = signed_in("eve").open_tab(path)
+  texts = tab.texts(css(selector))
+  tab.close()
+  texts
+}
+
+// The slip per week and the projected finish, each with its note.
+fn pace_of(id: Str) -> List<Text> {
+  read("/projects/{id}", ".stats div:nth-last-child(-n + 2) dd")
+}
+
+// What Ann's form says that this forecast would do.
+fn preview(id: Str, day: Str, finish: Str) -> List<Text> {
+  wait_until(day)
+  tab = signed_in("ann").open_tab("/projects/{id}?forecasting=true")
+  tab.type("Expected finish", finish)
+  said = tab.texts(css(".preview p"))
+  tab.click("Cancel")
+  tab.close()
+  said
+}
+
+test "a date that has held since more scope was agreed is holding" {
+  play(() => {
+    atlas = atlas_with_more_scope()
+    expect shown_on("2027-05-10", atlas)
+      == everywhere(["Slipping", "+3.5 days", "Oct 29, 2027"], ["Slipping: 1"])
+    agree_on(atlas, 2)
+    if each(false, true) {
+      kill()
+      start([])
+    }
+
+    expect shown_on("2027-05-10", atlas)
+      == everywhere(["Holding", "0.0 days", "Aug 4, 2027"], ["Holding or gaining: 1"])
+    expect pace_of(atlas) == ["0.0 days", "over 28 days", "Aug 4, 2027", "as promised"]
+    expect read("/projects/{atlas}", ".stats div:nth-child(-n + 2) dd, .verdict") == [
+      "Jun 30, 2027",
+      "on Mar 1, 2027",
+      "Aug 4, 2027",
+      "35 days later",
+      "After 28 days the date is still that of its baseline, so the pace agrees with it.",
+    ]
+
+    expect read("/", ".stats dd").filter(it => it.contains("first promised")) == []
+    expect shown_on("2027-08-05", atlas) == everywhere(
+      ["Past its date", "0.0 days", "Needs a new forecast"],
+      ["Past its date: 1", "Forecast overdue: 1"],
+    )
+  })
+}
+
+test "a later slip is measured from the baseline, as the form shows beforehand" {
+  play(() => {
+    atlas = atlas_with_more_scope()
+    agree_on(atlas, 2)
+    expect preview(atlas, "2027-05-24", "2027-08-10") == [
+      "Since its baseline, the date has moved 6 days later in 42 days. At this pace it would finish on Aug 23, 2027, 13 days later than promised.",
+    ]
+
+    promise(atlas, [("2027-05-24", "2027-08-10")])
+    expect shown_on("2027-05-24", atlas)
+      == everywhere(["Slipping", "+1.0 days", "Aug 23, 2027"], ["Slipping: 1"])
+    expect pace_of(atlas)[1] == "over 42 days"
+
+    promise(atlas, [("2027-06-07", "2027-08-12")])
+    expect pace_of(atlas)[..3] == ["+1.0 days", "+2.0 days a week since May 10", "Aug 23, 2027"]
+  })
+}
+
+test "a project can be getting no closer since its baseline" {
+  play(() => {
+    atlas = atlas_with_more_scope()
+    agree_on(atlas, 2)
+    promise(atlas, [("2027-05-17", "2027-09-08")])
+    expect shown_on("2027-05-17", atlas) == everywhere(
+      ["Getting no closer", "+7.0 days", "Getting no closer"],
+      ["Getting no closer: 1"],
+      in_table: "None",
+    )
+  })
+}
+
+test "no agreement hides that a project has been getting no closer since it started" {
+  set_time_limit(2m)
+  play(() => {
+    atlas = atlas_agreed_after([("2027-03-01", "2027-04-30"), ("2027-03-15", "2027-08-08")])
+    for (day, slip) in [("2027-05-31", "+7.7 days"), ("2027-06-09", "+7.0 days")] {
+      promise(atlas, [(day, "2027-08-08")])
+      expect shown_on(day, atlas) == everywhere(
+        ["Getting no closer", slip, "Getting no closer"],
+        ["Getting no closer: 1"],
+        in_table: "None",
+      )
+    }
+
+    expect shown_on("2027-06-10", atlas).screen
+      == ["Getting no closer", "+7.0 days", "Getting no closer"]
+    expect preview(atlas, "2027-06-10", "2027-08-09") == [
+      "Since its starting forecast, the date has moved 101 days later in 101 days. The project is getting no closer, so there's no finish to project.",
+    ]
+
+    promise(atlas, [("2027-06-10", "2027-08-08")])
+    expect shown_on("2027-06-10", atlas)
+      == everywhere(["Holding", "0.0 days", "Aug 8, 2027"], ["Holding or gaining: 1"])
+    expect pace_of(atlas)[1] == "over 87 days"
+  })
+}
+
+test "another forecast on the baseline's day counts as a move, until it's agreed too" {
+  play(() => {
+    atlas = atlas_agreed_after([("2027-03-01", "2027-06-30"), ("2027-04-12", "2027-08-04")])
+    too_early =
+      everywhere(["Too early to tell", "Not known", "Too early to tell"], [], in_table: "None")
+    expect shown_on("2027-04-12", atlas) == too_early
+    promise(atlas, [("2027-04-12", "2027-08-06")])
+    expect shown_on("2027-04-12", atlas) == too_early
+    expect pace_of(atlas)[..2] == ["Not known", "from the baseline's day alone"]
+
+    promise(atlas, [("2027-04-19", "2027-08-06")])
+    expect shown_on("2027-04-19", atlas)
+      == everywhere(["Slipping", "+2.0 days", "Sep 19, 2027"], ["Slipping: 1"])
+    agree_on(atlas, 3)
+    expect shown_on("2027-04-19", atlas)
+      == everywhere(["Holding", "0.0 days", "Aug 6, 2027"], ["Holding or gaining: 1"])
+
+    for number in [1, 2, 3] {
+      expect agree_on(atlas, number) fails e and e.message.contains("comes after")
+    }
+
+    expect agree_on(atlas, 5) fails e and e.message == "This project has no such forecast."
+  })
+}
+
+test "the overview's order goes by each project's baseline" {
+  play(() => {
+    (ann, _) = (joined("ann"), invited("eve", :executive))
+    (atlas, beacon) = (started(ann, "Atlas"), started(ann, "Beacon"))
+    for (day, first, second) in [
+      ("2027-03-01", "2027-06-01", "2027-06-01"),
+      ("2027-03-08", "2027-06-07", "2027-06-03"),
+      ("2027-03-15", "2027-06-08", "2027-06-05"),
+    ] {
+      promise(atlas, [(day, first)])
+      promise(beacon, [(day, second)])
+    }
+
+    expect read("/", "h3") == ["Atlas", "Beacon"]
+    agree_on(atlas, 2)
+    expect read("/", "h3") == ["Beacon", "Atlas"]
+  })
+}
