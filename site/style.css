@@ -6,7 +6,7 @@
 :root { --font-heading: Charter, "Bitstream Charter", "Iowan Old Style", Georgia, serif }
 
 /* These show what people have typed, which may be one long word. */
-hgroup, h1, h3, .to-do li > div, .card-title small, .thread, .empty p, .record td.wrap {
+hgroup, h1, h3, .to-do li > div, .card-title small, .thread, .empty p, .record td.wrap, .request-text {
   min-width: 0;
   overflow-wrap: anywhere;
 }
@@ -118,9 +118,12 @@ button.dot[aria-pressed=true] { box-shadow: 0 0 0 1.5px var(--primary-text) }
 
 .selected-forecast { display: grid; gap: .25rem; overflow-wrap: anywhere }
 .selected-forecast blockquote { margin: 0; padding: 0; border: 0; color: inherit }
-.selected-forecast strong { margin-right: .6rem; font-size: 1.375rem }
+.selected-forecast > p strong { margin-right: .6rem; font-size: 1.375rem }
 
 .preview { padding: .75rem 1rem; border-radius: var(--radius); background: var(--muted) }
+.waiting-request { margin-bottom: 1.5rem }
+.waiting-request .request-text { flex: 1 1 18rem }
+.selected-forecast > button { justify-self: start; margin-top: .5rem }
 .people li { align-items: center; column-gap: .75rem }
 .short-form { max-width: 28rem }
 

@@ -50,6 +50,9 @@ pub view Flags(project: Summary, today: Date) {
       <Icon name={icons.message_circle}/>"{questions(project.waiting_questions)} waiting"
     </span>
   }
+  if project.request is not none {
+    <span class="flag muted"><Icon name={icons.flag}/>{wording.request_waiting}</span>
+  }
 }
 
 fn questions(count: Int) -> Text { count.with_noun("question", "questions") }

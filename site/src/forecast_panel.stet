@@ -2,6 +2,7 @@
 import icons { Icon }
 import locale
 import ../../src/history { Entry, History }
+import ./baseline_request { BaselineOffer }
 import ./forecast_log { Change }
 import ./threads { AnswerForm, AskForm, ThreadView }
 
@@ -12,7 +13,7 @@ pub view ForecastPanel(history: History, selected: Int, on.select: Int) {
   <aside id="selected-forecast" class="stack" tabindex="-1" aria-label="Selected forecast">
     <div class="card stack forecast-panel">
       <Stepper selected={selected} count={history.entries.size} on.select={on.select(value)}/>
-      <ForecastText entry={entry}/>
+      <ForecastText entry={entry}><BaselineOffer history={history} selected={selected}/></ForecastText>
       for thread in history.threads if thread.forecast_number == selected {
         <ThreadView thread={thread}>
           if history.allowed.has(:answer) {
@@ -52,11 +53,12 @@ view Stepper(selected: Int, count: Int, on.select: Int) {
   </div>
 }
 
-view ForecastText(entry: Entry) {
+view ForecastText(entry: Entry, children: view()) {
   <div class="selected-forecast">
     <small class="muted">"On {locale.date(entry.made_on)}, {entry.author} promised"</small>
     <p><strong>{locale.date(entry.finish)}</strong> <Change days_moved={entry.days_moved}/></p>
     if not entry.reason.is_blank() { <blockquote>{entry.reason}</blockquote> }
+    children()
   </div>
 }
 

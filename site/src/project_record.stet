@@ -5,6 +5,7 @@ import time { Date }
 import extra/data_table
 import ../../share/pace { Promise }
 import ../../src/history { Change, RecordEntry }
+import ./wording { forecast }
 
 data Row { number: Int, what: Text, made_on: Date, author: Text, place: Text }
 
@@ -73,10 +74,6 @@ fn what_happened(change: Change, promises: [Promise]) -> Text {
       "Declined {forecast(number, promises)} as the baseline: “{reason}”"
     :request_lapsed(number) => "The request for {forecast(number, promises)} lapsed"
   }
-}
-
-fn forecast(number: Int, promises: [Promise]) -> Text {
-  "forecast {number} ({locale.date(promises[number - 1].finish)})"
 }
 
 fn place(after: Int, forecast_count: Int) -> Text {

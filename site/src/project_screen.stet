@@ -2,6 +2,7 @@
 import icons { Icon }
 import ../../src/history { History }
 import ./attention { Flags }
+import ./baseline_request { WaitingRequest }
 import ./chart_panel { ChartPanel }
 import ./figures { Figures }
 import ./forecast_dialog { ForecastDialog }
@@ -41,6 +42,7 @@ view ProjectScreen(
       }
     </div>
   } else {
+    <WaitingRequest history={@history}/>
     <Figures project={@project} today={@history.today}/>
     <div class="beside">
       <ChartPanel history={@history} selected={@selected} on.select={@forecast = value}/>

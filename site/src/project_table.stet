@@ -17,6 +17,7 @@ data Row {
   projected: Date?,
   has_lapsed: Bool,
   forecast_on: Date?,
+  baseline: Text,
 }
 
 Row is fields.Fields
@@ -33,12 +34,14 @@ fn Row.new(project: Summary, today: Date) -> Row {
     projected: wording.ongoing_pace(project)?.projected_finish(),
     has_lapsed: wording.has_lapsed(project),
     forecast_on: latest?.made_on,
+    baseline: if project.request is none { "" } else { wording.request_waiting },
   }
 }
 
-fn columns() -> List<data_table.Column> {
+// The last column is left out until a project has something to put in it.
+fn columns(rows: [Row]) -> List<data_table.Column> {
   standings = Standing.all.map(it => FilterOption { value: it.name, label: it.label })
-  [
+  var all: List<data_table.Column> = [
     data_table.column("name", "Project", cell_class: "wrap"),
     data_table.column("lead", "Lead", filter: true),
     data_table.column("standing", "Standing", options: standings),
@@ -47,11 +50,17 @@ fn columns() -> List<data_table.Column> {
     data_table.column("projected", "At this pace"),
     data_table.column("forecast_on", "Last forecast"),
   ]
+
+  if rows.any(row => not row.baseline.is_empty()) {
+    all.push(data_table.column("baseline", "Baseline", sortable: false, cell_class: "wrap"))
+  }
+
+  all
 }
 
 pub view ProjectTable(projects: List<Summary>, today: Date) {
   live rows = projects.map(project => Row(project, today))
-  live table = data_table.table(@rows, row => row.id, columns())
+  live table = data_table.table(@rows, row => row.id, columns(@rows))
 
   <DataTable table={@table} label="Projects">
     view cell(row, field) {

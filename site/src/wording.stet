@@ -1,7 +1,7 @@
 // The words for a project's pace, which every screen uses so that they agree.
 import locale
 import time { Date, days_between }
-import ../../share/pace { Basis, Pace, agreed_baseline, basis, is_no_closer_since_start, measured_from, starting }
+import ../../share/pace { Basis, Pace, Promise, agreed_baseline, basis, is_no_closer_since_start, measured_from, starting }
 import ../../src/projects { Summary }
 import ./attention
 
@@ -101,6 +101,11 @@ pub fn movement(days_moved: Int) -> Text {
   "{days(days_moved.abs())} {if days_moved > 0 { "later" } else { "earlier" }}"
 }
 
+// As in "forecast 2 (Aug 4, 2027)", with the finish that it promised.
+pub fn forecast(number: Int, promises: [Promise]) -> Text {
+  "forecast {number} ({locale.date(promises[number - 1].finish)})"
+}
+
 // As in "+3.5 days", which is for each week.
 pub fn weekly_slip(pace: Pace) -> Text { slip_from_tenths(pace.tenths_per_week()) }
 
@@ -120,6 +125,7 @@ pub fn ending(project: Summary, pace: Pace) -> (Str, Text) {
 }
 
 pub const needs_new_forecast = "Needs a new forecast"
+pub const request_waiting = "Baseline request waiting"
 
 fn projection(pace: Pace) -> Text {
   match pace.outlook {
@@ -167,6 +173,11 @@ pub fn verdict(pace: Pace, from: Basis, promised: Date) -> Text {
     :finishing(day) =>
       "{record} At this pace it would finish on {locale.date(day)}, {gap(promised, day)}."
   }
+}
+
+// Why a project with this pace isn't measured from its agreed baseline.
+pub fn why_unused(pace: Pace) -> Text {
+  "the date has moved {movement(pace.days_moved)} in the {days(pace.days_passed)} since the starting forecast, and that counts as getting no closer"
 }
 
 // As in "12 days later than promised".
