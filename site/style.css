@@ -18,7 +18,7 @@ hgroup, h1, h3, .to-do li > div, .card-title small, .thread, .empty p, .record t
 .tone-success { --tone: var(--success); --tone-mark: var(--success-mark) }
 .tone-warning { --tone: var(--warning); --tone-mark: var(--warning-mark) }
 .tone-danger { --tone: var(--destructive); --tone-mark: var(--destructive) }
-.stats { margin-bottom: 1.5rem }
+.stats, .unused-baseline, .waiting-request { margin-bottom: 1.5rem }
 .figure { color: var(--tone, inherit) }
 
 .flag { display: inline-flex; align-items: center; gap: .3rem; font-size: .8125rem }
@@ -121,7 +121,6 @@ button.dot[aria-pressed=true] { box-shadow: 0 0 0 1.5px var(--primary-text) }
 .selected-forecast > p strong { margin-right: .6rem; font-size: 1.375rem }
 
 .preview { padding: .75rem 1rem; border-radius: var(--radius); background: var(--muted) }
-.waiting-request { margin-bottom: 1.5rem }
 .waiting-request .request-text { flex: 1 1 18rem }
 .selected-forecast > button { justify-self: start; margin-top: .5rem }
 .people li { align-items: center; column-gap: .75rem }

@@ -1,10 +1,10 @@
 // What the screens show of a project with an agreed baseline, against figures that were worked out
 // by hand.
+import calls { Seen }
 import test_tabs { css }
 import server/scenarios { kill, start }
 import ./account { joined, signed_in }
-import ./baselines { agree_on, atlas_with_more_scope, promise }
-import ./history { figures }
+import ./baselines { agree_on, asking, atlas_with_more_scope, promise }
 import ./main { play }
 import ./passed_dates { everywhere, shown_on, wait_until }
 import ./people { invited }
@@ -34,6 +34,13 @@ fn pace_of(id: Str) -> List<Text> {
   read("/projects/{id}", ".stats div:nth-last-child(-n + 2) dd")
 }
 
+fn baseline_of(id: Str) -> List<Text> { read("/projects/{id}", ".stats div:nth-child(3) > *") }
+
+// What the card and the table say of the only project's agreed baselines.
+fn on_overview() -> List<Text> {
+  read("/", ".agreements") + read("/?show=rows", "td:nth-child(8)")
+}
+
 // What Ann's form says that this forecast would do.
 fn preview(id: Str, day: Str, finish: Str) -> List<Text> {
   wait_until(day)
@@ -50,6 +57,7 @@ test "a date that has held since more scope was agreed is holding" {
     atlas = atlas_with_more_scope()
     expect shown_on("2027-05-10", atlas)
       == everywhere(["Slipping", "+3.5 days", "Oct 29, 2027"], ["Slipping: 1"])
+    expect on_overview() == []
     agree_on(atlas, 2)
     if each(false, true) {
       kill()
@@ -67,6 +75,10 @@ test "a date that has held since more scope was agreed is holding" {
       "After 28 days the date is still that of its baseline, so the pace agrees with it.",
     ]
 
+    expect baseline_of(atlas) == ["Baseline", "Aug 4, 2027", "No change since forecast 2"]
+    expect on_overview()
+      == List.filled(2, Text("1 agreed baseline, 35 days later than first promised"))
+    expect read("/projects/{atlas}", ".unused-baseline") == []
     expect read("/", ".stats dd").filter(it => it.contains("first promised")) == []
     expect shown_on("2027-08-05", atlas) == everywhere(
       ["Past its date", "0.0 days", "Needs a new forecast"],
@@ -90,6 +102,11 @@ test "a later slip is measured from the baseline, as the form shows beforehand" 
 
     promise(atlas, [("2027-06-07", "2027-08-12")])
     expect pace_of(atlas)[..3] == ["+1.0 days", "+2.0 days a week since May 10", "Aug 23, 2027"]
+
+    wait_until("2027-08-11")
+    signed_in("ann").send(Server.projects.deliver(atlas, Seen.of(0)))
+    expect pace_of(atlas)[2..]
+      == ["Aug 11, 2027", "42 days later than first promised, and 7 days later than its baseline"]
   })
 }
 
@@ -119,6 +136,11 @@ test "no agreement hides that a project has been getting no closer since it star
       )
     }
 
+    expect baseline_of(atlas) == ["Baseline", "Aug 8, 2027", "No change since forecast 2"]
+    expect read("/projects/{atlas}", ".unused-baseline") == [
+      "The agreed baseline isn't being used, because the date has moved 100 days later in the 100 days since the starting forecast, and that counts as getting no closer.",
+    ]
+
     expect shown_on("2027-06-10", atlas).screen
       == ["Getting no closer", "+7.0 days", "Getting no closer"]
     expect preview(atlas, "2027-06-10", "2027-08-09") == [
@@ -129,6 +151,7 @@ test "no agreement hides that a project has been getting no closer since it star
     expect shown_on("2027-06-10", atlas)
       == everywhere(["Holding", "0.0 days", "Aug 8, 2027"], ["Holding or gaining: 1"])
     expect pace_of(atlas)[1] == "over 87 days"
+    expect read("/projects/{atlas}", ".unused-baseline") == []
   })
 }
 
@@ -141,6 +164,7 @@ test "another forecast on the baseline's day counts as a move, until it's agreed
     promise(atlas, [("2027-04-12", "2027-08-06")])
     expect shown_on("2027-04-12", atlas) == too_early
     expect pace_of(atlas)[..2] == ["Not known", "from the baseline's day alone"]
+    expect baseline_of(atlas) == ["Baseline", "Aug 4, 2027", "2 days later since forecast 2"]
 
     promise(atlas, [("2027-04-19", "2027-08-06")])
     expect shown_on("2027-04-19", atlas)
@@ -149,11 +173,30 @@ test "another forecast on the baseline's day counts as a move, until it's agreed
     expect shown_on("2027-04-19", atlas)
       == everywhere(["Holding", "0.0 days", "Aug 6, 2027"], ["Holding or gaining: 1"])
 
+    expect on_overview()
+      == List.filled(2, Text("2 agreed baselines, 37 days later than first promised"))
+    expect read("/projects/{atlas}", ".log tr:has(.badge) td:first-child") == ["3", "2"]
     for number in [1, 2, 3] {
       expect agree_on(atlas, number) fails e and e.message.contains("comes after")
     }
 
     expect agree_on(atlas, 5) fails e and e.message == "This project has no such forecast."
+  })
+}
+
+test "a date that's back where it was first promised, and a delivery on the baseline, read well" {
+  play(() => {
+    atlas = atlas_agreed_after([("2027-03-01", "2027-03-12"), ("2027-03-08", "2027-03-10")])
+    promise(atlas, [("2027-03-09", "2027-03-12")])
+    _ = signed_in("ann").send(asking(atlas, 3))
+    expect on_overview() == [
+      "1 agreed baseline, the same date as first promised",
+      "1 agreed baseline, the same date as first promised. Baseline request waiting",
+    ]
+
+    wait_until("2027-03-10")
+    signed_in("ann").send(Server.projects.deliver(atlas, Seen.of(0)))
+    expect pace_of(atlas)[3] == "2 days earlier than first promised, and on its baseline"
   })
 }
 

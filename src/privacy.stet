@@ -261,7 +261,12 @@ pub fn reopening_hides_others(edit pair: Pair, id: Text, seen: Seen<Int>) -> Pro
   pair.ends_alike(id, (db, tx) => projects.reopen(edit db, edit tx, id, seen))
 }
 
-pub fn requesting_hides_others(edit pair: Pair, id: Text, number: Int, reason: BaselineReason) -> Proved {
+pub fn requesting_hides_others(
+  edit pair: Pair,
+  id: Text,
+  number: Int,
+  reason: BaselineReason,
+) -> Proved {
   claim result by { unfold baselines.request }
 
   pair.ends_alike(id, (db, tx) => { _ = baselines.request(edit db, edit tx, id, number, reason) })
@@ -273,7 +278,12 @@ pub fn agreeing_hides_others(edit pair: Pair, id: Text, entry: Int) -> Proved {
   pair.ends_alike(id, (db, tx) => baselines.agree(edit db, edit tx, id, entry))
 }
 
-pub fn declining_hides_others(edit pair: Pair, id: Text, entry: Int, reason: BaselineReason) -> Proved {
+pub fn declining_hides_others(
+  edit pair: Pair,
+  id: Text,
+  entry: Int,
+  reason: BaselineReason,
+) -> Proved {
   claim result by { unfold baselines.decline }
 
   pair.ends_alike(id, (db, tx) => baselines.decline(edit db, edit tx, id, entry, reason))

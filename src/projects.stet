@@ -63,7 +63,8 @@ spec fn promise_in(stored: Private<Forecast>) -> Promise {
 
 // So a project has a pace as soon as it has a forecast. It runs to the one with the highest number.
 // It runs from `start`, the last one that has the day of the lowest number, if no baseline has been
-// agreed or the project is getting no closer from there. Otherwise it runs from the last one agreed.
+// agreed or the project is getting no closer from there. Otherwise it runs from the last one
+// agreed.
 pub proof fn pace_is_from_start_to_latest(
   summary: Summary,
   db: State,

@@ -23,7 +23,13 @@ pub fn add(edit db: State, tx: Tx, project_id: Text, change: Change) {
 }
 
 // Whether a project's next entry has been added, and says that this person made this change.
-pub spec fn adds(before: State, after: State, project_id: Str, author_id: Str, change: Change) -> Bool {
+pub spec fn adds(
+  before: State,
+  after: State,
+  project_id: Str,
+  author_id: Str,
+  change: Change,
+) -> Bool {
   after.events.row((project_id, before.events.count_in(:under(project_id)) + 1)) is some(stored)
     and contents(stored).author_id == author_id
     and contents(stored).change == change

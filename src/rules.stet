@@ -62,8 +62,8 @@ pub fn requests_are_by_leads(before: State, after: State, tx: Tx) -> Bool {
 }
 
 fn follows_baseline(db: State, id: Str, project: Project, number: Int) -> Bool {
-  (some(first), some(forecast)) = (forecast_at(db, id, 1), forecast_at(db, id, number))
-    else return false
+  (some(first), some(forecast)) =
+    (forecast_at(db, id, 1), forecast_at(db, id, number)) else return false
   forecast.made_on > first.made_on and number > (project.baselines.last() else 0)
 }
 

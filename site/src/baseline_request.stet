@@ -1,5 +1,4 @@
 // Asking for a new baseline, and deciding on that, on a project's screen.
-import locale
 import time { Date }
 import widgets/dialog
 import widgets/toasts
@@ -13,12 +12,17 @@ import ./wording { StandingBadge }
 pub view BaselineOffer(history: History, selected: Int) {
   var asking_for: Int? = none
   live project = history.project
-  live is_eligible = baseline_number(@project.promises, @project.baselines) is some(current) and selected > current
+  live is_eligible =
+    baseline_number(@project.promises, @project.baselines) is some(current) and selected > current
 
   if @is_eligible and @project.request?.forecast_number != selected {
-    declined = history.record.last_where(it => it.change is :baseline_declined(number, _) and number == selected)
+    declined = history.record.last_where(
+      it => it.change is :baseline_declined(number, _) and number == selected
+    )
     if declined is some(entry) and entry.change is :baseline_declined(_, reason) {
-      <small class="muted declined">"{entry.author} declined this as the baseline: “{reason}”"</small>
+      <small class="muted declined">
+        "{entry.author} declined this as the baseline: “{reason}”"
+      </small>
     }
   }
   if @is_eligible and @project.request is none and history.allowed.has(:request_baseline) {
@@ -39,9 +43,13 @@ view RequestDialog(history: History, number: Int, on.close) {
         on.close()
       }
     >
-      <p>"The project would be measured from {wording.forecast(number, history.project.promises)}."</p>
+      <p>
+        "The project would be measured from {wording.forecast(number, history.project.promises)}."
+      </p>
       <div>
-        <label>"Why should it be?" <textarea name="reason" rows="2" required autofocus></textarea></label>
+        <label>
+          "Why should it be?" <textarea name="reason" rows="2" required autofocus></textarea>
+        </label>
       </div>
       <IfAgreed project={history.project} number={number} today={history.today}/>
       <small class="muted">"An executive has to agree, and you can't take the request back."</small>
@@ -68,7 +76,12 @@ pub view WaitingRequest(history: History) {
     </div>
   }
   if @opened is some(request) {
-    <DecisionDialog key={request.entry} history={history} request={request} on.close={@opened = none}/>
+    <DecisionDialog
+      key={request.entry}
+      history={history}
+      request={request}
+      on.close={@opened = none}
+    />
   }
 }
 
@@ -77,7 +90,9 @@ view RequestText(history: History, request: Request) {
   :baseline_requested(number, reason) = entry.change else panic("a request is on record")
 
   <div class="request-text">
-    <strong>"{entry.author} asked for {wording.forecast(number, history.project.promises)} to be the baseline"</strong>
+    <strong>
+      "{entry.author} asked for {wording.forecast(number, history.project.promises)} to be the baseline"
+    </strong>
     <p>{reason}</p>
   </div>
 }
@@ -98,9 +113,13 @@ view DecisionDialog(history: History, request: Request, on.close) {
       if @project.request == request {
         <IfAgreed project={@project} number={request.forecast_number} today={history.today}/>
       } else {
-        <p class="alert warning" role="status">"This request has since been decided, or has lapsed."</p>
+        <p class="alert warning" role="status">
+          "This request has since been decided, or has lapsed."
+        </p>
       }
-      <div><label>"If you decline, say why" <textarea name="reason" rows="2"></textarea></label></div>
+      <div>
+        <label>"If you decline, say why" <textarea name="reason" rows="2"></textarea></label>
+      </div>
       <small class="muted">"An agreement can't be undone."</small>
       <footer>
         <button type="button" on.click={on.close()}>"Not now"</button>

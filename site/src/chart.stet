@@ -16,7 +16,12 @@ pub view Chart(project: Summary, today: Date, reach: Reach, dot: view(Int), ...d
   <div class="chart tone-{wording.ending_tone(project, today)}" ...>
     <div class="plot">
       <Axes plot={plot}/>
-      <Lines path={path} pace={dashed_pace(project)} plot={plot} aria-label={wording.story(project)}/>
+      <Lines
+        path={path}
+        pace={dashed_pace(project)}
+        plot={plot}
+        aria-label={wording.story(project)}
+      />
       if project.status is :under_way {
         <div class="today" style.left="{plot.spot(today, today).x}%"><span>"Today"</span></div>
       }

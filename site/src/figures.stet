@@ -1,7 +1,7 @@
-// The four figures at the top of a project's screen.
+// The figures at the top of a project's screen.
 import locale
 import time { Date, days_between }
-import ../../share/pace { Pace, Promise, recent_start, starting }
+import ../../share/pace { Pace, Promise, agreed_baseline, basis, recent_start, starting }
 import ../../src/projects { Summary }
 import ./wording
 
@@ -9,6 +9,7 @@ pub view Figures(project: Summary, today: Date) {
   start = starting(project.promises) else return
   latest = project.promises.last() else return
   pace = project.pace else return
+  baseline = agreed_baseline(project.promises, project.baselines)
   (ending_label, ending) = wording.ending(project, pace)
 
   <dl class="stats">
@@ -21,19 +22,33 @@ pub view Figures(project: Summary, today: Date) {
     >
       {wording.movement(days_between(start.finish, latest.finish))}
     </Figure>
+    if baseline is some(agreed) and project.baselines.last() is some(number) {
+      <Figure label="Baseline" value={locale.date(agreed.finish)}>
+        "{wording.movement(days_between(agreed.finish, latest.finish))} since forecast {number}"
+      </Figure>
+    }
     <Figure label="Slip per week" value={wording.weekly_slip(pace)}>
       if recent_start(project.promises, project.baselines) is some(since) {
         recent = wording.weekly_slip(Pace.between(since, latest, today))
         "{recent} a week since {locale.date(since.made_on, :month_and_day)}"
       } else if pace.outlook is :too_early {
-        if project.baselines.is_empty() { "from one day's forecasts" } else { "from the baseline's day alone" }
+        if project.baselines.is_empty() {
+          "from one day's forecasts"
+        } else {
+          "from the baseline's day alone"
+        }
       } else {
         "over {wording.days(pace.days_passed)}"
       }
     </Figure>
     <Figure label={ending_label} value={ending} class="tone-{wording.ending_tone(project, today)}">
       match (project.status, pace.outlook) {
-        (:delivered(day), _) => "{wording.gap(start.finish, day, "first promised")}"
+        (:delivered(day), _) => {
+          "{wording.gap(start.finish, day, "first promised")}"
+          if baseline is some(agreed) {
+            ", and {wording.gap(agreed.finish, day, "its baseline", same: "on")}"
+          }
+        }
         (:canceled(_), _) | (_, :no_closer) => "No projected finish"
         (_, :finishing(day)) => "{wording.gap(latest.finish, day)}"
         (_, :lapsed) => "The projected finish has passed"
@@ -42,6 +57,11 @@ pub view Figures(project: Summary, today: Date) {
       }
     </Figure>
   </dl>
+  if basis(project.promises, project.baselines) is :start_despite_agreement {
+    <p class="alert unused-baseline">
+      "The agreed baseline isn't being used, because {wording.why_unused(pace)}."
+    </p>
+  }
 }
 
 // `children` is a note under the figure.

@@ -54,7 +54,8 @@ view Preview(project: Summary, next: Promise) {
   (promises, agreed) = (project.promises + [next], project.baselines)
 
   <div class="preview" role="status">
-    if project.promises.last() is some(last) and Pace.over(promises, agreed, next.made_on) is some(pace) {
+    if project.promises.last() is some(last)
+        and Pace.over(promises, agreed, next.made_on) is some(pace) {
       change = wording.movement(days_between(last.finish, next.finish))
       <strong>"{change} (the last forecast was {locale.date(last.finish)})"</strong>
       <p>{wording.verdict(pace, basis(promises, agreed), next.finish)}</p>

@@ -13,7 +13,7 @@ const columns: List<data_table.Column> = [
   data_table.column("author", "By"),
 ]
 
-pub view ForecastLog(entries: List<Entry>, on.select: Int) {
+pub view ForecastLog(entries: List<Entry>, baselines: List<Int>, on.select: Int) {
   live table =
     data_table.table(entries, entry => "{entry.number}", columns, default_sort: "-number")
 
@@ -25,7 +25,12 @@ pub view ForecastLog(entries: List<Entry>, on.select: Int) {
           "made_on" => <button class="link" on.click={on.select(entry.number)}>
             {locale.date(entry.made_on)}
           </button>
-          "finish" => "{locale.date(entry.finish)}"
+          "finish" => {
+            "{locale.date(entry.finish)}"
+            if baselines.has(entry.number) {
+              " " <span class="badge primary">{wording.baseline_mark}</span>
+            }
+          }
           "days_moved" => <Change days_moved={entry.days_moved}/>
           else => "{@table.cell_text(entry, field)}"
         }

@@ -13,7 +13,9 @@ pub view ForecastPanel(history: History, selected: Int, on.select: Int) {
   <aside id="selected-forecast" class="stack" tabindex="-1" aria-label="Selected forecast">
     <div class="card stack forecast-panel">
       <Stepper selected={selected} count={history.entries.size} on.select={on.select(value)}/>
-      <ForecastText entry={entry}><BaselineOffer history={history} selected={selected}/></ForecastText>
+      <ForecastText entry={entry}>
+        <BaselineOffer history={history} selected={selected}/>
+      </ForecastText>
       for thread in history.threads if thread.forecast_number == selected {
         <ThreadView thread={thread}>
           if history.allowed.has(:answer) {

@@ -24,6 +24,9 @@ pub view ProjectCard(project: Summary, today: Date) {
         <div><dt>"Slip per week"</dt><dd>{wording.weekly_slip(pace)}</dd></div>
         <div><dt>{ending_label}</dt><dd class="figure">{ending}</dd></div>
       </dl>
+      if wording.agreements(project) is some(agreed) {
+        <small class="muted agreements">{agreed}</small>
+      }
     } else {
       <p class="muted no-chart">"There are no forecasts to draw."</p>
     }

@@ -50,6 +50,7 @@ view ProjectScreen(
     </div>
     <ForecastLog
       entries={@history.entries}
+      baselines={@project.baselines}
       on.select={
         @forecast = value
         Window.focus("selected-forecast")

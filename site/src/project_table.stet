@@ -24,6 +24,7 @@ Row is fields.Fields
 
 fn Row.new(project: Summary, today: Date) -> Row {
   latest = project.promises.last()
+  waiting: Text? = if project.request is none { none } else { wording.request_waiting }
   Row {
     id: project.id,
     name: project.details.name,
@@ -34,7 +35,7 @@ fn Row.new(project: Summary, today: Date) -> Row {
     projected: wording.ongoing_pace(project)?.projected_finish(),
     has_lapsed: wording.has_lapsed(project),
     forecast_on: latest?.made_on,
-    baseline: if project.request is none { "" } else { wording.request_waiting },
+    baseline: [wording.agreements(project), waiting].filter_map(it => it).join(". "),
   }
 }
 

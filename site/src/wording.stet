@@ -1,7 +1,9 @@
 // The words for a project's pace, which every screen uses so that they agree.
 import locale
 import time { Date, days_between }
-import ../../share/pace { Basis, Pace, Promise, agreed_baseline, basis, is_no_closer_since_start, measured_from, starting }
+import ../../share/pace {
+  Basis, Pace, Promise, agreed_baseline, basis, is_no_closer_since_start, measured_from, starting,
+}
 import ../../src/projects { Summary }
 import ./attention
 
@@ -37,7 +39,8 @@ pub fn standing(project: Summary, today: Date) -> Standing {
   claim if is_under_way and is_no_closer_since_start(project.promises) { result is :no_closer }
 
   // A project never looks healthy if its date is later than its baseline's.
-  spec baseline = agreed_baseline(project.promises, project.baselines) else starting(project.promises)
+  spec baseline =
+    agreed_baseline(project.promises, project.baselines) else starting(project.promises)
   claim if baseline is some(start) and project.promises.last() is some(latest) {
     if latest.finish > start.finish { result is not :holding and result is not :gaining }
   }
@@ -46,7 +49,8 @@ pub fn standing(project: Summary, today: Date) -> Standing {
   claim (result is :delivered) == (project.status is :delivered(_))
   claim (result is :canceled) == (project.status is :canceled(_))
   claim (result is :no_forecast) == (is_under_way and project.promises.is_empty())
-  claim if measured_from(project.promises, project.baselines) is some(start) and project.promises.last() is some(latest) {
+  claim if measured_from(project.promises, project.baselines) is some(start)
+      and project.promises.last() is some(latest) {
     moved = latest.finish.day_number() - start.finish.day_number()
     passed = latest.made_on.day_number() - start.made_on.day_number()
     is_in_time = is_under_way and not is_late
@@ -125,6 +129,7 @@ pub fn ending(project: Summary, pace: Pace) -> (Str, Text) {
 }
 
 pub const needs_new_forecast = "Needs a new forecast"
+pub const baseline_mark = "Agreed baseline"
 pub const request_waiting = "Baseline request waiting"
 
 fn projection(pace: Pace) -> Text {
@@ -175,13 +180,22 @@ pub fn verdict(pace: Pace, from: Basis, promised: Date) -> Text {
   }
 }
 
+// What the overview says of a project with an agreed baseline, so that its whole move stays in
+// sight.
+pub fn agreements(project: Summary) -> Text? {
+  if project.baselines.is_empty() { return none }
+  (start, latest) = (try starting(project.promises), try project.promises.last())
+  count = project.baselines.size.with_noun("agreed baseline", "agreed baselines")
+  "{count}, {gap(start.finish, latest.finish, "first promised", same: "the same date as")}"
+}
+
 // Why a project with this pace isn't measured from its agreed baseline.
 pub fn why_unused(pace: Pace) -> Text {
   "the date has moved {movement(pace.days_moved)} in the {days(pace.days_passed)} since the starting forecast, and that counts as getting no closer"
 }
 
 // As in "12 days later than promised".
-pub fn gap(promised: Date, finish: Date, promise: Str = "promised") -> Text {
+pub fn gap(promised: Date, finish: Date, promise: Str = "promised", same: Str = "as") -> Text {
   days_late = days_between(promised, finish)
-  if days_late == 0 { "as {promise}" } else { "{movement(days_late)} than {promise}" }
+  if days_late == 0 { "{same} {promise}" } else { "{movement(days_late)} than {promise}" }
 }
