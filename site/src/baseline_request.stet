@@ -36,6 +36,7 @@ pub view BaselineOffer(history: History, selected: Int) {
 view RequestDialog(history: History, number: Int, on.close) {
   <dialog.Dialog aria-label="Ask for a new baseline" on.close={on.close()}>
     <h2>"Ask for a new baseline"</h2>
+    // allow(unchecked-edit): the reason starts blank, and replaces nothing.
     <form
       on.submit={
         _ = await Server.baselines.request(history.project.id, number, form)
@@ -102,6 +103,7 @@ view DecisionDialog(history: History, request: Request, on.close) {
 
   <dialog.Dialog aria-label="Decide on a new baseline" on.close={on.close()}>
     <h2>"Decide on a new baseline"</h2>
+    // allow(unchecked-edit): the reason starts blank, and replaces nothing.
     <form
       on.submit={
         await Server.baselines.decline(@project.id, request.entry, form)

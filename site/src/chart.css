@@ -34,6 +34,17 @@ polyline.finish-line { stroke: var(--muted-foreground); stroke-width: 1.25 }
    `translate`, which would stop its dot from being raised above the other dots' buttons. */
 .promise { position: absolute; display: grid; place-content: center; width: 0; height: 0 }
 
+/* An agreed baseline has a diamond around its dot. */
+.promise.agreed::before, .agreed-key {
+  content: "";
+  width: .7rem;
+  height: .7rem;
+  border: 1.5px solid var(--foreground);
+  rotate: 45deg;
+}
+.promise.agreed::before { position: absolute; translate: -50% -50%; pointer-events: none }
+.chart:not(.small) .promise.agreed::before { width: 1rem; height: 1rem }
+
 .landing {
   position: absolute;
   translate: -50% -50%;

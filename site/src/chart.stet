@@ -8,9 +8,9 @@ import ./plot { Plot, Reach, Spot }
 import ./ticks
 import ./wording
 
-// `dot` draws the forecast with the given number.
-pub view Chart(project: Summary, today: Date, reach: Reach, dot: view(Int), ...div) {
-  (path, pace) = (path_of(project), wording.ongoing_pace(project))
+// `dot` draws the forecast with the given number. Those before number `from` are left out.
+pub view Chart(project: Summary, today: Date, reach: Reach, from: Int = 1, dot: view(Int), ...div) {
+  (path, pace) = (path_of(project)[from - 1..].list(), wording.ongoing_pace(project))
   plot = Plot.of(path, pace, last_day(project, today), reach) else return
 
   <div class="chart tone-{wording.ending_tone(project, today)}" ...>
@@ -28,8 +28,16 @@ pub view Chart(project: Summary, today: Date, reach: Reach, dot: view(Int), ...d
       if pace?.projected_finish() is some(day) { <Landing day={day} plot={plot}/> }
       if project.status is :delivered(day) { <Landing day={day} plot={plot}/> }
       for i, promise in project.promises key i {
+        if i + 1 < from { continue }
         spot = plot.spot(promise.made_on, promise.finish)
-        <div class="promise" style.left="{spot.x}%" style.top="{spot.y}%">dot(i + 1)</div>
+        <div
+          class="promise"
+          class.agreed={project.baselines.has(i + 1)}
+          style.left="{spot.x}%"
+          style.top="{spot.y}%"
+        >
+          dot(i + 1)
+        </div>
       }
     </div>
   </div>
@@ -107,6 +115,9 @@ pub view Legend(projects: List<Summary>, children: view()) {
       <li><span class="key trend"></span>"At this pace"</li>
     }
     <li><span class="key finish-line"></span>"Finish line"</li>
+    if projects.any(project => not project.baselines.is_empty()) {
+      <li><span class="agreed-key"></span>{wording.baseline_mark}</li>
+    }
     children()
   </ul>
 }

@@ -1,5 +1,6 @@
 // The large chart on a project's screen, whose dots choose a forecast.
 import locale
+import ../../share/pace { baseline_number }
 import ../../src/history { Entry, History }
 import ../../src/questions { Thread }
 import ./chart { Chart, Legend }
@@ -8,21 +9,40 @@ import ./wording
 
 pub view ChartPanel(history: History, selected: Int, on.select: Int) {
   var reach = Reach.to_finish
+  var is_limited = false
   live project = history.project
+  live baseline = baseline_number(@project.promises, @project.baselines) else 1
 
   <section class="card stack chart-panel tone-{wording.ending_tone(@project, history.today)}">
     <div class="row">
       <h2>"How the date has moved"</h2>
-      <div class="segmented end" role="group" aria-label="How far to look ahead">
-        for choice in Reach.all key choice {
-          <button class="small" aria-pressed={choice == @reach} on.click={@reach = choice}>
-            {choice.label}
-          </button>
+      <div class="row end">
+        if @baseline > 1 {
+          <div class="segmented" role="group" aria-label="Which forecasts to draw">
+            <button class="small" aria-pressed={not @is_limited} on.click={@is_limited = false}>
+              "All"
+            </button>
+            <button class="small" aria-pressed={@is_limited} on.click={@is_limited = true}>
+              "From the baseline"
+            </button>
+          </div>
         }
+        <div class="segmented" role="group" aria-label="How far to look ahead">
+          for choice in Reach.all key choice {
+            <button class="small" aria-pressed={choice == @reach} on.click={@reach = choice}>
+              {choice.label}
+            </button>
+          }
+        </div>
       </div>
     </div>
     <p class="verdict">{wording.story(@project)}</p>
-    <Chart project={@project} today={history.today} reach={@reach}>
+    <Chart
+      project={@project}
+      today={history.today}
+      reach={@reach}
+      from={if @is_limited { @baseline } else { 1 }}
+    >
       view dot(number) {
         entry = history.entries.get(number - 1) else return
         threads = history.threads.filter(thread => thread.forecast_number == number)
