@@ -7,9 +7,10 @@ import calls { Seen }
 import test_tabs { css }
 import server/scenarios { kill, main_host, start, wait, write_file }
 import ./account { signed_in }
+import ./baselines { agree_on }
 import ./forecasts { entries_of, forecast }
 import ./main { play }
-import ./passed_dates { wait_until }
+import ./passed_dates { everywhere, shown_on, wait_until }
 import ./people { invited }
 import ./projects
 import ./record { record_on_screen }
@@ -18,12 +19,14 @@ with scenarios
 
 const journal = embed "older_data/"
 
-fn play_on_older_data(scene: fn()) {
+fn play_on_older_data(scene: fn()) { play_on(journal, "2027-04-05", scene) }
+
+fn play_on(files: [(Str, [u8])], last_day: Str, scene: fn()) {
   play(() => {
     kill()
     main_host().edit_disk(disk => disk.files.retain((name, _) => not name.starts_with("data/")))
-    for (name, bytes) in journal { write_file("data/{name}", bytes) }
-    wait_until("2027-04-05")
+    for (name, bytes) in files { write_file("data/{name}", bytes) }
+    wait_until(last_day)
     wait(1h)  // so that the clock is past all that the journal has
     start([])
     scene()
@@ -64,5 +67,28 @@ test "a project that's already over the day's limit keeps its forecasts, and tak
     wait_until("2027-04-06")
     forecast(ann, beacon, "2027-06-01")
     expect entries_of(ann, beacon).size == 13
+  })
+}
+
+// The release before baselines wrote this. Ann promised April 10, 2036 for Atlas on March 1, 2027,
+// corrected the year the next day, and promised April 12 on March 9.
+const before_baselines = embed "data_before_baselines/"
+
+test "a project from before baselines opens with the same figures, and can be given one"
+    with test_tabs {
+  play_on(before_baselines, "2027-03-09", () => {
+    project = copy signed_in("ann").send(Server.projects.list()).projects[0]
+    expect project.baselines == [] and project.request is none
+
+    // It has gained 3,286 days in 8.
+    expect shown_on("2027-03-09", project.id)
+      == everywhere(["Gaining", "−2,875.3 days", "Mar 10, 2027"], ["Holding or gaining: 1"])
+
+    _ = invited("eve", :executive)
+    agree_on(project.id, 2)
+    kill()
+    start([])
+    expect shown_on("2027-03-09", project.id)
+      == everywhere(["Slipping", "+2.0 days", "Apr 26, 2027"], ["Slipping: 1"])
   })
 }

@@ -3,6 +3,7 @@ import calls { Edit }
 import test_tabs { css, open_tab }
 import server/scenarios
 import ./account { joined, sign_in_by_form, signed_in }
+import ./baselines { agree_on, atlas_with_more_scope }
 import ./forecasts { forecast }
 import ./history { promised_weekly }
 import ./main { play }
@@ -98,6 +99,32 @@ test "every screen fits at any width, wherever it shows the longest name that so
     }
 
     expect too_wide == []
+  })
+}
+
+test "baselines fit at any width, even with the longest reasons" {
+  set_time_limit(2m)
+  play(() => {
+    (atlas, long_word) = (atlas_with_more_scope(), "W".repeat(300))
+    agree_on(atlas, 2)
+    (ann, eve) = (signed_in("ann"), signed_in("eve"))
+    entry = ann.send(Server.baselines.request(atlas, 3, long_word))
+    eve.send(Server.baselines.decline(atlas, entry, long_word))
+    tab = eve.open_tab("/projects/{atlas}")
+    tab.resize(360, 800)
+    expect not tab.overflows_horizontally(css("html"))
+
+    _ = ann.send(Server.baselines.request(atlas, 3, long_word))
+    for path in [Text("/"), "/?show=rows", "/projects/{atlas}"] {
+      tab.visit(path)
+      for width in [1_280, 800, 360] {
+        tab.resize(width, 800)
+        expect not tab.overflows_horizontally(css("html"))
+      }
+    }
+
+    tab.click("Review the request")
+    expect not tab.overflows_horizontally(css("dialog"))
   })
 }
 
