@@ -123,6 +123,7 @@ button.dot[aria-pressed=true] { box-shadow: 0 0 0 1.5px var(--primary-text) }
 .preview { padding: .75rem 1rem; border-radius: var(--radius); background: var(--muted) }
 .waiting-request .request-text { flex: 1 1 18rem }
 .selected-forecast > button { justify-self: start; margin-top: .5rem }
+.log td .badge { margin-inline: .25rem 0 }
 .people li { align-items: center; column-gap: .75rem }
 .short-form { max-width: 28rem }
 

@@ -77,7 +77,7 @@ test "a date that has held since more scope was agreed is holding" {
 
     expect baseline_of(atlas) == ["Baseline", "Aug 4, 2027", "No change since forecast 2"]
     expect on_overview()
-      == List.filled(2, Text("1 agreed baseline, 35 days later than first promised"))
+      == List.filled(2, Text("1 agreed baseline. The date is 35 days later than first promised."))
     expect read("/projects/{atlas}", ".unused-baseline") == []
     expect read("/", ".stats dd").filter(it => it.contains("first promised")) == []
     expect shown_on("2027-08-05", atlas) == everywhere(
@@ -164,7 +164,7 @@ test "another forecast on the baseline's day counts as a move, until it's agreed
     promise(atlas, [("2027-04-12", "2027-08-06")])
     expect shown_on("2027-04-12", atlas) == too_early
     expect pace_of(atlas)[..2] == ["Not known", "from the baseline's day alone"]
-    expect baseline_of(atlas) == ["Baseline", "Aug 4, 2027", "2 days later since forecast 2"]
+    expect baseline_of(atlas) == ["Baseline", "Aug 4, 2027", "Moved 2 days later since forecast 2"]
 
     promise(atlas, [("2027-04-19", "2027-08-06")])
     expect shown_on("2027-04-19", atlas)
@@ -174,7 +174,7 @@ test "another forecast on the baseline's day counts as a move, until it's agreed
       == everywhere(["Holding", "0.0 days", "Aug 6, 2027"], ["Holding or gaining: 1"])
 
     expect on_overview()
-      == List.filled(2, Text("2 agreed baselines, 37 days later than first promised"))
+      == List.filled(2, Text("2 agreed baselines. The date is 37 days later than first promised."))
     expect read("/projects/{atlas}", ".log tr:has(.badge) td:first-child") == ["3", "2"]
     for number in [1, 2, 3] {
       expect agree_on(atlas, number) fails e and e.message.contains("comes after")
@@ -190,8 +190,8 @@ test "a date that's back where it was first promised, and a delivery on the base
     promise(atlas, [("2027-03-09", "2027-03-12")])
     _ = signed_in("ann").send(asking(atlas, 3))
     expect on_overview() == [
-      "1 agreed baseline, the same date as first promised",
-      "1 agreed baseline, the same date as first promised. Baseline request waiting",
+      "1 agreed baseline. The date is as first promised.",
+      "1 agreed baseline. The date is as first promised. Baseline request waiting",
     ]
 
     wait_until("2027-03-10")

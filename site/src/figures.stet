@@ -24,7 +24,8 @@ pub view Figures(project: Summary, today: Date) {
     </Figure>
     if baseline is some(agreed) and project.baselines.last() is some(number) {
       <Figure label="Baseline" value={locale.date(agreed.finish)}>
-        "{wording.movement(days_between(agreed.finish, latest.finish))} since forecast {number}"
+        moved = days_between(agreed.finish, latest.finish)
+        "{if moved == 0 { "" } else { "Moved " }}{wording.movement(moved)} since forecast {number}"
       </Figure>
     }
     <Figure label="Slip per week" value={wording.weekly_slip(pace)}>

@@ -35,7 +35,7 @@ fn Row.new(project: Summary, today: Date) -> Row {
     projected: wording.ongoing_pace(project)?.projected_finish(),
     has_lapsed: wording.has_lapsed(project),
     forecast_on: latest?.made_on,
-    baseline: [wording.agreements(project), waiting].filter_map(it => it).join(". "),
+    baseline: [wording.agreements(project), waiting].filter_map(it => it).join(" "),
   }
 }
 

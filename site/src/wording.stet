@@ -186,7 +186,7 @@ pub fn agreements(project: Summary) -> Text? {
   if project.baselines.is_empty() { return none }
   (start, latest) = (try starting(project.promises), try project.promises.last())
   count = project.baselines.size.with_noun("agreed baseline", "agreed baselines")
-  "{count}, {gap(start.finish, latest.finish, "first promised", same: "the same date as")}"
+  "{count}. The date is {gap(start.finish, latest.finish, "first promised")}."
 }
 
 // Why a project with this pace isn't measured from its agreed baseline.
