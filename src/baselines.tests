@@ -66,6 +66,19 @@ test "only the lead can ask, for one forecast at a time" {
   })
 }
 
+test "the server refuses a blank reason, even if the page is bypassed" {
+  play(() => {
+    (atlas, reason) = (atlas_with_more_scope(), each("", " \u{a0}", "Why."))
+    (ann, eve) = (signed_in("ann"), signed_in("eve"))
+    common: Text = "\"project_id\":\"{atlas}\",\"reason\":\"{reason}\""
+    asked = ann.post("/_calls/baselines/request", "\{{common},\"forecast_number\":2}")
+    expect (asked.status() == 200) == (reason == "Why.")
+    if waiting_for(atlas) is none { _ = ann.send(asking(atlas, 2)) }
+    _ = eve.post("/_calls/baselines/decline", "\{{common},\"entry\":2}")
+    expect (waiting_for(atlas) is none) == (reason == "Why.")
+  })
+}
+
 test "no forecast from the first day comes after the baseline" {
   play(() => {
     ann = joined("ann")
