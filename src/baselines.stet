@@ -6,7 +6,6 @@ import ./access { OpenProject, contents }
 import ./notices
 import ./permissions
 import ./privacy
-import ./project_rows
 import ./record
 import ./rules
 import ./state { BaselineReason, Project, Request, State }
@@ -38,7 +37,7 @@ export mutation request(
       )
   }
 
-  claim project_rows.agree((old db).forecasts, db.forecasts, project_id)
+  claim identical(db.forecasts, (old db).forecasts)
   claim privacy.changes_only(project_id, old db, db)
 
   project = access.project_to(:request_baseline, db, tx, project_id)
@@ -59,6 +58,8 @@ export mutation request(
 
 // The starting forecast is the first day's last, so those after it are those from later days.
 spec fn is_after_baseline(db: State, id: Str, number: Int) -> Bool {
+  opaque
+
   db.forecasts.row((id, 1)) is some(first)
     and db.forecasts.row((id, number)) is some(chosen)
     and contents(chosen).made_on > contents(first).made_on
@@ -93,7 +94,7 @@ export mutation agree(edit db: State, edit tx: Tx, project_id: Text, entry: Int)
       and now.lead_id != tx.user_id
   }
 
-  claim project_rows.agree((old db).forecasts, db.forecasts, project_id)
+  claim identical(db.forecasts, (old db).forecasts)
   claim privacy.changes_only(project_id, old db, db)
 
   (saved, number) = awaiting_decision(db, tx, project_id, entry)
@@ -128,7 +129,7 @@ export mutation decline(
       )
   }
 
-  claim project_rows.agree((old db).forecasts, db.forecasts, project_id)
+  claim identical(db.forecasts, (old db).forecasts)
   claim privacy.changes_only(project_id, old db, db)
 
   (saved, number) = awaiting_decision(db, tx, project_id, entry)

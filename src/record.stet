@@ -18,15 +18,21 @@ pub fn add(edit db: State, tx: Tx, project_id: Text, change: Change) {
     after_forecast: db.forecasts.count_under(project_id),
   }
 
+  spec written = event
   number = db.events.count_under(project_id) + 1
   db.events.insert((project_id, number), Private(project_id, event))
+
+  // Without this step, the proofs of the longer mutations run out of time.
+  prove db.events.row((project_id, number)) is some(stored)
+    and stored.owner == project_id
+    and identical(contents(stored), written)
 }
 
 // Whether a project's next entry has been added, and says that this person made this change.
 pub spec fn adds(
   before: State,
   after: State,
-  project_id: Str,
+  project_id: Text,
   author_id: Str,
   change: Change,
 ) -> Bool {
