@@ -92,6 +92,7 @@ Anyone may start a project that they lead themselves, and an executive may start
 - The slip per week is rounded to the nearest tenth of a day, and a tie away from zero, but it's 0.0 only if the date hasn't moved, and 7.0 or more only if the project is getting no closer.
 - Once there's enough history, a project also shows its pace since the last forecast that's four weeks or more before the latest, if that was made on a later day than the one that the project is measured from. That doesn't affect its standing or its projected finish.
 - A project's screen, its card and the table show that a request for a baseline is waiting. Handing the project to the lead that it already has doesn't make that lapse, and nor does a new forecast stop an executive from deciding.
+- A lead can't take back a request. If it's declined, the reason is shown beside that forecast as well as in the record. The table has a column for baselines only once one of its projects has a request or an agreement.
 - With an agreed baseline, a project's screen also gives its date and the days moved since, and compares a delivery with both that and the first promise. The card and the table say how many have been agreed, and how far the date has moved since it was first promised. The log and the chart mark each one.
 - Where there are forecasts before the baseline, even just ones that were replaced on the first day, the project's chart can be limited and scaled to those from the baseline on. It opens with all of them.
 - A legend lists "At this pace" only if a chart that it's for has dashes.
@@ -102,6 +103,6 @@ Anyone may start a project that they lead themselves, and an executive may start
 - When a project gets a new lead, the old one can no longer see it. Its history keeps their name, and waiting questions pass to the new lead.
 - The record names people as they were called at the time, even if their invitation is later renamed or withdrawn. A project that's older than its record says so, and has no entries for its past.
 - A new project counts toward the limit of whoever started it, even once it's handed over, and not toward that of a lead who is given it. A rename that's over the limit doesn't save a description that's sent with it.
-- A lead is mailed when they're given a project, when they're asked a question, when their request for a baseline is decided, and each week that passes with no forecast. An executive is mailed when their question is answered. A mail has only the project's name and a link.
+- A lead is mailed when they're given a project, when they're asked a question, when their request for a baseline is decided, and each week that passes with no forecast. An executive is mailed when their question is answered. A mail has only the project's name and a link, so it doesn't say which way a request was decided.
 - An executive can invite leads and disable them. An invitation can't be withdrawn while that person leads a project.
 - Accounts that already share a name keep it, but a waiting invitation for one of them can only be sent again under another name. An admin who is added by the settings may share a name too.

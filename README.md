@@ -2,9 +2,11 @@
 
 A delivery forecast log. Each week, a project's lead enters the date they expect to finish, and a sentence explaining any change. Executives see every promise drawn against the day it was made, how many days the project slips per week, where that pace would put the finish, and which projects are past their date. They can ask about any forecast, and the lead answers beside the chart. NOTES.md has the rules.
 
-A project is measured from its *starting forecast*, the last one made on the day of its first, so a slip in typing can be corrected that day. A correction on a later day counts as a move.
+A project is measured from its *baseline*. To begin with that's its *starting forecast*, the last one made on the day of its first, so a slip in typing can be corrected that day. A correction on a later day counts as a move.
 
-Under its forecasts, a project's screen has the record of its start and of each handover, rename, delivery, cancellation and reopening.
+After a change of scope, the lead can select a later forecast and ask for it to be the baseline, and an executive who doesn't lead the project agrees or declines. "First promised" stays as it was. While a project is getting no closer since its starting forecast, it's measured from that, whatever has been agreed.
+
+Under its forecasts, a project's screen has the record of its start and of each handover, rename, delivery, cancellation and reopening, and of each request for a baseline and how it ended.
 
 The log shows people by name, so an invitation is refused if another account has its name, ignoring case and extra spaces. Names that only look alike are allowed, such as "Ann" with a Cyrillic А or with an invisible character, and they can still mislead. The People screen gives each one's address.
 
@@ -24,7 +26,9 @@ Start reading at share/pace.stet, which has the arithmetic, src/state.stet, whic
 - A forecast has the time on the server's clock, and goes after the earlier ones. So they stay numbered with no gap, in the order of their days.
 - Only an executive can ask about a forecast, and only the project's lead can answer.
 - Only an executive can choose someone else as a lead, cancel or reopen a project, or set someone else's name. Only its lead can mark it as delivered, with the server's date, and never on a day before its last forecast. Nobody who is signed in can change the time zone.
-- No project starts, or changes its name, lead or status, without an entry in its record. That says just what happened and who did it, has the server's day, and goes after the entries and forecasts so far. Nothing else adds an entry, and nobody can rewrite or remove one.
+- Only a project's lead can ask for a baseline, while it's under way and no other request is waiting, and for a forecast that's after both the first day and any agreed baseline. A request lapses when the project gets a new lead or closes. Otherwise it only stops waiting if an executive who doesn't lead the project decides it.
+- A project gains an agreed baseline only by such a decision, and it's the forecast that was asked for. None is ever removed.
+- No project starts, or changes its name, lead or status, and no request begins or ends, without an entry in its record. That says just what happened and who did it, has the server's day, and goes after the entries and forecasts so far. Nothing else adds an entry, and nobody can rewrite or remove one.
 - No change takes a day's count past 10 forecasts or 10 renames of a project, or past 20 new projects for someone who isn't an executive. That those counts miss no row is only tested.
 - No invitation gives someone a name that another account has. Which names count as the same is only tested.
 
@@ -32,31 +36,34 @@ They say nothing of rows that another release saved.
 
 **Requests.** These are proved of the queries and mutations themselves, for any caller and any saved data. src/permissions.stet has NOTES.md's table of who may do what.
 - A change to a project, a forecast, a question or an answer is accepted exactly when the table allows it and it's valid, up to date and within the day's limits. What's saved is what was sent. A handover, delivery, cancellation or reopening leaves the project's other details alone, and any such decision from an older screen is then refused. No forecast promises a day that has passed.
+- A request for a baseline is accepted exactly when the rules above allow it, and a decision exactly when the table allows it and it names the request that's waiting. Each goes on record as it was sent, and none changes a forecast. Whoever agrees isn't the one who asked, and the one who asked is the project's lead.
 - An executive is sent every project, and a lead just their own, with just the actions that the table allows them.
 - Each project is sent with its own saved details, and its screen gets every forecast, question, answer and entry in its record as it was saved.
-- A project has a pace as soon as it has a forecast. That's measured from its own starting forecast to its latest, and projected as of the server's today.
+- A project has a pace as soon as it has a forecast. That runs to its latest, from its last agreed baseline, or from its starting forecast if it has none or is getting no closer from there. It's projected as of the server's today.
 
 **Privacy.** A lead can't tell from a reply that someone else's project exists (src/privacy.stet).
-- Whatever other projects there are, and whatever is in them, each query about projects gives the lead the same reply or refusal. Each change to a project is accepted, or refused in the same words. So is a new project, given how many the lead has started that day.
+- Whatever other projects there are, and whatever is in them, each query about projects gives the lead the same reply or refusal. Each change to a project, each request for a baseline and each decision is accepted, or refused in the same words. So is a new project, given how many the lead has started that day.
 - A project's limits count only its own forecasts and renames of that day, and a lead's only the projects that they started that day themselves.
 - Nothing that's done to one project changes another.
-- Forecasts, questions, answers and a record's entries are private rows. Apart from the rules, only one function can unlock them, and it does that just for an executive or the project's lead.
+- Forecasts, questions, answers and a record's entries, which have the reasons for baselines, are private rows. Apart from the rules, only one function can unlock them, and it does that just for an executive or the project's lead.
 
 People's names and the time zone aren't treated as secret, and how long a reply takes isn't covered. The proof lists today's exports, so a new one is only tested until it's added there.
 
-**The pace.** These hold for any forecasts, on any day (share/pace.stet):
+**The pace.** These hold for any forecasts and agreed baselines, on any day (share/pace.stet). Slips and gains are since the forecast that the project is measured from.
 - A forecast that was replaced on the first day changes neither the starting forecast nor the pace.
-- A project is getting no closer exactly when a day or more has passed between its starting forecast and its latest, and its date has moved later by at least as many. It then has no projected finish.
+- A project is getting no closer exactly when a day or more has passed between the forecast that it's measured from and its latest, and its date has moved later by at least as many. It then has no projected finish.
+- If that's true since its starting forecast, it's getting no closer whatever has been agreed.
 - Going quiet never changes a project's pace, or takes it out of "Getting no closer".
 - A projected finish is the first day on which the calendar would catch up with the moving date. After a slip, it's never sooner than the lead's own date, and after a gain it's never later.
 - A projected finish is never before today, and only gives way to "Needs a new forecast" once it has passed.
 - The slip per week is the nearest tenth of a day, except that rounding never shows 0.0 for a date that has moved, or 7.0 too soon.
-- The recent pace starts from the last forecast that's four weeks or more before the latest. There's none if only the first day's are that old.
+- The recent pace starts from the last forecast that's four weeks or more before the latest. There's none unless that's from a later day than the forecast that the project is measured from.
 
 **The standing.** These are proved of the function that every screen gets it from (site/src/wording.stet):
-- A project whose date is later than its starting forecast's, or whose date has passed, never stands as holding or gaining.
+- A project whose date is later than its baseline's, or whose date has passed, never stands as holding or gaining.
+- No agreement takes a project that's under way out of "Getting no closer" while that's true since its starting forecast.
 - A project under way whose promised date has passed is "Past its date", unless it's getting no closer, and no other project is.
-- One that's under way, and neither of those, is "No forecast yet" if it has none, and "Too early to tell" if they were all made on one day. Otherwise it's slipping, holding or gaining exactly when its latest date is after, on or before its starting forecast's.
+- One that's under way, and neither of those, is "No forecast yet" if it has none, and "Too early to tell" if its latest is from the day of its baseline. Otherwise it's slipping, holding or gaining exactly when its latest date is after, on or before its baseline's.
 - A project stands as delivered or canceled exactly when it is.
 
 Every proof is about calls that end without a panic. They take Stet's word for its store, and for who is signed in.
@@ -66,17 +73,17 @@ Every proof is about calls that end without a panic. They take Stet's word for i
 - Signing in, that nobody joins without an invitation, and who may invite, disable or give a role to whom.
 - That the name shown beside a forecast, a question or an answer stays the same. The proofs fix whose account it was, and would allow that account to be renamed. Today only someone who hasn't accepted their invitation can be.
 - That no request panics, and that a reply reaches the page as it was made.
-- All that the page shows, including the day that it passes for the standing, "First promised", the record's words, the totals, the order and the charts, whose positions are compared with ones worked out by hand, whose labels are measured in Chromium to be inside their cards, and whose dots are clicked there.
+- All that the page shows, including the day that it passes for the standing, "First promised", what a forecast or an agreement would give, which request a decision is sent for, the record's words, the totals, the order and the charts, whose positions are compared with ones worked out by hand, whose labels are measured in Chromium to be inside their cards, and whose dots are clicked there.
 - Mail and reminders. The function that gives a mail its project's name is proved to give it only for someone who may still see the project, but not that every mail uses it.
-- People acting at once, old screens, lost replies, restarts, and data from before there were records and limits.
+- People acting at once, old screens, lost replies, restarts, and data from before there were records, limits and baselines.
 
-The lengths of names and texts are checked at run time, as each arrives. Whoever controls the server's clock or its disk is trusted.
+The lengths of names and texts, and that a reason for a baseline isn't blank, are checked at run time, as each arrives. Whoever controls the server's clock or its disk is trusted.
 
 ## Stet's page parts
 The page uses the starter's look, data_table, dialog, menus, toasts, tooltips, relative_time, avatar and icons. There's no part for charts. It leaves these:
-- zoomable, which would scale the labels too, where "So far" redraws the axes.
+- zoomable, which would scale the labels too, where "So far" and "From the baseline" redraw the axes.
 - panes, since the chart and its questions have to stack on a phone.
-- tabs, since the two switches redraw the same content, which the look's segmented buttons suit.
+- tabs, since the switches redraw the same content, which the look's segmented buttons suit.
 - combobox, since a plain select does for one company's leads, and shortcuts, since a visit is only a few clicks.
 
 ## Putting it online
