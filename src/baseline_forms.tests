@@ -11,7 +11,7 @@ import ./projects { started }
 
 with scenarios, test_tabs
 
-const offer = "Ask to make this the baseline"
+const offer = "Request this as the baseline"
 
 fn preview(tab: BrowserTab) -> List<Text> { tab.texts(css(".preview :is(.badge, p)")) }
 

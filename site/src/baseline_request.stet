@@ -26,7 +26,7 @@ pub view BaselineOffer(history: History, selected: Int) {
     }
   }
   if @is_eligible and @project.request is none and history.allowed.has(:request_baseline) {
-    <button on.click={@asking_for = selected}>"Ask to make this the baseline"</button>
+    <button on.click={@asking_for = selected}>"Request this as the baseline"</button>
   }
   if @asking_for is some(number) {
     <RequestDialog key={number} history={history} number={number} on.close={@asking_for = none}/>
