@@ -1,7 +1,7 @@
 # Notes
 
 ## Open questions about the spec
-There are none.
+- Should a project that's getting no closer have a finish at its recent pace, once it has steadied? The ticket for the recent pace gives one to every project under way, but SPEC.md says that such a project is shown "without a projected finish", and the ticket doesn't lift that. So it shows its recent pace, and "No projected finish" in place of the day.
 
 ## Rules that must always hold
 
@@ -41,11 +41,19 @@ Anyone may start a project that they lead themselves, and an executive may start
 - Its projected finish is the first day on which the calendar would catch up with a date that kept moving at that pace.
 - A project whose date has moved later by at least as many days as have passed between those forecasts is shown as getting no closer, and never has a projected finish.
 - A project with no forecast on a later day than the one that it's measured from has no pace, and isn't getting no closer, even if its date was put back.
-- Moving earlier never counts as getting no closer. A date that has come forward is projected to finish no later than its lead says.
+- Moving earlier never counts as getting no closer. Under "At this pace", a date that has come forward is projected to finish no later than its lead says.
 - A project that has slipped is never projected to finish sooner than its lead says.
 - A project under way whose latest promised date is before today stands as "Past its date", unless it's getting no closer. It's never shown or counted as holding or gaining.
 - No screen projects a finish on a day that has already passed.
 - Going quiet never improves a project's pace, or takes it out of "Getting no closer".
+
+### Recent pace
+- A project's recent pace is its pace since the last forecast that's four weeks or more before the latest. It has one only if that was made on a later day than the one that the project is measured from.
+- While a project is under way, its screen, its card and the table give its recent pace, the day that it's measured from, and its finish "At the recent pace". They're the same wherever they're shown.
+- After a recent slip, that finish is the first day on which the calendar would catch up with the latest date if it kept moving at the recent pace, even for a project that's gaining. If the date has held or come forward in that time, it's the lead's own date.
+- A recent pace of +7.0 days or more leads to no finish, and says "No closer lately" in amber. A finish before today says "Needs a new forecast", and one that's off the calendar says "After the year 9999".
+- A project that's getting no closer has no finish at its recent pace either. It says "No projected finish" in place of a day or "After the year 9999".
+- The recent pace never changes a project's standing, "At this pace", the totals or the order in which the overview opens.
 
 ### Baselines
 - Once a project's first day of forecasts is over, its baseline changes only when its lead has asked and a different person, an executive, has agreed to that very request. Both stay on record.
@@ -90,10 +98,12 @@ Anyone may start a project that they lead themselves, and an executive may start
 - A forecast is refused once if another was added since the lead opened the form, and always if the server's date is before the last forecast's. A delivery is refused then too, but an executive can still cancel the project.
 - Everyone goes by the server's time zone. Changing that doesn't change the days of earlier forecasts.
 - The slip per week is rounded to the nearest tenth of a day, and a tie away from zero, but it's 0.0 only if the date hasn't moved, and 7.0 or more only if the project is getting no closer.
-- Once there's enough history, a project also shows its pace since the last forecast that's four weeks or more before the latest, if that was made on a later day than the one that the project is measured from. That doesn't affect its standing or its projected finish.
+- The table can be sorted by the recent pace, and projects with none go last. It has the columns for that and its finish only once one of its projects has something to put in them. A closed project has its recent pace only on its own screen, and no finish for it.
+- Under "At the recent pace", "Needs a new forecast" is amber too. A day there has no color, whatever the project's standing.
+- The charts and figures in a row of cards are level, and no caption under a figure ends with a number alone on a line.
 - A project's screen, its card and the table show that a request for a baseline is waiting. Handing the project to the lead that it already has doesn't make that lapse, and nor does a new forecast stop an executive from deciding.
 - A lead can't take back a request. If it's declined, the reason is shown beside that forecast as well as in the record. The table has a column for baselines only once one of its projects has a request or an agreement.
-- With an agreed baseline, a project's screen also gives its date and the days moved since, and compares a delivery with both that and the first promise. The card and the table say how many have been agreed, and how far the date has moved since it was first promised. The log and the chart mark each one.
+- With an agreed baseline, a project's screen also gives its date and how much later or earlier the promised date is, and compares a delivery with both that and the first promise. The card and the table say how many have been agreed, and how far the date has moved since it was first promised. The log and the chart mark each one.
 - Where there are forecasts before the baseline, even just ones that were replaced on the first day, the project's chart can be limited and scaled to those from the baseline on. It opens with all of them.
 - A legend lists "At this pace" only if a chart that it's for has dashes.
 - "Past its date" is red, has a total of its own, and is listed just after "Getting no closer". The table can filter by it.
