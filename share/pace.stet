@@ -213,6 +213,48 @@ spec fn could_start_recent(promises: [Promise], agreed: [Int], position: Int) ->
     and promises[promises.size - 1].made_on.day_number() - made_on.day_number() >= 4 * 7
 }
 
+// Where a recent pace leads.
+pub type RecentOutlook =
+  | finishing(Date)
+  | lapsed
+  | beyond_calendar
+  | no_closer_lately
+  | withheld  // It leads to a finish, but the project as a whole is getting no closer.
+
+// `since` is the day that it's measured from.
+pub data RecentPace { since: Date, tenths_per_week: Int, outlook: RecentOutlook }
+
+pub fn RecentPace.over(promises: [Promise], agreed: [Int], today: Date) -> RecentPace? {
+  (start, latest) = (try recent_start(promises, agreed), try promises.last())
+  is_no_closer = Pace.over(promises, agreed, today)?.outlook == :no_closer
+  recent = Pace.between(start, latest, today)
+
+  // A recent gain isn't counted on to go on, so it's projected as a date that has held.
+  leads_to: RecentOutlook = match outlook(
+    latest,
+    max(0, recent.days_moved),
+    recent.days_passed,
+    today,
+  ) {
+    :too_early => panic("a recent pace is measured over four weeks or more")
+    :no_closer => :no_closer_lately
+    :lapsed => :lapsed
+    _ if is_no_closer => :withheld
+    :finishing(day) => :finishing(day)
+    :beyond_calendar => :beyond_calendar
+  }
+
+  RecentPace {
+    since: start.made_on,
+    tenths_per_week: try recent.tenths_per_week(),
+    outlook: leads_to,
+  }
+}
+
+pub fn RecentPace.projected_finish(self) -> Date? {
+  if @outlook is :finishing(day) { day } else { none }
+}
+
 // Whatever was promised earlier on the first day, and however often, it might as well not have
 // been. `renumbered` has the numbers that the agreed baselines would then have.
 pub proof fn replaced_promises_never_count(
