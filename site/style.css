@@ -13,6 +13,7 @@ hgroup, h1, h3, .to-do li > div, .card-title small, .thread, .empty p, .record t
 .own-name { max-width: 8rem; overflow: hidden; text-overflow: ellipsis; white-space: nowrap }
 
 /* A tone sets --tone, which a figure or a chart inside it is drawn in. */
+.tone-plain { --tone: var(--foreground) }
 .tone-neutral { --tone: var(--muted-foreground); --tone-mark: var(--input) }
 .tone-primary { --tone: var(--primary-text); --tone-mark: var(--primary-text) }
 .tone-success { --tone: var(--success); --tone-mark: var(--success-mark) }
@@ -20,6 +21,9 @@ hgroup, h1, h3, .to-do li > div, .card-title small, .thread, .empty p, .record t
 .tone-danger { --tone: var(--destructive); --tone-mark: var(--destructive) }
 .stats, .unused-baseline, .waiting-request { margin-bottom: 1.5rem }
 .figure { color: var(--tone, inherit) }
+
+/* Six figures leave too little room for a date at the full size. */
+.stats:has(> :nth-child(6)) .figure { font-size: 1.5rem }
 
 .flag { display: inline-flex; align-items: center; gap: .3rem; font-size: .8125rem }
 
@@ -44,6 +48,8 @@ hgroup, h1, h3, .to-do li > div, .card-title small, .thread, .empty p, .record t
 .project-card dl > :not(:last-child) { flex: none }
 .project-card dt { font-size: .75rem; font-weight: normal; color: var(--muted-foreground) }
 .project-card dd { margin: 0; font-size: .875rem; font-weight: 600 }
+.project-card dd small { display: inline; font-weight: normal }
+.project-card dl > :last-child { text-align: end }
 .no-chart { margin: auto; padding-block: 3rem }
 .small-dot { width: .35rem; height: .35rem; border-radius: 50%; background: var(--primary-text) }
 .flags { display: flex; flex-wrap: wrap; gap: .25rem 1rem }

@@ -31,7 +31,7 @@ fn read(path: Str, selector: Str) -> List<Text> {
 
 // The slip per week and the projected finish, each with its note.
 fn pace_of(id: Str) -> List<Text> {
-  read("/projects/{id}", ".stats div:nth-last-child(-n + 2) dd")
+  read("/projects/{id}", ".stats div:nth-last-child(-n + 2 of :not(.recent)) dd")
 }
 
 fn baseline_of(id: Str) -> List<Text> { read("/projects/{id}", ".stats div:nth-child(3) > *") }

@@ -27,9 +27,10 @@ pub data Shown { screen: List<Text>, card: List<Text>, row: List<Text>, totals: 
 pub fn shown_on(day: Str, id: Str) -> Shown {
   wait_until(day)
   tab = signed_in("admin").open_tab("/projects/{id}")
-  screen = tab.texts(css("hgroup .badge, .stats div:nth-last-child(-n + 2) .figure"))
+  screen =
+    tab.texts(css("hgroup .badge, .stats div:nth-last-child(-n + 2 of :not(.recent)) .figure"))
   tab.visit("/")
-  card = tab.texts(css(".project-card :is(.badge, dl div:nth-child(n + 2) dd)"))
+  card = tab.texts(css(".project-card :is(.badge, dl:not(.recent) div:nth-child(n + 2) dd)"))
   tab.click("Table")
   row = tab.texts(css("td:is(:nth-child(3), :nth-child(5), :nth-child(6))"))
   shown = Shown { screen, card, row, totals: totals(tab) }

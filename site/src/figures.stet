@@ -1,7 +1,7 @@
 // The figures at the top of a project's screen.
 import locale
 import time { Date, days_between }
-import ../../share/pace { Pace, Promise, agreed_baseline, basis, recent_start, starting }
+import ../../share/pace { RecentPace, agreed_baseline, basis, starting }
 import ../../src/projects { Summary }
 import ./wording
 
@@ -29,9 +29,9 @@ pub view Figures(project: Summary, today: Date) {
       </Figure>
     }
     <Figure label="Slip per week" value={wording.weekly_slip(pace)}>
-      if recent_start(project.promises, project.baselines) is some(since) {
-        recent = wording.weekly_slip(Pace.between(since, latest, today))
-        "{recent} a week since {locale.date(since.made_on, :month_and_day)}"
+      if RecentPace.over(project.promises, project.baselines, today) is some(recent) {
+        "{wording.slip_from_tenths(recent.tenths_per_week)} a week "
+        <wording.Since day={recent.since}/>
       } else if pace.outlook is :too_early {
         if project.baselines.is_empty() {
           "from one day's forecasts"
@@ -50,19 +50,38 @@ pub view Figures(project: Summary, today: Date) {
             ", and {wording.gap(agreed.finish, day, "its baseline", same: "on")}"
           }
         }
-        (:canceled(_), _) | (_, :no_closer) => "No projected finish"
+        (:canceled(_), _) | (_, :no_closer) => "{wording.no_projected_finish}"
         (_, :finishing(day)) => "{wording.gap(latest.finish, day)}"
         (_, :lapsed) => "The projected finish has passed"
         (_, :too_early) => "Needs a forecast on another day"
         (_, :beyond_calendar) => "Barely getting closer"
       }
     </Figure>
+    if wording.ongoing_recent_pace(project, today) is some(recent) {
+      <RecentFinish recent={recent} promised={latest.finish}/>
+    }
   </dl>
   if basis(project.promises, project.baselines) is :start_despite_agreement {
     <p class="alert unused-baseline">
       "The agreed baseline isn't being used, because {wording.why_unused(pace)}."
     </p>
   }
+}
+
+view RecentFinish(recent: RecentPace, promised: Date) {
+  <Figure
+    label={wording.at_recent_pace}
+    value={wording.recent_projection(recent)}
+    class="recent tone-{wording.recent_tone(recent)}"
+  >
+    match recent.outlook {
+      :finishing(day) => "{wording.gap(promised, day)}"
+      :lapsed => "The promised date has passed"
+      :beyond_calendar => "Barely getting closer"
+      :no_closer_lately => "Losing a day or more each day"
+      :withheld => "Getting no closer overall"
+    }
+  </Figure>
 }
 
 // `children` is a note under the figure.

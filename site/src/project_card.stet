@@ -1,6 +1,7 @@
 // A project on the overview, with a small copy of its chart.
 import locale
 import time { Date }
+import ../../share/pace { RecentPace }
 import ../../src/projects { Summary }
 import ./attention { Flags }
 import ./chart { Chart }
@@ -24,6 +25,7 @@ pub view ProjectCard(project: Summary, today: Date) {
         <div><dt>"Slip per week"</dt><dd>{wording.weekly_slip(pace)}</dd></div>
         <div><dt>{ending_label}</dt><dd class="figure">{ending}</dd></div>
       </dl>
+      if wording.ongoing_recent_pace(project, today) is some(recent) { <Recent recent={recent}/> }
       if wording.agreements(project) is some(agreed) {
         <small class="muted agreements">{agreed}</small>
       }
@@ -31,4 +33,20 @@ pub view ProjectCard(project: Summary, today: Date) {
       <p class="muted no-chart">"There are no forecasts to draw."</p>
     }
   </li>
+}
+
+view Recent(recent: RecentPace) {
+  <dl class="recent tone-{wording.recent_tone(recent)}">
+    <div>
+      <dt>{wording.recent_pace}</dt>
+      <dd>
+        "{wording.slip_from_tenths(recent.tenths_per_week)} "
+        <small class="muted"><wording.Since day={recent.since}/></small>
+      </dd>
+    </div>
+    <div>
+      <dt>{wording.at_recent_pace}</dt>
+      <dd class="figure">{wording.recent_projection(recent)}</dd>
+    </div>
+  </dl>
 }

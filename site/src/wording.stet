@@ -2,7 +2,7 @@
 import locale
 import time { Date, days_between }
 import ../../share/pace {
-  Basis, Pace, Promise, agreed_baseline, basis, is_no_closer_since_start, measured_from, starting,
+  Basis, Pace, Promise, RecentPace, agreed_baseline, basis, is_no_closer_since_start, measured_from, starting,
 }
 import ../../src/projects { Summary }
 import ./attention
@@ -88,6 +88,12 @@ pub fn ongoing_pace(project: Summary) -> Pace? {
   if project.status is :under_way and not has_lapsed(project) { project.pace } else { none }
 }
 
+// The recent pace to look ahead by, which a project doesn't have once it's closed.
+pub fn ongoing_recent_pace(project: Summary, today: Date) -> RecentPace? {
+  if project.status is not :under_way { return none }
+  RecentPace.over(project.promises, project.baselines, today)
+}
+
 // The color of a project's ending. One that has lapsed is no good news, even if it's gaining.
 pub fn ending_tone(project: Summary, today: Date) -> Literal {
   if has_lapsed(project) { "warning" } else { standing(project, today).tone }
@@ -129,6 +135,10 @@ pub fn ending(project: Summary, pace: Pace) -> (Str, Text) {
 }
 
 pub const needs_new_forecast = "Needs a new forecast"
+pub const no_projected_finish = "No projected finish"
+const after_calendar = "After the year 9999"
+pub const recent_pace = "Recent pace"
+pub const at_recent_pace = "At the recent pace"
 pub const baseline_mark = "Agreed baseline"
 pub const request_waiting = "Baseline request waiting"
 
@@ -137,9 +147,27 @@ fn projection(pace: Pace) -> Text {
     :too_early => "Too early to tell"
     :finishing(day) => locale.date(day)
     :lapsed => needs_new_forecast
-    :beyond_calendar => "After the year 9999"
+    :beyond_calendar => after_calendar
     :no_closer => "Getting no closer"
   }
+}
+
+// As in "since May 3".
+pub view Since(day: Date) { "since {locale.date(day, :month_and_day)}" }
+
+pub fn recent_projection(recent: RecentPace) -> Text {
+  match recent.outlook {
+    :finishing(day) => locale.date(day)
+    :lapsed => needs_new_forecast
+    :beyond_calendar => after_calendar
+    :no_closer_lately => "No closer lately"
+    :withheld => no_projected_finish
+  }
+}
+
+// A finish at the recent pace doesn't take the standing's color, since it may say the opposite.
+pub fn recent_tone(recent: RecentPace) -> Literal {
+  if recent.outlook is :no_closer_lately | :lapsed { "warning" } else { "plain" }
 }
 
 // A sentence or two that says what a project's chart shows.

@@ -1,0 +1,193 @@
+// The recent pace and the finish that it leads to, against figures that were worked out by hand.
+import calls { Seen }
+import test_tabs { css }
+import server/scenarios
+import ./account { joined, signed_in }
+import ./baselines { agree_on, atlas_with_more_scope, promise }
+import ./main { play }
+import ./passed_dates { everywhere, shown_on, wait_until }
+import ./people { invited }
+import ./projects { started }
+
+with scenarios, test_tabs
+
+// Ann makes these promises on March 1, May 3 and May 31.
+fn atlas_promising(first: Str, second: Str, third: Str) -> Text {
+  atlas = started(joined("ann"), "Atlas")
+  _ = invited("eve", :executive)
+  promise(atlas, [("2027-03-01", first), ("2027-05-03", second), ("2027-05-31", third)])
+  atlas
+}
+
+// `slip` is as in "+3.5 days since May 3".
+data Recent { slip: Text, finish: Text, is_amber: Bool = false }
+
+// What Eve is shown of the only project's recent pace. This fails unless it's the same everywhere.
+fn recent_on(day: Str, id: Str) -> Recent? {
+  wait_until(day)
+  tab = signed_in("eve").open_tab("/")
+  on_card = tab.texts(css(".project-card .recent dd"))
+  is_amber = tab.count(css(".project-card .recent.tone-warning")) == 1
+  expect tab.count(css(".recent.tone-plain")) == if on_card.is_empty() or is_amber { 0 } else { 1 }
+
+  tab.visit("/projects/{id}")
+  expect tab.is_visible("At the recent pace") == not on_card.is_empty()
+  [slip, finish] = on_card else {
+    tab.close()
+    return none
+  }
+
+  expect tab.is_visible(slip.replace(" since ", " a week since "))
+  expect tab.texts(css(".stats .recent .figure")) == [finish]
+  expect (tab.count(css(".stats .recent.tone-warning")) == 1) == is_amber
+  tab.close()
+  Recent { slip, finish, is_amber }
+}
+
+// The note under "At the recent pace" on a project's screen.
+fn recent_note(id: Str) -> List<Text> {
+  tab = signed_in("eve").open_tab("/projects/{id}")
+  note = tab.texts(css(".stats .recent dd:not(.figure)"))
+  tab.close()
+  note
+}
+
+test "a project that held and then lost seven days a week is no closer lately, and still slipping" {
+  play(() => {
+    atlas = atlas_promising("2027-06-04", "2027-06-04", "2027-07-02")
+    expect shown_on("2027-05-31", atlas)
+      == everywhere(["Slipping", "+2.2 days", "Jul 17, 2027"], ["Slipping: 1"])
+    for day in ["2027-05-31", "2027-07-18"] {
+      expect recent_on(day, atlas)
+        == Recent { slip: "+7.0 days since May 3", finish: "No closer lately", is_amber: true }
+    }
+
+    expect recent_note(atlas) == ["Losing a day or more each day"]
+  })
+}
+
+test "one that lost a day less has a finish, however far off" {
+  play(() => {
+    expect recent_on("2027-05-31", atlas_promising("2027-06-04", "2027-06-04", "2027-07-01"))
+      == Recent { slip: "+6.8 days since May 3", finish: "Oct 15, 2029" }
+  })
+}
+
+test "a finish at the recent pace is shown up to its day, and then needs a new forecast" {
+  play(() => {
+    atlas = atlas_promising("2027-06-30", "2027-06-30", "2027-07-14")
+    expect shown_on("2027-05-31", atlas)
+      == everywhere(["Slipping", "+1.1 days", "Jul 22, 2027"], ["Slipping: 1"])
+    recent = Recent { slip: "+3.5 days since May 3", finish: "Aug 27, 2027" }
+    expect recent_on("2027-05-31", atlas) == recent
+    expect recent_note(atlas) == ["44 days later than promised"]
+
+    expect shown_on("2027-08-27", atlas) == everywhere(
+      ["Past its date", "+1.1 days", "Needs a new forecast"],
+      ["Past its date: 1", "Forecast overdue: 1"],
+    )
+    expect recent_on("2027-08-27", atlas) == recent
+    expect recent_on("2027-08-28", atlas)
+      == Recent { ..recent, finish: "Needs a new forecast", is_amber: true }
+    expect recent_note(atlas) == ["The promised date has passed"]
+  })
+}
+
+test "a date that has held lately is the finish, and a recent pace starts after the baseline" {
+  play(() => {
+    atlas = atlas_with_more_scope()
+    expect shown_on("2027-05-10", atlas)
+      == everywhere(["Slipping", "+3.5 days", "Oct 29, 2027"], ["Slipping: 1"])
+    expect recent_on("2027-05-10", atlas)
+      == Recent { slip: "0.0 days since Apr 12", finish: "Aug 4, 2027" }
+    expect recent_note(atlas) == ["as promised"]
+
+    agree_on(atlas, 2)
+    expect recent_on("2027-05-10", atlas) is none
+    promise(atlas, [("2027-06-07", "2027-08-12")])
+    expect shown_on("2027-06-07", atlas)
+      == everywhere(["Slipping", "+1.0 days", "Aug 23, 2027"], ["Slipping: 1"])
+    expect recent_on("2027-06-07", atlas)
+      == Recent { slip: "+2.0 days since May 10", finish: "Sep 8, 2027" }
+  })
+}
+
+test "a recent gain isn't counted on to go on" {
+  play(() => {
+    atlas = atlas_promising("2027-06-30", "2027-07-28", "2027-07-21")
+    expect shown_on("2027-05-31", atlas)
+      == everywhere(["Slipping", "+1.6 days", "Aug 6, 2027"], ["Slipping: 1"])
+    expect recent_on("2027-05-31", atlas)
+      == Recent { slip: "−1.8 days since May 3", finish: "Jul 21, 2027" }
+  })
+}
+
+test "a gaining project's recent slip is projected too" {
+  play(() => {
+    atlas = atlas_promising("2027-08-31", "2027-07-31", "2027-08-07")
+    expect shown_on("2027-05-31", atlas)
+      == everywhere(["Gaining", "−1.8 days", "Jul 24, 2027"], ["Holding or gaining: 1"])
+    expect recent_on("2027-05-31", atlas)
+      == Recent { slip: "+1.8 days since May 3", finish: "Aug 30, 2027" }
+  })
+}
+
+test "27 days is too short for a recent pace" {
+  play(() => {
+    (atlas, _) = (started(joined("ann"), "Atlas"), invited("eve", :executive))
+    promise(atlas, [
+      ("2027-03-01", "2027-06-30"), ("2027-05-04", "2027-06-30"), ("2027-05-31", "2027-07-14"),
+    ])
+    expect recent_on("2027-05-31", atlas) is none
+  })
+}
+
+test "a closed project has no finish at its recent pace, until it's reopened" {
+  play(() => {
+    atlas = atlas_promising("2027-06-30", "2027-06-30", "2027-07-14")
+    (ann, eve) = (signed_in("ann"), signed_in("eve"))
+    if each(true, false) {
+      eve.send(Server.projects.cancel(atlas, Seen.of(0)))
+    } else {
+      ann.send(Server.projects.deliver(atlas, Seen.of(0)))
+    }
+
+    expect recent_on("2027-05-31", atlas) is none
+    expect eve.open_tab("/projects/{atlas}").is_visible("+3.5 days a week since May 3")
+    eve.send(Server.projects.reopen(atlas, Seen.of(1)))
+    expect recent_on("2027-05-31", atlas)
+      == Recent { slip: "+3.5 days since May 3", finish: "Aug 27, 2027" }
+  })
+}
+
+test "a project that's getting no closer shows that it has steadied, but no finish" {
+  play(() => {
+    atlas = atlas_promising("2027-04-30", "2027-07-30", "2027-07-30")
+    expect shown_on("2027-05-31", atlas) == everywhere(
+      ["Getting no closer", "+7.0 days", "Getting no closer"],
+      ["Getting no closer: 1"],
+      in_table: "None",
+    )
+    expect recent_on("2027-05-31", atlas)
+      == Recent { slip: "0.0 days since May 3", finish: "No projected finish" }
+    expect recent_note(atlas) == ["Getting no closer overall"]
+
+    promise(atlas, [("2027-06-01", "2027-07-30")])
+    expect recent_on("2027-06-01", atlas)
+      == Recent { slip: "0.0 days since May 3", finish: "Jul 30, 2027" }
+  })
+}
+
+// It loses 1,095 days in 1,096, with 3,287 to go.
+test "a finish at the recent pace that's off the calendar says so" {
+  set_time_limit(2m)
+  play(() => {
+    (atlas, _) = (started(joined("ann"), "Atlas"), invited("eve", :executive))
+    promise(atlas, [
+      ("2027-03-01", "2036-06-01"), ("2027-03-02", "2036-03-03"), ("2030-03-02", "2039-03-03"),
+    ])
+    expect recent_on("2030-03-02", atlas)
+      == Recent { slip: "+6.9 days since Mar 2", finish: "After the year 9999" }
+    expect recent_note(atlas) == ["Barely getting closer"]
+  })
+}
