@@ -55,6 +55,16 @@ hgroup, h1, h3, .to-do li > div, .card-title small, .thread, .empty p, .record t
 .flags { display: flex; flex-wrap: wrap; gap: .25rem 1rem }
 .flags:empty { display: none }
 
+/* With nine columns or more, the table has to be tighter for them all to stay in sight. */
+@media (width >= 60rem) {
+  .projects:has(th:nth-child(9)) {
+    :is(th, td):not(:first-child) { padding-inline: .625rem .375rem }
+    th button, .words { white-space: normal; line-height: 1.2; text-align: inherit }
+    th { padding-block: .25rem }
+    td.wrap { min-width: 7.5rem }
+  }
+}
+
 /* A project's screen. */
 .beside {
   display: grid;

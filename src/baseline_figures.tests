@@ -38,7 +38,7 @@ fn baseline_of(id: Str) -> List<Text> { read("/projects/{id}", ".stats div:nth-c
 
 // What the card and the table say of the only project's agreed baselines.
 fn on_overview() -> List<Text> {
-  read("/", ".agreements") + read("/?show=rows", "td:nth-child(8)")
+  read("/", ".agreements") + read("/?show=rows", "td.wrap:last-child")
 }
 
 // What Ann's form says that this forecast would do.

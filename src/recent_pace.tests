@@ -1,7 +1,7 @@
 // The recent pace and the finish that it leads to, against figures that were worked out by hand.
 import calls { Seen }
 import test_tabs { css }
-import server/scenarios
+import server/scenarios { becomes_true }
 import ./account { joined, signed_in }
 import ./baselines { agree_on, atlas_with_more_scope, promise }
 import ./main { play }
@@ -29,6 +29,11 @@ fn recent_on(day: Str, id: Str) -> Recent? {
   on_card = tab.texts(css(".project-card .recent dd"))
   is_amber = tab.count(css(".project-card .recent.tone-warning")) == 1
   expect tab.count(css(".recent.tone-plain")) == if on_card.is_empty() or is_amber { 0 } else { 1 }
+
+  tab.click("Table")
+  expect tab.texts(css("td .recent")) == on_card
+  expect (tab.count(css("td .recent.tone-warning")) == 1) == is_amber
+  expect tab.is_visible("Recent pace") == not on_card.is_empty()
 
   tab.visit("/projects/{id}")
   expect tab.is_visible("At the recent pace") == not on_card.is_empty()
@@ -189,5 +194,83 @@ test "a finish at the recent pace that's off the calendar says so" {
     expect recent_on("2030-03-02", atlas)
       == Recent { slip: "+6.9 days since Mar 2", finish: "After the year 9999" }
     expect recent_note(atlas) == ["Barely getting closer"]
+  })
+}
+
+// ## Several projects
+
+// These are the four projects above that have forecasts on March 1, May 3 and May 31, and then
+// Ember, which has no recent pace. This returns their ids.
+fn five_projects() -> List<Text> {
+  (ann, _) = (invited("ann", shown_as: "Annika Johansson").0, invited("eve", :executive))
+  ids = ["Atlas", "Beacon", "Comet", "Delta", "Ember"].map(name => started(ann, name))
+  for (day, finishes) in [
+    ("2027-03-01", "2027-06-04 2027-06-30 2027-06-30 2027-08-31 2027-06-30"),
+    ("2027-05-03", "2027-06-04 2027-06-30 2027-07-28 2027-07-31"),
+    ("2027-05-31", "2027-07-02 2027-07-14 2027-07-21 2027-08-07 2027-06-30"),
+  ] {
+    for i, finish in finishes.split(' ').list() { promise(ids[i], [(day, finish)]) }
+  }
+
+  ids
+}
+
+test "the overview opens in the order of the whole pace, and the table sorts by the recent one" {
+  play(() => {
+    _ = five_projects()
+    tab = signed_in("eve").open_tab("/")
+    opening: List<Text> = ["Atlas", "Comet", "Beacon", "Ember", "Delta"]
+    expect tab.texts(css("h3")) == opening
+    expect tab.texts(css(".stats .figure")) == ["0", "0", "3", "2", "0"]
+    tab.click("Table")
+    expect tab.texts(css("tbody a")) == opening
+    expect tab.texts(css("th:is(:nth-child(7), :nth-child(8))"))
+      == ["Recent pace", "At the recent pace"]
+    expect tab.texts(css("td:is(:nth-child(7), :nth-child(8)) > *")) == [
+      "+7.0 days since May 3", "No closer lately",
+      "−1.8 days since May 3", "Jul 21, 2027",
+      "+3.5 days since May 3", "Aug 27, 2027",
+      "+1.8 days since May 3", "Aug 30, 2027",
+    ]
+
+    tab.click("Recent pace")
+    expect tab.texts(css("tbody a")) == ["Comet", "Delta", "Beacon", "Atlas", "Ember"]
+    tab.click("Recent pace")
+    expect tab.texts(css("tbody a")) == ["Atlas", "Beacon", "Delta", "Comet", "Ember"]
+    tab.click("At the recent pace")
+    expect tab.texts(css("tbody a")) == ["Comet", "Beacon", "Delta", "Atlas", "Ember"]
+  })
+}
+
+test "a table that's sorted by the recent pace carries on when the last one goes" {
+  play(() => {
+    atlas = atlas_promising("2027-06-30", "2027-06-30", "2027-07-14")
+    eve = signed_in("eve")
+    tab = eve.open_tab("/?show=rows")
+    tab.click("Recent pace")
+    eve.send(Server.projects.cancel(atlas, Seen.of(0)))
+    expect becomes_true(15s, () => not tab.is_visible("Recent pace"))
+    expect tab.texts(css("tbody td"))
+      == ["Atlas", "ann", "Canceled", "Jul 14, 2027", "+1.1 days", "None", "May 31, 2027"]
+  })
+}
+
+test "all ten of the table's columns are in sight on a desktop, and recent paces fit a phone" {
+  set_time_limit(2m)
+  play(() => {
+    ids = five_projects()
+    agree_on(ids[4], 2)
+    wait_until("2027-08-28")
+    tab = signed_in("eve").open_tab("/?show=rows")
+    tab.resize(1_280, 800)
+    expect tab.count(css("th")) == 10 and not tab.overflows_horizontally(css(".projects"))
+    (last, page) = (tab.bounding_box(css("th:last-child")), tab.bounding_box(css("main")))
+    expect last.x + last.width <= page.x + page.width
+
+    tab.resize(320, 800)
+    for path in [Text("/"), "/?show=rows", "/projects/{ids[1]}"] {
+      tab.visit(path)
+      expect not tab.overflows_horizontally(css("html"))
+    }
   })
 }

@@ -39,10 +39,7 @@ view Recent(recent: RecentPace) {
   <dl class="recent tone-{wording.recent_tone(recent)}">
     <div>
       <dt>{wording.recent_pace}</dt>
-      <dd>
-        "{wording.slip_from_tenths(recent.tenths_per_week)} "
-        <small class="muted"><wording.Since day={recent.since}/></small>
-      </dd>
+      <dd><wording.RecentSlip recent={recent}/></dd>
     </div>
     <div>
       <dt>{wording.at_recent_pace}</dt>

@@ -3,6 +3,7 @@ import fields
 import locale
 import time { Date }
 import extra/data_table { DataTable, FilterOption }
+import ../../share/pace { RecentPace }
 import ../../src/projects { Summary }
 import ./wording { Standing, StandingBadge }
 
@@ -16,6 +17,8 @@ data Row {
   tenths_per_week: Int?,
   projected: Date?,
   has_lapsed: Bool,
+  recent: RecentPace?,
+  recent_finish: Date?,
   forecast_on: Date?,
   baseline: Text,
 }
@@ -25,6 +28,7 @@ Row is fields.Fields
 fn Row.new(project: Summary, today: Date) -> Row {
   latest = project.promises.last()
   waiting: Text? = if project.request is none { none } else { wording.request_waiting }
+  recent = wording.ongoing_recent_pace(project, today)
   Row {
     id: project.id,
     name: project.details.name,
@@ -34,12 +38,15 @@ fn Row.new(project: Summary, today: Date) -> Row {
     tenths_per_week: project.pace?.tenths_per_week(),
     projected: wording.ongoing_pace(project)?.projected_finish(),
     has_lapsed: wording.has_lapsed(project),
+    recent_finish: recent?.projected_finish(),
+    recent,
     forecast_on: latest?.made_on,
     baseline: [wording.agreements(project), waiting].filter_map(it => it).join(" "),
   }
 }
 
-// The last column is left out until a project has something to put in it.
+// The columns for a recent pace and for baselines are left out until a project has something to put
+// in them.
 fn columns(rows: [Row]) -> List<data_table.Column> {
   standings = Standing.all.map(it => FilterOption { value: it.name, label: it.label })
   var all: List<data_table.Column> = [
@@ -49,9 +56,14 @@ fn columns(rows: [Row]) -> List<data_table.Column> {
     data_table.column("promised", "Promised"),
     data_table.column("tenths_per_week", "Slip per week", searchable: false),
     data_table.column("projected", "At this pace"),
-    data_table.column("forecast_on", "Last forecast"),
   ]
 
+  if rows.any(row => row.recent is not none) {
+    all.push(data_table.column("recent.tenths_per_week", wording.recent_pace, searchable: false))
+    all.push(data_table.column("recent_finish", wording.at_recent_pace))
+  }
+
+  all.push(data_table.column("forecast_on", "Last forecast"))
   if rows.any(row => not row.baseline.is_empty()) {
     all.push(data_table.column("baseline", "Baseline", sortable: false, cell_class: "wrap"))
   }
@@ -63,15 +75,23 @@ pub view ProjectTable(projects: List<Summary>, today: Date) {
   live rows = projects.map(project => Row(project, today))
   live table = data_table.table(@rows, row => row.id, columns(@rows))
 
-  <DataTable table={@table} label="Projects">
+  <DataTable table={@table} label="Projects" class="projects">
     view cell(row, field) {
       match field {
         "name" => <a class="row-link" href="/projects/{row.id}">{row.name}</a>
         "standing" => <StandingBadge standing={row.standing}/>
         "promised" => <DateCell day={row.promised}/>
         "tenths_per_week" => "{wording.slip_from_tenths(row.tenths_per_week)}"
-        "projected" if row.has_lapsed => "{wording.needs_new_forecast}"
+        "projected" if row.has_lapsed => <span class="words">{wording.needs_new_forecast}</span>
         "projected" => <DateCell day={row.projected}/>
+        "recent.tenths_per_week" => if row.recent is some(recent) {
+          <span class="recent"><wording.RecentSlip recent={recent}/></span>
+        }
+        "recent_finish" => if row.recent is some(recent) {
+          <span class="recent figure tone-{wording.recent_tone(recent)}" class.words={row.recent_finish is none}>
+            {wording.recent_projection(recent)}
+          </span>
+        }
         "forecast_on" => <DateCell day={row.forecast_on}/>
         else => "{@table.cell_text(row, field)}"
       }

@@ -155,6 +155,12 @@ fn projection(pace: Pace) -> Text {
 // As in "since May 3".
 pub view Since(day: Date) { "since {locale.date(day, :month_and_day)}" }
 
+// As in "+3.5 days since May 3".
+pub view RecentSlip(recent: RecentPace) {
+  "{slip_from_tenths(recent.tenths_per_week)} "
+  <small class="muted"><Since day={recent.since}/></small>
+}
+
 pub fn recent_projection(recent: RecentPace) -> Text {
   match recent.outlook {
     :finishing(day) => locale.date(day)
