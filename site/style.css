@@ -22,6 +22,8 @@ hgroup, h1, h3, .to-do li > div, .card-title small, .thread, .empty p, .record t
 .stats, .unused-baseline, .waiting-request { margin-bottom: 1.5rem }
 .figure { color: var(--tone, inherit) }
 
+.unbroken { white-space: nowrap }  /* Keeps a number with its word. */
+
 /* Six figures leave too little room for a date at the full size. */
 .stats:has(> :nth-child(6)) .figure { font-size: 1.5rem }
 

@@ -164,7 +164,8 @@ test "another forecast on the baseline's day counts as a move, until it's agreed
     promise(atlas, [("2027-04-12", "2027-08-06")])
     expect shown_on("2027-04-12", atlas) == too_early
     expect pace_of(atlas)[..2] == ["Not known", "from the baseline's day alone"]
-    expect baseline_of(atlas) == ["Baseline", "Aug 4, 2027", "Moved 2 days later since forecast 2"]
+    expect baseline_of(atlas)
+      == ["Baseline", "Aug 4, 2027", "The promised date is 2 days later than this (forecast 2)"]
 
     promise(atlas, [("2027-04-19", "2027-08-06")])
     expect shown_on("2027-04-19", atlas)

@@ -14,7 +14,7 @@ pub view Figures(project: Summary, today: Date) {
 
   <dl class="stats">
     <Figure label="First promised" value={locale.date(start.finish)}>
-      "on {locale.date(start.made_on)}"
+      "on " <span class="unbroken">{locale.date(start.made_on)}</span>
     </Figure>
     <Figure
       label={if project.status is :under_way { "Promised now" } else { "Last promised" }}
@@ -25,7 +25,12 @@ pub view Figures(project: Summary, today: Date) {
     if baseline is some(agreed) and project.baselines.last() is some(number) {
       <Figure label="Baseline" value={locale.date(agreed.finish)}>
         moved = days_between(agreed.finish, latest.finish)
-        "{if moved == 0 { "" } else { "Moved " }}{wording.movement(moved)} since forecast {number}"
+        if moved == 0 {
+          "No change since " <span class="unbroken">"forecast {number}"</span>
+        } else {
+          "The promised date is " <span class="unbroken">{wording.movement(moved)}</span> " than this "
+          <span class="unbroken">"(forecast {number})"</span>
+        }
       </Figure>
     }
     <Figure label="Slip per week" value={wording.weekly_slip(pace)}>

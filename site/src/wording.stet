@@ -153,7 +153,9 @@ fn projection(pace: Pace) -> Text {
 }
 
 // As in "since May 3".
-pub view Since(day: Date) { "since {locale.date(day, :month_and_day)}" }
+pub view Since(day: Date) {
+  "since " <span class="unbroken">{locale.date(day, :month_and_day)}</span>
+}
 
 // As in "+3.5 days since May 3".
 pub view RecentSlip(recent: RecentPace) {

@@ -1,0 +1,82 @@
+// How the figures and their captions are laid out in a real browser.
+import test_tabs { BrowserTab, css }
+import server/scenarios
+import ./account { joined, signed_in }
+import ./baselines { agree_on, promise }
+import ./main { play }
+import ./people { invited }
+import ./projects { started }
+
+with scenarios, test_tabs
+
+// Atlas has an agreed baseline and a recent pace, and Beacon has neither. This ends on May 31.
+fn atlas_and_beacon() -> (Text, Text) {
+  (ann, _) = (joined("ann"), invited("eve", :executive))
+  (atlas, beacon) = (started(ann, "Atlas"), started(ann, "Beacon"))
+  promise(beacon, [("2027-03-01", "2027-06-30")])
+  promise(atlas, [("2027-03-01", "2027-06-30"), ("2027-03-22", "2027-08-04")])
+  agree_on(atlas, 2)
+  promise(atlas, [("2027-05-03", "2027-08-06")])
+  promise(beacon, [("2027-05-04", "2027-06-30"), ("2027-05-31", "2027-07-14")])
+  promise(atlas, [("2027-05-31", "2027-08-09")])
+  (atlas, beacon)
+}
+
+test "the baseline's caption says that it's the promised date that differs" {
+  play(() => {
+    (atlas, _) = atlas_and_beacon()
+    for (finish, caption) in [
+      ("2027-08-09", "The promised date is 5 days later than this (forecast 2)"),
+      ("2027-08-03", "The promised date is 1 day earlier than this (forecast 2)"),
+      ("2027-08-04", "No change since forecast 2"),
+    ] {
+      promise(atlas, [("2027-05-31", finish)])
+      tab = signed_in("eve").open_tab("/projects/{atlas}")
+      expect tab.texts(css(".stats div:nth-child(3) > *")) == ["Baseline", "Aug 4, 2027", caption]
+      tab.close()
+    }
+  })
+}
+
+const captions = ".stats dd:not(.figure)"
+
+// Whether these are all one line high, as a figure's label is.
+fn are_on_one_line(tab: BrowserTab, selector: Str) -> Bool {
+  line = tab.bounding_box(css("dt", text: "Baseline")).height
+  tab.bounding_boxes(css(selector)).all(box => box.height < 1.5 * line)
+}
+
+test "a number that ends a caption stays on a line with its word, at any width" {
+  set_time_limit(2m)
+  play(() => {
+    (atlas, _) = atlas_and_beacon()
+    is_unmoved = each(false, true)
+    if is_unmoved { promise(atlas, [("2027-05-31", "2027-08-04")]) }
+    tab = signed_in("eve").open_tab("/projects/{atlas}")
+    endings: List<Text> = [
+      "Mar 1, 2027",
+      if is_unmoved { "forecast 2" } else { "(forecast 2)" },
+      "May 3",
+    ]
+    numbered =
+      tab.texts(css(captions)).filter(it => it.replace(")", "").bytes.last()?.is_digit() == true)
+    expect numbered.size == 3 and tab.texts(css("{captions} .unbroken:last-child")) == endings
+    for i, ending in endings { expect numbered[i].ends_with(ending) }
+
+    for width in [1_280, 1_000, 800, 600, 430, 410, 390, 375, 360, 320] {
+      tab.resize(width, 800)
+      expect are_on_one_line(tab, "{captions} .unbroken")
+    }
+  })
+}
+
+test "six figures on a desktop each fit on a line" {
+  play(() => {
+    (atlas, _) = atlas_and_beacon()
+    tab = signed_in("eve").open_tab("/projects/{atlas}")
+    tab.resize(1_280, 800)
+    figures = tab.bounding_boxes(css(".stats .figure"))
+    slip = tab.bounding_box(css(".figure", text: "+0.5 days"))
+    expect figures.size == 6 and figures.all(it => it.y == slip.y and it.height == slip.height)
+  })
+}
