@@ -38,21 +38,30 @@ hgroup, h1, h3, .to-do li > div, .card-title small, .thread, .empty p, .record t
   list-style: none;
 }
 
-/* The overview. A card's link covers the whole card. */
-.project-card { position: relative; display: flex; flex-direction: column; gap: .5rem }
+/* The overview. A card's link covers the whole card. Cards that are side by side share four rows,
+   for their titles, charts, figures and whatever follows, so each of those is level. */
+.project-card {
+  position: relative;
+  display: grid;
+  grid-row: span 4;
+  grid-template: subgrid / minmax(0, 1fr);
+  gap: 0;
+}
+.card-part { display: flex; flex-direction: column; gap: .5rem }
+.project-card .chart { margin-block: .5rem }
+.project-card dl + .card-part:not(:empty) { margin-top: .5rem }
 .project-card:hover { border-color: var(--ring) }
 .card-title { display: grid; grid-template-columns: 1fr auto; align-items: start; gap: 0 .75rem }
 .project-card h3 { font-size: 1.125rem }
 .project-card h3 a { color: inherit; text-decoration: none }
 .project-card h3 a::after { content: ""; position: absolute; inset: 0; z-index: 1 }
-.project-card .chart { margin-top: auto }
 .project-card dl { display: flex; justify-content: space-between; gap: .5rem; margin: 0 }
 .project-card dl > :not(:last-child) { flex: none }
 .project-card dt { font-size: .75rem; font-weight: normal; color: var(--muted-foreground) }
 .project-card dd { margin: 0; font-size: .875rem; font-weight: 600 }
 .project-card dd small { display: inline; font-weight: normal }
 .project-card dl > :last-child { text-align: end }
-.no-chart { margin: auto; padding-block: 3rem }
+.no-chart { grid-row: span 3; margin: auto; padding-block: 3rem }
 .small-dot { width: .35rem; height: .35rem; border-radius: 50%; background: var(--primary-text) }
 .flags { display: flex; flex-wrap: wrap; gap: .25rem 1rem }
 .flags:empty { display: none }

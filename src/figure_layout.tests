@@ -2,7 +2,7 @@
 import test_tabs { BrowserTab, css }
 import server/scenarios
 import ./account { joined, signed_in }
-import ./baselines { agree_on, promise }
+import ./baselines { agree_on, asking, promise }
 import ./main { play }
 import ./people { invited }
 import ./projects { started }
@@ -78,5 +78,31 @@ test "six figures on a desktop each fit on a line" {
     figures = tab.bounding_boxes(css(".stats .figure"))
     slip = tab.bounding_box(css(".figure", text: "+0.5 days"))
     expect figures.size == 6 and figures.all(it => it.y == slip.y and it.height == slip.height)
+  })
+}
+
+// Whether there are two of these, side by side at the same height.
+fn are_level(tab: BrowserTab, selector: Str) -> Bool {
+  [left, right] = tab.bounding_boxes(css(selector)) else return false
+  left.x < right.x and left.y == right.y
+}
+
+test "the charts and figures of cards side by side are level, whatever else one of them has" {
+  set_time_limit(2m)
+  play(() => {
+    (atlas, beacon) = atlas_and_beacon()
+    has_more = each(false, true)
+    if has_more {
+      // Atlas has flags and needs a new forecast, and Beacon gets a recent pace too.
+      _ = signed_in("ann").send(asking(atlas, 3))
+      promise(beacon, [("2027-08-16", "2027-08-30")])
+    }
+
+    tab = signed_in("eve").open_tab("/")
+    for width in [1_280, 800] {
+      tab.resize(width, 800)
+      expect are_level(tab, ".chart") and are_level(tab, ".chart + dl")
+      expect are_level(tab, "dl.recent") == has_more and tab.count(css(".agreements")) == 1
+    }
   })
 }

@@ -9,12 +9,14 @@ import ./wording { StandingBadge }
 
 pub view ProjectCard(project: Summary, today: Date) {
   <li class="card project-card tone-{wording.ending_tone(project, today)}">
-    <div class="card-title">
-      <h3><a href="/projects/{project.id}">{project.details.name}</a></h3>
-      <StandingBadge standing={wording.standing(project, today)}/>
-      <small class="muted">{project.lead}</small>
+    <div class="card-part">
+      <div class="card-title">
+        <h3><a href="/projects/{project.id}">{project.details.name}</a></h3>
+        <StandingBadge standing={wording.standing(project, today)}/>
+        <small class="muted">{project.lead}</small>
+      </div>
+      <div class="flags"><Flags project={project} today={today}/></div>
     </div>
-    <div class="flags"><Flags project={project} today={today}/></div>
     if project.pace is some(pace) and project.promises.last() is some(latest) {
       <Chart class="small" project={project} today={today} reach={:to_finish}>
         view dot(_number) { <span class="small-dot"></span> }
@@ -25,10 +27,12 @@ pub view ProjectCard(project: Summary, today: Date) {
         <div><dt>"Slip per week"</dt><dd>{wording.weekly_slip(pace)}</dd></div>
         <div><dt>{ending_label}</dt><dd class="figure">{ending}</dd></div>
       </dl>
-      if wording.ongoing_recent_pace(project, today) is some(recent) { <Recent recent={recent}/> }
-      if wording.agreements(project) is some(agreed) {
-        <small class="muted agreements">{agreed}</small>
-      }
+      <div class="card-part">
+        if wording.ongoing_recent_pace(project, today) is some(recent) { <Recent recent={recent}/> }
+        if wording.agreements(project) is some(agreed) {
+          <small class="muted agreements">{agreed}</small>
+        }
+      </div>
     } else {
       <p class="muted no-chart">"There are no forecasts to draw."</p>
     }
