@@ -28,7 +28,9 @@ pub view Figures(project: Summary, today: Date) {
         if moved == 0 {
           "No change since " <span class="unbroken">"forecast {number}"</span>
         } else {
-          "The promised date is " <span class="unbroken">{wording.movement(moved)}</span> " than this "
+          "The promised date is "
+          <span class="unbroken">{wording.movement(moved)}</span>
+          " than this "
           <span class="unbroken">"(forecast {number})"</span>
         }
       </Figure>

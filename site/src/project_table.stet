@@ -88,7 +88,10 @@ pub view ProjectTable(projects: List<Summary>, today: Date) {
           <span class="recent"><wording.RecentSlip recent={recent}/></span>
         }
         "recent_finish" => if row.recent is some(recent) {
-          <span class="recent figure tone-{wording.recent_tone(recent)}" class.words={row.recent_finish is none}>
+          <span
+            class="recent figure tone-{wording.recent_tone(recent)}"
+            class.words={row.recent_finish is none}
+          >
             {wording.recent_projection(recent)}
           </span>
         }
