@@ -225,6 +225,29 @@ pub type RecentOutlook =
 pub data RecentPace { since: Date, tenths_per_week: Int, outlook: RecentOutlook }
 
 pub fn RecentPace.over(promises: [Promise], agreed: [Int], today: Date) -> RecentPace? {
+  claim (result is none) == (recent_start(promises, agreed) is none)
+  spec is_no_closer_overall = Pace.over(promises, agreed, today)?.outlook == :no_closer
+  claim if result is some(shown) and recent_start(promises, agreed) is some(since) {
+    last = promises[promises.size - 1]
+    shown.since == since.made_on
+      and shown.tenths_per_week == Pace.between(since, last, today).tenths_per_week()
+      and is_led_to(shown.outlook, since, last, today, is_no_closer_overall)
+  }
+
+  claim if result is some(shown) {
+    (shown.outlook is :no_closer_lately) == (shown.tenths_per_week >= 70)
+  }
+
+  // However well the last weeks have gone, nobody is given a day that has passed, one that's sooner
+  // than the lead's own, or any day at all for a project that's getting no closer.
+  claim if result?.outlook is some(:finishing(day)) {
+    last = promises[promises.size - 1]
+    day >= today
+      and (last.finish < last.made_on or day >= last.finish)
+      and not is_no_closer_overall
+      and not is_no_closer_since_start(promises)
+  }
+
   (start, latest) = (try recent_start(promises, agreed), try promises.last())
   is_no_closer = Pace.over(promises, agreed, today)?.outlook == :no_closer
   recent = Pace.between(start, latest, today)
@@ -249,6 +272,33 @@ pub fn RecentPace.over(promises: [Promise], agreed: [Int], today: Date) -> Recen
     tenths_per_week: try recent.tenths_per_week(),
     outlook: leads_to,
   }
+}
+
+// Whether the pace from `start` to `latest` leads to `shown`. The server refuses a promise of a day
+// that has passed, so nothing is said of one.
+spec fn is_led_to(
+  shown: RecentOutlook,
+  start: Promise,
+  latest: Promise,
+  today: Date,
+  is_no_closer_overall: Bool,
+) -> Bool {
+  (made_on, promised) = (latest.made_on.day_number(), latest.finish.day_number())
+  (moved, passed) = (promised - start.finish.day_number(), made_on - start.made_on.day_number())
+  if passed <= 0 { return false }
+  if moved >= passed { return shown is :no_closer_lately }
+  if promised < made_on { return true }
+
+  finish = if moved <= 0 {
+    promised
+  } else {
+    made_on + days_to_finish(promised - made_on, moved, passed)
+  }
+
+  if finish < today.day_number() { return shown is :lapsed }
+  if is_no_closer_overall { return shown is :withheld }
+  if finish > last_day_number { return shown is :beyond_calendar }
+  shown is :finishing(day) and day.day_number() == finish
 }
 
 pub fn RecentPace.projected_finish(self) -> Date? {

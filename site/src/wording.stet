@@ -2,7 +2,8 @@
 import locale
 import time { Date, days_between }
 import ../../share/pace {
-  Basis, Pace, Promise, RecentPace, agreed_baseline, basis, is_no_closer_since_start, measured_from, starting,
+  Basis, Pace, Promise, RecentPace, agreed_baseline, basis, is_no_closer_since_start, measured_from,
+  starting,
 }
 import ../../src/projects { Summary }
 import ./attention
@@ -90,6 +91,17 @@ pub fn ongoing_pace(project: Summary) -> Pace? {
 
 // The recent pace to look ahead by, which a project doesn't have once it's closed.
 pub fn ongoing_recent_pace(project: Summary, today: Date) -> RecentPace? {
+  claim if project.status is :under_way {
+    result == RecentPace.over(project.promises, project.baselines, today)
+  } else {
+    result is none
+  }
+
+  // Whatever stands as "Getting no closer" is shown without a projected finish.
+  claim if standing(project, today) is :no_closer and result is some(recent) {
+    recent.outlook is not :finishing(_) and recent.outlook is not :beyond_calendar
+  }
+
   if project.status is not :under_way { return none }
   RecentPace.over(project.promises, project.baselines, today)
 }
