@@ -6,6 +6,8 @@ A project is measured from its *baseline*. To begin with that's its *starting fo
 
 After a change of scope, the lead can select a later forecast and ask for it to be the baseline, and an executive who doesn't lead the project agrees or declines. "First promised" stays as it was. While a project is getting no closer since its starting forecast, it's measured from that, whatever has been agreed.
 
+Once it has enough history, a project under way also shows its *recent pace*, over the last four weeks or more of its forecasts, and its finish "At the recent pace". A recent gain isn't counted on to go on, and a project that's getting no closer is given no finish.
+
 Under its forecasts, a project's screen has the record of its start and of each handover, rename, delivery, cancellation and reopening, and of each request for a baseline and how it ended.
 
 The log shows people by name, so an invitation is refused if another account has its name, ignoring case and extra spaces. Names that only look alike are allowed, such as "Ann" with a Cyrillic А or with an invisible character, and they can still mislead. The People screen gives each one's address.
@@ -49,7 +51,7 @@ They say nothing of rows that another release saved.
 
 People's names and the time zone aren't treated as secret, and how long a reply takes isn't covered. The proof lists today's exports, so a new one is only tested until it's added there.
 
-**The pace.** These hold for any forecasts and agreed baselines, on any day (share/pace.stet). Slips and gains are since the forecast that the project is measured from.
+**The pace.** These hold for any forecasts and agreed baselines, on any day (share/pace.stet). Slips and gains are since the forecast that the project is measured from, and a projected finish is the one under "At this pace".
 - A forecast that was replaced on the first day changes neither the starting forecast nor the pace.
 - A project is getting no closer exactly when a day or more has passed between the forecast that it's measured from and its latest, and its date has moved later by at least as many. It then has no projected finish.
 - If that's true since its starting forecast, it's getting no closer whatever has been agreed.
@@ -57,7 +59,13 @@ People's names and the time zone aren't treated as secret, and how long a reply 
 - A projected finish is the first day on which the calendar would catch up with the moving date. After a slip, it's never sooner than the lead's own date, and after a gain it's never later.
 - A projected finish is never before today, and only gives way to "Needs a new forecast" once it has passed.
 - The slip per week is the nearest tenth of a day, except that rounding never shows 0.0 for a date that has moved, or 7.0 too soon.
-- The recent pace starts from the last forecast that's four weeks or more before the latest. There's none unless that's from a later day than the forecast that the project is measured from.
+
+**The recent pace.** These hold for any forecasts that the server accepts, on any day (share/pace.stet and site/src/wording.stet):
+- It starts from the last forecast that's four weeks or more before the latest, gives that one's day, and is rounded as the slip per week is. There's none unless that's from a later day than the forecast that the project is measured from.
+- It's "No closer lately" exactly when it's +7.0 days or more.
+- After a smaller slip, its finish is the first day on which the calendar would catch up with the moving date. Otherwise it's the lead's own date. So it's never sooner than the lead says.
+- That day is given unless it has passed, it's off the calendar or the project is getting no closer, and the result says which.
+- A project that stands as "Getting no closer" has no finish at its recent pace, and nor does one that's closed.
 
 **The standing.** These are proved of the function that every screen gets it from (site/src/wording.stet):
 - A project whose date is later than its baseline's, or whose date has passed, never stands as holding or gaining.
@@ -74,6 +82,7 @@ Every proof is about calls that end without a panic. They take Stet's word for i
 - That the name shown beside a forecast, a question or an answer stays the same. The proofs fix whose account it was, and would allow that account to be renamed. Today only someone who hasn't accepted their invitation can be.
 - That no request panics, and that a reply reaches the page as it was made.
 - All that the page shows, including the day that it passes for the standing, "First promised", what a forecast or an agreement would give, which request a decision is sent for, the record's words, the totals, the order and the charts, whose positions are compared with ones worked out by hand, whose labels are measured in Chromium to be inside their cards, and whose dots are clicked there.
+- That the screen, the card and the table agree on a recent pace and its finish, and that it leaves the totals and the opening order alone. That cards are level, that captions keep their numbers with their words, and that the table fits are measured in Chromium.
 - Mail and reminders. The function that gives a mail its project's name is proved to give it only for someone who may still see the project, but not that every mail uses it.
 - People acting at once, old screens, lost replies, restarts, and data from before there were records, limits and baselines.
 
