@@ -30,28 +30,29 @@ Start reading at share/pace.stet, which has the arithmetic, src/state.stet, whic
 - Only an executive can choose someone else as a lead, cancel or reopen a project, or set someone else's name. Only its lead can mark it as delivered, with the server's date, and never on a day before its last forecast. Nobody who is signed in can change the time zone.
 - Only a project's lead can ask for a baseline, while it's under way and no other request is waiting, and for a forecast that's after both the first day and any agreed baseline. A request lapses when the project gets a new lead or closes. Otherwise it only stops waiting if an executive who doesn't lead the project decides it.
 - A project gains an agreed baseline only by such a decision, and it's the forecast that was asked for. None is ever removed.
-- No project starts, or changes its name, lead or status, and no request begins or ends, without an entry in its record. That says just what happened and who did it, has the server's day, and goes after the entries and forecasts so far. Nothing else adds an entry, and nobody can rewrite or remove one.
-- No change takes a day's count past 10 forecasts or 10 renames of a project, or past 20 new projects for someone who isn't an executive. That those counts miss no row is only tested.
+- A project's record gets an entry whenever the project starts, its name, lead or status changes, or a request for a baseline begins or ends. The entry says just what happened and who did it, has the server's day, and goes after the entries and forecasts so far. Nothing else adds an entry, and nobody can rewrite or remove one.
+- A project takes at most 10 forecasts and 10 renames in a day, and someone who isn't an executive starts at most 20 projects in a day. That the counting misses none is only tested.
 - No invitation gives someone a name that another account has. Which names count as the same is only tested.
 
-They say nothing of rows that another release saved.
+These rules say nothing of data that another release saved.
 
-**Requests.** These are proved of the queries and mutations themselves, for any caller and any saved data. src/permissions.stet has NOTES.md's table of who may do what.
-- A change to a project, a forecast, a question or an answer is accepted exactly when the table allows it and it's valid, up to date and within the day's limits. What's saved is what was sent. A handover, delivery, cancellation or reopening leaves the project's other details alone, and any such decision from an older screen is then refused. No forecast promises a day that has passed.
-- A request for a baseline is accepted exactly when the rules above allow it, and a decision exactly when the table allows it and it names the request that's waiting. Each goes on record as it was sent, and none changes a forecast. Whoever agrees isn't the one who asked, and the one who asked is the project's lead.
+**What the server accepts and sends.** These hold for any caller and any saved data. "The table" is the one in NOTES.md of who may do what (src/permissions.stet).
+- A new forecast, question or answer, or a change to a project, is accepted exactly when the table allows it and it's valid, up to date and within the day's limits. What's saved is what was sent. No forecast promises a day that has passed.
+- A handover, delivery, cancellation or reopening changes nothing else about the project, apart from making a waiting request lapse. After one of them, another that's sent from an older screen is refused.
+- A request for a baseline is accepted exactly when the rules above allow it, and a decision exactly when the table allows it and it names the request that's waiting. Each goes on record as it was sent, and none changes a forecast. The account that asked is the project's lead, and the one that agrees is another.
 - An executive is sent every project, and a lead just their own, with just the actions that the table allows them.
 - Each project is sent with its own saved details, and its screen gets every forecast, question, answer and entry in its record as it was saved.
-- A project has a pace as soon as it has a forecast. That runs to its latest, from its last agreed baseline, or from its starting forecast if it has none or is getting no closer from there. It's projected as of the server's today.
+- A project's pace is worked out from its saved forecasts, as of the server's today. It's *measured from* its baseline to its latest forecast, or from its starting forecast if it's getting no closer from there.
 
 **Privacy.** A lead can't tell from a reply that someone else's project exists (src/privacy.stet).
-- Whatever other projects there are, and whatever is in them, each query about projects gives the lead the same reply or refusal. Each change to a project, each request for a baseline and each decision is accepted, or refused in the same words. So is a new project, given how many the lead has started that day.
+- Whatever other projects there are, and whatever is in them, a lead who asks to see projects or questions gets the same reply or refusal. Each change to a project, each request for a baseline and each decision is accepted, or refused in the same words. So is a new project, given how many the lead has started that day.
 - A project's limits count only its own forecasts and renames of that day, and a lead's only the projects that they started that day themselves.
 - Nothing that's done to one project changes another.
-- Forecasts, questions, answers and a record's entries, which have the reasons for baselines, are private rows. Apart from the rules, only one function can unlock them, and it does that just for an executive or the project's lead.
+- Forecasts, questions, answers and a project's record are stored locked. Apart from the rules for saved data, only one function can unlock them, and it does that just for an executive or the project's lead.
 
-People's names and the time zone aren't treated as secret, and how long a reply takes isn't covered. The proof lists today's exports, so a new one is only tested until it's added there.
+People's names and the time zone aren't treated as secret. The proof doesn't cover how long a reply takes, or how an open screen hears of changes. It names each kind of request, so a new kind is only tested until it's added there.
 
-**The pace.** These hold for any forecasts and agreed baselines, on any day (share/pace.stet). Slips and gains are since the forecast that the project is measured from, and a projected finish is the one under "At this pace".
+**The pace.** These hold for any forecasts and baselines that the server accepts, on any day (share/pace.stet). Slips and gains are since the forecast that the project is measured from, and a projected finish is the one under "At this pace".
 - A forecast that was replaced on the first day changes neither the starting forecast nor the pace.
 - A project is getting no closer exactly when a day or more has passed between the forecast that it's measured from and its latest, and its date has moved later by at least as many. It then has no projected finish.
 - If that's true since its starting forecast, it's getting no closer whatever has been agreed.
@@ -61,20 +62,20 @@ People's names and the time zone aren't treated as secret, and how long a reply 
 - The slip per week is the nearest tenth of a day, except that rounding never shows 0.0 for a date that has moved, or 7.0 too soon.
 
 **The recent pace.** These hold for any forecasts that the server accepts, on any day (share/pace.stet and site/src/wording.stet):
-- It starts from the last forecast that's four weeks or more before the latest, gives that one's day, and is rounded as the slip per week is. There's none unless that's from a later day than the forecast that the project is measured from.
+- It's measured from the last forecast that's four weeks or more before the latest, and is rounded as the slip per week is. A project has one only if that forecast was made on a later day than the one that its whole pace is measured from.
 - It's "No closer lately" exactly when it's +7.0 days or more.
-- After a smaller slip, its finish is the first day on which the calendar would catch up with the moving date. Otherwise it's the lead's own date. So it's never sooner than the lead says.
-- That day is given unless it has passed, it's off the calendar or the project is getting no closer, and the result says which.
+- After a smaller slip, its finish is the first day on which the calendar would catch up with the moving date. If the date has held or come forward, it's the lead's own date. So it's never sooner than the lead says.
+- A finish that has passed gives way to "Needs a new forecast". Otherwise it's given, unless it's after the year 9999 or the project is getting no closer.
 - A project that stands as "Getting no closer" has no finish at its recent pace, and nor does one that's closed.
 
-**The standing.** These are proved of the function that every screen gets it from (site/src/wording.stet):
+**The standing.** This is the label beside a project's name, such as "Slipping" (site/src/wording.stet):
 - A project whose date is later than its baseline's, or whose date has passed, never stands as holding or gaining.
 - No agreement takes a project that's under way out of "Getting no closer" while that's true since its starting forecast.
 - A project under way whose promised date has passed is "Past its date", unless it's getting no closer, and no other project is.
-- One that's under way, and neither of those, is "No forecast yet" if it has none, and "Too early to tell" if its latest is from the day of its baseline. Otherwise it's slipping, holding or gaining exactly when its latest date is after, on or before its baseline's.
+- Any other project under way is "Getting no closer" if its pace is, "No forecast yet" if it has no forecast, and "Too early to tell" if its latest is from the day of its baseline. Otherwise it's slipping, holding or gaining exactly when its latest date is after, on or before its baseline's.
 - A project stands as delivered or canceled exactly when it is.
 
-Every proof is about calls that end without a panic. They take Stet's word for its store, and for who is signed in.
+The proofs are about accounts, so they don't stop one person from having two, as an executive can by inviting their own second address. They cover how a figure or a standing is worked out, and not the words that a screen shows for it. They're about calls that end without a panic, and take Stet's word for its store, its pages and who is signed in.
 
 ## What's only tested
 - Which day a moment falls on in your time zone. The proofs use the same function for that as the code does.
@@ -82,7 +83,7 @@ Every proof is about calls that end without a panic. They take Stet's word for i
 - That the name shown beside a forecast, a question or an answer stays the same. The proofs fix whose account it was, and would allow that account to be renamed. Today only someone who hasn't accepted their invitation can be.
 - That no request panics, and that a reply reaches the page as it was made.
 - All that the page shows, including the day that it passes for the standing, "First promised", what a forecast or an agreement would give, which request a decision is sent for, the record's words, the totals, the order and the charts, whose positions are compared with ones worked out by hand, whose labels are measured in Chromium to be inside their cards, and whose dots are clicked there.
-- That the screen, the card and the table agree on a recent pace and its finish, and that it leaves the totals and the opening order alone. That cards are level, that captions keep their numbers with their words, and that the table fits are measured in Chromium.
+- That the screen, the card and the table agree on a recent pace and its finish, and that it leaves the totals and the opening order alone. That cards are level, that captions keep their numbers with their words, and that the table fits 1,280 pixels are measured in Chromium. A long name for a lead can still make it too wide.
 - Mail and reminders. The function that gives a mail its project's name is proved to give it only for someone who may still see the project, but not that every mail uses it.
 - People acting at once, old screens, lost replies, restarts, and data from before there were records, limits and baselines.
 
