@@ -1,4 +1,4 @@
-import test_tabs { open_tab }
+import test_tabs { css, open_tab }
 import server/scenarios { TestClient, anonymous, checkpoint }
 import ./account { mailed_code, signed_in }
 import ./history
@@ -73,6 +73,63 @@ test "an admin can disable another, even the first, but not themselves" with sce
     ann.send(Server.people.set_disabled(id_of(ann, "admin"), true))
     expect first.send(Server.people.list()) fails e and e.kind is :signed_out
     expect ann.send(Server.people.set_disabled(ann_id, true)) fails e and e.kind is :forbidden
+  })
+}
+
+// Whether they can sign in with the password that they first chose.
+fn can_sign_in(name: Str) -> Bool {
+  anonymous().send(Server.account.sign_in("{name}@example.com", "a-password")) catch _ {
+    return false
+  }
+
+  true
+}
+
+// The names that the People screen marks as disabled.
+fn disabled(staff: TestClient) -> List<Text> {
+  staff.send(Server.people.list()).filter(it => it.is_disabled).map(it => it.name)
+}
+
+test "an executive can't let back in a lead whom an admin has disabled" with scenarios, test_tabs {
+  play(() => {
+    ((_, ann_id), (eve, _)) = (invited("ann"), invited("eve", :executive))
+    adas = signed_in("admin").open_tab("/people")
+    adas.click("Disable ann@example.com")
+
+    expect eve.send(Server.people.set_disabled(ann_id, false)) fails e and e.kind is :forbidden
+    expect eve.post_call(Server.people.invite("Annie", "ann@example.com", :lead)).status() == 409
+    expect not can_sign_in("ann")
+    eves = eve.open_tab("/people")
+    expect eves.is_visible("ann@example.com · lead, disabled")
+    expect eves.count(css(".people button")) == 0
+
+    adas.click("Enable ann@example.com")
+    expect can_sign_in("ann")
+  })
+}
+
+test "an executive can disable a lead or withdraw an invitation, but only an admin can enable"
+    with scenarios, test_tabs {
+  play(() => {
+    (_, (eve, _)) = (invited("bo"), invited("eve", :executive))
+    eve.send(Server.people.invite("cy", "cy@example.com", :lead))
+    eves = eve.open_tab("/people")
+    for name in ["bo", "cy"] {
+      eves.click("Disable {name}@example.com")
+      enabling = Server.people.set_disabled(id_of(eve, name), false)
+      expect eve.send(enabling) fails e and e.kind is :forbidden
+    }
+
+    expect disabled(eve) == ["bo", "cy"] and eves.texts(css(".people button")) == ["Delete"]
+    eves.click("Delete cy@example.com")
+    expect eve.send(Server.people.list()).map(it => it.name) == ["Ada", "bo", "eve"]
+
+    adas = signed_in("admin").open_tab("/people")
+    adas.click("Enable bo@example.com")
+    adas.click("Disable eve@example.com")
+    expect can_sign_in("bo") and not can_sign_in("eve")
+    adas.click("Enable eve@example.com")
+    expect can_sign_in("eve")
   })
 }
 
