@@ -11,6 +11,7 @@ import server/compression
 import server/config
 import server/earlier_pages
 import server/http
+import server/members
 import server/private_rows
 import server/saved_state
 import ./access
@@ -21,6 +22,9 @@ import ./time_zone
 
 // Only the rules, and a caller who may see a project, can look inside its private rows.
 claim never uses private_rows.read_as except [access.open, state.State.rules]
+
+// There's one way to enable an account, which is proved to be only for an admin.
+claim never uses members.enable except [people.set_disabled]
 
 fn main() {
   system.private_file_modes()  // so that this machine's other users can't read what it saves

@@ -106,6 +106,8 @@ export mutation set_disabled(
   id: Text,
   is_disabled: Bool,
 ) {
+  claim if (old tx).role < Role.admin.rank() { members.enable never called }
+
   if is_disabled {
     members.disable(edit tx, id, members.as_staff(staff), database)
   } else {

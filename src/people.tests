@@ -1,5 +1,5 @@
 import test_tabs { css, open_tab }
-import server/scenarios { TestClient, anonymous, checkpoint }
+import server/scenarios { TestClient, anonymous, checkpoint, kill, start }
 import ./account { mailed_code, signed_in }
 import ./history
 import ./main { play }
@@ -130,6 +130,42 @@ test "an executive can disable a lead or withdraw an invitation, but only an adm
     expect can_sign_in("bo") and not can_sign_in("eve")
     adas.click("Enable eve@example.com")
     expect can_sign_in("eve")
+  })
+}
+
+test "whatever else is done to a disabled account, it stays disabled until an admin enables it"
+    with scenarios {
+  set_time_limit(2m)
+  play(() => {
+    (admin, (eve, _), since) = (signed_in("admin"), invited("eve", :executive), checkpoint())
+    eve.send(Server.people.invite("ann", "ann@example.com", :lead))
+    (id, code) = (id_of(admin, "ann"), mailed_code("ann", since))
+    has_accepted = each(false, true)
+    if has_accepted {
+      anonymous().send(Server.reset.set_password(code, "a-password"))
+    }
+
+    signed_in(each("admin", "eve")).send(Server.people.set_disabled(id, true))
+
+    for (caller, call) in [
+      (eve, Server.people.set_disabled(id, false)),
+      (anonymous(), Server.people.set_disabled(id, false)),
+      (eve, Server.people.invite("ann", "ANN@example.com", :lead)),
+      (admin, Server.people.invite("ann", "ann@example.com", :lead)),
+      (admin, Server.people.set_role(id, :executive)),
+      (anonymous(), Server.reset.send_link("ann@example.com")),
+      (anonymous(), Server.reset.set_password(code, "a-password")),
+    ] {
+      _ = caller.post_call(call)
+      expect disabled(admin) == ["ann"] and not can_sign_in("ann")
+    }
+
+    kill()
+    start([])
+    expect disabled(admin) == ["ann"]
+    admin.send(Server.people.set_disabled(id, false))
+    expect disabled(admin) == []
+    if has_accepted { expect can_sign_in("ann") }
   })
 }
 
