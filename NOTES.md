@@ -22,6 +22,9 @@ Nobody joins without an invitation, and a visitor sees only the sign-in form. Le
 
 Anyone may start a project that they lead themselves, and an executive may start one for someone else. An executive who leads a project may do what either column allows, except decide on its baseline. An admin is an executive who also gives out roles.
 
+### Accounts
+- A disabled account stays disabled until an admin enables it, whoever disabled it. An executive isn't offered that, and their request for it is refused.
+
 ### Names
 - An invitation is refused, with a message that says why, if another account has that name, ignoring case and extra spaces. Disabled accounts and waiting invitations count.
 
@@ -114,5 +117,5 @@ Anyone may start a project that they lead themselves, and an executive may start
 - The record names people as they were called at the time, even if their invitation is later renamed or withdrawn. A project that's older than its record says so, and has no entries for its past.
 - A new project counts toward the limit of whoever started it, even once it's handed over, and not toward that of a lead who is given it. A rename that's over the limit doesn't save a description that's sent with it.
 - A lead is mailed when they're given a project, when they're asked a question, when their request for a baseline is decided, and each week that passes with no forecast. An executive is mailed when their question is answered. A mail has only the project's name and a link, so it doesn't say which way a request was decided.
-- An executive can invite leads and disable them. An invitation can't be withdrawn while that person leads a project.
+- An executive can invite leads, disable them, withdraw their invitations and see who is disabled. An invitation can't be withdrawn while that person leads a project.
 - Accounts that already share a name keep it, but a waiting invitation for one of them can only be sent again under another name. An admin who is added by the settings may share a name too.

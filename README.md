@@ -40,6 +40,7 @@ These rules say nothing of data that another release saved.
 - A new forecast, question or answer, or a change to a project, is accepted exactly when the table allows it and it's valid, up to date and within the day's limits. What's saved is what was sent. No forecast promises a day that has passed.
 - A handover, delivery, cancellation or reopening changes nothing else about the project, apart from making a waiting request lapse. After one of them, another that's sent from an older screen is refused.
 - A request for a baseline is accepted exactly when the rules above allow it, and a decision exactly when the table allows it and it names the request that's waiting. Each goes on record as it was sent, and none changes a forecast. The account that asked is the project's lead, and the one that agrees is another.
+- Only an admin can enable a disabled account (src/people.stet and src/main.stet). That an admin's request works, and that a new invitation, a new role or a mailed link leaves the account disabled, is only tested.
 - An executive is sent every project, and a lead just their own, with just the actions that the table allows them.
 - Each project is sent with its own saved details, and its screen gets every forecast, question, answer and entry in its record as it was saved.
 - A project's pace is worked out from its saved forecasts, as of the server's today. It's *measured from* its baseline to its latest forecast, or from its starting forecast if it's getting no closer from there.
@@ -104,5 +105,5 @@ For a hosting service, run `stet release --verify --target x86_64-linux-gnu` and
 - STET_BEHIND_PROXY=https says that a proxy in front of it handles TLS. With no proxy, as on a local network, set it to `none`. Passwords and cookies then travel unencrypted.
 - DATA is the folder that it saves in, which has to be on a disk that lasts. After the first start, set DATA_THERE=1, so that it won't start empty if that disk is missing. Back it up with `out/backup --from FOLDER --to NEW_FOLDER`, and never with cp.
 - TIME_ZONE, such as Europe/Berlin, decides which day a forecast is made on. It's UTC until it has been set.
-- ADMIN_NAME, ADMIN_EMAIL and ADMIN_PASSWORD add an admin. Admins give roles, and can demote or disable each other. Use an address that's yours, since its mail can reset the password. If no admin can sign in, a new address adds another.
+- ADMIN_NAME, ADMIN_EMAIL and ADMIN_PASSWORD add an admin. Admins give roles, enable disabled accounts, and can demote or disable each other. Use an address that's yours, since its mail can reset the password. If no admin can sign in, a new address adds another.
 - SMTP is the mail relay's HOST:PORT, and SMTP_LOGIN is user:password@HOST if it needs a login. MAIL_FROM is the sender's address, and SITE_URL is where a mail's links lead.

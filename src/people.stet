@@ -98,7 +98,8 @@ export mutation set_role(staff: Staff, edit _db: State, edit tx: Tx, id: Text, r
   members.set_role(edit tx, id, role.rank(), members.as_staff(staff), database)
 }
 
-// For someone who has left. They're signed out and can't sign in, and their rows stay.
+// For someone who has left. They're signed out and can't sign in, and their rows stay. Only an
+// admin can let them back in, whoever disabled them.
 export mutation set_disabled(
   staff: Staff,
   edit _db: State,
@@ -111,6 +112,7 @@ export mutation set_disabled(
   if is_disabled {
     members.disable(edit tx, id, members.as_staff(staff), database)
   } else {
+    roles.check_at_least(tx.role, :admin)
     members.enable(edit tx, id, members.as_staff(staff), database)
   }
 }
