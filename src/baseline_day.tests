@@ -1,0 +1,93 @@
+// Where a project stands if its latest forecast is from the day of its agreed baseline.
+import test_tabs { css }
+import server/scenarios
+import ./account { joined, signed_in }
+import ./baseline_figures { atlas_agreed_after }
+import ./baselines { asking, promise }
+import ./main { play }
+import ./passed_dates { Shown, everywhere, shown_on }
+import ./people { invited }
+import ./projects { started }
+
+with scenarios, test_tabs
+
+// On May 31, July 7 is agreed as the baseline, and then Ann promises `finish`.
+fn atlas_then_promising(finish: Str) -> Text {
+  atlas = atlas_agreed_after([("2027-03-01", "2027-06-30"), ("2027-05-31", "2027-07-07")])
+  promise(atlas, [("2027-05-31", finish)])
+  atlas
+}
+
+fn with_no_pace(standing: Str, totals: List<Text>) -> Shown {
+  everywhere([standing, "Not known", "Too early to tell"], totals, in_table: "None")
+}
+
+fn no_closer_at(slip: Str) -> Shown {
+  everywhere(
+    ["Getting no closer", slip, "Getting no closer"],
+    ["Getting no closer: 1"],
+    in_table: "None",
+  )
+}
+
+const overdue = "Forecast overdue: 1"
+
+test "a slip on the baseline's day is slipping, with no pace, until its date has passed" {
+  play(() => {
+    atlas = atlas_then_promising("2027-09-07")
+    expect shown_on("2027-05-31", atlas) == with_no_pace("Slipping", ["Slipping: 1"])
+    for day in ["2027-08-31", "2027-09-07"] {
+      expect shown_on(day, atlas) == with_no_pace("Slipping", ["Slipping: 1", overdue])
+    }
+
+    expect shown_on("2027-09-08", atlas)
+      == with_no_pace("Past its date", ["Past its date: 1", overdue])
+  })
+}
+
+test "repeating that date a week later gives it a pace" {
+  play(() => {
+    atlas = atlas_then_promising("2027-09-07")
+    promise(atlas, [("2027-06-07", "2027-09-07")])
+    expect shown_on("2027-06-07", atlas) == no_closer_at("+62.0 days")
+  })
+}
+
+test "one day later than the baseline is slipping, no later is too early, and no closer wins" {
+  play(() => {
+    (finish, expected) = each(
+      ("2027-07-08", with_no_pace("Slipping", ["Slipping: 1"])),
+      ("2027-07-07", with_no_pace("Too early to tell", [])),
+      ("2027-07-01", with_no_pace("Too early to tell", [])),
+      ("2027-10-15", no_closer_at("+8.2 days")),
+    )
+    expect shown_on("2027-05-31", atlas_then_promising(finish)) == expected
+  })
+}
+
+test "an executive sees the slip before agreeing, and it's listed after those with a pace" {
+  play(() => {
+    (ann, (eve, _)) = (joined("ann"), invited("eve", :executive))
+    (atlas, beacon, comet) = (started(ann, "Atlas"), started(ann, "Beacon"), started(ann, "Comet"))
+    for id in [atlas, beacon] { promise(id, [("2027-03-01", "2027-06-30")]) }
+    promise(atlas, [("2027-05-31", "2027-07-07"), ("2027-05-31", "2027-09-07")])
+    promise(beacon, [("2027-05-31", "2027-07-01")])
+    promise(comet, [("2027-05-31", "2027-07-01")])
+    _ = signed_in("ann").send(asking(atlas, 2))
+
+    tab = signed_in("eve").open_tab("/projects/{atlas}")
+    tab.click("Review the request")
+    expect tab.texts(css(".preview :is(.badge, p)"))
+      == ["Slipping", "At this pace: Too early to tell"]
+    tab.click("Agree")
+
+    tab.visit("/")
+    expect tab.texts(css("h3")) == ["Beacon", "Atlas", "Comet"]
+    expect tab.texts(css(".stats .figure")) == ["0", "0", "2", "0", "0"]
+    tab.click("Table")
+    tab.click(css("button:not(th *)", text: "Standing"))
+    tab.click(css("label", showing: "Slipping"))
+    expect tab.texts(css("td:is(:nth-child(1), :nth-child(3), :nth-child(5))"))
+      == ["Beacon", "Slipping", "+0.1 days", "Atlas", "Slipping", "Not known"]
+  })
+}
