@@ -39,11 +39,13 @@ pub fn standing(project: Summary, today: Date) -> Standing {
   // No agreement takes a project out of "Getting no closer" while that's so since it started.
   claim if is_under_way and is_no_closer_since_start(project.promises) { result is :no_closer }
 
-  // A project never looks healthy if its date is later than its baseline's.
+  // A project whose date is later than its baseline's always stands as one to worry about.
   spec baseline =
     agreed_baseline(project.promises, project.baselines) else starting(project.promises)
   claim if baseline is some(start) and project.promises.last() is some(latest) {
-    if latest.finish > start.finish { result is not :holding and result is not :gaining }
+    if is_under_way and latest.finish > start.finish {
+      result is :slipping | :past_its_date | :no_closer
+    }
   }
 
   // Each standing says just what the latest forecast does, and the one that it's measured from.
