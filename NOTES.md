@@ -44,6 +44,7 @@ Anyone may start a project that they lead themselves, and an executive may start
 - Its projected finish is the first day on which the calendar would catch up with a date that kept moving at that pace.
 - A project whose date has moved later by at least as many days as have passed between those forecasts is shown as getting no closer, and never has a projected finish.
 - A project with no forecast on a later day than the one that it's measured from has no pace, and isn't getting no closer, even if its date was put back.
+- A project under way whose promised date is later than its baseline's always stands as "Slipping", "Past its date" or "Getting no closer". That's so even if its latest forecast is from the baseline's day, when it has no pace and no projected finish.
 - Moving earlier never counts as getting no closer. Under "At this pace", a date that has come forward is projected to finish no later than its lead says.
 - A project that has slipped is never projected to finish sooner than its lead says.
 - A project under way whose latest promised date is before today stands as "Past its date", unless it's getting no closer. It's never shown or counted as holding or gaining.
@@ -110,6 +111,7 @@ Anyone may start a project that they lead themselves, and an executive may start
 - Where there are forecasts before the baseline, even just ones that were replaced on the first day, the project's chart can be limited and scaled to those from the baseline on. It opens with all of them.
 - A legend lists "At this pace" only if a chart that it's for has dashes.
 - "Past its date" is red, has a total of its own, and is listed just after "Getting no closer". The table can filter by it.
+- A project that's slipping but has no pace is listed after the slipping projects that have one. Under "At this pace", its screen and its card say "Too early to tell", in its standing's amber.
 - Once a projected finish is before today, "At this pace" says "Needs a new forecast" in amber, and the chart has no dashes or mark for it. That doesn't affect the standing, so a project can still be gaining, and one that's past its date keeps a projected finish that's today or later.
 - A forecast is due seven days after the last one, or as soon as the promised date has passed. Executives see it as overdue from the eighth day. A project with no forecast says so, and isn't counted as overdue.
 - A project that's delivered or canceled shows that in place of its standing, and has no projected finish. Questions can still be asked and answered.

@@ -70,10 +70,10 @@ People's names and the time zone aren't treated as secret. The proof doesn't cov
 - A project that stands as "Getting no closer" has no finish at its recent pace, and nor does one that's closed.
 
 **The standing.** This is the label beside a project's name, such as "Slipping" (site/src/wording.stet):
-- A project whose date is later than its baseline's, or whose date has passed, never stands as holding or gaining.
+- A project under way whose date is later than its baseline's always stands as "Slipping", "Past its date" or "Getting no closer". One whose date has passed never stands as holding or gaining.
 - No agreement takes a project that's under way out of "Getting no closer" while that's true since its starting forecast.
 - A project under way whose promised date has passed is "Past its date", unless it's getting no closer, and no other project is.
-- Any other project under way is "Getting no closer" if its pace is, "No forecast yet" if it has no forecast, and "Too early to tell" if its latest is from the day of its baseline. Otherwise it's slipping, holding or gaining exactly when its latest date is after, on or before its baseline's.
+- Any other project under way is "Getting no closer" if its pace is, "No forecast yet" if it has no forecast, and "Slipping" if its latest date is after its baseline's. Otherwise it's "Too early to tell" if its latest forecast is from the day of its baseline, and else holding or gaining exactly when that date is on or before its baseline's.
 - A project stands as delivered or canceled exactly when it is.
 
 The proofs are about accounts, so they don't stop one person from having two, as an executive can by inviting their own second address. They cover how a figure or a standing is worked out, and not the words that a screen shows for it. They're about calls that end without a panic, and take Stet's word for its store, its pages and who is signed in.

@@ -158,11 +158,14 @@ test "no agreement hides that a project has been getting no closer since it star
 test "another forecast on the baseline's day counts as a move, until it's agreed too" {
   play(() => {
     atlas = atlas_agreed_after([("2027-03-01", "2027-06-30"), ("2027-04-12", "2027-08-04")])
-    too_early =
-      everywhere(["Too early to tell", "Not known", "Too early to tell"], [], in_table: "None")
-    expect shown_on("2027-04-12", atlas) == too_early
+    expect shown_on("2027-04-12", atlas)
+      == everywhere(["Too early to tell", "Not known", "Too early to tell"], [], in_table: "None")
     promise(atlas, [("2027-04-12", "2027-08-06")])
-    expect shown_on("2027-04-12", atlas) == too_early
+    expect shown_on("2027-04-12", atlas) == everywhere(
+      ["Slipping", "Not known", "Too early to tell"],
+      ["Slipping: 1"],
+      in_table: "None",
+    )
     expect pace_of(atlas)[..2] == ["Not known", "from the baseline's day alone"]
     expect baseline_of(atlas)
       == ["Baseline", "Aug 4, 2027", "The promised date is 2 days later than this (forecast 2)"]

@@ -58,8 +58,8 @@ pub fn standing(project: Summary, today: Date) -> Standing {
     passed = latest.made_on.day_number() - start.made_on.day_number()
     is_in_time = is_under_way and not is_late
     (result is :no_closer) == (is_under_way and passed > 0 and moved >= passed)
-      and (result is :slipping) == (is_in_time and 0 < moved < passed)
-      and (result is :too_early) == (is_in_time and passed <= 0)
+      and (result is :slipping) == (is_in_time and moved > 0 and (passed <= 0 or moved < passed))
+      and (result is :too_early) == (is_in_time and moved <= 0 and passed <= 0)
       and (result is :holding) == (is_in_time and moved == 0 and passed > 0)
       and (result is :gaining) == (is_in_time and moved < 0 and passed > 0)
   }
@@ -70,8 +70,8 @@ pub fn standing(project: Summary, today: Date) -> Standing {
   match pace.outlook {
     :no_closer => :no_closer
     _ if attention.has_missed_its_date(project, today) => :past_its_date
-    :too_early => :too_early
     _ if pace.days_moved > 0 => :slipping
+    :too_early => :too_early
     _ if pace.days_moved < 0 => :gaining
     else => :holding
   }
