@@ -2,10 +2,12 @@
 import test_tabs { BoundingBox, BrowserTab, css }
 import server/scenarios
 import ./account { joined, signed_in }
+import ./baselines { promise }
 import ./forecasts { date, forecast }
 import ./history { promised_weekly }
 import ./main { play }
 import ./passed_dates { wait_until }
+import ./projects { started }
 
 with scenarios, test_tabs
 
@@ -57,6 +59,31 @@ test "wherever an axis ends, every label is inside its card and clear of the nex
         under = tab.bounding_boxes(css(".tick-across"))
         expect under.all(label => under.count(other => other.overlaps(label)) == 1)
       }
+    }
+  })
+}
+
+// The labels of the axes, and of today, that the date of the finish runs into.
+fn under_the_finish(tab: BrowserTab) -> List<BoundingBox> {
+  finish = tab.bounding_box(css(".landing span"))
+  tab.bounding_boxes(css(".tick-across, .tick-up span, .today span"))
+    .filter(label => label.overlaps(finish))
+}
+
+test "a projected finish near the left edge is clear of the axis, and inside its card" {
+  set_time_limit(2m)
+  play(() => {
+    (first, day, second, projected) = each(
+      ("2027-12-15", "2027-03-08", "2027-11-15", "Apr 25, 2027"),
+      ("2028-06-30", "2027-03-15", "2027-06-30", "Mar 19, 2027"),
+    )
+    atlas = started(joined("ann"), "Atlas")
+    promise(atlas, [("2027-03-01", first), (day, second)])
+    tab = signed_in("admin").open_tab("/projects/{atlas}")
+    for width in [390, 360, 320, 1_280] {
+      tab.resize(width, 800)
+      expect tab.texts(css(".landing")) == [projected]
+      expect under_the_finish(tab) == [] and stray_labels(tab) == []
     }
   })
 }
