@@ -1,4 +1,5 @@
 // Where a chart's labels land in a real browser.
+import calls { Seen }
 import test_tabs { BoundingBox, BrowserTab, css }
 import server/scenarios
 import ./account { joined, signed_in }
@@ -85,5 +86,44 @@ test "a projected finish near the left edge is clear of the axis, and inside its
       expect tab.texts(css(".landing")) == [projected]
       expect under_the_finish(tab) == [] and stray_labels(tab) == []
     }
+  })
+}
+
+// The other labels are all outside the plot, so a date that's inside it is clear of them wherever
+// they fall. These gains, slips and deliveries put the finish near each of the plot's edges.
+test "wherever a project finishes, that date is inside the plot and clear of every label" {
+  set_time_limit(5m)
+  play(() => {
+    (admin, today) = (signed_in("admin"), each("2027-03-08", "2027-08-02"))
+    var plans: List<(Text, Int)> = []
+    for first in ["2027-03-08", "2027-06-30", "2028-06-30"] {
+      for days_ahead in [0, 6, 114, 480] {
+        plans.push((promised_weekly(admin, "Atlas", [first]), days_ahead))
+      }
+    }
+
+    delivered = promised_weekly(admin, "Beacon", ["2027-06-30"])
+    admin.send(Server.projects.deliver(delivered, Seen.of(0)))
+    for (id, days_ahead) in plans {
+      promise(id, [(today, "{date(today).plus_days(days_ahead) else never}")], lead: "admin")
+    }
+
+    tab = signed_in("admin").open_tab("/")
+    var measured = 0
+    for id in plans.map(it => it.0) + [delivered] {
+      tab.visit("/projects/{id}")
+      for reach in ["To the finish", "So far"] {
+        tab.click(reach)
+        if tab.count(css(".landing")) == 0 { continue }
+        measured += 1
+        for width in [320, 1_280] {
+          tab.resize(width, 800)
+          expect under_the_finish(tab) == [] and stray_labels(tab) == []
+          expect contains(tab.bounding_box(css(".plot")), tab.bounding_box(css(".landing span")))
+        }
+      }
+    }
+
+    expect measured >= 10  // Some finishes are off the chart, but not so many that this is idle.
   })
 }
