@@ -109,6 +109,7 @@ Anyone may start a project that they lead themselves, and an executive may start
 - A lead can't take back a request. If it's declined, the reason is shown beside that forecast as well as in the record. The table has a column for baselines only once one of its projects has a request or an agreement.
 - With an agreed baseline, a project's screen also gives its date and how much later or earlier the promised date is, and compares a delivery with both that and the first promise. The card and the table say how many have been agreed, and how far the date has moved since it was first promised. The log and the chart mark each one.
 - Where there are forecasts before the baseline, even just ones that were replaced on the first day, the project's chart can be limited and scaled to those from the baseline on. It opens with all of them.
+- On a project's chart, the date of a projected finish or a delivery is inside its card, and clear of the axes' labels and of "Today".
 - A legend lists "At this pace" only if a chart that it's for has dashes.
 - "Past its date" is red, has a total of its own, and is listed just after "Getting no closer". The table can filter by it.
 - A project that's slipping but has no pace is listed after the slipping projects that have one. Under "At this pace", its screen and its card say "Too early to tell", in its standing's amber.

@@ -10,6 +10,7 @@
 .plot {
   position: relative;
   isolation: isolate;
+  container-type: size;
   height: 100%;
   border-bottom: 1px solid var(--input);
 }
@@ -54,12 +55,18 @@ polyline.finish-line { stroke: var(--muted-foreground); stroke-width: 1.25 }
   border-radius: 50%;
   background: var(--card);
 }
+
+/* The date goes above and to the left of its mark. Where it's short of room, it slides just far
+   enough to stay inside the plot, since the other labels are all outside that. Its shadow
+   keeps it readable over a line. */
 .landing span {
   position: absolute;
   right: 100%;
   bottom: calc(100% + .1rem);
+  translate: max(0px, 100% + .5rem - var(--room-left)) max(0px, 100% + .4rem - var(--room-above));
   font-weight: 600;
   color: var(--tone);
+  text-shadow: 2px 0 var(--card), -2px 0 var(--card), 0 2px var(--card), 0 -2px var(--card);
 }
 .small .landing span { display: none }
 
