@@ -19,7 +19,7 @@ fn stray_labels(tab: BrowserTab) -> List<BoundingBox> {
     .filter(label => not cards.any(card => contains(card, label)))
 }
 
-fn contains(outer: BoundingBox, inner: BoundingBox) -> Bool {
+pub fn contains(outer: BoundingBox, inner: BoundingBox) -> Bool {
   outer.x <= inner.x
     and inner.x + inner.width <= outer.x + outer.width
     and outer.y <= inner.y
