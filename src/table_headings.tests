@@ -10,13 +10,13 @@ import ./projects { started }
 
 with scenarios, test_tabs
 
-// Eve's table on May 31. It has all ten columns.
-fn wide_table(lead: Str) -> BrowserTab {
+// Eve's table on May 31. It has all ten columns, or nine if no baseline is agreed.
+fn wide_table(lead: Str, is_agreed: Bool = true) -> BrowserTab {
   (ann, _) = (invited("ann", shown_as: lead).0, invited("eve", :executive))
   (atlas, beacon) = (started(ann, "Atlas"), started(ann, "Beacon"))
   promise(beacon, [("2027-03-01", "2027-06-30")])
   promise(atlas, [("2027-03-01", "2027-06-30"), ("2027-03-22", "2027-08-04")])
-  agree_on(atlas, 2)
+  if is_agreed { agree_on(atlas, 2) }
   promise(atlas, [("2027-05-03", "2027-08-06"), ("2027-05-31", "2027-08-09")])
   signed_in("eve").open_tab("/?show=rows")
 }
@@ -35,6 +35,22 @@ test "every heading is whole and above the rule, in a table that's short of room
     for width in [1_000, 1_100, 1_280] {
       tab.resize(width, 800)
       expect tab.count(css("thead th")) == 10 and spilled(tab) == []
+    }
+  })
+}
+
+// The longest name leaves every other column as narrow as it can be. The headings begin to wrap at
+// 960 pixels, and on a narrow screen the rows are cards, with none.
+test "whatever its columns, its width and its order, no heading spills out of the table's top row" {
+  set_time_limit(5m)
+  play(() => {
+    tab = wide_table(each(Text("Al"), "W".repeat(100)), is_agreed: each(true, false))
+    for heading in ["Project", "Slip per week", "At the recent pace"] {
+      tab.click(css("th button", text: heading))
+      for width in [800, 959, 960, 1_040, 1_180, 1_280, 1_920] {
+        tab.resize(width, 800)
+        expect spilled(tab) == []
+      }
     }
   })
 }
