@@ -103,6 +103,7 @@ Anyone may start a project that they lead themselves, and an executive may start
 - Everyone goes by the server's time zone. Changing that doesn't change the days of earlier forecasts.
 - The slip per week is rounded to the nearest tenth of a day, and a tie away from zero, but it's 0.0 only if the date hasn't moved, and 7.0 or more only if the project is getting no closer.
 - The table can be sorted by the recent pace, and projects with none go last. It has the columns for that and its finish only once one of its projects has something to put in them. A closed project has its recent pace only on its own screen, and no finish for it.
+- Every heading of the table is whole and above the rule. A table that's short of room scrolls sideways.
 - Under "At the recent pace", "Needs a new forecast" is amber too. A day there has no color, whatever the project's standing.
 - The charts and figures in a row of cards are level, and no caption under a figure ends with a number alone on a line.
 - A project's screen, its card and the table show that a request for a baseline is waiting. Handing the project to the lead that it already has doesn't make that lapse, and nor does a new forecast stop an executive from deciding.

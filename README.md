@@ -84,7 +84,7 @@ The proofs are about accounts, so they don't stop one person from having two, as
 - That the name shown beside a forecast, a question or an answer stays the same. The proofs fix whose account it was, and would allow that account to be renamed. Today only someone who hasn't accepted their invitation can be.
 - That no request panics, and that a reply reaches the page as it was made.
 - All that the page shows, including the day that it passes for the standing, "First promised", what a forecast or an agreement would give, which request a decision is sent for, the record's words, the totals, the order and the charts, whose positions are compared with ones worked out by hand, whose labels are measured in Chromium to be inside their cards and clear of the finish's date, and whose dots are clicked there.
-- That the screen, the card and the table agree on a recent pace and its finish, and that it leaves the totals and the opening order alone. That cards are level, that captions keep their numbers with their words, and that the table fits 1,280 pixels are measured in Chromium. A long name for a lead can still make it too wide.
+- That the screen, the card and the table agree on a recent pace and its finish, and that it leaves the totals and the opening order alone. That cards are level, that captions keep their numbers with their words, that the table's headings are whole, and that it fits 1,280 pixels are measured in Chromium. A long name for a lead can still make it too wide.
 - Mail and reminders. The function that gives a mail its project's name is proved to give it only for someone who may still see the project, but not that every mail uses it.
 - People acting at once, old screens, lost replies, restarts, and data from before there were records, limits and baselines.
 

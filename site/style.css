@@ -71,6 +71,7 @@ hgroup, h1, h3, .to-do li > div, .card-title small, .thread, .empty p, .record t
   .projects:has(th:nth-child(9)) {
     :is(th, td):not(:first-child) { padding-inline: .625rem .375rem }
     th button, .words { white-space: normal; line-height: 1.2; text-align: inherit }
+    th button { height: auto; min-height: 1.75rem }  /* It has to grow with a heading that wraps. */
     th { padding-block: .25rem }
     td.wrap { min-width: 7.5rem }
   }
