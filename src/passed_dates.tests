@@ -223,3 +223,26 @@ test "a screen that's left open overnight sees the date pass" {
     expect tab.is_visible("Needs a new forecast")
   })
 }
+
+// A figure has the color of the nearest tone around it, and only a plain one is put inside another.
+const amber = ".figure:is(.tone-warning, .tone-warning *):not(.tone-plain, .tone-plain *)"
+
+test "in the table, a finish that has passed is amber under both paces, and a day has no color" {
+  play(() => {
+    atlas = atlas_promising("2027-04-10")
+    wait_until("2027-04-05")
+    forecast(signed_in("ann"), atlas, "2027-04-10")
+    finishes = "td:is(:nth-child(6), :nth-child(8))"
+
+    wait_until("2027-04-10")
+    tab = signed_in("admin").open_tab("/?show=rows")
+    expect tab.texts(css(finishes)) == ["Apr 10, 2027", "Apr 10, 2027"]
+    expect tab.count(css("td .figure:not(.tone-plain)")) == 0
+    tab.close()
+
+    wait_until("2027-04-12")
+    later = signed_in("admin").open_tab("/?show=rows")
+    expect later.texts(css("{finishes} {amber}"))
+      == ["Needs a new forecast", "Needs a new forecast"]
+  })
+}
