@@ -4,6 +4,7 @@ import test_tabs { BrowserTab, css }
 import time
 import server/scenarios { wait }
 import ./account { joined, signed_in }
+import ./baselines { asking, promise }
 import ./forecasts { date, forecast, week }
 import ./history { figures, promised_weekly }
 import ./main { play }
@@ -244,5 +245,29 @@ test "in the table, a finish that has passed is amber under both paces, and a da
     later = signed_in("admin").open_tab("/?show=rows")
     expect later.texts(css("{finishes} {amber}"))
       == ["Needs a new forecast", "Needs a new forecast"]
+  })
+}
+
+// This finds the words in all that a screen shows, so it covers a place that's added later.
+fn expect_amber_wherever_said(tab: BrowserTab) {
+  said = tab.screen().split_text("Needs a new forecast").list().size - 1
+  expect said > 0 and tab.count(css(amber, text: "Needs a new forecast")) == said
+}
+
+test "whether it held, gained or slipped, every screen that asks for a new forecast does so in amber" {
+  set_time_limit(2m)
+  play(() => {
+    atlas = atlas_promising("2027-04-10")
+    promise(atlas, [("2027-04-05", each("2027-04-10", "2027-04-06", "2027-04-12"))])
+    _ = signed_in("ann").send(asking(atlas, 2))
+    wait_until("2027-04-20")
+    tab = signed_in("admin").open_tab("/")
+    for path in [Text("/"), "/?show=rows", "/projects/{atlas}"] {
+      tab.visit(path)
+      expect_amber_wherever_said(tab)
+    }
+
+    tab.click("Review the request")
+    expect_amber_wherever_said(tab)
   })
 }
