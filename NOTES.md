@@ -114,7 +114,7 @@ Anyone may start a project that they lead themselves, and an executive may start
 - A legend lists "At this pace" only if a chart that it's for has dashes.
 - "Past its date" is red, has a total of its own, and is listed just after "Getting no closer". The table can filter by it.
 - A project that's slipping but has no pace is listed after the slipping projects that have one. Under "At this pace", its screen and its card say "Too early to tell", in its standing's amber.
-- Once a projected finish is before today, "At this pace" says "Needs a new forecast" in amber, and the chart has no dashes or mark for it. That doesn't affect the standing, so a project can still be gaining, and one that's past its date keeps a projected finish that's today or later.
+- Once a projected finish is before today, "At this pace" says "Needs a new forecast" in amber, wherever it's shown, and the chart has no dashes or mark for it. That doesn't affect the standing, so a project can still be gaining, and one that's past its date keeps a projected finish that's today or later.
 - A forecast is due seven days after the last one, or as soon as the promised date has passed. Executives see it as overdue from the eighth day. A project with no forecast says so, and isn't counted as overdue.
 - A project that's delivered or canceled shows that in place of its standing, and has no projected finish. Questions can still be asked and answered.
 - When a project gets a new lead, the old one can no longer see it. Its history keeps their name, and waiting questions pass to the new lead.

@@ -154,7 +154,12 @@ view IfAgreed(project: Summary, number: Int, today: Date) {
       <strong>"If it's agreed"</strong>
       <StandingBadge standing={wording.standing(agreed, today)}/>
     </div>
-    <p>"{ending_label}: {ending}"</p>
+    <p>
+      "{ending_label}: "
+      <span class={if wording.has_lapsed(agreed) { "figure tone-warning" }}>
+        {ending}
+      </span>
+    </p>
     if basis(project.promises, baselines) is :start_despite_agreement {
       <p>"The baseline wouldn't be used yet, because {wording.why_unused(pace)}."</p>
     }

@@ -82,7 +82,9 @@ pub view ProjectTable(projects: List<Summary>, today: Date) {
         "standing" => <StandingBadge standing={row.standing}/>
         "promised" => <DateCell day={row.promised}/>
         "tenths_per_week" => "{wording.slip_from_tenths(row.tenths_per_week)}"
-        "projected" if row.has_lapsed => <span class="words">{wording.needs_new_forecast}</span>
+        "projected" if row.has_lapsed => <span class="words figure tone-warning">
+          {wording.needs_new_forecast}
+        </span>
         "projected" => <DateCell day={row.projected}/>
         "recent.tenths_per_week" => if row.recent is some(recent) {
           <span class="recent"><wording.RecentSlip recent={recent}/></span>
