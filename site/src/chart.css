@@ -10,7 +10,6 @@
 .plot {
   position: relative;
   isolation: isolate;
-  container-type: size;
   height: 100%;
   border-bottom: 1px solid var(--input);
 }
@@ -68,6 +67,7 @@ polyline.finish-line { stroke: var(--muted-foreground); stroke-width: 1.25 }
   color: var(--tone);
   text-shadow: 2px 0 var(--card), -2px 0 var(--card), 0 2px var(--card), 0 -2px var(--card);
 }
+.chart:not(.small) .plot { container-type: size }  /* That room is a share of this. */
 .small .landing span { display: none }
 
 .legend {

@@ -98,7 +98,9 @@ view Landing(day: Date, plot: Plot) {
 
   if spot.is_inside() {
     <div class="landing" style.left="{spot.x}%" style.top="{spot.y}%">
-      <span style.--room-left="{spot.x}cqw" style.--room-above="{spot.y}cqh">{locale.date(day)}</span>
+      <span style.--room-left="{spot.x}cqw" style.--room-above="{spot.y}cqh">
+        {locale.date(day)}
+      </span>
     </div>
   }
 }
