@@ -121,5 +121,5 @@ Anyone may start a project that they lead themselves, and an executive may start
 - The record names people as they were called at the time, even if their invitation is later renamed or withdrawn. A project that's older than its record says so, and has no entries for its past.
 - A new project counts toward the limit of whoever started it, even once it's handed over, and not toward that of a lead who is given it. A rename that's over the limit doesn't save a description that's sent with it.
 - A lead is mailed when they're given a project, when they're asked a question, when their request for a baseline is decided, and each week that passes with no forecast. An executive is mailed when their question is answered. A mail has only the project's name and a link, so it doesn't say which way a request was decided.
-- An executive can invite leads, disable them, withdraw their invitations and see who is disabled. An invitation can't be withdrawn while that person leads a project.
+- An executive can invite leads, disable them, withdraw their invitations and see who is disabled. An invitation can't be withdrawn while that person leads a project. Withdrawing a disabled person's invitation removes their account, so their address can be invited afresh.
 - Accounts that already share a name keep it, but a waiting invitation for one of them can only be sent again under another name. An admin who is added by the settings may share a name too.

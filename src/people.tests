@@ -147,6 +147,11 @@ test "whatever else is done to a disabled account, it stays disabled until an ad
 
     signed_in(each("admin", "eve")).send(Server.people.set_disabled(id, true))
 
+    // An invitation may be withdrawn, but an account that's been used can't be removed that way.
+    if has_accepted {
+      expect eve.post_call(Server.people.withdraw(id)).status() == 409
+    }
+
     for (caller, call) in [
       (eve, Server.people.set_disabled(id, false)),
       (anonymous(), Server.people.set_disabled(id, false)),
