@@ -3,12 +3,12 @@ import server/access_test { Customer }
 import server/request_search
 import server/scenarios { anonymous, wait }
 import server/two_worlds
-import ./account { joined, signed_in }
-import ./baselines { asking }
-import ./forecasts { forecast }
+import ./baselines
+import ./helpers/accounts { invited, joined, signed_in }
+import ./helpers/steps { asking, forecast, started }
 import ./main { play }
-import ./people { invited }
-import ./projects { Details, started }
+import ./people
+import ./projects { Details }
 import ./questions
 
 // This fails if a user can see or change what's another's, or use what's only for executives. It

@@ -1,12 +1,10 @@
 // Baselines on a project's chart.
 import test_tabs { BrowserTab, css }
 import server/scenarios
-import ./account { joined, signed_in }
-import ./baseline_figures { atlas_agreed_after }
-import ./baselines { agree_on, promise }
-import ./history { figures, line }
+import ./helpers/accounts { joined, signed_in }
+import ./helpers/reading { figures, line }
+import ./helpers/steps { agree_on, atlas_agreed_after, promise, started }
 import ./main { play }
-import ./projects { started }
 
 with scenarios, test_tabs
 

@@ -1,13 +1,10 @@
 // Where a project stands if its latest forecast is from the day of its agreed baseline.
 import test_tabs { css }
 import server/scenarios
-import ./account { joined, signed_in }
-import ./baseline_figures { atlas_agreed_after }
-import ./baselines { asking, promise }
+import ./helpers/accounts { invited, joined, signed_in }
+import ./helpers/reading { Shown, everywhere, shown_on }
+import ./helpers/steps { asking, atlas_agreed_after, promise, started }
 import ./main { play }
-import ./passed_dates { Shown, everywhere, shown_on }
-import ./people { invited }
-import ./projects { started }
 
 with scenarios, test_tabs
 

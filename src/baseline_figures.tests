@@ -3,23 +3,15 @@
 import calls { Seen }
 import test_tabs { css }
 import server/scenarios { kill, start }
-import ./account { joined, signed_in }
-import ./baselines { agree_on, asking, atlas_with_more_scope, promise }
+import ./helpers/accounts { invited, joined, signed_in }
+import ./helpers/reading { everywhere, shown_on }
+import ./helpers/steps {
+  agree_on, asking, atlas_agreed_after, atlas_with_more_scope, promise, started, wait_until,
+}
 import ./main { play }
-import ./passed_dates { everywhere, shown_on, wait_until }
-import ./people { invited }
-import ./projects { started }
+import ./projects
 
 with scenarios, test_tabs
-
-// Ann starts Atlas and makes these forecasts, and the last is agreed.
-pub fn atlas_agreed_after(forecasts: [(Str, Str)]) -> Text {
-  atlas = started(joined("ann"), "Atlas")
-  _ = invited("eve", :executive)
-  promise(atlas, forecasts)
-  agree_on(atlas, forecasts.size)
-  atlas
-}
 
 // The texts that Eve is shown on a screen.
 fn read(path: Str, selector: Str) -> List<Text> {

@@ -1,13 +1,11 @@
 // Asking for a baseline and deciding on it, through the page.
 import test_tabs { BrowserTab, css }
 import server/scenarios { wait }
-import ./account { joined, signed_in }
-import ./baselines { asking, atlas_with_more_scope, promise }
-import ./forecasts { forecast }
-import ./history { figures }
+import ./helpers/accounts { invited, joined, signed_in }
+import ./helpers/reading { figures }
+import ./helpers/steps { asking, atlas_with_more_scope, forecast, promise, started }
+import ./history
 import ./main { play }
-import ./people { invited }
-import ./projects { started }
 
 with scenarios, test_tabs
 

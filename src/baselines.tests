@@ -1,46 +1,19 @@
-// Asking for a new baseline, and deciding on it. Scenes start on Monday, March 1, 2027.
+// Asking for a new baseline, and deciding on it.
 import calls { ExportCall, Seen }
 import tasks
 import test_tabs
 import server/scenarios { move_clock }
-import ./account { joined, signed_in }
-import ./forecasts { forecast }
+import ./helpers/accounts { invited, joined, signed_in }
+import ./helpers/reading { record_on_screen }
+import ./helpers/steps {
+  agree_on, asking, atlas_with_more_scope, forecast, promise, rename, started,
+}
 import ./history
 import ./main { play }
-import ./passed_dates { wait_until }
-import ./people { invited }
-import ./projects { started }
-import ./record { record_on_screen, rename }
+import ./people
+import ./projects
 
 with scenarios
-
-// The lead makes each of these forecasts, which are the day and the finish that's promised.
-pub fn promise(id: Str, forecasts: [(Str, Str)], lead: Str = "ann") {
-  for (day, finish) in forecasts {
-    wait_until(day)
-    forecast(signed_in(lead), id, finish)
-  }
-}
-
-// Ann's Atlas gains five weeks of scope in forecast 2, and then holds. This ends on May 10.
-pub fn atlas_with_more_scope() -> Text {
-  atlas = started(joined("ann"), "Atlas")
-  _ = invited("eve", :executive)
-  promise(atlas, [
-    ("2027-03-01", "2027-06-30"), ("2027-04-12", "2027-08-04"), ("2027-05-10", "2027-08-04"),
-  ])
-  atlas
-}
-
-pub fn asking(id: Str, forecast_number: Int) -> ExportCall<Int> {
-  Server.baselines.request(id, forecast_number, "We added exports.")
-}
-
-// Ann asks, and Eve agrees.
-pub fn agree_on(id: Str, forecast_number: Int) {
-  entry = signed_in("ann").send(asking(id, forecast_number))
-  signed_in("eve").send(Server.baselines.agree(id, entry))
-}
 
 fn baselines_of(id: Str) -> List<Int> {
   signed_in("admin").send(Server.history.of(id)).project.baselines

@@ -1,10 +1,9 @@
 // What a click on the chart chooses in a real browser, once the dots are close together.
 import test_tabs { BoundingBox, BrowserTab, css }
 import server/scenarios { wait }
-import ./account { joined, signed_in }
-import ./forecasts { date, forecast, week }
+import ./helpers/accounts { joined, signed_in }
+import ./helpers/steps { date, forecast, started, week }
 import ./main { play }
-import ./projects { started }
 import ./questions
 
 with scenarios, test_tabs

@@ -2,13 +2,11 @@
 import calls { Seen }
 import test_tabs { BoundingBox, BrowserTab, css }
 import server/scenarios
-import ./account { joined, signed_in }
-import ./baselines { promise }
-import ./forecasts { date, forecast }
-import ./history { promised_weekly }
+import ./helpers/accounts { joined, signed_in }
+import ./helpers/reading { contains }
+import ./helpers/steps { date, forecast, promise, promised_weekly, started, wait_until }
 import ./main { play }
-import ./passed_dates { wait_until }
-import ./projects { started }
+import ./projects
 
 with scenarios, test_tabs
 
@@ -17,13 +15,6 @@ fn stray_labels(tab: BrowserTab) -> List<BoundingBox> {
   cards = tab.bounding_boxes(css(".card:has(.chart)"))
   tab.bounding_boxes(css(".tick-across, .tick-up span, .today span, .landing span"))
     .filter(label => not cards.any(card => contains(card, label)))
-}
-
-pub fn contains(outer: BoundingBox, inner: BoundingBox) -> Bool {
-  outer.x <= inner.x
-    and inner.x + inner.width <= outer.x + outer.width
-    and outer.y <= inner.y
-    and inner.y + inner.height <= outer.y + outer.height
 }
 
 test "a label at the very end of the axis is inside its card" {

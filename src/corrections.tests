@@ -2,12 +2,11 @@
 import calls { Seen }
 import test_tabs { css }
 import server/scenarios { TestClient, wait }
-import ./account { joined, signed_in }
-import ./forecasts { forecast, week }
-import ./history { figures }
+import ./helpers/accounts { joined, signed_in }
+import ./helpers/reading { everywhere, figures, shown_on }
+import ./helpers/steps { forecast, started, wait_until, week }
 import ./main { play }
-import ./passed_dates { everywhere, shown_on, wait_until }
-import ./projects { started }
+import ./projects
 
 with scenarios, test_tabs
 

@@ -1,11 +1,9 @@
 // How the figures and their captions are laid out in a real browser.
 import test_tabs { BrowserTab, css }
 import server/scenarios
-import ./account { joined, signed_in }
-import ./baselines { agree_on, asking, promise }
+import ./helpers/accounts { invited, joined, signed_in }
+import ./helpers/steps { agree_on, asking, promise, started }
 import ./main { play }
-import ./people { invited }
-import ./projects { started }
 
 with scenarios, test_tabs
 

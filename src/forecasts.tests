@@ -1,31 +1,12 @@
-// Scenes start on Monday, March 1, 2027.
 import calls { ExportCall }
 import tasks
 import server/scenarios { TestClient, anonymous, kill, start, wait }
-import ./account { joined, signed_in }
-import ./history { Entry }
+import ./helpers/accounts { invited, joined, signed_in }
+import ./helpers/steps { adding, date, entries_of, forecast, started, week }
+import ./history
 import ./main { play }
-import ./people { invited }
-import ./projects { started }
 
 with scenarios
-
-pub const week = 168h
-
-pub fn date(text: Str) -> Date { Date.parse(text) else panic("not a date") }
-
-pub fn entries_of(person: TestClient, id: Str) -> List<Entry> {
-  person.send(Server.history.of(id)).entries
-}
-
-// Adds a forecast from an up-to-date screen.
-pub fn forecast(lead: TestClient, id: Str, finish: Str, reason: Str = "Things changed.") {
-  _ = lead.send(adding(id, entries_of(lead, id).size, finish, reason))
-}
-
-pub fn adding(id: Str, seen_count: Int, finish: Str, reason: Str = "Why.") -> ExportCall<Int> {
-  Server.forecasts.add(id, Seen.of(seen_count), date(finish), reason)
-}
 
 test "each forecast is dated by the server, and the pace is worked out from them" {
   play(() => {

@@ -2,25 +2,12 @@
 import calls { Seen }
 import test_tabs { BrowserTab, css }
 import server/scenarios { TestClient, wait }
-import ./account { joined, signed_in }
-import ./forecasts { entries_of, forecast, week }
+import ./helpers/accounts { joined, signed_in }
+import ./helpers/reading { figures, line }
+import ./helpers/steps { entries_of, forecast, promised_weekly, started, week }
 import ./main { play }
-import ./projects { started }
 
 with scenarios, test_tabs
-
-// Starts a project, and gives it these dates a week apart. The second has the reason "Reason 2.".
-pub fn promised_weekly(lead: TestClient, name: Str, finishes: [Str]) -> Text {
-  id = started(lead, name)
-  for i, finish in finishes {
-    if i > 0 { wait(week) }
-    forecast(lead, id, finish, "Reason {i + 1}.")
-  }
-
-  id
-}
-
-pub fn figures(tab: BrowserTab) -> List<Text> { tab.texts(css(".stats dd")) }
 
 test "a slipping project shows its pace, its projected finish and every forecast" {
   play(() => {
@@ -153,10 +140,6 @@ test "a form that was opened before another forecast stops once, and keeps what 
 }
 
 // ## The chart
-
-pub fn line(tab: BrowserTab, name: Str) -> Text {
-  tab.attribute(css("polyline.{name}"), "points") else ""
-}
 
 test "the chart draws each forecast against its day, and the pace up to the finish line" {
   play(() => {

@@ -3,14 +3,12 @@ import calls { Edit, ExportCall, Seen }
 import tasks
 import test_tabs { css }
 import server/scenarios { TestClient, kill, start, wait }
-import ./account { joined, signed_in }
-import ./forecasts { adding, entries_of, forecast }
-import ./main { play, play_in }
-import ./people { invited }
-import ./projects { Details, started }
-import ./record { rename }
-import ./state { ProjectName }
+import ./helpers/accounts { invited, joined, signed_in }
+import ./helpers/steps { adding, entries_of, forecast, rename, started }
 import ./history
+import ./main { play, play_in }
+import ./projects { Details }
+import ./state { ProjectName }
 
 with scenarios
 

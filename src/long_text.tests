@@ -1,13 +1,12 @@
 // What happens to text that's too long for its field.
 import test_tabs { BrowserTab, css }
 import server/scenarios { TestClient }
-import ./account { joined, signed_in }
-import ./forecasts { entries_of }
-import ./history { promised_weekly }
+import ./helpers/accounts { joined, signed_in }
+import ./helpers/steps { entries_of, promised_weekly, started, threads_of }
 import ./main { play }
 import ./people
-import ./projects { started }
-import ./questions { threads_of }
+import ./projects
+import ./questions
 
 with scenarios, test_tabs
 

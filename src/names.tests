@@ -2,9 +2,10 @@
 import tasks
 import test_tabs { css }
 import server/scenarios { TestClient, anonymous, checkpoint, start, wait }
-import ./account { mailed_code, signed_in }
+import ./account
+import ./helpers/accounts { invited, mailed_code, signed_in }
 import ./main { play }
-import ./people { invited }
+import ./people
 import ./reset
 
 with scenarios

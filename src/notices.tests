@@ -1,12 +1,12 @@
 import calls { Seen }
 import server/scenarios { Checkpoint, checkpoint, last_as_reply, wait }
-import ./account { joined, signed_in }
-import ./baselines { asking, atlas_with_more_scope }
-import ./forecasts { forecast, week }
+import ./baselines
+import ./helpers/accounts { invited, joined, signed_in }
+import ./helpers/steps { asking, atlas_scene, atlas_with_more_scope, forecast, started, week }
 import ./main { play }
-import ./people { invited }
-import ./projects { started }
-import ./questions { atlas_scene }
+import ./people
+import ./projects
+import ./questions
 
 with scenarios
 

@@ -6,14 +6,12 @@
 import calls { Seen }
 import test_tabs { css }
 import server/scenarios { kill, main_host, start, wait, write_file }
-import ./account { signed_in }
-import ./baselines { agree_on }
-import ./forecasts { entries_of, forecast }
+import ./helpers/accounts { invited, signed_in }
+import ./helpers/reading { everywhere, record_on_screen, shown_on }
+import ./helpers/steps { agree_on, entries_of, forecast, wait_until }
 import ./main { play }
-import ./passed_dates { everywhere, shown_on, wait_until }
-import ./people { invited }
+import ./people
 import ./projects
-import ./record { record_on_screen }
 
 with scenarios
 

@@ -2,12 +2,10 @@
 import calls { Seen }
 import test_tabs { css }
 import server/scenarios { TestClient, becomes_true, wait }
-import ./account { joined, signed_in }
-import ./forecasts { forecast, week }
-import ./history { promised_weekly }
+import ./helpers/accounts { invited, joined, signed_in }
+import ./helpers/steps { forecast, promised_weekly, started, week }
 import ./main { play }
-import ./people { invited }
-import ./projects { started }
+import ./projects
 
 with scenarios, test_tabs
 

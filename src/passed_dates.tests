@@ -1,54 +1,18 @@
 // What every screen shows as the days go by and a lead says nothing.
 import calls { Seen }
 import test_tabs { BrowserTab, css }
-import time
 import server/scenarios { wait }
-import ./account { joined, signed_in }
-import ./baselines { asking, promise }
-import ./forecasts { date, forecast, week }
-import ./history { figures, promised_weekly }
+import ./helpers/accounts { joined, signed_in }
+import ./helpers/reading { everywhere, figures, shown_on, totals }
+import ./helpers/steps { asking, forecast, promise, promised_weekly, started, wait_until, week }
 import ./main { play }
-import ./projects { started }
+import ./projects
 
 with scenarios, test_tabs
-
-pub fn wait_until(day: Str) {
-  wait(24h * time.days_between(time.date(Clock.now()), date(day)))
-}
 
 // Ann promises April 10 on March 1, and then `second` on March 8.
 fn atlas_promising(second: Str) -> Text {
   promised_weekly(joined("ann"), "Atlas", ["2027-04-10", second])
-}
-
-// The standing, the slip per week and "At this pace". `totals` leaves out those that are zero.
-pub data Shown { screen: List<Text>, card: List<Text>, row: List<Text>, totals: List<Text> }
-
-// What an executive is shown of the only project.
-pub fn shown_on(day: Str, id: Str) -> Shown {
-  wait_until(day)
-  tab = signed_in("admin").open_tab("/projects/{id}")
-  screen =
-    tab.texts(css("hgroup .badge, .stats div:nth-last-child(-n + 2 of :not(.recent)) .figure"))
-  tab.visit("/")
-  card = tab.texts(css(".project-card :is(.badge, dl:not(.recent) div:nth-child(n + 2) dd)"))
-  tab.click("Table")
-  row = tab.texts(css("td:is(:nth-child(3), :nth-child(5), :nth-child(6))"))
-  shown = Shown { screen, card, row, totals: totals(tab) }
-  tab.close()
-  shown
-}
-
-fn totals(tab: BrowserTab) -> List<Text> {
-  tab.texts(css(".stats :is(dt, .figure)"))
-    .chunks(2)
-    .filter(total => total[1] != "0")
-    .map(total => total.join(": "))
-}
-
-// The table has `in_table` for "At this pace", where that differs.
-pub fn everywhere(words: List<Text>, totals: List<Text>, in_table: Str? = none) -> Shown {
-  Shown { screen: words, card: words, row: [words[0], words[1], in_table else words[2]], totals }
 }
 
 const overdue = "Forecast overdue: 1"

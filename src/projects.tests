@@ -1,19 +1,15 @@
 import tasks
 import test_tabs { css }
 import server/scenarios { TestClient, anonymous, wait }
-import ./account { joined, signed_in }
-import ./forecasts { adding, date, entries_of, forecast, week }
-import ./history { figures, line, promised_weekly }
+import ./helpers/accounts { invited, joined, signed_in }
+import ./helpers/reading { figures, line }
+import ./helpers/steps { adding, date, entries_of, forecast, promised_weekly, started, week }
+import ./history
 import ./main { play }
-import ./people { invited }
+import ./people
 import ./questions
 
 with scenarios
-
-// Starts a project that this person leads, and returns its id.
-pub fn started(lead: TestClient, name: Str) -> Text {
-  lead.send(Server.projects.start(Details { name }, none))
-}
 
 fn names_seen_by(person: TestClient) -> List<Text> {
   person.send(Server.projects.list()).projects.map(project => project.details.name)

@@ -1,24 +1,12 @@
 import tasks
 import test_tabs { css }
 import server/scenarios { TestClient, becomes_true, kill, start, wait }
-import ./account { joined, signed_in }
-import ./forecasts { forecast }
-import ./history { promised_weekly }
+import ./helpers/accounts { invited, joined, signed_in }
+import ./helpers/steps { atlas_scene, forecast, promised_weekly, threads_of }
 import ./main { play }
-import ./people { invited }
 import ./projects
 
 with scenarios
-
-// Ann leads Atlas, which has three forecasts, and Eve is an executive.
-pub fn atlas_scene() -> (TestClient, TestClient, Text) {
-  (ann, (eve, _)) = (joined("ann"), invited("eve", :executive))
-  (copy ann, eve, promised_weekly(ann, "Atlas", ["2027-04-30", "2027-05-10", "2027-05-07"]))
-}
-
-pub fn threads_of(person: TestClient, id: Str) -> List<Thread> {
-  person.send(Server.history.of(id)).threads
-}
 
 test "a question stays with its forecast, and its answer lasts through a restart" {
   play(() => {

@@ -2,12 +2,11 @@
 import calls { Seen }
 import test_tabs { css }
 import server/scenarios { becomes_true }
-import ./account { joined, signed_in }
-import ./baselines { agree_on, atlas_with_more_scope, promise }
+import ./helpers/accounts { invited, joined, signed_in }
+import ./helpers/reading { everywhere, shown_on }
+import ./helpers/steps { agree_on, atlas_with_more_scope, promise, started, wait_until }
 import ./main { play }
-import ./passed_dates { everywhere, shown_on, wait_until }
-import ./people { invited }
-import ./projects { started }
+import ./projects
 
 with scenarios, test_tabs
 

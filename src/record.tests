@@ -3,30 +3,15 @@ import calls { Edit, Seen }
 import tasks
 import test_tabs { css }
 import server/scenarios { TestClient, kill, move_clock, start, wait }
-import ./account { joined, signed_in }
-import ./forecasts { forecast }
-import ./history { Change, figures }
+import ./helpers/accounts { invited, joined, signed_in }
+import ./helpers/reading { figures, record_on_screen }
+import ./helpers/steps { forecast, rename, started, wait_until }
+import ./history { Change }
 import ./main { play }
-import ./passed_dates { wait_until }
-import ./people { invited }
-import ./projects { Details, started }
-import ./state { ProjectName }
+import ./people
+import ./projects { Details }
 
 with scenarios, test_tabs
-
-pub fn rename(person: TestClient, id: Str, from: ProjectName, to: ProjectName) {
-  _ = person.send(
-    Server.projects.describe(id, Edit.of(Details { name: from }, Details { name: to }))
-  )
-}
-
-// The rows of the record on a project's screen, newest first.
-pub fn record_on_screen(person: TestClient, id: Str) -> List<Text> {
-  tab = person.open_tab("/projects/{id}")
-  rows = tab.texts(css(".record tbody td")).chunks(4).map(cells => cells.join(" | "))
-  tab.close()
-  rows
-}
 
 test "two projects whose names are swapped each show their own rename" {
   play(() => {

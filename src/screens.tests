@@ -2,14 +2,14 @@
 import calls { Edit }
 import test_tabs { css, open_tab }
 import server/scenarios
-import ./account { joined, sign_in_by_form, signed_in }
-import ./baselines { agree_on, atlas_with_more_scope }
-import ./forecasts { forecast }
-import ./history { promised_weekly }
+import ./baselines
+import ./helpers/accounts { invited, joined, sign_in_by_form, signed_in }
+import ./helpers/steps {
+  agree_on, atlas_scene, atlas_with_more_scope, forecast, promised_weekly, started,
+}
 import ./main { play }
-import ./people { invited }
-import ./projects { Details, started }
-import ./questions { atlas_scene }
+import ./projects { Details }
+import ./questions
 
 with scenarios, test_tabs
 

@@ -1,12 +1,10 @@
 // Where the headings of the overview's table land in a real browser.
 import test_tabs { BoundingBox, BrowserTab, css }
 import server/scenarios
-import ./account { signed_in }
-import ./baselines { agree_on, promise }
-import ./chart_labels { contains }
+import ./helpers/accounts { invited, signed_in }
+import ./helpers/reading { contains }
+import ./helpers/steps { agree_on, promise, started }
 import ./main { play }
-import ./people { invited }
-import ./projects { started }
 
 with scenarios, test_tabs
 

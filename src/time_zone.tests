@@ -1,10 +1,10 @@
 import calls { Seen }
 import test_tabs { css, open_blank_tab }
 import server/scenarios { start, wait }
-import ./account { joined, sign_in_by_form }
-import ./forecasts { date, entries_of, forecast }
+import ./helpers/accounts { joined, sign_in_by_form }
+import ./helpers/steps { date, entries_of, forecast, started }
 import ./main { play_in }
-import ./projects { started }
+import ./projects
 
 with scenarios
 
