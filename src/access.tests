@@ -4,7 +4,7 @@ import server/request_search
 import server/scenarios { anonymous, wait }
 import server/two_worlds
 import ./baselines
-import ./helpers/accounts { invited, joined, signed_in }
+import ./helpers/accounts { invited, invited_with_id, signed_in }
 import ./helpers/steps { asking, forecast, started }
 import ./main { play }
 import ./people
@@ -31,7 +31,7 @@ test "no request breaks a rule or gets a 500" (seed: request_search.Seed) with s
 test "only executives can tell what someone's email address is" with scenarios {
   set_time_limit(5m)
   two_worlds.run(play, worlds => {
-    (admin, (bo, _)) = (signed_in("admin"), invited("bo"))
+    (admin, bo) = (signed_in("admin"), invited("bo"))
     _ = worlds.secretly_either(
       owner: admin,
       outsiders: [bo, anonymous()],
@@ -44,7 +44,7 @@ test "only executives can tell what someone's email address is" with scenarios {
 test "a lead can't tell that another has a project, or what is said about it" with scenarios {
   set_time_limit(5m)
   two_worlds.run(play, worlds => {
-    (admin, ann, bo) = (signed_in("admin"), joined("ann"), joined("bo"))
+    (admin, ann, bo) = (signed_in("admin"), invited("ann"), invited("bo"))
     forecast(bo, started(bo, "Beacon"), "2027-06-01")
     _ = worlds.secretly(owner: ann, outsiders: [bo, anonymous()], () => {
       atlas = started(ann, "Atlas")
@@ -58,7 +58,7 @@ test "a lead can't tell that another has a project, or what is said about it" wi
 test "a lead can't tell that another has asked for a baseline, or what was decided" with scenarios {
   set_time_limit(5m)
   two_worlds.run(play, worlds => {
-    (admin, ann, bo) = (signed_in("admin"), joined("ann"), joined("bo"))
+    (admin, ann, bo) = (signed_in("admin"), invited("ann"), invited("bo"))
     (atlas, beacon) = (started(ann, "Atlas"), started(bo, "Beacon"))
     for finish in ["2027-06-01", "2027-07-01"] {
       wait(24h)
@@ -82,10 +82,11 @@ const only_for_admins = """
 // This is called for each of two users, on one server. If the test can't make an export work, it
 // prints a line to add here, and a release waits for that.
 fn set_up_users(name: Str) -> Customer {
-  ((lead, lead_id), signed_out, admin) = (invited(name), joined("old-{name}"), signed_in("admin"))
+  ((lead, lead_id), signed_out, admin) =
+    (invited_with_id(name), invited("old-{name}"), signed_in("admin"))
   expect signed_out.post("/_calls/sign_out", "").status() == 204
-  ((clerk, _), (leaver, leaver_id)) =
-    (invited("clerk-{name}", :executive), invited("left-{name}", :executive))
+  clerk = invited("clerk-{name}", :executive)
+  (leaver, leaver_id) = invited_with_id("left-{name}", :executive)
   project_id = lead.send(Server.projects.start(Details { name: "{name}'s project" }, lead_id))
   forecast(lead, project_id, "2027-04-30", "{name}'s first guess")
   asked_id = clerk.send(Server.questions.ask(project_id, 1, "Is {name} sure?"))

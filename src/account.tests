@@ -2,7 +2,7 @@ import test_tabs { BrowserTab, open_tab }
 import server/scenarios {
   Checkpoint, Reply, TestClient, anonymous, as_user, becomes_true, checkpoint, last_as_reply, wait,
 }
-import ./helpers/accounts { joined, mailed_code, sign_in_by_form, signed_in }
+import ./helpers/accounts { invited, mailed_code, sign_in_by_form, signed_in }
 import ./main { play }
 import ./people
 import ./reset
@@ -13,7 +13,7 @@ fn post_join(name: Str, code: Text?) -> Reply {
 
 test "signing in takes the right password, which its owner can change" with scenarios, test_tabs {
   play(() => {
-    (_, tab) = (joined("ann"), open_tab("/"))
+    (_, tab) = (invited("ann"), open_tab("/"))
     sign_in_by_form(tab, "ann", "a-wrong-one")
     expect tab.is_visible("Those details don't match an account.")
     sign_in_by_form(tab, "ann", "a-password")

@@ -1,7 +1,7 @@
 // Baselines on a project's chart.
 import test_tabs { BrowserTab, css }
 import server/scenarios
-import ./helpers/accounts { joined, signed_in }
+import ./helpers/accounts { invited, signed_in }
 import ./helpers/reading { figures, line }
 import ./helpers/steps { agree_on, atlas_agreed_after, promise, started }
 import ./main { play }
@@ -54,7 +54,7 @@ test "a year that was corrected a day late can be left out of the pace and the c
 
 test "with none agreed, the chart can be limited only if a forecast was replaced on the first day" {
   play(() => {
-    ann = joined("ann")
+    ann = invited("ann")
     atlas = started(ann, "Atlas")
     promise(atlas, [("2027-03-01", "2036-04-10")])
     tab = ann.open_tab("/projects/{atlas}")

@@ -1,7 +1,7 @@
 // Where a project stands if its latest forecast is from the day of its agreed baseline.
 import test_tabs { css }
 import server/scenarios
-import ./helpers/accounts { invited, joined, signed_in }
+import ./helpers/accounts { invited, signed_in }
 import ./helpers/reading { Shown, everywhere, shown_on }
 import ./helpers/steps { asking, atlas_agreed_after, promise, started }
 import ./main { play }
@@ -64,7 +64,7 @@ test "one day later than the baseline is slipping, no later is too early, and no
 
 test "an executive sees the slip before agreeing, and it's listed after those with a pace" {
   play(() => {
-    (ann, (eve, _)) = (joined("ann"), invited("eve", :executive))
+    (ann, eve) = (invited("ann"), invited("eve", :executive))
     (atlas, beacon, comet) = (started(ann, "Atlas"), started(ann, "Beacon"), started(ann, "Comet"))
     for id in [atlas, beacon] { promise(id, [("2027-03-01", "2027-06-30")]) }
     promise(atlas, [("2027-05-31", "2027-07-07"), ("2027-05-31", "2027-09-07")])

@@ -3,7 +3,7 @@
 import calls { Seen }
 import test_tabs { css }
 import server/scenarios { kill, start }
-import ./helpers/accounts { invited, joined, signed_in }
+import ./helpers/accounts { invited, signed_in }
 import ./helpers/reading { everywhere, shown_on }
 import ./helpers/steps {
   agree_on, asking, atlas_agreed_after, atlas_with_more_scope, promise, started, wait_until,
@@ -198,7 +198,7 @@ test "a date that's back where it was first promised, and a delivery on the base
 
 test "the overview's order goes by each project's baseline" {
   play(() => {
-    (ann, _) = (joined("ann"), invited("eve", :executive))
+    (ann, _) = (invited("ann"), invited("eve", :executive))
     (atlas, beacon) = (started(ann, "Atlas"), started(ann, "Beacon"))
     for (day, first, second) in [
       ("2027-03-01", "2027-06-01", "2027-06-01"),

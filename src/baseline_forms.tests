@@ -1,7 +1,7 @@
 // Asking for a baseline and deciding on it, through the page.
 import test_tabs { BrowserTab, css }
 import server/scenarios { wait }
-import ./helpers/accounts { invited, joined, signed_in }
+import ./helpers/accounts { invited, signed_in }
 import ./helpers/reading { figures }
 import ./helpers/steps { asking, atlas_with_more_scope, forecast, promise, started }
 import ./history
@@ -80,7 +80,7 @@ test "an agreement from an older screen is refused, though the same forecast is 
 
 test "what agreeing would give takes in later forecasts, and says if the baseline wouldn't be used" {
   play(() => {
-    (ann, _) = (joined("ann"), invited("eve", :executive))
+    (ann, _) = (invited("ann"), invited("eve", :executive))
     atlas = started(ann, "Atlas")
     promise(atlas, [("2027-03-01", "2027-04-30"), ("2027-03-15", "2027-05-07")])
     _ = ann.send(asking(atlas, 2))

@@ -3,7 +3,7 @@ import calls { ExportCall, Seen }
 import tasks
 import test_tabs
 import server/scenarios { move_clock }
-import ./helpers/accounts { invited, joined, signed_in }
+import ./helpers/accounts { invited, invited_with_id, signed_in }
 import ./helpers/reading { record_on_screen }
 import ./helpers/steps {
   agree_on, asking, atlas_with_more_scope, forecast, promise, rename, started,
@@ -54,7 +54,7 @@ test "the server refuses a blank reason, even if the page is bypassed" {
 
 test "no forecast from the first day comes after the baseline" {
   play(() => {
-    ann = joined("ann")
+    ann = invited("ann")
     atlas = started(ann, "Atlas")
     promise(atlas, [
       ("2027-03-01", "2027-06-30"), ("2027-03-01", "2027-07-30"), ("2027-03-02", "2027-07-30"),
@@ -104,7 +104,7 @@ fn deciding(id: Str, entry: Int) -> List<ExportCall<()>> {
 
 test "nobody decides on their own project, even if they're an executive" {
   play(() => {
-    (eve, _) = invited("eve", each(:lead, :executive))
+    eve = invited("eve", each(:lead, :executive))
     ember = started(eve, "Ember")
     promise(ember, [("2027-03-01", "2027-06-30"), ("2027-03-08", "2027-07-01")], lead: "eve")
     entry = eve.send(asking(ember, 2))
@@ -121,7 +121,7 @@ test "nobody decides on their own project, even if they're an executive" {
 test "another lead's request or decision is refused just as for a project that doesn't exist" {
   play(() => {
     atlas = atlas_with_more_scope()
-    (bo, entry) = (joined("bo"), signed_in("ann").send(asking(atlas, 2)))
+    (bo, entry) = (invited("bo"), signed_in("ann").send(asking(atlas, 2)))
     replies = [atlas, "nothing"].map(id => {
       [bo.post_call(asking(id, 2))] + deciding(id, entry).map(call => bo.post_call(call))
     })
@@ -162,7 +162,7 @@ test "a baseline outlasts a handover and a reopening, and a request doesn't" wit
   play(() => {
     atlas = atlas_with_more_scope()
     agree_on(atlas, 2)
-    (eve, (bo, bo_id)) = (signed_in("eve"), invited("bo"))
+    (eve, (bo, bo_id)) = (signed_in("eve"), invited_with_id("bo"))
     anns = signed_in("ann").send(asking(atlas, 3))
     eve.send(Server.projects.hand_over(atlas, Seen.of(0), bo_id))
     expect record_on_screen(bo, atlas)[..2] == [
@@ -201,7 +201,7 @@ test "a request and its decision go last in the record, even if the server's dat
 
 test "of an agreement, a refusal and a delivery that come at once, just one ends the request" {
   play(() => {
-    (ann, (eve, _), ada) = (joined("ann"), invited("eve", :executive), signed_in("admin"))
+    (ann, eve, ada) = (invited("ann"), invited("eve", :executive), signed_in("admin"))
     atlas = started(ann, "Atlas")
     promise(atlas, [("2027-03-01", "2027-06-30"), ("2027-03-02", "2027-08-04")])
     entry = ann.send(asking(atlas, 2))

@@ -1,7 +1,7 @@
 // What a click on the chart chooses in a real browser, once the dots are close together.
 import test_tabs { BoundingBox, BrowserTab, css }
 import server/scenarios { wait }
-import ./helpers/accounts { joined, signed_in }
+import ./helpers/accounts { invited, signed_in }
 import ./helpers/steps { date, forecast, started, week }
 import ./main { play }
 import ./questions
@@ -10,7 +10,7 @@ with scenarios, test_tabs
 
 // Starts a project whose date begins `days_ahead` away, and moves by `slip` days each week.
 fn steady_project(weeks: Int, days_ahead: Int, slip: Int) -> Text {
-  id = started(joined("ann"), "Atlas")
+  id = started(invited("ann"), "Atlas")
   for i in 0..weeks {
     if i > 0 { wait(week) }
     finish = date("2027-03-01").plus_days(days_ahead + slip * i) else never

@@ -2,7 +2,7 @@
 import calls { Seen }
 import test_tabs { BoundingBox, BrowserTab, css }
 import server/scenarios
-import ./helpers/accounts { joined, signed_in }
+import ./helpers/accounts { invited, signed_in }
 import ./helpers/reading { contains }
 import ./helpers/steps { date, forecast, promise, promised_weekly, started, wait_until }
 import ./main { play }
@@ -19,7 +19,7 @@ fn stray_labels(tab: BrowserTab) -> List<BoundingBox> {
 
 test "a label at the very end of the axis is inside its card" {
   play(() => {
-    atlas = promised_weekly(joined("ann"), "Atlas", ["2027-06-29"])
+    atlas = promised_weekly(invited("ann"), "Atlas", ["2027-06-29"])
     wait_until("2027-05-31")
     forecast(signed_in("ann"), atlas, "2027-08-11")
     (path, width) = each((Text("/projects/{atlas}"), 390), (Text("/"), 1_280))
@@ -69,7 +69,7 @@ test "a projected finish near the left edge is clear of the axis, and inside its
       ("2027-12-15", "2027-03-08", "2027-11-15", "Apr 25, 2027"),
       ("2028-06-30", "2027-03-15", "2027-06-30", "Mar 19, 2027"),
     )
-    atlas = started(joined("ann"), "Atlas")
+    atlas = started(invited("ann"), "Atlas")
     promise(atlas, [("2027-03-01", first), (day, second)])
     tab = signed_in("admin").open_tab("/projects/{atlas}")
     for width in [390, 360, 320, 1_280] {

@@ -2,7 +2,7 @@
 import calls { Seen }
 import test_tabs { css }
 import server/scenarios { TestClient, wait }
-import ./helpers/accounts { joined, signed_in }
+import ./helpers/accounts { invited, signed_in }
 import ./helpers/reading { everywhere, figures, shown_on }
 import ./helpers/steps { forecast, started, wait_until, week }
 import ./main { play }
@@ -12,7 +12,7 @@ with scenarios, test_tabs
 
 test "a mistyped year that's corrected at once doesn't hide a later slip" {
   play(() => {
-    ann = joined("ann")
+    ann = invited("ann")
     atlas = started(ann, "Atlas")
     forecast(ann, atlas, "2036-04-10")
     forecast(ann, atlas, "2027-04-10")
@@ -40,7 +40,7 @@ test "a mistyped year that's corrected at once doesn't hide a later slip" {
 
 test "a date that's put back on the first day is where the pace and the delivery are measured from" {
   play(() => {
-    ann = joined("ann")
+    ann = invited("ann")
     atlas = started(ann, "Atlas")
     forecast(ann, atlas, "2027-04-01")
     forecast(ann, atlas, "2027-06-01")
@@ -66,7 +66,7 @@ test "a date that's put back on the first day is where the pace and the delivery
 
 test "after the first day, a date counts as a move until it's corrected" {
   play(() => {
-    ann = joined("ann")
+    ann = invited("ann")
     atlas = started(ann, "Atlas")
     forecast(ann, atlas, "2027-04-10")
     wait(24h)
@@ -92,7 +92,7 @@ fn said_of(lead: TestClient, id: Str) -> List<Text> {
 test "whatever was replaced on its first day, a project reads as if that had never been promised" {
   set_time_limit(2m)
   play(() => {
-    ann = joined("ann")
+    ann = invited("ann")
     (corrected, clean) = (started(ann, "Atlas"), started(ann, "Beacon"))
     for slip in each("2036-06-01", "2027-03-01", "2027-06-02 2027-05-31").split(' ') {
       forecast(ann, corrected, slip)

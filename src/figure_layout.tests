@@ -1,7 +1,7 @@
 // How the figures and their captions are laid out in a real browser.
 import test_tabs { BrowserTab, css }
 import server/scenarios
-import ./helpers/accounts { invited, joined, signed_in }
+import ./helpers/accounts { invited, signed_in }
 import ./helpers/steps { agree_on, asking, promise, started }
 import ./main { play }
 
@@ -9,7 +9,7 @@ with scenarios, test_tabs
 
 // Atlas has an agreed baseline and a recent pace, and Beacon has neither. This ends on May 31.
 fn atlas_and_beacon() -> (Text, Text) {
-  (ann, _) = (joined("ann"), invited("eve", :executive))
+  (ann, _) = (invited("ann"), invited("eve", :executive))
   (atlas, beacon) = (started(ann, "Atlas"), started(ann, "Beacon"))
   promise(beacon, [("2027-03-01", "2027-06-30")])
   promise(atlas, [("2027-03-01", "2027-06-30"), ("2027-03-22", "2027-08-04")])

@@ -1,7 +1,7 @@
 import calls { ExportCall }
 import tasks
 import server/scenarios { TestClient, anonymous, kill, start, wait }
-import ./helpers/accounts { invited, joined, signed_in }
+import ./helpers/accounts { invited, signed_in }
 import ./helpers/steps { adding, date, entries_of, forecast, started, week }
 import ./history
 import ./main { play }
@@ -10,7 +10,7 @@ with scenarios
 
 test "each forecast is dated by the server, and the pace is worked out from them" {
   play(() => {
-    ann = joined("ann")
+    ann = invited("ann")
     atlas = started(ann, "Atlas")
     forecast(ann, atlas, "2027-04-30", "")
     wait(week)
@@ -29,7 +29,7 @@ test "each forecast is dated by the server, and the pace is worked out from them
 
 test "going quiet doesn't improve the pace" {
   play(() => {
-    ann = joined("ann")
+    ann = invited("ann")
     atlas = started(ann, "Atlas")
     forecast(ann, atlas, "2027-04-30")
     wait(week)
@@ -41,7 +41,7 @@ test "going quiet doesn't improve the pace" {
 
 test "nobody but the lead can add a forecast, and another lead can't tell the project is there" {
   play(() => {
-    (ann, bo, (eve, _)) = (joined("ann"), joined("bo"), invited("eve", :executive))
+    (ann, bo, eve) = (invited("ann"), invited("bo"), invited("eve", :executive))
     atlas = started(ann, "Atlas")
     call = adding(atlas, 0, "2027-04-30")
     for executive in [eve, signed_in("admin")] {
@@ -59,7 +59,7 @@ test "nobody but the lead can add a forecast, and another lead can't tell the pr
 
 test "a finish can be today, but not yesterday or ten years away" {
   play(() => {
-    ann = joined("ann")
+    ann = invited("ann")
     atlas = started(ann, "Atlas")
     expect forecast(ann, atlas, "2027-02-28") fails e and e.message.contains("already passed")
     expect forecast(ann, atlas, "2037-03-01") fails e and e.message.contains("Check the year")
@@ -70,7 +70,7 @@ test "a finish can be today, but not yesterday or ten years away" {
 
 test "only a date that has moved needs a reason" {
   play(() => {
-    ann = joined("ann")
+    ann = invited("ann")
     atlas = started(ann, "Atlas")
     forecast(ann, atlas, "2027-04-30", "")
     forecast(ann, atlas, "2027-04-30", "")
@@ -81,7 +81,7 @@ test "only a date that has moved needs a reason" {
 
 test "of three forecasts that are sent at once from the same screen, one is saved" {
   play(() => {
-    ann = joined("ann")
+    ann = invited("ann")
     atlas = started(ann, "Atlas")
     simulate(only: [], () => {
       replies = tasks.map_index(3, i => ann.post_call(adding(atlas, 0, "2027-05-1{i}")))
@@ -93,7 +93,7 @@ test "of three forecasts that are sent at once from the same screen, one is save
 
 test "a forecast is saved once, even if the server crashes or its disk fails" {
   play(() => {
-    ann = joined("ann")
+    ann = invited("ann")
     atlas = started(ann, "Atlas")
     same_call = ann.with_header("idempotency-key", "first-forecast")
     _ = simulate(() => same_call.post_call(adding(atlas, 0, "2027-04-30")))

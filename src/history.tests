@@ -2,7 +2,7 @@
 import calls { Seen }
 import test_tabs { BrowserTab, css }
 import server/scenarios { TestClient, wait }
-import ./helpers/accounts { joined, signed_in }
+import ./helpers/accounts { invited, signed_in }
 import ./helpers/reading { figures, line }
 import ./helpers/steps { entries_of, forecast, promised_weekly, started, week }
 import ./main { play }
@@ -11,7 +11,7 @@ with scenarios, test_tabs
 
 test "a slipping project shows its pace, its projected finish and every forecast" {
   play(() => {
-    atlas = promised_weekly(joined("ann"), "Atlas", ["2027-04-30", "2027-05-10", "2027-05-07"])
+    atlas = promised_weekly(invited("ann"), "Atlas", ["2027-04-30", "2027-05-10", "2027-05-07"])
     tab = signed_in("admin").open_tab("/projects/{atlas}")
     expect tab.is_visible("Slipping") and not tab.is_visible("Add forecast")
     expect figures(tab) == [
@@ -31,7 +31,7 @@ test "a slipping project shows its pace, its projected finish and every forecast
 
 test "a project that moves a week each week is getting no closer, and has no projected finish" {
   play(() => {
-    ann = joined("ann")
+    ann = invited("ann")
     tab = ann.open_tab("/projects/{promised_weekly(ann, "Atlas", ["2027-04-30", "2027-05-07"])}")
     expect tab.texts(css("hgroup .badge")) == ["Getting no closer"]
     expect figures(tab)[4..]
@@ -41,7 +41,7 @@ test "a project that moves a week each week is getting no closer, and has no pro
 
 test "a date that holds or comes forward isn't called slipping" {
   play(() => {
-    ann = joined("ann")
+    ann = invited("ann")
     tab = ann.open_tab("/projects/{promised_weekly(ann, "Atlas", ["2027-04-30", "2027-04-30"])}")
     expect tab.texts(css("hgroup .badge")) == ["Holding"]
     expect figures(tab)[4..] == ["0.0 days", "over 7 days", "Apr 30, 2027", "as promised"]
@@ -57,7 +57,7 @@ test "a date that holds or comes forward isn't called slipping" {
 
 test "a project that has steadied shows its recent pace beside the whole one" {
   play(() => {
-    ann = joined("ann")
+    ann = invited("ann")
     atlas = promised_weekly(ann, "Atlas", ["2027-06-01", "2027-06-09"])
     wait(week * 2)
     ann_later = signed_in("ann")
@@ -70,7 +70,7 @@ test "a project that has steadied shows its recent pace beside the whole one" {
 
 test "a lead records their first forecast" {
   play(() => {
-    ann = joined("ann")
+    ann = invited("ann")
     tab = ann.open_tab("/projects/{started(ann, "Atlas")}")
     expect tab.is_visible("No forecasts yet")
     tab.click("Add forecast")
@@ -89,7 +89,7 @@ test "a lead records their first forecast" {
 
 test "the form shows what a new date would do, and asks why it has moved" {
   play(() => {
-    ann = joined("ann")
+    ann = invited("ann")
     atlas = promised_weekly(ann, "Atlas", ["2027-04-30", "2027-05-10"])
     wait(week)
     tab = ann.open_tab("/projects/{atlas}?forecasting=true")
@@ -110,7 +110,7 @@ test "the form shows what a new date would do, and asks why it has moved" {
 
 test "a forecast is recorded once, whatever the network does" {
   play(() => {
-    ann = joined("ann")
+    ann = invited("ann")
     atlas = promised_weekly(ann, "Atlas", ["2027-04-30"])
     tab = ann.open_tab("/projects/{atlas}?forecasting=true")
     tab.set_network(each(:lost_request(1), :lost_reply(1), :repeat(5s)))
@@ -122,7 +122,7 @@ test "a forecast is recorded once, whatever the network does" {
 
 test "a form that was opened before another forecast stops once, and keeps what was typed" {
   play(() => {
-    ann = joined("ann")
+    ann = invited("ann")
     atlas = promised_weekly(ann, "Atlas", ["2027-04-30"])
     tab = ann.open_tab("/projects/{atlas}?forecasting=true")
     tab.type("Expected finish", "2027-05-03")
@@ -143,7 +143,7 @@ test "a form that was opened before another forecast stops once, and keeps what 
 
 test "the chart draws each forecast against its day, and the pace up to the finish line" {
   play(() => {
-    ann = joined("ann")
+    ann = invited("ann")
     atlas = promised_weekly(ann, "Atlas", ["2027-04-30", "2027-05-10", "2027-05-07"])
     wait(week)
     tab = ann.open_tab("/projects/{atlas}")
@@ -178,7 +178,7 @@ test "the chart draws each forecast against its day, and the pace up to the fini
 
 test "the chart of a project that's getting no closer marks no finish" {
   play(() => {
-    ann = joined("ann")
+    ann = invited("ann")
     tab = ann.open_tab("/projects/{promised_weekly(ann, "Atlas", ["2027-04-30", "2027-05-07"])}")
     expect tab.count(css(".landing")) == 0
     expect tab.texts(css(".verdict")) == [
@@ -200,7 +200,7 @@ fn lists_dashes(lead: TestClient, id: Str) -> List<Bool> {
 
 test "a legend lists the pace only if a chart has dashes" {
   play(() => {
-    ann = joined("ann")
+    ann = invited("ann")
     atlas = promised_weekly(ann, "Atlas", ["2027-03-10"])
     expect lists_dashes(ann, atlas) == [false, false]
     wait(week)
@@ -222,7 +222,7 @@ test "a legend lists the pace only if a chart has dashes" {
 
 test "a dot, an arrow, the log or a link chooses the forecast that's shown beside the chart" {
   play(() => {
-    ann = joined("ann")
+    ann = invited("ann")
     atlas = promised_weekly(ann, "Atlas", ["2027-04-30", "2027-05-10", "2027-05-07"])
     tab = ann.open_tab("/projects/{atlas}")
     expect tab.is_visible("Forecast 3 of 3") and tab.is_disabled("Later forecast")

@@ -3,7 +3,7 @@ import calls { Edit, ExportCall, Seen }
 import tasks
 import test_tabs { css }
 import server/scenarios { TestClient, kill, start, wait }
-import ./helpers/accounts { invited, joined, signed_in }
+import ./helpers/accounts { invited, invited_with_id, signed_in }
 import ./helpers/steps { adding, entries_of, forecast, rename, started }
 import ./history
 import ./main { play, play_in }
@@ -18,7 +18,7 @@ const no_more_projects = "You can start at most 20 projects in a day. Try again 
 
 test "a project takes ten forecasts in a day, whoever leads it" {
   play(() => {
-    (ann, (bo, bo_id), (eve, _)) = (joined("ann"), invited("bo"), invited("eve", :executive))
+    (ann, (bo, bo_id), eve) = (invited("ann"), invited_with_id("bo"), invited("eve", :executive))
     (atlas, beacon) = (started(ann, "Atlas"), started(ann, "Beacon"))
     for _ in 0..10 { forecast(ann, atlas, "2027-04-10") }
     expect forecast(ann, atlas, "2027-04-10") fails e and e.message == no_more_forecasts
@@ -34,7 +34,7 @@ test "a project takes ten forecasts in a day, whoever leads it" {
 
 test "a project takes ten renames in a day, whoever makes them, and then still a new description" {
   play(() => {
-    (ann, (eve, _)) = (joined("ann"), invited("eve", :executive))
+    (ann, eve) = (invited("ann"), invited("eve", :executive))
     (atlas, beacon) = (started(ann, "Atlas 0"), started(ann, "Beacon"))
     for i in 0..10 {
       rename(if i % 2 == 0 { copy ann } else { copy eve }, atlas, "Atlas {i}", "Atlas {i + 1}")
@@ -56,7 +56,7 @@ test "a project takes ten renames in a day, whoever makes them, and then still a
 
 test "a lead starts twenty projects in a day, and an executive any number" {
   play(() => {
-    (ann, (eve, _)) = (joined("ann"), invited("eve", :executive))
+    (ann, eve) = (invited("ann"), invited("eve", :executive))
     for i in 0..20 { _ = (started(ann, "Atlas {i}"), started(eve, "Ember {i}")) }
     expect started(ann, "Beacon") fails e and e.message == no_more_projects
     _ = started(eve, "Flint")
@@ -103,7 +103,7 @@ fn one_of_each(lead: TestClient, id: Str) -> List<Outcome> {
 
 test "a refused request doesn't count, and nor does a change to the same name" {
   play(() => {
-    ann = joined("ann")
+    ann = invited("ann")
     atlas = nearly_spent(ann, 1)
     expect forecast(ann, atlas, "2027-02-28") fails e and e.message.contains("already passed")
     expect rename(ann, atlas, "Apollo", "Argo") fails e and e.code == "changed_elsewhere"
@@ -116,7 +116,7 @@ test "a refused request doesn't count, and nor does a change to the same name" {
 
 test "the limits last through a restart, until the server's midnight" {
   play_in("America/Los_Angeles", () => {
-    ann = joined("ann")
+    ann = invited("ann")
     atlas = nearly_spent(ann, 0)
     kill()
     start([])
@@ -129,7 +129,7 @@ test "the limits last through a restart, until the server's midnight" {
 
 test "a limit tells a lead nothing of another's project" {
   play(() => {
-    (admin, ann, (bo, bo_id)) = (signed_in("admin"), joined("ann"), invited("bo"))
+    (admin, ann, (bo, bo_id)) = (signed_in("admin"), invited("ann"), invited_with_id("bo"))
     atlas = nearly_spent(ann, 0)
     expect bo.send(adding(atlas, 10, "2027-04-10")) fails e and e.kind is :not_found
     expect bo.send(renaming(atlas, "Argo")) fails e and e.kind is :not_found
@@ -144,7 +144,7 @@ test "a limit tells a lead nothing of another's project" {
 
 test "of three requests that are sent at once with room for one, one is accepted" {
   play(() => {
-    ann = joined("ann")
+    ann = invited("ann")
     atlas = nearly_spent(ann, 1)
     simulate(only: [], () => {
       outcomes = tasks.map_index(3, _ => one_of_each(ann, atlas))
@@ -162,7 +162,7 @@ test "of three requests that are sent at once with room for one, one is accepted
 
 test "each form gives its limit, and keeps what was typed" with test_tabs {
   play(() => {
-    ann = joined("ann")
+    ann = invited("ann")
     tab = ann.open_tab("/projects/{nearly_spent(ann, 0)}?forecasting=true")
     tab.type("Expected finish", "2027-05-01")
     tab.type("Why has it moved?", "Flu.")

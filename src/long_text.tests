@@ -1,7 +1,7 @@
 // What happens to text that's too long for its field.
 import test_tabs { BrowserTab, css }
 import server/scenarios { TestClient }
-import ./helpers/accounts { joined, signed_in }
+import ./helpers/accounts { invited, signed_in }
 import ./helpers/steps { entries_of, promised_weekly, started, threads_of }
 import ./main { play }
 import ./people
@@ -12,7 +12,7 @@ with scenarios, test_tabs
 
 test "a pasted reason that's too long is refused, and isn't recorded without its end" {
   play(() => {
-    ann = joined("ann")
+    ann = invited("ann")
     atlas = started(ann, "Atlas")
     tab = ann.open_tab("/projects/{atlas}?forecasting=true")
     reason: Text = "{"The vendor is late. ".repeat(15)}This date assumes that they ship in May."

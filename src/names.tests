@@ -3,7 +3,7 @@ import tasks
 import test_tabs { css }
 import server/scenarios { TestClient, anonymous, checkpoint, start, wait }
 import ./account
-import ./helpers/accounts { invited, mailed_code, signed_in }
+import ./helpers/accounts { invited, invited_with_id, mailed_code, signed_in }
 import ./main { play }
 import ./people
 import ./reset
@@ -20,7 +20,7 @@ fn names(staff: TestClient) -> List<Text> { staff.send(Server.people.list()).map
 
 test "an executive can't invite their own second address under a lead's name" {
   play(() => {
-    (_, (eve, _)) = (invited("ann", shown_as: "Ann"), invited("eve", :executive))
+    (_, eve) = (invited("ann", shown_as: "Ann"), invited("eve", :executive))
     since = checkpoint()
     expect invite(eve, " ANN ", "eve2") fails e and e.message == taken
     wait(1m)
@@ -30,7 +30,7 @@ test "an executive can't invite their own second address under a lead's name" {
 
 test "a disabled account and a waiting invitation keep their names, until that's withdrawn" {
   play(() => {
-    ((_, ann_id), (eve, _)) = (invited("ann", shown_as: "Ann"), invited("eve", :executive))
+    ((_, ann_id), eve) = (invited_with_id("ann", shown_as: "Ann"), invited("eve", :executive))
     eve.send(Server.people.set_disabled(ann_id, true))
     expect invite(eve, " ANN ", "eve2") fails e and e.message == taken
     invite(eve, "Ann B", "eve2")

@@ -1,7 +1,7 @@
 import calls { Seen }
 import server/scenarios { Checkpoint, checkpoint, last_as_reply, wait }
 import ./baselines
-import ./helpers/accounts { invited, joined, signed_in }
+import ./helpers/accounts { invited, invited_with_id, signed_in }
 import ./helpers/steps { asking, atlas_scene, atlas_with_more_scope, forecast, started, week }
 import ./main { play }
 import ./people
@@ -58,7 +58,8 @@ test "a lead is mailed when their request for a baseline is decided" {
 
 test "someone who can no longer see a project isn't mailed about it" {
   play(() => {
-    (admin, ann, (eve, eve_id)) = (signed_in("admin"), joined("ann"), invited("eve", :executive))
+    (admin, ann, (eve, eve_id)) =
+      (signed_in("admin"), invited("ann"), invited_with_id("eve", :executive))
     atlas = started(ann, "Atlas")
     forecast(ann, atlas, "2027-04-30")
     id = eve.send(Server.questions.ask(atlas, 1, "Why?"))
@@ -73,7 +74,7 @@ test "someone who can no longer see a project isn't mailed about it" {
 
 test "a new lead is told, even of a project whose name has a line break" {
   play(() => {
-    (admin, ann, (_, bo_id)) = (signed_in("admin"), joined("ann"), invited("bo"))
+    (admin, ann, (_, bo_id)) = (signed_in("admin"), invited("ann"), invited_with_id("bo"))
     (since, atlas) = (checkpoint(), started(ann, "Atlas\r\nTwo"))
     admin.send(Server.projects.hand_over(atlas, Seen.of(0), bo_id))
     expect (mail_count("ann", since), mail_count("bo", since)) == (0, 1)
@@ -83,7 +84,7 @@ test "a new lead is told, even of a project whose name has a line break" {
 
 test "a lead is reminded a week after their last forecast, and weekly until the project closes" {
   play(() => {
-    ann = joined("ann")
+    ann = invited("ann")
     (since, atlas) = (checkpoint(), started(ann, "Atlas"))
     wait(72h)
     forecast(ann, atlas, "2027-04-30")

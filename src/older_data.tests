@@ -44,7 +44,7 @@ test "names that are already shared stay, but no invitation is sent under one" {
 test "an older project has no entries for its past, but a reopening gives its delivery's day"
     with test_tabs {
   play_on_older_data(() => {
-    (eve, _) = invited("eve", :executive)
+    eve = invited("eve", :executive)
     atlas = copy eve.send(Server.projects.list()).projects[0].id
     expect record_on_screen(eve, atlas) == []
 

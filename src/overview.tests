@@ -2,7 +2,7 @@
 import calls { Seen }
 import test_tabs { css }
 import server/scenarios { TestClient, becomes_true, wait }
-import ./helpers/accounts { invited, joined, signed_in }
+import ./helpers/accounts { invited, invited_with_id, signed_in }
 import ./helpers/steps { forecast, promised_weekly, started, week }
 import ./main { play }
 import ./projects
@@ -11,7 +11,7 @@ with scenarios, test_tabs
 
 // Ends on March 15. Ann leads the first three projects, and Bo the rest.
 fn six_projects() -> (TestClient, TestClient) {
-  (ann, bo) = (joined("ann"), joined("bo"))
+  (ann, bo) = (invited("ann"), invited("bo"))
   (atlas, beacon, comet) = (started(ann, "Atlas"), started(ann, "Beacon"), started(ann, "Comet"))
   (delta, ember, _) = (started(bo, "Delta"), started(bo, "Ember"), started(bo, "Flint"))
   for id in [copy atlas, copy beacon, copy comet] { forecast(ann, id, "2027-04-30") }
@@ -81,9 +81,9 @@ test "a lead sees their own projects, and which of them are due a forecast" {
 
 test "a new lead isn't told that the old lead's forecast was theirs" {
   play(() => {
-    atlas = promised_weekly(joined("ann"), "Atlas", ["2027-03-03"])
+    atlas = promised_weekly(invited("ann"), "Atlas", ["2027-03-03"])
     wait(72h)
-    (bo, bo_id) = invited("bo")
+    (bo, bo_id) = invited_with_id("bo")
     signed_in("admin").send(Server.projects.hand_over(atlas, Seen.of(0), bo_id))
     expect bo.open_tab("/").texts(css(".to-do small")) == ["Its promised date has passed."]
   })
@@ -93,7 +93,7 @@ test "whatever is due, a lead who has made no forecast isn't spoken to as if the
   play(() => {
     _ = six_projects()
     wait(each(0h, week, week * 10))
-    (admin, (cy, cy_id)) = (signed_in("admin"), invited("cy"))
+    (admin, (cy, cy_id)) = (signed_in("admin"), invited_with_id("cy"))
     for project in admin.send(Server.projects.list()).projects {
       admin.send(Server.projects.hand_over(project.id, Seen.of(0), cy_id))
     }
@@ -106,7 +106,7 @@ test "whatever is due, a lead who has made no forecast isn't spoken to as if the
 
 test "an executive's open screen follows a new forecast" {
   play(() => {
-    ann = joined("ann")
+    ann = invited("ann")
     atlas = promised_weekly(ann, "Atlas", ["2027-04-30", "2027-04-30"])
     tab = signed_in("admin").open_tab("/")
     expect tab.texts(css(".project-card .badge")) == ["Holding"]
@@ -117,7 +117,7 @@ test "an executive's open screen follows a new forecast" {
 
 test "the totals count a gaining project, and leave out one that's closed" {
   play(() => {
-    (admin, ann) = (signed_in("admin"), joined("ann"))
+    (admin, ann) = (signed_in("admin"), invited("ann"))
     ids = ["Atlas", "Beacon", "Comet", "Delta", "Ember"].map(name => started(ann, name))
     for id in ids { forecast(ann, id, "2027-03-16") }
     wait(week)

@@ -2,7 +2,7 @@
 import calls { Seen }
 import test_tabs { BrowserTab, css }
 import server/scenarios { wait }
-import ./helpers/accounts { joined, signed_in }
+import ./helpers/accounts { invited, signed_in }
 import ./helpers/reading { everywhere, figures, shown_on, totals }
 import ./helpers/steps { asking, forecast, promise, promised_weekly, started, wait_until, week }
 import ./main { play }
@@ -12,7 +12,7 @@ with scenarios, test_tabs
 
 // Ann promises April 10 on March 1, and then `second` on March 8.
 fn atlas_promising(second: Str) -> Text {
-  promised_weekly(joined("ann"), "Atlas", ["2027-04-10", second])
+  promised_weekly(invited("ann"), "Atlas", ["2027-04-10", second])
 }
 
 const overdue = "Forecast overdue: 1"
@@ -108,7 +108,7 @@ test "a project is still getting no closer once its date has passed" {
 
 test "a project with one forecast can be past its date, and still has no pace" {
   play(() => {
-    atlas = promised_weekly(joined("ann"), "Atlas", ["2027-03-14"])
+    atlas = promised_weekly(invited("ann"), "Atlas", ["2027-03-14"])
     expect shown_on("2027-03-15", atlas) == everywhere(
       ["Past its date", "Not known", "Too early to tell"],
       ["Past its date: 1", overdue],
@@ -144,7 +144,7 @@ test "a projected finish that has passed is in no sentence or chart, and nothing
 
 test "those past their date are red, come after those getting no closer, and can be filtered" {
   play(() => {
-    ann = joined("ann")
+    ann = invited("ann")
     ids = ["Atlas", "Beacon", "Comet", "Delta"].map(name => started(ann, name))
     for i, finish in ["2027-04-10", "2027-04-10", "2027-05-10", "2027-04-10"] {
       forecast(ann, ids[i], finish)

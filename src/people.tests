@@ -1,6 +1,6 @@
 import test_tabs { css, open_tab }
 import server/scenarios { TestClient, anonymous, checkpoint, kill, start }
-import ./helpers/accounts { id_of, invited, mailed_code, signed_in }
+import ./helpers/accounts { id_of, invited, invited_with_id, mailed_code, signed_in }
 import ./helpers/steps { started }
 import ./history
 import ./main { play }
@@ -29,7 +29,7 @@ test "an admin invites someone as an executive, demotes them, and disables them"
 
 test "an executive can't give a role, or change their equals or an admin" with scenarios {
   play(() => {
-    ((ann, _), _) = (invited("ann", :executive), invited("bo", :executive))
+    (ann, _) = (invited("ann", :executive), invited("bo", :executive))
     inviting = Server.people.invite("cy", "cy@example.com", :executive)
     expect ann.send(inviting) fails e and e.kind is :forbidden
     for person in ann.send(Server.people.list()) {
@@ -41,7 +41,7 @@ test "an executive can't give a role, or change their equals or an admin" with s
 test "an executive can't promote a lead, and loses sight of others' projects once demoted"
     with scenarios {
   play(() => {
-    ((eve, eve_id), (bo, bo_id)) = (invited("eve", :executive), invited("bo"))
+    ((eve, eve_id), (bo, bo_id)) = (invited_with_id("eve", :executive), invited_with_id("bo"))
     beacon = started(bo, "Beacon")
     expect eve.send(Server.people.set_role(bo_id, :executive)) fails e and e.kind is :forbidden
     expect bo.send(Server.account.my_role()) is :lead
@@ -55,7 +55,7 @@ test "an executive can't promote a lead, and loses sight of others' projects onc
 
 test "an admin can disable another, even the first, but not themselves" with scenarios {
   play(() => {
-    ((ann, ann_id), first) = (invited("ann", :admin), signed_in("admin"))
+    ((ann, ann_id), first) = (invited_with_id("ann", :admin), signed_in("admin"))
     ann.send(Server.people.set_disabled(id_of(ann, "admin"), true))
     expect first.send(Server.people.list()) fails e and e.kind is :signed_out
     expect ann.send(Server.people.set_disabled(ann_id, true)) fails e and e.kind is :forbidden
@@ -78,7 +78,7 @@ fn disabled(staff: TestClient) -> List<Text> {
 
 test "an executive can't let back in a lead whom an admin has disabled" with scenarios, test_tabs {
   play(() => {
-    ((_, ann_id), (eve, _)) = (invited("ann"), invited("eve", :executive))
+    ((_, ann_id), eve) = (invited_with_id("ann"), invited("eve", :executive))
     adas = signed_in("admin").open_tab("/people")
     adas.click("Disable ann@example.com")
 
@@ -97,7 +97,7 @@ test "an executive can't let back in a lead whom an admin has disabled" with sce
 test "an executive can disable a lead or withdraw an invitation, but only an admin can enable"
     with scenarios, test_tabs {
   play(() => {
-    (_, (eve, _)) = (invited("bo"), invited("eve", :executive))
+    (_, eve) = (invited("bo"), invited("eve", :executive))
     eve.send(Server.people.invite("cy", "cy@example.com", :lead))
     eves = eve.open_tab("/people")
     for name in ["bo", "cy"] {
@@ -123,7 +123,7 @@ test "whatever else is done to a disabled account, it stays disabled until an ad
     with scenarios {
   set_time_limit(2m)
   play(() => {
-    (admin, (eve, _), since) = (signed_in("admin"), invited("eve", :executive), checkpoint())
+    (admin, eve, since) = (signed_in("admin"), invited("eve", :executive), checkpoint())
     eve.send(Server.people.invite("ann", "ann@example.com", :lead))
     (id, code) = (id_of(admin, "ann"), mailed_code("ann", since))
     has_accepted = each(false, true)
@@ -163,7 +163,7 @@ test "whatever else is done to a disabled account, it stays disabled until an ad
 test "someone's name can be changed or removed only until they accept their invitation"
     with scenarios {
   play(() => {
-    (admin, (_, ann_id)) = (signed_in("admin"), invited("ann"))
+    (admin, (_, ann_id)) = (signed_in("admin"), invited_with_id("ann"))
     for name in ["Bo", "Bob"] {
       admin.send(Server.people.invite(name, "bo@example.com", :lead))
     }

@@ -1,7 +1,7 @@
 import tasks
 import test_tabs { css }
 import server/scenarios { TestClient, anonymous, wait }
-import ./helpers/accounts { invited, joined, signed_in }
+import ./helpers/accounts { invited, invited_with_id, signed_in }
 import ./helpers/reading { figures, line }
 import ./helpers/steps { adding, date, entries_of, forecast, promised_weekly, started, week }
 import ./history
@@ -17,7 +17,7 @@ fn names_seen_by(person: TestClient) -> List<Text> {
 
 test "an executive sees every project, a lead sees their own, and a visitor sees none" {
   play(() => {
-    (ann, bo, (eve, _)) = (joined("ann"), joined("bo"), invited("eve", :executive))
+    (ann, bo, eve) = (invited("ann"), invited("bo"), invited("eve", :executive))
     _ = (started(ann, "Atlas"), started(bo, "Beacon"))
     expect names_seen_by(eve) == ["Atlas", "Beacon"]
     expect names_seen_by(ann) == ["Atlas"]
@@ -27,7 +27,7 @@ test "an executive sees every project, a lead sees their own, and a visitor sees
 
 test "only an executive starts a project for someone else, who has to have an account" {
   play(() => {
-    (admin, ann, (bo, bo_id)) = (signed_in("admin"), joined("ann"), invited("bo"))
+    (admin, ann, (bo, bo_id)) = (signed_in("admin"), invited("ann"), invited_with_id("bo"))
     for_bo = Server.projects.start(Details { name: "Beacon" }, bo_id)
     expect ann.send(for_bo) fails e and e.kind is :forbidden
     _ = admin.send(for_bo)
@@ -42,7 +42,7 @@ test "only an executive starts a project for someone else, who has to have an ac
 
 test "a new lead takes over the project and its questions, and the old one loses sight of it" {
   play(() => {
-    (admin, ann, (bo, bo_id)) = (signed_in("admin"), joined("ann"), invited("bo"))
+    (admin, ann, (bo, bo_id)) = (signed_in("admin"), invited("ann"), invited_with_id("bo"))
     atlas = started(ann, "Atlas")
     forecast(ann, atlas, "2027-04-30")
     question_id = admin.send(Server.questions.ask(atlas, 1, "Why?"))
@@ -58,14 +58,14 @@ test "a new lead takes over the project and its questions, and the old one loses
     forecast(bo, atlas, "2027-05-07")
     expect entries_of(bo, atlas).map(entry => entry.author) == ["ann", "bo"]
 
-    admin.send(Server.projects.hand_over(atlas, Seen.of(1), invited("cy").1))
+    admin.send(Server.projects.hand_over(atlas, Seen.of(1), invited_with_id("cy").1))
     expect admin.send(Server.history.of(atlas)).threads[0].answer?.author == "bo"
   })
 }
 
 test "a forecast that races a handover is saved just if its author was still the lead" {
   play(() => {
-    (admin, ann, (_, bo_id)) = (signed_in("admin"), joined("ann"), invited("bo"))
+    (admin, ann, (_, bo_id)) = (signed_in("admin"), invited("ann"), invited_with_id("bo"))
     atlas = started(ann, "Atlas")
     simulate(only: [], () => {
       replies = tasks.map_index(2, i => if i == 0 {
@@ -82,7 +82,7 @@ test "a forecast that races a handover is saved just if its author was still the
 
 test "a closed project takes no forecasts until an executive reopens it" {
   play(() => {
-    (admin, ann) = (signed_in("admin"), joined("ann"))
+    (admin, ann) = (signed_in("admin"), invited("ann"))
     atlas = started(ann, "Atlas")
     expect admin.send(Server.projects.deliver(atlas, Seen.of(0))) fails e and e.kind is :forbidden
     expect ann.send(Server.projects.cancel(atlas, Seen.of(0))) fails e and e.kind is :forbidden
@@ -104,7 +104,7 @@ test "a closed project takes no forecasts until an executive reopens it" {
 
 test "a rename doesn't undo someone else's" {
   play(() => {
-    (admin, ann) = (signed_in("admin"), joined("ann"))
+    (admin, ann) = (signed_in("admin"), invited("ann"))
     (atlas, seen) = (started(ann, "Atlas"), Details { name: "Atlas" })
     _ = ann.send(Server.projects.describe(atlas, Edit.of(seen, Details { name: "Apollo" })))
     expect admin.send(Server.projects.describe(atlas, Edit.of(seen, Details {
@@ -130,7 +130,7 @@ test "an invitation isn't withdrawn from someone who has been given a project" {
 
 test "an executive starts a project on the page, and chooses its lead" with test_tabs {
   play(() => {
-    (ann, ann_id) = invited("ann")
+    (ann, ann_id) = invited_with_id("ann")
     tab = signed_in("admin").open_tab("/")
     expect tab.is_visible("No projects yet")
     tab.click("New project")
@@ -145,7 +145,7 @@ test "an executive starts a project on the page, and chooses its lead" with test
 test "a delivered project shows when it finished, and is no longer projected or chased"
     with test_tabs {
   play(() => {
-    ann = joined("ann")
+    ann = invited("ann")
     tab = ann.open_tab("/projects/{promised_weekly(ann, "Atlas", ["2027-03-10", "2027-03-13"])}")
     wait(week)
     tab.click("Manage project")
@@ -173,7 +173,7 @@ test "a delivered project shows when it finished, and is no longer projected or 
 
 test "an executive renames a project, hands it over, cancels it and reopens it" with test_tabs {
   play(() => {
-    (ann, (_, bo_id)) = (joined("ann"), invited("bo"))
+    (ann, (_, bo_id)) = (invited("ann"), invited_with_id("bo"))
     atlas = promised_weekly(ann, "Atlas", ["2027-04-30", "2027-05-01"])
     tab = signed_in("admin").open_tab("/projects/{atlas}")
     tab.click("Manage project")
@@ -206,7 +206,7 @@ test "an executive renames a project, hands it over, cancels it and reopens it" 
 test "a lead whose project is handed over while they type can't record the forecast"
     with test_tabs {
   play(() => {
-    (admin, ann, (_, bo_id)) = (signed_in("admin"), joined("ann"), invited("bo"))
+    (admin, ann, (_, bo_id)) = (signed_in("admin"), invited("ann"), invited_with_id("bo"))
     atlas = started(ann, "Atlas")
     tab = ann.open_tab("/projects/{atlas}?forecasting=true")
     tab.type("Expected finish", "2027-04-30")

@@ -1,7 +1,7 @@
 import tasks
 import test_tabs { css }
 import server/scenarios { TestClient, becomes_true, kill, start, wait }
-import ./helpers/accounts { invited, joined, signed_in }
+import ./helpers/accounts { invited, signed_in }
 import ./helpers/steps { atlas_scene, forecast, promised_weekly, threads_of }
 import ./main { play }
 import ./projects
@@ -30,7 +30,7 @@ test "only an executive asks, and only about a forecast that's there" {
     (ann, eve, atlas) = atlas_scene()
     asking = Server.questions.ask(atlas, 1, "Why?")
     expect ann.send(asking) fails e and e.message == "Only an executive can ask about a forecast."
-    expect joined("bo").send(asking) fails e and e.kind is :not_found
+    expect invited("bo").send(asking) fails e and e.kind is :not_found
     expect eve.send(Server.questions.ask(atlas, each(0, 4), "Why?")) fails e
       and e.message == "This project has no such forecast."
   })
@@ -39,7 +39,7 @@ test "only an executive asks, and only about a forecast that's there" {
 test "only the project's lead answers, and not by way of a project of their own" {
   play(() => {
     (_, eve, atlas) = atlas_scene()
-    (bo, id) = (joined("bo"), eve.send(Server.questions.ask(atlas, 1, "Why?")))
+    (bo, id) = (invited("bo"), eve.send(Server.questions.ask(atlas, 1, "Why?")))
     answering = Server.questions.answer(atlas, id, "Flu.")
     expect each(eve, signed_in("admin")).send(answering) fails e
       and e.message == "Only this project's lead can answer its questions."
@@ -54,9 +54,9 @@ test "only the project's lead answers, and not by way of a project of their own"
 test "questions that are asked at once are all kept, but only one of two answers is" {
   play(() => {
     // Each order that's tried replays this, so it's kept shorter than `atlas_scene`.
-    ann = joined("ann")
+    ann = invited("ann")
     atlas = promised_weekly(ann, "Atlas", ["2027-04-30"])
-    executives = [invited("eve", :executive).0, signed_in("admin")]
+    executives = [invited("eve", :executive), signed_in("admin")]
     simulate(only: [], () => {
       _ = tasks.map_index(2, i => executives[i].post_call(Server.questions.ask(atlas, 1, "Why?")))
       asked = threads_of(ann, atlas)

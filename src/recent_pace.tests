@@ -2,7 +2,7 @@
 import calls { Seen }
 import test_tabs { css }
 import server/scenarios { becomes_true }
-import ./helpers/accounts { invited, joined, signed_in }
+import ./helpers/accounts { invited, signed_in }
 import ./helpers/reading { everywhere, shown_on }
 import ./helpers/steps { agree_on, atlas_with_more_scope, promise, started, wait_until }
 import ./main { play }
@@ -12,7 +12,7 @@ with scenarios, test_tabs
 
 // Ann makes these promises on March 1, May 3 and May 31.
 fn atlas_promising(first: Str, second: Str, third: Str) -> Text {
-  atlas = started(joined("ann"), "Atlas")
+  atlas = started(invited("ann"), "Atlas")
   _ = invited("eve", :executive)
   promise(atlas, [("2027-03-01", first), ("2027-05-03", second), ("2027-05-31", third)])
   atlas
@@ -138,7 +138,7 @@ test "a gaining project's recent slip is projected too" {
 
 test "27 days is too short for a recent pace" {
   play(() => {
-    (atlas, _) = (started(joined("ann"), "Atlas"), invited("eve", :executive))
+    (atlas, _) = (started(invited("ann"), "Atlas"), invited("eve", :executive))
     promise(atlas, [
       ("2027-03-01", "2027-06-30"), ("2027-05-04", "2027-06-30"), ("2027-05-31", "2027-07-14"),
     ])
@@ -186,7 +186,7 @@ test "a project that's getting no closer shows that it has steadied, but no fini
 test "a finish at the recent pace that's off the calendar says so" {
   set_time_limit(2m)
   play(() => {
-    (atlas, _) = (started(joined("ann"), "Atlas"), invited("eve", :executive))
+    (atlas, _) = (started(invited("ann"), "Atlas"), invited("eve", :executive))
     promise(atlas, [
       ("2027-03-01", "2036-06-01"), ("2027-03-02", "2036-03-03"), ("2030-03-02", "2039-03-03"),
     ])
@@ -201,7 +201,7 @@ test "a finish at the recent pace that's off the calendar says so" {
 // These are the four projects above that have forecasts on March 1, May 3 and May 31, and then
 // Ember, which has no recent pace. This returns their ids.
 fn five_projects() -> List<Text> {
-  (ann, _) = (invited("ann", shown_as: "Annika Johansson").0, invited("eve", :executive))
+  (ann, _) = (invited("ann", shown_as: "Annika Johansson"), invited("eve", :executive))
   ids = ["Atlas", "Beacon", "Comet", "Delta", "Ember"].map(name => started(ann, name))
   for (day, finishes) in [
     ("2027-03-01", "2027-06-04 2027-06-30 2027-06-30 2027-08-31 2027-06-30"),

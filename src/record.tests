@@ -3,7 +3,7 @@ import calls { Edit, Seen }
 import tasks
 import test_tabs { css }
 import server/scenarios { TestClient, kill, move_clock, start, wait }
-import ./helpers/accounts { invited, joined, signed_in }
+import ./helpers/accounts { invited, invited_with_id, signed_in }
 import ./helpers/reading { figures, record_on_screen }
 import ./helpers/steps { forecast, rename, started, wait_until }
 import ./history { Change }
@@ -15,7 +15,7 @@ with scenarios, test_tabs
 
 test "two projects whose names are swapped each show their own rename" {
   play(() => {
-    ann = joined("ann")
+    ann = invited("ann")
     (first, second) = (started(ann, "Atlas"), started(ann, "Beacon"))
     rename(ann, first, "Atlas", "Beacon")
     rename(ann, second, "Beacon", "Atlas")
@@ -32,7 +32,7 @@ test "two projects whose names are swapped each show their own rename" {
 
 test "a reopened project still shows that it was delivered" {
   play(() => {
-    atlas = started(joined("ann"), "Atlas")
+    atlas = started(invited("ann"), "Atlas")
     _ = invited("eve", :executive)
     wait_until("2027-04-05")
     signed_in("ann").send(Server.projects.deliver(atlas, Seen.of(0)))
@@ -48,8 +48,8 @@ test "a reopened project still shows that it was delivered" {
 
 test "handovers show which forecasts they came between, to those who may see the project" {
   play(() => {
-    ((ann, ann_id), (bo, bo_id)) = (invited("ann"), invited("bo"))
-    (eve, _) = invited("eve", :executive)
+    ((ann, ann_id), (bo, bo_id)) = (invited_with_id("ann"), invited_with_id("bo"))
+    eve = invited("eve", :executive)
     atlas = started(ann, "Atlas")
     forecast(ann, atlas, "2027-04-10")
     eve.send(Server.projects.hand_over(atlas, Seen.of(0), bo_id))
@@ -75,7 +75,7 @@ test "handovers show which forecasts they came between, to those who may see the
 
 test "a cancellation and its reopening are on record, and leave the pace alone" {
   play(() => {
-    (admin, (ann, ann_id)) = (signed_in("admin"), invited("ann"))
+    (admin, (ann, ann_id)) = (signed_in("admin"), invited_with_id("ann"))
     atlas = admin.send(Server.projects.start(Details { name: "Atlas" }, ann_id))
     forecast(ann, atlas, "2027-04-10")
     wait_until("2027-03-08")
@@ -97,7 +97,8 @@ test "a cancellation and its reopening are on record, and leave the pace alone" 
 
 test "a refused request, and a change to the same name or lead, add nothing" {
   play(() => {
-    (admin, (ann, ann_id), (bo, bo_id)) = (signed_in("admin"), invited("ann"), invited("bo"))
+    (admin, (ann, ann_id), (bo, bo_id)) =
+      (signed_in("admin"), invited_with_id("ann"), invited_with_id("bo"))
     atlas = started(ann, "Atlas")
     rename(ann, atlas, "Atlas", "Atlas")
     admin.send(Server.projects.hand_over(atlas, Seen.of(0), ann_id))
@@ -111,7 +112,7 @@ test "a refused request, and a change to the same name or lead, add nothing" {
 
 test "an entry keeps the name of an invited lead who is later renamed or withdrawn" {
   play(() => {
-    (admin, (ann, ann_id)) = (signed_in("admin"), invited("ann"))
+    (admin, (ann, ann_id)) = (signed_in("admin"), invited_with_id("ann"))
     atlas = started(ann, "Atlas")
     admin.send(Server.people.invite("Bo", "bo@example.com", :lead))
     bo = admin.send(Server.people.list()).first_where(person => person.is_invited) else never
@@ -142,7 +143,7 @@ test "an entry has the server's day and goes last, even if that day has gone bac
 
 test "of changes that are made at once, the record has just those that were accepted" {
   play(() => {
-    (admin, ann, (_, bo_id)) = (signed_in("admin"), joined("ann"), invited("bo"))
+    (admin, ann, (_, bo_id)) = (signed_in("admin"), invited("ann"), invited_with_id("bo"))
     atlas = started(ann, "Atlas")
     renaming = Edit.of(Details { name: "Atlas" }, Details { name: "Apollo" })
     changes: List<Change> = [:renamed("Atlas", "Apollo"), :delivered, :handed_over("ann", "bo")]
@@ -163,7 +164,7 @@ test "of changes that are made at once, the record has just those that were acce
 
 test "on a phone too, the log has the numbers that the record refers to" {
   play(() => {
-    ann = joined("ann")
+    ann = invited("ann")
     atlas = started(ann, "Atlas")
     for finish in ["2027-04-10", "2027-04-11"] { forecast(ann, atlas, finish) }
     tab = ann.open_tab("/projects/{atlas}")
@@ -174,7 +175,7 @@ test "on a phone too, the log has the numbers that the record refers to" {
 
 test "the longest names don't push an entry's day or author out of sight" {
   play(() => {
-    (ann, _) = invited("ann", shown_as: "W".repeat(100))
+    ann = invited("ann", shown_as: "W".repeat(100))
     atlas = started(ann, "M".repeat(80))
     rename(ann, atlas, "M".repeat(80), "W".repeat(80))
     tab = ann.open_tab("/projects/{atlas}")

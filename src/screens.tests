@@ -3,7 +3,7 @@ import calls { Edit }
 import test_tabs { css, open_tab }
 import server/scenarios
 import ./baselines
-import ./helpers/accounts { invited, joined, sign_in_by_form, signed_in }
+import ./helpers/accounts { invited, invited_with_id, sign_in_by_form, signed_in }
 import ./helpers/steps {
   agree_on, atlas_scene, atlas_with_more_scope, forecast, promised_weekly, started,
 }
@@ -29,7 +29,7 @@ test "a link from a mail leads through signing in to its forecast, and signing o
 test "a lead who follows a link to someone else's project is told, and can go back" {
   play(() => {
     (_, _, atlas) = atlas_scene()
-    tab = joined("bo").open_tab("/projects/{atlas}")
+    tab = invited("bo").open_tab("/projects/{atlas}")
     expect tab.is_visible("That project isn't one of yours.") and not tab.is_visible("People")
     tab.click("Go to the projects")
     expect tab.is_visible("No projects yet")
@@ -62,7 +62,8 @@ test "every screen fits a phone, even with long words" {
 
 test "the overview fits a phone when a lead was invited with their address for a name" {
   play(() => {
-    (_, lead_id) = invited("max", shown_as: "maximiliane.vonhohenberg@engineering.example.com")
+    (_, lead_id) =
+      invited_with_id("max", shown_as: "maximiliane.vonhohenberg@engineering.example.com")
     admin = signed_in("admin")
     _ = admin.send(Server.projects.start(Details { name: "Atlas" }, lead_id))
     tab = admin.open_tab("/")
@@ -74,8 +75,8 @@ test "the overview fits a phone when a lead was invited with their address for a
 test "every screen fits at any width, wherever it shows the longest name that someone can have" {
   set_time_limit(5m)
   play(() => {
-    (ann, _) = invited("ann", shown_as: "W".repeat(100))
-    (eve, _) = invited("eve", :executive, shown_as: "{"W".repeat(99)}M")
+    ann = invited("ann", shown_as: "W".repeat(100))
+    eve = invited("eve", :executive, shown_as: "{"W".repeat(99)}M")
     (atlas, beacon) = (promised_weekly(ann, "Atlas", ["2027-04-30"]), started(ann, "Beacon"))
     asked = ["Why?", "When?"].map(text => eve.send(Server.questions.ask(atlas, 1, text)))
     ann.send(Server.questions.answer(atlas, asked[0], "Flu."))

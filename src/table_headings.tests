@@ -10,7 +10,7 @@ with scenarios, test_tabs
 
 // Eve's table on May 31. It has all ten columns, or nine if no baseline is agreed.
 fn wide_table(lead: Str, is_agreed: Bool = true) -> BrowserTab {
-  (ann, _) = (invited("ann", shown_as: lead).0, invited("eve", :executive))
+  (ann, _) = (invited("ann", shown_as: lead), invited("eve", :executive))
   (atlas, beacon) = (started(ann, "Atlas"), started(ann, "Beacon"))
   promise(beacon, [("2027-03-01", "2027-06-30")])
   promise(atlas, [("2027-03-01", "2027-06-30"), ("2027-03-22", "2027-08-04")])

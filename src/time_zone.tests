@@ -1,7 +1,7 @@
 import calls { Seen }
 import test_tabs { css, open_blank_tab }
 import server/scenarios { start, wait }
-import ./helpers/accounts { joined, sign_in_by_form }
+import ./helpers/accounts { invited, sign_in_by_form }
 import ./helpers/steps { date, entries_of, forecast, started }
 import ./main { play_in }
 import ./projects
@@ -11,7 +11,7 @@ with scenarios
 test "a forecast is dated by the organization's calendar, whatever the device's says"
     with test_tabs {
   play_in("America/Los_Angeles", () => {
-    ann = joined("ann")
+    ann = invited("ann")
     atlas = started(ann, "Atlas")
     wait(18h)  // It's now March 2 in UTC, and the evening of March 1 in Los Angeles.
     forecast(ann, atlas, "2027-03-01")
@@ -29,7 +29,7 @@ test "a forecast is dated by the organization's calendar, whatever the device's 
 
 test "a delivery isn't dated before the last forecast when a new time zone puts the day back" {
   play_in("UTC", () => {
-    ann = joined("ann")
+    ann = invited("ann")
     atlas = started(ann, "Atlas")
     wait(18h)  // It's now March 2 in UTC, and the evening of March 1 in Los Angeles.
     forecast(ann, atlas, "2027-03-02")

@@ -11,15 +11,18 @@ import ../people
 import ../reset
 import ../roles { Role }
 
-// Returns someone whom the admin has invited, and their account's id.
-pub fn invited(name: Str, role: Role = :lead, shown_as: Str? = none) -> (TestClient, Text) {
+// The admin invites someone, who accepts and signs in.
+pub fn invited(name: Str, role: Role = :lead, shown_as: Str? = none) -> TestClient {
+  invited_with_id(name, role, shown_as).0
+}
+
+// This also returns their account's id.
+pub fn invited_with_id(name: Str, role: Role = :lead, shown_as: Str? = none) -> (TestClient, Text) {
   (admin, since) = (signed_in("admin"), checkpoint())
   admin.send(Server.people.invite(shown_as else name, "{name}@example.com", role))
   anonymous().send(Server.reset.set_password(mailed_code(name, since), "a-password"))
   (signed_in(name), id_of(admin, name))
 }
-
-pub fn joined(name: Str) -> TestClient { invited(name).0 }
 
 pub fn id_of(staff: TestClient, name: Str) -> Text {
   everyone = staff.send(Server.people.list())
@@ -38,11 +41,10 @@ pub fn sign_in_by_form(tab: BrowserTab, name: Str, password: Str) {
   tab.click("Sign in")
 }
 
-// Returns the code in the newest mail to them, which starts with that or with a link that ends in
-// it.
+// The code that ends the link in the newest mail to them.
 pub fn mailed_code(name: Str, since: Checkpoint) -> Text {
   to_them: Text = "MAIL {name.lower_ascii()}@example.com"
   expect becomes_true(20s, () => not since.outgoing_calls(to_them).is_empty())
   line = copy last_as_reply(since.outgoing_calls(to_them)).body.lines()[0]
-  Text(line.cut('#').1 else line)
+  Text(line.cut('#').1 else panic("the mail starts with a link"))
 }

@@ -9,7 +9,7 @@ import ../history { Entry }
 import ../projects { Details }
 import ../questions { Thread }
 import ../state { ProjectName }
-import ./accounts { invited, joined, signed_in }
+import ./accounts { invited, signed_in }
 
 pub const week = 168h
 
@@ -78,7 +78,7 @@ pub fn threads_of(person: TestClient, id: Str) -> List<Thread> {
 
 // Ann's Atlas gains five weeks of scope in forecast 2, and then holds. This ends on May 10.
 pub fn atlas_with_more_scope() -> Text {
-  atlas = started(joined("ann"), "Atlas")
+  atlas = started(invited("ann"), "Atlas")
   _ = invited("eve", :executive)
   promise(atlas, [
     ("2027-03-01", "2027-06-30"), ("2027-04-12", "2027-08-04"), ("2027-05-10", "2027-08-04"),
@@ -88,7 +88,7 @@ pub fn atlas_with_more_scope() -> Text {
 
 // Ann starts Atlas and makes these forecasts, and the last is agreed.
 pub fn atlas_agreed_after(forecasts: [(Str, Str)]) -> Text {
-  atlas = started(joined("ann"), "Atlas")
+  atlas = started(invited("ann"), "Atlas")
   _ = invited("eve", :executive)
   promise(atlas, forecasts)
   agree_on(atlas, forecasts.size)
@@ -97,6 +97,6 @@ pub fn atlas_agreed_after(forecasts: [(Str, Str)]) -> Text {
 
 // Ann leads Atlas, which has three forecasts, and Eve is an executive.
 pub fn atlas_scene() -> (TestClient, TestClient, Text) {
-  (ann, (eve, _)) = (joined("ann"), invited("eve", :executive))
+  (ann, eve) = (invited("ann"), invited("eve", :executive))
   (copy ann, eve, promised_weekly(ann, "Atlas", ["2027-04-30", "2027-05-10", "2027-05-07"]))
 }
