@@ -1,5 +1,10 @@
 fn day(number: Int) -> Date { Date.from_day_number(21_000 + number) }
 
+// Each is the day that it was made on, and the finish that it promised.
+fn promised(days: [(Int, Int)]) -> List<Promise> {
+  days.map(((made_on, finish)) => Promise { made_on: day(made_on), finish: day(finish) })
+}
+
 // The pace of a project that first promised day 100 on day 0.
 fn pace_after(made_on: Int, finish: Int) -> Pace {
   Pace.between(
@@ -69,38 +74,29 @@ test "the projection matches letting the days go by one at a time" (passed: u8, 
 }
 
 test "the recent pace starts four weeks back, once there's more history than that" {
-  promises = [0, 7, 14, 35, 42].map(made_on => Promise { made_on: day(made_on), finish: day(100) })
+  promises = promised([0, 7, 14, 35, 42].map(made_on => (made_on, 100)))
   expect recent_start(promises, [])?.made_on == day(14)
   expect recent_start(promises[..4], [])?.made_on == day(7)
   expect recent_start(promises[..each(0, 1, 3)], []) is none
 }
 
 test "27 days isn't four weeks, and of two forecasts on one day the recent pace takes the later" {
-  promises = [(0, 100), (7, 101), (7, 102), (8, 103), (35, 104)].map(
-    ((made_on, finish)) => Promise { made_on: day(made_on), finish: day(finish) }
-  )
+  promises = promised([(0, 100), (7, 101), (7, 102), (8, 103), (35, 104)])
   expect recent_start(promises, [])?.finish == day(102)
 }
 
 test "the first day's last promise starts the pace, and no recent pace starts on that day" {
-  promises = [(0, 3_000), (0, 90), (0, 100), (1, 101), (28, 114)].map(
-    ((made_on, finish)) => Promise { made_on: day(made_on), finish: day(finish) }
-  )
+  promises = promised([(0, 3_000), (0, 90), (0, 100), (1, 101), (28, 114)])
   expect starting(promises) == promises[2] and starting([]) is none
   expect Pace.over(promises[..3], [], day(0))
     == Pace { days_moved: 0, days_passed: 0, outlook: :too_early }
   expect Pace.over(promises, [], day(28)) == pace_after(28, 114)
   expect recent_start(promises, []) is none
-  expect recent_start(promises + [Promise { made_on: day(29), finish: day(114) }], [])
-    == promises[3]
+  expect recent_start(promises + promised([(29, 114)]), []) == promises[3]
 }
 
 test "a project's pace runs from its first promise to its latest, and no other pace is taken for it" {
-  promises = [(0, 100), (7, 130), (28, 114)].map(((made_on, finish)) => Promise {
-    made_on: day(made_on),
-    finish: day(finish),
-  })
-
+  promises = promised([(0, 100), (7, 130), (28, 114)])
   pace = Pace { days_moved: 14, days_passed: 28, outlook: :finishing(day(200)) }
   expect Pace.over(promises, [], day(28)) == pace
   expect is_pace_of(pace, promises, []) and is_pace_of(none, [], [])
@@ -110,11 +106,6 @@ test "a project's pace runs from its first promise to its latest, and no other p
 }
 
 // ## Agreed baselines
-
-// Each is the day that it was made on, and the finish that it promised.
-fn promised(days: [(Int, Int)]) -> List<Promise> {
-  days.map(((made_on, finish)) => Promise { made_on: day(made_on), finish: day(finish) })
-}
 
 test "the baseline is the starting promise until another is agreed, and then that very one" {
   promises = promised([(0, 90), (0, 100), (40, 120), (40, 122), (47, 122)])

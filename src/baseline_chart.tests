@@ -3,7 +3,7 @@ import test_tabs { BrowserTab, css }
 import server/scenarios
 import ./helpers/accounts { invited, signed_in }
 import ./helpers/reading { figures, line }
-import ./helpers/steps { agree_on, atlas_agreed_after, promise, started }
+import ./helpers/steps { agree_on, atlas_promising, promise, started }
 import ./main { play }
 
 with scenarios, test_tabs
@@ -15,7 +15,7 @@ fn drawn(tab: BrowserTab, part: Str = ".promise") -> List<Int> {
 
 test "the chart keeps every forecast, and marks each that was agreed" {
   play(() => {
-    atlas = atlas_agreed_after([("2027-03-01", "2027-06-30"), ("2027-04-12", "2027-08-04")])
+    atlas = atlas_promising([("2027-03-01", "2027-06-30"), ("2027-04-12", "2027-08-04")], agreed: 2)
     promise(atlas, [("2027-04-12", "2027-08-06"), ("2027-04-19", "2027-08-06")])
     agree_on(atlas, 3)
     tab = signed_in("eve").open_tab("/projects/{atlas}")
@@ -31,7 +31,7 @@ test "the chart keeps every forecast, and marks each that was agreed" {
 
 test "a year that was corrected a day late can be left out of the pace and the chart" {
   play(() => {
-    atlas = atlas_agreed_after([("2027-03-01", "2036-04-10"), ("2027-03-02", "2027-04-10")])
+    atlas = atlas_promising([("2027-03-01", "2036-04-10"), ("2027-03-02", "2027-04-10")], agreed: 2)
     promise(atlas, [("2027-03-09", "2027-04-12")])
     tab = signed_in("eve").open_tab("/projects/{atlas}")
     expect tab.texts(css("hgroup .badge")) == ["Slipping"] and figures(tab)[0] == "Apr 10, 2036"

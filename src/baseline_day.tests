@@ -2,36 +2,18 @@
 import test_tabs { css }
 import server/scenarios
 import ./helpers/accounts { invited, signed_in }
-import ./helpers/reading { Shown, everywhere, shown_on }
-import ./helpers/steps { asking, atlas_agreed_after, promise, started }
+import ./helpers/reading { no_closer_at, overdue, shown_on, with_no_pace }
+import ./helpers/steps { asking, atlas_promising, promise, started }
 import ./main { play }
 
 with scenarios, test_tabs
 
-// On May 31, July 7 is agreed as the baseline, and then Ann promises `finish`.
-fn atlas_then_promising(finish: Str) -> Text {
-  atlas = atlas_agreed_after([("2027-03-01", "2027-06-30"), ("2027-05-31", "2027-07-07")])
-  promise(atlas, [("2027-05-31", finish)])
-  atlas
-}
-
-fn with_no_pace(standing: Str, totals: List<Text>) -> Shown {
-  everywhere([standing, "Not known", "Too early to tell"], totals, in_table: "None")
-}
-
-fn no_closer_at(slip: Str) -> Shown {
-  everywhere(
-    ["Getting no closer", slip, "Getting no closer"],
-    ["Getting no closer: 1"],
-    in_table: "None",
-  )
-}
-
-const overdue = "Forecast overdue: 1"
+// On May 31, Ann promises July 7.
+const july_7: List<(Str, Str)> = [("2027-03-01", "2027-06-30"), ("2027-05-31", "2027-07-07")]
 
 test "a slip on the baseline's day is slipping, with no pace, until its date has passed" {
   play(() => {
-    atlas = atlas_then_promising("2027-09-07")
+    atlas = atlas_promising(july_7 + [("2027-05-31", "2027-09-07")], agreed: 2)
     expect shown_on("2027-05-31", atlas) == with_no_pace("Slipping", ["Slipping: 1"])
     for day in ["2027-08-31", "2027-09-07"] {
       expect shown_on(day, atlas) == with_no_pace("Slipping", ["Slipping: 1", overdue])
@@ -44,7 +26,7 @@ test "a slip on the baseline's day is slipping, with no pace, until its date has
 
 test "repeating that date a week later gives it a pace" {
   play(() => {
-    atlas = atlas_then_promising("2027-09-07")
+    atlas = atlas_promising(july_7 + [("2027-05-31", "2027-09-07")], agreed: 2)
     promise(atlas, [("2027-06-07", "2027-09-07")])
     expect shown_on("2027-06-07", atlas) == no_closer_at("+62.0 days")
   })
@@ -58,7 +40,8 @@ test "one day later than the baseline is slipping, no later is too early, and no
       ("2027-07-01", with_no_pace("Too early to tell", [])),
       ("2027-10-15", no_closer_at("+8.2 days")),
     )
-    expect shown_on("2027-05-31", atlas_then_promising(finish)) == expected
+    atlas = atlas_promising(july_7 + [("2027-05-31", finish)], agreed: 2)
+    expect shown_on("2027-05-31", atlas) == expected
   })
 }
 

@@ -4,9 +4,9 @@ import calls { Seen }
 import test_tabs { css }
 import server/scenarios { kill, start }
 import ./helpers/accounts { invited, signed_in }
-import ./helpers/reading { everywhere, shown_on }
+import ./helpers/reading { everywhere, no_closer_at, overdue, shown_on, with_no_pace }
 import ./helpers/steps {
-  agree_on, asking, atlas_agreed_after, atlas_with_more_scope, promise, started, wait_until,
+  agree_on, asking, atlas_promising, more_scope, promise, started, wait_until,
 }
 import ./main { play }
 import ./projects
@@ -46,7 +46,7 @@ fn preview(id: Str, day: Str, finish: Str) -> List<Text> {
 
 test "a date that has held since more scope was agreed is holding" {
   play(() => {
-    atlas = atlas_with_more_scope()
+    atlas = atlas_promising(more_scope)
     expect shown_on("2027-05-10", atlas)
       == everywhere(["Slipping", "+3.5 days", "Oct 29, 2027"], ["Slipping: 1"])
     expect on_overview() == []
@@ -74,14 +74,14 @@ test "a date that has held since more scope was agreed is holding" {
     expect read("/", ".stats dd").filter(it => it.contains("first promised")) == []
     expect shown_on("2027-08-05", atlas) == everywhere(
       ["Past its date", "0.0 days", "Needs a new forecast"],
-      ["Past its date: 1", "Forecast overdue: 1"],
+      ["Past its date: 1", overdue],
     )
   })
 }
 
 test "a later slip is measured from the baseline, as the form shows beforehand" {
   play(() => {
-    atlas = atlas_with_more_scope()
+    atlas = atlas_promising(more_scope)
     agree_on(atlas, 2)
     expect preview(atlas, "2027-05-24", "2027-08-10") == [
       "Since its baseline, the date has moved 6 days later in 42 days. At this pace it would finish on Aug 23, 2027, 13 days later than promised.",
@@ -104,28 +104,20 @@ test "a later slip is measured from the baseline, as the form shows beforehand" 
 
 test "a project can be getting no closer since its baseline" {
   play(() => {
-    atlas = atlas_with_more_scope()
+    atlas = atlas_promising(more_scope)
     agree_on(atlas, 2)
     promise(atlas, [("2027-05-17", "2027-09-08")])
-    expect shown_on("2027-05-17", atlas) == everywhere(
-      ["Getting no closer", "+7.0 days", "Getting no closer"],
-      ["Getting no closer: 1"],
-      in_table: "None",
-    )
+    expect shown_on("2027-05-17", atlas) == no_closer_at("+7.0 days")
   })
 }
 
 test "no agreement hides that a project has been getting no closer since it started" {
   set_time_limit(2m)
   play(() => {
-    atlas = atlas_agreed_after([("2027-03-01", "2027-04-30"), ("2027-03-15", "2027-08-08")])
+    atlas = atlas_promising([("2027-03-01", "2027-04-30"), ("2027-03-15", "2027-08-08")], agreed: 2)
     for (day, slip) in [("2027-05-31", "+7.7 days"), ("2027-06-09", "+7.0 days")] {
       promise(atlas, [(day, "2027-08-08")])
-      expect shown_on(day, atlas) == everywhere(
-        ["Getting no closer", slip, "Getting no closer"],
-        ["Getting no closer: 1"],
-        in_table: "None",
-      )
+      expect shown_on(day, atlas) == no_closer_at(slip)
     }
 
     expect baseline_of(atlas) == ["Baseline", "Aug 8, 2027", "No change since forecast 2"]
@@ -133,8 +125,7 @@ test "no agreement hides that a project has been getting no closer since it star
       "The agreed baseline isn't being used, because the date has moved 100 days later in the 100 days since the starting forecast, and that counts as getting no closer.",
     ]
 
-    expect shown_on("2027-06-10", atlas).screen
-      == ["Getting no closer", "+7.0 days", "Getting no closer"]
+    expect shown_on("2027-06-10", atlas) == no_closer_at("+7.0 days")
     expect preview(atlas, "2027-06-10", "2027-08-09") == [
       "Since its starting forecast, the date has moved 101 days later in 101 days. The project is getting no closer, so there's no finish to project.",
     ]
@@ -149,15 +140,10 @@ test "no agreement hides that a project has been getting no closer since it star
 
 test "another forecast on the baseline's day counts as a move, until it's agreed too" {
   play(() => {
-    atlas = atlas_agreed_after([("2027-03-01", "2027-06-30"), ("2027-04-12", "2027-08-04")])
-    expect shown_on("2027-04-12", atlas)
-      == everywhere(["Too early to tell", "Not known", "Too early to tell"], [], in_table: "None")
+    atlas = atlas_promising([("2027-03-01", "2027-06-30"), ("2027-04-12", "2027-08-04")], agreed: 2)
+    expect shown_on("2027-04-12", atlas) == with_no_pace("Too early to tell", [])
     promise(atlas, [("2027-04-12", "2027-08-06")])
-    expect shown_on("2027-04-12", atlas) == everywhere(
-      ["Slipping", "Not known", "Too early to tell"],
-      ["Slipping: 1"],
-      in_table: "None",
-    )
+    expect shown_on("2027-04-12", atlas) == with_no_pace("Slipping", ["Slipping: 1"])
     expect pace_of(atlas)[..2] == ["Not known", "from the baseline's day alone"]
     expect baseline_of(atlas)
       == ["Baseline", "Aug 4, 2027", "The promised date is 2 days later than this (forecast 2)"]
@@ -182,7 +168,7 @@ test "another forecast on the baseline's day counts as a move, until it's agreed
 
 test "a date that's back where it was first promised, and a delivery on the baseline, read well" {
   play(() => {
-    atlas = atlas_agreed_after([("2027-03-01", "2027-03-12"), ("2027-03-08", "2027-03-10")])
+    atlas = atlas_promising([("2027-03-01", "2027-03-12"), ("2027-03-08", "2027-03-10")], agreed: 2)
     promise(atlas, [("2027-03-09", "2027-03-12")])
     _ = signed_in("ann").send(asking(atlas, 3))
     expect on_overview() == [

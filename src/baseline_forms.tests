@@ -1,9 +1,9 @@
 // Asking for a baseline and deciding on it, through the page.
 import test_tabs { BrowserTab, css }
 import server/scenarios { wait }
-import ./helpers/accounts { invited, signed_in }
+import ./helpers/accounts { signed_in }
 import ./helpers/reading { figures }
-import ./helpers/steps { asking, atlas_with_more_scope, forecast, promise, started }
+import ./helpers/steps { asking, atlas_promising, forecast, more_scope }
 import ./history
 import ./main { play }
 
@@ -21,7 +21,7 @@ fn reviewing(name: Str, id: Str) -> BrowserTab {
 
 test "a lead asks, every screen shows that it's waiting, and an executive sees its effect and agrees" {
   play(() => {
-    atlas = atlas_with_more_scope()
+    atlas = atlas_promising(more_scope)
     anns = signed_in("ann").open_tab("/projects/{atlas}?forecast=1")
     before = figures(anns)
     expect not anns.is_visible(offer)
@@ -53,7 +53,7 @@ test "a lead asks, every screen shows that it's waiting, and an executive sees i
 
 test "an agreement from an older screen is refused, though the same forecast is asked for again" {
   play(() => {
-    atlas = atlas_with_more_scope()
+    atlas = atlas_promising(more_scope)
     _ = signed_in("ann").send(asking(atlas, 2))
     (adas, eves) = (reviewing("admin", atlas), reviewing("eve", atlas))
     eves.click("Decline")
@@ -80,9 +80,8 @@ test "an agreement from an older screen is refused, though the same forecast is 
 
 test "what agreeing would give takes in later forecasts, and says if the baseline wouldn't be used" {
   play(() => {
-    (ann, _) = (invited("ann"), invited("eve", :executive))
-    atlas = started(ann, "Atlas")
-    promise(atlas, [("2027-03-01", "2027-04-30"), ("2027-03-15", "2027-05-07")])
+    atlas = atlas_promising([("2027-03-01", "2027-04-30"), ("2027-03-15", "2027-05-07")])
+    ann = signed_in("ann")
     _ = ann.send(asking(atlas, 2))
     tab = reviewing("eve", atlas)
     expect preview(tab) == ["Too early to tell", "At this pace: Too early to tell"]
@@ -99,7 +98,7 @@ test "what agreeing would give takes in later forecasts, and says if the baselin
 
 test "an agreement is saved once, whatever the network does" {
   play(() => {
-    atlas = atlas_with_more_scope()
+    atlas = atlas_promising(more_scope)
     _ = signed_in("ann").send(asking(atlas, 2))
     tab = reviewing("eve", atlas)
     tab.set_network(each(:lost_request(1), :lost_reply(1), :repeat(5s)))
@@ -112,7 +111,7 @@ test "an agreement is saved once, whatever the network does" {
 
 test "each reason is saved whole up to 300 characters, and beyond that is refused and kept" {
   play(() => {
-    (atlas, letter) = (atlas_with_more_scope(), each("a", "🚀"))
+    (atlas, letter) = (atlas_promising(more_scope), each("a", "🚀"))
     for (name, opener, field, button) in [
       ("ann", offer, "Why should it be?", "Send request"),
       ("eve", "Review the request", "If you decline, say why", "Decline"),

@@ -6,7 +6,7 @@ import server/scenarios { move_clock }
 import ./helpers/accounts { invited, invited_with_id, signed_in }
 import ./helpers/reading { record_on_screen }
 import ./helpers/steps {
-  agree_on, asking, atlas_with_more_scope, forecast, promise, rename, started,
+  agree_on, asking, atlas_promising, forecast, more_scope, promise, rename, started,
 }
 import ./history
 import ./main { play }
@@ -25,7 +25,7 @@ fn waiting_for(id: Str) -> Int? {
 
 test "only the lead can ask, for one forecast at a time" {
   play(() => {
-    atlas = atlas_with_more_scope()
+    atlas = atlas_promising(more_scope)
     (ann, eve) = (signed_in("ann"), signed_in("eve"))
     expect eve.send(asking(atlas, 2)) fails e
       and e.message == "Only this project's lead can ask for a new baseline."
@@ -41,7 +41,7 @@ test "only the lead can ask, for one forecast at a time" {
 
 test "the server refuses a blank reason, even if the page is bypassed" {
   play(() => {
-    (atlas, reason) = (atlas_with_more_scope(), each("", " \u{a0}", "Why."))
+    (atlas, reason) = (atlas_promising(more_scope), each("", " \u{a0}", "Why."))
     (ann, eve) = (signed_in("ann"), signed_in("eve"))
     common: Text = "\"project_id\":\"{atlas}\",\"reason\":\"{reason}\""
     asked = ann.post("/_calls/baselines/request", "\{{common},\"forecast_number\":2}")
@@ -66,7 +66,7 @@ test "no forecast from the first day comes after the baseline" {
 
 test "a request changes no figure, and outlasts forecasts, renames and a handover to the same lead" {
   play(() => {
-    atlas = atlas_with_more_scope()
+    atlas = atlas_promising(more_scope)
     (ann, eve) = (signed_in("ann"), signed_in("eve"))
     pace = ann.send(Server.history.of(atlas)).project.pace
     _ = ann.send(asking(atlas, 3))
@@ -83,7 +83,7 @@ test "a request changes no figure, and outlasts forecasts, renames and a handove
 test "a request lapses for good when its project is delivered, and the record says so"
     with test_tabs {
   play(() => {
-    atlas = atlas_with_more_scope()
+    atlas = atlas_promising(more_scope)
     (ann, eve) = (signed_in("ann"), signed_in("eve"))
     _ = ann.send(asking(atlas, 2))
     ann.send(Server.projects.deliver(atlas, Seen.of(0)))
@@ -120,7 +120,7 @@ test "nobody decides on their own project, even if they're an executive" {
 
 test "another lead's request or decision is refused just as for a project that doesn't exist" {
   play(() => {
-    atlas = atlas_with_more_scope()
+    atlas = atlas_promising(more_scope)
     (bo, entry) = (invited("bo"), signed_in("ann").send(asking(atlas, 2)))
     replies = [atlas, "nothing"].map(id => {
       [bo.post_call(asking(id, 2))] + deciding(id, entry).map(call => bo.post_call(call))
@@ -133,7 +133,7 @@ test "another lead's request or decision is refused just as for a project that d
 
 test "a decision is for one request, and not for another that's just like it" with test_tabs {
   play(() => {
-    atlas = atlas_with_more_scope()
+    atlas = atlas_promising(more_scope)
     (ann, eve, ada) = (signed_in("ann"), signed_in("eve"), signed_in("admin"))
     first = ann.send(asking(atlas, 2))
     eve.send(Server.baselines.decline(atlas, first, "Not yet."))
@@ -160,7 +160,7 @@ test "a decision is for one request, and not for another that's just like it" wi
 
 test "a baseline outlasts a handover and a reopening, and a request doesn't" with test_tabs {
   play(() => {
-    atlas = atlas_with_more_scope()
+    atlas = atlas_promising(more_scope)
     agree_on(atlas, 2)
     (eve, (bo, bo_id)) = (signed_in("eve"), invited_with_id("bo"))
     anns = signed_in("ann").send(asking(atlas, 3))
@@ -188,7 +188,7 @@ test "a baseline outlasts a handover and a reopening, and a request doesn't" wit
 
 test "a request and its decision go last in the record, even if the server's date has gone back" {
   play(() => {
-    atlas = atlas_with_more_scope()
+    atlas = atlas_promising(more_scope)
     (ann, eve) = (signed_in("ann"), signed_in("eve"))
     entry = ann.send(asking(atlas, 2))
     move_clock(-24h)

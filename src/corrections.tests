@@ -3,7 +3,7 @@ import calls { Seen }
 import test_tabs { css }
 import server/scenarios { TestClient, wait }
 import ./helpers/accounts { invited, signed_in }
-import ./helpers/reading { everywhere, figures, shown_on }
+import ./helpers/reading { everywhere, figures, no_closer_at, shown_on, with_no_pace }
 import ./helpers/steps { forecast, started, wait_until, week }
 import ./main { play }
 import ./projects
@@ -24,11 +24,7 @@ test "a mistyped year that's corrected at once doesn't hide a later slip" {
 
     wait(week)
     forecast(ann, atlas, "2027-12-10")
-    expect shown_on("2027-03-08", atlas) == everywhere(
-      ["Getting no closer", "+244.0 days", "Getting no closer"],
-      ["Getting no closer: 1"],
-      in_table: "None",
-    )
+    expect shown_on("2027-03-08", atlas) == no_closer_at("+244.0 days")
 
     tab = ann.open_tab("/projects/{atlas}")
     expect figures(tab)[..4] == ["Apr 10, 2027", "on Mar 1, 2027", "Dec 10, 2027", "244 days later"]
@@ -44,8 +40,7 @@ test "a date that's put back on the first day is where the pace and the delivery
     atlas = started(ann, "Atlas")
     forecast(ann, atlas, "2027-04-01")
     forecast(ann, atlas, "2027-06-01")
-    expect shown_on("2027-03-01", atlas)
-      == everywhere(["Too early to tell", "Not known", "Too early to tell"], [], in_table: "None")
+    expect shown_on("2027-03-01", atlas) == with_no_pace("Too early to tell", [])
 
     wait_until("2027-03-29")
     forecast(ann, atlas, "2027-06-05")
@@ -71,8 +66,7 @@ test "after the first day, a date counts as a move until it's corrected" {
     forecast(ann, atlas, "2027-04-10")
     wait(24h)
     forecast(ann, atlas, "2027-04-11")
-    expect shown_on("2027-03-02", atlas).screen
-      == ["Getting no closer", "+7.0 days", "Getting no closer"]
+    expect shown_on("2027-03-02", atlas) == no_closer_at("+7.0 days")
 
     forecast(ann, atlas, "2027-04-10")
     expect shown_on("2027-03-02", atlas)

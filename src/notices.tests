@@ -2,7 +2,7 @@ import calls { Seen }
 import server/scenarios { Checkpoint, checkpoint, last_as_reply, wait }
 import ./baselines
 import ./helpers/accounts { invited, invited_with_id, signed_in }
-import ./helpers/steps { asking, atlas_scene, atlas_with_more_scope, forecast, started, week }
+import ./helpers/steps { asking, atlas_promising, atlas_scene, forecast, more_scope, started, week }
 import ./main { play }
 import ./people
 import ./projects
@@ -38,7 +38,7 @@ test "a question is mailed to the lead, and its answer to whoever asked" {
 
 test "a lead is mailed when their request for a baseline is decided" {
   play(() => {
-    atlas = atlas_with_more_scope()
+    atlas = atlas_promising(more_scope)
     (ann, eve) = (signed_in("ann"), signed_in("eve"))
     wait(1m)
     since = checkpoint()

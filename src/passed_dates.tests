@@ -3,23 +3,23 @@ import calls { Seen }
 import test_tabs { BrowserTab, css }
 import server/scenarios { wait }
 import ./helpers/accounts { invited, signed_in }
-import ./helpers/reading { everywhere, figures, shown_on, totals }
-import ./helpers/steps { asking, forecast, promise, promised_weekly, started, wait_until, week }
+import ./helpers/reading {
+  everywhere, figures, no_closer_at, overdue, shown_on, totals, with_no_pace,
+}
+import ./helpers/steps {
+  asking, atlas_promising, forecast, promise, promised_weekly, started, wait_until, week,
+}
 import ./main { play }
 import ./projects
 
 with scenarios, test_tabs
 
-// Ann promises April 10 on March 1, and then `second` on March 8.
-fn atlas_promising(second: Str) -> Text {
-  promised_weekly(invited("ann"), "Atlas", ["2027-04-10", second])
-}
-
-const overdue = "Forecast overdue: 1"
+// The first forecast of most of these projects.
+const april_10 = ("2027-03-01", "2027-04-10")
 
 test "a date that held is past the day after, until the lead gives a new one" {
   play(() => {
-    atlas = atlas_promising("2027-04-10")
+    atlas = atlas_promising([april_10, ("2027-03-08", "2027-04-10")])
     expect shown_on("2027-04-10", atlas)
       == everywhere(["Holding", "0.0 days", "Apr 10, 2027"], ["Holding or gaining: 1", overdue])
     expect shown_on("2027-04-11", atlas) == everywhere(
@@ -36,7 +36,7 @@ test "a date that held is past the day after, until the lead gives a new one" {
 
 test "a canceled project isn't past its date, until it's reopened" {
   play(() => {
-    atlas = atlas_promising("2027-04-10")
+    atlas = atlas_promising([april_10, ("2027-03-08", "2027-04-10")])
     wait_until("2027-04-11")
     admin = signed_in("admin")
     admin.send(Server.projects.cancel(atlas, Seen.of(0)))
@@ -53,7 +53,7 @@ test "a canceled project isn't past its date, until it's reopened" {
 
 test "a slipping project that's past its date keeps its projected finish until that passes too" {
   play(() => {
-    atlas = atlas_promising("2027-04-11")
+    atlas = atlas_promising([april_10, ("2027-03-08", "2027-04-11")])
     expect shown_on("2027-04-11", atlas)
       == everywhere(["Slipping", "+1.0 days", "Apr 17, 2027"], ["Slipping: 1", overdue])
     for day in ["2027-04-12", "2027-04-17"] {
@@ -70,7 +70,7 @@ test "a slipping project that's past its date keeps its projected finish until t
 
 test "a gaining project needs a new forecast before it's past its date" {
   play(() => {
-    atlas = atlas_promising("2027-04-03")
+    atlas = atlas_promising([april_10, ("2027-03-08", "2027-04-03")])
     expect shown_on("2027-03-21", atlas)
       == everywhere(["Gaining", "−7.0 days", "Mar 21, 2027"], ["Holding or gaining: 1", overdue])
     expect shown_on("2027-03-22", atlas) == everywhere(
@@ -86,7 +86,7 @@ test "a gaining project needs a new forecast before it's past its date" {
 
 test "a date that held and has passed isn't said to agree with the pace" {
   play(() => {
-    atlas = atlas_promising("2027-04-10")
+    atlas = atlas_promising([april_10, ("2027-03-08", "2027-04-10")])
     wait_until("2027-05-31")
     tab = signed_in("admin").open_tab("/projects/{atlas}")
     expect tab.texts(css(".verdict"))
@@ -98,28 +98,22 @@ test "a date that held and has passed isn't said to agree with the pace" {
 
 test "a project is still getting no closer once its date has passed" {
   play(() => {
-    expect shown_on("2027-04-18", atlas_promising("2027-04-17")) == everywhere(
-      ["Getting no closer", "+7.0 days", "Getting no closer"],
-      ["Getting no closer: 1", overdue],
-      in_table: "None",
-    )
+    atlas = atlas_promising([april_10, ("2027-03-08", "2027-04-17")])
+    expect shown_on("2027-04-18", atlas) == no_closer_at("+7.0 days", other_totals: [overdue])
   })
 }
 
 test "a project with one forecast can be past its date, and still has no pace" {
   play(() => {
     atlas = promised_weekly(invited("ann"), "Atlas", ["2027-03-14"])
-    expect shown_on("2027-03-15", atlas) == everywhere(
-      ["Past its date", "Not known", "Too early to tell"],
-      ["Past its date: 1", overdue],
-      in_table: "None",
-    )
+    expect shown_on("2027-03-15", atlas)
+      == with_no_pace("Past its date", ["Past its date: 1", overdue])
   })
 }
 
 test "a projected finish that has passed is in no sentence or chart, and nothing of it is green" {
   play(() => {
-    atlas = atlas_promising("2027-04-03")
+    atlas = atlas_promising([april_10, ("2027-03-08", "2027-04-03")])
     wait_until("2027-03-21")
     tab = signed_in("admin").open_tab("/projects/{atlas}")
     expect tab.texts(css(".landing")) == ["Mar 21, 2027"] and tab.count(css("polyline.trend")) == 1
@@ -178,7 +172,7 @@ test "those past their date are red, come after those getting no closer, and can
 
 test "a screen that's left open overnight sees the date pass" {
   play(() => {
-    atlas = atlas_promising("2027-04-10")
+    atlas = atlas_promising([april_10, ("2027-03-08", "2027-04-10")])
     wait_until("2027-04-10")
     wait(14h + 50m)
     tab = signed_in("admin").open_tab(each("/", "/?show=rows", "/projects/{atlas}"))
@@ -194,7 +188,7 @@ const amber = ".figure:is(.tone-warning, .tone-warning *):not(.tone-plain, .tone
 
 test "in the table, a finish that has passed is amber under both paces, and a day has no color" {
   play(() => {
-    atlas = atlas_promising("2027-04-10")
+    atlas = atlas_promising([april_10, ("2027-03-08", "2027-04-10")])
     wait_until("2027-04-05")
     forecast(signed_in("ann"), atlas, "2027-04-10")
     finishes = "td:is(:nth-child(6), :nth-child(8))"
@@ -221,7 +215,7 @@ fn expect_amber_wherever_said(tab: BrowserTab) {
 test "whether it held, gained or slipped, every screen that asks for a new forecast does so in amber" {
   set_time_limit(2m)
   play(() => {
-    atlas = atlas_promising("2027-04-10")
+    atlas = atlas_promising([april_10, ("2027-03-08", "2027-04-10")])
     promise(atlas, [("2027-04-05", each("2027-04-10", "2027-04-06", "2027-04-12"))])
     _ = signed_in("ann").send(asking(atlas, 2))
     wait_until("2027-04-20")

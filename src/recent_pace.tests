@@ -3,19 +3,16 @@ import calls { Seen }
 import test_tabs { css }
 import server/scenarios { becomes_true }
 import ./helpers/accounts { invited, signed_in }
-import ./helpers/reading { everywhere, shown_on }
-import ./helpers/steps { agree_on, atlas_with_more_scope, promise, started, wait_until }
+import ./helpers/reading { everywhere, no_closer_at, overdue, shown_on }
+import ./helpers/steps { agree_on, atlas_promising, more_scope, promise, started, wait_until }
 import ./main { play }
 import ./projects
 
 with scenarios, test_tabs
 
-// Ann makes these promises on March 1, May 3 and May 31.
-fn atlas_promising(first: Str, second: Str, third: Str) -> Text {
-  atlas = started(invited("ann"), "Atlas")
-  _ = invited("eve", :executive)
-  promise(atlas, [("2027-03-01", first), ("2027-05-03", second), ("2027-05-31", third)])
-  atlas
+// Forecasts on March 1, May 3 and May 31, so that the recent pace is from the second.
+fn to_may_31(first: Str, second: Str, third: Str) -> [(Str, Str); 3] {
+  [("2027-03-01", first), ("2027-05-03", second), ("2027-05-31", third)]
 }
 
 // `slip` is as in "+3.5 days since May 3".
@@ -58,7 +55,7 @@ fn recent_note(id: Str) -> List<Text> {
 
 test "a project that held and then lost seven days a week is no closer lately, and still slipping" {
   play(() => {
-    atlas = atlas_promising("2027-06-04", "2027-06-04", "2027-07-02")
+    atlas = atlas_promising(to_may_31("2027-06-04", "2027-06-04", "2027-07-02"))
     expect shown_on("2027-05-31", atlas)
       == everywhere(["Slipping", "+2.2 days", "Jul 17, 2027"], ["Slipping: 1"])
     for day in ["2027-05-31", "2027-07-18"] {
@@ -72,14 +69,15 @@ test "a project that held and then lost seven days a week is no closer lately, a
 
 test "one that lost a day less has a finish, however far off" {
   play(() => {
-    expect recent_on("2027-05-31", atlas_promising("2027-06-04", "2027-06-04", "2027-07-01"))
+    atlas = atlas_promising(to_may_31("2027-06-04", "2027-06-04", "2027-07-01"))
+    expect recent_on("2027-05-31", atlas)
       == Recent { slip: "+6.8 days since May 3", finish: "Oct 15, 2029" }
   })
 }
 
 test "a finish at the recent pace is shown up to its day, and then needs a new forecast" {
   play(() => {
-    atlas = atlas_promising("2027-06-30", "2027-06-30", "2027-07-14")
+    atlas = atlas_promising(to_may_31("2027-06-30", "2027-06-30", "2027-07-14"))
     expect shown_on("2027-05-31", atlas)
       == everywhere(["Slipping", "+1.1 days", "Jul 22, 2027"], ["Slipping: 1"])
     recent = Recent { slip: "+3.5 days since May 3", finish: "Aug 27, 2027" }
@@ -88,7 +86,7 @@ test "a finish at the recent pace is shown up to its day, and then needs a new f
 
     expect shown_on("2027-08-27", atlas) == everywhere(
       ["Past its date", "+1.1 days", "Needs a new forecast"],
-      ["Past its date: 1", "Forecast overdue: 1"],
+      ["Past its date: 1", overdue],
     )
     expect recent_on("2027-08-27", atlas) == recent
     expect recent_on("2027-08-28", atlas)
@@ -99,7 +97,7 @@ test "a finish at the recent pace is shown up to its day, and then needs a new f
 
 test "a date that has held lately is the finish, and a recent pace starts after the baseline" {
   play(() => {
-    atlas = atlas_with_more_scope()
+    atlas = atlas_promising(more_scope)
     expect shown_on("2027-05-10", atlas)
       == everywhere(["Slipping", "+3.5 days", "Oct 29, 2027"], ["Slipping: 1"])
     expect recent_on("2027-05-10", atlas)
@@ -118,7 +116,7 @@ test "a date that has held lately is the finish, and a recent pace starts after 
 
 test "a recent gain isn't counted on to go on" {
   play(() => {
-    atlas = atlas_promising("2027-06-30", "2027-07-28", "2027-07-21")
+    atlas = atlas_promising(to_may_31("2027-06-30", "2027-07-28", "2027-07-21"))
     expect shown_on("2027-05-31", atlas)
       == everywhere(["Slipping", "+1.6 days", "Aug 6, 2027"], ["Slipping: 1"])
     expect recent_on("2027-05-31", atlas)
@@ -128,7 +126,7 @@ test "a recent gain isn't counted on to go on" {
 
 test "a gaining project's recent slip is projected too" {
   play(() => {
-    atlas = atlas_promising("2027-08-31", "2027-07-31", "2027-08-07")
+    atlas = atlas_promising(to_may_31("2027-08-31", "2027-07-31", "2027-08-07"))
     expect shown_on("2027-05-31", atlas)
       == everywhere(["Gaining", "−1.8 days", "Jul 24, 2027"], ["Holding or gaining: 1"])
     expect recent_on("2027-05-31", atlas)
@@ -138,8 +136,7 @@ test "a gaining project's recent slip is projected too" {
 
 test "27 days is too short for a recent pace" {
   play(() => {
-    (atlas, _) = (started(invited("ann"), "Atlas"), invited("eve", :executive))
-    promise(atlas, [
+    atlas = atlas_promising([
       ("2027-03-01", "2027-06-30"), ("2027-05-04", "2027-06-30"), ("2027-05-31", "2027-07-14"),
     ])
     expect recent_on("2027-05-31", atlas) is none
@@ -148,7 +145,7 @@ test "27 days is too short for a recent pace" {
 
 test "a closed project has no finish at its recent pace, until it's reopened" {
   play(() => {
-    atlas = atlas_promising("2027-06-30", "2027-06-30", "2027-07-14")
+    atlas = atlas_promising(to_may_31("2027-06-30", "2027-06-30", "2027-07-14"))
     (ann, eve) = (signed_in("ann"), signed_in("eve"))
     if each(true, false) {
       eve.send(Server.projects.cancel(atlas, Seen.of(0)))
@@ -166,12 +163,8 @@ test "a closed project has no finish at its recent pace, until it's reopened" {
 
 test "a project that's getting no closer shows that it has steadied, but no finish" {
   play(() => {
-    atlas = atlas_promising("2027-04-30", "2027-07-30", "2027-07-30")
-    expect shown_on("2027-05-31", atlas) == everywhere(
-      ["Getting no closer", "+7.0 days", "Getting no closer"],
-      ["Getting no closer: 1"],
-      in_table: "None",
-    )
+    atlas = atlas_promising(to_may_31("2027-04-30", "2027-07-30", "2027-07-30"))
+    expect shown_on("2027-05-31", atlas) == no_closer_at("+7.0 days")
     expect recent_on("2027-05-31", atlas)
       == Recent { slip: "0.0 days since May 3", finish: "No projected finish" }
     expect recent_note(atlas) == ["Getting no closer overall"]
@@ -186,8 +179,7 @@ test "a project that's getting no closer shows that it has steadied, but no fini
 test "a finish at the recent pace that's off the calendar says so" {
   set_time_limit(2m)
   play(() => {
-    (atlas, _) = (started(invited("ann"), "Atlas"), invited("eve", :executive))
-    promise(atlas, [
+    atlas = atlas_promising([
       ("2027-03-01", "2036-06-01"), ("2027-03-02", "2036-03-03"), ("2030-03-02", "2039-03-03"),
     ])
     expect recent_on("2030-03-02", atlas)
@@ -243,7 +235,7 @@ test "the overview opens in the order of the whole pace, and the table sorts by 
 
 test "a table that's sorted by the recent pace carries on when the last one goes" {
   play(() => {
-    atlas = atlas_promising("2027-06-30", "2027-06-30", "2027-07-14")
+    atlas = atlas_promising(to_may_31("2027-06-30", "2027-06-30", "2027-07-14"))
     eve = signed_in("eve")
     tab = eve.open_tab("/?show=rows")
     tab.click("Recent pace")

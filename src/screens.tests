@@ -5,7 +5,7 @@ import server/scenarios
 import ./baselines
 import ./helpers/accounts { invited, invited_with_id, sign_in_by_form, signed_in }
 import ./helpers/steps {
-  agree_on, atlas_scene, atlas_with_more_scope, forecast, promised_weekly, started,
+  agree_on, atlas_promising, atlas_scene, forecast, more_scope, promised_weekly, started,
 }
 import ./main { play }
 import ./projects { Details }
@@ -106,7 +106,7 @@ test "every screen fits at any width, wherever it shows the longest name that so
 test "baselines fit at any width, even with the longest reasons" {
   set_time_limit(2m)
   play(() => {
-    (atlas, long_word) = (atlas_with_more_scope(), "W".repeat(300))
+    (atlas, long_word) = (atlas_promising(more_scope), "W".repeat(300))
     agree_on(atlas, 2)
     (ann, eve) = (signed_in("ann"), signed_in("eve"))
     entry = ann.send(Server.baselines.request(atlas, 3, long_word))

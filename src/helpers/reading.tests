@@ -54,3 +54,18 @@ pub fn totals(tab: BrowserTab) -> List<Text> {
 pub fn everywhere(words: List<Text>, totals: List<Text>, in_table: Str? = none) -> Shown {
   Shown { screen: words, card: words, row: [words[0], words[1], in_table else words[2]], totals }
 }
+
+// How a project that's getting no closer is shown, at this slip per week.
+pub fn no_closer_at(slip: Str, other_totals: List<Text> = []) -> Shown {
+  everywhere(
+    ["Getting no closer", slip, "Getting no closer"],
+    [Text("Getting no closer: 1")] + other_totals,
+    in_table: "None",
+  )
+}
+
+pub fn with_no_pace(standing: Str, totals: List<Text>) -> Shown {
+  everywhere([standing, "Not known", "Too early to tell"], totals, in_table: "None")
+}
+
+pub const overdue = "Forecast overdue: 1"

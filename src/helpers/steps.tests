@@ -76,27 +76,28 @@ pub fn threads_of(person: TestClient, id: Str) -> List<Thread> {
   person.send(Server.history.of(id)).threads
 }
 
-// Ann's Atlas gains five weeks of scope in forecast 2, and then holds. This ends on May 10.
-pub fn atlas_with_more_scope() -> Text {
+// Ann starts Atlas and makes these forecasts, and Eve is an executive. The forecast whose number is
+// `agreed` becomes the baseline as soon as it's made.
+pub fn atlas_promising(forecasts: [(Str, Str)], agreed: Int? = none) -> Text {
   atlas = started(invited("ann"), "Atlas")
   _ = invited("eve", :executive)
-  promise(atlas, [
-    ("2027-03-01", "2027-06-30"), ("2027-04-12", "2027-08-04"), ("2027-05-10", "2027-08-04"),
-  ])
+  for i in 0..forecasts.size {
+    promise(atlas, forecasts[i..i + 1])
+    if agreed == i + 1 { agree_on(atlas, i + 1) }
+  }
+
   atlas
 }
 
-// Ann starts Atlas and makes these forecasts, and the last is agreed.
-pub fn atlas_agreed_after(forecasts: [(Str, Str)]) -> Text {
-  atlas = started(invited("ann"), "Atlas")
-  _ = invited("eve", :executive)
-  promise(atlas, forecasts)
-  agree_on(atlas, forecasts.size)
-  atlas
-}
+// A project that gains five weeks of scope in forecast 2, and then holds.
+pub const more_scope: [(Str, Str)] = [
+  ("2027-03-01", "2027-06-30"), ("2027-04-12", "2027-08-04"), ("2027-05-10", "2027-08-04"),
+]
 
-// Ann leads Atlas, which has three forecasts, and Eve is an executive.
+// Returns Ann, Eve and Atlas, which has three forecasts to ask about.
 pub fn atlas_scene() -> (TestClient, TestClient, Text) {
-  (ann, eve) = (invited("ann"), invited("eve", :executive))
-  (copy ann, eve, promised_weekly(ann, "Atlas", ["2027-04-30", "2027-05-10", "2027-05-07"]))
+  atlas = atlas_promising([
+    ("2027-03-01", "2027-04-30"), ("2027-03-08", "2027-05-10"), ("2027-03-15", "2027-05-07"),
+  ])
+  (signed_in("ann"), signed_in("eve"), atlas)
 }
