@@ -2,7 +2,7 @@
 import test_tabs { css }
 import server/scenarios
 import ./helpers/accounts { invited, signed_in }
-import ./helpers/reading { no_closer_at, overdue, shown_on, with_no_pace }
+import ./helpers/reading { column, no_closer_at, overdue, shown_on, with_no_pace }
 import ./helpers/steps { asking, atlas_promising, promise, started }
 import ./main { play }
 
@@ -67,7 +67,8 @@ test "an executive sees the slip before agreeing, and it's listed after those wi
     tab.click("Table")
     tab.click(css("button:not(th *)", text: "Standing"))
     tab.click(css("label", showing: "Slipping"))
-    expect tab.texts(css("td:is(:nth-child(1), :nth-child(3), :nth-child(5))"))
-      == ["Beacon", "Slipping", "+0.1 days", "Atlas", "Slipping", "Not known"]
+    expect column(tab, "Project") == ["Beacon", "Atlas"]
+    expect column(tab, "Standing") == ["Slipping", "Slipping"]
+    expect column(tab, "Slip per week") == ["+0.1 days", "Not known"]
   })
 }

@@ -1,10 +1,12 @@
 // What the screens show of a project with an agreed baseline, against figures that were worked out
 // by hand.
 import calls { Seen }
-import test_tabs { css }
+import test_tabs { BrowserTab, css }
 import server/scenarios { kill, start }
 import ./helpers/accounts { invited, signed_in }
-import ./helpers/reading { everywhere, no_closer_at, overdue, shown_on, with_no_pace }
+import ./helpers/reading {
+  column, everywhere, figure, finish_label, no_closer_at, overdue, shown_on, with_no_pace,
+}
 import ./helpers/steps {
   agree_on, asking, atlas_promising, more_scope, promise, started, wait_until,
 }
@@ -13,24 +15,30 @@ import ./projects
 
 with scenarios, test_tabs
 
-// The texts that Eve is shown on a screen.
-fn read(path: Str, selector: Str) -> List<Text> {
+// Opens a screen as Eve, and reads something from it.
+fn on_screen(path: Str, look: fn(BrowserTab) -> List<Text>) -> List<Text> {
   tab = signed_in("eve").open_tab(path)
-  texts = tab.texts(css(selector))
+  texts = look(tab)
   tab.close()
   texts
 }
 
-// The slip per week and the projected finish, each with its note.
+fn read(path: Str, selector: Str) -> List<Text> { on_screen(path, tab => tab.texts(css(selector))) }
+
+// The slip per week and the finish, each with its caption.
 fn pace_of(id: Str) -> List<Text> {
-  read("/projects/{id}", ".stats div:nth-last-child(-n + 2 of :not(.recent)) dd")
+  on_screen("/projects/{id}", tab => figure(tab, "Slip per week") + figure(tab, finish_label(tab)))
 }
 
-fn baseline_of(id: Str) -> List<Text> { read("/projects/{id}", ".stats div:nth-child(3) > *") }
+fn figure_of(id: Str, label: Str) -> List<Text> {
+  on_screen("/projects/{id}", tab => figure(tab, label))
+}
 
 // What the card and the table say of the only project's agreed baselines.
 fn on_overview() -> List<Text> {
-  read("/", ".agreements") + read("/?show=rows", "td.wrap:last-child")
+  read("/", ".agreements") + on_screen("/?show=rows", tab => {
+    if tab.texts(css("th")).has("Baseline") { column(tab, "Baseline") } else { [] }
+  })
 }
 
 // What Ann's form says that this forecast would do.
@@ -59,15 +67,14 @@ test "a date that has held since more scope was agreed is holding" {
     expect shown_on("2027-05-10", atlas)
       == everywhere(["Holding", "0.0 days", "Aug 4, 2027"], ["Holding or gaining: 1"])
     expect pace_of(atlas) == ["0.0 days", "over 28 days", "Aug 4, 2027", "as promised"]
-    expect read("/projects/{atlas}", ".stats div:nth-child(-n + 2) dd, .verdict") == [
-      "Jun 30, 2027",
-      "on Mar 1, 2027",
-      "Aug 4, 2027",
-      "35 days later",
-      "After 28 days the date is still that of its baseline, so the pace agrees with it.",
-    ]
+    expect read("/projects/{atlas}", ".stats dt")
+      == ["First promised", "Promised now", "Baseline", "Slip per week", "At this pace"]
+    expect figure_of(atlas, "First promised") == ["Jun 30, 2027", "on Mar 1, 2027"]
+    expect figure_of(atlas, "Promised now") == ["Aug 4, 2027", "35 days later"]
+    expect read("/projects/{atlas}", ".verdict")
+      == ["After 28 days the date is still that of its baseline, so the pace agrees with it."]
 
-    expect baseline_of(atlas) == ["Baseline", "Aug 4, 2027", "No change since forecast 2"]
+    expect figure_of(atlas, "Baseline") == ["Aug 4, 2027", "No change since forecast 2"]
     expect on_overview()
       == List.filled(2, Text("1 agreed baseline. The date is 35 days later than first promised."))
     expect read("/projects/{atlas}", ".unused-baseline") == []
@@ -120,7 +127,7 @@ test "no agreement hides that a project has been getting no closer since it star
       expect shown_on(day, atlas) == no_closer_at(slip)
     }
 
-    expect baseline_of(atlas) == ["Baseline", "Aug 8, 2027", "No change since forecast 2"]
+    expect figure_of(atlas, "Baseline") == ["Aug 8, 2027", "No change since forecast 2"]
     expect read("/projects/{atlas}", ".unused-baseline") == [
       "The agreed baseline isn't being used, because the date has moved 100 days later in the 100 days since the starting forecast, and that counts as getting no closer.",
     ]
@@ -145,8 +152,8 @@ test "another forecast on the baseline's day counts as a move, until it's agreed
     promise(atlas, [("2027-04-12", "2027-08-06")])
     expect shown_on("2027-04-12", atlas) == with_no_pace("Slipping", ["Slipping: 1"])
     expect pace_of(atlas)[..2] == ["Not known", "from the baseline's day alone"]
-    expect baseline_of(atlas)
-      == ["Baseline", "Aug 4, 2027", "The promised date is 2 days later than this (forecast 2)"]
+    expect figure_of(atlas, "Baseline")
+      == ["Aug 4, 2027", "The promised date is 2 days later than this (forecast 2)"]
 
     promise(atlas, [("2027-04-19", "2027-08-06")])
     expect shown_on("2027-04-19", atlas)
@@ -157,7 +164,14 @@ test "another forecast on the baseline's day counts as a move, until it's agreed
 
     expect on_overview()
       == List.filled(2, Text("2 agreed baselines. The date is 37 days later than first promised."))
-    expect read("/projects/{atlas}", ".log tr:has(.badge) td:first-child") == ["3", "2"]
+    expect on_screen("/projects/{atlas}", tab => column(tab, "Promised finish", table: ".log")) == [
+      "Aug 6, 2027",
+      "Aug 6, 2027 Agreed baseline",
+      "Aug 4, 2027 Agreed baseline",
+      "Jun 30, 2027",
+    ]
+    expect read("/projects/{atlas}", ".log .badge").size == 2
+
     for number in [1, 2, 3] {
       expect agree_on(atlas, number) fails e and e.message.contains("comes after")
     }

@@ -3,7 +3,7 @@ import calls { Seen }
 import test_tabs { css }
 import server/scenarios { TestClient, wait }
 import ./helpers/accounts { invited, signed_in }
-import ./helpers/reading { everywhere, figures, no_closer_at, shown_on, with_no_pace }
+import ./helpers/reading { column, everywhere, figures, no_closer_at, shown_on, with_no_pace }
 import ./helpers/steps { forecast, started, wait_until, week }
 import ./main { play }
 import ./projects
@@ -28,7 +28,7 @@ test "a mistyped year that's corrected at once doesn't hide a later slip" {
 
     tab = ann.open_tab("/projects/{atlas}")
     expect figures(tab)[..4] == ["Apr 10, 2027", "on Mar 1, 2027", "Dec 10, 2027", "244 days later"]
-    expect tab.texts(css(".log td:nth-child(3)"))
+    expect column(tab, "Promised finish", table: ".log")
       == ["Dec 10, 2027", "Apr 10, 2027", "Apr 10, 2036"]
     expect tab.count(css(".dot")) == 3
   })

@@ -2,6 +2,7 @@
 import test_tabs { BrowserTab, css }
 import server/scenarios
 import ./helpers/accounts { invited, signed_in }
+import ./helpers/reading { figure }
 import ./helpers/steps { agree_on, asking, promise, started }
 import ./main { play }
 
@@ -30,7 +31,7 @@ test "the baseline's caption says that it's the promised date that differs" {
     ] {
       promise(atlas, [("2027-05-31", finish)])
       tab = signed_in("eve").open_tab("/projects/{atlas}")
-      expect tab.texts(css(".stats div:nth-child(3) > *")) == ["Baseline", "Aug 4, 2027", caption]
+      expect figure(tab, "Baseline") == ["Aug 4, 2027", caption]
       tab.close()
     }
   })

@@ -3,6 +3,7 @@ import calls { Seen }
 import test_tabs { css }
 import server/scenarios { TestClient, becomes_true, wait }
 import ./helpers/accounts { invited, invited_with_id, signed_in }
+import ./helpers/reading { card_of, column, row_of }
 import ./helpers/steps { forecast, promised_weekly, started, week }
 import ./main { play }
 import ./projects
@@ -42,7 +43,7 @@ test "an executive sees every project, with the worst first" {
     ]
 
     expect tab.count(css(".small-dot")) == 9 and not tab.is_visible("Waiting for you")
-    expect tab.attribute(css(".project-card:nth-child(3) polyline.trend"), "points")
+    expect tab.attribute(css("{card_of(tab, "Comet")} polyline.trend"), "points")
       == "17.14,82.86 92.86,7.14"
   })
 }
@@ -52,7 +53,10 @@ test "the table has the same figures, and sorts by them" {
     _ = six_projects()
     tab = signed_in("admin").open_tab("/")
     tab.click("Table")
-    expect tab.texts(css("tbody tr:nth-child(-n + 3) td")) == [
+    expect tab.texts(css("th")) == [
+      "Project", "Lead", "Standing", "Promised", "Slip per week", "At this pace", "Last forecast",
+    ]
+    expect column(tab, "Project")[..3].flat_map(name => row_of(tab, name)) == [
       "Delta", "bo", "Getting no closer", "May 20, 2027", "+10.0 days", "None", "Mar 15, 2027",
       "Ember", "bo", "Past its date", "Mar 14, 2027", "Not known", "None", "Mar 1, 2027",
       "Comet", "ann", "Slipping", "May 7, 2027", "+3.5 days", "Jun 29, 2027", "Mar 15, 2027",
@@ -133,7 +137,8 @@ test "the totals count a gaining project, and leave out one that's closed" {
     expect tab.texts(css(".stats .figure")) == ["0", "0", "0", "3", "1"]
     expect tab.texts(css(".flag")) == ["No forecast for 14 days"]
     tab.click("Table")
-    expect tab.texts(css("tbody tr:last-child td"))
+    expect column(tab, "Project").last() == "Delta"
+    expect row_of(tab, "Delta")
       == ["Delta", "ann", "Canceled", "Mar 17, 2027", "+1.0 days", "None", "Mar 8, 2027"]
   })
 }

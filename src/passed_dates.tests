@@ -4,7 +4,7 @@ import test_tabs { BrowserTab, css }
 import server/scenarios { wait }
 import ./helpers/accounts { invited, signed_in }
 import ./helpers/reading {
-  everywhere, figures, no_closer_at, overdue, shown_on, totals, with_no_pace,
+  cells_under, column, everywhere, figures, no_closer_at, overdue, shown_on, totals, with_no_pace,
 }
 import ./helpers/steps {
   asking, atlas_promising, forecast, promise, promised_weekly, started, wait_until, week,
@@ -191,17 +191,17 @@ test "in the table, a finish that has passed is amber under both paces, and a da
     atlas = atlas_promising([april_10, ("2027-03-08", "2027-04-10")])
     wait_until("2027-04-05")
     forecast(signed_in("ann"), atlas, "2027-04-10")
-    finishes = "td:is(:nth-child(6), :nth-child(8))"
+    headings = ["At this pace", "At the recent pace"]
 
     wait_until("2027-04-10")
     tab = signed_in("admin").open_tab("/?show=rows")
-    expect tab.texts(css(finishes)) == ["Apr 10, 2027", "Apr 10, 2027"]
+    expect headings.flat_map(heading => column(tab, heading)) == ["Apr 10, 2027", "Apr 10, 2027"]
     expect tab.count(css("td .figure:not(.tone-plain)")) == 0
     tab.close()
 
     wait_until("2027-04-12")
     later = signed_in("admin").open_tab("/?show=rows")
-    expect later.texts(css("{finishes} {amber}"))
+    expect headings.flat_map(heading => later.texts(css("{cells_under(later, heading)} {amber}")))
       == ["Needs a new forecast", "Needs a new forecast"]
   })
 }

@@ -3,7 +3,7 @@ import calls { Seen }
 import test_tabs { css }
 import server/scenarios { becomes_true }
 import ./helpers/accounts { invited, signed_in }
-import ./helpers/reading { everywhere, no_closer_at, overdue, shown_on }
+import ./helpers/reading { column, everywhere, no_closer_at, overdue, shown_on }
 import ./helpers/steps { agree_on, atlas_promising, more_scope, promise, started, wait_until }
 import ./main { play }
 import ./projects
@@ -215,14 +215,17 @@ test "the overview opens in the order of the whole pace, and the table sorts by 
     expect tab.texts(css(".stats .figure")) == ["0", "0", "3", "2", "0"]
     tab.click("Table")
     expect tab.texts(css("tbody a")) == opening
-    expect tab.texts(css("th:is(:nth-child(7), :nth-child(8))"))
-      == ["Recent pace", "At the recent pace"]
-    expect tab.texts(css("td:is(:nth-child(7), :nth-child(8)) > *")) == [
-      "+7.0 days since May 3", "No closer lately",
-      "−1.8 days since May 3", "Jul 21, 2027",
-      "+3.5 days since May 3", "Aug 27, 2027",
-      "+1.8 days since May 3", "Aug 30, 2027",
+    expect tab.texts(css("th"))[5..]
+      == ["At this pace", "Recent pace", "At the recent pace", "Last forecast"]
+    expect column(tab, "Recent pace") == [
+      "+7.0 days since May 3",
+      "−1.8 days since May 3",
+      "+3.5 days since May 3",
+      "",
+      "+1.8 days since May 3",
     ]
+    expect column(tab, "At the recent pace")
+      == ["No closer lately", "Jul 21, 2027", "Aug 27, 2027", "", "Aug 30, 2027"]
 
     tab.click("Recent pace")
     expect tab.texts(css("tbody a")) == ["Comet", "Delta", "Beacon", "Atlas", "Ember"]

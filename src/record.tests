@@ -4,7 +4,7 @@ import tasks
 import test_tabs { css }
 import server/scenarios { TestClient, kill, move_clock, start, wait }
 import ./helpers/accounts { invited, invited_with_id, signed_in }
-import ./helpers/reading { figures, record_on_screen }
+import ./helpers/reading { cells_under, figures, record_on_screen }
 import ./helpers/steps { forecast, rename, started, wait_until }
 import ./history { Change }
 import ./main { play }
@@ -168,8 +168,9 @@ test "on a phone too, the log has the numbers that the record refers to" {
     atlas = started(ann, "Atlas")
     for finish in ["2027-04-10", "2027-04-11"] { forecast(ann, atlas, finish) }
     tab = ann.open_tab("/projects/{atlas}")
+    numbers = cells_under(tab, "No.", table: ".log")
     tab.resize(390, 800)
-    expect tab.bounding_boxes(css(".log td:first-child")).count(box => box.height > 0.0) == 2
+    expect tab.bounding_boxes(css(numbers)).count(box => box.height > 0.0) == 2
   })
 }
 
