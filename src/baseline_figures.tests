@@ -109,6 +109,21 @@ test "a later slip is measured from the baseline, as the form shows beforehand" 
   })
 }
 
+test "the baseline's caption says that it's the promised date that differs" {
+  play(() => {
+    atlas = atlas_promising([("2027-03-01", "2027-06-30"), ("2027-03-22", "2027-08-04")], agreed: 2)
+    promise(atlas, [("2027-05-03", "2027-08-06"), ("2027-05-31", "2027-08-09")])
+    for (finish, caption) in [
+      ("2027-08-09", "The promised date is 5 days later than this (forecast 2)"),
+      ("2027-08-03", "The promised date is 1 day earlier than this (forecast 2)"),
+      ("2027-08-04", "No change since forecast 2"),
+    ] {
+      promise(atlas, [("2027-05-31", finish)])
+      expect figure_of(atlas, "Baseline") == ["Aug 4, 2027", caption]
+    }
+  })
+}
+
 test "a project can be getting no closer since its baseline" {
   play(() => {
     atlas = atlas_promising(more_scope)
@@ -145,6 +160,43 @@ test "no agreement hides that a project has been getting no closer since it star
   })
 }
 
+test "a date that's back where it was first promised, and a delivery on the baseline, read well" {
+  play(() => {
+    atlas = atlas_promising([("2027-03-01", "2027-03-12"), ("2027-03-08", "2027-03-10")], agreed: 2)
+    promise(atlas, [("2027-03-09", "2027-03-12")])
+    _ = signed_in("ann").send(asking(atlas, 3))
+    expect on_overview() == [
+      "1 agreed baseline. The date is as first promised.",
+      "1 agreed baseline. The date is as first promised. Baseline request waiting",
+    ]
+
+    wait_until("2027-03-10")
+    signed_in("ann").send(Server.projects.deliver(atlas, Seen.of(0)))
+    expect pace_of(atlas)[3] == "2 days earlier than first promised, and on its baseline"
+  })
+}
+
+test "the overview's order goes by each project's baseline" {
+  play(() => {
+    (ann, _) = (invited("ann"), invited("eve", :executive))
+    (atlas, beacon) = (started(ann, "Atlas"), started(ann, "Beacon"))
+    for (day, first, second) in [
+      ("2027-03-01", "2027-06-01", "2027-06-01"),
+      ("2027-03-08", "2027-06-07", "2027-06-03"),
+      ("2027-03-15", "2027-06-08", "2027-06-05"),
+    ] {
+      promise(atlas, [(day, first)])
+      promise(beacon, [(day, second)])
+    }
+
+    expect read("/", "h3") == ["Atlas", "Beacon"]
+    agree_on(atlas, 2)
+    expect read("/", "h3") == ["Beacon", "Atlas"]
+  })
+}
+
+// ## Forecasts on the baseline's own day
+
 test "another forecast on the baseline's day counts as a move, until it's agreed too" {
   play(() => {
     atlas = atlas_promising([("2027-03-01", "2027-06-30"), ("2027-04-12", "2027-08-04")], agreed: 2)
@@ -180,37 +232,67 @@ test "another forecast on the baseline's day counts as a move, until it's agreed
   })
 }
 
-test "a date that's back where it was first promised, and a delivery on the baseline, read well" {
-  play(() => {
-    atlas = atlas_promising([("2027-03-01", "2027-03-12"), ("2027-03-08", "2027-03-10")], agreed: 2)
-    promise(atlas, [("2027-03-09", "2027-03-12")])
-    _ = signed_in("ann").send(asking(atlas, 3))
-    expect on_overview() == [
-      "1 agreed baseline. The date is as first promised.",
-      "1 agreed baseline. The date is as first promised. Baseline request waiting",
-    ]
+// On May 31, Ann promises July 7.
+const july_7: List<(Str, Str)> = [("2027-03-01", "2027-06-30"), ("2027-05-31", "2027-07-07")]
 
-    wait_until("2027-03-10")
-    signed_in("ann").send(Server.projects.deliver(atlas, Seen.of(0)))
-    expect pace_of(atlas)[3] == "2 days earlier than first promised, and on its baseline"
+test "a slip on the baseline's day is slipping, with no pace, until its date has passed" {
+  play(() => {
+    atlas = atlas_promising(july_7 + [("2027-05-31", "2027-09-07")], agreed: 2)
+    expect shown_on("2027-05-31", atlas) == with_no_pace("Slipping", ["Slipping: 1"])
+    for day in ["2027-08-31", "2027-09-07"] {
+      expect shown_on(day, atlas) == with_no_pace("Slipping", ["Slipping: 1", overdue])
+    }
+
+    expect shown_on("2027-09-08", atlas)
+      == with_no_pace("Past its date", ["Past its date: 1", overdue])
   })
 }
 
-test "the overview's order goes by each project's baseline" {
+test "repeating that date a week later gives it a pace" {
   play(() => {
-    (ann, _) = (invited("ann"), invited("eve", :executive))
-    (atlas, beacon) = (started(ann, "Atlas"), started(ann, "Beacon"))
-    for (day, first, second) in [
-      ("2027-03-01", "2027-06-01", "2027-06-01"),
-      ("2027-03-08", "2027-06-07", "2027-06-03"),
-      ("2027-03-15", "2027-06-08", "2027-06-05"),
-    ] {
-      promise(atlas, [(day, first)])
-      promise(beacon, [(day, second)])
-    }
+    atlas = atlas_promising(july_7 + [("2027-05-31", "2027-09-07")], agreed: 2)
+    promise(atlas, [("2027-06-07", "2027-09-07")])
+    expect shown_on("2027-06-07", atlas) == no_closer_at("+62.0 days")
+  })
+}
 
-    expect read("/", "h3") == ["Atlas", "Beacon"]
-    agree_on(atlas, 2)
-    expect read("/", "h3") == ["Beacon", "Atlas"]
+test "one day later than the baseline is slipping, no later is too early, and no closer wins" {
+  play(() => {
+    (finish, expected) = each(
+      ("2027-07-08", with_no_pace("Slipping", ["Slipping: 1"])),
+      ("2027-07-07", with_no_pace("Too early to tell", [])),
+      ("2027-07-01", with_no_pace("Too early to tell", [])),
+      ("2027-10-15", no_closer_at("+8.2 days")),
+    )
+    atlas = atlas_promising(july_7 + [("2027-05-31", finish)], agreed: 2)
+    expect shown_on("2027-05-31", atlas) == expected
+  })
+}
+
+test "an executive sees the slip before agreeing, and it's listed after those with a pace" {
+  play(() => {
+    (ann, eve) = (invited("ann"), invited("eve", :executive))
+    (atlas, beacon, comet) = (started(ann, "Atlas"), started(ann, "Beacon"), started(ann, "Comet"))
+    for id in [atlas, beacon] { promise(id, [("2027-03-01", "2027-06-30")]) }
+    promise(atlas, [("2027-05-31", "2027-07-07"), ("2027-05-31", "2027-09-07")])
+    promise(beacon, [("2027-05-31", "2027-07-01")])
+    promise(comet, [("2027-05-31", "2027-07-01")])
+    _ = signed_in("ann").send(asking(atlas, 2))
+
+    tab = signed_in("eve").open_tab("/projects/{atlas}")
+    tab.click("Review the request")
+    expect tab.texts(css(".preview :is(.badge, p)"))
+      == ["Slipping", "At this pace: Too early to tell"]
+    tab.click("Agree")
+
+    tab.visit("/")
+    expect tab.texts(css("h3")) == ["Beacon", "Atlas", "Comet"]
+    expect tab.texts(css(".stats .figure")) == ["0", "0", "2", "0", "0"]
+    tab.click("Table")
+    tab.click(css("button:not(th *)", text: "Standing"))
+    tab.click(css("label", showing: "Slipping"))
+    expect column(tab, "Project") == ["Beacon", "Atlas"]
+    expect column(tab, "Standing") == ["Slipping", "Slipping"]
+    expect column(tab, "Slip per week") == ["+0.1 days", "Not known"]
   })
 }

@@ -2,7 +2,6 @@
 import test_tabs { BrowserTab, css }
 import server/scenarios
 import ./helpers/accounts { invited, signed_in }
-import ./helpers/reading { figure }
 import ./helpers/steps { agree_on, asking, promise, started }
 import ./main { play }
 
@@ -19,22 +18,6 @@ fn atlas_and_beacon() -> (Text, Text) {
   promise(beacon, [("2027-05-04", "2027-06-30"), ("2027-05-31", "2027-07-14")])
   promise(atlas, [("2027-05-31", "2027-08-09")])
   (atlas, beacon)
-}
-
-test "the baseline's caption says that it's the promised date that differs" {
-  play(() => {
-    (atlas, _) = atlas_and_beacon()
-    for (finish, caption) in [
-      ("2027-08-09", "The promised date is 5 days later than this (forecast 2)"),
-      ("2027-08-03", "The promised date is 1 day earlier than this (forecast 2)"),
-      ("2027-08-04", "No change since forecast 2"),
-    ] {
-      promise(atlas, [("2027-05-31", finish)])
-      tab = signed_in("eve").open_tab("/projects/{atlas}")
-      expect figure(tab, "Baseline") == ["Aug 4, 2027", caption]
-      tab.close()
-    }
-  })
 }
 
 const captions = ".stats dd:not(.figure)"
