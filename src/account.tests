@@ -1,4 +1,4 @@
-import test_tabs { BrowserTab, open_tab }
+import test_tabs { css, open_tab }
 import server/scenarios {
   Checkpoint, Reply, TestClient, anonymous, as_user, becomes_true, checkpoint, last_as_reply, wait,
 }
@@ -46,5 +46,18 @@ test "nobody joins without an invitation" with scenarios {
     wait(1m)
     expect since.outgoing_calls("MAIL bo@example.com").is_empty()
     expect signed_in("admin").send(Server.people.list()).map(it => it.name) == ["Ada"]
+  })
+}
+
+test "a visitor is told to ask for an invitation, and can't create an account"
+    with scenarios, test_tabs {
+  play(() => {
+    tab = open_tab("/")
+    expect tab.is_visible("New here? Ask an executive to invite you.")
+    expect tab.texts(css("button, a")) == ["Sign in", "Forgot your password?"]
+
+    request = `{"name":"Bo","email":"bo@example.com","password":"a-password"}`
+    reply = anonymous().post("/_calls/account/join", request)
+    expect reply.status() == 403 and reply.text_at("message") == "You need an invitation to join."
   })
 }

@@ -1,5 +1,5 @@
 import test_tabs { css, open_tab }
-import server/scenarios { TestClient, anonymous, checkpoint, kill, start }
+import server/scenarios { TestClient, anonymous, becomes_true, checkpoint, kill, start }
 import ./helpers/accounts { id_of, invited, invited_with_id, mailed_code, signed_in }
 import ./helpers/steps { started }
 import ./history
@@ -157,6 +157,41 @@ test "whatever else is done to a disabled account, it stays disabled until an ad
     admin.send(Server.people.set_disabled(id, false))
     expect disabled(admin) == []
     if has_accepted { expect can_sign_in("ann") }
+  })
+}
+
+test "a lead who is disabled loses sight of the project that they have open"
+    with scenarios, test_tabs {
+  play(() => {
+    (ann, ann_id) = invited_with_id("ann")
+    tab = ann.open_tab("/projects/{started(ann, "Atlas")}")
+    expect tab.is_visible("Atlas")
+    signed_in("admin").send(Server.people.set_disabled(ann_id, true))
+    expect becomes_true(30s, () => tab.is_visible("Your session has ended."))
+    expect tab.is_visible("Sign in") and tab.is_visible("Password")
+    expect not tab.screen().contains("Atlas") and not tab.title().contains("Atlas")
+  })
+}
+
+test "once a disabled person's invitation is withdrawn, their address can be invited afresh"
+    with scenarios, test_tabs {
+  play(() => {
+    (eve, since) = (invited("eve", :executive), checkpoint())
+    inviting = Server.people.invite("Cy", "cy@example.com", :lead)
+    eve.send(inviting)
+    (first_code, first_id) = (mailed_code("cy", since), id_of(eve, "cy"))
+    signed_in("admin").send(Server.people.set_disabled(first_id, true))
+
+    eve.send(Server.people.withdraw(first_id))
+    since_withdrawn = checkpoint()
+    eve.send(inviting)
+    expect eve.open_tab("/people").is_visible("cy@example.com · lead, invited")
+    expect disabled(eve) == []
+
+    second_code = mailed_code("cy", since_withdrawn)
+    expect anonymous().send(Server.reset.set_password(first_code, "a-password")) fails _
+    anonymous().send(Server.reset.set_password(second_code, "a-password"))
+    expect signed_in("cy").send(Server.account.my_name()) == "Cy"
   })
 }
 

@@ -2,7 +2,7 @@ import tasks
 import test_tabs { css }
 import server/scenarios { TestClient, anonymous, wait }
 import ./helpers/accounts { invited, invited_with_id, signed_in }
-import ./helpers/reading { figures, line }
+import ./helpers/reading { figures, line, row_of }
 import ./helpers/steps { adding, date, entries_of, forecast, promised_weekly, started, week }
 import ./history
 import ./main { play }
@@ -168,6 +168,27 @@ test "a delivered project shows when it finished, and is no longer projected or 
     expect overview.texts(css(".closed :is(h3, .badge, .figure)"))
       == ["Atlas", "Delivered", "Mar 15, 2027"]
     expect overview.count(css(".flag, .to-do")) == 0
+  })
+}
+
+test "a project with no forecast has no figures, whether it's under way or closed" with test_tabs {
+  play(() => {
+    atlas = started(invited("ann", shown_as: "Ann"), "Atlas")
+    eve = invited("eve", :executive)
+    tab = eve.open_tab("/")
+    expect tab.texts(css(".project-card :is(.badge, p, dd)"))
+      == ["No forecast yet", "There are no forecasts to draw."]
+    tab.click("Table")
+    expect row_of(tab, "Atlas")
+      == ["Atlas", "Ann", "No forecast yet", "None", "Not known", "None", "None"]
+
+    eve.send(Server.projects.cancel(atlas, Seen.of(0)))
+    tab.visit("/projects/{atlas}")
+    expect tab.texts(css("hgroup .badge")) == ["Canceled"]
+    expect tab.is_visible("It closed with no forecasts") and figures(tab) == []
+    tab.visit("/")
+    expect tab.texts(css(".closed :is(h2, h3)")) == ["Closed", "Atlas"]
+    expect tab.count(css(".project-card")) == 1
   })
 }
 
