@@ -1,15 +1,9 @@
 import test_tabs { css, open_tab }
-import server/scenarios {
-  Checkpoint, Reply, TestClient, anonymous, as_user, becomes_true, checkpoint, last_as_reply, wait,
-}
-import ./helpers/accounts { invited, mailed_code, sign_in_by_form, signed_in }
+import server/scenarios { anonymous, checkpoint, wait }
+import ./helpers/accounts { invited, sign_in_by_form, signed_in }
 import ./main { play }
 import ./people
 import ./reset
-
-fn post_join(name: Str, code: Text?) -> Reply {
-  anonymous().post_call(Server.account.join(name, "{name}@example.com", "a-password", code))
-}
 
 test "signing in takes the right password, which its owner can change" with scenarios, test_tabs {
   play(() => {
@@ -25,22 +19,13 @@ test "signing in takes the right password, which its owner can change" with scen
   })
 }
 
-test "nobody joins without the code that was mailed to their address" with scenarios {
-  play(() => {
-    since = checkpoint()
-    _ = post_join("ann", none)
-    code = if anyone_may_join { mailed_code("ann", since) } else { "" }
-    refusal = if anyone_may_join { "That code is wrong" } else { "You need an invitation" }
-    expect post_join("bo", code).contains(refusal)
-    expect anonymous().send(Server.account.sign_in("bo@example.com", "a-password")) fails _
-  })
-}
-
-// The other tests follow `anyone_may_join`, so they'd all pass if it were turned on.
 test "nobody joins without an invitation" with scenarios {
   play(() => {
     since = checkpoint()
-    expect post_join("bo", each(none, "123456")).status() == 403
+    joining = Server.account.join("bo", "bo@example.com", "a-password", each(none, "", "123456"))
+    reply = anonymous().post_call(joining)
+    expect reply.status() == 403 and reply.contains("You need an invitation to join.")
+    expect anonymous().send(Server.account.sign_in("bo@example.com", "a-password")) fails _
     expect anonymous().send(Server.reset.set_password("123456", "a-password")) fails _
     anonymous().send(Server.reset.send_link("bo@example.com"))
     wait(1m)

@@ -4,8 +4,12 @@ import calls { Seen }
 import test_tabs { BrowserTab, css }
 import server/scenarios { kill, start }
 import ./helpers/accounts { invited, signed_in }
-import ./helpers/reading { column, everywhere, figure, finish_label, no_closer_at, overdue, shown_on, with_no_pace }
-import ./helpers/steps { agree_on, asking, atlas_promising, more_scope, promise, started, wait_until }
+import ./helpers/reading {
+  column, everywhere, figure, finish_label, no_closer_at, overdue, shown_on, with_no_pace,
+}
+import ./helpers/steps {
+  agree_on, asking, atlas_promising, more_scope, promise, started, wait_until,
+}
 import ./main { play }
 import ./projects
 

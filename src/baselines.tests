@@ -5,7 +5,9 @@ import test_tabs
 import server/scenarios { move_clock }
 import ./helpers/accounts { invited, invited_with_id, signed_in }
 import ./helpers/reading { record_on_screen }
-import ./helpers/steps { agree_on, asking, atlas_promising, forecast, more_scope, promise, rename, started }
+import ./helpers/steps {
+  agree_on, asking, atlas_promising, forecast, more_scope, promise, rename, started,
+}
 import ./history
 import ./main { play }
 import ./people

@@ -1,6 +1,6 @@
-import calls { ExportCall }
+import calls
 import tasks
-import server/scenarios { TestClient, anonymous, kill, start, wait }
+import server/scenarios { anonymous, kill, start, wait }
 import ./helpers/accounts { invited, signed_in }
 import ./helpers/steps { adding, date, entries_of, forecast, started, week }
 import ./history

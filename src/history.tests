@@ -1,6 +1,6 @@
 // A project's screen, read back against figures that were worked out by hand.
 import calls { Seen }
-import test_tabs { BrowserTab, css }
+import test_tabs { css }
 import server/scenarios { TestClient, wait }
 import ./helpers/accounts { invited, signed_in }
 import ./helpers/reading { figures, line }

@@ -1,9 +1,11 @@
 // What every screen shows as the days go by and a lead says nothing.
 import calls { Seen }
-import test_tabs { BrowserTab, css }
+import test_tabs { css }
 import server/scenarios { wait }
 import ./helpers/accounts { invited, signed_in }
-import ./helpers/reading { everywhere, figures, no_closer_at, overdue, shown_on, totals, with_no_pace }
+import ./helpers/reading {
+  everywhere, figures, no_closer_at, overdue, shown_on, totals, with_no_pace,
+}
 import ./helpers/steps { atlas_promising, forecast, promised_weekly, started, wait_until, week }
 import ./main { play }
 import ./projects

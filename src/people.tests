@@ -1,4 +1,4 @@
-import test_tabs { css, open_tab }
+import test_tabs { css }
 import server/scenarios { TestClient, anonymous, becomes_true, checkpoint, kill, start }
 import ./helpers/accounts { id_of, invited, invited_with_id, mailed_code, signed_in }
 import ./helpers/steps { started }

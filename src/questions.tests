@@ -1,6 +1,6 @@
 import tasks
 import test_tabs { css }
-import server/scenarios { TestClient, becomes_true, kill, start, wait }
+import server/scenarios { becomes_true, kill, start, wait }
 import ./helpers/accounts { invited, signed_in }
 import ./helpers/steps { atlas_scene, forecast, promised_weekly, threads_of }
 import ./main { play }

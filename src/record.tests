@@ -2,7 +2,7 @@
 import calls { Edit, Seen }
 import tasks
 import test_tabs { css }
-import server/scenarios { TestClient, kill, move_clock, start, wait }
+import server/scenarios { kill, move_clock, start, wait }
 import ./helpers/accounts { invited, invited_with_id, signed_in }
 import ./helpers/reading { cells_under, figures, record_on_screen }
 import ./helpers/steps { forecast, rename, started, wait_until }

@@ -4,7 +4,9 @@ import test_tabs { css, open_tab }
 import server/scenarios
 import ./baselines
 import ./helpers/accounts { invited, invited_with_id, sign_in_by_form, signed_in }
-import ./helpers/steps { agree_on, atlas_promising, atlas_scene, forecast, more_scope, promised_weekly, started }
+import ./helpers/steps {
+  agree_on, atlas_promising, atlas_scene, forecast, more_scope, promised_weekly, started,
+}
 import ./main { play }
 import ./projects { Details }
 import ./questions
