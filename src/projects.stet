@@ -3,7 +3,8 @@ import calls { Edit, Seen }
 import time { Date }
 import server/backend { Now, Tx, User }
 import server/private_rows { Private }
-import ../share/pace { Pace, Promise, ends_first_day, is_pace_of }
+import ../share/baseline { ends_first_day, is_pace_of, pace_of }
+import ../share/pace { Pace, Promise }
 import ./access { Action, OpenProject }
 import ./account
 import ./baselines
@@ -51,7 +52,7 @@ pub spec fn Summary.is_true_to(self, db: State, today: Date) -> Bool {
     and @revision == saved.revision
     and @lead == (db.names.row(saved.lead_id) else "")
     and @promises == saved_under(db.forecasts, @id).map(((_, stored)) => promise_in(stored))
-    and @pace == Pace.over(@promises, @baselines, today)
+    and @pace == pace_of(@promises, @baselines, today)
     and @waiting_questions == access.unanswered(db, @id)
     and @request == saved.request
     and @baselines == saved.baselines
@@ -126,7 +127,7 @@ pub fn summarize(db: State, project: OpenProject, today: Date) -> Summary {
     revision: project.row.revision,
     lead: account.name_of(db, project.row.lead_id),
     is_mine: project.is_led_by_caller,
-    pace: Pace.over(promises, project.row.baselines, today),
+    pace: pace_of(promises, project.row.baselines, today),
     promises,
     waiting_questions: project.waiting_count(db),
     request: project.row.request,

@@ -2,7 +2,7 @@
 import time { Date }
 import widgets/dialog
 import widgets/toasts
-import ../../share/pace { Pace, baseline_number, basis }
+import ../../share/baseline { baseline_number, basis, pace_of }
 import ../../src/baselines
 import ../../src/history { History }
 import ../../src/projects { Request, Summary }
@@ -145,7 +145,7 @@ view DecisionDialog(history: History, request: Request, on.close) {
 // The standing and the projected finish that agreeing to this forecast would give.
 view IfAgreed(project: Summary, number: Int, today: Date) {
   baselines = project.baselines + [number]
-  pace = Pace.over(project.promises, baselines, today) else return
+  pace = pace_of(project.promises, baselines, today) else return
   agreed = Summary { ..project, baselines, pace }
   (ending_label, ending) = wording.ending(agreed, pace)
 

@@ -1,6 +1,6 @@
 // The large chart on a project's screen, whose dots choose a forecast.
 import locale
-import ../../share/pace { baseline_number }
+import ../../share/baseline { baseline_number }
 import ../../src/history { Entry, History }
 import ../../src/questions { Thread }
 import ./chart { Chart, Legend }

@@ -1,6 +1,7 @@
 // What a visitor sees beside the forms for signing in.
 import time { Date }
-import ../../share/pace { Pace, Promise }
+import ../../share/baseline { pace_of }
+import ../../share/pace { Promise }
 import ../../src/projects { Details, Summary }
 import ./chart { Chart, Legend }
 import ./layout { app_name }
@@ -44,7 +45,7 @@ fn example() -> (Summary, Date) {
     revision: 0,
     lead: "",
     is_mine: false,
-    pace: Pace.over(promises, [], today),
+    pace: pace_of(promises, [], today),
     promises,
     waiting_questions: 0,
     request: none,

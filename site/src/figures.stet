@@ -1,7 +1,8 @@
 // The figures at the top of a project's screen.
 import locale
 import time { Date, days_between }
-import ../../share/pace { RecentPace, agreed_baseline, basis, starting }
+import ../../share/baseline { agreed_baseline, basis, starting }
+import ../../share/recent_pace { RecentPace }
 import ../../src/projects { Summary }
 import ./wording
 

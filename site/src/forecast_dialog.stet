@@ -4,7 +4,8 @@ import locale
 import time { Date, days_between }
 import widgets/dialog
 import widgets/toasts
-import ../../share/pace { Pace, Promise, basis }
+import ../../share/baseline { basis, pace_of }
+import ../../share/pace { Promise }
 import ../../src/forecasts
 import ../../src/projects { Summary }
 import ./wording
@@ -55,7 +56,7 @@ view Preview(project: Summary, next: Promise) {
 
   <div class="preview" role="status">
     if project.promises.last() is some(last)
-        and Pace.over(promises, agreed, next.made_on) is some(pace) {
+        and pace_of(promises, agreed, next.made_on) is some(pace) {
       change = wording.movement(days_between(last.finish, next.finish))
       <strong>"{change} (the last forecast was {locale.date(last.finish)})"</strong>
       <p>{wording.verdict(pace, basis(promises, agreed), next.finish)}</p>

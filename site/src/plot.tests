@@ -1,7 +1,9 @@
+import ../../share/baseline { pace_of }
+
 fn day(number: Int) -> Date { Date.from_day_number(21_000 + number) }
 
 fn plot_of(promises: [Promise], today: Int, reach: Reach) -> Plot {
-  Plot.of(promises, Pace.over(promises, [], day(today)), day(today), reach)
+  Plot.of(promises, pace_of(promises, [], day(today)), day(today), reach)
     else panic("there are no promises")
 }
 

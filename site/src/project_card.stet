@@ -1,7 +1,7 @@
 // A project on the overview, with a small copy of its chart.
 import locale
 import time { Date }
-import ../../share/pace { RecentPace }
+import ../../share/recent_pace { RecentPace }
 import ../../src/projects { Summary }
 import ./attention { Flags }
 import ./chart { Chart }
@@ -42,7 +42,7 @@ pub view ProjectCard(project: Summary, today: Date) {
 view Recent(recent: RecentPace) {
   <dl class="recent tone-{wording.recent_tone(recent)}">
     <div>
-      <dt>{wording.recent_pace}</dt>
+      <dt>{wording.recent_pace_label}</dt>
       <dd><wording.RecentSlip recent={recent}/></dd>
     </div>
     <div>

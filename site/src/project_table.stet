@@ -3,7 +3,7 @@ import fields
 import locale
 import time { Date }
 import extra/data_table { DataTable, FilterOption }
-import ../../share/pace { RecentPace }
+import ../../share/recent_pace { RecentPace }
 import ../../src/projects { Summary }
 import ./wording { Standing, StandingBadge }
 
@@ -59,7 +59,9 @@ fn columns(rows: [Row]) -> List<data_table.Column> {
   ]
 
   if rows.any(row => row.recent is not none) {
-    all.push(data_table.column("recent.tenths_per_week", wording.recent_pace, searchable: false))
+    all.push(
+      data_table.column("recent.tenths_per_week", wording.recent_pace_label, searchable: false)
+    )
     all.push(data_table.column("recent_finish", wording.at_recent_pace))
   }
 

@@ -1,10 +1,11 @@
 // The words for a project's pace, which every screen uses so that they agree.
 import locale
 import time { Date, days_between }
-import ../../share/pace {
-  Basis, Pace, Promise, RecentPace, agreed_baseline, basis, is_no_closer_since_start, measured_from,
-  starting,
+import ../../share/baseline {
+  Basis, agreed_baseline, basis, is_no_closer_since_start, measured_from, starting,
 }
+import ../../share/pace { Pace, Promise }
+import ../../share/recent_pace { RecentPace }
 import ../../src/projects { Summary }
 import ./attention
 
@@ -151,7 +152,7 @@ pub fn ending(project: Summary, pace: Pace) -> (Str, Text) {
 pub const needs_new_forecast = "Needs a new forecast"
 pub const no_projected_finish = "No projected finish"
 const after_calendar = "After the year 9999"
-pub const recent_pace = "Recent pace"
+pub const recent_pace_label = "Recent pace"
 pub const at_recent_pace = "At the recent pace"
 pub const baseline_mark = "Agreed baseline"
 pub const request_waiting = "Baseline request waiting"
