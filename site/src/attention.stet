@@ -2,21 +2,12 @@
 import icons { Icon }
 import time { Date, days_between }
 import ../../share/cadence { days_between_forecasts }
-import ../../share/pace { Promise }
 import ../../src/projects { Summary }
+import ./standing { has_missed_its_date, open_promise }
 import ./wording
-
-// A project that has been closed has no promise left to keep.
-fn open_promise(project: Summary) -> Promise? {
-  if project.status is :under_way { copy project.promises.last() } else { none }
-}
 
 fn days_since_forecast(project: Summary, today: Date) -> Int? {
   open_promise(project).map(latest => days_between(latest.made_on, today))
-}
-
-pub fn has_missed_its_date(project: Summary, today: Date) -> Bool {
-  open_promise(project) is some(latest) and latest.finish < today
 }
 
 pub fn is_overdue(project: Summary, today: Date) -> Bool {

@@ -6,7 +6,8 @@ import ../../share/baseline { baseline_number, basis, pace_of }
 import ../../src/baselines
 import ../../src/history { History }
 import ../../src/projects { Request, Summary }
-import ./wording { StandingBadge }
+import ./standing { Standing, StandingBadge }
+import ./wording
 
 // Goes under the selected forecast. It says whether that was declined, and lets its lead ask.
 pub view BaselineOffer(history: History, selected: Int) {
@@ -152,11 +153,11 @@ view IfAgreed(project: Summary, number: Int, today: Date) {
   <div class="preview" role="status">
     <div class="row">
       <strong>"If it's agreed"</strong>
-      <StandingBadge standing={wording.standing(agreed, today)}/>
+      <StandingBadge standing={Standing.of(agreed, today)}/>
     </div>
     <p>
       "{ending_label}: "
-      <span class={if wording.has_lapsed(agreed) { "figure tone-warning" }}>
+      <span class={if standing.has_lapsed(agreed) { "figure tone-warning" }}>
         {ending}
       </span>
     </p>

@@ -5,15 +5,16 @@ import time { Date }
 import ../../share/pace { Pace, Promise }
 import ../../src/projects { Summary }
 import ./plot { Plot, Reach, Spot }
+import ./standing
 import ./ticks
 import ./wording
 
 // `dot` draws the forecast with the given number. Those before number `from` are left out.
 pub view Chart(project: Summary, today: Date, reach: Reach, from: Int = 1, dot: view(Int), ...div) {
-  (path, pace) = (path_of(project)[from - 1..].list(), wording.ongoing_pace(project))
+  (path, pace) = (path_of(project)[from - 1..].list(), standing.ongoing_pace(project))
   plot = Plot.of(path, pace, last_day(project, today), reach) else return
 
-  <div class="chart tone-{wording.ending_tone(project, today)}" ...>
+  <div class="chart tone-{standing.ending_tone(project, today)}" ...>
     <div class="plot">
       <Axes plot={plot}/>
       <Lines
@@ -52,7 +53,7 @@ fn path_of(project: Summary) -> List<Promise> {
 // The pace that a project's chart has dashes for. A finish on the day of the latest forecast leaves
 // no room for any.
 fn dashed_pace(project: Summary) -> Pace? {
-  (pace, latest) = (try wording.ongoing_pace(project), try project.promises.last())
+  (pace, latest) = (try standing.ongoing_pace(project), try project.promises.last())
   if pace.outlook is :too_early or pace.projected_finish() == latest.made_on { none } else { pace }
 }
 

@@ -4,6 +4,7 @@ import time { Date, days_between }
 import ../../share/baseline { agreed_baseline, basis, starting }
 import ../../share/recent_pace { RecentPace }
 import ../../src/projects { Summary }
+import ./standing
 import ./wording
 
 pub view Figures(project: Summary, today: Date) {
@@ -50,7 +51,7 @@ pub view Figures(project: Summary, today: Date) {
         "over {wording.days(pace.days_passed)}"
       }
     </Figure>
-    <Figure label={ending_label} value={ending} class="tone-{wording.ending_tone(project, today)}">
+    <Figure label={ending_label} value={ending} class="tone-{standing.ending_tone(project, today)}">
       match (project.status, pace.outlook) {
         (:delivered(day), _) => {
           "{wording.gap(start.finish, day, "first promised")}"
@@ -65,7 +66,7 @@ pub view Figures(project: Summary, today: Date) {
         (_, :beyond_calendar) => "Barely getting closer"
       }
     </Figure>
-    if wording.ongoing_recent_pace(project, today) is some(recent) {
+    if standing.ongoing_recent_pace(project, today) is some(recent) {
       <RecentFinish recent={recent} promised={latest.finish}/>
     }
   </dl>

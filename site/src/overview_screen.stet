@@ -11,7 +11,8 @@ import ./layout { Shell }
 import ./project_card { ProjectCard }
 import ./project_dialogs { NewProjectDialog }
 import ./project_table { ProjectTable }
-import ./wording { Standing }
+import ./standing { Standing }
+import ./wording
 
 table Display | label: Str {
   charts      | "Charts"
@@ -63,7 +64,7 @@ view OverviewScreen(edit show: Display = :charts) at "/" in Shell {
 
 fn worst_first(projects: [Summary], today: Date) -> List<Summary> {
   projects.sorted_by(it => {
-    (Int(wording.standing(it, today)), -(it.pace?.tenths_per_week() else 0))
+    (Int(Standing.of(it, today)), -(it.pace?.tenths_per_week() else 0))
   })
 }
 
@@ -86,7 +87,7 @@ view Cards(projects: List<Summary>, today: Date) {
 }
 
 view Totals(projects: List<Summary>, today: Date) {
-  live standings = projects.map(project => wording.standing(project, today))
+  live standings = projects.map(project => Standing.of(project, today))
   live overdue = projects.count(project => attention.is_overdue(project, today))
 
   <dl class="stats">
@@ -112,9 +113,7 @@ view Totals(projects: List<Summary>, today: Date) {
   </dl>
 }
 
-fn count(standings: [Standing], wanted: [Standing]) -> Int {
-  standings.count(standing => wanted.has(standing))
-}
+fn count(standings: [Standing], wanted: [Standing]) -> Int { standings.count(it => wanted.has(it)) }
 
 // A zero needs no attention, so it has no color.
 view Total(label: Str, count: Int, tone: Literal, children: view()) {

@@ -5,14 +5,15 @@ import ../../share/recent_pace { RecentPace }
 import ../../src/projects { Summary }
 import ./attention { Flags }
 import ./chart { Chart }
-import ./wording { StandingBadge }
+import ./standing { Standing, StandingBadge }
+import ./wording
 
 pub view ProjectCard(project: Summary, today: Date) {
-  <li class="card project-card tone-{wording.ending_tone(project, today)}">
+  <li class="card project-card tone-{standing.ending_tone(project, today)}">
     <div class="card-part">
       <div class="card-title">
         <h3><a href="/projects/{project.id}">{project.details.name}</a></h3>
-        <StandingBadge standing={wording.standing(project, today)}/>
+        <StandingBadge standing={Standing.of(project, today)}/>
         <small class="muted">{project.lead}</small>
       </div>
       <div class="flags"><Flags project={project} today={today}/></div>
@@ -28,7 +29,9 @@ pub view ProjectCard(project: Summary, today: Date) {
         <div><dt>{ending_label}</dt><dd class="figure">{ending}</dd></div>
       </dl>
       <div class="card-part">
-        if wording.ongoing_recent_pace(project, today) is some(recent) { <Recent recent={recent}/> }
+        if standing.ongoing_recent_pace(project, today) is some(recent) {
+          <Recent recent={recent}/>
+        }
         if wording.agreements(project) is some(agreed) {
           <small class="muted agreements">{agreed}</small>
         }

@@ -11,7 +11,8 @@ import ./forecast_panel { ForecastPanel }
 import ./layout { Shell }
 import ./project_menu { ProjectMenu }
 import ./project_record { ProjectRecord }
-import ./wording { StandingBadge }
+import ./standing { Standing, StandingBadge }
+import ./wording
 
 // `forecast` and `forecasting` are in the address, so that a link can select one or open the form.
 view ProjectScreen(
@@ -78,7 +79,7 @@ view Heading(history: History, on.forecast) {
     <hgroup>
       <div class="row">
         <h1>{project.details.name}</h1>
-        <StandingBadge standing={wording.standing(project, history.today)}/>
+        <StandingBadge standing={Standing.of(project, history.today)}/>
         <Flags project={project} today={history.today}/>
       </div>
       <p>

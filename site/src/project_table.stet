@@ -5,7 +5,8 @@ import time { Date }
 import extra/data_table { DataTable, FilterOption }
 import ../../share/recent_pace { RecentPace }
 import ../../src/projects { Summary }
-import ./wording { Standing, StandingBadge }
+import ./standing { Standing, StandingBadge }
+import ./wording
 
 // The table sorts by these fields, so each figure has one, though its cell is drawn from `Summary`.
 data Row {
@@ -28,16 +29,16 @@ Row is fields.Fields
 fn Row.new(project: Summary, today: Date) -> Row {
   latest = project.promises.last()
   waiting: Text? = if project.request is none { none } else { wording.request_waiting }
-  recent = wording.ongoing_recent_pace(project, today)
+  recent = standing.ongoing_recent_pace(project, today)
   Row {
     id: project.id,
     name: project.details.name,
     lead: project.lead,
-    standing: wording.standing(project, today),
+    standing: Standing.of(project, today),
     promised: latest?.finish,
     tenths_per_week: project.pace?.tenths_per_week(),
-    projected: wording.ongoing_pace(project)?.projected_finish(),
-    has_lapsed: wording.has_lapsed(project),
+    projected: standing.ongoing_pace(project)?.projected_finish(),
+    has_lapsed: standing.has_lapsed(project),
     recent_finish: recent?.projected_finish(),
     recent,
     forecast_on: latest?.made_on,

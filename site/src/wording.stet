@@ -1,122 +1,10 @@
 // The words for a project's pace, which every screen uses so that they agree.
 import locale
 import time { Date, days_between }
-import ../../share/baseline {
-  Basis, agreed_baseline, basis, is_no_closer_since_start, measured_from, starting,
-}
+import ../../share/baseline { Basis, basis, starting }
 import ../../share/pace { Pace, Promise }
 import ../../share/recent_pace { RecentPace }
 import ../../src/projects { Summary }
-import ./attention
-
-// These are in order of how much they should worry an executive.
-pub table Standing | label: Str          | tone: Literal {
-  no_closer        | "Getting no closer" | "danger"
-  past_its_date    | "Past its date"     | "danger"
-  slipping         | "Slipping"          | "warning"
-  no_forecast      | "No forecast yet"   | "neutral"
-  too_early        | "Too early to tell" | "neutral"
-  holding          | "Holding"           | "success"
-  gaining          | "Gaining"           | "success"
-  delivered        | "Delivered"         | "primary"
-  canceled         | "Canceled"          | "neutral"
-}
-
-pub fn standing(project: Summary, today: Date) -> Standing {
-  spec is_under_way = project.status is :under_way
-  spec is_late = is_under_way and project.promises.last() is some(latest) and latest.finish < today
-
-  // A project that has missed its date never looks healthy.
-  claim if is_late { result is not :holding and result is not :gaining }
-
-  // However long its lead stays quiet, a project that's getting no closer says so.
-  claim (result is :no_closer) == (is_under_way and project.pace?.outlook == :no_closer)
-
-  // Nothing else wins over a passed date.
-  claim if project.pace is some(pace) {
-    (result is :past_its_date) == (is_late and pace.outlook is not :no_closer)
-  }
-
-  // No agreement takes a project out of "Getting no closer" while that's so since it started.
-  claim if is_under_way and is_no_closer_since_start(project.promises) { result is :no_closer }
-
-  // A project whose date is later than its baseline's always stands as one to worry about.
-  spec baseline =
-    agreed_baseline(project.promises, project.baselines) else starting(project.promises)
-  claim if baseline is some(start) and project.promises.last() is some(latest) {
-    if is_under_way and latest.finish > start.finish {
-      result is :slipping | :past_its_date | :no_closer
-    }
-  }
-
-  // Each standing says just what the latest forecast does, and the one that it's measured from.
-  claim (result is :delivered) == (project.status is :delivered(_))
-  claim (result is :canceled) == (project.status is :canceled(_))
-  claim (result is :no_forecast) == (is_under_way and project.promises.is_empty())
-  claim if measured_from(project.promises, project.baselines) is some(start)
-      and project.promises.last() is some(latest) {
-    moved = latest.finish.day_number() - start.finish.day_number()
-    passed = latest.made_on.day_number() - start.made_on.day_number()
-    is_in_time = is_under_way and not is_late
-    (result is :no_closer) == (is_under_way and passed > 0 and moved >= passed)
-      and (result is :slipping) == (is_in_time and moved > 0 and (passed <= 0 or moved < passed))
-      and (result is :too_early) == (is_in_time and moved <= 0 and passed <= 0)
-      and (result is :holding) == (is_in_time and moved == 0 and passed > 0)
-      and (result is :gaining) == (is_in_time and moved < 0 and passed > 0)
-  }
-
-  if project.status is :delivered(_) { return :delivered }
-  if project.status is :canceled(_) { return :canceled }
-  pace = project.pace else return :no_forecast
-  match pace.outlook {
-    :no_closer => :no_closer
-    _ if attention.has_missed_its_date(project, today) => :past_its_date
-    _ if pace.days_moved > 0 => :slipping
-    :too_early => :too_early
-    _ if pace.days_moved < 0 => :gaining
-    else => :holding
-  }
-}
-
-// Whether the project is still under way after the finish that its pace led to.
-pub fn has_lapsed(project: Summary) -> Bool {
-  project.status is :under_way and project.pace?.outlook == :lapsed
-}
-
-// The pace to draw into the future, which a project doesn't have once it's closed or has lapsed.
-pub fn ongoing_pace(project: Summary) -> Pace? {
-  claim result is none or result == project.pace
-  claim (result is not none)
-    == (project.status is :under_way and project.pace is some(pace) and pace.outlook is not :lapsed)
-
-  if project.status is :under_way and not has_lapsed(project) { project.pace } else { none }
-}
-
-// The recent pace to look ahead by, which a project doesn't have once it's closed.
-pub fn ongoing_recent_pace(project: Summary, today: Date) -> RecentPace? {
-  claim if project.status is :under_way {
-    result == RecentPace.over(project.promises, project.baselines, today)
-  } else {
-    result is none
-  }
-
-  // Whatever stands as "Getting no closer" is shown without a projected finish.
-  claim if standing(project, today) is :no_closer and result is some(recent) {
-    recent.outlook is not :finishing(_) and recent.outlook is not :beyond_calendar
-  }
-
-  if project.status is not :under_way { return none }
-  RecentPace.over(project.promises, project.baselines, today)
-}
-
-// The color of a project's ending. One that has lapsed is no good news, even if it's gaining.
-pub fn ending_tone(project: Summary, today: Date) -> Literal {
-  if has_lapsed(project) { "warning" } else { standing(project, today).tone }
-}
-
-pub view StandingBadge(standing: Standing) {
-  <span class="badge {standing.tone}">{standing.label}</span>
-}
 
 pub fn days(count: Int) -> Text { count.with_noun("day", "days") }
 
