@@ -1,5 +1,6 @@
 // How fast a date moves between two promises, and where that would put its finish. The server works
 // this out for each project, and the page does too, to show a lead what a new forecast would do.
+import json { Json }
 import time { Date, days_between }
 
 pub const last_day_number = 2_932_896  // December 31, 9999
@@ -10,9 +11,12 @@ pub data Promise { made_on: Date, finish: Date }
 pub type Outlook =
   | too_early  // No time has passed, so there's no pace yet.
   | finishing(Date)
-  | lapsed  // It would have finished before today, so it takes a new forecast to say when it will.
-  | beyond_calendar  // It would finish, but after the year 9999.
+  | needs_new_forecast  // It would have finished before today.
+  | beyond_calendar     // It would finish, but after the year 9999.
   | no_closer
+
+// A page that was opened before a deploy still reads the older name.
+pub Outlook is Json { needs_new_forecast as "lapsed" }
 
 // `days_moved` is negative if the date has come forward.
 pub data Pace { days_moved: Int, days_passed: Int, outlook: Outlook }
@@ -34,7 +38,7 @@ pub fn Pace.between(start: Promise, latest: Promise, today: Date) -> Pace {
     is_first_to_catch_up(day.day_number() - latest.made_on.day_number(), left, moved, passed)
   }
 
-  claim if result.outlook is :lapsed {
+  claim if result.outlook is :needs_new_forecast {
     latest.made_on.day_number() + days_to_finish(left, moved, passed) < today.day_number()
   }
 
@@ -65,7 +69,7 @@ fn outlook(latest: Promise, moved: Int, passed: Int, today: Date) -> Outlook {
   if passed <= 0 { return :too_early }
   if moved >= passed { return :no_closer }
   finish = finish_at(latest, moved, passed) else return :beyond_calendar
-  if finish < today { :lapsed } else { :finishing(finish) }
+  if finish < today { :needs_new_forecast } else { :finishing(finish) }
 }
 
 // The day that a project finishes, if its date goes on moving by `moved` days in every `passed`.

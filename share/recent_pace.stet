@@ -6,7 +6,7 @@ import ./pace { Pace, Promise, days_to_finish, finish_at, last_day_number }
 // Where a recent pace leads.
 pub type RecentOutlook =
   | finishing(Date)
-  | lapsed
+  | needs_new_forecast
   | beyond_calendar
   | no_closer_lately
   | withheld  // It leads to a finish, but the project as a whole is getting no closer.
@@ -83,7 +83,7 @@ fn recent_outlook(latest: Promise, recent: Pace, today: Date, is_no_closer: Bool
 
   // A recent gain isn't counted on to go on, so it's projected as a date that has held.
   match finish_at(latest, max(0, recent.days_moved), recent.days_passed) {
-    some(day) if day < today => :lapsed
+    some(day) if day < today => :needs_new_forecast
     _ if is_no_closer => :withheld
     some(day) => :finishing(day)
     none => :beyond_calendar
@@ -111,7 +111,7 @@ spec fn is_led_to(
     made_on + days_to_finish(promised - made_on, moved, passed)
   }
 
-  if finish < today.day_number() { return shown is :lapsed }
+  if finish < today.day_number() { return shown is :needs_new_forecast }
   if is_no_closer_overall { return shown is :withheld }
   if finish > last_day_number { return shown is :beyond_calendar }
   shown is :finishing(day) and day.day_number() == finish

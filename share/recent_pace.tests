@@ -40,7 +40,7 @@ test "a date that has held or come forward lately is believed, up to that very d
     days = [(0, 121), (63, before), (91, 142)]
     expect recent_on(each(91, 142), days)
       == RecentPace { since: day(63), tenths_per_week: tenths, outlook: :finishing(day(142)) }
-    expect recent_on(143, days)?.outlook == :lapsed
+    expect recent_on(143, days)?.outlook == :needs_new_forecast
   }
 }
 
@@ -60,7 +60,7 @@ test "a project that's getting no closer has a recent pace, but no finish at it"
   expect recent_on(91, steadied)
     == RecentPace { since: day(63), tenths_per_week: 0, outlook: :withheld }
   expect RecentPace.over(promised(steadied), [2], day(91)) == recent_on(91, steadied)
-  expect recent_on(152, steadied)?.outlook == :lapsed
+  expect recent_on(152, steadied)?.outlook == :needs_new_forecast
   expect recent_on(92, steadied + [(92, 151)])?.outlook == :finishing(day(151))
   expect recent_on(2_001, [(0, 100), (1, 3_000), (2_001, 4_999)])?.outlook == :withheld
 
@@ -93,7 +93,7 @@ test "the finish at the recent pace matches letting the days go by one at a time
   }
 
   if calendar < today {
-    expect shown == :lapsed
+    expect shown == :needs_new_forecast
   } else if finish - first >= made_on {
     expect shown == :withheld
   } else {

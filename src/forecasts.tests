@@ -2,7 +2,7 @@ import calls
 import tasks
 import server/scenarios { anonymous, kill, start, wait }
 import ./helpers/accounts { invited, signed_in }
-import ./helpers/steps { adding, date, entries_of, forecast, started, week }
+import ./helpers/steps { adding, date, forecast, forecasts_of, started, week }
 import ./history
 import ./main { play }
 
@@ -19,8 +19,8 @@ test "each forecast is dated by the server, and the pace is worked out from them
     forecast(ann, atlas, "2027-05-07", "We dropped exports.")
 
     shown = signed_in("admin").send(Server.history.of(atlas))
-    expect shown.entries.map(it => "{it.made_on}") == ["2027-03-01", "2027-03-08", "2027-03-15"]
-    expect shown.entries.map(it => it.days_moved) == [none, some(10), some(-3)]
+    expect shown.forecasts.map(it => "{it.made_on}") == ["2027-03-01", "2027-03-08", "2027-03-15"]
+    expect shown.forecasts.map(it => it.days_moved) == [none, some(10), some(-3)]
 
     // It has lost 7 days in 14, so the 53 that are left take 106.
     expect shown.project.pace?.outlook == some(:finishing(date("2027-06-29")))
@@ -53,7 +53,7 @@ test "nobody but the lead can add a forecast, and another lead can't tell the pr
     expect bo.send(call) fails e and e.kind is :not_found
     expect bo.send(Server.history.of(atlas)) fails e and e.kind is :not_found
     expect anonymous().send(call) fails e and e.kind is :signed_out
-    expect entries_of(ann, atlas).is_empty()
+    expect forecasts_of(ann, atlas).is_empty()
   })
 }
 
@@ -86,7 +86,7 @@ test "of three forecasts that are sent at once from the same screen, one is save
     simulate(only: [], () => {
       replies = tasks.map_index(3, i => ann.post_call(adding(atlas, 0, "2027-05-1{i}")))
       expect replies.count(reply => reply.status() == 200) == 1
-      expect entries_of(ann, atlas).size == 1
+      expect forecasts_of(ann, atlas).size == 1
     })
   })
 }
@@ -100,7 +100,7 @@ test "a forecast is saved once, even if the server crashes or its disk fails" {
     expect same_call.send(adding(atlas, 0, "2027-04-30")) == 1
     kill()
     start([])
-    expect entries_of(ann, atlas).map(it => it.finish) == [date("2027-04-30")]
+    expect forecasts_of(ann, atlas).map(it => it.finish) == [date("2027-04-30")]
   })
 }
 

@@ -1,5 +1,6 @@
 // All that one project's screen shows.
 import fields
+import json { Json }
 import time { Date, days_between }
 import server/backend { Now, User }
 import ./access { Action, OpenProject }
@@ -13,7 +14,7 @@ import ./state { State }
 pub type Change = state.Change
 
 // `days_moved` is from the forecast before, so it's none for the first.
-pub data Entry {
+pub data ShownForecast {
   key number: Int,
   made_on: Date,
   finish: Date,
@@ -22,20 +23,23 @@ pub data Entry {
   author: Text,
 }
 
-pub Entry is fields.Fields
+pub ShownForecast is fields.Fields
 
 // `after_forecast` is the number of the last forecast before it, or 0 if there was none.
 pub data RecordEntry { change: Change, author: Text, made_on: Date, after_forecast: Int }
 
-// `entries`, `record` and `threads` are oldest first.
+// `forecasts`, `record` and `threads` are oldest first.
 pub data History {
   project: Summary,
-  entries: List<Entry>,
+  forecasts: List<ShownForecast>,
   record: List<RecordEntry>,
   threads: List<Thread>,
   allowed: List<Action>,
   today: Date,
 }
+
+// A page that was opened before a deploy still reads the older name.
+pub History is Json { forecasts as "entries" }
 
 export query of(user: User, db: State, now: Now, id: Text) -> History {
   spec person = permissions.reader(user)
@@ -49,7 +53,7 @@ export query of(user: User, db: State, now: Now, id: Text) -> History {
     result.today == db.today(now)
       and result.project.id == id
       and result.project.is_true_to(db, result.today)
-      and is_log_of(result.entries, db, id)
+      and is_log_of(result.forecasts, db, id)
       and is_record_of(result.record, db, id)
       and questions.are_threads_of(result.threads, db, id)
   }
@@ -58,7 +62,7 @@ export query of(user: User, db: State, now: Now, id: Text) -> History {
   today = db.today(now)
   History {
     project: projects.summarize(db, project, today),
-    entries: entries(db, project),
+    forecasts: log(db, project),
     record: record(db, project),
     threads: questions.threads(db, project),
     allowed: project.allowed(),
@@ -67,36 +71,36 @@ export query of(user: User, db: State, now: Now, id: Text) -> History {
 }
 
 // Whether these are all of a project's forecasts, in order, each just as it was saved.
-pub spec fn is_log_of(listed: [Entry], db: State, id: Str) -> Bool {
+pub spec fn is_log_of(listed: [ShownForecast], db: State, id: Str) -> Bool {
   listed.size == saved_under(db.forecasts, id).size and starts_log_of(listed, db, id)
 }
 
-spec fn starts_log_of(listed: [Entry], db: State, id: Str) -> Bool {
+spec fn starts_log_of(listed: [ShownForecast], db: State, id: Str) -> Bool {
   saved = saved_under(db.forecasts, id)
-  listed.size <= saved.size and every i, entry in listed {
+  listed.size <= saved.size and every i, shown in listed {
     forecast = access.contents(saved[i].1)
-    entry.number == i + 1
-      and entry.made_on == forecast.made_on
-      and entry.finish == forecast.finish
-      and entry.reason == forecast.reason
-      and entry.author == (db.names.row(forecast.author_id) else "")
-      and match entry.days_moved {
+    shown.number == i + 1
+      and shown.made_on == forecast.made_on
+      and shown.finish == forecast.finish
+      and shown.reason == forecast.reason
+      and shown.author == (db.names.row(forecast.author_id) else "")
+      and match shown.days_moved {
         some(days) =>
-          i > 0 and days == entry.finish.day_number() - listed[i - 1].finish.day_number()
+          i > 0 and days == shown.finish.day_number() - listed[i - 1].finish.day_number()
         none => i == 0
       }
   }
 }
 
-fn entries(db: State, project: OpenProject) -> List<Entry> {
+fn log(db: State, project: OpenProject) -> List<ShownForecast> {
   claim is_log_of(result, db, project.id)
 
-  var listed = List<Entry>()
+  var listed = List<ShownForecast>()
   for i, forecast in project.forecasts(db) {
     invariant listed.size == i and starts_log_of(listed, db, project.id)
 
     days_moved = listed.last().map(previous => days_between(previous.finish, forecast.finish))
-    listed.push(Entry {
+    listed.push(ShownForecast {
       number: i + 1,
       made_on: forecast.made_on,
       finish: forecast.finish,

@@ -4,7 +4,9 @@ import test_tabs { css }
 import server/scenarios { TestClient, wait }
 import ./helpers/accounts { invited, signed_in }
 import ./helpers/reading { figures, line }
-import ./helpers/steps { entries_of, forecast, promised_weekly, started, week }
+import ./helpers/steps {
+  atlas_promising, forecast, forecasts_of, promised_weekly, started, wait_until, week,
+}
 import ./main { play }
 
 with scenarios, test_tabs
@@ -104,7 +106,7 @@ test "the form shows what a new date would do, and asks why it has moved" {
     expect tab.is_visible("The date has moved, so say why in a sentence.")
     tab.type("Why has it moved?", "We dropped exports.")
     tab.click("Record forecast")
-    expect entries_of(ann, atlas)[2].reason == "We dropped exports."
+    expect forecasts_of(ann, atlas)[2].reason == "We dropped exports."
   })
 }
 
@@ -116,7 +118,7 @@ test "a forecast is recorded once, whatever the network does" {
     tab.set_network(each(:lost_request(1), :lost_reply(1), :repeat(5s)))
     tab.click("Record forecast")
     wait(45s)
-    expect entries_of(ann, atlas).size == 2 and not tab.is_visible("Record forecast")
+    expect forecasts_of(ann, atlas).size == 2 and not tab.is_visible("Record forecast")
   })
 }
 
@@ -130,12 +132,21 @@ test "a form that was opened before another forecast stops once, and keeps what 
     forecast(ann, atlas, "2027-05-20")
     wait(each(0s, 20s))
     tab.click("Record forecast")
-    expect tab.has_text(css("dialog"), "changed since") and entries_of(ann, atlas).size == 2
+    expect tab.has_text(css("dialog"), "changed since") and forecasts_of(ann, atlas).size == 2
     expect tab.is_visible("17 days earlier (the last forecast was May 20, 2027)")
     expect tab.texts(css(".preview p"))
       == ["There will be a pace once forecasts have been made on two different days."]
     tab.click("Record forecast")
-    expect entries_of(ann, atlas)[2].reason == "Flu."
+    expect forecasts_of(ann, atlas)[2].reason == "Flu."
+  })
+}
+
+test "a reply keeps the names that a page from before a deploy reads" {
+  play(() => {
+    atlas = atlas_promising([("2027-03-01", "2027-03-09"), ("2027-03-08", "2027-03-09")])
+    wait_until("2027-03-10")
+    reply = signed_in("eve").post_call(Server.history.of(atlas))
+    expect reply.int_at("entries.size") == 2 and reply.text_at("project.pace.outlook") == "lapsed"
   })
 }
 

@@ -4,7 +4,7 @@ import tasks
 import test_tabs { css }
 import server/scenarios { TestClient, kill, start, wait }
 import ./helpers/accounts { invited, invited_with_id, signed_in }
-import ./helpers/steps { adding, entries_of, forecast, rename, started }
+import ./helpers/steps { adding, forecast, forecasts_of, rename, started }
 import ./history
 import ./main { play, play_in }
 import ./projects { Details }
@@ -28,7 +28,7 @@ test "a project takes ten forecasts in a day, whoever leads it" {
 
     wait(24h)
     forecast(bo, atlas, "2027-04-10")
-    expect entries_of(bo, atlas).size == 11
+    expect forecasts_of(bo, atlas).size == 11
   })
 }
 
@@ -88,7 +88,7 @@ type Outcome = accepted | over_limit | stale
 // Tries a forecast, a rename and a new project.
 fn one_of_each(lead: TestClient, id: Str) -> List<Outcome> {
   replies = [
-    lead.post_call(adding(id, entries_of(lead, id).size, "2027-04-10")),
+    lead.post_call(adding(id, forecasts_of(lead, id).size, "2027-04-10")),
     lead.post_call(renaming(id, "Argo")),
     lead.post_call(Server.projects.start(Details { name: "Comet" }, none)),
   ]
@@ -155,7 +155,7 @@ test "of three requests that are sent at once with room for one, one is accepted
       }
 
       shown = ann.send(Server.history.of(atlas))
-      expect shown.entries.size == 10 and shown.record.size == 11
+      expect shown.forecasts.size == 10 and shown.record.size == 11
     })
   })
 }

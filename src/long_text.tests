@@ -2,7 +2,7 @@
 import test_tabs { BrowserTab, css }
 import server/scenarios { TestClient }
 import ./helpers/accounts { invited, signed_in }
-import ./helpers/steps { entries_of, promised_weekly, started, threads_of }
+import ./helpers/steps { forecasts_of, promised_weekly, started, threads_of }
 import ./main { play }
 import ./people
 import ./projects
@@ -19,7 +19,7 @@ test "a pasted reason that's too long is refused, and isn't recorded without its
     tab.type("Expected finish", "2027-06-01")
     tab.paste("Note (optional)", reason)
     tab.click("Record forecast")
-    expect entries_of(ann, atlas).map(entry => entry.reason.size) == []
+    expect forecasts_of(ann, atlas).map(it => it.reason.size) == []
     expect tab.has_text(css("dialog"), "Keep the reason to 300 characters.")
     expect tab.value("Note (optional)") == reason
   })
@@ -63,7 +63,7 @@ fn saved_texts(admin: TestClient, id: Str) -> List<Text> {
   details = admin.send(Server.projects.list()).projects.map(it => it.details)
   details.map(it => it.name)
     + details.map(it => it.description)
-    + entries_of(admin, id).map(it => it.reason)
+    + forecasts_of(admin, id).map(it => it.reason)
     + threads_of(admin, id).map(it => it.question.text)
     + threads_of(admin, id).filter_map(it => it.answer?.text)
     + admin.send(Server.people.list()).map(it => it.name)

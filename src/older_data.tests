@@ -8,7 +8,7 @@ import test_tabs { css }
 import server/scenarios { kill, main_host, start, wait, write_file }
 import ./helpers/accounts { invited, signed_in }
 import ./helpers/reading { everywhere, record_on_screen, shown_on }
-import ./helpers/steps { agree_on, entries_of, forecast, wait_until }
+import ./helpers/steps { agree_on, forecast, forecasts_of, wait_until }
 import ./main { play }
 import ./people
 import ./projects
@@ -64,7 +64,7 @@ test "a project that's already over the day's limit keeps its forecasts, and tak
     expect forecast(ann, beacon, "2027-06-01") fails e and e.message.contains("at most 10")
     wait_until("2027-04-06")
     forecast(ann, beacon, "2027-06-01")
-    expect entries_of(ann, beacon).size == 13
+    expect forecasts_of(ann, beacon).size == 13
   })
 }
 

@@ -3,7 +3,7 @@ import test_tabs { css }
 import server/scenarios { TestClient, anonymous, wait }
 import ./helpers/accounts { invited, invited_with_id, signed_in }
 import ./helpers/reading { figures, line, row_of }
-import ./helpers/steps { adding, date, entries_of, forecast, promised_weekly, started, week }
+import ./helpers/steps { adding, date, forecast, forecasts_of, promised_weekly, started, week }
 import ./history
 import ./main { play }
 import ./people
@@ -56,7 +56,7 @@ test "a new lead takes over the project and its questions, and the old one loses
       and e.kind is :not_found
     bo.send(Server.questions.answer(atlas, question_id, "I'll find out."))
     forecast(bo, atlas, "2027-05-07")
-    expect entries_of(bo, atlas).map(entry => entry.author) == ["ann", "bo"]
+    expect forecasts_of(bo, atlas).map(it => it.author) == ["ann", "bo"]
 
     admin.send(Server.projects.hand_over(atlas, Seen.of(1), invited_with_id("cy").1))
     expect admin.send(Server.history.of(atlas)).threads[0].answer?.author == "bo"
@@ -75,7 +75,7 @@ test "a forecast that races a handover is saved just if its author was still the
       })
 
       expect replies[1].status() == 200
-      expect (replies[0].status(), entries_of(admin, atlas).size) is (200, 1) | (404, 0)
+      expect (replies[0].status(), forecasts_of(admin, atlas).size) is (200, 1) | (404, 0)
     })
   })
 }
@@ -236,6 +236,6 @@ test "a lead whose project is handed over while they type can't record the forec
     admin.send(Server.projects.hand_over(atlas, Seen.of(0), bo_id))
     wait(15s)
     expect tab.has_text(css("body"), "That project isn't one of yours.")
-    expect entries_of(admin, atlas).is_empty()
+    expect forecasts_of(admin, atlas).is_empty()
   })
 }

@@ -2,7 +2,7 @@ import calls { Seen }
 import test_tabs { css, open_blank_tab }
 import server/scenarios { start, wait }
 import ./helpers/accounts { invited, sign_in_by_form }
-import ./helpers/steps { date, entries_of, forecast, started }
+import ./helpers/steps { date, forecast, forecasts_of, started }
 import ./main { play_in }
 import ./projects
 
@@ -17,7 +17,8 @@ test "a forecast is dated by the organization's calendar, whatever the device's 
     forecast(ann, atlas, "2027-03-01")
     wait(6h)
     forecast(ann, atlas, "2027-03-02")
-    expect entries_of(ann, atlas).map(it => it.made_on) == [date("2027-03-01"), date("2027-03-02")]
+    expect forecasts_of(ann, atlas).map(it => it.made_on)
+      == [date("2027-03-01"), date("2027-03-02")]
 
     tab = open_blank_tab()
     tab.set_time_zone("Pacific/Pago_Pago")

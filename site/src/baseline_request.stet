@@ -157,7 +157,7 @@ view IfAgreed(project: Summary, number: Int, today: Date) {
     </div>
     <p>
       "{ending_label}: "
-      <span class={if standing.has_lapsed(agreed) { "figure tone-warning" }}>
+      <span class={if standing.needs_new_forecast(agreed) { "figure tone-warning" }}>
         {ending}
       </span>
     </p>

@@ -1,7 +1,7 @@
 // The large chart on a project's screen, whose dots choose a forecast.
 import locale
 import ../../share/baseline { baseline_number }
-import ../../src/history { Entry, History }
+import ../../src/history { History, ShownForecast }
 import ../../src/questions { Thread }
 import ./chart { Chart, Legend }
 import ./plot { Reach }
@@ -45,10 +45,10 @@ pub view ChartPanel(history: History, selected: Int, on.select: Int) {
       from={if @is_limited { @baseline } else { 1 }}
     >
       view dot(number) {
-        entry = history.entries.get(number - 1) else return
+        forecast = history.forecasts.get(number - 1) else return
         threads = history.threads.filter(thread => thread.forecast_number == number)
         <Dot
-          entry={entry}
+          forecast={forecast}
           threads={threads}
           is_selected={number == selected}
           on.click={on.select(number)}
@@ -68,13 +68,13 @@ pub view ChartPanel(history: History, selected: Int, on.select: Int) {
 }
 
 // Only the selected dot is a tab stop, since the buttons beside the chart step through the rest.
-view Dot(entry: Entry, threads: List<Thread>, is_selected: Bool, ...button) {
+view Dot(forecast: ShownForecast, threads: List<Thread>, is_selected: Bool, ...button) {
   <button
     class="plain dot"
-    aria-label="Forecast {entry.number}"
+    aria-label="Forecast {forecast.number}"
     aria-pressed={is_selected}
     tabindex={if is_selected { 0 } else { -1 }}
-    data-tip="On {locale.date(entry.made_on, :month_and_day)}, promised {locale.date(entry.finish)}"
+    data-tip="On {locale.date(forecast.made_on, :month_and_day)}, promised {locale.date(forecast.finish)}"
     ...
   >
     if not threads.is_empty() {

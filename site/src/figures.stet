@@ -61,7 +61,7 @@ pub view Figures(project: Summary, today: Date) {
         }
         (:canceled(_), _) | (_, :no_closer) => "{wording.no_projected_finish}"
         (_, :finishing(day)) => "{wording.gap(latest.finish, day)}"
-        (_, :lapsed) => "The projected finish has passed"
+        (_, :needs_new_forecast) => "The projected finish has passed"
         (_, :too_early) => "Needs a forecast on another day"
         (_, :beyond_calendar) => "Barely getting closer"
       }
@@ -85,7 +85,7 @@ view RecentFinish(recent: RecentPace, promised: Date) {
   >
     match recent.outlook {
       :finishing(day) => "{wording.gap(promised, day)}"
-      :lapsed => "The promised date has passed"
+      :needs_new_forecast => "The promised date has passed"
       :beyond_calendar => "Barely getting closer"
       :no_closer_lately => "Losing a day or more each day"
       :withheld => "Getting no closer overall"

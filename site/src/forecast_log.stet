@@ -1,7 +1,7 @@
 // A project's forecasts as a table, which is also the chart's text alternative.
 import locale
 import extra/data_table
-import ../../src/history { Entry }
+import ../../src/history { ShownForecast }
 import ./wording
 
 const columns: List<data_table.Column> = [
@@ -13,26 +13,26 @@ const columns: List<data_table.Column> = [
   data_table.column("author", "By"),
 ]
 
-pub view ForecastLog(entries: List<Entry>, baselines: List<Int>, on.select: Int) {
+pub view ForecastLog(forecasts: List<ShownForecast>, baselines: List<Int>, on.select: Int) {
   live table =
-    data_table.table(entries, entry => "{entry.number}", columns, default_sort: "-number")
+    data_table.table(forecasts, forecast => "{forecast.number}", columns, default_sort: "-number")
 
   <section class="log">
     <h2>"Every forecast"</h2>
     <data_table.Table table={@table} label="Forecasts">
-      view cell(entry, field) {
+      view cell(forecast, field) {
         match field {
-          "made_on" => <button class="link" on.click={on.select(entry.number)}>
-            {locale.date(entry.made_on)}
+          "made_on" => <button class="link" on.click={on.select(forecast.number)}>
+            {locale.date(forecast.made_on)}
           </button>
           "finish" => {
-            "{locale.date(entry.finish)}"
-            if baselines.has(entry.number) {
+            "{locale.date(forecast.finish)}"
+            if baselines.has(forecast.number) {
               " " <span class="badge primary">{wording.baseline_mark}</span>
             }
           }
-          "days_moved" => <Change days_moved={entry.days_moved}/>
-          else => "{@table.cell_text(entry, field)}"
+          "days_moved" => <Movement days_moved={forecast.days_moved}/>
+          else => "{@table.cell_text(forecast, field)}"
         }
       }
     </data_table.Table>
@@ -40,7 +40,7 @@ pub view ForecastLog(entries: List<Entry>, baselines: List<Int>, on.select: Int)
   </section>
 }
 
-pub view Change(days_moved: Int?) {
+pub view Movement(days_moved: Int?) {
   match days_moved {
     none => <span class="muted">"First forecast"</span>
     some(moved) => <span

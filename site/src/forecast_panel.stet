@@ -1,19 +1,19 @@
 // The forecast that's selected, and what has been asked about it, beside the chart.
 import icons { Icon }
 import locale
-import ../../src/history { Entry, History }
+import ../../src/history { History, ShownForecast }
 import ./baseline_request { BaselineOffer }
-import ./forecast_log { Change }
+import ./forecast_log { Movement }
 import ./threads { AnswerForm, AskForm, ThreadView }
 
 pub view ForecastPanel(history: History, selected: Int, on.select: Int) {
-  entry = history.entries.get(selected - 1) else return
+  forecast = history.forecasts.get(selected - 1) else return
   project = history.project
 
   <aside id="selected-forecast" class="stack" tabindex="-1" aria-label="Selected forecast">
     <div class="card stack forecast-panel">
-      <Stepper selected={selected} count={history.entries.size} on.select={on.select(value)}/>
-      <ForecastText entry={entry}>
+      <Stepper selected={selected} count={history.forecasts.size} on.select={on.select(value)}/>
+      <ForecastText forecast={forecast}>
         <BaselineOffer history={history} selected={selected}/>
       </ForecastText>
       for thread in history.threads if thread.forecast_number == selected {
@@ -55,11 +55,13 @@ view Stepper(selected: Int, count: Int, on.select: Int) {
   </div>
 }
 
-view ForecastText(entry: Entry, children: view()) {
+view ForecastText(forecast: ShownForecast, children: view()) {
   <div class="selected-forecast">
-    <small class="muted">"On {locale.date(entry.made_on)}, {entry.author} promised"</small>
-    <p><strong>{locale.date(entry.finish)}</strong> <Change days_moved={entry.days_moved}/></p>
-    if not entry.reason.is_blank() { <blockquote>{entry.reason}</blockquote> }
+    <small class="muted">"On {locale.date(forecast.made_on)}, {forecast.author} promised"</small>
+    <p>
+      <strong>{locale.date(forecast.finish)}</strong> <Movement days_moved={forecast.days_moved}/>
+    </p>
+    if not forecast.reason.is_blank() { <blockquote>{forecast.reason}</blockquote> }
     children()
   </div>
 }

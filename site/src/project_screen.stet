@@ -25,11 +25,11 @@ view ProjectScreen(
 
   // This doesn't follow new forecasts, which would change the subject while someone is reading.
   var opened_on: Int = first_to_show(@history)
-  live selected = (@forecast else @opened_on).clamp(1, max(1, @history.entries.size))
+  live selected = (@forecast else @opened_on).clamp(1, max(1, @history.forecasts.size))
 
   <title>{@project.details.name}</title>
   <Heading history={@history} on.forecast={@forecasting = true}/>
-  if @history.entries.is_empty() {
+  if @history.forecasts.is_empty() {
     <div class="empty">
       <h2>
         if @project.status is :under_way {
@@ -50,7 +50,7 @@ view ProjectScreen(
       <ForecastPanel history={@history} selected={@selected} on.select={@forecast = value}/>
     </div>
     <ForecastLog
-      entries={@history.entries}
+      forecasts={@history.forecasts}
       baselines={@project.baselines}
       on.select={
         @forecast = value
@@ -102,5 +102,5 @@ view Heading(history: History, on.forecast) {
 fn first_to_show(history: History) -> Int {
   oldest_waiting = history.threads.first_where(thread => thread.answer is none)
   if history.project.is_mine and oldest_waiting is some(thread) { return thread.forecast_number }
-  history.entries.size
+  history.forecasts.size
 }

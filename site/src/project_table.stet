@@ -17,7 +17,7 @@ data Row {
   promised: Date?,
   tenths_per_week: Int?,
   projected: Date?,
-  has_lapsed: Bool,
+  needs_new_forecast: Bool,
   recent: RecentPace?,
   recent_finish: Date?,
   forecast_on: Date?,
@@ -38,7 +38,7 @@ fn Row.new(project: Summary, today: Date) -> Row {
     promised: latest?.finish,
     tenths_per_week: project.pace?.tenths_per_week(),
     projected: standing.ongoing_pace(project)?.projected_finish(),
-    has_lapsed: standing.has_lapsed(project),
+    needs_new_forecast: standing.needs_new_forecast(project),
     recent_finish: recent?.projected_finish(),
     recent,
     forecast_on: latest?.made_on,
@@ -85,7 +85,7 @@ pub view ProjectTable(projects: List<Summary>, today: Date) {
         "standing" => <StandingBadge standing={row.standing}/>
         "promised" => <DateCell day={row.promised}/>
         "tenths_per_week" => "{wording.slip_from_tenths(row.tenths_per_week)}"
-        "projected" if row.has_lapsed => <span class="words figure tone-warning">
+        "projected" if row.needs_new_forecast => <span class="words figure tone-warning">
           {wording.needs_new_forecast}
         </span>
         "projected" => <DateCell day={row.projected}/>

@@ -82,17 +82,20 @@ pub fn has_missed_its_date(project: Summary, today: Date) -> Bool {
 }
 
 // Whether the project is still under way after the finish that its pace led to.
-pub fn has_lapsed(project: Summary) -> Bool {
-  project.status is :under_way and project.pace?.outlook == :lapsed
+pub fn needs_new_forecast(project: Summary) -> Bool {
+  project.status is :under_way and project.pace?.outlook == :needs_new_forecast
 }
 
-// The pace to draw into the future, which a project doesn't have once it's closed or has lapsed.
+// The pace to draw into the future, which a project doesn't have once it's closed or needs a new
+// forecast.
 pub fn ongoing_pace(project: Summary) -> Pace? {
   claim result is none or result == project.pace
   claim (result is not none)
-    == (project.status is :under_way and project.pace is some(pace) and pace.outlook is not :lapsed)
+    == (project.status is :under_way
+      and project.pace is some(pace)
+      and pace.outlook is not :needs_new_forecast)
 
-  if project.status is :under_way and not has_lapsed(project) { project.pace } else { none }
+  if project.status is :under_way and not needs_new_forecast(project) { project.pace } else { none }
 }
 
 // The recent pace to look ahead by, which a project doesn't have once it's closed.
@@ -112,7 +115,7 @@ pub fn ongoing_recent_pace(project: Summary, today: Date) -> RecentPace? {
   RecentPace.over(project.promises, project.baselines, today)
 }
 
-// The color of a project's ending. One that has lapsed is no good news, even if it's gaining.
+// The color of a project's ending. One that has passed is no good news, even if it's gaining.
 pub fn ending_tone(project: Summary, today: Date) -> Literal {
-  if has_lapsed(project) { "warning" } else { Standing.of(project, today).tone }
+  if needs_new_forecast(project) { "warning" } else { Standing.of(project, today).tone }
 }

@@ -49,7 +49,7 @@ fn projection(pace: Pace) -> Text {
   match pace.outlook {
     :too_early => "Too early to tell"
     :finishing(day) => locale.date(day)
-    :lapsed => needs_new_forecast
+    :needs_new_forecast => needs_new_forecast
     :beyond_calendar => after_calendar
     :no_closer => "Getting no closer"
   }
@@ -69,7 +69,7 @@ pub view RecentSlip(recent: RecentPace) {
 pub fn recent_projection(recent: RecentPace) -> Text {
   match recent.outlook {
     :finishing(day) => locale.date(day)
-    :lapsed => needs_new_forecast
+    :needs_new_forecast => needs_new_forecast
     :beyond_calendar => after_calendar
     :no_closer_lately => "No closer lately"
     :withheld => no_projected_finish
@@ -78,7 +78,7 @@ pub fn recent_projection(recent: RecentPace) -> Text {
 
 // A finish at the recent pace doesn't take the standing's color, since it may say the opposite.
 pub fn recent_tone(recent: RecentPace) -> Literal {
-  if recent.outlook is :no_closer_lately | :lapsed { "warning" } else { "plain" }
+  if recent.outlook is :no_closer_lately | :needs_new_forecast { "warning" } else { "plain" }
 }
 
 // A sentence or two that says what a project's chart shows.
@@ -107,9 +107,9 @@ pub fn verdict(pace: Pace, from: Basis, promised: Date) -> Text {
       "There will be a pace once a forecast has been made on a later day than its baseline."
     :too_early => "There will be a pace once forecasts have been made on two different days."
     :no_closer => "{record} The project is getting no closer, so there's no finish to project."
-    :lapsed if pace.days_moved == 0 =>
+    :needs_new_forecast if pace.days_moved == 0 =>
       "The date is {unmoved}, but has passed, so the project needs a new forecast."
-    :lapsed =>
+    :needs_new_forecast =>
       "{record} The finish that this pace led to has passed, so the project needs a new forecast."
     :beyond_calendar => "{record} At this pace it would finish after the year 9999."
     :finishing(_) if pace.days_moved == 0 =>

@@ -5,7 +5,7 @@ import time { Date }
 import server/scenarios { TestClient, wait }
 import ../baselines
 import ../forecasts
-import ../history { Entry }
+import ../history { ShownForecast }
 import ../projects { Details }
 import ../questions { Thread }
 import ../state { ProjectName }
@@ -36,7 +36,7 @@ pub fn adding(id: Str, seen_count: Int, finish: Str, reason: Str = "Why.") -> Ex
 
 // Adds a forecast from an up-to-date screen.
 pub fn forecast(lead: TestClient, id: Str, finish: Str, reason: Str = "Things changed.") {
-  _ = lead.send(adding(id, entries_of(lead, id).size, finish, reason))
+  _ = lead.send(adding(id, forecasts_of(lead, id).size, finish, reason))
 }
 
 // The lead makes each of these forecasts, which are the day and the finish that's promised.
@@ -68,8 +68,8 @@ pub fn agree_on(id: Str, forecast_number: Int) {
   signed_in("eve").send(Server.baselines.agree(id, entry))
 }
 
-pub fn entries_of(person: TestClient, id: Str) -> List<Entry> {
-  person.send(Server.history.of(id)).entries
+pub fn forecasts_of(person: TestClient, id: Str) -> List<ShownForecast> {
+  person.send(Server.history.of(id)).forecasts
 }
 
 pub fn threads_of(person: TestClient, id: Str) -> List<Thread> {
