@@ -7,7 +7,7 @@ import server/private_rows { Private, Reader }
 import ./permissions { Person }
 import ./project_rows { saved_under }
 import ./roles
-import ./state { Answer, Event, Forecast, Project, Question, State }
+import ./state { Answer, Entry, Forecast, Project, Question, State }
 
 // Only this module can make one, so an export can't ask as someone else.
 pub check Caller { id: Text, is_executive: Bool }
@@ -151,12 +151,12 @@ pub fn OpenProject.forecast(self, db: State, number: Int) -> Forecast? {
 }
 
 // The entries in its record, oldest first.
-pub fn OpenProject.events(self, db: State) -> List<Event> {
-  spec saved = saved_under(db.events, @id)
+pub fn OpenProject.entries(self, db: State) -> List<Entry> {
+  spec saved = saved_under(db.entries, @id)
   claim result.size == saved.size
-  claim every i, event in result { contents(saved[i].1) == event }
+  claim every i, entry in result { contents(saved[i].1) == entry }
 
-  project_rows.under(db.events, @id).map(((_, stored)) => @look_inside(stored))
+  project_rows.under(db.entries, @id).map(((_, stored)) => @look_inside(stored))
 }
 
 // Oldest first, each with its id.

@@ -27,7 +27,7 @@ export mutation request(
   claim if succeeds and (old db).projects.row(project_id) is some(was) {
     db.projects.row(project_id)
         == Project { ..was, request: Request { entry: result, forecast_number } }
-      and result == (old db).events.count_in(:under(project_id)) + 1
+      and result == (old db).entries.count_in(:under(project_id)) + 1
       and record.adds(
         old db,
         db,
@@ -46,7 +46,7 @@ export mutation request(
   }
 
   check_after_baseline(db, project, forecast_number)
-  entry = db.events.count_under(project_id) + 1
+  entry = db.entries.count_under(project_id) + 1
   db.projects.put(project_id, Project {
     ..project.row,
     request: Request { entry, forecast_number },

@@ -26,13 +26,13 @@ pub data ShownForecast {
 pub ShownForecast is fields.Fields
 
 // `after_forecast` is the number of the last forecast before it, or 0 if there was none.
-pub data RecordEntry { change: Change, author: Text, made_on: Date, after_forecast: Int }
+pub data ShownEntry { change: Change, author: Text, made_on: Date, after_forecast: Int }
 
 // `forecasts`, `record` and `threads` are oldest first.
 pub data History {
   project: Summary,
   forecasts: List<ShownForecast>,
-  record: List<RecordEntry>,
+  record: List<ShownEntry>,
   threads: List<Thread>,
   allowed: List<Action>,
   today: Date,
@@ -114,24 +114,24 @@ fn log(db: State, project: OpenProject) -> List<ShownForecast> {
 }
 
 // Whether this is all of a project's record, in order, just as it was saved.
-pub spec fn is_record_of(listed: [RecordEntry], db: State, id: Str) -> Bool {
-  saved = saved_under(db.events, id)
-  listed.size == saved.size and every i, entry in listed {
-    event = access.contents(saved[i].1)
-    entry.change == event.change
-      and entry.author == event.author
-      and entry.made_on == event.made_on
-      and entry.after_forecast == event.after_forecast
+pub spec fn is_record_of(listed: [ShownEntry], db: State, id: Str) -> Bool {
+  saved = saved_under(db.entries, id)
+  listed.size == saved.size and every i, shown in listed {
+    entry = access.contents(saved[i].1)
+    shown.change == entry.change
+      and shown.author == entry.author
+      and shown.made_on == entry.made_on
+      and shown.after_forecast == entry.after_forecast
   }
 }
 
-fn record(db: State, project: OpenProject) -> List<RecordEntry> {
+fn record(db: State, project: OpenProject) -> List<ShownEntry> {
   claim is_record_of(result, db, project.id)
 
-  project.events(db).map(event => RecordEntry {
-    change: event.change,
-    author: event.author,
-    made_on: event.made_on,
-    after_forecast: event.after_forecast,
+  project.entries(db).map(entry => ShownEntry {
+    change: entry.change,
+    author: entry.author,
+    made_on: entry.made_on,
+    after_forecast: entry.after_forecast,
   })
 }

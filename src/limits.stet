@@ -19,7 +19,7 @@ pub fn check_forecast(db: State, project_id: Text, today: Date) {
 }
 
 pub fn check_rename(db: State, project_id: Text, today: Date) {
-  if db.events.count_by(it => it.renames, (project_id, today)) >= max_renames {
+  if db.entries.count_by(it => it.renames, (project_id, today)) >= max_renames {
     fail calls.invalid(
       "A project can be renamed at most {max_renames} times in a day. Try again tomorrow."
     )
@@ -28,7 +28,7 @@ pub fn check_rename(db: State, project_id: Text, today: Date) {
 
 pub fn check_start(db: State, tx: Tx) {
   if not access.has_start_limit(tx) { return }
-  if db.events.count_by(it => it.starts, (tx.user_id, db.today(tx.now))) >= max_starts {
+  if db.entries.count_by(it => it.starts, (tx.user_id, db.today(tx.now))) >= max_starts {
     fail calls.invalid("You can start at most {max_starts} projects in a day. Try again tomorrow.")
   }
 }
@@ -40,11 +40,11 @@ pub spec fn forecasts_on(db: State, project_id: Text, day: Date) -> Int {
 }
 
 pub spec fn renames_on(db: State, project_id: Text, day: Date) -> Int {
-  db.events.rows_with(it => it.renames, (project_id, day)).size()
+  db.entries.rows_with(it => it.renames, (project_id, day)).size()
 }
 
 pub spec fn starts_on(db: State, user_id: Text, day: Date) -> Int {
-  db.events.rows_with(it => it.starts, (user_id, day)).size()
+  db.entries.rows_with(it => it.starts, (user_id, day)).size()
 }
 
 // So nothing in another project, and nobody else's start, counts toward a limit.
@@ -53,15 +53,15 @@ pub proof fn only_its_own_rows_count(db: State, id: Text, day: Date, key: (Text,
     key.0 == id and db.forecasts.row(key) is some(stored) and contents(stored).made_on == day
   }
 
-  claim if db.events.rows_with(it => it.renames, (id, day)).has(key) {
+  claim if db.entries.rows_with(it => it.renames, (id, day)).has(key) {
     key.0 == id
-      and db.events.row(key) is some(stored)
+      and db.entries.row(key) is some(stored)
       and contents(stored).change is :renamed(_, _)
       and contents(stored).made_on == day
   }
 
-  claim if db.events.rows_with(it => it.starts, (id, day)).has(key) {
-    db.events.row(key) is some(stored)
+  claim if db.entries.rows_with(it => it.starts, (id, day)).has(key) {
+    db.entries.row(key) is some(stored)
       and contents(stored).change is :started(_)
       and contents(stored).author_id == id
       and contents(stored).made_on == day

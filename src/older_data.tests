@@ -77,6 +77,8 @@ test "a project from before baselines opens with the same figures, and can be gi
   play_on(before_baselines, "2027-03-09", () => {
     project = copy signed_in("ann").send(Server.projects.list()).projects[0]
     expect project.baselines == [] and project.request is none
+    expect record_on_screen(signed_in("ann"), project.id)
+      == ["Started, led by ann | Mar 1, 2027 | ann | Before any forecast"]
 
     // It has gained 3,286 days in 8.
     expect shown_on("2027-03-09", project.id)

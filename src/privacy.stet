@@ -34,7 +34,7 @@ spec fn have_same_project(db: State, other: State, id: Str) -> Bool {
     and project_rows.agree(db.forecasts, other.forecasts, id)
     and project_rows.agree(db.questions, other.questions, id)
     and project_rows.agree(db.answers, other.answers, id)
-    and project_rows.agree(db.events, other.events, id)
+    and project_rows.agree(db.entries, other.entries, id)
 }
 
 // Each mutation that names a project claims this, so nothing is copied to where another project's
@@ -61,7 +61,7 @@ pub proof fn project_screen_hides_others(user: User, db: State, other: State, no
   if permissions.reader(user).leads(db, id) {
     project_rows.lists_agree(db.forecasts, other.forecasts, id)
     project_rows.lists_agree(db.questions, other.questions, id)
-    project_rows.lists_agree(db.events, other.events, id)
+    project_rows.lists_agree(db.entries, other.entries, id)
   }
 }
 

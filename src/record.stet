@@ -5,12 +5,12 @@ import server/backend { Tx }
 import server/private_rows { Private }
 import ./access { contents }
 import ./account
-import ./state { Change, Event, Request, State }
+import ./state { Change, Entry, Request, State }
 
 // Call this in the mutation that makes the change. With a Str for the id, the proof of the rules
 // can't match its count of forecasts to the saved key's.
 pub fn add(edit db: State, tx: Tx, project_id: Text, change: Change) {
-  event = Event {
+  entry = Entry {
     change,
     author_id: tx.user_id,
     author: account.name_of(db, tx.user_id),
@@ -18,12 +18,12 @@ pub fn add(edit db: State, tx: Tx, project_id: Text, change: Change) {
     after_forecast: db.forecasts.count_under(project_id),
   }
 
-  spec written = event
-  number = db.events.count_under(project_id) + 1
-  db.events.insert((project_id, number), Private(project_id, event))
+  spec written = entry
+  number = db.entries.count_under(project_id) + 1
+  db.entries.insert((project_id, number), Private(project_id, entry))
 
   // Without this step, the proofs of the longer mutations run out of time.
-  prove db.events.row((project_id, number)) is some(stored)
+  prove db.entries.row((project_id, number)) is some(stored)
     and stored.owner == project_id
     and identical(contents(stored), written)
 }
@@ -36,14 +36,14 @@ pub spec fn adds(
   author_id: Str,
   change: Change,
 ) -> Bool {
-  after.events.row((project_id, before.events.count_in(:under(project_id)) + 1)) is some(stored)
+  after.entries.row((project_id, before.entries.count_in(:under(project_id)) + 1)) is some(stored)
     and contents(stored).author_id == author_id
     and contents(stored).change == change
 }
 
 // Who made this request, if the record has it.
 pub spec fn asker(db: State, project_id: Str, request: Request) -> Text? {
-  event = contents(try db.events.row((project_id, request.entry)))
-  :baseline_requested(number, _) = event.change else return none
-  if number == request.forecast_number { event.author_id } else { none }
+  entry = contents(try db.entries.row((project_id, request.entry)))
+  :baseline_requested(number, _) = entry.change else return none
+  if number == request.forecast_number { entry.author_id } else { none }
 }

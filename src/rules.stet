@@ -56,7 +56,7 @@ pub fn requests_are_by_leads(before: State, after: State, tx: Tx) -> Bool {
       or (project.request is none
         and project.lead_id == tx.user_id
         and project.status is :under_way
-        and request.entry == before.events.count_under(id) + 1
+        and request.entry == before.entries.count_under(id) + 1
         and follows_baseline(before, id, project, request.forecast_number))
   })
 }
@@ -106,17 +106,17 @@ pub fn changes_are_recorded(before: State, after: State) -> Bool {
   after.projects.all_changes(before.projects, (id, was, now) => {
     is_same = was?.name == now?.name and was?.lead_id == now?.lead_id and was?.status == now?.status
     needed = (if is_same { 0 } else { 1 }) + (if was?.request == now?.request { 0 } else { 1 })
-    needed == 0 or after.events.count_under(id) - before.events.count_under(id) >= needed
+    needed == 0 or after.entries.count_under(id) - before.entries.count_under(id) >= needed
   })
 }
 
-pub fn events_are_true(before: State, after: State, tx: Tx) -> Bool {
-  after.events.all_changes(before.events, ((project_id, _), _, row) => {
-    event = inside(row, project_id) else return false
+pub fn entries_are_true(before: State, after: State, tx: Tx) -> Bool {
+  after.entries.all_changes(before.entries, ((project_id, _), _, row) => {
+    entry = inside(row, project_id) else return false
     now = after.projects.get(project_id) else return false
-    is_whole_story(event.change, before.projects.get(project_id), now, before)
-      and event.author_id == tx.user_id
-      and event.author == name_of(before, tx.user_id)
+    is_whole_story(entry.change, before.projects.get(project_id), now, before)
+      and entry.author_id == tx.user_id
+      and entry.author == name_of(before, tx.user_id)
   })
 }
 
@@ -155,13 +155,13 @@ fn is_story_of_request(change: Change, was: Project, now: Project) -> Bool {
 
 // An entry has the day of its change, and goes after every entry and forecast so far. A lapse goes
 // just after the entry that caused it.
-pub fn events_are_not_backdated(before: State, after: State, tx: Tx) -> Bool {
-  after.events.all_changes(before.events, ((project_id, number), _, row) => {
-    event = inside(row, project_id) else return false
-    place = if event.change is :request_lapsed(_) { 2 } else { 1 }
-    event.made_on == before.today(tx.now)
-      and event.after_forecast == before.forecasts.count_under(project_id)
-      and number == before.events.count_under(project_id) + place
+pub fn entries_are_not_backdated(before: State, after: State, tx: Tx) -> Bool {
+  after.entries.all_changes(before.entries, ((project_id, number), _, row) => {
+    entry = inside(row, project_id) else return false
+    place = if entry.change is :request_lapsed(_) { 2 } else { 1 }
+    entry.made_on == before.today(tx.now)
+      and entry.after_forecast == before.forecasts.count_under(project_id)
+      and number == before.entries.count_under(project_id) + place
   })
 }
 
@@ -208,13 +208,13 @@ pub fn forecasts_are_within_limit(before: State, after: State) -> Bool {
   })
 }
 
-pub fn events_are_within_limits(before: State, after: State, tx: Tx) -> Bool {
-  after.events.all_changes(before.events, ((project_id, _), _, row) => {
-    event = inside(row, project_id) else return false
-    match event.change {
-      :renamed(_, _) => after.events.count_by(it => it.renames, (project_id, event.made_on)) <= 10
+pub fn entries_are_within_limits(before: State, after: State, tx: Tx) -> Bool {
+  after.entries.all_changes(before.entries, ((project_id, _), _, row) => {
+    entry = inside(row, project_id) else return false
+    match entry.change {
+      :renamed(_, _) => after.entries.count_by(it => it.renames, (project_id, entry.made_on)) <= 10
       :started(_) => roles.is_executive(tx.role)
-        or after.events.count_by(it => it.starts, (event.author_id, event.made_on)) <= 20
+        or after.entries.count_by(it => it.starts, (entry.author_id, entry.made_on)) <= 20
       else => true
     }
   })
@@ -244,7 +244,7 @@ pub fn answers_are_by_leads(before: State, after: State, tx: Tx) -> Bool {
 // is why they can, and `State.rules` proves that every change keeps it true.
 pub spec fn is_in_order(db: State) -> Bool {
   every id: Text {
-    has_no_gap(db.forecasts, id) and never_goes_back(db, id) and has_no_gap(db.events, id)
+    has_no_gap(db.forecasts, id) and never_goes_back(db, id) and has_no_gap(db.entries, id)
   }
 }
 

@@ -97,20 +97,20 @@ pub type Change =
   | baseline_declined(forecast_number: Int, reason: BaselineReason)
   | request_lapsed(forecast_number: Int)
 
-// An entry in a project's record. `after_forecast` is how many forecasts the project had by then.
-pub data Event { change: Change, author_id: Text, author: Text, made_on: Date, after_forecast: Int }
+// A line of a project's record. `after_forecast` is how many forecasts the project had by then.
+pub data Entry { change: Change, author_id: Text, author: Text, made_on: Date, after_forecast: Int }
 
 // A project's id, and the entry's number in its record, which counts from 1.
-pub type EventKey = (Text, Int)
+pub type EntryKey = (Text, Int)
 
 // A start counts for whoever made it, and not for the lead, so no handover changes that count.
-pub data EventIndexes { renames: store.Index<DayKey>, starts: store.Index<DayKey> }
+pub data EntryIndexes { renames: store.Index<DayKey>, starts: store.Index<DayKey> }
 
-pub EventIndexes is store.Indexes<EventKey, Private<Event>> {
-  fn add_keys(edit self, key: EventKey, stored: Private<Event>) {
-    event = stored.read_for_index(@renames)
-    if event.change is :renamed(_, _) { @renames.add((key.0, event.made_on)) }
-    if event.change is :started(_) { @starts.add((event.author_id, event.made_on)) }
+pub EntryIndexes is store.Indexes<EntryKey, Private<Entry>> {
+  fn add_keys(edit self, key: EntryKey, stored: Private<Entry>) {
+    entry = stored.read_for_index(@renames)
+    if entry.change is :renamed(_, _) { @renames.add((key.0, entry.made_on)) }
+    if entry.change is :started(_) { @starts.add((entry.author_id, entry.made_on)) }
   }
 }
 
@@ -130,12 +130,12 @@ pub type State {
     store.Table(),
   pub questions: store.Table<QuestionKey, Private<Question>> = store.Table(),
   pub answers: store.Table<QuestionKey, Private<Answer>> = store.Table(),
-  pub events: store.Table<EventKey, Private<Event>, store.InMemory, EventIndexes> = store.Table(),
+  pub entries: store.Table<EntryKey, Private<Entry>, store.InMemory, EntryIndexes> = store.Table(),
   pub reminders: store.Table<Text, Reminder, store.InMemory, ReminderIndexes> = store.Table(),
   pub time_zone: Text = "UTC",  // See time_zone.stet.
 }
 
-pub State is store.Tables
+pub State is store.Tables { entries as "events" }
 
 // Everyone goes by one calendar, so that a forecast's day doesn't depend on who is looking.
 pub fn State.today(self, now: Moment) -> Date { @zone().to_local(now).date }
@@ -164,7 +164,7 @@ pub State is saved_state.Stored {
   // nothing is saved. Each `proved require` has `stet prove` show that no change can break it.
   fn rules(before: State, after: State, edit tx: saved_state.Tx) {
     // A new table won't compile until it's listed here.
-    State { names, projects, forecasts, questions, answers, events, reminders: _, time_zone } =
+    State { names, projects, forecasts, questions, answers, entries, reminders: _, time_zone } =
       after
 
     only_own_name = names.all_changes(before.names, (member_id, _, _) => member_id == tx.user_id)
@@ -248,23 +248,23 @@ pub State is saved_state.Stored {
     )
     proved require kept_record_whole
 
-    kept_events = tx.keeps_rule(
+    kept_entries = tx.keeps_rule(
       "nobody can rewrite or remove an entry",
-      events.all_old_rows(before.events, _ => false),
+      entries.all_old_rows(before.entries, _ => false),
     )
-    proved require kept_events
+    proved require kept_entries
 
     kept_record_true = tx.keeps_rule(
       "an entry says what happened, and who did it",
-      rules.events_are_true(before, after, tx),
+      rules.entries_are_true(before, after, tx),
     )
     proved require kept_record_true
 
-    kept_event_dates = tx.keeps_rule(
+    kept_entry_dates = tx.keeps_rule(
       "nobody can backdate an entry",
-      rules.events_are_not_backdated(before, after, tx),
+      rules.entries_are_not_backdated(before, after, tx),
     )
-    proved require kept_event_dates
+    proved require kept_entry_dates
 
     kept_forecasts = tx.keeps_rule(
       "nobody can rewrite or remove a forecast",
@@ -296,11 +296,11 @@ pub State is saved_state.Stored {
     )
     proved require kept_forecast_limit
 
-    kept_event_limits = tx.keeps_rule(
+    kept_entry_limits = tx.keeps_rule(
       "a project takes at most 10 renames in a day, and a lead starts at most 20",
-      rules.events_are_within_limits(before, after, tx),
+      rules.entries_are_within_limits(before, after, tx),
     )
-    proved require kept_event_limits
+    proved require kept_entry_limits
 
     kept_threads = tx.keeps_rule(
       "nobody can rewrite or remove a question or an answer",

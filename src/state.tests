@@ -8,7 +8,7 @@ fn sample_state() -> State {
   for (id, name) in [("ann", "Ann"), ("bo", "Bo"), ("eve", "Eve")] { sample.names.insert(id, name) }
   sample.projects.insert("atlas", led_by("ann"))
   set_status(edit sample, "closed", :canceled(day(1)))
-  put_event(edit sample, "closed", 1, Event { ..event_by("eve", :canceled), made_on: day(1) })
+  put_entry(edit sample, "closed", 1, Entry { ..entry_by("eve", :canceled), made_on: day(1) })
   put_forecast(edit sample, 1, forecast_by("ann", made_on: 7))
   for id in ["first", "second"] { put_question(edit sample, id, "eve") }
   put_answer(edit sample, "first", "ann")
@@ -45,13 +45,13 @@ fn put_answer(edit db: State, id: Str, author_id: Str, text: Message = "Flu.") {
   }))
 }
 
-fn event_by(author_id: Str, change: Change) -> Event {
+fn entry_by(author_id: Str, change: Change) -> Entry {
   author: Text = "{author_id[..1].upper_ascii()}{author_id[1..]}"
-  Event { change, author_id, author, made_on: day(14), after_forecast: 1 }
+  Entry { change, author_id, author, made_on: day(14), after_forecast: 1 }
 }
 
-fn put_event(edit db: State, project_id: Str, number: Int, event: Event) {
-  db.events.put((project_id, number), Private(project_id, event))
+fn put_entry(edit db: State, project_id: Str, number: Int, entry: Entry) {
+  db.entries.put((project_id, number), Private(project_id, entry))
 }
 
 fn led_by(lead_id: Str) -> Project { Project { name: "Atlas", description: "", lead_id } }
@@ -83,9 +83,9 @@ fn put_recorded(
   today: Int = 14,
 ) {
   after_forecast = db.forecasts.count_under(id)
-  event = Event { ..event_by(user_id, change), made_on: day(today), after_forecast }
+  entry = Entry { ..entry_by(user_id, change), made_on: day(today), after_forecast }
   db.projects.put(id, project)
-  put_event(edit db, id, db.events.count_under(id) + 1, event)
+  put_entry(edit db, id, db.entries.count_under(id) + 1, entry)
 }
 
 test "only an executive can set someone else's name" {
@@ -160,9 +160,9 @@ test "no project's name, lead, status or request changes without an entry in its
 test "nobody can rewrite or remove an entry" {
   rule = "nobody can rewrite or remove an entry"
   user_id = each("ann", "eve")
-  expect broken_rule(user_id, db => put_event(edit db, "closed", 1, event_by(user_id, :delivered)))
+  expect broken_rule(user_id, db => put_entry(edit db, "closed", 1, entry_by(user_id, :delivered)))
     == rule
-  expect broken_rule(user_id, db => db.events.remove(("closed", 1))) == rule
+  expect broken_rule(user_id, db => db.entries.remove(("closed", 1))) == rule
 }
 
 const untrue = "an entry says what happened, and who did it"
@@ -188,26 +188,26 @@ test "an entry says just what happened" {
 }
 
 // Eve hands Atlas to Bo, with this for its entry.
-fn broken_by_handover(number: Int, event: Event, owner: Str = "atlas") -> Text {
+fn broken_by_handover(number: Int, entry: Entry, owner: Str = "atlas") -> Text {
   broken_rule("eve", db => {
     db.projects.put("atlas", led_by("bo"))
-    db.events.put(("atlas", number), Private(owner, event))
+    db.entries.put(("atlas", number), Private(owner, entry))
   })
 }
 
 test "an entry is in its author's name, and can't be given to another project's readers" {
-  honest = event_by("eve", :handed_over("Ann", "Bo"))
+  honest = entry_by("eve", :handed_over("Ann", "Bo"))
   expect broken_by_handover(1, honest) == ""
-  expect broken_by_handover(1, Event { ..honest, author_id: "ann" }) == untrue
-  expect broken_by_handover(1, Event { ..honest, author: "Ann" }) == untrue
+  expect broken_by_handover(1, Entry { ..honest, author_id: "ann" }) == untrue
+  expect broken_by_handover(1, Entry { ..honest, author: "Ann" }) == untrue
   expect broken_by_handover(1, honest, owner: "beacon") == untrue
 }
 
 test "nobody can backdate an entry" {
   rule = "nobody can backdate an entry"
-  honest = event_by("eve", :handed_over("Ann", "Bo"))
-  expect broken_by_handover(1, Event { ..honest, made_on: day(13) }) == rule
-  expect broken_by_handover(1, Event { ..honest, after_forecast: 0 }) == rule
+  honest = entry_by("eve", :handed_over("Ann", "Bo"))
+  expect broken_by_handover(1, Entry { ..honest, made_on: day(13) }) == rule
+  expect broken_by_handover(1, Entry { ..honest, after_forecast: 0 }) == rule
   expect broken_by_handover(each(0, 2), honest) == rule
 }
 
@@ -286,7 +286,7 @@ test "a project takes at most 10 renames in a day" {
   (earlier, today, user_id) = (each(9, 10), each(14, 15), each("ann", "eve"))
   var before = sample_state()
   for i in 0..earlier {
-    put_event(edit before, "atlas", i + 1, event_by("bo", :renamed("A", "B")))
+    put_entry(edit before, "atlas", i + 1, entry_by("bo", :renamed("A", "B")))
   }
 
   (renamed, change) =

@@ -4,7 +4,7 @@ import locale
 import time { Date }
 import extra/data_table
 import ../../share/pace { Promise }
-import ../../src/history { Change, RecordEntry }
+import ../../src/history { Change, ShownEntry }
 import ./wording { forecast }
 
 data Row { number: Int, what: Text, made_on: Date, author: Text, place: Text }
@@ -19,7 +19,7 @@ const columns: List<data_table.Column> = [
   data_table.column("place", "When", sortable: false),
 ]
 
-pub view ProjectRecord(record: List<RecordEntry>, promises: List<Promise>) {
+pub view ProjectRecord(record: List<ShownEntry>, promises: List<Promise>) {
   live rows = newest_first(record, promises)
   live table = data_table.table(@rows, row => "{row.number}", columns)
 
@@ -42,7 +42,7 @@ pub view ProjectRecord(record: List<RecordEntry>, promises: List<Promise>) {
   </section>
 }
 
-fn newest_first(record: [RecordEntry], promises: [Promise]) -> List<Row> {
+fn newest_first(record: [ShownEntry], promises: [Promise]) -> List<Row> {
   var rows = List<Row>()
   for i, entry in reverse record {
     rows.push(Row {
