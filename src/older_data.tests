@@ -1,8 +1,5 @@
-// What becomes of data that was saved before there were records, daily limits or a rule on names.
-// older_data/ has the journal that that release wrote in a scene, up to April 5, 2027:
-// - Ann's Atlas, which she delivered that day.
-// - Her Beacon, which has twelve forecasts from that day.
-// - A waiting invitation for twin@example.com, who is also called "ann".
+// What becomes of data that earlier releases saved. older_data/ has a journal that each of two
+// wrote in a scene.
 import calls { Seen }
 import test_tabs { css }
 import server/scenarios { kill, main_host, start, wait, write_file }
@@ -14,10 +11,6 @@ import ./people
 import ./projects
 
 with scenarios
-
-const journal = embed "older_data/"
-
-fn play_on_older_data(scene: fn()) { play_on(journal, "2027-04-05", scene) }
 
 fn play_on(files: [(Str, [u8])], last_day: Str, scene: fn()) {
   play(() => {
@@ -31,8 +24,14 @@ fn play_on(files: [(Str, [u8])], last_day: Str, scene: fn()) {
   })
 }
 
+// The release before records, daily limits and the rule on names wrote this, up to April 5, 2027:
+// - Ann's Atlas, which she delivered that day.
+// - Her Beacon, which has twelve forecasts from that day.
+// - A waiting invitation for twin@example.com, who is also called "ann".
+const before_records = embed "older_data/before_records/"
+
 test "names that are already shared stay, but no invitation is sent under one" {
-  play_on_older_data(() => {
+  play_on(before_records, "2027-04-05", () => {
     admin = signed_in("admin")
     admin.send(Server.people.invite("Bo", "bo@example.com", :lead))
     expect admin.send(Server.people.invite("ann", "twin@example.com", :lead)) fails e
@@ -43,7 +42,7 @@ test "names that are already shared stay, but no invitation is sent under one" {
 
 test "an older project has no entries for its past, but a reopening gives its delivery's day"
     with test_tabs {
-  play_on_older_data(() => {
+  play_on(before_records, "2027-04-05", () => {
     eve = invited("eve", :executive)
     atlas = copy eve.send(Server.projects.list()).projects[0].id
     expect record_on_screen(eve, atlas) == []
@@ -58,7 +57,7 @@ test "an older project has no entries for its past, but a reopening gives its de
 }
 
 test "a project that's already over the day's limit keeps its forecasts, and takes more the next day" {
-  play_on_older_data(() => {
+  play_on(before_records, "2027-04-05", () => {
     ann = signed_in("ann")
     beacon = copy ann.send(Server.projects.list()).projects[1].id
     expect forecast(ann, beacon, "2027-06-01") fails e and e.message.contains("at most 10")
@@ -70,7 +69,7 @@ test "a project that's already over the day's limit keeps its forecasts, and tak
 
 // The release before baselines wrote this. Ann promised April 10, 2036 for Atlas on March 1, 2027,
 // corrected the year the next day, and promised April 12 on March 9.
-const before_baselines = embed "data_before_baselines/"
+const before_baselines = embed "older_data/before_baselines/"
 
 test "a project from before baselines opens with the same figures, and can be given one"
     with test_tabs {
