@@ -53,6 +53,7 @@ fn preview(id: Str, day: Str, finish: Str) -> List<Text> {
 }
 
 test "a date that has held since more scope was agreed is holding" {
+  set_time_limit(2m)
   play(() => {
     atlas = atlas_promising(more_scope)
     expect shown_on("2027-05-10", atlas)

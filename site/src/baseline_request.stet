@@ -6,6 +6,7 @@ import ../../share/baseline { baseline_number, basis, pace_of }
 import ../../src/baselines
 import ../../src/history { History }
 import ../../src/projects { Request, Summary }
+import ./finish { Finish }
 import ./standing { Standing, StandingBadge }
 import ./wording
 
@@ -148,7 +149,7 @@ view IfAgreed(project: Summary, number: Int, today: Date) {
   baselines = project.baselines + [number]
   pace = pace_of(project.promises, baselines, today) else return
   agreed = Summary { ..project, baselines, pace }
-  (ending_label, ending) = wording.ending(agreed, pace)
+  finish = Finish.of(agreed) else return
 
   <div class="preview" role="status">
     <div class="row">
@@ -156,9 +157,10 @@ view IfAgreed(project: Summary, number: Int, today: Date) {
       <StandingBadge standing={Standing.of(agreed, today)}/>
     </div>
     <p>
-      "{ending_label}: "
-      <span class={if standing.needs_new_forecast(agreed) { "figure tone-warning" }}>
-        {ending}
+      "{finish.label()}: "
+      // Unlike the project's screen, this doesn't give a finish the standing's color.
+      <span class={if finish.own_tone() is some(tone) { "figure tone-{tone}" }}>
+        {finish.words()}
       </span>
     </p>
     if basis(project.promises, baselines) is :start_despite_agreement {

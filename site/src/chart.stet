@@ -4,6 +4,7 @@ import locale
 import time { Date }
 import ../../share/pace { Pace, Promise }
 import ../../src/projects { Summary }
+import ./finish { project_tone }
 import ./plot { Plot, Reach, Spot }
 import ./standing
 import ./ticks
@@ -14,7 +15,7 @@ pub view Chart(project: Summary, today: Date, reach: Reach, from: Int = 1, dot: 
   (path, pace) = (path_of(project)[from - 1..].list(), standing.ongoing_pace(project))
   plot = Plot.of(path, pace, last_day(project, today), reach) else return
 
-  <div class="chart tone-{standing.ending_tone(project, today)}" ...>
+  <div class="chart tone-{project_tone(project, today)}" ...>
     <div class="plot">
       <Axes plot={plot}/>
       <Lines
@@ -115,7 +116,7 @@ pub view Legend(projects: List<Summary>, children: view()) {
   <ul class="legend">
     <li><span class="key promises"></span>"Promised finish"</li>
     if projects.any(project => dashed_pace(project) is not none) {
-      <li><span class="key trend"></span>"At this pace"</li>
+      <li><span class="key trend"></span>{wording.at_this_pace}</li>
     }
     <li><span class="key finish-line"></span>"Finish line"</li>
     if projects.any(project => not project.baselines.is_empty()) {

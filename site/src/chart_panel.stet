@@ -4,8 +4,8 @@ import ../../share/baseline { baseline_number }
 import ../../src/history { History, ShownForecast }
 import ../../src/questions { Thread }
 import ./chart { Chart, Legend }
+import ./finish { project_tone }
 import ./plot { Reach }
-import ./standing
 import ./wording
 
 pub view ChartPanel(history: History, selected: Int, on.select: Int) {
@@ -14,7 +14,7 @@ pub view ChartPanel(history: History, selected: Int, on.select: Int) {
   live project = history.project
   live baseline = baseline_number(@project.promises, @project.baselines) else 1
 
-  <section class="card stack chart-panel tone-{standing.ending_tone(@project, history.today)}">
+  <section class="card stack chart-panel tone-{project_tone(@project, history.today)}">
     <div class="row">
       <h2>"How the date has moved"</h2>
       <div class="row end">

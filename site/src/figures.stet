@@ -4,6 +4,7 @@ import time { Date, days_between }
 import ../../share/baseline { agreed_baseline, basis, starting }
 import ../../share/recent_pace { RecentPace }
 import ../../src/projects { Summary }
+import ./finish { Finish, project_tone }
 import ./standing
 import ./wording
 
@@ -11,8 +12,8 @@ pub view Figures(project: Summary, today: Date) {
   start = starting(project.promises) else return
   latest = project.promises.last() else return
   pace = project.pace else return
+  finish = Finish.of(project) else return
   baseline = agreed_baseline(project.promises, project.baselines)
-  (ending_label, ending) = wording.ending(project, pace)
 
   <dl class="stats">
     <Figure label="First promised" value={locale.date(start.finish)}>
@@ -51,23 +52,22 @@ pub view Figures(project: Summary, today: Date) {
         "over {wording.days(pace.days_passed)}"
       }
     </Figure>
-    <Figure label={ending_label} value={ending} class="tone-{standing.ending_tone(project, today)}">
-      match (project.status, pace.outlook) {
-        (:delivered(day), _) => {
-          "{wording.gap(start.finish, day, "first promised")}"
-          if baseline is some(agreed) {
-            ", and {wording.gap(agreed.finish, day, "its baseline", same: "on")}"
-          }
-        }
-        (:canceled(_), _) | (_, :no_closer) => "{wording.no_projected_finish}"
-        (_, :finishing(day)) => "{wording.gap(latest.finish, day)}"
-        (_, :needs_new_forecast) => "The projected finish has passed"
-        (_, :too_early) => "Needs a forecast on another day"
-        (_, :beyond_calendar) => "Barely getting closer"
-      }
+    <Figure
+      label={finish.label()}
+      value={finish.words()}
+      class="tone-{project_tone(project, today)}"
+    >
+      <FinishCaption project={project} finish={finish}/>
     </Figure>
     if standing.ongoing_recent_pace(project, today) is some(recent) {
-      <RecentFinish recent={recent} promised={latest.finish}/>
+      lately = Finish.at_recent_pace(recent)
+      <Figure
+        label={wording.at_recent_pace}
+        value={lately.words()}
+        class="recent tone-{lately.tone_or_plain()}"
+      >
+        <FinishCaption project={project} finish={lately} is_recent={true}/>
+      </Figure>
     }
   </dl>
   if basis(project.promises, project.baselines) is :start_despite_agreement {
@@ -77,20 +77,27 @@ pub view Figures(project: Summary, today: Date) {
   }
 }
 
-view RecentFinish(recent: RecentPace, promised: Date) {
-  <Figure
-    label={wording.at_recent_pace}
-    value={wording.recent_projection(recent)}
-    class="recent tone-{wording.recent_tone(recent)}"
-  >
-    match recent.outlook {
-      :finishing(day) => "{wording.gap(promised, day)}"
-      :needs_new_forecast => "The promised date has passed"
-      :beyond_calendar => "Barely getting closer"
-      :no_closer_lately => "Losing a day or more each day"
-      :withheld => "Getting no closer overall"
+view FinishCaption(project: Summary, finish: Finish, is_recent: Bool = false) {
+  start = starting(project.promises) else return
+  latest = project.promises.last() else return
+
+  match finish {
+    :projected(day) => "{wording.gap(latest.finish, day)}"
+    // A finish at the recent pace is never before the promised date, so that has passed too.
+    :needs_new_forecast if is_recent => "The promised date has passed"
+    :needs_new_forecast => "The projected finish has passed"
+    :beyond_calendar => "Barely getting closer"
+    :too_early => "Needs a forecast on another day"
+    :no_closer | :canceled(_) => "{wording.no_projected_finish}"
+    :no_closer_lately => "Losing a day or more each day"
+    :withheld => "Getting no closer overall"
+    :delivered(day) => {
+      "{wording.gap(start.finish, day, "first promised")}"
+      if agreed_baseline(project.promises, project.baselines) is some(agreed) {
+        ", and {wording.gap(agreed.finish, day, "its baseline", same: "on")}"
+      }
     }
-  </Figure>
+  }
 }
 
 // `children` is a note under the figure.

@@ -5,10 +5,11 @@ import time { Date }
 import extra/data_table { DataTable, FilterOption }
 import ../../share/recent_pace { RecentPace }
 import ../../src/projects { Summary }
+import ./finish { Finish }
 import ./standing { Standing, StandingBadge }
 import ./wording
 
-// The table sorts by these fields, so each figure has one, though its cell is drawn from `Summary`.
+// All that the table draws, sorts and searches for one project.
 data Row {
   id: Text,
   name: Text,
@@ -16,15 +17,21 @@ data Row {
   standing: Standing,
   promised: Date?,
   tenths_per_week: Int?,
-  projected: Date?,
-  needs_new_forecast: Bool,
+  finish: FinishCell?,
   recent: RecentPace?,
-  recent_finish: Date?,
+  recent_finish: FinishCell?,
   forecast_on: Date?,
   baseline: Text,
 }
 
 Row is fields.Fields
+
+// A finish is sorted and searched by its projected day alone, so that needs a field.
+data FinishCell { shown: Finish, day: Date? }
+
+FinishCell is fields.Fields
+
+fn FinishCell.new(shown: Finish) -> FinishCell { FinishCell { day: shown.projected_day(), shown } }
 
 fn Row.new(project: Summary, today: Date) -> Row {
   latest = project.promises.last()
@@ -37,9 +44,8 @@ fn Row.new(project: Summary, today: Date) -> Row {
     standing: Standing.of(project, today),
     promised: latest?.finish,
     tenths_per_week: project.pace?.tenths_per_week(),
-    projected: standing.ongoing_pace(project)?.projected_finish(),
-    needs_new_forecast: standing.needs_new_forecast(project),
-    recent_finish: recent?.projected_finish(),
+    finish: Finish.of(project).map(it => FinishCell(it)),
+    recent_finish: recent.map(it => FinishCell(Finish.at_recent_pace(it))),
     recent,
     forecast_on: latest?.made_on,
     baseline: [wording.agreements(project), waiting].filter_map(it => it).join(" "),
@@ -56,14 +62,14 @@ fn columns(rows: [Row]) -> List<data_table.Column> {
     data_table.column("standing", "Standing", options: standings),
     data_table.column("promised", "Promised"),
     data_table.column("tenths_per_week", "Slip per week", searchable: false),
-    data_table.column("projected", "At this pace"),
+    data_table.column("finish.day", wording.at_this_pace),
   ]
 
   if rows.any(row => row.recent is not none) {
     all.push(
       data_table.column("recent.tenths_per_week", wording.recent_pace_label, searchable: false)
     )
-    all.push(data_table.column("recent_finish", wording.at_recent_pace))
+    all.push(data_table.column("recent_finish.day", wording.at_recent_pace))
   }
 
   all.push(data_table.column("forecast_on", "Last forecast"))
@@ -85,26 +91,29 @@ pub view ProjectTable(projects: List<Summary>, today: Date) {
         "standing" => <StandingBadge standing={row.standing}/>
         "promised" => <DateCell day={row.promised}/>
         "tenths_per_week" => "{wording.slip_from_tenths(row.tenths_per_week)}"
-        "projected" if row.needs_new_forecast => <span class="words figure tone-warning">
-          {wording.needs_new_forecast}
-        </span>
-        "projected" => <DateCell day={row.projected}/>
+        "finish.day" => match row.finish?.shown {
+          some(:needs_new_forecast) => <FinishWords finish={:needs_new_forecast}/>
+          // Unlike a card, the table says "None" for any other finish that isn't a projected day.
+          else => <DateCell day={row.finish?.day}/>
+        }
         "recent.tenths_per_week" => if row.recent is some(recent) {
           <span class="recent"><wording.RecentSlip recent={recent}/></span>
         }
-        "recent_finish" => if row.recent is some(recent) {
-          <span
-            class="recent figure tone-{wording.recent_tone(recent)}"
-            class.words={row.recent_finish is none}
-          >
-            {wording.recent_projection(recent)}
-          </span>
+        "recent_finish.day" => if row.recent_finish?.shown is some(finish) {
+          <FinishWords class="recent" finish={finish}/>
         }
         "forecast_on" => <DateCell day={row.forecast_on}/>
         else => "{@table.cell_text(row, field)}"
       }
     }
   </DataTable>
+}
+
+// Words may wrap where a day may not.
+view FinishWords(finish: Finish, ...span) {
+  <span class="figure tone-{finish.tone_or_plain()}" class.words={finish is not :projected(_)} ...>
+    {finish.words()}
+  </span>
 }
 
 view DateCell(day: Date?) {

@@ -81,11 +81,6 @@ pub fn has_missed_its_date(project: Summary, today: Date) -> Bool {
   open_promise(project) is some(latest) and latest.finish < today
 }
 
-// Whether the project is still under way after the finish that its pace led to.
-pub fn needs_new_forecast(project: Summary) -> Bool {
-  project.status is :under_way and project.pace?.outlook == :needs_new_forecast
-}
-
 // The pace to draw into the future, which a project doesn't have once it's closed or needs a new
 // forecast.
 pub fn ongoing_pace(project: Summary) -> Pace? {
@@ -95,7 +90,8 @@ pub fn ongoing_pace(project: Summary) -> Pace? {
       and project.pace is some(pace)
       and pace.outlook is not :needs_new_forecast)
 
-  if project.status is :under_way and not needs_new_forecast(project) { project.pace } else { none }
+  if project.status is not :under_way { return none }
+  if project.pace?.outlook == :needs_new_forecast { none } else { project.pace }
 }
 
 // The recent pace to look ahead by, which a project doesn't have once it's closed.
@@ -113,9 +109,4 @@ pub fn ongoing_recent_pace(project: Summary, today: Date) -> RecentPace? {
 
   if project.status is not :under_way { return none }
   RecentPace.over(project.promises, project.baselines, today)
-}
-
-// The color of a project's ending. One that has passed is no good news, even if it's gaining.
-pub fn ending_tone(project: Summary, today: Date) -> Literal {
-  if needs_new_forecast(project) { "warning" } else { Standing.of(project, today).tone }
 }

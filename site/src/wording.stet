@@ -28,32 +28,12 @@ pub fn slip_from_tenths(tenths_per_week: Int?) -> Text {
   "{sign}{locale.number(F64(tenths.abs()) / 10.0, decimals: 1)} days"
 }
 
-// How a project ended or is heading to end, as a label and a value.
-pub fn ending(project: Summary, pace: Pace) -> (Str, Text) {
-  match project.status {
-    :under_way => ("At this pace", projection(pace))
-    :delivered(day) => ("Delivered", locale.date(day))
-    :canceled(day) => ("Canceled", locale.date(day))
-  }
-}
-
-pub const needs_new_forecast = "Needs a new forecast"
 pub const no_projected_finish = "No projected finish"
-const after_calendar = "After the year 9999"
+pub const at_this_pace = "At this pace"
 pub const recent_pace_label = "Recent pace"
 pub const at_recent_pace = "At the recent pace"
 pub const baseline_mark = "Agreed baseline"
 pub const request_waiting = "Baseline request waiting"
-
-fn projection(pace: Pace) -> Text {
-  match pace.outlook {
-    :too_early => "Too early to tell"
-    :finishing(day) => locale.date(day)
-    :needs_new_forecast => needs_new_forecast
-    :beyond_calendar => after_calendar
-    :no_closer => "Getting no closer"
-  }
-}
 
 // As in "since May 3".
 pub view Since(day: Date) {
@@ -64,21 +44,6 @@ pub view Since(day: Date) {
 pub view RecentSlip(recent: RecentPace) {
   "{slip_from_tenths(recent.tenths_per_week)} "
   <small class="muted"><Since day={recent.since}/></small>
-}
-
-pub fn recent_projection(recent: RecentPace) -> Text {
-  match recent.outlook {
-    :finishing(day) => locale.date(day)
-    :needs_new_forecast => needs_new_forecast
-    :beyond_calendar => after_calendar
-    :no_closer_lately => "No closer lately"
-    :withheld => no_projected_finish
-  }
-}
-
-// A finish at the recent pace doesn't take the standing's color, since it may say the opposite.
-pub fn recent_tone(recent: RecentPace) -> Literal {
-  if recent.outlook is :no_closer_lately | :needs_new_forecast { "warning" } else { "plain" }
 }
 
 // A sentence or two that says what a project's chart shows.
