@@ -1,101 +1,73 @@
 # How the Date Has Moved
 
-A delivery forecast log. Each week, a project's lead enters the date they expect to finish, and a sentence explaining any change. Executives see every promise drawn against the day it was made, how many days the project slips per week, where that pace would put the finish, and which projects are past their date. They can ask about any forecast, and the lead answers beside the chart. NOTES.md has the rules.
+This is a web app for a company that wants to know when its software projects will really finish. Each week, a project's lead enters the date that they expect to finish, with a sentence to explain any change. Nobody can rewrite or backdate a forecast. Executives see every promise drawn against the day it was made, how many days the project slips each week, and where that pace would put the finish. They can ask about any forecast, and the lead answers beside the chart.
 
-A project is measured from its *baseline*. To begin with that's its *starting forecast*, the last one made on the day of its first, so a slip in typing can be corrected that day. A correction on a later day counts as a move.
+SPEC.md is the owner's brief, and NOTES.md has the rules in full.
 
-After a change of scope, the lead can select a later forecast and ask for it to be the baseline, and an executive who doesn't lead the project agrees or declines. "First promised" stays as it was. While a project is getting no closer since its starting forecast, it's measured from that, whatever has been agreed.
+## Trying it
+You need Stet, and Node 22.15 or later. Run this in the project's folder, and wait for it to print `ready 8080`. It saves its data in data/, and Ctrl-C stops it.
 
-Once it has enough history, a project under way also shows its *recent pace*, over the last four weeks or more of its forecasts, and its finish "At the recent pace". A recent gain isn't counted on to go on, and a project that's getting no closer is given no finish.
+    ADMIN_NAME=Ada ADMIN_EMAIL=ada@example.com ADMIN_PASSWORD=try-it-out-first stet run
 
-Under its forecasts, a project's screen has the record of its start and of each handover, rename, delivery, cancellation and reopening, and of each request for a baseline and how it ended.
+1. Open http://127.0.0.1:8080, and sign in as `ada@example.com` with the password `try-it-out-first`. Ada is an admin, and so also an executive.
+2. Go to **People**. Enter the name `Ann` and the email `ann@example.com`, leave the role as lead, and press **Invite**. Nobody can join without an invitation.
+3. With no mail settings, the invitation is printed in the terminal. Open its link in a private window, so that Ada stays signed in. Enter the password `anns-own-password`, press **Set password** and then **Sign in with it**, and sign in as `ann@example.com`.
+4. As Ann, press **New project**, enter the name `Atlas`, and press **Start project**.
+5. Press **Add forecast**, choose a day a few months from now, and press **Record forecast**. Atlas is now "Too early to tell", since a pace takes forecasts from two different days.
+6. As Ada, go to **Projects** and open Atlas. Type `Does that include testing?` under "Ask about this forecast", and press **Ask**.
+7. Within a few seconds, the question appears beside Ann's chart. Type `Yes, two weeks of it.` under it, and press **Answer**. Ada's screen then shows the answer.
 
-The log shows people by name, so an invitation is refused if another account has its name, ignoring case and extra spaces. Names that only look alike are allowed, such as "Ann" with a Cyrillic А or with an invisible character, and they can still mislead. The People screen gives each one's address.
+## Where a projected finish comes from
+Say that on March 1 Ann promises April 30, and on March 15 she promises May 7.
 
-## Starting it
-You need Stet, and Node 22.15 or later.
+- The date has moved 7 days in the 14 days between those forecasts, so the slip per week is +3.5 days.
+- On March 15, there are 53 days left until May 7.
+- At that pace the date moves half a day later for each day that passes, so each day brings the finish only half a day closer. The 53 days then take 53 × 14 ÷ (14 − 7) = 106 days. Any part of a day would be rounded up.
+- 106 days after March 15 is June 29, which is what's shown under "At this pace".
 
-    ADMIN_NAME=Ada ADMIN_EMAIL=ada@example.com ADMIN_PASSWORD=… stet run --watch
+Had she promised May 14 or later, the date would have moved by at least as many days as had passed. Atlas would then be "Getting no closer", with no projected finish.
 
-Open http://127.0.0.1:8081, sign in as that admin, and invite executives and leads under People. Nobody can join without an invitation. With no mail settings, the invitations are printed in the terminal. `stet prove` checks the proofs, and `stet test` runs the tests, some of them in Chromium.
+A project is measured from its *baseline*. To begin with, that's the last forecast of its first day, so a typo can be corrected that day. After a change of scope, the lead can ask for a later forecast to be the baseline, and an executive agrees or declines. Once a project has enough history, it also shows its *recent pace*, over the last four weeks or so, and the finish that this leads to. Under the forecasts, its *record* lists each handover, rename, closing, reopening and request for a baseline.
 
-Start reading at share/pace.stet, which has the arithmetic, src/state.stet, which has the data and its rules, and src/access.stet, which says who may see and do what. The page starts in site/src/app.stet.
+## Limits
+- **Names that only look alike can mislead.** The log shows people by name, and an invitation is refused if its name is taken. But "Ann" with a Cyrillic А or an invisible character counts as another name. So an executive could invite their own second address under it, and seem to forecast as Ann. The People screen gives each account's address.
+- **A typo that's corrected a day late can mean "Getting no closer" for months.** If Ann types March 30 for September 30 and corrects it the next day, the date has moved 184 days. Atlas is then getting no closer until she forecasts more than 184 days after her first day, even if a new baseline is agreed.
+- **"At this pace" projects one early gain as if it would go on.** If Ann promises December 15 on March 1, and November 15 a week later, it projects April 25. The finish at the recent pace doesn't count on a gain.
+- **A forecast made under a clock that's far ahead blocks its project until that day.** Once the server's clock is put right, a new forecast or a delivery would be backdated, so it's refused, and nobody can remove the bad forecast. An executive can still cancel the project.
+- **The charts and the Questions screen slow down with hundreds of projects.** Each draws everything at once, and nothing is ever removed. With 300 projects of two years each, they took 4 and 6 seconds to appear. The table and a project's own screen stay quick.
 
 ## What's proved
-**Saved data.** These hold for every change that the server can make, and are also checked as each is saved (src/state.stet):
-- Only a project's lead can add its forecasts, in their own name, while it's under way. One that changes the date has a reason.
-- Nobody can rewrite or remove a forecast, a question or an answer, or remove a project.
-- A forecast has the time on the server's clock, and goes after the earlier ones. So they stay numbered with no gap, in the order of their days.
-- Only an executive can ask about a forecast, and only the project's lead can answer.
-- Only an executive can choose someone else as a lead, cancel or reopen a project, or set someone else's name. Only its lead can mark it as delivered, with the server's date, and never on a day before its last forecast. Nobody who is signed in can change the time zone.
-- Only a project's lead can ask for a baseline, while it's under way and no other request is waiting, and for a forecast that's after both the first day and any agreed baseline. A request lapses when the project gets a new lead or closes. Otherwise it only stops waiting if an executive who doesn't lead the project decides it.
-- A project gains an agreed baseline only by such a decision, and it's the forecast that was asked for. None is ever removed.
-- A project's record gets an entry whenever the project starts, its name, lead or status changes, or a request for a baseline begins or ends. The entry says just what happened and who did it, has the server's day, and goes after the entries and forecasts so far. Nothing else adds an entry, and nobody can rewrite or remove one.
-- A project takes at most 10 forecasts and 10 renames in a day, and someone who isn't an executive starts at most 20 projects in a day. That the counting misses none is only tested.
-- No invitation gives someone a name that another account has. Which names count as the same is only tested.
+`stet prove` shows that these hold for every input, and not just for those that a test tries.
 
-These rules say nothing of data that another release saved.
+**Saved data keeps its rules, whatever change the server makes** (src/state.stet). Only a project's lead can add a forecast, answer a question, ask for a baseline or mark the project as delivered. Only an executive can ask a question, choose another lead, or cancel or reopen a project. A baseline changes only when an executive who doesn't lead the project agrees to the request that's waiting. Nobody can rewrite or remove a forecast, a question, an answer or an entry in a record, or remove a project. A forecast has the server's date, goes after the earlier ones, and gives a reason if it moves the date. Every change to a project's name, lead, status or request has a true entry in its record. The daily limits hold, and no invitation takes another account's name. These rules are also checked as each change is saved, but they say nothing of data that another release saved.
 
-**What the server accepts and sends.** These hold for any caller and any saved data. "The table" is the one in NOTES.md of who may do what (src/permissions.stet).
-- A new forecast, question or answer, or a change to a project, is accepted exactly when the table allows it and it's valid, up to date and within the day's limits. What's saved is what was sent. No forecast promises a day that has passed.
-- A handover, delivery, cancellation or reopening changes nothing else about the project, apart from making a waiting request lapse. After one of them, another that's sent from an older screen is refused.
-- A request for a baseline is accepted exactly when the rules above allow it, and a decision exactly when the table allows it and it names the request that's waiting. Each goes on record as it was sent, and none changes a forecast. The account that asked is the project's lead, and the one that agrees is another.
-- Only an admin can enable a disabled account (src/people.stet and src/main.stet). That an admin's request works, and that a new invitation, a new role or a mailed link leaves the account disabled, is only tested.
-- An executive is sent every project, and a lead just their own, with just the actions that the table allows them.
-- Each project is sent with its own saved details, and its screen gets every forecast, question, answer and entry in its record as it was saved.
-- A project's pace is worked out from its saved forecasts, as of the server's today. It's *measured from* its baseline to its latest forecast, or from its starting forecast if it's getting no closer from there.
+**The server accepts just what it should, and sends what was saved.** A forecast, a question, an answer or a change to a project is accepted exactly when the table in NOTES.md allows it and it's valid, up to date and within the day's limits (src/permissions.stet). An executive is sent every project and a lead just their own, each with its saved history and the pace of those forecasts. Only an admin can enable a disabled account.
 
-**Privacy.** A lead can't tell from a reply that someone else's project exists (src/privacy.stet).
-- Whatever other projects there are, and whatever is in them, a lead who asks to see projects or questions gets the same reply or refusal. Each change to a project, each request for a baseline and each decision is accepted, or refused in the same words. So is a new project, given how many the lead has started that day.
-- A project's limits count only its own forecasts and renames of that day, and a lead's only the projects that they started that day themselves.
-- Nothing that's done to one project changes another.
-- Forecasts, questions, answers and a project's record are stored locked. Apart from the rules for saved data, only one function can unlock them, and it does that just for an executive or the project's lead.
+**A lead can't tell from a reply that someone else's project exists** (src/privacy.stet). Whatever other projects there are, the lead gets the same replies and the same refusals, and nothing that's done to one project changes another. This doesn't cover how long a reply takes, or how an open screen hears of changes. People's names aren't treated as secret.
 
-People's names and the time zone aren't treated as secret. The proof doesn't cover how long a reply takes, or how an open screen hears of changes. It names each kind of request, so a new kind is only tested until it's added there.
+**The arithmetic follows the rules in NOTES.md,** for any forecasts that the server accepts (share/). That covers which forecast a project is measured from, its slip per week and how that's rounded, when it's getting no closer, and its finish at both paces. A projected finish is never before today, and after a slip it's never sooner than the lead says. Going quiet never improves a pace, and no agreed baseline hides that a project has been getting no closer since it started.
 
-**The pace.** These hold for any forecasts and baselines that the server accepts, on any day (share/pace.stet). Slips and gains are since the forecast that the project is measured from, and a projected finish is the one under "At this pace".
-- A forecast that was replaced on the first day changes neither the starting forecast nor the pace.
-- A project is getting no closer exactly when a day or more has passed between the forecast that it's measured from and its latest, and its date has moved later by at least as many. It then has no projected finish.
-- If that's true since its starting forecast, it's getting no closer whatever has been agreed.
-- Going quiet never changes a project's pace, or takes it out of "Getting no closer".
-- A projected finish is the first day on which the calendar would catch up with the moving date. After a slip, it's never sooner than the lead's own date, and after a gain it's never later.
-- A projected finish is never before today, and only gives way to "Needs a new forecast" once it has passed.
-- The slip per week is the nearest tenth of a day, except that rounding never shows 0.0 for a date that has moved, or 7.0 too soon.
+**Each project has the right standing,** which is the label beside its name, such as "Slipping" (site/src/standing.stet). A project under way whose date has passed, or is later than its baseline's, never stands as holding or gaining. One that's closed or getting no closer has no projected finish at either pace.
 
-**The recent pace.** These hold for any forecasts that the server accepts, on any day (share/pace.stet and site/src/wording.stet):
-- It's measured from the last forecast that's four weeks or more before the latest, and is rounded as the slip per week is. A project has one only if that forecast was made on a later day than the one that its whole pace is measured from.
-- It's "No closer lately" exactly when it's +7.0 days or more.
-- After a smaller slip, its finish is the first day on which the calendar would catch up with the moving date. If the date has held or come forward, it's the lead's own date. So it's never sooner than the lead says.
-- A finish that has passed gives way to "Needs a new forecast". Otherwise it's given, unless it's after the year 9999 or the project is getting no closer.
-- A project that stands as "Getting no closer" has no finish at its recent pace, and nor does one that's closed.
-
-**The standing.** This is the label beside a project's name, such as "Slipping" (site/src/wording.stet):
-- A project under way whose date is later than its baseline's always stands as "Slipping", "Past its date" or "Getting no closer". One whose date has passed never stands as holding or gaining.
-- No agreement takes a project that's under way out of "Getting no closer" while that's true since its starting forecast.
-- A project under way whose promised date has passed is "Past its date", unless it's getting no closer, and no other project is.
-- Any other project under way is "Getting no closer" if its pace is, "No forecast yet" if it has no forecast, and "Slipping" if its latest date is after its baseline's. Otherwise it's "Too early to tell" if its latest forecast is from the day of its baseline, and else holding or gaining exactly when that date is on or before its baseline's.
-- A project stands as delivered or canceled exactly when it is.
-
-The proofs are about accounts, so they don't stop one person from having two, as an executive can by inviting their own second address. They cover how a figure or a standing is worked out, and not the words that a screen shows for it. They're about calls that end without a panic, and take Stet's word for its store, its pages and who is signed in.
+The proofs are about accounts, so they don't stop one person from having two. They're about calls that end without a panic, and they take Stet's word for its store, its pages and who is signed in. Whoever controls the server's clock or its disk is trusted.
 
 ## What's only tested
-- Which day a moment falls on in your time zone. The proofs use the same function for that as the code does.
-- Signing in, that nobody joins without an invitation, and who may invite, disable or give a role to whom.
-- That the name shown beside a forecast, a question or an answer stays the same. The proofs fix whose account it was, and would allow that account to be renamed. Today only someone who hasn't accepted their invitation can be.
-- That no request panics, and that a reply reaches the page as it was made.
-- All that the page shows, including the day that it passes for the standing, "First promised", what a forecast or an agreement would give, which request a decision is sent for, the record's words, the totals, the order and the charts, whose positions are compared with ones worked out by hand, whose labels are measured in Chromium to be inside their cards and clear of the finish's date, and whose dots are clicked there.
-- That the screen, the card and the table agree on a recent pace and its finish, and that it leaves the totals and the opening order alone. That cards are level, that captions keep their numbers with their words, that the table's headings are whole, and that it fits 1,280 pixels are measured in Chromium. A long name for a lead can still make it too wide.
-- Mail and reminders. The function that gives a mail its project's name is proved to give it only for someone who may still see the project, but not that every mail uses it.
-- People acting at once, old screens, lost replies, restarts, and data from before there were records, limits and baselines.
+`stet test` runs the tests, most of which open the real page against the real server, and some of which use Chromium. These things are tested and not proved:
+- All that the page shows is only tested, including its words, colors, totals, order, previews, charts and layout, and the day that it takes for today. The figures are compared with ones that were worked out by hand.
+- Signing in, invitations, roles, disabling an account, mail and reminders are only tested. So is that an account stays disabled after a new invitation, role or mailed link, and that the name beside a forecast stays the same.
+- The proofs rely on which day a moment falls on in your time zone, which names count as the same, and that the daily limits count every row. Those are only tested.
+- Tests also cover people acting at once, old screens, lost replies, restarts, data from earlier releases, and that no request panics.
 
-The lengths of names and texts, and that a reason for a baseline isn't blank, are checked at run time, as each arrives. Whoever controls the server's clock or its disk is trusted.
+The lengths of names and texts are checked as each arrives.
 
-## Stet's page parts
-The page uses the starter's look, data_table, dialog, menus, toasts, tooltips, relative_time, avatar and icons. There's no part for charts. It leaves these:
-- zoomable, which would scale the labels too, where "So far" and "From the baseline" redraw the axes.
-- panes, since the chart and its questions have to stack on a phone.
-- tabs, since the switches redraw the same content, which the look's segmented buttons suit.
-- combobox, since a plain select does for one company's leads, and shortcuts, since a visit is only a few clicks.
+## Finding your way in the code
+Start with share/pace.stet, which has the arithmetic, src/state.stet, which has the data and its rules, and src/access.stet, which says who may see and do what. The page starts in site/src/app.stet. AGENTS.md says what to keep in mind when you change them.
+
+The page uses Stet's starter look and its data_table, dialog, menus, toasts, tooltips, relative_time, avatar and icons. Stet has no part for charts. The page leaves out these parts:
+- It doesn't use zoomable, which would scale a chart's labels too, where "So far" and "From the baseline" redraw the axes.
+- It doesn't use panes, since the chart and its questions have to stack on a phone.
+- It doesn't use tabs, since its switches redraw the same content, which the look's segmented buttons suit.
+- It doesn't use combobox, since a plain select does for one company's leads, or shortcuts, since a visit is only a few clicks.
 
 ## Putting it online
 Stet's pages are experimental, and `stet doc KNOWN.pages` lists their known bugs.
